@@ -1,0 +1,39 @@
+// The organizer's description of the circle: its kinds of family, and their habits.
+import json { Json }
+
+// A trial has 16 bits of a vector for each balance, and for each count of families.
+pub type Tokens = u16
+pub const max_families = 65_535
+
+pub type Weekday = mon | tue | wed | thu | fri | sat | sun
+pub type Percent = u16 where it <= 100
+type Name = Text where not it.is_blank(), "can't be blank"
+type FamilyCount = Int where 1 <= it <= max_families
+type StayYears = Int where 1 <= it <= 100
+
+pub data Kind {
+  name: Name,
+  families: FamilyCount,
+  free_evenings: List<Weekday>,
+  wish_percent: Percent,  // The chance of wishing to go out on a free evening.
+  sit_percent: Percent,  // The chance of being up for sitting on one.
+  reserve: Tokens,  // With fewer tokens, a family starts to hoard. With more, it sits less.
+  plenty: Tokens,  // With this many, it doesn't sit at all.
+  stays_years: StayYears? = none,  // The average stay. If it's none, these families never leave.
+} where reserve < plenty, "plenty must be more than reserve"
+
+pub data Circle { kinds: List<Kind> }
+  where not kinds.is_empty(), "a circle needs at least one kind of family",
+    kinds.sum(kind => kind.families) <= max_families, "a circle can have at most 65,535 families",
+    have_distinct_names(kinds), "two kinds have the same name"
+
+Circle is Json
+
+fn have_distinct_names(kinds: [Kind]) -> Bool {
+  Set.of(kinds.map(kind => kind.name)).size == kinds.size
+}
+
+// A misspelled field is an error, so that it can't silently take its default.
+pub fn parse(source: [u8]) -> Circle { json.decode_strict<Circle>(source) }
+
+pub fn Circle.families(self) -> Int { @kinds.sum(kind => kind.families) }

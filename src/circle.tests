@@ -1,0 +1,52 @@
+const owls = `
+  {"name": "Owls", "families": 3, "free_evenings": ["fri", "sat"],
+   "wish_percent": 20, "sit_percent": 50, "reserve": 4, "plenty": 9}
+  `
+
+fn circle_of(kinds: [Str]) -> Text { `{"kinds": [` + kinds.join(",") + "]}" }
+
+fn complaint(source: Str) -> Text {
+  _ = parse(source) catch e { return "{e}" }
+  "accepted"
+}
+
+test "a circle is read with its kinds in order" {
+  larks = owls.replace("Owls", "Larks").replace("9}", `9, "stays_years": 4}`)
+  circle = parse(circle_of([owls, larks]))
+  expect circle.families() == 6
+  expect circle.kinds[0] == Kind {
+    name: "Owls",
+    families: 3,
+    free_evenings: [:fri, :sat],
+    wish_percent: 20,
+    sit_percent: 50,
+    reserve: 4,
+    plenty: 9,
+  }
+
+  expect circle.kinds[1].stays_years == 4
+}
+
+fn complaint_with(original: Str, replacement: Str) -> Text {
+  complaint(circle_of([owls.replace(original, replacement)]))
+}
+
+test "a mistake in a kind is named" {
+  expect complaint_with("Owls", " ") == `"kinds[0].name": can't be blank`
+  expect complaint_with("3", "0") == `"kinds[0].families": must be 1 to 65535`
+  expect complaint_with("fri", "friday")
+    == `"kinds[0].free_evenings[0]": must be mon, tue, wed, thu, fri, sat or sun`
+  expect complaint_with("50", "101") == `"kinds[0].sit_percent": must be at most 100`
+  expect complaint_with("9", "4") == `"kinds[0]": plenty must be more than reserve`
+  expect complaint_with("9", "65536") == `"kinds[0].plenty": must be 0 to 65535`
+  expect complaint_with("9}", `9, "stay_years": 4}`)
+    == `"kinds[0]": line 2: stay_years isn't allowed here. Did you mean stays_years?`
+}
+
+test "a mistake in the whole circle is named" {
+  crowd = owls.replace("Owls", "Crowd").replace("3", "65533")
+  expect complaint(circle_of([])) == "a circle needs at least one kind of family"
+  expect complaint(circle_of([owls, owls])) == "two kinds have the same name"
+  expect complaint(circle_of([owls, crowd])) == "a circle can have at most 65,535 families"
+  expect complaint(circle_of([owls, crowd.replace("65533", "65532")])) == "accepted"
+}
