@@ -5,11 +5,13 @@ import json { Json }
 pub type Tokens = u16
 pub const max_families = 65_535
 
+pub const weeks_per_year = 52
+
 pub type Weekday = mon | tue | wed | thu | fri | sat | sun
 pub type Percent = u16 where it <= 100
 type Name = Text where not it.is_blank(), "can't be blank"
 type FamilyCount = Int where 1 <= it <= max_families
-type StayYears = Int where 1 <= it <= 100
+type StayYears = u16 where it >= 1
 
 pub data Kind {
   name: Name,

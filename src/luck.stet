@@ -1,6 +1,6 @@
 // Everything that happens by chance. None of it depends on a balance or a policy, so it's drawn
 // once, and then every policy is played against it.
-import ./circle { Kind, Tokens, Weekday }
+import ./circle { Kind, Tokens, Weekday, weeks_per_year }
 import ./dice { Dice, Row, below, lanes }
 
 // No balance is above this, so a family that keeps it asks for no sitter.
@@ -41,4 +41,30 @@ pub simd fn draw_moods(edit dice: Dice, kind: Kind, day: Weekday, edit moods: Li
 
   dice = rolling
   wishes
+}
+
+// A family leaves one trial's circle, and a new family of the same kind takes its place.
+pub data Departure { kind: Size, family: Size, lane: Size }
+
+// Replaces `departures` with those of one week.
+pub simd fn draw_departures(edit dice: Dice, kinds: [Kind], edit departures: List<Departure>) {
+  departures.clear()
+  for index, kind in kinds {
+    stays_years = kind.stays_years else continue
+    for family in 0..kind.families {
+      // The chance is too small to take accurately from one 16-bit roll.
+      year = dice.roll()
+      week = dice.roll()
+      var leaving: u32 = 0
+      for k in 0..lanes {
+        leaves = (below(year[k], stays_years) == 0) & (below(week[k], weeks_per_year) == 0)
+        leaving |= if leaves { u32(1) << k } else { 0 }
+      }
+
+      while leaving != 0 {
+        departures.push(Departure { kind: index, family, lane: leaving.trailing_zeros() })
+        leaving &= leaving - 1
+      }
+    }
+  }
 }

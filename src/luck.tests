@@ -49,3 +49,15 @@ test "a family that isn't free takes no part" {
   expect draw_moods(edit dice, owls, :mon, edit moods) == [0; lanes]
   expect moods.is_empty()
 }
+
+test "families leave as often as their average stay says" {
+  var dice = Dice(1, 0), departures = List<Departure>(), left = 0
+  for _ in 0..13 {
+    draw_departures(edit dice, [owls, Kind { ..owls, stays_years: 4 }], edit departures)
+    expect departures.all(departure => departure.kind == 1)
+    left += departures.size
+  }
+
+  // A sixteenth of 32,000 leave in a quarter of a year. The standard deviation is 45.
+  expect 1860 <= left <= 2140
+}
