@@ -10,6 +10,12 @@ pub data Ledger { granted: Int = 0, dues: Int = 0, departed: Int = 0 }
 
 pub fn Ledger.supply(self) -> Int { @granted - @dues - @departed }
 
+pub fn Ledger.add(edit self, other: Ledger) {
+  @granted += other.granted
+  @dues += other.dues
+  @departed += other.departed
+}
+
 pub type Books {
   policy: Policy,
   groups: List<Group>,

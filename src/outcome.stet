@@ -1,0 +1,63 @@
+// What a policy led to, added up over trials.
+import ./books { Ledger }
+import ./policy { Policy }
+
+// A wish becomes a request unless the family hoards, and a request becomes an outing if it's
+// matched.
+pub data Evenings { wishes: Int = 0, requests: Int = 0, outings: Int = 0, sits: Int = 0 }
+
+pub fn Evenings.add(edit self, other: Evenings) {
+  @wishes += other.wishes
+  @requests += other.requests
+  @outings += other.outings
+  @sits += other.sits
+}
+
+// The success rate, as a fraction. Families that never wished to go out have missed nothing.
+pub data Rate { outings: Int = 0, wishes: Int = 0 }
+
+pub fn Evenings.rate(self) -> Rate { Rate { outings: @outings, wishes: @wishes } }
+
+fn Rate.is_below(self, other: Rate) -> Bool {
+  if other.wishes == 0 { return @outings < @wishes }
+  i128(@outings) * other.wishes < i128(other.outings) * @wishes
+}
+
+pub data KindOutcome { evenings: Evenings = Evenings {}, worst_trial: Rate = Rate {} }
+
+pub fn KindOutcome.add_trial(edit self, rate: Rate) {
+  if rate.is_below(@worst_trial) { @worst_trial = rate }
+}
+
+// `supply` is the number of tokens at the year's end.
+pub data YearOutcome { evenings: Evenings = Evenings {}, supply: Int = 0 }
+
+pub data Outcome {
+  policy: Policy,
+  kinds: List<KindOutcome>,
+  years: List<YearOutcome>,
+  ledger: Ledger = Ledger {},
+}
+
+pub fn Outcome.empty(policy: Policy, kinds: Size, years: Size) -> Outcome {
+  Outcome {
+    policy,
+    kinds: List.filled(kinds, KindOutcome {}),
+    years: List.filled(years, YearOutcome {}),
+  }
+}
+
+// Adds the same policy's outcome in other trials.
+pub fn Outcome.add(edit self, other: Outcome) {
+  for index, edit kind in @kinds {
+    kind.evenings.add(other.kinds[index].evenings)
+    kind.add_trial(other.kinds[index].worst_trial)
+  }
+
+  for index, edit year in @years {
+    year.evenings.add(other.years[index].evenings)
+    year.supply += other.years[index].supply
+  }
+
+  @ledger.add(other.ledger)
+}

@@ -1,0 +1,132 @@
+// Plays out the years ahead under each policy, with a trial in each lane and a batch on each core.
+import parallel
+import ./books { Books }
+import ./circle { Circle, Kind, Weekday, weeks_per_year }
+import ./dice { Dice, lanes }
+import ./evening { Counts }
+import ./luck { Departure, Mood }
+import ./outcome { Evenings, Outcome, Rate }
+import ./policy { Policy }
+
+// Within these limits, the largest circle's totals fit in an Int.
+pub type Years = Int where 1 <= it <= 1000
+pub type Trials = Int where 1 <= it <= 1_000_000
+
+pub data Experiment { years: Years, trials: Trials, seed: Int }
+
+// Drawing an evening's luck costs several times as much as playing it, so policies share the draw.
+const max_policies_per_batch = 32
+
+// A batch has totals for each kind under each of its policies, so this bounds its memory.
+const max_groups_per_batch = 4096
+
+const parts_per_fold = 16
+
+// Returns an outcome for each policy, in order.
+pub fn run(circle: Circle, policies: [Policy], experiment: Experiment) -> List<Outcome> {
+  kinds = circle.kinds
+  batch_size = (max_groups_per_batch / kinds.size).clamp(1, max_policies_per_batch)
+  by_batch = parallel.map(
+    policies.chunks(batch_size).list(),
+    batch => parallel.fold(
+      experiment.trials.ceil_div(lanes),
+      parts_per_fold,
+      batch.map(policy => Outcome.empty(policy, kinds.size, experiment.years)),
+      (edit sums, index) => add_all(edit sums, run_batch(kinds, batch, experiment, index * lanes)),
+      (edit sums, take later) => add_all(edit sums, later),
+    ),
+  )
+
+  var outcomes = List<Outcome>()
+  for batch in take by_batch { outcomes.append(batch) }
+  outcomes
+}
+
+fn add_all(edit sums: [Outcome], others: [Outcome]) {
+  for index, edit sum in sums { sum.add(others[index]) }
+}
+
+// Runs one vector of trials. Any lanes past the last trial are played too, but aren't counted.
+fn run_batch(
+  kinds: [Kind],
+  policies: [Policy],
+  experiment: Experiment,
+  first_trial: Size,
+) -> List<Outcome> {
+  trials = min(lanes, experiment.trials - first_trial)
+  var dice = Dice(experiment.seed, first_trial)
+  var runs = policies.map(policy => Run(kinds, policy, experiment.years))
+  for year in 0..experiment.years {
+    wishes = play_year(kinds, edit dice, edit runs)
+    for edit each_run in runs { each_run.close_year(year, wishes, trials) }
+  }
+
+  var outcomes = List<Outcome>()
+  for each_run in take runs { outcomes.push(each_run.finish(trials)) }
+  outcomes
+}
+
+// Returns how many evenings out each kind wished for, which is the same under every policy.
+simd fn play_year(kinds: [Kind], edit dice: Dice, edit runs: [Run]) -> List<Counts> {
+  var wishes = List.filled(kinds.size, [u32(0); lanes])
+  var moods = List.filled(kinds.size, List<Mood>()), departures = List<Departure>()
+  for week in 0..weeks_per_year {
+    for day in Weekday.all {
+      for index, kind in kinds {
+        tonight = luck.draw_moods(edit dice, kind, day, edit moods[index])
+        edit so_far = wishes[index]
+        for k in 0..lanes { so_far[k] += u32(tonight[k]) }
+      }
+
+      for edit each_run in runs { each_run.books.play_evening(moods) }
+    }
+
+    luck.draw_departures(edit dice, kinds, edit departures)
+    for edit each_run in runs {
+      each_run.books.collect_dues(week)
+      for departure in departures { each_run.books.replace_family(departure) }
+    }
+  }
+
+  wishes
+}
+
+// One policy's progress through a vector of trials. `rates` has each kind's rate in each trial.
+type Run { books: Books, outcome: Outcome, rates: List<[Rate; lanes]> }
+
+fn Run.new(kinds: [Kind], policy: Policy, years: Years) -> Run {
+  Run {
+    books: Books(kinds, policy),
+    outcome: Outcome.empty(policy, kinds.size, years),
+    rates: List.filled(kinds.size, [Rate {}; lanes]),
+  }
+}
+
+fn Run.close_year(edit self, year: Size, wishes: [Counts], trials: Size) {
+  for kind, tally in @books.close_year() {
+    for k in 0..trials {
+      evenings = Evenings {
+        wishes: wishes[kind][k],
+        requests: tally.requests[k],
+        outings: tally.outings[k],
+        sits: tally.sits[k],
+      }
+
+      @outcome.kinds[kind].evenings.add(evenings)
+      @outcome.years[year].evenings.add(evenings)
+      @rates[kind][k].outings += evenings.outings
+      @rates[kind][k].wishes += evenings.wishes
+    }
+  }
+
+  for k in 0..trials { @outcome.years[year].supply += @books.ledger(k).supply() }
+}
+
+fn Run.finish(take self, trials: Size) -> Outcome {
+  for k in 0..trials {
+    @outcome.ledger.add(@books.ledger(k))
+    for index, edit kind in @outcome.kinds { kind.add_trial(@rates[index][k]) }
+  }
+
+  @outcome
+}

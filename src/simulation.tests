@@ -1,0 +1,89 @@
+import ./circle { Percent, Tokens }
+import ./plain
+
+const owls = Kind {
+  name: "Owls",
+  families: 3,
+  free_evenings: [:fri, :sat],
+  wish_percent: 40,
+  sit_percent: 70,
+  reserve: 3,
+  plenty: 9,
+  stays_years: 2,
+}
+
+const larks = Kind {
+  name: "Larks",
+  families: 2,
+  free_evenings: [:sat, :sun],
+  wish_percent: 15,
+  sit_percent: 90,
+  reserve: 0,
+  plenty: 12,
+}
+
+fn expect_plain_outcomes(kinds: [Kind], policies: [Policy], experiment: Experiment) {
+  Experiment { years, trials, seed } = experiment
+  expect run(Circle { kinds }, policies, experiment)
+    == policies.map(policy => plain.simulate_plainly(kinds, policy, years, trials, seed))
+}
+
+test "the totals match the plain version's, over a full vector and part of another" {
+  policies = [Policy { grant: 4, dues: 0, cap: none }, Policy { grant: 5, dues: 3, cap: 7 }]
+  expect_plain_outcomes([owls, larks], policies, Experiment { years: 2, trials: 35, seed: 1 })
+}
+
+test "the totals match the plain version's, with more policies than a batch holds" {
+  policies = List.filled_by(35, n => Policy { grant: u16(n % 9), dues: u16(n / 9), cap: none })
+  expect_plain_outcomes([owls], policies, Experiment { years: 1, trials: 1, seed: 2 })
+}
+
+type FewFamilies = Int where 1 <= it <= 3
+
+data Habits {
+  families: FewFamilies,
+  is_weekend_free: Bool,
+  wish_percent: Percent,
+  sit_percent: Percent,
+  reserve: Tokens,
+  plenty: Tokens,
+  leaves: Bool,
+} where reserve < plenty
+
+fn Habits.kind(self, name: Str) -> Kind {
+  Kind {
+    name,
+    families: @families,
+    free_evenings: if @is_weekend_free { [:fri, :sat] } else { [:fri] },
+    wish_percent: @wish_percent,
+    sit_percent: @sit_percent,
+    reserve: @reserve,
+    plenty: @plenty,
+    stays_years: if @leaves { 1 } else { none },
+  }
+}
+
+test "the totals match the plain version's, for any habits and policy" (
+  first: Habits,
+  second: Habits,
+  policy: Policy,
+  seed: Int,
+) {
+  kinds = [first.kind("First"), second.kind("Second")]
+  expect_plain_outcomes(kinds, [policy], Experiment { years: 1, trials: 2, seed })
+}
+
+test "too few tokens mean hoarding, and too many mean no sitters" {
+  kinds: List<Kind> = [Kind { ..owls, families: 6 }]
+  policies = [0, 1, 4, 8, 9].map(grant => Policy { grant: u16(grant), dues: 0, cap: none })
+  outcomes = run(Circle { kinds }, policies, Experiment { years: 1, trials: 32, seed: 1 })
+  [broke, scarce, enough, glut, flooded] = outcomes.map(outcome => outcome.kinds[0].evenings) else {
+    panic("there's an outcome for each policy")
+  }
+
+  expect broke.requests == 0
+  expect scarce.requests < scarce.wishes / 2 and scarce.outings < enough.outings * 2 / 3
+  expect glut.requests > glut.wishes * 9 / 10 and glut.outings < enough.outings * 2 / 3
+  expect flooded.requests == flooded.wishes and flooded.outings == 0
+  expect outcomes.all(outcome => outcome.kinds[0].evenings.wishes == broke.wishes)
+}
