@@ -18,7 +18,7 @@ pub data Rate { outings: Int = 0, wishes: Int = 0 }
 
 pub fn Evenings.rate(self) -> Rate { Rate { outings: @outings, wishes: @wishes } }
 
-fn Rate.is_below(self, other: Rate) -> Bool {
+pub fn Rate.is_below(self, other: Rate) -> Bool {
   if other.wishes == 0 { return @outings < @wishes }
   i128(@outings) * other.wishes < i128(other.outings) * @wishes
 }
@@ -60,4 +60,16 @@ pub fn Outcome.add(edit self, other: Outcome) {
   }
 
   @ledger.add(other.ledger)
+}
+
+pub fn Outcome.outings(self) -> Int { @kinds.sum(kind => kind.evenings.outings) }
+
+// Returns the success rate of the kind that does worst.
+pub fn Outcome.lowest_rate(self) -> Rate {
+  var lowest = Rate {}
+  for kind in @kinds {
+    if kind.evenings.rate().is_below(lowest) { lowest = kind.evenings.rate() }
+  }
+
+  lowest
 }
