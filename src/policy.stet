@@ -18,6 +18,10 @@ pub fn Policy.dues_in_week(self, week: Size) -> Tokens {
   Tokens(dues * (week + 1) / weeks_per_year - dues * week / weeks_per_year)
 }
 
+pub fn cap_text(cap: Tokens?) -> Text {
+  if cap is some(limit) { "{limit}" } else { "none" }
+}
+
 test "a year's installments add up to the dues" (dues: Tokens) {
   policy = Policy { grant: 0, dues, cap: none }
   installments = List.filled_by(weeks_per_year, week => Int(policy.dues_in_week(week)))

@@ -1,0 +1,50 @@
+import ./circle { Kind }
+
+fn circle_with(plenty: Tokens) -> Circle {
+  owls = Kind {
+    name: "Owls",
+    families: 2,
+    free_evenings: [:fri],
+    wish_percent: 50,
+    sit_percent: 50,
+    reserve: 0,
+    plenty,
+  }
+
+  Circle { kinds: [owls] }
+}
+
+test "a list is sorted, with its ranges spelled out and its repeats dropped" {
+  expect Amounts.read("12,5-8,2,6")?.text() == "2,5,6,7,8,12"
+  expect Amounts.read("65534-65535")?.text() == "65534,65535"
+  expect Caps.read("10-11,none,20,none")?.text() == "none,20,11,10"
+}
+
+test "a malformed list is refused" {
+  text = each("", "1,", "-1", "3-", "5-2", "1-2-3", "65536", "1.5", " 1", "many")
+  expect Amounts.read(text) is none
+  expect Caps.read(text) is none
+  expect Amounts.read("none") is none
+}
+
+test "the simplest policies come first, and no grant is above its cap" {
+  expect policies(circle_with(9), Amounts.read("4,2"), Amounts.read("1"), Caps.read("2,none")) == [
+    Policy { grant: 2, dues: 1, cap: none },
+    Policy { grant: 4, dues: 1, cap: none },
+    Policy { grant: 2, dues: 1, cap: 2 },
+  ]
+}
+
+test "the defaults follow the size of the families' reserves" {
+  defaults = policies(circle_with(60), none, none, none)
+  expect Set.of(defaults.map(p => Int(p.grant))) == Set.of(List.filled_by(30, n => 2 * n + 2))
+  expect Set.of(defaults.map(p => p.dues)).keys() == [0, 2, 4, 8]
+  expect Set.of(defaults.map(p => policy.cap_text(p.cap))).keys() == ["none", "40", "30", "20"]
+}
+
+test "every circle has some default policies, and none twice" (plenty: Tokens) {
+  if plenty == 0 { return }  // A kind's plenty is above its reserve.
+  defaults = policies(circle_with(plenty), none, none, none)
+  expect 1 <= defaults.size <= 480
+  expect Set.of(defaults).size == defaults.size
+}
