@@ -27,7 +27,7 @@
     {
       "name": "Single parents", "families": 4,
       "free_evenings": ["thu", "fri", "sat"],
-      "wish_percent": 20, "sit_percent": 25,
+      "wish_percent": 20, "sit_percent": 30,
       "reserve": 5, "plenty": 16, "stays_years": 4
     }
   ]

@@ -1,28 +1,55 @@
-// The command: it reads a circle's description, and prints a report.
+// The command: it reads a circle's description, tries each policy on it, and prints a report.
 import cli
 import io
-import ./circle
+import ./circle { Circle, Percent }
+import ./grid
+import ./report { Study }
+import ./simulation { Experiment }
+import ./verdict
 
 // Finds how many tokens keep a babysitting circle willing both to sit and to go out.
+// A LIST looks like 2,5-8,12. One that's left out is scaled to the families' reserves.
 data Options {
-  file: cli.FileOrDash,  // the circle's families, in JSON, or - for standard input
+  file: cli.FileOrDash,             // the circle's families, in JSON, or - for standard input
+  grants: grid.Amounts?,            // the starting grants to try
+  dues: grid.Amounts?,              // the yearly dues to try
+  caps: grid.Caps?,                 // the balance caps to try, which may include none
+  min_success: Percent = 70,        // the percentage of its wishes that every kind must get
+  years: simulation.Years = 5,      // how far ahead to look
+  trials: simulation.Trials = 256,  // how many versions of those years to play
+  seed: Int = 1,                    // another seed gives other luck
 }
 
-Options is cli.Cli { file as "CIRCLE" }
+Options is cli.Cli {
+  file as "CIRCLE"
+  grants as "--grants LIST"
+  dues as "--dues LIST"
+  caps as "--caps LIST"
+}
 
+const exit_no_recommendation: u8 = 1
 const exit_bad_input: u8 = 2
 const exit_lost_output: u8 = 3
 
-fn read_circle(file: cli.FileOrDash) -> circle.Circle {
+fn read_circle(file: cli.FileOrDash) -> Circle {
   circle.parse(io.reader_or_stdin(file.path()).read_all())
 }
 
 fn main() -> u8 {
   options = cli.read<Options>("sitters") catch e { return cli.report(e) }
   described = read_circle(options.file) catch e { return io.report(exit_bad_input, "sitters: {e}") }
-  io.write_stdout("{described.families().with_noun("family", "families")}\n") catch e {
+  policies = grid.policies(described, options.grants, options.dues, options.caps)
+  if policies.is_empty() {
+    return io.report(exit_bad_input, "sitters: every grant is above every cap")
+  }
+
+  experiment = Experiment { years: options.years, trials: options.trials, seed: options.seed }
+  outcomes = simulation.run(described, policies, experiment)
+  recommended = verdict.recommend(outcomes, options.min_success)
+  study = Study { circle: described, experiment, minimum: options.min_success, outcomes }
+  io.write_stdout(report.write(study, recommended)) catch e {
     return io.report(exit_lost_output, "sitters: the report is incomplete: {e}")
   }
 
-  0
+  if recommended is none { exit_no_recommendation } else { 0 }
 }

@@ -3,14 +3,68 @@ import server/scenarios { CommandResult, run_command }
 
 const maple_street: Str = embed "../examples/maple-street.json"
 
+// This circle leaves nothing to chance, so its reports can be worked out by hand. Every Friday the
+// goer asks if it has a token, and the sitter sits unless it has 60.
+const pair = `
+  {"kinds": [
+    {"name": "Goer", "families": 1, "free_evenings": ["fri"],
+     "wish_percent": 100, "sit_percent": 0, "reserve": 0, "plenty": 1},
+    {"name": "Sitter", "families": 1, "free_evenings": ["fri"],
+     "wish_percent": 0, "sit_percent": 100, "reserve": 59, "plenty": 60}]}
+  `
+
 fn with_tool(scene: fn()) {
-  scenarios.run(main, autostart: false, files: [("maple.json", maple_street)], scene)
+  files: List<(Str, Str)> = [("maple.json", maple_street), ("pair.json", pair)]
+  scenarios.run(main, autostart: false, files: files.map(x => (x.0, x.1.bytes)), scene)
 }
 
-test "the circle comes from a file or from standard input" with scenarios {
+const three_grants = "--grants 10,30,50 --dues 0 --caps none --years 2 --trials 3"
+
+// A grant of 10 runs out after 10 evenings, and one of 50 fills the sitter up after 10.
+test "the best grant is recommended" with scenarios {
   with_tool(() => {
-    expect run_command("maple.json") == CommandResult { stdout: "42 families\n" }
-    expect run_command("-", input: maple_street) == CommandResult { stdout: "42 families\n" }
+    expect run_command("pair.json {three_grants} --min-success 28") == CommandResult {
+      stdout: """
+        2 families over 2 years: 3 policies, with 3 trials each (seed 1).
+
+        Recommended: a grant of 30 tokens, no dues and no cap.
+        A family enjoys 7.5 evenings out a year, which is 28.8% of its wishes.
+        This gives every kind of family 28% of its wishes or more.
+
+        How each kind fares, in evenings per family per year
+        Kind    Families  Wished   Sat   Out  Success  Hoarded  No sitter  Worst trial
+        Goer           1    52.0   0.0  15.0    28.8%    71.2%       0.0%        28.8%
+        Sitter         1     0.0  15.0   0.0   100.0%     0.0%       0.0%       100.0%
+
+        Year by year, with the tokens per family at each year's end
+        Year  Tokens  Success
+           1    30.0    57.6%
+           2    30.0     0.0%
+        Over all trials: 180 granted - 0 in dues - 0 departed = 180 held.
+
+        """,
+    }
+  })
+}
+
+test "nothing is recommended if a kind would be left out" with scenarios {
+  with_tool(() => {
+    ran = run_command("pair.json {three_grants} --min-success 29")
+    expect ran.exit_code == 1
+    expect not ran.stdout.contains("Recommended")
+    expect ran.stdout.contains("The closest is a grant of 30 tokens, no dues and no cap.")
+    expect ran.stdout.contains("28.8%  left out\n")
+  })
+}
+
+test "the seed decides the report, wherever the circle comes from" with scenarios {
+  with_tool(() => {
+    options = "--grants 9 --dues 1 --caps 20 --years 1 --trials 2"
+    first = run_command("maple.json {options}")
+    expect first.stdout.starts_with("42 families over 1 year: 1 policy, with 2 trials each")
+    expect run_command("- {options}", input: maple_street) == first
+    expect run_command("maple.json {options} --seed 2").stdout.lines()[1..]
+      != first.stdout.lines()[1..]
   })
 }
 
@@ -23,5 +77,16 @@ test "a circle that can't be read is refused" with scenarios {
     expect run_command("x.json") == refusal(`"x.json": no such file or folder`)
     expect run_command("-", input: maple_street.replace("16,", "0,"))
       == refusal(`"kinds[0].families": must be 1 to 65535`)
+  })
+}
+
+test "options that make no sense are refused" with scenarios {
+  with_tool(() => {
+    expect run_command("pair.json --grants 9 --caps 8") == refusal("every grant is above every cap")
+    for option in ["--grants 5-2", "--caps x", "--years 0", "--trials 0", "--min-success 101"] {
+      ran = run_command("pair.json {option}")
+      expect ran.exit_code == 2 and ran.stdout == ""
+      expect ran.stderr.contains(option.cut(' ').0)
+    }
   })
 }

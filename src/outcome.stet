@@ -73,3 +73,9 @@ pub fn Outcome.lowest_rate(self) -> Rate {
 
   lowest
 }
+
+pub fn Outcome.evenings(self) -> Evenings {
+  var total = Evenings {}
+  for kind in @kinds { total.add(kind.evenings) }
+  total
+}

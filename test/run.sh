@@ -21,7 +21,7 @@ expect_text() {
 examples=$(dirname "$0")/../examples
 
 expect_exit 0 "$PROGRAM" "$examples/maple-street.json"
-expect_text out '42 families'
+expect_text out 'Recommended: a grant of'
 
 expect_exit 2 "$PROGRAM" missing
 expect_text err 'no such file or folder'
