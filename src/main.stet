@@ -10,14 +10,15 @@ import ./verdict
 // Finds how many tokens keep a babysitting circle willing both to sit and to go out.
 // A LIST looks like 2,5-8,12. One that's left out is scaled to the families' reserves.
 data Options {
-  file: cli.FileOrDash,             // the circle's families, in JSON, or - for standard input
-  grants: grid.Amounts?,            // the starting grants to try
-  dues: grid.Amounts?,              // the yearly dues to try
-  caps: grid.Caps?,                 // the balance caps to try, which may include none
-  min_success: Percent = 70,        // the percentage of its wishes that every kind must get
-  years: simulation.Years = 5,      // how far ahead to look
+  file: cli.FileOrDash,  // the circle's families, in JSON, or - for standard input
+  grants: grid.Amounts?,  // the starting grants to try
+  dues: grid.Amounts?,  // the yearly dues to try
+  caps: grid.Caps?,  // the balance caps to try, which may include none
+  min_success: Percent = 70,  // the percentage of its wishes that every kind must get
+  years: simulation.Years = 5,  // how far ahead to look
   trials: simulation.Trials = 256,  // how many versions of those years to play
-  seed: Int = 1,                    // another seed gives other luck
+  seed: Int = 1,  // another seed gives other luck
+  all: Bool,  // list every policy, and not just those one change away from the best
 }
 
 Options is cli.Cli {
@@ -47,7 +48,7 @@ fn main() -> u8 {
   outcomes = simulation.run(described, policies, experiment)
   recommended = verdict.recommend(outcomes, options.min_success)
   study = Study { circle: described, experiment, minimum: options.min_success, outcomes }
-  io.write_stdout(report.write(study, recommended)) catch e {
+  io.write_stdout(report.write(study, recommended, options.all)) catch e {
     return io.report(exit_lost_output, "sitters: the report is incomplete: {e}")
   }
 

@@ -14,8 +14,12 @@ const pair = `
   `
 
 fn with_tool(scene: fn()) {
-  files: List<(Str, Str)> = [("maple.json", maple_street), ("pair.json", pair)]
-  scenarios.run(main, autostart: false, files: files.map(x => (x.0, x.1.bytes)), scene)
+  scenarios.run(
+    main,
+    autostart: false,
+    files: [("maple.json", maple_street), ("pair.json", pair)],
+    scene,
+  )
 }
 
 const three_grants = "--grants 10,30,50 --dues 0 --caps none --years 2 --trials 3"
@@ -32,7 +36,7 @@ test "the best grant is recommended" with scenarios {
         This gives every kind of family 28% of its wishes or more.
 
         How each kind fares, in evenings per family per year
-        Kind    Families  Wished   Sat   Out  Success  Hoarded  No sitter  Worst trial
+        Kind    Families  Wished  Sits   Out  Success  Hoarded  No sitter  Worst trial
         Goer           1    52.0   0.0  15.0    28.8%    71.2%       0.0%        28.8%
         Sitter         1     0.0  15.0   0.0   100.0%     0.0%       0.0%       100.0%
 
@@ -41,6 +45,12 @@ test "the best grant is recommended" with scenarios {
            1    30.0    57.6%
            2    30.0     0.0%
         Over all trials: 180 granted - 0 in dues - 0 departed = 180 held.
+
+        Other grants
+           Grant  Dues   Cap  Tokens  Out  Success  Hoarded  No sitter  Left out
+              10     0  none    10.0  2.5     9.6%    90.4%       0.0%  Goer
+        >     30     0  none    30.0  7.5    28.8%    71.2%       0.0%
+              50     0  none    50.0  2.5     9.6%     0.0%      90.4%  Goer
 
         """,
     }
@@ -54,6 +64,40 @@ test "nothing is recommended if a kind would be left out" with scenarios {
     expect not ran.stdout.contains("Recommended")
     expect ran.stdout.contains("The closest is a grant of 30 tokens, no dues and no cap.")
     expect ran.stdout.contains("28.8%  left out\n")
+  })
+}
+
+const four_policies = "--grants 20 --dues 0,52 --caps none,25 --years 1 --trials 1 --min-success 0"
+
+// With dues of one a week, the goer's 20 tokens last 10 weeks, and the sitter's last 20 more.
+test "dues and caps are compared one at a time" with scenarios {
+  with_tool(() => {
+    expect run_command("pair.json {four_policies}").stdout.cut_text("held.\n\n").1 == """
+      Other dues
+         Grant  Dues   Cap  Tokens   Out  Success  Hoarded  No sitter  Left out
+      >     20     0  none    20.0  10.0    38.4%    61.5%       0.0%
+            20    52  none     0.0   5.0    19.2%    80.8%       0.0%
+
+      Other caps
+         Grant  Dues   Cap  Tokens   Out  Success  Hoarded  No sitter  Left out
+      >     20     0  none    20.0  10.0    38.4%    61.5%       0.0%
+            20     0    25    20.0   2.5     9.6%     0.0%      90.4%
+
+      """
+  })
+}
+
+test "--all lists every policy" with scenarios {
+  with_tool(() => {
+    expect run_command("pair.json {four_policies} --all").stdout.cut_text("held.\n\n").1 == """
+      Every policy
+         Grant  Dues   Cap  Tokens   Out  Success  Hoarded  No sitter  Left out
+      >     20     0  none    20.0  10.0    38.4%    61.5%       0.0%
+            20     0    25    20.0   2.5     9.6%     0.0%      90.4%
+            20    52  none     0.0   5.0    19.2%    80.8%       0.0%
+            20    52    25     0.0   5.0    19.2%    80.8%       0.0%
+
+      """
   })
 }
 

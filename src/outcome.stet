@@ -79,3 +79,5 @@ pub fn Outcome.evenings(self) -> Evenings {
   for kind in @kinds { total.add(kind.evenings) }
   total
 }
+
+pub fn Outcome.final_supply(self) -> Int { @years[@years.size - 1].supply }

@@ -10,14 +10,20 @@ pub data Study { circle: Circle, experiment: Experiment, minimum: Percent, outco
   where not outcomes.is_empty()
 
 // `recommended` is a position in the study's outcomes. If it's none, the fairest policy is shown.
-pub fn write(study: Study, recommended: Size?) -> Text {
+pub fn write(study: Study, recommended: Size?, lists_all: Bool) -> Text {
   featured = study.outcomes[recommended else verdict.fairest(study.outcomes)]
-  sections: List<Text> = [
+  var sections: List<Text> = [
     study.introduction(),
     study.conclusion(featured, recommended is not none),
     study.kinds_section(featured),
     study.supply_section(featured),
   ]
+  if lists_all {
+    sections.push(study.comparison("Every policy", study.outcomes, featured.policy))
+  } else {
+    sections.append(study.one_change_at_a_time(featured.policy))
+  }
+
   sections.join("\n")
 }
 
@@ -52,7 +58,7 @@ fn describe(policy: Policy) -> Text {
 
 fn Study.kinds_section(self, featured: Outcome) -> Text {
   var rows: List<List<Text>> = [
-    ["Kind", "Families", "Wished", "Sat", "Out", "Success", "Hoarded", "No sitter", "Worst trial"],
+    ["Kind", "Families", "Wished", "Sits", "Out", "Success", "Hoarded", "No sitter", "Worst trial"],
   ]
   for index, kind in @circle.kinds {
     evenings = featured.kinds[index].evenings
@@ -79,6 +85,51 @@ fn Study.evenings_cells(self, evenings: Evenings, families: Int) -> List<Text> {
   ]
 }
 
+// Compares the featured policy with those that differ from it in just one way.
+fn Study.one_change_at_a_time(self, featured: Policy) -> List<Text> {
+  Policy { grant, dues, cap } = featured
+  by_grant = @outcomes.filter(other => other.policy.dues == dues and other.policy.cap == cap)
+  by_dues = @outcomes.filter(other => other.policy.grant == grant and other.policy.cap == cap)
+  by_cap = @outcomes.filter(other => other.policy.grant == grant and other.policy.dues == dues)
+
+  var sections = List<Text>()
+  if by_grant.size > 1 {
+    sections.push(@comparison("Other grants", by_grant, featured))
+  }
+
+  if by_dues.size > 1 { sections.push(@comparison("Other dues", by_dues, featured)) }
+  if by_cap.size > 1 { sections.push(@comparison("Other caps", by_cap, featured)) }
+  sections
+}
+
+fn Study.comparison(self, title: Str, outcomes: [Outcome], featured: Policy) -> Text {
+  var rows: List<List<Text>> = [
+    ["", "Grant", "Dues", "Cap", "Tokens", "Out", "Success", "Hoarded", "No sitter", "Left out"],
+  ]
+  for compared in outcomes {
+    Policy { grant, dues, cap } = compared.policy
+    marker = if compared.policy == featured { ">" } else { "" }
+    var row: List<Text> = [marker, "{grant}", "{dues}", policy.cap_text(cap)]
+    row.push(@per_family(compared.final_supply()))
+    row.append(@evenings_cells(compared.evenings(), @circle.families()))
+    if @left_out(compared) is some(names) { row.push(names) }
+    rows.push(row)
+  }
+
+  "{title}\n" + unicode.format_table(rows, List.filled(9, Align.right))
+}
+
+// Names the kinds that miss the minimum, if any do.
+fn Study.left_out(self, compared: Outcome) -> Text? {
+  var names = List<Str>()
+  for index, kind in @circle.kinds {
+    if not verdict.meets(compared.kinds[index].evenings, @minimum) { names.push(kind.name) }
+  }
+
+  if names.is_empty() { return none }
+  if names.size == @circle.kinds.size { "every kind" } else { names.join(", ") }
+}
+
 // An average over the years can hide a supply that's draining away or piling up, so this shows
 // each.
 fn Study.supply_section(self, featured: Outcome) -> Text {
@@ -88,7 +139,7 @@ fn Study.supply_section(self, featured: Outcome) -> Text {
   }
 
   ledger = featured.ledger
-  held = featured.years[@experiment.years - 1].supply
+  held = featured.final_supply()
   "Year by year, with the tokens per family at each year's end\n"
     + unicode.format_table(rows, List.filled(3, Align.right))
     + "Over all trials: {ledger.granted.with_commas()} granted - {ledger.dues.with_commas()} in dues"
