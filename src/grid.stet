@@ -47,16 +47,15 @@ pub Caps is FromText {
   }
 }
 
-const default_grant_steps = 30
-
 // Returns every combination whose grant fits under its cap. A list that isn't given is scaled to
-// the most tokens that any family wants. Ties go to the first policy, so the simplest come first.
+// the families' habits. Ties go to the first policy, so the simplest come first.
 pub fn policies(circle: Circle, grants: Amounts?, dues: Amounts?, caps: Caps?) -> List<Policy> {
-  plenty = Int(circle.kinds.map(kind => kind.plenty).max() else panic("a circle has a kind"))
-  step = plenty.ceil_div(default_grant_steps)
-  all_grants = grants?.tokens else List.filled_by(plenty / step, n => Tokens((n + 1) * step))
-  all_dues = dues?.tokens else [0, 1, 2, 4].map(n => Tokens(n * step))
-  all_caps = caps?.caps else default_caps(plenty)
+  plenties = circle.kinds.flat_map(kind => List.filled(kind.families, Int(kind.plenty))).sorted()
+  typical = plenties[plenties.size / 2]
+  highest = plenties[plenties.size - 1]
+  all_grants = grants?.tokens else default_grants(highest)
+  all_dues = dues?.tokens else default_dues(typical)
+  all_caps = caps?.caps else default_caps(typical, highest)
 
   var combinations = List<Policy>()
   for yearly in all_dues {
@@ -71,8 +70,29 @@ pub fn policies(circle: Circle, grants: Amounts?, dues: Amounts?, caps: Caps?) -
   combinations
 }
 
-fn default_caps(plenty: Int) -> List<Tokens?> {
+// Grants rise by about a tenth each time, so they're close enough together at any scale. With the
+// highest plenty or more, nobody would sit.
+fn default_grants(highest_plenty: Int) -> List<Tokens> {
+  var grants = List<Tokens>(), grant = 1
+  while grant <= highest_plenty {
+    grants.push(Tokens(grant))
+    grant += max(grant / 10, 1)
+  }
+
+  grants
+}
+
+fn default_dues(typical_plenty: Int) -> List<Tokens> {
+  [0, 1, 2, 4].map(steps => Tokens(steps * typical_plenty.ceil_div(20)))
+}
+
+// A cap of the highest plenty or more would stop nobody.
+fn default_caps(typical_plenty: Int, highest_plenty: Int) -> List<Tokens?> {
   var caps: List<Tokens?> = [none]
-  for sixths in [4, 3, 2] { _ = caps.push_unique(Tokens((plenty * sixths).ceil_div(6))) }
+  for quarters in [5, 4, 3] {
+    cap = (typical_plenty * quarters).ceil_div(4)
+    if cap < highest_plenty { _ = caps.push_unique(Tokens(cap)) }
+  }
+
   caps
 }

@@ -37,14 +37,22 @@ test "the simplest policies come first, and no grant is above its cap" {
 
 test "the defaults follow the size of the families' reserves" {
   defaults = policies(circle_with(60), none, none, none)
-  expect Set.of(defaults.map(p => Int(p.grant))) == Set.of(List.filled_by(30, n => 2 * n + 2))
-  expect Set.of(defaults.map(p => p.dues)).keys() == [0, 2, 4, 8]
-  expect Set.of(defaults.map(p => policy.cap_text(p.cap))).keys() == ["none", "40", "30", "20"]
+  expect Set.of(defaults.map(p => Int(p.grant))).keys()
+    == List.filled_by(20, n => n + 1) + [22, 24, 26, 28, 30, 33, 36, 39, 42, 46, 50, 55, 60]
+  expect Set.of(defaults.map(p => p.dues)).keys() == [0, 3, 6, 12]
+  expect Set.of(defaults.map(p => policy.cap_text(p.cap))).keys() == ["none", "45"]
+}
+
+test "one family that never has enough doesn't make the defaults coarse" {
+  owls = circle_with(20).kinds[0]
+  circle = Circle { kinds: [Kind { ..owls, name: "Saint", families: 1, plenty: 65_535 }, owls] }
+  defaults = policies(circle, none, none, none)
+  expect defaults.has(Policy { grant: 7, dues: 1, cap: 25 })
 }
 
 test "every circle has some default policies, and none twice" (plenty: Tokens) {
   if plenty == 0 { return }  // A kind's plenty is above its reserve.
   defaults = policies(circle_with(plenty), none, none, none)
-  expect 1 <= defaults.size <= 480
+  expect 1 <= defaults.size <= 1600
   expect Set.of(defaults).size == defaults.size
 }
