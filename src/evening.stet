@@ -100,10 +100,17 @@ inline fn add_drop(edit counts: Counts, before: Row, after: Row) {
   for k in 0..lanes { counts[k] = counts[k] +% u32(before[k] -% after[k]) }
 }
 
+spec fn supply(groups: [Group], k: Int) -> Int {
+  groups.sum(group => group.balances.sum(balance => Int(balance.get(k) else 0)))
+}
+
 // Matches requests with sitters, and moves one token for each match. `moods` has a list for each
 // group, with a mood for each of its families, or none if they aren't free.
 pub simd fn play(edit groups: [Group], moods: [List<Mood>], cap: Tokens) {
   require groups.size == moods.size
+
+  // Trading never changes the supply.
+  tested claim every k in 0..lanes { supply(groups, k) == supply(old groups, k) }
 
   var (going_out, sitting) = open_lotteries(groups, moods, cap)
   for kind, edit group in groups {

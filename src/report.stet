@@ -51,8 +51,13 @@ fn Study.conclusion(self, featured: Outcome, is_recommended: Bool) -> Text {
 
 fn describe(policy: Policy) -> Text {
   grant = Int(policy.grant).with_noun("token", "tokens")
-  dues = if policy.dues == 0 { "no dues" } else { "dues of {policy.dues} a year" }
-  cap = if policy.cap is some(limit) { "a cap of {limit}" } else { "no cap" }
+  dues = if policy.dues == 0 {
+    "no dues"
+  } else {
+    "dues of {Int(policy.dues).with_commas()} a year"
+  }
+
+  cap = if policy.cap is some(limit) { "a cap of {Int(limit).with_commas()}" } else { "no cap" }
   "a grant of {grant}, {dues} and {cap}"
 }
 

@@ -1,0 +1,56 @@
+#!/bin/sh
+# Runs the built program at each of its limits, on circles whose answers can be worked out by hand.
+set -eu
+
+# Prints a kind that's free on Fridays: name, families, wish_percent, sit_percent, reserve, plenty.
+kind() {
+  printf '{"name": "%s", "families": %s, "free_evenings": ["fri"], "wish_percent": %s,
+    "sit_percent": %s, "reserve": %s, "plenty": %s}' "$@"
+}
+
+run() {
+  "$PROGRAM" circle.json --caps none --min-success 0 "$@" > out
+}
+
+expect_text() {
+  grep -qF -- "$1" out || { echo "expected '$1', but got: $(head -40 out)"; exit 1; }
+}
+
+# The most families, with nearly the most tokens. Each sitter has room for 13 more, so each goer
+# gets 13 of its 52 wishes, on average.
+echo "{\"kinds\": [$(kind Goers 32767 100 0 0 1), $(kind Sitters 32767 0 100 65534 65535),
+  $(kind Hermit 1 0 0 0 1)]}" > circle.json
+run --grants 65522 --dues 0 --years 1 --trials 33
+expect_text 'which is 25.0% of its wishes'
+expect_text '141,701,480,910 granted - 0 in dues - 0 departed = 141,701,480,910 held'
+
+# The largest dues take all of the largest grants. A sitter is full in the first week, and keeps the
+# 51 tokens that it earns in the others.
+run --grants 65535 --dues 65535 --years 1 --trials 1
+expect_text 'a grant of 65,535 tokens, dues of 65,535 a year and no cap'
+expect_text '4,294,836,225 granted - 4,293,165,108 in dues - 0 departed = 1,671,117 held'
+
+# The most kinds.
+{
+  echo '{"kinds": ['
+  n=1
+  while [ "$n" -lt 65535 ]; do
+    kind "Goer $n" 1 100 0 0 1
+    echo ,
+    n=$((n + 1))
+  done
+  kind Sitter 1 0 100 99 100
+  echo ']}'
+} > circle.json
+run --grants 5 --dues 0 --years 1 --trials 1
+grep -Eq '^Sitter +1 +0\.0 +52\.0 ' out || { echo 'the one sitter should sit every week'; exit 1; }
+
+# The most years, the most trials, and every grant.
+echo "{\"kinds\": [$(kind Goer 1 100 0 0 1), $(kind Sitter 1 0 100 65534 65535)]}" > circle.json
+run --grants 26000 --dues 0 --years 1000 --trials 32
+expect_text 'which is 50.0% of its wishes'
+run --grants 13 --dues 0 --years 1 --trials 1000000
+expect_text 'which is 25.0% of its wishes'
+expect_text '26,000,000 granted - 0 in dues - 0 departed = 26,000,000 held'
+run --grants 0-65535 --dues 0 --years 1 --trials 1
+expect_text 'Recommended: a grant of 52 tokens, no dues and no cap.'
