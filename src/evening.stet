@@ -33,12 +33,16 @@ inline fn choose(balance: Tokens, mood: Mood, k: Size, cap: Tokens) -> Choice {
 // selection sampling). Both numbers count down.
 type Lottery { entrants: Row, places: Row }
 
+spec fn Lottery.has_room_for_all(self, k: Int) -> Bool {
+  0 <= k < lanes and 0 < @entrants[k] <= @places[k]
+}
+
 // The counts never wrap, since every entrant was counted first. The wrapping operators here and
 // below only keep guards out of the vector loops.
 inline fn Lottery.draw(edit self, k: Size, has_entered: Bool, ticket: u16) -> Bool {
   require k < lanes
   claim if result { has_entered and old @places[k] > 0 }
-  claim if has_entered and 0 < old @entrants[k] <= old @places[k] { result }
+  claim if has_entered and (old self).has_room_for_all(k) { result }
 
   wins = has_entered & (below(ticket, @entrants[k]) < @places[k])
   @entrants[k] = @entrants[k] -% u16(has_entered)
@@ -88,6 +92,12 @@ inline fn take_turn(
   }
 
   claim if not (result.goes_out or result.sits) { balance == old balance }
+
+  // A willing family is never turned away while there's a place for everyone in its lottery.
+  claim if old balance > mood.keeps[k] and (old going_out).has_room_for_all(k) { result.goes_out }
+  claim if old balance <= mood.keeps[k] and old balance < min(cap, mood.sits_below[k]) {
+    if (old sitting).has_room_for_all(k) { result.sits }
+  }
 
   choice = choose(balance, mood, k, cap)
   goes_out = going_out.draw(k, choice.asks, mood.ticket[k])

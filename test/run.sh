@@ -21,7 +21,15 @@ expect_text() {
 examples=$(dirname "$0")/../examples
 
 expect_exit 0 "$PROGRAM" "$examples/maple-street.json"
-expect_text out 'Recommended: a grant of'
+expect_text out 'Recommended: a grant of 10 tokens, no dues and no cap.'
+
+# The report is the same on every run, however the work is shared among the cores.
+mv out first
+expect_exit 0 "$PROGRAM" - < "$examples/maple-street.json"
+diff first out
+
+expect_exit 1 "$PROGRAM" "$examples/maple-street.json" --min-success 80
+expect_text out 'No recommendation'
 
 expect_exit 2 "$PROGRAM" missing
 expect_text err 'no such file or folder'
