@@ -7,7 +7,8 @@
   counted, a circle in which everyone hoards would look perfect.
 - **Must each single trial meet the minimum?** "In the trials" is read as all the trials and years
   taken together, for each kind of family. Otherwise one unlucky trial would reject a policy, and
-  asking for more trials would make every policy look worse.
+  asking for more trials would make every policy look worse. The report shows each kind's worst trial,
+  and each year's rate, so that the organizer can see what the average hides.
 - **Where do dues go?** SPEC.md lists them as changing the supply, so they leave circulation, and
   aren't paid out again to officers.
 
@@ -20,3 +21,19 @@
 5. A recommended policy meets the minimum success rate for every kind of family, and no other policy
    that does gives more evenings out.
 6. The comparison is fair: every policy faces the same luck, and the same seed gives the same report.
+
+## Other rules that a user would notice
+
+- A year is 52 weeks. After each Sunday, that week's share of the dues is collected, and then families
+  leave. Shares are whole tokens, so dues of 1 fall in the year's last week.
+- A family that can't pay its dues pays what it has, and owes nothing.
+- A family that asked for a sitter and found none doesn't sit that evening. One that hoarded may.
+- A sitter sits for one family an evening, and can sit for any family.
+- A kind that never wishes to go out has a success rate of 100%.
+- Success rates are shown rounded down, and are compared with the minimum exactly.
+- Of policies that tie, the one with the lowest dues wins, then the loosest cap, then the lowest grant.
+- If no policy is good enough, the report shows the one whose worst-served kind does best.
+- A combination whose grant is above its cap is skipped. If all are, the command is refused.
+- By default, grants run from 1 to the highest `plenty`, rising by about a tenth. Dues are 0, 1, 2 and
+  4 twentieths of the median family's `plenty`. Caps are none, and 5/4, 4/4 and 3/4 of that median,
+  where that's below the highest `plenty`. Fractions round up, for dues before multiplying.
