@@ -28,6 +28,12 @@ mv out first
 expect_exit 0 "$PROGRAM" - < "$examples/maple-street.json"
 diff first out
 
+# This is slow/study.sh with fewer trials and years. The checksum is from before the tuning.
+expect_exit 0 "$PROGRAM" "$examples/large-circle.json" \
+  --grants 1-30 --dues 0-6 --caps none,15,20,25,30 --trials 33 --years 2 --all
+cksum < out > checksum
+expect_text checksum '1684422318 72167'
+
 expect_exit 1 "$PROGRAM" "$examples/maple-street.json" --min-success 80
 expect_text out 'No recommendation'
 
