@@ -46,9 +46,11 @@ fn main() -> u8 {
 
   experiment = Experiment { years: options.years, trials: options.trials, seed: options.seed }
   outcomes = simulation.run(described, policies, experiment)
-  recommended = verdict.recommend(outcomes, options.min_success)
-  study = Study { circle: described, experiment, minimum: options.min_success, outcomes }
-  io.write_stdout(report.write(study, recommended, options.all)) catch e {
+  summaries = outcomes.map(outcome => outcome.summary())
+  recommended = verdict.recommend(summaries, options.min_success)
+  featured = outcomes[recommended else verdict.fairest(summaries)]
+  study = Study { circle: described, experiment, minimum: options.min_success, summaries }
+  io.write_stdout(report.write(study, featured, recommended is not none, options.all)) catch e {
     return io.report(exit_lost_output, "sitters: the report is incomplete: {e}")
   }
 

@@ -62,22 +62,33 @@ pub fn Outcome.add(edit self, other: Outcome) {
   @ledger.add(other.ledger)
 }
 
-pub fn Outcome.outings(self) -> Int { @kinds.sum(kind => kind.evenings.outings) }
+pub fn Outcome.final_supply(self) -> Int { @years[@years.size - 1].supply }
+
+// All that's needed to compare a policy with others. The report shows only one Outcome in full.
+pub data Summary { policy: Policy, kinds: List<Rate>, requests: Int = 0, final_supply: Int = 0 }
+
+pub fn Outcome.summary(self) -> Summary {
+  Summary {
+    policy: @policy,
+    kinds: @kinds.map(kind => kind.evenings.rate()),
+    requests: @kinds.sum(kind => kind.evenings.requests),
+    final_supply: @final_supply(),
+  }
+}
+
+pub fn Summary.outings(self) -> Int { @kinds.sum(kind => kind.outings) }
+
+// Returns the success rate of all the families together.
+pub fn Summary.rate(self) -> Rate {
+  Rate { outings: @outings(), wishes: @kinds.sum(kind => kind.wishes) }
+}
 
 // Returns the success rate of the kind that does worst.
-pub fn Outcome.lowest_rate(self) -> Rate {
+pub fn Summary.lowest_rate(self) -> Rate {
   var lowest = Rate {}
   for kind in @kinds {
-    if kind.evenings.rate().is_below(lowest) { lowest = kind.evenings.rate() }
+    if kind.is_below(lowest) { lowest = kind }
   }
 
   lowest
 }
-
-pub fn Outcome.evenings(self) -> Evenings {
-  var total = Evenings {}
-  for kind in @kinds { total.add(kind.evenings) }
-  total
-}
-
-pub fn Outcome.final_supply(self) -> Int { @years[@years.size - 1].supply }

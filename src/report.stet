@@ -1,25 +1,23 @@
 // Words and tables for the organizer.
 import unicode { Align }
 import ./circle { Circle, Percent }
-import ./outcome { Evenings, Outcome, Rate }
+import ./outcome { Outcome, Rate, Summary }
 import ./policy { Policy }
 import ./simulation { Experiment }
 import ./verdict
 
-pub data Study { circle: Circle, experiment: Experiment, minimum: Percent, outcomes: List<Outcome> }
-  where not outcomes.is_empty()
+pub data Study { circle: Circle, experiment: Experiment, minimum: Percent, summaries: [Summary] }
 
-// `recommended` is a position in the study's outcomes. If it's none, the fairest policy is shown.
-pub fn write(study: Study, recommended: Size?, lists_all: Bool) -> Text {
-  featured = study.outcomes[recommended else verdict.fairest(study.outcomes)]
+// `featured` is the outcome of the recommended policy, or of the fairest if none is recommended.
+pub fn write(study: Study, featured: Outcome, is_recommended: Bool, lists_all: Bool) -> Text {
   var sections: List<Text> = [
     study.introduction(),
-    study.conclusion(featured, recommended is not none),
+    study.conclusion(featured, is_recommended),
     study.kinds_section(featured),
     study.supply_section(featured),
   ]
   if lists_all {
-    sections.push(study.comparison("Every policy", study.outcomes, featured.policy))
+    sections.push(study.comparison("Every policy", study.summaries, featured.policy))
   } else {
     sections.append(study.one_change_at_a_time(featured.policy))
   }
@@ -31,14 +29,14 @@ fn Study.introduction(self) -> Text {
   families = @circle.families().with_noun("family", "families")
   years = @experiment.years.with_noun("year", "years")
   trials = @experiment.trials.with_noun("trial", "trials")
-  policies = @outcomes.size.with_noun("policy", "policies")
+  policies = @summaries.size.with_noun("policy", "policies")
   "{families} over {years}: {policies}, with {trials} each (seed {@experiment.seed}).\n"
 }
 
 fn Study.conclusion(self, featured: Outcome, is_recommended: Bool) -> Text {
-  evenings = featured.evenings()
-  outings = @per_year(evenings.outings, @circle.families())
-  success = success_text(evenings.rate())
+  rate = featured.summary().rate()
+  outings = @per_year(rate.outings, @circle.families())
+  success = success_text(rate)
   enjoyed = "A family enjoys {outings} evenings out a year, which is {success} of its wishes.\n"
   goal = "every kind of family {@minimum}% of its wishes"
   if is_recommended {
@@ -70,9 +68,9 @@ fn Study.kinds_section(self, featured: Outcome) -> Text {
     var row: List<Text> = [kind.name, "{kind.families}"]
     row.push(@per_year(evenings.wishes, kind.families))
     row.push(@per_year(evenings.sits, kind.families))
-    row.append(@evenings_cells(evenings, kind.families))
+    row.append(@evenings_cells(evenings.rate(), evenings.requests, kind.families))
     row.push(success_text(featured.kinds[index].worst_trial))
-    if not verdict.meets(evenings, @minimum) { row.push("left out") }
+    if not verdict.meets(evenings.rate(), @minimum) { row.push("left out") }
     rows.push(row)
   }
 
@@ -81,21 +79,21 @@ fn Study.kinds_section(self, featured: Outcome) -> Text {
 }
 
 // Returns the columns Out, Success, Hoarded and No sitter.
-fn Study.evenings_cells(self, evenings: Evenings, families: Int) -> List<Text> {
+fn Study.evenings_cells(self, rate: Rate, requests: Int, families: Int) -> List<Text> {
   [
-    @per_year(evenings.outings, families),
-    success_text(evenings.rate()),
-    share_text(evenings.wishes - evenings.requests, evenings.wishes),
-    share_text(evenings.requests - evenings.outings, evenings.wishes),
+    @per_year(rate.outings, families),
+    success_text(rate),
+    share_text(rate.wishes - requests, rate.wishes),
+    share_text(requests - rate.outings, rate.wishes),
   ]
 }
 
 // Compares the featured policy with those that differ from it in just one way.
 fn Study.one_change_at_a_time(self, featured: Policy) -> List<Text> {
   Policy { grant, dues, cap } = featured
-  by_grant = @outcomes.filter(other => other.policy.dues == dues and other.policy.cap == cap)
-  by_dues = @outcomes.filter(other => other.policy.grant == grant and other.policy.cap == cap)
-  by_cap = @outcomes.filter(other => other.policy.grant == grant and other.policy.dues == dues)
+  by_grant = @summaries.filter(other => other.policy.dues == dues and other.policy.cap == cap)
+  by_dues = @summaries.filter(other => other.policy.grant == grant and other.policy.cap == cap)
+  by_cap = @summaries.filter(other => other.policy.grant == grant and other.policy.dues == dues)
 
   var sections = List<Text>()
   if by_grant.size > 1 {
@@ -107,16 +105,16 @@ fn Study.one_change_at_a_time(self, featured: Policy) -> List<Text> {
   sections
 }
 
-fn Study.comparison(self, title: Str, outcomes: [Outcome], featured: Policy) -> Text {
+fn Study.comparison(self, title: Str, summaries: [Summary], featured: Policy) -> Text {
   var rows: List<List<Text>> = [
     ["", "Grant", "Dues", "Cap", "Tokens", "Out", "Success", "Hoarded", "No sitter", "Left out"],
   ]
-  for compared in outcomes {
+  for compared in summaries {
     Policy { grant, dues, cap } = compared.policy
     marker = if compared.policy == featured { ">" } else { "" }
     var row: List<Text> = [marker, "{grant}", "{dues}", policy.cap_text(cap)]
-    row.push(@per_family(compared.final_supply()))
-    row.append(@evenings_cells(compared.evenings(), @circle.families()))
+    row.push(@per_family(compared.final_supply))
+    row.append(@evenings_cells(compared.rate(), compared.requests, @circle.families()))
     if @left_out(compared) is some(names) { row.push(names) }
     rows.push(row)
   }
@@ -125,10 +123,10 @@ fn Study.comparison(self, title: Str, outcomes: [Outcome], featured: Policy) -> 
 }
 
 // Names the kinds that miss the minimum, if any do.
-fn Study.left_out(self, compared: Outcome) -> Text? {
+fn Study.left_out(self, compared: Summary) -> Text? {
   var names = List<Str>()
   for index, kind in @circle.kinds {
-    if not verdict.meets(compared.kinds[index].evenings, @minimum) { names.push(kind.name) }
+    if not verdict.meets(compared.kinds[index], @minimum) { names.push(kind.name) }
   }
 
   if names.is_empty() { return none }

@@ -1,48 +1,46 @@
 // Decides which policy to recommend.
 import ./circle { Percent }
-import ./outcome { Evenings, Outcome }
+import ./outcome { Rate, Summary }
 
 // This compares whole numbers, so 69.99% never passes for 70%.
-pub fn meets(evenings: Evenings, minimum: Percent) -> Bool {
-  i128(evenings.outings) * 100 >= i128(evenings.wishes) * minimum
+pub fn meets(rate: Rate, minimum: Percent) -> Bool {
+  i128(rate.outings) * 100 >= i128(rate.wishes) * minimum
 }
 
-pub fn serves_everyone(outcome: Outcome, minimum: Percent) -> Bool {
-  outcome.kinds.all(kind => meets(kind.evenings, minimum))
+pub fn serves_everyone(summary: Summary, minimum: Percent) -> Bool {
+  summary.kinds.all(kind => meets(kind, minimum))
 }
 
 // The claims are worded apart from the code above, so that one slip can't change both.
-spec fn leaves_a_kind_out(outcome: Outcome, minimum: Int) -> Bool {
-  any kind in outcome.kinds { 100 * kind.evenings.outings < minimum * kind.evenings.wishes }
+spec fn leaves_a_kind_out(summary: Summary, minimum: Int) -> Bool {
+  any kind in summary.kinds { 100 * kind.outings < minimum * kind.wishes }
 }
 
-spec fn evenings_enjoyed(outcome: Outcome) -> Int {
-  outcome.kinds.sum(kind => kind.evenings.outings)
-}
+spec fn evenings_enjoyed(summary: Summary) -> Int { summary.kinds.sum(kind => kind.outings) }
 
 // Returns the position of the policy to recommend. Of several that tie, it's the first.
-pub fn recommend(outcomes: [Outcome], minimum: Percent) -> Size? {
+pub fn recommend(summaries: [Summary], minimum: Percent) -> Size? {
   claim if result is some(best) {
-    best < outcomes.size and not leaves_a_kind_out(outcomes[best], minimum)
+    best < summaries.size and not leaves_a_kind_out(summaries[best], minimum)
   }
 
   // If any policy serves every kind, one is recommended, and none of them gives more evenings out.
-  claim every other in outcomes {
+  claim every other in summaries {
     leaves_a_kind_out(other, minimum)
-      or (result is some(best) and evenings_enjoyed(other) <= evenings_enjoyed(outcomes[best]))
+      or (result is some(best) and evenings_enjoyed(other) <= evenings_enjoyed(summaries[best]))
   }
 
   // Unless the minimum is 0, no kind that wants to go out is told to accept never going.
   claim if result is some(best) and minimum > 0 {
-    every kind in outcomes[best].kinds {
-      if kind.evenings.wishes > 0 { kind.evenings.outings > 0 }
+    every kind in summaries[best].kinds {
+      if kind.wishes > 0 { kind.outings > 0 }
     }
   }
 
   var best: Size? = none
-  for index, outcome in outcomes {
-    if not serves_everyone(outcome, minimum) { continue }
-    if best is some(leader) and outcomes[leader].outings() >= outcome.outings() { continue }
+  for index, summary in summaries {
+    if not serves_everyone(summary, minimum) { continue }
+    if best is some(leader) and summaries[leader].outings() >= summary.outings() { continue }
     best = index
   }
 
@@ -51,12 +49,12 @@ pub fn recommend(outcomes: [Outcome], minimum: Percent) -> Size? {
 
 // Returns the policy whose worst-served kind does best, which is what to show if none is good
 // enough.
-pub fn fairest(outcomes: [Outcome]) -> Size {
-  require not outcomes.is_empty()
+pub fn fairest(summaries: [Summary]) -> Size {
+  require not summaries.is_empty()
 
   var best: Size = 0
-  for index, outcome in outcomes {
-    if outcomes[best].lowest_rate().is_below(outcome.lowest_rate()) { best = index }
+  for index, summary in summaries {
+    if summaries[best].lowest_rate().is_below(summary.lowest_rate()) { best = index }
   }
 
   best

@@ -1,45 +1,43 @@
-import ./outcome { KindOutcome }
 import ./policy { Policy }
 
 // Each kind is given as (outings, wishes).
-fn outcome_of(kinds: [(Int, Int)]) -> Outcome {
-  Outcome {
+fn summary_of(kinds: [(Int, Int)]) -> Summary {
+  Summary {
     policy: Policy { grant: 0, dues: 0, cap: none },
-    kinds: kinds.map(((outings, wishes)) => KindOutcome { evenings: Evenings { outings, wishes } }),
-    years: [],
+    kinds: kinds.map(((outings, wishes)) => Rate { outings, wishes }),
   }
 }
 
 test "the most popular policy is passed over if it leaves one kind out" {
-  outcomes = [
-    outcome_of([(700, 1000), (9, 10)]),
-    outcome_of([(990, 1000), (6, 10)]),
-    outcome_of([(800, 1000), (7, 10)]),
+  summaries = [
+    summary_of([(700, 1000), (9, 10)]),
+    summary_of([(990, 1000), (6, 10)]),
+    summary_of([(800, 1000), (7, 10)]),
   ]
-  expect recommend(outcomes, 60) == 1
-  expect recommend(outcomes, 70) == 2
-  expect recommend(outcomes, 71) is none
+  expect recommend(summaries, 60) == 1
+  expect recommend(summaries, 70) == 2
+  expect recommend(summaries, 71) is none
 }
 
 test "a rate isn't rounded up to the minimum" {
-  expect recommend([outcome_of([(699_999, 1_000_000)])], 70) is none
-  expect recommend([outcome_of([(700_000, 1_000_000)])], 70) == 0
+  expect recommend([summary_of([(699_999, 1_000_000)])], 70) is none
+  expect recommend([summary_of([(700_000, 1_000_000)])], 70) == 0
 }
 
 test "a kind that never wishes to go out isn't left out" {
-  expect recommend([outcome_of([(0, 0), (5, 5)])], 100) == 0
+  expect recommend([summary_of([(0, 0), (5, 5)])], 100) == 0
 }
 
 test "a tie goes to the first policy, and no policies give no recommendation" {
-  expect recommend([outcome_of([(1, 9)]), outcome_of([(8, 9)]), outcome_of([(8, 9)])], 0) == 1
+  expect recommend([summary_of([(1, 9)]), summary_of([(8, 9)]), summary_of([(8, 9)])], 0) == 1
   expect recommend([], 0) is none
 }
 
 test "the fairest policy does the most for the kind that does worst" {
-  outcomes = [
-    outcome_of([(990, 1000), (3, 10), (0, 0)]),
-    outcome_of([(500, 1000), (6, 10), (0, 0)]),
-    outcome_of([(400, 1000), (9, 10), (0, 0)]),
+  summaries = [
+    summary_of([(990, 1000), (3, 10), (0, 0)]),
+    summary_of([(500, 1000), (6, 10), (0, 0)]),
+    summary_of([(400, 1000), (9, 10), (0, 0)]),
   ]
-  expect fairest(outcomes) == 1
+  expect fairest(summaries) == 1
 }
