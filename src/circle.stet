@@ -39,3 +39,7 @@ fn have_distinct_names(kinds: [Kind]) -> Bool {
 pub fn parse(source: [u8]) -> Circle { json.decode_strict<Circle>(source) }
 
 pub fn Circle.families(self) -> Int { @kinds.sum(kind => kind.families) }
+
+pub fn Circle.highest_plenty(self) -> Tokens {
+  @kinds.map(kind => kind.plenty).max() else panic("a circle has a kind")
+}

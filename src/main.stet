@@ -5,6 +5,7 @@ import ./circle { Circle, Percent }
 import ./grid
 import ./report { Study }
 import ./simulation { Experiment }
+import ./survey
 import ./verdict
 
 // Finds how many tokens keep a babysitting circle willing both to sit and to go out.
@@ -45,10 +46,10 @@ fn main() -> u8 {
   }
 
   experiment = Experiment { years: options.years, trials: options.trials, seed: options.seed }
-  outcomes = simulation.run(described, policies, experiment)
-  summaries = outcomes.map(outcome => outcome.summary())
+  surveyed = survey.run(described, policies, experiment)
+  summaries = surveyed.summaries
   recommended = verdict.recommend(summaries, options.min_success)
-  featured = outcomes[recommended else verdict.fairest(summaries)]
+  featured = surveyed.outcome(recommended else verdict.fairest(summaries))
   study = Study { circle: described, experiment, minimum: options.min_success, summaries }
   io.write_stdout(report.write(study, featured, recommended is not none, options.all)) catch e {
     return io.report(exit_lost_output, "sitters: the report is incomplete: {e}")
