@@ -38,6 +38,27 @@ pub inline fn Dice.roll(edit self) -> Row {
   rolls
 }
 
+pub simd fn Dice.skip(edit self, rolls: Size) {
+  var rolling = self  // A local copy stays in registers.
+  for _ in 0..rolls { _ = rolling.roll() }
+  self = rolling
+}
+
+// Returns dice whose lane k goes on from this lane of `sources[k]`. Any other lanes are of no use.
+pub fn Dice.gather(sources: [Dice], lane: Size) -> Dice {
+  require sources.size <= lanes, lane < lanes
+
+  var dice = Dice { a: [0; lanes], b: [0; lanes], c: [0; lanes], counter: [0; lanes] }
+  for k, source in sources {
+    dice.a[k] = source.a[lane]
+    dice.b[k] = source.b[lane]
+    dice.c[k] = source.c[lane]
+    dice.counter[k] = source.counter[lane]
+  }
+
+  dice
+}
+
 // Turns a roll into a number in 0..n, or 0 if n is 0. Each has its fair chance to within 1/65,536.
 pub inline fn below(roll: u16, n: u16) -> u16 {
   claim result < n or result == n == 0

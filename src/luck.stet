@@ -13,6 +13,31 @@ pub data Mood {
   ticket: Row,      // Its roll in the lottery, if there are too many requests or too many offers.
 }
 
+pub inline fn Mood.wants_out(self, k: Size) -> Bool {
+  require k < lanes
+
+  @keeps[k] != keeps_everything
+}
+
+const rolls_per_mood = 5
+
+pub inline fn draw_mood(edit dice: Dice, kind: Kind) -> Mood {
+  wish = dice.roll()
+  thrift = dice.roll()
+  energy = dice.roll()
+  ambition = dice.roll()
+  var mood = Mood { keeps: [0; lanes], sits_below: [0; lanes], ticket: dice.roll() }
+  for k in 0..lanes {
+    wants_out = below(wish[k], 100) < kind.wish_percent
+    can_sit = below(energy[k], 100) < kind.sit_percent
+    enough = kind.plenty - below(ambition[k], kind.plenty - kind.reserve)
+    mood.keeps[k] = if wants_out { below(thrift[k], kind.reserve) } else { keeps_everything }
+    mood.sits_below[k] = if can_sit { enough } else { 0 }
+  }
+
+  mood
+}
+
 // Replaces `moods` with one for each family of this kind, or with none if they aren't free on this
 // day. Returns how many of them wish to go out in each trial, whether or not they can afford it.
 pub simd fn draw_moods(edit dice: Dice, kind: Kind, day: Weekday, edit moods: List<Mood>) -> Row {
@@ -22,20 +47,8 @@ pub simd fn draw_moods(edit dice: Dice, kind: Kind, day: Weekday, edit moods: Li
 
   var rolling = dice  // A local copy stays in registers.
   for _ in 0..kind.families {
-    wish = rolling.roll()
-    thrift = rolling.roll()
-    energy = rolling.roll()
-    ambition = rolling.roll()
-    var mood = Mood { keeps: [0; lanes], sits_below: [0; lanes], ticket: rolling.roll() }
-    for k in 0..lanes {
-      wants_out = below(wish[k], 100) < kind.wish_percent
-      can_sit = below(energy[k], 100) < kind.sit_percent
-      enough = kind.plenty - below(ambition[k], kind.plenty - kind.reserve)
-      mood.keeps[k] = if wants_out { below(thrift[k], kind.reserve) } else { keeps_everything }
-      mood.sits_below[k] = if can_sit { enough } else { 0 }
-      wishes[k] += u16(wants_out)
-    }
-
+    mood = draw_mood(edit rolling, kind)
+    for k in 0..lanes { wishes[k] += u16(mood.wants_out(k)) }
     moods.push(mood)
   }
 
@@ -45,6 +58,8 @@ pub simd fn draw_moods(edit dice: Dice, kind: Kind, day: Weekday, edit moods: Li
 
 // A family leaves one trial's circle, and a new family of the same kind takes its place.
 pub data Departure { kind: Size, family: Size, lane: Size }
+
+const rolls_per_departure = 2
 
 // Replaces `departures` with those of one week.
 pub simd fn draw_departures(edit dice: Dice, kinds: [Kind], edit departures: List<Departure>) {
@@ -67,4 +82,13 @@ pub simd fn draw_departures(edit dice: Dice, kinds: [Kind], edit departures: Lis
       }
     }
   }
+}
+
+// A week takes this many rolls, whatever they come up as.
+pub fn rolls_per_week(kinds: [Kind]) -> Size {
+  kinds.sum(kind => {
+    moods = Weekday.all.count(day => kind.free_evenings.has(day))
+    departures = Int(kind.stays_years is not none)
+    kind.families * (moods * rolls_per_mood + departures * rolls_per_departure)
+  })
 }

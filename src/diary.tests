@@ -1,0 +1,74 @@
+import ./circle { Percent }
+
+const owls = Kind {
+  name: "Owls",
+  families: 70,
+  free_evenings: [:fri, :sat, :fri],
+  wish_percent: 40,
+  sit_percent: 70,
+  reserve: 3,
+  plenty: 9,
+  stays_years: 1,
+}
+
+const larks = Kind {
+  name: "Larks",
+  families: 185,
+  free_evenings: [:sat, :sun],
+  wish_percent: 15,
+  sit_percent: 90,
+  reserve: 254,
+  plenty: 255,
+}
+
+test "a circle fits if its families and their plenty fit in a byte" {
+  expect fits(Circle { kinds: [owls, larks] })
+  expect not fits(Circle { kinds: [owls, Kind { ..larks, families: 186 }] })
+  expect not fits(Circle { kinds: [owls, Kind { ..larks, plenty: 256 }] })
+}
+
+type Lane = Int where 0 <= it < lanes
+type Weeks = Int where 1 <= it <= 4
+
+test "a diary has the luck that its trial would draw one week after another" (
+  seed: Int,
+  lane: Lane,
+  weeks: Weeks,
+  wish_percent: Percent,
+) {
+  kinds: List<Kind> = [owls, Kind { ..larks, wish_percent }]
+  var dice = Dice(seed, 0), diary = Diary(Circle { kinds })
+  diary.draw(kinds, week_starts(dice, kinds, weeks), lane)
+
+  var moods = List<Mood>(), departures = List<Departure>(), wishes = [0, 0]
+  for week in 0..weeks {
+    for day in Weekday.all {
+      var askers = List<Entrant>(), sitters = List<Entrant>()
+      for index, kind in kinds {
+        wishes[index] += luck.draw_moods(edit dice, kind, day, edit moods)[lane]
+        for number, mood in moods {
+          keeps = Int(mood.keeps[lane])
+          entrant = Entrant {
+            ticket: mood.ticket[lane],
+            keeps: u8(min(keeps, 255)),
+            sits_below: u8(min(Int(mood.sits_below[lane]), keeps + 1)),
+            family: u8(index * owls.families + number),
+            kind: u8(index),
+          }
+
+          if entrant.might_ask() { askers.push(entrant) }
+          if entrant.might_offer() { sitters.push(entrant) }
+        }
+      }
+
+      expect diary.askers(week, day) == askers
+      expect diary.sitters(week, day) == sitters
+    }
+
+    luck.draw_departures(edit dice, kinds, edit departures)
+    expect diary.departures.filter(left => left.lane == week).map(left => left.family)
+      == departures.filter(left => left.lane == lane).map(left => left.family)
+  }
+
+  expect diary.wishes == wishes
+}
