@@ -1,4 +1,5 @@
 import ./circle { Percent }
+import ./luck { Mood }
 
 const owls = Kind {
   name: "Owls",
@@ -37,7 +38,7 @@ test "a diary has the luck that its trial would draw one week after another" (
   wish_percent: Percent,
 ) {
   kinds: List<Kind> = [owls, Kind { ..larks, wish_percent }]
-  var dice = Dice(seed, 0), diary = Diary(Circle { kinds })
+  var dice = Dice(seed, 0), diary = Diary(kinds)
   diary.draw(kinds, week_starts(dice, kinds, weeks), lane)
 
   var moods = List<Mood>(), departures = List<Departure>(), wishes = [0, 0]
@@ -53,7 +54,6 @@ test "a diary has the luck that its trial would draw one week after another" (
             keeps: u8(min(keeps, 255)),
             sits_below: u8(min(Int(mood.sits_below[lane]), keeps + 1)),
             family: u8(index * owls.families + number),
-            kind: u8(index),
           }
 
           if entrant.might_ask() { askers.push(entrant) }
@@ -66,8 +66,8 @@ test "a diary has the luck that its trial would draw one week after another" (
     }
 
     luck.draw_departures(edit dice, kinds, edit departures)
-    expect diary.departures.filter(left => left.lane == week).map(left => left.family)
-      == departures.filter(left => left.lane == lane).map(left => left.family)
+    expect diary.leavers(week)
+      == departures.filter(left => left.lane == lane).map(left => u8(left.family))
   }
 
   expect diary.wishes == wishes

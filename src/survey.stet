@@ -3,12 +3,17 @@ import ./circle { Circle, Tokens }
 import ./outcome { Outcome, Summary }
 import ./policy { Policy }
 import ./simulation { Experiment }
+import ./sweep
 
 pub type Survey {
   pub readonly summaries: List<Summary>,  // One for each policy, in order.
-  highest_plenty: Tokens,
-  outcomes: List<Outcome>,  // One for each policy that was played.
+  circle: Circle,
+  experiment: Experiment,
+  outcomes: List<Outcome>,  // One for each policy that was played in full.
 }
+
+// With fewer policies than this, most of a sweep's lanes would be empty.
+const min_policies_to_sweep = 32
 
 pub fn run(circle: Circle, policies: [Policy], experiment: Experiment) -> Survey {
   highest_plenty = circle.highest_plenty()
@@ -17,12 +22,20 @@ pub fn run(circle: Circle, policies: [Policy], experiment: Experiment) -> Survey
     positions.get_or_insert(simplified(policy, highest_plenty), positions.size)
   })
 
-  outcomes = simulation.run(circle, positions.keys(), experiment)
+  distinct = positions.keys()
+  var outcomes = List<Outcome>()
+  played = if distinct.size >= min_policies_to_sweep and sweep.fits(circle, distinct) {
+    sweep.run(circle, distinct, experiment)
+  } else {
+    outcomes = simulation.run(circle, distinct, experiment)
+    outcomes.map(outcome => outcome.summary())
+  }
+
   summaries = List.filled_by(policies.size, index => {
-    Summary { ..outcomes[played_as[index]].summary(), policy: policies[index] }
+    Summary { ..played[played_as[index]], policy: policies[index] }
   })
 
-  Survey { summaries, highest_plenty, outcomes }
+  Survey { summaries, circle, experiment, outcomes }
 }
 
 // Drops a cap that stops nobody, since no family sits once it has plenty.
@@ -30,10 +43,15 @@ fn simplified(policy: Policy, highest_plenty: Tokens) -> Policy {
   if policy.ceiling() >= highest_plenty { Policy { ..policy, cap: none } } else { policy }
 }
 
-// Returns the outcome of the policy at this position.
+// Returns the outcome of the policy at this position. After a sweep, that means playing it again.
 pub fn Survey.outcome(self, index: Size) -> Outcome {
   policy = @summaries[index].policy
-  played = simplified(policy, @highest_plenty)
-  outcome = @outcomes.first_where(other => other.policy == played) else panic("it was played")
-  Outcome { ..outcome, policy }
+  played = simplified(policy, @circle.highest_plenty())
+  if @outcomes.first_where(other => other.policy == played) is some(outcome) {
+    return Outcome { ..outcome, policy }
+  }
+
+  outcome = simulation.run(@circle, [policy], @experiment)[0]
+  if outcome.summary() != @summaries[index] { panic("the two simulations disagree") }
+  outcome
 }

@@ -35,3 +35,15 @@ test "caps on either side of the highest plenty have the plain version's outcome
 
   expect survey.summaries[1].kinds != survey.summaries[2].kinds
 }
+
+test "many policies have the same outcomes, whether or not they fit in bytes" {
+  (plenty, highest_grant) = each((255, 255), (256, 255), (255, 256))
+  circle = Circle { kinds: [owls, Kind { ..larks, plenty: u16(plenty) }] }
+  policies = List.filled_by(200, n => Policy { grant: u16(highest_grant - n), dues: 9, cap: 300 })
+  experiment = Experiment { years: 1, trials: 2, seed: 1 }
+  survey = run(circle, policies, experiment)
+  expected = simulation.run(circle, policies, experiment)
+  expect survey.outcomes.is_empty() == (plenty == 255 and highest_grant == 255)
+  expect survey.summaries == expected.map(outcome => outcome.summary())
+  expect survey.outcome(199) == expected[199]
+}

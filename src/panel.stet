@@ -1,0 +1,162 @@
+// The accounts of many policies in one trial, with a policy in each lane.
+import hint
+import ./circle { Kind, Weekday, weeks_per_year }
+import ./diary { Diary }
+import ./exchange { Block, Row, Tally, lanes, rows }
+import ./policy { Policy }
+
+pub const max_policies = rows * lanes
+
+// A count for each policy. It has room for all the evenings of the longest trial.
+pub type Counts = [u32; max_policies]
+
+const zeros: Block = [[0; lanes]; rows]
+
+pub fn fits(policy: Policy) -> Bool { policy.grant <= u8.max_value() }
+
+// What one row of policies collects from each family.
+data Installment { row: Size, due: Row }
+
+// The policies, as a byte for each. Lanes past the last one never have a token.
+pub type Rules { grants: Block, caps: Block, dues_by_week: List<List<Installment>> }
+
+pub fn Rules.new(policies: [Policy]) -> Rules {
+  require policies.size <= max_policies
+
+  var grants = copy zeros, caps = copy zeros
+  for index, policy in policies {
+    grants[index / lanes][index % lanes] = u8(policy.grant)
+    caps[index / lanes][index % lanes] = diary.as_byte(policy.ceiling())
+  }
+
+  Rules {
+    grants,
+    caps,
+    dues_by_week: List.filled_by(weeks_per_year, week => installments(policies, week)),
+  }
+}
+
+fn installments(policies: [Policy], week: Size) -> List<Installment> {
+  var found = List<Installment>()
+  for row, row_policies in policies.chunks(lanes) {
+    var due: Row = [0; lanes]
+    for k, policy in row_policies { due[k] = diary.as_byte(policy.dues_in_week(week)) }
+    if due != [0; lanes] { found.push(Installment { row, due }) }
+  }
+
+  found
+}
+
+// The counts are complete at the end of each year.
+pub type Panel {
+  pub readonly outings: List<Counts>,  // For each kind.
+  pub readonly requests: Counts = [0; max_policies],
+  pub readonly supply: Counts,  // The grants, less the dues and departures.
+  kinds: List<u8>,              // Each family's kind.
+  balances: List<Block>,        // Each family's, and then the spare blocks that an evening needs.
+  recent: Tally,
+  recent_askers: Size = 0,
+  week_of_year: Size = 0,
+}
+
+pub fn Panel.new(kinds: [Kind], rules: Rules) -> Panel {
+  var family_kinds = List<u8>()
+  for index, kind in kinds { family_kinds.grow_by(kind.families, u8(index)) }
+
+  var supply: Counts = [0; max_policies]
+  for index, edit granted in supply {
+    granted = u32(family_kinds.size * rules.grants[index / lanes][index % lanes])
+  }
+
+  Panel {
+    outings: List.filled(kinds.size, [u32(0); max_policies]),
+    supply,
+    balances: List.filled(2 * family_kinds.size, rules.grants),
+    kinds: family_kinds,
+    recent: Tally { outings: List.filled(kinds.size, zeros) },
+  }
+}
+
+// Plays the weeks that are in the diary.
+pub fn Panel.play(edit self, rules: Rules, diary: Diary) {
+  for week in 0..diary.weeks {
+    @play_evenings(rules.caps, diary, week)
+    for installment in rules.dues_by_week[@week_of_year] { @collect(installment) }
+    for family in diary.leavers(week) { @replace_family(family, rules.grants) }
+    @week_of_year = (@week_of_year + 1) % weeks_per_year
+    if @week_of_year == 0 { @close_year() }
+  }
+}
+
+simd fn Panel.play_evenings(edit self, caps: Block, diary: Diary, week: Size) {
+  ceilings = caps  // A local copy stays in registers.
+  for day in Weekday.all {
+    askers = diary.askers(week, day)
+    if @recent_askers + askers.size > u8.max_value() { @empty_tally() }
+    @recent_askers += askers.size
+    exchange.play(edit @balances, @kinds, askers, diary.sitters(week, day), ceilings, edit @recent)
+  }
+}
+
+simd fn Panel.empty_tally(edit self) {
+  hint.no_inline()
+  for kind, edit outings in @recent.outings { move_counts(edit outings, edit @outings[kind]) }
+  move_counts(edit @recent.requests, edit @requests)
+  @recent_askers = 0
+}
+
+inline fn move_counts(edit from: Block, edit to: Counts) {
+  for row in 0..rows {
+    counts = from[row]
+    for k in 0..lanes { to[row * lanes + k] = to[row * lanes + k] +% u32(counts[k]) }
+    from[row] = [0; lanes]
+  }
+}
+
+// A family that's short pays what it has, and owes nothing.
+simd fn Panel.collect(edit self, installment: Installment) {
+  Installment { row, due } = installment
+  var collected = [u16(0); lanes]  // It has room for 255 tokens from each of 255 families.
+  for edit block in @balances[..@kinds.size] {
+    var balance = block[row]
+    for k in 0..lanes {
+      paid = min(balance[k], due[k])
+      balance[k] -= paid
+      collected[k] = collected[k] +% u16(paid)
+    }
+
+    block[row] = balance
+  }
+
+  for k in 0..lanes { @supply[row * lanes + k] -= u32(collected[k]) }
+}
+
+// The leaving family's tokens go with it, and the newcomer gets a grant.
+simd fn Panel.replace_family(edit self, family: Size, grants: Block) {
+  for row in 0..rows {
+    balance = @balances[family][row]
+    for k in 0..lanes {
+      @supply[row * lanes + k] = @supply[row * lanes + k] +% u32(grants[row][k]) -% u32(balance[k])
+    }
+  }
+
+  @balances[family] = grants
+}
+
+// Audits every policy. A report is never made from books that don't balance.
+simd fn Panel.close_year(edit self) {
+  @empty_tally()
+  for row in 0..rows {
+    var held = [u16(0); lanes]
+    for block in @balances[..@kinds.size] {
+      balance = block[row]
+      for k in 0..lanes { held[k] = held[k] +% u16(balance[k]) }
+    }
+
+    var stray: u32 = 0
+    for k in 0..lanes { stray |= u32(held[k]) ^ @supply[row * lanes + k] }
+    if stray != 0 { panic("the token supply doesn't reconcile") }
+  }
+
+  if @recent.unpaid != [0; lanes] { panic("the evenings out don't match the sits") }
+}

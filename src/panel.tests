@@ -1,0 +1,27 @@
+import sim
+import tasks
+
+const owls = Kind {
+  name: "Owls",
+  families: 2,
+  free_evenings: [:fri],
+  wish_percent: 50,
+  sit_percent: 50,
+  reserve: 4,
+  plenty: 10,
+}
+
+fn audit(take audited: Panel) { audited.close_year() }
+
+test "the audit notices one stray token, or one unpaid evening" {
+  var owls_panel = Panel([owls], Rules([Policy { grant: 3, dues: 0, cap: none }]))
+  audit(owls_panel)
+  if each(true, false) {
+    owls_panel.balances[1][rows - 1][lanes - 1] += 1
+  } else {
+    owls_panel.recent.unpaid[lanes - 1] = 1
+  }
+
+  sim.allow_panics(1)
+  expect tasks.isolated(() => audit(owls_panel)) fails tasks.StopReport { .. }
+}

@@ -1,0 +1,94 @@
+import random
+import ./circle { Tokens, Weekday }
+import ./plain
+
+const maple_street: [u8] = embed "../examples/maple-street.json"
+
+// Checks every `step`th policy against the plain version.
+fn expect_plain_summaries(kinds: [Kind], policies: [Policy], experiment: Experiment, step: Size) {
+  Experiment { years, trials, seed } = experiment
+  summaries = run(Circle { kinds }, policies, experiment)
+  expect summaries.map(summary => summary.policy) == policies
+  for index in 0..policies.size by step {
+    expect summaries[index]
+      == plain.simulate_plainly(kinds, policies[index], years, trials, seed).summary()
+  }
+}
+
+test "the example matches the plain version, with more policies than a panel holds" {
+  policies = List.filled_by(330, n => {
+    Policy { grant: u16(n % 15 + 1), dues: u16(n / 15 % 7), cap: u16(15 + n / 105 * 5) }
+  })
+
+  experiment = Experiment { years: 2, trials: 1, seed: 1 }
+  expect_plain_summaries(circle.parse(maple_street).kinds, policies, experiment, 29)
+}
+
+const owls = Kind {
+  name: "Owls",
+  families: 3,
+  free_evenings: [:fri, :sat],
+  wish_percent: 40,
+  sit_percent: 70,
+  reserve: 3,
+  plenty: 9,
+  stays_years: 2,
+}
+
+test "the totals match the plain version's, over a full vector of trials and part of another" {
+  policies = [Policy { grant: 4, dues: 0, cap: none }, Policy { grant: 5, dues: 3, cap: 7 }]
+  expect_plain_summaries([owls], policies, Experiment { years: 1, trials: 35, seed: 1 }, 1)
+}
+
+test "the totals match the plain version's, when families and tokens fill a byte" {
+  kind = Kind {
+    ..owls,
+    families: 255,
+    wish_percent: each(u16(50), 100),
+    sit_percent: 100,
+    reserve: 254,
+    plenty: 255,
+  }
+
+  policies = [
+    Policy { grant: 255, dues: 65_535, cap: none },
+    Policy { grant: 255, dues: 52, cap: 256 },
+    Policy { grant: 254, dues: 0, cap: 255 },
+    Policy { grant: 128, dues: 0, cap: 129 },
+  ]
+  expect_plain_summaries([kind], policies, Experiment { years: 1, trials: 1, seed: 3 }, 1)
+}
+
+// Favors both ends of the range.
+fn any_up_to(edit rng: random.Rng, most: Int) -> u16 {
+  u16(rng.between(-most / 4 - 1, most + most / 4 + 1).clamp(0, most))
+}
+
+test "the totals match the plain version's, for generated circles and policies" (
+  seed: Int,
+  is_rich: Bool,
+) {
+  var rng = random.new(seed)
+  most_tokens = if is_rich { 255 } else { 8 }
+  kinds = List.filled_by(rng.between(1, 4), index => {
+    reserve = any_up_to(edit rng, most_tokens - 1)
+    Kind {
+      name: "Kind {index}",
+      families: rng.between(1, 5),
+      free_evenings: List.filled_by(rng.below(4), _ => Weekday.all[rng.between(4, 6)]),
+      wish_percent: any_up_to(edit rng, 100),
+      sit_percent: any_up_to(edit rng, 100),
+      reserve,
+      plenty: reserve + 1 + any_up_to(edit rng, most_tokens - reserve - 1),
+      stays_years: if rng.below(2) == 0 { 1 } else { none },
+    }
+  })
+
+  policies = List.filled_by(3, _ => {
+    grant = any_up_to(edit rng, most_tokens)
+    cap: Tokens? = if rng.below(3) == 0 { none } else { grant + any_up_to(edit rng, 4) }
+    Policy { grant, dues: any_up_to(edit rng, most_tokens), cap }
+  })
+
+  expect_plain_summaries(kinds, policies, Experiment { years: 1, trials: 2, seed }, 1)
+}
