@@ -3,7 +3,6 @@
 //
 // A trial's rolls come one after another. To draw them in vectors anyway, each lane is given a
 // week, and starts from the dice as they stand when that week begins.
-import masks
 import ./circle { Circle, Kind, Tokens, Weekday }
 import ./dice { Dice, Row, lanes }
 import ./luck { Departure }
@@ -12,9 +11,6 @@ import ./luck { Departure }
 pub fn fits(circle: Circle) -> Bool {
   circle.families() <= u8.max_value() and circle.highest_plenty() <= u8.max_value()
 }
-
-// If no balance is above 255, a higher limit or due has the same effect as 255.
-pub inline fn as_byte(tokens: Tokens) -> u8 { u8(min(tokens, u8.max_value())) }
 
 // Returns the dice of a vector of trials, as they stand at the start of each week.
 pub fn week_starts(first: Dice, kinds: [Kind], weeks: Size) -> List<Dice> {
@@ -27,14 +23,28 @@ pub fn week_starts(first: Dice, kinds: [Kind], weeks: Size) -> List<Dice> {
   })
 }
 
-// A family's mood in one trial. `sits_below` is low enough that it never both asks and offers.
-// Families are numbered through the whole circle.
-pub data Entrant { ticket: u16, keeps: u8, sits_below: u8, family: u8 }
+// A family's mood in one trial, as its ticket's two bytes, `keeps` and `sits_below`. They're one
+// array so that they're copied in one move. Families are numbered through the whole circle.
+pub data Entrant { mood: [u8; 4], family: u8 }
 
-pub inline fn Entrant.asks(self, balance: u8) -> Bool { balance > @keeps }
-pub inline fn Entrant.offers(self, balance: u8, cap: u8) -> Bool { balance < min(cap, @sits_below) }
-pub inline fn Entrant.might_ask(self) -> Bool { @keeps < u8.max_value() }
-pub inline fn Entrant.might_offer(self) -> Bool { @sits_below > 0 }
+pub inline fn Entrant.ticket(self) -> u16 { u16(@mood[0]) | (u16(@mood[1]) << 8) }
+pub inline fn Entrant.asks(self, balance: u8) -> Bool { balance > @mood[2] }
+pub inline fn Entrant.offers(self, balance: u8, cap: u8) -> Bool { balance < min(cap, @mood[3]) }
+pub inline fn Entrant.might_ask(self) -> Bool { @mood[2] < u8.max_value() }
+pub inline fn Entrant.might_offer(self) -> Bool { @mood[3] > 0 }
+
+// Returns the last two bytes of a mood. A family that asks doesn't offer, so this lowers
+// `sits_below` until no balance does both.
+pub inline fn pack_limits(keeps: Tokens, sits_below: Tokens) -> u16 {
+  kept = min(keeps, 255)
+  kept | (min(min(sits_below, 255), kept + 1) << 8)
+}
+
+pub inline fn pack_mood(ticket: u16, limits: u16) -> u32 { u32(ticket) | (u32(limits) << 16) }
+
+pub inline fn Entrant.new(mood: u32, family: u8) -> Entrant {
+  Entrant { mood: mood.le_bytes(), family }
+}
 
 // Where an evening's askers and sitters are among the entrants.
 data Span { askers: u32 = 0, sitters: u32 = 0, end: u32 = 0 }
@@ -46,12 +56,18 @@ pub type Diary {
   spans: [[Span; 7]; lanes] = [[Span {}; 7]; lanes],
   leavers_by_week: List<List<u8>> = List.filled(lanes, List<u8>()),
   day: Day,
+  cells: List<Cell>,  // Scratch space, for the entrants of one day of the week.
   departures: List<Departure> = [],
 }
 
 pub fn Diary.new(kinds: [Kind]) -> Diary {
-  moods = List.filled(kinds.sum(kind => kind.families), Moods {})
-  Diary { wishes: List.filled(kinds.size, 0), day: Day { moods } }
+  groups = kinds.sum(kind => kind.families).ceil_div(group_size)
+  nobody = List.filled(groups, [u16(0); lanes])
+  Diary {
+    wishes: List.filled(kinds.size, 0),
+    day: Day { asking: nobody, offering: nobody },
+    cells: List.filled(2 * groups * group_size * lanes, u16(0)),
+  }
 }
 
 pub inline fn Diary.askers(self, week: Size, day: Weekday) -> [Entrant] {
@@ -67,26 +83,29 @@ pub inline fn Diary.sitters(self, week: Size, day: Weekday) -> [Entrant] {
 pub fn Diary.leavers(self, week: Size) -> [u8] { @leavers_by_week[week] }
 
 // Replaces the diary's weeks with those that begin at `starts`, for the trial in this lane.
-pub fn Diary.draw(edit self, kinds: [Kind], starts: [Dice], lane: Size) {
+pub simd fn Diary.draw(edit self, kinds: [Kind], starts: [Dice], lane: Size) {
   require starts.size <= lanes
 
   var dice = Dice.gather(starts, lane), listed: Size = 0
   @weeks = starts.size
   for day in Weekday.all {
     @day.draw(edit dice, kinds, day, @weeks, edit @wishes)
+    var found: Size = 0
     for week in 0..@weeks {
-      @entrants.grow_to(listed + 2 * @day.moods.size, Entrant {
-        ticket: 0,
-        keeps: 0,
-        sits_below: 0,
-        family: 0,
-      })
+      sitters = find_cells(@day.asking, week, edit @cells, found)
+      end = find_cells(@day.offering, week, edit @cells, sitters)
+      @spans[week][Int(day)] = Span {
+        askers: u32(listed + found),
+        sitters: u32(listed + sitters),
+        end: u32(listed + end),
+      }
 
-      sitters = @day.list(@day.asking, week, edit @entrants, listed)
-      end = @day.list(@day.offering, week, edit @entrants, sitters)
-      @spans[week][Int(day)] = Span { askers: u32(listed), sitters: u32(sitters), end: u32(end) }
-      listed = end
+      found = end
     }
+
+    @entrants.grow_to(listed + found, Entrant(0, 0))
+    @day.copy_entrants(@cells[..found], edit @entrants[listed..listed + found])
+    listed += found
   }
 
   luck.draw_departures(edit dice, kinds, edit @departures)
@@ -97,23 +116,18 @@ pub fn Diary.draw(edit self, kinds: [Kind], starts: [Dice], lane: Size) {
   }
 }
 
-// A family's moods on one day of the week, with a week in each lane.
-data Moods {
-  ticket: Row = [0; lanes],
-  keeps: [u8; lanes] = [0; lanes],
-  sits_below: [u8; lanes] = [0; lanes],
-}
+const max_cells = 256 * lanes
 
-const row_bits = 16
-const word_bits = 64
+// A family's number times the number of lanes, plus a week.
+type Cell = u16
 
-// A set of families for each week, as a bit for each family.
-type Families = [Row; 256 / row_bits]
+// A set of families for each week has eight bits for each group of eight. Their lanes are as wide
+// as those of the dice, which keeps the drawing in whole vectors.
+const group_size = 8
+type Group = Row
 
-const nobody: Families = [[0; lanes]; 256 / row_bits]
-
-// One day of the week. Only the moods of families that are in one of the sets are meaningful.
-type Day { moods: List<Moods>, asking: Families = nobody, offering: Families = nobody }
+// The moods on one day of the week. Only the cells of families in one of the sets are meaningful.
+type Day { moods: [u32; max_cells] = [0; max_cells], asking: List<Group>, offering: List<Group> }
 
 simd fn Day.draw(
   edit self,
@@ -124,27 +138,27 @@ simd fn Day.draw(
   edit wishes: [Int],
 ) {
   var rolling = dice, first_family = 0  // A local copy stays in registers.
-  @asking = nobody
-  @offering = nobody
+  @asking.fill([0; lanes])
+  @offering.fill([0; lanes])
   for index, kind in kinds {
     families = if kind.free_evenings.has(day) { kind.families } else { 0 }
     var wishing = [u16(0); lanes]
     for family in first_family..first_family + families {
       mood = luck.draw_mood(edit rolling, kind)
-      bit = u16(1) << (family % row_bits)
-      var asking = @asking[family / row_bits], offering = @offering[family / row_bits]
-      var keeps = [u8(0); lanes], sits_below = [u8(0); lanes]
+      bit = u16(1) << (family % group_size)
+      var asking = @asking[family / group_size], offering = @offering[family / group_size]
+      var limits = [u16(0); lanes]
       for k in 0..lanes {
         wishing[k] = wishing[k] +% u16(mood.wants_out(k))
         asking[k] |= if mood.wants_out(k) { bit } else { 0 }
         offering[k] |= if mood.sits_below[k] > 0 { bit } else { 0 }
-        keeps[k] = as_byte(mood.keeps[k])
-        sits_below[k] = as_byte(min(mood.sits_below[k], u16(keeps[k]) + 1))
+        limits[k] = pack_limits(mood.keeps[k], mood.sits_below[k])
       }
 
-      @asking[family / row_bits] = asking
-      @offering[family / row_bits] = offering
-      @moods[family] = Moods { ticket: mood.ticket, keeps, sits_below }
+      @asking[family / group_size] = asking
+      @offering[family / group_size] = offering
+      at = Int(u8(family)) * lanes
+      for k in 0..lanes { @moods[at + k] = pack_mood(mood.ticket[k], limits[k]) }
     }
 
     wishes[index] += wishing[..weeks].sum(count => Int(count))
@@ -154,31 +168,47 @@ simd fn Day.draw(
   dice = rolling
 }
 
-// Writes one week's members of a set to `entrants`, from `start` on, and returns where they end.
-simd fn Day.list(self, set: Families, week: Size, edit entrants: [Entrant], start: Size) -> Size {
-  require week < lanes
+// For each byte of a set, the cells of its members if it's the first group and the first week.
+const cells_by_byte: [[u16; group_size]; 256] = list_cells_by_byte()
 
-  var end = start
-  for first in 0..@moods.size by word_bits {
-    var word: u64 = 0
-    for row in 0..word_bits / row_bits {
-      word |= u64(set[first / row_bits + row][week]) << (row * row_bits)
-    }
-
-    while word != 0 {
-      family = first + masks.first_set_bit(word)
-      moods = @moods[family]
-      entrants[end] = Entrant {
-        ticket: moods.ticket[week],
-        keeps: moods.keeps[week],
-        sits_below: moods.sits_below[week],
-        family: u8(family),
-      }
-
-      end += 1
-      word = masks.clear_first_set_bit(word)
+fn list_cells_by_byte() -> [[u16; group_size]; 256] {
+  var by_byte = [[u16(0); group_size]; 256]
+  for byte, edit cells in by_byte {
+    var found = 0
+    for member in 0..group_size {
+      if (byte >> member) & 1 == 0 { continue }
+      cells[found] = u16(member * lanes)
+      found += 1
     }
   }
 
+  by_byte
+}
+
+// Writes the cells of one week's members from `start` on, and returns where they end. Who is a
+// member can't be predicted, so this has no branch on that. It writes eight cells for each group,
+// and the next group overwrites those that are too many.
+inline fn find_cells(set: [Group], week: Size, edit cells: [Cell], start: Size) -> Size {
+  require week < lanes
+
+  var end = start, first = [u16(week); group_size]
+  for group in set {
+    members = u8.wrap(group[week])
+    var found = cells_by_byte[members]
+    for k in 0..group_size {
+      found[k] = found[k] +% first[k]
+      first[k] = first[k] +% group_size * lanes
+    }
+
+    cells[end..end + group_size].copy_from(found)
+    end += members.count_ones()
+  }
+
   end
+}
+
+fn Day.copy_entrants(self, cells: [Cell], edit entrants: [Entrant]) {
+  require cells.size == entrants.size
+
+  for index, cell in cells { entrants[index] = Entrant(@moods[cell], u8(cell / lanes)) }
 }

@@ -49,10 +49,15 @@ test "a diary has the luck that its trial would draw one week after another" (
         wishes[index] += luck.draw_moods(edit dice, kind, day, edit moods)[lane]
         for number, mood in moods {
           keeps = Int(mood.keeps[lane])
+          ticket = Int(mood.ticket[lane])
+          bytes = [
+            ticket % 256,
+            ticket / 256,
+            min(keeps, 255),
+            min(Int(mood.sits_below[lane]), keeps + 1),
+          ]
           entrant = Entrant {
-            ticket: mood.ticket[lane],
-            keeps: u8(min(keeps, 255)),
-            sits_below: u8(min(Int(mood.sits_below[lane]), keeps + 1)),
+            mood: [u8(bytes[0]), u8(bytes[1]), u8(bytes[2]), u8(bytes[3])],
             family: u8(index * owls.families + number),
           }
 

@@ -56,8 +56,8 @@ inline fn Ranks.among(self, entrants: u8) -> u8 {
 
 inline fn each_turn(entrants: [Entrant], settle: fn(Entrant, Ranks)) {
   crowded = max(entrants.size - 63, 0)
-  for entrant in entrants[..crowded] { settle(entrant, Ranks(entrant.ticket, true)) }
-  for entrant in entrants[crowded..] { settle(entrant, Ranks(entrant.ticket, false)) }
+  for entrant in entrants[..crowded] { settle(entrant, Ranks(entrant.ticket(), true)) }
+  for entrant in entrants[crowded..] { settle(entrant, Ranks(entrant.ticket(), false)) }
 }
 
 inline fn count(

@@ -1,5 +1,11 @@
 import random
 
+data Mood { family: u8, ticket: u16, keeps: Int, sits_below: Int }
+
+fn Mood.entrant(self) -> Entrant {
+  Entrant(diary.pack_mood(@ticket, diary.pack_limits(u16(@keeps), u16(@sits_below))), @family)
+}
+
 fn random_block(edit rng: random.Rng, low: Int) -> Block {
   var block: Block = [[0; lanes]; rows]
   for edit row in block {
@@ -10,7 +16,7 @@ fn random_block(edit rng: random.Rng, low: Int) -> Block {
 }
 
 // Returns the families that win a lottery for this many places.
-fn pick(entrants: [Entrant], places: Int) -> List<u8> {
+fn pick(entrants: [Mood], places: Int) -> List<u8> {
   var picked = List<u8>()
   for index, entrant in entrants {
     if Int(entrant.ticket) * (entrants.size - index) < (places - picked.size) * 65_536 {
@@ -27,12 +33,12 @@ fn pick(entrants: [Entrant], places: Int) -> List<u8> {
 fn expect_plain_evening(seed: Int, families: Size, low: Int, ask_odds: Int, offer_odds: Int) {
   var rng = random.new(seed)
   moods = List.filled_by(families, family => {
-    keeps = if rng.below(ask_odds) == 0 { rng.between(low, low + 4) } else { 255 }
+    keeps = if rng.below(ask_odds) == 0 { rng.between(low, low + 4) } else { 65_535 }
     sits_below = if rng.below(offer_odds) == 0 { rng.between(low + 1, low + 5) } else { 0 }
-    Entrant {
+    Mood {
       ticket: u16(rng.between(-9000, 75_000).clamp(0, 65_535)),
-      keeps: u8(keeps),
-      sits_below: u8(min(sits_below, keeps + 1)),
+      keeps,
+      sits_below,
       family: u8(family),
     }
   })
@@ -46,15 +52,27 @@ fn expect_plain_evening(seed: Int, families: Size, low: Int, ask_odds: Int, offe
   }
 
   var after = copy before, tally = Tally { outings: List.filled(3, [[u8(0); lanes]; rows]) }
-  askers = moods.filter(mood => mood.might_ask())
-  play(edit after, kinds, askers, moods.filter(mood => mood.might_offer()), caps, edit tally)
+  entrants = moods.map(mood => mood.entrant())
+  askers = entrants.filter(entrant => entrant.might_ask())
+  play(
+    edit after,
+    kinds,
+    askers,
+    entrants.filter(entrant => entrant.might_offer()),
+    caps,
+    edit tally,
+  )
 
   expect tally.unpaid == [0; lanes]
   for row in 0..rows {
     for k in 0..lanes {
       var balances = before[..families].map(block => Int(block[row][k])), outings = [0, 0, 0]
       asking = moods.filter(mood => balances[mood.family] > mood.keeps)
-      offering = moods.filter(mood => balances[mood.family] < min(mood.sits_below, caps[row][k]))
+      offering = moods.filter(mood => {
+        had = balances[mood.family]
+        had <= mood.keeps and had < mood.sits_below and had < caps[row][k]
+      })
+
       matches = min(asking.size, offering.size)
       for family in pick(asking, matches) {
         balances[family] -= 1

@@ -1,6 +1,6 @@
 // The accounts of many policies in one trial, with a policy in each lane.
 import hint
-import ./circle { Kind, Weekday, weeks_per_year }
+import ./circle { Kind, Tokens, Weekday, weeks_per_year }
 import ./diary { Diary }
 import ./exchange { Block, Row, Tally, lanes, rows }
 import ./policy { Policy }
@@ -14,6 +14,9 @@ const zeros: Block = [[0; lanes]; rows]
 
 pub fn fits(policy: Policy) -> Bool { policy.grant <= u8.max_value() }
 
+// No balance is above 255, so a higher cap or due has the same effect as that.
+fn as_byte(tokens: Tokens) -> u8 { u8(min(tokens, u8.max_value())) }
+
 // What one row of policies collects from each family.
 data Installment { row: Size, due: Row }
 
@@ -26,7 +29,7 @@ pub fn Rules.new(policies: [Policy]) -> Rules {
   var grants = copy zeros, caps = copy zeros
   for index, policy in policies {
     grants[index / lanes][index % lanes] = u8(policy.grant)
-    caps[index / lanes][index % lanes] = diary.as_byte(policy.ceiling())
+    caps[index / lanes][index % lanes] = as_byte(policy.ceiling())
   }
 
   Rules {
@@ -40,7 +43,7 @@ fn installments(policies: [Policy], week: Size) -> List<Installment> {
   var found = List<Installment>()
   for row, row_policies in policies.chunks(lanes) {
     var due: Row = [0; lanes]
-    for k, policy in row_policies { due[k] = diary.as_byte(policy.dues_in_week(week)) }
+    for k, policy in row_policies { due[k] = as_byte(policy.dues_in_week(week)) }
     if due != [0; lanes] { found.push(Installment { row, due }) }
   }
 
