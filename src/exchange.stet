@@ -63,14 +63,14 @@ inline fn each_turn(entrants: [Entrant], settle: fn(Entrant, Ranks)) {
 inline fn count(
   balances: [Block],
   entrants: [Entrant],
-  enters: fn(Entrant, u8, Size, Size) -> Bool,
+  enters: fn(Entrant, u8, Size) -> Bool,
 ) -> Block {
   var counts: Block = [[0; lanes]; rows]
   for entrant in entrants {
     for row in 0..rows {
       balance = balances[entrant.family][row]
       for k in 0..lanes {
-        counts[row][k] = counts[row][k] +% u8(enters(entrant, balance[k], row, k))
+        counts[row][k] = counts[row][k] +% u8(enters(entrant, balance[k], k))
       }
     }
   }
@@ -96,12 +96,11 @@ pub inline fn play(
   kinds: [u8],
   askers: [Entrant],
   sitters: [Entrant],
-  caps: Block,
+  caps: Row,
   edit tally: Tally,
 ) {
-  requests = count(balances, askers, (asker, balance, _, _) => asker.asks(balance))
-  offers =
-    count(balances, sitters, (sitter, balance, row, k) => sitter.offers(balance, caps[row][k]))
+  requests = count(balances, askers, (asker, balance, _) => asker.asks(balance))
+  offers = count(balances, sitters, (sitter, balance, k) => sitter.offers(balance, caps[k]))
   var matches: Block = [[0; lanes]; rows]
   for row in 0..rows {
     for k in 0..lanes { matches[row][k] = min(requests[row][k], offers[row][k]) }
@@ -155,7 +154,7 @@ inline fn settle_sitters(
   edit balances: [Block],
   families: Size,
   sitters: [Entrant],
-  caps: Block,
+  caps: Row,
   edit lottery: Lottery,
 ) {
   var spare: Size = families
@@ -168,7 +167,7 @@ inline fn settle_sitters(
         sits = lottery.draw(
           row,
           k,
-          sitter.offers(had[k], caps[row][k]),
+          sitter.offers(had[k], caps[k]),
           ranks.among(lottery.entrants[row][k]),
         )
         balance[k] = if sits { balance[k] +% 1 } else { balance[k] }

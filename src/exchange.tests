@@ -44,7 +44,7 @@ fn expect_plain_evening(seed: Int, families: Size, low: Int, ask_odds: Int, offe
   })
 
   kinds = List.filled_by(families, family => u8(family * 3 / families))
-  caps = random_block(edit rng, low)
+  caps = random_block(edit rng, low)[0]
   var before = List.filled_by(2 * families, _ => random_block(edit rng, low))
   for edit block in before[..families] {
     // Nobody has a token to spare in the first lane, and everybody has in the second.
@@ -70,7 +70,7 @@ fn expect_plain_evening(seed: Int, families: Size, low: Int, ask_odds: Int, offe
       asking = moods.filter(mood => balances[mood.family] > mood.keeps)
       offering = moods.filter(mood => {
         had = balances[mood.family]
-        had <= mood.keeps and had < mood.sits_below and had < caps[row][k]
+        had <= mood.keeps and had < mood.sits_below and had < caps[k]
       })
 
       matches = min(asking.size, offering.size)

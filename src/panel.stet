@@ -1,59 +1,19 @@
 // The accounts of many policies in one trial, with a policy in each lane.
 import hint
-import ./circle { Kind, Tokens, Weekday, weeks_per_year }
+import ./circle { Kind, Weekday, weeks_per_year }
 import ./diary { Diary }
 import ./exchange { Block, Row, Tally, lanes, rows }
-import ./policy { Policy }
-
-pub const max_policies = rows * lanes
+import ./layout { Installment, Rules, panel_size }
 
 // A count for each policy. It has room for all the evenings of the longest trial.
-pub type Counts = [u32; max_policies]
+pub type Counts = [u32; panel_size]
 
 const zeros: Block = [[0; lanes]; rows]
-
-pub fn fits(policy: Policy) -> Bool { policy.grant <= u8.max_value() }
-
-// No balance is above 255, so a higher cap or due has the same effect as that.
-fn as_byte(tokens: Tokens) -> u8 { u8(min(tokens, u8.max_value())) }
-
-// What one row of policies collects from each family.
-data Installment { row: Size, due: Row }
-
-// The policies, as a byte for each. Lanes past the last one never have a token.
-pub type Rules { grants: Block, caps: Block, dues_by_week: List<List<Installment>> }
-
-pub fn Rules.new(policies: [Policy]) -> Rules {
-  require policies.size <= max_policies
-
-  var grants = copy zeros, caps = copy zeros
-  for index, policy in policies {
-    grants[index / lanes][index % lanes] = u8(policy.grant)
-    caps[index / lanes][index % lanes] = as_byte(policy.ceiling())
-  }
-
-  Rules {
-    grants,
-    caps,
-    dues_by_week: List.filled_by(weeks_per_year, week => installments(policies, week)),
-  }
-}
-
-fn installments(policies: [Policy], week: Size) -> List<Installment> {
-  var found = List<Installment>()
-  for row, row_policies in policies.chunks(lanes) {
-    var due: Row = [0; lanes]
-    for k, policy in row_policies { due[k] = as_byte(policy.dues_in_week(week)) }
-    if due != [0; lanes] { found.push(Installment { row, due }) }
-  }
-
-  found
-}
 
 // The counts are complete at the end of each year.
 pub type Panel {
   pub readonly outings: List<Counts>,  // For each kind.
-  pub readonly requests: Counts = [0; max_policies],
+  pub readonly requests: Counts = [0; panel_size],
   pub readonly supply: Counts,  // The grants, less the dues and departures.
   kinds: List<u8>,              // Each family's kind.
   balances: List<Block>,        // Each family's, and then the spare blocks that an evening needs.
@@ -66,13 +26,13 @@ pub fn Panel.new(kinds: [Kind], rules: Rules) -> Panel {
   var family_kinds = List<u8>()
   for index, kind in kinds { family_kinds.grow_by(kind.families, u8(index)) }
 
-  var supply: Counts = [0; max_policies]
+  var supply: Counts = [0; panel_size]
   for index, edit granted in supply {
     granted = u32(family_kinds.size * rules.grants[index / lanes][index % lanes])
   }
 
   Panel {
-    outings: List.filled(kinds.size, [u32(0); max_policies]),
+    outings: List.filled(kinds.size, [u32(0); panel_size]),
     supply,
     balances: List.filled(2 * family_kinds.size, rules.grants),
     kinds: family_kinds,
@@ -91,13 +51,12 @@ pub fn Panel.play(edit self, rules: Rules, diary: Diary) {
   }
 }
 
-simd fn Panel.play_evenings(edit self, caps: Block, diary: Diary, week: Size) {
-  ceilings = caps  // A local copy stays in registers.
+simd fn Panel.play_evenings(edit self, caps: Row, diary: Diary, week: Size) {
   for day in Weekday.all {
     askers = diary.askers(week, day)
     if @recent_askers + askers.size > u8.max_value() { @empty_tally() }
     @recent_askers += askers.size
-    exchange.play(edit @balances, @kinds, askers, diary.sitters(week, day), ceilings, edit @recent)
+    exchange.play(edit @balances, @kinds, askers, diary.sitters(week, day), caps, edit @recent)
   }
 }
 

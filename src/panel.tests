@@ -1,5 +1,7 @@
 import sim
 import tasks
+import ./layout { Layout }
+import ./policy { Policy }
 
 const owls = Kind {
   name: "Owls",
@@ -14,7 +16,7 @@ const owls = Kind {
 fn audit(take audited: Panel) { audited.close_year() }
 
 test "the audit notices one stray token, or one unpaid evening" {
-  var owls_panel = Panel([owls], Rules([Policy { grant: 3, dues: 0, cap: none }]))
+  var owls_panel = Panel([owls], Layout([Policy { grant: 3, dues: 0, cap: none }]).panels[0])
   audit(owls_panel)
   if each(true, false) {
     owls_panel.balances[1][rows - 1][lanes - 1] += 1

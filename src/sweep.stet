@@ -4,14 +4,15 @@ import parallel
 import ./circle { Circle, Kind, weeks_per_year }
 import ./diary { Diary }
 import ./dice { Dice }
+import ./layout { Layout, Rules, panel_size }
 import ./outcome { Rate, Summary }
-import ./panel { Panel, Rules, max_policies }
+import ./panel { Panel }
 import ./policy { Policy }
 import ./simulation { Experiment }
 
 // Returns whether a byte can hold every balance, and every count of families.
 pub fn fits(circle: Circle, policies: [Policy]) -> Bool {
-  diary.fits(circle) and policies.all(panel.fits)
+  diary.fits(circle) and policies.all(layout.fits)
 }
 
 const parts_per_fold = 16
@@ -22,42 +23,34 @@ pub fn run(circle: Circle, policies: [Policy], experiment: Experiment) -> List<S
   require fits(circle, policies)
 
   kinds = circle.kinds
-  rules = policies.chunks(max_policies).map(panel_policies => Rules(panel_policies))
+  Layout { panels: rules, positions } = Layout(policies)
   totals = parallel.fold(
     experiment.trials.ceil_div(dice.lanes),
     parts_per_fold,
-    Totals(kinds.size, policies.size),
-    (edit sums, index) => sums.add(
-      run_batch(kinds, rules, policies.size, experiment, index * dice.lanes)
-    ),
+    Totals(kinds.size, rules.size),
+    (edit sums, index) => sums.add(run_batch(kinds, rules, experiment, index * dice.lanes)),
     (edit sums, take later) => sums.add(later),
   )
 
   List.filled_by(policies.size, index => Summary {
     policy: policies[index],
     kinds: List.filled_by(kinds.size, kind => Rate {
-      outings: totals.outings[kind][index],
+      outings: totals.outings[kind][positions[index]],
       wishes: totals.wishes[kind],
     }),
-    requests: totals.requests[index],
-    final_supply: totals.supply[index],
+    requests: totals.requests[positions[index]],
+    final_supply: totals.supply[positions[index]],
   })
 }
 
 // Runs the trials whose dice share a vector. Cores that have no batch left join in on these.
-fn run_batch(
-  kinds: [Kind],
-  rules: [Rules],
-  policies: Size,
-  experiment: Experiment,
-  first_trial: Size,
-) -> Totals {
+fn run_batch(kinds: [Kind], rules: [Rules], experiment: Experiment, first_trial: Size) -> Totals {
   weeks = experiment.years * weeks_per_year
   starts = diary.week_starts(Dice(experiment.seed, first_trial), kinds, weeks)
   parallel.fold(
     min(dice.lanes, experiment.trials - first_trial),
     parts_per_batch,
-    Totals(kinds.size, policies),
+    Totals(kinds.size, rules.size),
     (edit sums, lane) => run_trial(kinds, rules, starts, lane, edit sums),
     (edit sums, take later) => sums.add(later),
   )
@@ -74,11 +67,11 @@ fn run_trial(kinds: [Kind], rules: [Rules], starts: [Dice], lane: Size, edit tot
   for index, each_panel in panels { totals.add_panel(index, each_panel) }
 }
 
-// Sums over trials. Wishes are by kind, outings by kind and then policy, and the rest by policy.
+// Sums over trials. Wishes are by kind, outings by kind and then lane, and the rest by lane.
 type Totals { wishes: List<Int>, outings: List<List<Int>>, requests: List<Int>, supply: List<Int> }
 
-fn Totals.new(kinds: Size, policies: Size) -> Totals {
-  zeros = List.filled(policies, 0)
+fn Totals.new(kinds: Size, panels: Size) -> Totals {
+  zeros = List.filled(panels * panel_size, 0)
   Totals {
     wishes: List.filled(kinds, 0),
     outings: List.filled(kinds, zeros),
@@ -105,5 +98,5 @@ fn Totals.add_panel(edit self, index: Size, added: Panel) {
 }
 
 fn add_counts(edit sums: [Int], panel_index: Size, counts: panel.Counts) {
-  for k, edit sum in sums.chunk_up_to(panel_index, max_policies) { sum += counts[k] }
+  for k, edit sum in sums.chunk(panel_index, panel_size) { sum += counts[k] }
 }
