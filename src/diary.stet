@@ -30,8 +30,6 @@ pub data Entrant { mood: [u8; 4], family: u8 }
 pub inline fn Entrant.ticket(self) -> u16 { u16(@mood[0]) | (u16(@mood[1]) << 8) }
 pub inline fn Entrant.asks(self, balance: u8) -> Bool { balance > @mood[2] }
 pub inline fn Entrant.offers(self, balance: u8, cap: u8) -> Bool { balance < min(cap, @mood[3]) }
-pub inline fn Entrant.might_ask(self) -> Bool { @mood[2] < u8.max_value() }
-pub inline fn Entrant.might_offer(self) -> Bool { @mood[3] > 0 }
 
 // Returns the last two bytes of a mood. A family that asks doesn't offer, so this lowers
 // `sits_below` until no balance does both.

@@ -61,8 +61,8 @@ test "a diary has the luck that its trial would draw one week after another" (
             family: u8(index * owls.families + number),
           }
 
-          if entrant.might_ask() { askers.push(entrant) }
-          if entrant.might_offer() { sitters.push(entrant) }
+          if keeps < 65_535 { askers.push(entrant) }
+          if mood.sits_below[lane] > 0 { sitters.push(entrant) }
         }
       }
 

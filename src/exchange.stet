@@ -1,6 +1,6 @@
 // One evening's trading in one trial, with a policy in each byte of a vector. This is the hot loop
-// of a large study. It has the rules of evening.stet, but here every lane has the same luck, so it
-// only visits the families that might trade.
+// of a large study. It has the rules and the lottery of evening.stet, but here every lane has the
+// same luck, so it only visits the families that might trade.
 //
 // No count here wraps. The wrapping operators only keep guards out of the vector loops.
 import ./diary { Entrant }
@@ -23,59 +23,215 @@ pub data Tally {
   unpaid: Row = [0; lanes],  // It's 0 unless some evening's outings and sits have differed.
 }
 
-// Picks exactly `places` of the entrants as they pass by. Both numbers count down.
-type Lottery { entrants: Block, places: Block }
+// Matches requests with sitters, and moves one token for each match. `kinds` has each family's
+// kind, and `asker_ranks` is scratch space, with a block for each asker.
+//
+// A family may be in both lists, and has to choose by the balance that it began the evening with.
+// So the askers choose first and pay last, and the sitters are settled in between.
+pub inline fn play(
+  edit balances: [Block],
+  kinds: [u8],
+  askers: [Entrant],
+  sitters: [Entrant],
+  caps: Row,
+  edit asker_ranks: [Block],
+  edit tally: Tally,
+) {
+  requests = rank_askers(balances, askers, edit asker_ranks)
+  add_drop(edit tally.requests, requests, [[0; lanes]; rows])
+  offers = count_offers(balances, sitters, caps)
+  var matches: Block = [[0; lanes]; rows]
+  for row in 0..rows {
+    for k in 0..lanes { matches[row][k] = min(requests[row][k], offers[row][k]) }
+  }
 
-// `rank` is the family's ticket, scaled to the number of entrants that are left.
-inline fn Lottery.draw(edit self, row: Size, k: Size, has_entered: Bool, rank: u8) -> Bool {
-  require row < rows, k < lanes
-
-  entrants = @entrants[row][k]
-  places = @places[row][k]
-  wins = has_entered & (rank < places)
-  @entrants[row][k] = if has_entered { entrants -% 1 } else { entrants }
-  @places[row][k] = if wins { places -% 1 } else { places }
-  wins
+  sits_left = pay_sitters(edit balances, sitters, caps, offers, matches)
+  outings_left =
+    charge_askers(edit balances, kinds, askers, asker_ranks, matches, edit tally.outings)
+  for row in 0..rows {
+    for k in 0..lanes { tally.unpaid[k] |= sits_left[row][k] ^ outings_left[row][k] }
+  }
 }
 
+// A ticket's rank is the ticket scaled to the number of entrants that are left, counting its
+// holder. It wins if that's below the number of places that are left.
 inline fn rank(ticket: u16, entrants: u8) -> u8 { u8((u32(ticket) * u32(entrants)) >> 16) }
 
 // Vectors can't multiply bytes, but they can look one up among 64 in one instruction. So a ticket
-// has a table of its ranks, unless 64 or more entrants may be left.
+// has a table of its ranks, unless more entrants than this may be left.
+const max_in_table = 63
+
 type Ranks { ticket: u16, is_crowded: Bool, by_entrants: Row }
 
+// The table is made of 16-bit products, of which one half has its ranks in the low byte and the
+// other in the high byte. That needs no shuffle.
 inline fn Ranks.new(ticket: u16, is_crowded: Bool) -> Ranks {
-  var by_entrants = [u8(0); lanes]
-  for k in 0..lanes { by_entrants[k] = rank(ticket, u8(k)) }
+  var even = [u16(0); lanes / 2], odd = [u16(0); lanes / 2], by_entrants: Row = [0; lanes]
+  for k in 0..lanes / 2 { even[k] = u16((u32(2 * k) * u32(ticket)) >> 16) }
+  for k in 0..lanes / 2 { odd[k] = u16((u32((2 * k + 1) * 256) * u32(ticket)) >> 16) }
+  for k in 0..lanes / 2 {
+    by_entrants[2 * k] = u8.wrap(even[k])
+    by_entrants[2 * k + 1] = u8.wrap(odd[k] >> 8)
+  }
+
   Ranks { ticket, is_crowded, by_entrants }
 }
 
 inline fn Ranks.among(self, entrants: u8) -> u8 {
-  if @is_crowded { rank(@ticket, entrants) } else { @by_entrants[Int(entrants & 63)] }
+  if @is_crowded { rank(@ticket, entrants) } else { @by_entrants[Int(entrants & max_in_table)] }
 }
 
-inline fn each_turn(entrants: [Entrant], settle: fn(Entrant, Ranks)) {
-  crowded = max(entrants.size - 63, 0)
-  for entrant in entrants[..crowded] { settle(entrant, Ranks(entrant.ticket(), true)) }
-  for entrant in entrants[crowded..] { settle(entrant, Ranks(entrant.ticket(), false)) }
+// No number of places is above this.
+const never_wins: u8 = u8.max_value()
+
+inline fn asker_rank(asker: Entrant, balance: u8, if_it_asks: u8) -> u8 {
+  if asker.asks(balance) { if_it_asks } else { never_wins }
 }
 
-inline fn count(
+inline fn goes_out(its_rank: u8, places: u8) -> Bool { its_rank < places }
+
+inline fn sits(sitter: Entrant, balance: u8, cap: u8, its_rank: u8, places: u8) -> Bool {
+  sitter.offers(balance, cap) & (its_rank < places)
+}
+
+// Writes each asker's rank, and returns the number of requests. Going backward, the count so far is
+// the number of entrants that will be left at an asker's turn.
+inline fn rank_askers(balances: [Block], askers: [Entrant], edit asker_ranks: [Block]) -> Block {
+  require asker_ranks.size == askers.size
+
+  var requests: Block = [[0; lanes]; rows]
+  crowded = max(askers.size - max_in_table, 0)
+  for index in reverse crowded..askers.size {
+    rank_asker(balances, askers[index], false, edit requests, edit asker_ranks[index])
+  }
+
+  for index in reverse 0..crowded {
+    rank_asker(balances, askers[index], true, edit requests, edit asker_ranks[index])
+  }
+
+  requests
+}
+
+inline fn rank_asker(
   balances: [Block],
-  entrants: [Entrant],
-  enters: fn(Entrant, u8, Size) -> Bool,
-) -> Block {
-  var counts: Block = [[0; lanes]; rows]
-  for entrant in entrants {
+  asker: Entrant,
+  is_crowded: Bool,
+  edit requests: Block,
+  edit its_ranks: Block,
+) {
+  ranks = Ranks(asker.ticket(), is_crowded)
+  for row in 0..rows {
+    balance = balances[asker.family][row]
+    var ranked: Row = [0; lanes]
+    for k in 0..lanes {
+      requests[row][k] = requests[row][k] +% u8(asker.asks(balance[k]))
+      ranked[k] = asker_rank(asker, balance[k], ranks.among(requests[row][k]))
+    }
+
+    its_ranks[row] = ranked
+  }
+}
+
+inline fn count_offers(balances: [Block], sitters: [Entrant], caps: Row) -> Block {
+  var offers: Block = [[0; lanes]; rows]
+  for sitter in sitters {
     for row in 0..rows {
-      balance = balances[entrant.family][row]
+      balance = balances[sitter.family][row]
       for k in 0..lanes {
-        counts[row][k] = counts[row][k] +% u8(enters(entrant, balance[k], k))
+        offers[row][k] = offers[row][k] +% u8(sitter.offers(balance[k], caps[k]))
       }
     }
   }
 
-  counts
+  offers
+}
+
+// Returns the places that nobody won. There are far more sitters than askers, so their ranks are
+// worked out here, since storing them would crowd the balances out of the cache.
+inline fn pay_sitters(
+  edit balances: [Block],
+  sitters: [Entrant],
+  caps: Row,
+  offers: Block,
+  matches: Block,
+) -> Block {
+  var entrants = copy offers, places = matches
+  crowded = max(sitters.size - max_in_table, 0)
+  for sitter in sitters[..crowded] {
+    pay_sitter(edit balances[sitter.family], sitter, true, caps, edit entrants, edit places)
+  }
+
+  for sitter in sitters[crowded..] {
+    pay_sitter(edit balances[sitter.family], sitter, false, caps, edit entrants, edit places)
+  }
+
+  places
+}
+
+inline fn pay_sitter(
+  edit balances: Block,
+  sitter: Entrant,
+  is_crowded: Bool,
+  caps: Row,
+  edit entrants: Block,
+  edit places: Block,
+) {
+  ranks = Ranks(sitter.ticket(), is_crowded)
+  for row in 0..rows {
+    var balance = balances[row]
+    for k in 0..lanes {
+      left = entrants[row][k]
+      wins = sits(sitter, balance[k], caps[k], ranks.among(left), places[row][k])
+      entrants[row][k] = less_one_if(sitter.offers(balance[k], caps[k]), left)
+      places[row][k] = less_one_if(wins, places[row][k])
+      balance[k] = if wins { balance[k] +% 1 } else { balance[k] }
+    }
+
+    balances[row] = balance
+  }
+}
+
+// Returns the places that nobody won. A kind's outings are the places that go while its askers
+// pass.
+inline fn charge_askers(
+  edit balances: [Block],
+  kinds: [u8],
+  askers: [Entrant],
+  asker_ranks: [Block],
+  matches: Block,
+  edit outings: [Block],
+) -> Block {
+  require asker_ranks.size == askers.size
+
+  first = askers.first() else return matches
+  var places = matches, kind = kinds[first.family], places_before = matches
+  for index, asker in askers {
+    if kinds[asker.family] != kind {
+      add_drop(edit outings[kind], places_before, places)
+      kind = kinds[asker.family]
+      places_before = places
+    }
+
+    for row in 0..rows {
+      ranked = asker_ranks[index][row]
+      var balance = balances[asker.family][row]
+      for k in 0..lanes {
+        wins = goes_out(ranked[k], places[row][k])
+        places[row][k] = less_one_if(wins, places[row][k])
+        balance[k] = less_one_if(wins, balance[k])
+      }
+
+      balances[asker.family][row] = balance
+    }
+  }
+
+  add_drop(edit outings[kind], places_before, places)
+  places
+}
+
+// Written this way, it's one masked instruction.
+inline fn less_one_if(condition: Bool, count: u8) -> u8 {
+  if condition { count -% 1 } else { count }
 }
 
 inline fn add_drop(edit counts: Block, before: Block, after: Block) {
@@ -84,104 +240,4 @@ inline fn add_drop(edit counts: Block, before: Block, after: Block) {
     for k in 0..lanes { sums[k] = sums[k] +% before[row][k] -% after[row][k] }
     counts[row] = sums
   }
-}
-
-// Matches requests with sitters, and moves one token for each match. `kinds` has each family's
-// kind. `balances` has a block for each family, and then a spare one for each that's in both lists.
-//
-// Such a family has to offer or not by the balance that it began the evening with. So its turn as
-// an asker leaves the new balance in a spare block, and its turn as a sitter moves that back.
-pub inline fn play(
-  edit balances: [Block],
-  kinds: [u8],
-  askers: [Entrant],
-  sitters: [Entrant],
-  caps: Row,
-  edit tally: Tally,
-) {
-  requests = count(balances, askers, (asker, balance, _) => asker.asks(balance))
-  offers = count(balances, sitters, (sitter, balance, k) => sitter.offers(balance, caps[k]))
-  var matches: Block = [[0; lanes]; rows]
-  for row in 0..rows {
-    for k in 0..lanes { matches[row][k] = min(requests[row][k], offers[row][k]) }
-  }
-
-  add_drop(edit tally.requests, requests, [[0; lanes]; rows])
-  var going_out = Lottery { entrants: requests, places: matches }
-  settle_askers(edit balances, kinds, askers, edit going_out, edit tally.outings)
-  var sitting = Lottery { entrants: offers, places: matches }
-  settle_sitters(edit balances, kinds.size, sitters, caps, edit sitting)
-  for row in 0..rows {
-    for k in 0..lanes {
-      tally.unpaid[k] |= going_out.places[row][k] ^ sitting.places[row][k]
-    }
-  }
-}
-
-inline fn settle_askers(
-  edit balances: [Block],
-  kinds: [u8],
-  askers: [Entrant],
-  edit lottery: Lottery,
-  edit outings: [Block],
-) {
-  var spare: Size = kinds.size
-  var kind = kinds[(askers.first() else return).family], places_before = lottery.places
-  each_turn(askers, (asker, ranks) => {
-    if kinds[asker.family] != kind {
-      add_drop(edit outings[kind], places_before, lottery.places)
-      kind = kinds[asker.family]
-      places_before = lottery.places
-    }
-
-    target = next_block(asker.family, asker.might_offer(), edit spare)
-    for row in 0..rows {
-      var balance = balances[asker.family][row]
-      for k in 0..lanes {
-        goes_out =
-          lottery.draw(row, k, asker.asks(balance[k]), ranks.among(lottery.entrants[row][k]))
-        balance[k] = if goes_out { balance[k] -% 1 } else { balance[k] }
-      }
-
-      balances[target][row] = balance
-    }
-  })
-
-  add_drop(edit outings[kind], places_before, lottery.places)
-}
-
-inline fn settle_sitters(
-  edit balances: [Block],
-  families: Size,
-  sitters: [Entrant],
-  caps: Row,
-  edit lottery: Lottery,
-) {
-  var spare: Size = families
-  each_turn(sitters, (sitter, ranks) => {
-    source = next_block(sitter.family, sitter.might_ask(), edit spare)
-    for row in 0..rows {
-      had = balances[sitter.family][row]
-      var balance = balances[source][row]
-      for k in 0..lanes {
-        sits = lottery.draw(
-          row,
-          k,
-          sitter.offers(had[k], caps[k]),
-          ranks.among(lottery.entrants[row][k]),
-        )
-        balance[k] = if sits { balance[k] +% 1 } else { balance[k] }
-      }
-
-      balances[sitter.family][row] = balance
-    }
-  })
-}
-
-// Returns where a family's balance is kept between its two turns. A branch would be hard to
-// predict.
-inline fn next_block(family: u8, is_in_both_lists: Bool, edit spare: Size) -> Size {
-  block = family + Int(is_in_both_lists) * (spare - family)
-  spare += Int(is_in_both_lists)
-  block
 }

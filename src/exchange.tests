@@ -45,28 +45,29 @@ fn expect_plain_evening(seed: Int, families: Size, low: Int, ask_odds: Int, offe
 
   kinds = List.filled_by(families, family => u8(family * 3 / families))
   caps = random_block(edit rng, low)[0]
-  var before = List.filled_by(2 * families, _ => random_block(edit rng, low))
-  for edit block in before[..families] {
+  var before = List.filled_by(families, _ => random_block(edit rng, low))
+  for edit block in before {
     // Nobody has a token to spare in the first lane, and everybody has in the second.
     (block[0][0], block[0][1]) = (u8(low), u8(low + 5))
   }
 
   var after = copy before, tally = Tally { outings: List.filled(3, [[u8(0); lanes]; rows]) }
-  entrants = moods.map(mood => mood.entrant())
-  askers = entrants.filter(entrant => entrant.might_ask())
+  askers = moods.filter(mood => mood.keeps < 65_535).map(mood => mood.entrant())
+  var asker_ranks = List.filled(askers.size, [[u8(0); lanes]; rows])
   play(
     edit after,
     kinds,
     askers,
-    entrants.filter(entrant => entrant.might_offer()),
+    moods.filter(mood => mood.sits_below > 0).map(mood => mood.entrant()),
     caps,
+    edit asker_ranks,
     edit tally,
   )
 
   expect tally.unpaid == [0; lanes]
   for row in 0..rows {
     for k in 0..lanes {
-      var balances = before[..families].map(block => Int(block[row][k])), outings = [0, 0, 0]
+      var balances = before.map(block => Int(block[row][k])), outings = [0, 0, 0]
       asking = moods.filter(mood => balances[mood.family] > mood.keeps)
       offering = moods.filter(mood => {
         had = balances[mood.family]
@@ -80,7 +81,7 @@ fn expect_plain_evening(seed: Int, families: Size, low: Int, ask_odds: Int, offe
       }
 
       for family in pick(offering, matches) { balances[family] += 1 }
-      expect after[..families].map(block => Int(block[row][k])) == balances
+      expect after.map(block => Int(block[row][k])) == balances
       expect tally.outings.map(block => Int(block[row][k])) == outings
       expect Int(tally.requests[row][k]) == asking.size
     }

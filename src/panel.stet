@@ -16,7 +16,8 @@ pub type Panel {
   pub readonly requests: Counts = [0; panel_size],
   pub readonly supply: Counts,  // The grants, less the dues and departures.
   kinds: List<u8>,              // Each family's kind.
-  balances: List<Block>,        // Each family's, and then the spare blocks that an evening needs.
+  balances: List<Block>,
+  asker_ranks: List<Block> = [],  // Scratch space.
   recent: Tally,
   recent_askers: Size = 0,
   week_of_year: Size = 0,
@@ -34,7 +35,7 @@ pub fn Panel.new(kinds: [Kind], rules: Rules) -> Panel {
   Panel {
     outings: List.filled(kinds.size, [u32(0); panel_size]),
     supply,
-    balances: List.filled(2 * family_kinds.size, rules.grants),
+    balances: List.filled(family_kinds.size, rules.grants),
     kinds: family_kinds,
     recent: Tally { outings: List.filled(kinds.size, zeros) },
   }
@@ -56,7 +57,17 @@ simd fn Panel.play_evenings(edit self, caps: Row, diary: Diary, week: Size) {
     askers = diary.askers(week, day)
     if @recent_askers + askers.size > u8.max_value() { @empty_tally() }
     @recent_askers += askers.size
-    exchange.play(edit @balances, @kinds, askers, diary.sitters(week, day), caps, edit @recent)
+    if @asker_ranks.size < askers.size { @asker_ranks.grow_to(askers.size, zeros) }
+    sitters = diary.sitters(week, day)
+    exchange.play(
+      edit @balances,
+      @kinds,
+      askers,
+      sitters,
+      caps,
+      edit @asker_ranks[..askers.size],
+      edit @recent,
+    )
   }
 }
 
@@ -79,7 +90,7 @@ inline fn move_counts(edit from: Block, edit to: Counts) {
 simd fn Panel.collect(edit self, installment: Installment) {
   Installment { row, due } = installment
   var collected = [u16(0); lanes]  // It has room for 255 tokens from each of 255 families.
-  for edit block in @balances[..@kinds.size] {
+  for edit block in @balances {
     var balance = block[row]
     for k in 0..lanes {
       paid = min(balance[k], due[k])
@@ -110,7 +121,7 @@ simd fn Panel.close_year(edit self) {
   @empty_tally()
   for row in 0..rows {
     var held = [u16(0); lanes]
-    for block in @balances[..@kinds.size] {
+    for block in @balances {
       balance = block[row]
       for k in 0..lanes { held[k] = held[k] +% u16(balance[k]) }
     }
