@@ -28,7 +28,7 @@ pub fn Dice.new(seed: Int, first_trial: Size) -> Dice {
 pub inline fn Dice.roll(edit self) -> Row {
   var rolls = [u16(0); lanes]
   for k in 0..lanes {
-    rolls[k] = @a[k] +% @b[k] +% @counter[k]
+    rolls[k] = @a[k] +% @counter[k] +% @b[k]  // b is the last to be ready.
     @counter[k] = @counter[k] +% 1
     @a[k] = @b[k] ^ (@b[k] >> 5)
     @b[k] = @c[k] +% (@c[k] <<% 3)

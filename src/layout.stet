@@ -8,7 +8,7 @@ pub const panel_size = rows * lanes
 pub fn fits(policy: Policy) -> Bool { policy.grant <= u8.max_value() }
 
 // What one row of policies collects from each family.
-pub data Installment { row: Size, due: Row }
+pub data Installment { row: Size, due: Row, highest: u8 } where highest > 0
 
 // One panel's policies. Those in a column have the same cap, which saves the hot loop a step for
 // each row. A lane with no policy never has a token.
@@ -67,7 +67,7 @@ fn installments(seats: [Policy?], week: Size) -> List<Installment> {
       if seat is some(policy) { due[k] = as_byte(policy.dues_in_week(week)) }
     }
 
-    if due != [0; lanes] { found.push(Installment { row, due }) }
+    if due.max() is some(highest) and highest > 0 { found.push(Installment { row, due, highest }) }
   }
 
   found

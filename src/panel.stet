@@ -88,20 +88,27 @@ inline fn move_counts(edit from: Block, edit to: Counts) {
 
 // A family that's short pays what it has, and owes nothing.
 simd fn Panel.collect(edit self, installment: Installment) {
-  Installment { row, due } = installment
-  var collected = [u16(0); lanes]  // It has room for 255 tokens from each of 255 families.
-  for edit block in @balances {
-    var balance = block[row]
-    for k in 0..lanes {
-      paid = min(balance[k], due[k])
-      balance[k] -= paid
-      collected[k] = collected[k] +% u16(paid)
+  Installment { row, due, highest } = installment
+
+  // A byte can hold what this many families pay.
+  families_at_once = Int(u8.max_value() / highest)
+  for first in 0..@balances.size by families_at_once {
+    var collected: Row = [0; lanes]
+    for edit block in @balances[first..min(first + families_at_once, @balances.size)] {
+      var balance = block[row]
+      for k in 0..lanes {
+        paid = min(balance[k], due[k])
+        balance[k] -= paid
+        collected[k] = collected[k] +% paid
+      }
+
+      block[row] = balance
     }
 
-    block[row] = balance
+    for k in 0..lanes {
+      @supply[row * lanes + k] = @supply[row * lanes + k] -% u32(collected[k])
+    }
   }
-
-  for k in 0..lanes { @supply[row * lanes + k] -= u32(collected[k]) }
 }
 
 // The leaving family's tokens go with it, and the newcomer gets a grant.
