@@ -24,6 +24,9 @@ pub data Kind {
   stays_years: StayYears? = none,  // The average stay. If it's none, these families never leave.
 } where reserve < plenty, "plenty must be more than reserve"
 
+// A day that's listed twice counts once.
+pub fn Kind.free_days(self) -> Int { Weekday.all.count(day => @free_evenings.has(day)) }
+
 pub data Circle { kinds: List<Kind> }
   where not kinds.is_empty(), "a circle needs at least one kind of family",
     kinds.sum(kind => kind.families) <= max_families, "a circle can have at most 65,535 families",

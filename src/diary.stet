@@ -50,7 +50,7 @@ data Span { askers: u32 = 0, sitters: u32 = 0, end: u32 = 0 }
 pub type Diary {
   pub readonly weeks: Size = 0,
   pub readonly wishes: List<Int>,  // Each kind's, over all the weeks that have ever been drawn.
-  entrants: List<Entrant> = [],
+  entrants: List<Entrant>,
   spans: [[Span; 7]; lanes] = [[Span {}; 7]; lanes],
   leavers_by_week: List<List<u8>> = List.filled(lanes, List<u8>()),
   day: Day,
@@ -61,7 +61,12 @@ pub type Diary {
 pub fn Diary.new(kinds: [Kind]) -> Diary {
   groups = kinds.sum(kind => kind.families).ceil_div(group_size)
   nobody = List.filled(groups, [u16(0); lanes])
+
+  // Growing a list would leave each smaller block in memory, while room that's unused costs none.
+  var entrants = List<Entrant>()
+  entrants.reserve(2 * lanes * kinds.sum(kind => kind.families * kind.free_days()))
   Diary {
+    entrants,
     wishes: List.filled(kinds.size, 0),
     day: Day { asking: nobody, offering: nobody },
     cells: List.filled(2 * groups * group_size * lanes, u16(0)),

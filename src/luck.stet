@@ -87,8 +87,7 @@ pub simd fn draw_departures(edit dice: Dice, kinds: [Kind], edit departures: Lis
 // A week takes this many rolls, whatever they come up as.
 pub fn rolls_per_week(kinds: [Kind]) -> Size {
   kinds.sum(kind => {
-    moods = Weekday.all.count(day => kind.free_evenings.has(day))
     departures = Int(kind.stays_years is not none)
-    kind.families * (moods * rolls_per_mood + departures * rolls_per_departure)
+    kind.families * (kind.free_days() * rolls_per_mood + departures * rolls_per_departure)
   })
 }

@@ -17,7 +17,7 @@ pub type Panel {
   pub readonly supply: Counts,  // The grants, less the dues and departures.
   kinds: List<u8>,              // Each family's kind.
   balances: List<Block>,
-  asker_ranks: List<Block> = [],  // Scratch space.
+  asker_ranks: List<Block>,  // Scratch space.
   recent: Tally,
   recent_askers: Size = 0,
   week_of_year: Size = 0,
@@ -32,10 +32,14 @@ pub fn Panel.new(kinds: [Kind], rules: Rules) -> Panel {
     granted = u32(family_kinds.size * rules.grants[index / lanes][index % lanes])
   }
 
+  // Growing a list would leave each smaller block in memory, while room that's unused costs none.
+  var asker_ranks = List<Block>()
+  asker_ranks.reserve(family_kinds.size)
   Panel {
     outings: List.filled(kinds.size, [u32(0); panel_size]),
     supply,
     balances: List.filled(family_kinds.size, rules.grants),
+    asker_ranks,
     kinds: family_kinds,
     recent: Tally { outings: List.filled(kinds.size, zeros) },
   }

@@ -15,7 +15,9 @@ pub fn fits(circle: Circle, policies: [Policy]) -> Bool {
   diary.fits(circle) and policies.all(layout.fits)
 }
 
-const parts_per_fold = 16
+// Each part has sums of its own, so there are few. Cores that run out of batches join in on the
+// parts of another's.
+const parts_per_fold = 4
 const parts_per_batch = 8
 
 // Returns a summary for each policy, in order.
@@ -27,36 +29,47 @@ pub fn run(circle: Circle, policies: [Policy], experiment: Experiment) -> List<S
   totals = parallel.fold(
     experiment.trials.ceil_div(dice.lanes),
     parts_per_fold,
-    Totals(kinds.size, rules.size),
-    (edit sums, index) => sums.add(run_batch(kinds, rules, experiment, index * dice.lanes)),
+    Totals<Int>(kinds.size, rules.size),
+    (edit sums, index) => sums.add(
+      widened(run_batch(kinds, rules, experiment, index * dice.lanes))
+    ),
     (edit sums, take later) => sums.add(later),
   )
 
-  List.filled_by(policies.size, index => Summary {
-    policy: policies[index],
-    kinds: List.filled_by(kinds.size, kind => Rate {
-      outings: totals.outings[kind][positions[index]],
-      wishes: totals.wishes[kind],
-    }),
-    requests: totals.requests[positions[index]],
-    final_supply: totals.supply[positions[index]],
+  List.filled_by(policies.size, index => {
+    counts = totals.panels[positions[index] / panel_size]
+    k = positions[index] % panel_size
+    Summary {
+      policy: policies[index],
+      kinds: List.filled_by(kinds.size, kind => Rate {
+        outings: counts.outings[kind][k],
+        wishes: totals.wishes[kind],
+      }),
+      requests: counts.requests[k],
+      final_supply: counts.supply[k],
+    }
   })
 }
 
-// Runs the trials whose dice share a vector. Cores that have no batch left join in on these.
-fn run_batch(kinds: [Kind], rules: [Rules], experiment: Experiment, first_trial: Size) -> Totals {
+// Runs the trials whose dice share a vector. A u32 has room for 32 of the longest trials.
+fn run_batch(
+  kinds: [Kind],
+  rules: [Rules],
+  experiment: Experiment,
+  first_trial: Size,
+) -> Totals<u32> {
   weeks = experiment.years * weeks_per_year
   starts = diary.week_starts(Dice(experiment.seed, first_trial), kinds, weeks)
   parallel.fold(
     min(dice.lanes, experiment.trials - first_trial),
     parts_per_batch,
-    Totals(kinds.size, rules.size),
+    Totals<u32>(kinds.size, rules.size),
     (edit sums, lane) => run_trial(kinds, rules, starts, lane, edit sums),
     (edit sums, take later) => sums.add(later),
   )
 }
 
-fn run_trial(kinds: [Kind], rules: [Rules], starts: [Dice], lane: Size, edit totals: Totals) {
+fn run_trial(kinds: [Kind], rules: [Rules], starts: [Dice], lane: Size, edit totals: Totals<u32>) {
   var luck = Diary(kinds), panels = rules.map(panel_rules => Panel(kinds, panel_rules))
   for some_starts in starts.chunks(dice.lanes) {
     luck.draw(kinds, some_starts, lane)
@@ -64,39 +77,55 @@ fn run_trial(kinds: [Kind], rules: [Rules], starts: [Dice], lane: Size, edit tot
   }
 
   add_all(edit totals.wishes, luck.wishes)
-  for index, each_panel in panels { totals.add_panel(index, each_panel) }
-}
-
-// Sums over trials. Wishes are by kind, outings by kind and then lane, and the rest by lane.
-type Totals { wishes: List<Int>, outings: List<List<Int>>, requests: List<Int>, supply: List<Int> }
-
-fn Totals.new(kinds: Size, panels: Size) -> Totals {
-  zeros = List.filled(panels * panel_size, 0)
-  Totals {
-    wishes: List.filled(kinds, 0),
-    outings: List.filled(kinds, zeros),
-    requests: zeros,
-    supply: zeros,
+  for index, played in panels {
+    totals.panels[index].add(played.outings, played.requests, played.supply)
   }
 }
 
-fn Totals.add(edit self, other: Totals) {
-  add_all(edit @wishes, other.wishes)
-  for kind, edit outings in @outings { add_all(edit outings, other.outings[kind]) }
-  add_all(edit @requests, other.requests)
-  add_all(edit @supply, other.supply)
+// Sums over trials. `wishes` and `outings` are by kind.
+type Totals<N> { wishes: List<Int>, panels: List<PanelTotals<N>> }
+
+type PanelTotals<N> {
+  outings: List<[N; panel_size]>,
+  requests: [N; panel_size],
+  supply: [N; panel_size],
 }
 
-fn add_all(edit sums: [Int], others: [Int]) {
+fn Totals.new<N: Addable>(kinds: Size, panels: Size) -> Totals<N> {
+  zeros: [N; panel_size] = [0; panel_size]
+  empty = PanelTotals { outings: List.filled(kinds, zeros), requests: zeros, supply: zeros }
+  Totals { wishes: List.filled(kinds, 0), panels: List.filled(panels, empty) }
+}
+
+fn Totals.add<N: Addable>(edit self, other: Totals<N>) {
+  add_all(edit @wishes, other.wishes)
+  for index, added in other.panels {
+    @panels[index].add(added.outings, added.requests, added.supply)
+  }
+}
+
+fn PanelTotals.add<N: Addable>(edit self, outings: [[N; panel_size]], requests: [N], supply: [N]) {
+  for kind, edit sums in @outings { add_all(edit sums, outings[kind]) }
+  add_all(edit @requests, requests)
+  add_all(edit @supply, supply)
+}
+
+fn add_all<N: Addable>(edit sums: [N], others: [N]) {
   for index, edit sum in sums { sum += others[index] }
 }
 
-fn Totals.add_panel(edit self, index: Size, added: Panel) {
-  for kind, edit outings in @outings { add_counts(edit outings, index, added.outings[kind]) }
-  add_counts(edit @requests, index, added.requests)
-  add_counts(edit @supply, index, added.supply)
+fn widened(totals: Totals<u32>) -> Totals<Int> {
+  panels = totals.panels.map(narrow => PanelTotals {
+    outings: narrow.outings.map(counts => as_ints(counts)),
+    requests: as_ints(narrow.requests),
+    supply: as_ints(narrow.supply),
+  })
+
+  Totals { wishes: totals.wishes, panels }
 }
 
-fn add_counts(edit sums: [Int], panel_index: Size, counts: panel.Counts) {
-  for k, edit sum in sums.chunk(panel_index, panel_size) { sum += counts[k] }
+fn as_ints(counts: panel.Counts) -> [Int; panel_size] {
+  var wide = [0; panel_size]
+  for k, count in counts { wide[k] = count }
+  wide
 }
