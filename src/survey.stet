@@ -12,9 +12,6 @@ pub type Survey {
   outcomes: List<Outcome>,  // One for each policy that was played in full.
 }
 
-// With fewer policies than this, most of a sweep's lanes would be empty.
-const min_policies_to_sweep = 32
-
 pub fn run(circle: Circle, policies: [Policy], experiment: Experiment) -> Survey {
   highest_plenty = circle.highest_plenty()
   var positions = Map<Policy, Size>()
@@ -24,7 +21,7 @@ pub fn run(circle: Circle, policies: [Policy], experiment: Experiment) -> Survey
 
   distinct = positions.keys()
   var outcomes = List<Outcome>()
-  played = if distinct.size >= min_policies_to_sweep and sweep.fits(circle, distinct) {
+  played = if sweep.fits(circle, distinct) and sweep.is_quicker(circle, distinct) {
     sweep.run(circle, distinct, experiment)
   } else {
     outcomes = simulation.run(circle, distinct, experiment)

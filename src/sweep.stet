@@ -15,6 +15,21 @@ pub fn fits(circle: Circle, policies: [Policy]) -> Bool {
   diary.fits(circle) and policies.all(layout.fits)
 }
 
+// A panel takes as long empty as full. By measurement, that's as long as simulation.stet takes for
+// 24 policies, and for 60 more times the chance that a free family is an asker or a sitter.
+pub fn is_quicker(circle: Circle, policies: [Policy]) -> Bool {
+  require fits(circle, policies)
+
+  var moods = 0, cost = 0
+  for kind in circle.kinds {
+    weekly = kind.families * kind.free_days()
+    moods += weekly
+    cost += weekly * (24 + 60 * Int(kind.wish_percent + kind.sit_percent) / 100)
+  }
+
+  Layout(policies).panels.size * cost < policies.size * moods
+}
+
 // Each part has sums of its own, so there are few. Cores that run out of batches join in on the
 // parts of another's.
 const parts_per_fold = 4

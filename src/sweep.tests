@@ -92,3 +92,12 @@ test "the totals match the plain version's, for generated circles and policies" 
 
   expect_plain_summaries(kinds, policies, Experiment { years: 1, trials: 2, seed }, 1)
 }
+
+test "a sweep is chosen for many policies, and the busier the families the more it needs" {
+  policies = List.filled_by(200, n => Policy { grant: u16(n), dues: 0, cap: none })
+  quiet = Circle { kinds: [Kind { ..owls, wish_percent: 10, sit_percent: 30 }] }
+  busy = Circle { kinds: [Kind { ..owls, wish_percent: 100, sit_percent: 100 }] }
+  expect not is_quicker(quiet, policies[..20])
+  expect is_quicker(quiet, policies[..100]) and not is_quicker(busy, policies[..100])
+  expect is_quicker(busy, policies)
+}
