@@ -55,7 +55,12 @@ pub inline fn play(
 
 // A ticket's rank is the ticket scaled to the number of entrants that are left, counting its
 // holder. It wins if that's below the number of places that are left.
-inline fn rank(ticket: u16, entrants: u8) -> u8 { u8((u32(ticket) * u32(entrants)) >> 16) }
+inline fn rank(ticket: u16, entrants: u8) -> u8 {
+  // Everyone wins while there's a place for each entrant.
+  claim result < entrants or result == entrants == 0
+
+  u8((u32(ticket) * u32(entrants)) >> 16)
+}
 
 // Vectors can't multiply bytes, but they can look one up among 64 in one instruction. So a ticket
 // has a table of its ranks, unless more entrants than this may be left.
@@ -66,6 +71,8 @@ type Ranks { ticket: u16, is_crowded: Bool, by_entrants: Row }
 // The table is made of 16-bit products, of which one half has its ranks in the low byte and the
 // other in the high byte. That needs no shuffle.
 inline fn Ranks.new(ticket: u16, is_crowded: Bool) -> Ranks {
+  claim every k in 0..lanes { result.by_entrants[k] == ticket * k / 65_536 }
+
   var even = [u16(0); lanes / 2], odd = [u16(0); lanes / 2], by_entrants: Row = [0; lanes]
   for k in 0..lanes / 2 { even[k] = u16((u32(2 * k) * u32(ticket)) >> 16) }
   for k in 0..lanes / 2 { odd[k] = u16((u32((2 * k + 1) * 256) * u32(ticket)) >> 16) }
@@ -92,6 +99,37 @@ inline fn goes_out(its_rank: u8, places: u8) -> Bool { its_rank < places }
 
 inline fn sits(sitter: Entrant, balance: u8, cap: u8, its_rank: u8, places: u8) -> Bool {
   sitter.offers(balance, cap) & (its_rank < places)
+}
+
+// One family's evening in one lane, from its mood as luck.stet draws it. Its ranks and the places
+// that are left may be anything.
+pub proof fn a_turn_keeps_the_rules(
+  ticket: u16,
+  keeps: u16,
+  sits_below: u16,
+  family: u8,
+  balance: u8,
+  cap: u8,
+  its_rank: u8,
+  its_other_rank: u8,
+  outings_left: u8,
+  sits_left: u8,
+) {
+  spec entrant = Entrant(diary.pack_mood(ticket, diary.pack_limits(keeps, sits_below)), family)
+  spec is_out = goes_out(asker_rank(entrant, balance, its_rank), outings_left)
+  spec is_sitting = sits(entrant, balance, cap, its_other_rank, sits_left)
+
+  // No family sits and goes out on the same evening.
+  claim not (is_out and is_sitting)
+
+  // It has a token to pay with, or room under the cap for the one that it earns.
+  claim if is_out { balance >= 1 }
+  claim if is_sitting { balance + 1 <= cap }
+
+  // It trades exactly when it's willing and wins a place.
+  claim is_out == (balance > keeps and its_rank < outings_left)
+  claim is_sitting
+    == (balance <= keeps and balance < sits_below and balance < cap and its_other_rank < sits_left)
 }
 
 // Writes each asker's rank, and returns the number of requests. Going backward, the count so far is

@@ -1,3 +1,5 @@
+import sim
+import tasks
 import ./circle { Kind }
 import ./plain
 
@@ -46,4 +48,12 @@ test "many policies have the same outcomes, whether or not they fit in bytes" {
   expect survey.outcomes.is_empty() == (plenty == 255 and highest_grant == 255)
   expect survey.summaries == expected.map(outcome => outcome.summary())
   expect survey.outcome(199) == expected[199]
+}
+
+test "a summary that the second simulation doesn't bear out stops the program" {
+  policies = List.filled_by(200, n => Policy { grant: u16(n), dues: 0, cap: none })
+  var survey = run(Circle { kinds: [owls] }, policies, Experiment { years: 1, trials: 1, seed: 1 })
+  survey.summaries[4].kinds[0].outings += 1
+  sim.allow_panics(1)
+  expect tasks.isolated(() => survey.outcome(4)) fails tasks.StopReport { .. }
 }
