@@ -35,24 +35,20 @@ pub fn is_quicker(circle: Circle, policies: [Policy]) -> Bool {
 const parts_per_fold = 4
 const parts_per_batch = 8
 
+// The panels of a pass share the drawing of the luck. This bounds the memory of their sums.
+const max_panels_per_pass = 8
+
 // Returns a summary for each policy, in order.
 pub fn run(circle: Circle, policies: [Policy], experiment: Experiment) -> List<Summary> {
   require fits(circle, policies)
 
   kinds = circle.kinds
-  Layout { panels: rules, positions } = Layout(policies)
-  totals = parallel.fold(
-    experiment.trials.ceil_div(dice.lanes),
-    parts_per_fold,
-    Totals<Int>(kinds.size, rules.size),
-    (edit sums, index) => sums.add(
-      widened(run_batch(kinds, rules, experiment, index * dice.lanes))
-    ),
-    (edit sums, take later) => sums.add(later),
-  )
-
+  Layout { panels, positions } = Layout(policies)
+  passes = panels.chunks(max_panels_per_pass).map(rules => run_pass(kinds, rules, experiment))
   List.filled_by(policies.size, index => {
-    counts = totals.panels[positions[index] / panel_size]
+    panel_index = positions[index] / panel_size
+    totals = passes[panel_index / max_panels_per_pass]
+    counts = totals.panels[panel_index % max_panels_per_pass]
     k = positions[index] % panel_size
     Summary {
       policy: policies[index],
@@ -64,6 +60,18 @@ pub fn run(circle: Circle, policies: [Policy], experiment: Experiment) -> List<S
       final_supply: counts.supply[k],
     }
   })
+}
+
+fn run_pass(kinds: [Kind], rules: [Rules], experiment: Experiment) -> Totals<Int> {
+  parallel.fold(
+    experiment.trials.ceil_div(dice.lanes),
+    parts_per_fold,
+    Totals<Int>(kinds.size, rules.size),
+    (edit sums, index) => {
+      sums.add(widened(run_batch(kinds, rules, experiment, index * dice.lanes)))
+    },
+    (edit sums, take later) => sums.add(later),
+  )
 }
 
 // Runs the trials whose dice share a vector. A u32 has room for 32 of the longest trials.

@@ -40,6 +40,11 @@ test "the totals match the plain version's, over a full vector of trials and par
   expect_plain_summaries([owls], policies, Experiment { years: 1, trials: 35, seed: 1 }, 1)
 }
 
+test "the totals match the plain version's, with more policies than a pass holds" {
+  policies = List.filled_by(2600, n => Policy { grant: u16(n % 10), dues: u16(n / 10), cap: none })
+  expect_plain_summaries([owls], policies, Experiment { years: 1, trials: 1, seed: 2 }, 23)
+}
+
 test "the totals match the plain version's, when families and tokens fill a byte" {
   kind = Kind {
     ..owls,
