@@ -59,25 +59,42 @@ A circle can have up to 65,535 families, and a balance can be up to 65,535 token
 
 ## Speed
 
-Each 16-bit SIMD lane plays one trial, 32 at a time on every core. On four cores with AVX-512, the
-example's 328 policies × 256 trials × 5 years take 0.13 s, and twice that with AVX2. A circle of
-65,535 families, with 140 policies × 32 trials × 5 years, takes 48 s and 570 MB.
+Each SIMD lane plays one version of the years ahead. There are two simulations, which give exactly the
+same totals, and the program picks the quicker.
+
+- **The sweep** (src/sweep.stet) gives each byte lane a policy. They all share one trial's luck, so an
+  evening only visits the families that might trade. It's for about 50 policies or more, on a circle of
+  up to 255 families, with no grant or `plenty` above 255.
+- **The general simulation** (src/simulation.stet) gives each 16-bit lane a trial, and takes any
+  circle. After a sweep, it plays the featured policy again for the report's details.
+
+On four cores with AVX-512:
+
+| Families | Policies × trials × years | Time | Memory |
+|-|-|-|-|
+| 42, in the example | 328 × 256 × 5 | 0.03 s | 4 MB |
+| 168, in slow/study.sh | 840 × 500 × 10 | 0.45 s, or 1.8 s with only AVX2 | 6 MB |
+| 65,535 | 140 × 32 × 5 | 48 s | 570 MB |
 
 ## How sure it is
 
 **Proved**
 - Given the trials' totals, the recommended policy meets the minimum for every kind, and no other that
   does has more evenings out. If any policy meets it, one is recommended.
-- In its turn on an evening, a family never both sits and goes out. It pays one token that it has to
-  go out, earns one that fits under the cap to sit, and otherwise keeps its balance. That each free
-  family gets exactly one turn is only tested.
+- In its turn on an evening, a family never both sits and goes out. It only goes out with a token to
+  pay, and only sits with room for one under the cap. That each free family gets exactly one turn, from
+  the balance that it began the evening with, is only tested.
+- In the general simulation, that turn moves exactly one token, or none if the family does neither. In
+  the sweep, that's only tested.
 
-**Checked on every run,** for each trial at each year's end: the balances add up to the grants less
-the dues and departures, and there was a sit for every evening out. If not, the program stops with no
-report.
+**Checked on every run,** for each policy and trial at each year's end: the balances add up to the
+grants less the dues and departures, and there was a sit for every evening out. After a sweep, the two
+simulations also have to agree on the featured policy. If not, the program stops with no report.
 
 **Only tested**
-- The trials' totals, which have to equal those of a plain version with no vectors (src/plain.tests).
+- Both simulations' totals, which have to equal those of a plain version with no vectors
+  (src/plain.tests).
+- A cap of the highest `plenty` or more changes nothing, so such a policy is played as if it had none.
 - Each evening keeps the supply as it was, and refuses no request while a willing sitter is idle.
 - The lottery is fair, habits have the chances above, and every policy faces the same luck.
 - Reading the circle and the options, and writing the report.
