@@ -1,5 +1,4 @@
 // The accounts of many policies in one trial, with a policy in each lane.
-import hint
 import ./circle { Kind, Weekday, weeks_per_year }
 import ./diary { Diary }
 import ./exchange { Block, Row, Tally, lanes, rows }
@@ -76,7 +75,6 @@ simd fn Panel.play_evenings(edit self, caps: Row, diary: Diary, week: Size) {
 }
 
 simd fn Panel.empty_tally(edit self) {
-  hint.no_inline()
   for kind, edit outings in @recent.outings { move_counts(edit outings, edit @outings[kind]) }
   move_counts(edit @recent.requests, edit @requests)
   @recent_askers = 0
