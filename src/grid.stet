@@ -4,13 +4,29 @@ import ./policy { Policy }
 
 // A list from the command line, such as "2,5-8,12". It's in rising order, with no repeats.
 pub type Amounts { tokens: List<Tokens> }
+  claim is_rising(@tokens)
 
 // The same, but "none" may be among them. The loosest cap comes first.
 pub type Caps { caps: List<Tokens?> }
+  claim is_tightening(@caps)
+
+spec fn is_rising(amounts: [Tokens]) -> Bool {
+  every j in 0..amounts.size {
+    every i in 0..j { amounts[i] < amounts[j] }
+  }
+}
+
+spec fn is_tightening(caps: [Tokens?]) -> Bool {
+  every j in 0..caps.size {
+    every i in 0..j { policy.is_looser(caps[i], caps[j]) }
+  }
+}
 
 fn read_tokens(text: Str) -> Tokens? { Tokens.of(try text.parse_digits(10)) }
 
 fn read_ranges(ranges: [Str]) -> List<Tokens>? {
+  claim if result is some(amounts) { is_rising(amounts) }
+
   var found = Set<Tokens>()
   for range in ranges {
     (first, last) = range.cut('-')
@@ -42,7 +58,14 @@ pub Caps is FromText {
     parts = text.split(',').list()
     var caps = List<Tokens?>()
     if parts.has("none") { caps.push(none) }
-    for cap in reverse try read_ranges(parts.filter(part => part != "none")) { caps.push(cap) }
+    limits = try read_ranges(parts.filter(part => part != "none"))
+    for at, cap in reverse limits {
+      invariant is_tightening(caps)
+      invariant at == 0 or every earlier in caps { policy.is_looser(earlier, limits[at - 1]) }
+
+      caps.push(cap)
+    }
+
     Caps { caps }
   }
 }
@@ -50,6 +73,8 @@ pub Caps is FromText {
 // Returns every combination whose grant fits under its cap. A list that isn't given is scaled to
 // the families' habits. Ties go to the first policy, so the simplest come first.
 pub fn policies(circle: Circle, grants: Amounts?, dues: Amounts?, caps: Caps?) -> List<Policy> {
+  claim policy.are_in_order(result)
+
   plenties = circle.kinds.flat_map(kind => List.filled(kind.families, Int(kind.plenty))).sorted()
   typical = plenties[plenties.size / 2]
   highest = plenties[plenties.size - 1]
@@ -57,10 +82,56 @@ pub fn policies(circle: Circle, grants: Amounts?, dues: Amounts?, caps: Caps?) -
   all_dues = dues?.tokens else default_dues(typical)
   all_caps = caps?.caps else default_caps(typical, highest)
 
+  combine(all_grants, all_dues, all_caps)
+}
+
+spec fn is_among(one: Policy, grants: [Tokens], dues: [Tokens], caps: [Tokens?]) -> Bool {
+  grants.has(one.grant) and dues.has(one.dues) and caps.has(one.cap)
+}
+
+fn combine(grants: [Tokens], dues: [Tokens], caps: [Tokens?]) -> List<Policy> {
+  proved require is_rising(grants), is_rising(dues), is_tightening(caps)
+  claim policy.are_in_order(result)
+
+  // Each combination whose grant fits is tried, and nothing else is.
+  claim every one: Policy { result.has(one) == is_among(one, grants, dues, caps) }
+
   var combinations = List<Policy>()
-  for yearly in all_dues {
-    for cap in all_caps {
-      for grant in all_grants {
+  for d, yearly in dues {
+    invariant policy.are_in_order(combinations)
+    invariant every one: Policy {
+      combinations.has(one) == is_among(one, grants, dues[..d], caps)
+    }
+
+    invariant d == dues.size or every made in combinations { made.dues < dues[d] }
+
+    spec lower_dues = combinations
+    for c, cap in caps {
+      invariant every one: Policy {
+        combinations.has(one) == (lower_dues.has(one) or is_among(one, grants, [yearly], caps[..c]))
+      }
+
+      invariant policy.are_in_order(combinations)
+      invariant every made in combinations {
+        made.dues < yearly
+          or (made.dues == yearly and (c == caps.size or policy.is_looser(made.cap, caps[c])))
+      }
+
+      spec looser_caps = combinations
+      for g, grant in grants {
+        invariant every one: Policy {
+          combinations.has(one)
+            == (looser_caps.has(one) or is_among(one, grants[..g], [yearly], [cap]))
+        }
+
+        invariant policy.are_in_order(combinations)
+        invariant every made in combinations {
+          made.dues < yearly
+            or (made.dues == yearly
+              and (policy.is_looser(made.cap, cap)
+                or (made.cap == cap and (g == grants.size or made.grant < grants[g]))))
+        }
+
         if cap is some(limit) and grant > limit { continue }
         combinations.push(Policy { grant, dues: yearly, cap })
       }
@@ -73,8 +144,12 @@ pub fn policies(circle: Circle, grants: Amounts?, dues: Amounts?, caps: Caps?) -
 // Grants rise by about a tenth each time, so they're close enough together at any scale. With the
 // highest plenty or more, nobody would sit.
 fn default_grants(highest_plenty: Int) -> List<Tokens> {
+  claim is_rising(result)
+
   var grants = List<Tokens>(), grant = 1
   while grant <= highest_plenty {
+    invariant is_rising(grants), every lower in grants { lower < grant }
+
     grants.push(Tokens(grant))
     grant += max(grant / 10, 1)
   }
@@ -83,11 +158,17 @@ fn default_grants(highest_plenty: Int) -> List<Tokens> {
 }
 
 fn default_dues(typical_plenty: Int) -> List<Tokens> {
+  require typical_plenty >= 1
+  claim is_rising(result)
+
   [0, 1, 2, 4].map(steps => Tokens(steps * typical_plenty.ceil_div(20)))
 }
 
 // A cap of the highest plenty or more would stop nobody.
 fn default_caps(typical_plenty: Int, highest_plenty: Int) -> List<Tokens?> {
+  require typical_plenty >= 1
+  claim is_tightening(result)
+
   var caps: List<Tokens?> = [none]
   for quarters in [5, 4, 3] {
     cap = (typical_plenty * quarters).ceil_div(4)

@@ -56,3 +56,8 @@ test "every circle has some default policies, and none twice" (plenty: Tokens) {
   expect 1 <= defaults.size <= 1600
   expect Set.of(defaults).size == defaults.size
 }
+
+test "no cap is looser than the highest cap, and a default cap isn't repeated" {
+  expect Caps.read("65535,none")?.text() == "none,65535"
+  expect default_caps(1, 9) == [none, 2, 1]
+}

@@ -10,6 +10,23 @@ pub data Policy {
 // With no cap, this is a limit that stops nobody, since no family sits once it has plenty.
 pub fn Policy.ceiling(self) -> Tokens { @cap else Tokens.max_value() }
 
+// The tie rule: the lowest dues come first, then the loosest cap, and then the lowest grant.
+pub spec fn Policy.is_simpler_than(self, other: Policy) -> Bool {
+  if @dues != other.dues { return @dues < other.dues }
+  if @cap != other.cap { return is_looser(@cap, other.cap) }
+  @grant < other.grant
+}
+
+pub spec fn is_looser(cap: Tokens?, other: Tokens?) -> Bool {
+  other is some(tight) and (cap is none or (cap is some(loose) and loose > tight))
+}
+
+pub spec fn are_in_order(policies: [Policy]) -> Bool {
+  every j in 0..policies.size {
+    every i in 0..j { policies[i].is_simpler_than(policies[j]) }
+  }
+}
+
 // Dues are spread over the year, as evenly as whole tokens allow. Weeks count from 0.
 pub fn Policy.dues_in_week(self, week: Size) -> Tokens {
   require week < weeks_per_year

@@ -30,6 +30,14 @@ pub fn recommend(summaries: [Summary], minimum: Percent) -> Size? {
       or (result is some(best) and evenings_enjoyed(other) <= evenings_enjoyed(summaries[best]))
   }
 
+  // No earlier policy ties with it.
+  claim if result is some(best) {
+    every earlier in summaries[..best] {
+      leaves_a_kind_out(earlier, minimum)
+        or evenings_enjoyed(earlier) < evenings_enjoyed(summaries[best])
+    }
+  }
+
   // Unless the minimum is 0, no kind that wants to go out is told to accept never going.
   claim if result is some(best) and minimum > 0 {
     every kind in summaries[best].kinds {
