@@ -14,11 +14,24 @@ pub fn Evenings.add(edit self, other: Evenings) {
 }
 
 // The success rate, as a fraction. Families that never wished to go out have missed nothing.
-pub data Rate { outings: Int = 0, wishes: Int = 0 }
+pub data Rate { outings: Int = 0, wishes: Int = 0 } where 0 <= outings <= wishes
+
+// What the claims mean by a lower rate: a/b is less than c/d, where 0/0 counts as 1/1.
+pub spec fn Rate.is_less_than(self, other: Rate) -> Bool {
+  (a, b) = if @wishes == 0 { (1, 1) } else { (@outings, @wishes) }
+  (c, d) = if other.wishes == 0 { (1, 1) } else { (other.outings, other.wishes) }
+  a * d < c * b
+}
 
 pub fn Evenings.rate(self) -> Rate { Rate { outings: @outings, wishes: @wishes } }
 
+pub fn Rate.add(edit self, other: Rate) {
+  self = Rate { outings: @outings + other.outings, wishes: @wishes + other.wishes }
+}
+
 pub fn Rate.is_below(self, other: Rate) -> Bool {
+  claim result == @is_less_than(other)
+
   if other.wishes == 0 { return @outings < @wishes }
   i128(@outings) * other.wishes < i128(other.outings) * @wishes
 }
@@ -85,8 +98,14 @@ pub fn Summary.rate(self) -> Rate {
 
 // Returns the success rate of the kind that does worst.
 pub fn Summary.lowest_rate(self) -> Rate {
+  claim @kinds.has(result) or result == Rate {}
+  claim every kind in @kinds { not kind.is_less_than(result) }
+
   var lowest = Rate {}
-  for kind in @kinds {
+  for at, kind in @kinds {
+    invariant @kinds.has(lowest) or lowest == Rate {}
+    invariant every earlier in @kinds[..at] { not earlier.is_less_than(lowest) }
+
     if kind.is_below(lowest) { lowest = kind }
   }
 

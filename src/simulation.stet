@@ -114,8 +114,7 @@ fn Run.close_year(edit self, year: Size, wishes: [Counts], trials: Size) {
 
       @outcome.kinds[kind].evenings.add(evenings)
       @outcome.years[year].evenings.add(evenings)
-      @rates[kind][k].outings += evenings.outings
-      @rates[kind][k].wishes += evenings.wishes
+      @rates[kind][k].add(evenings.rate())
     }
   }
 

@@ -55,13 +55,35 @@ pub fn recommend(summaries: [Summary], minimum: Percent) -> Size? {
   best
 }
 
+// Returns whether the policy at this position is the first of those whose worst-served kind does
+// best.
+pub spec fn is_fairest(summaries: [Summary], best: Int) -> Bool {
+  0 <= best < summaries.size
+    and (every other in summaries {
+      not summaries[best].lowest_rate().is_less_than(other.lowest_rate())
+    })
+    and (every earlier in summaries[..best] {
+      earlier.lowest_rate().is_less_than(summaries[best].lowest_rate())
+    })
+}
+
 // Returns the policy whose worst-served kind does best, which is what to show if none is good
 // enough.
 pub fn fairest(summaries: [Summary]) -> Size {
   require not summaries.is_empty()
+  claim is_fairest(summaries, result)
 
   var best: Size = 0
   for index, summary in summaries {
+    invariant best < summaries.size, best <= index
+    invariant every other in summaries[..index] {
+      not summaries[best].lowest_rate().is_less_than(other.lowest_rate())
+    }
+
+    invariant every earlier in summaries[..best] {
+      earlier.lowest_rate().is_less_than(summaries[best].lowest_rate())
+    }
+
     if summaries[best].lowest_rate().is_below(summary.lowest_rate()) { best = index }
   }
 

@@ -41,3 +41,14 @@ test "the fairest policy does the most for the kind that does worst" {
   ]
   expect fairest(summaries) == 1
 }
+
+test "of the fairest policies the first is shown, and no wishes count as full success" {
+  expect fairest([summary_of([(1, 4)]), summary_of([(2, 4)]), summary_of([(3, 6), (9, 9)])]) == 1
+  expect fairest([summary_of([(9, 10)]), summary_of([(0, 0)]), summary_of([(5, 5)])]) == 1
+  expect fairest([summary_of([(5, 5)]), summary_of([(0, 0)])]) == 0
+}
+
+test "rates too close for a float to tell apart are still put in order" {
+  most = 1 << 60
+  expect fairest([summary_of([(most - 2, most - 1)]), summary_of([(most - 1, most)])]) == 1
+}
