@@ -1,4 +1,5 @@
 import ./circle { Percent }
+import ./dice { Lane }
 import ./luck { Mood }
 
 const owls = Kind {
@@ -28,7 +29,6 @@ test "a circle fits if its families and their plenty fit in a byte" {
   expect not fits(Circle { kinds: [owls, Kind { ..larks, plenty: 256 }] })
 }
 
-type Lane = Int where 0 <= it < lanes
 type Weeks = Int where 1 <= it <= 4
 
 test "a diary has the luck that its trial would draw one week after another" (

@@ -41,6 +41,8 @@ pub inline fn draw_mood(edit dice: Dice, kind: Kind) -> Mood {
 // Replaces `moods` with one for each family of this kind, or with none if they aren't free on this
 // day. Returns how many of them wish to go out in each trial, whether or not they can afford it.
 pub simd fn draw_moods(edit dice: Dice, kind: Kind, day: Weekday, edit moods: List<Mood>) -> Row {
+  claim moods.size <= kind.families
+
   var wishes = [u16(0); lanes]
   moods.clear()
   if not kind.free_evenings.has(day) { return wishes }

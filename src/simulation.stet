@@ -57,6 +57,8 @@ fn run_batch(
   var dice = Dice(experiment.seed, first_trial)
   var runs = policies.map(policy => Run(kinds, policy, experiment.years))
   for year in 0..experiment.years {
+    invariant have_played(runs, kinds, 0)
+
     wishes = play_year(kinds, edit dice, edit runs)
     for edit each_run in runs { each_run.close_year(year, wishes, trials) }
   }
@@ -66,12 +68,25 @@ fn run_batch(
   outcomes
 }
 
+spec fn have_played(runs: [Run], kinds: [Kind], evenings: Int) -> Bool {
+  every each_run in runs {
+    each_run.books.is_for(kinds) and each_run.books.evenings == evenings
+  }
+}
+
 // Returns how many evenings out each kind wished for, which is the same under every policy.
 simd fn play_year(kinds: [Kind], edit dice: Dice, edit runs: [Run]) -> List<Counts> {
+  proved require have_played(runs, kinds, 0)
+  claim have_played(runs, kinds, 7 * weeks_per_year)
+
   var wishes = List.filled(kinds.size, [u32(0); lanes])
   var moods = List.filled(kinds.size, List<Mood>()), departures = List<Departure>()
   for week in 0..weeks_per_year {
-    for day in Weekday.all {
+    invariant have_played(runs, kinds, 7 * week)
+
+    for days, day in Weekday.all {
+      invariant have_played(runs, kinds, 7 * week + days)
+
       for index, kind in kinds {
         tonight = luck.draw_moods(edit dice, kind, day, edit moods[index])
         edit so_far = wishes[index]
@@ -103,6 +118,8 @@ fn Run.new(kinds: [Kind], policy: Policy, years: Years) -> Run {
 }
 
 fn Run.close_year(edit self, year: Size, wishes: [Counts], trials: Size) {
+  claim @books.has_same_families(old @books), @books.evenings == 0
+
   for kind, tally in @books.close_year() {
     for k in 0..trials {
       evenings = Evenings {
