@@ -1,5 +1,5 @@
 // One policy's accounts in each trial: the balances, and a ledger of every change in the supply.
-import ./circle { Kind, max_families, weeks_per_year }
+import ./circle { Kind, Tokens, max_families, weeks_per_year }
 import ./dice { Row, lanes }
 import ./evening { Counts, Group, Tally }
 import ./luck { Departure, Mood }
@@ -27,6 +27,27 @@ pub type Books {
   claim 0 <= @evenings, every group in @groups { group.tally.is_at_most(@evenings * max_families) }
   claim evening.count_families(@groups) <= max_families
 
+  // In each trial, the balances add up to the grants less the dues and departures.
+  claim every k in 0..lanes {
+    evening.supply(@groups, k) == @granted[k] - @dues[k] - @departed[k]
+  }
+
+  // There's a sit for every evening out.
+  claim every k in 0..lanes {
+    evening.all_outings(@groups, k) == evening.all_sits(@groups, k)
+  }
+
+  // No balance is over the cap.
+  claim every group in @groups { is_capped(group, @policy.cap) }
+
+spec fn is_capped(group: Group, cap: Tokens?) -> Bool {
+  every balance in group.balances {
+    every k in 0..lanes {
+      if cap is some(limit) { balance[k] <= limit }
+    }
+  }
+}
+
 pub spec fn Books.is_for(self, kinds: [Kind]) -> Bool {
   @groups.size == kinds.size
     and every index, kind in kinds { @groups[index].balances.size == kind.families }
@@ -44,6 +65,10 @@ pub spec fn Books.has_same_families(self, other: Books) -> Bool {
 pub fn Books.new(kinds: [Kind], policy: Policy) -> Books {
   require kinds.sum(kind => kind.families) <= max_families
   claim result.is_for(kinds), result.evenings == 0
+  claim every k in 0..lanes {
+    result.granted[k] == kinds.sum(kind => kind.families) * policy.grant
+      and result.dues[k] == result.departed[k] == 0
+  }
 
   grants: Row = [policy.grant; lanes]
   Books {
@@ -61,6 +86,9 @@ pub fn Books.play_evening(edit self, moods: [List<Mood>]) {
   proved require @has_room_for(moods), @evenings < 7 * weeks_per_year
   claim @has_same_families(old self), @evenings == old @evenings + 1
 
+  // Trading neither makes nor destroys a token.
+  claim @granted == old @granted, @dues == old @dues, @departed == old @departed
+
   evening.play(edit @groups, moods, @policy.ceiling())
   @evenings = proof_only(@evenings + 1)
 }
@@ -69,26 +97,88 @@ pub fn Books.play_evening(edit self, moods: [List<Mood>]) {
 pub simd fn Books.collect_dues(edit self, week: Size) {
   claim @has_same_families(old self), @evenings == old @evenings
 
+  // Each family pays the week's share or all that it has, and that leaves the supply as dues.
+  claim every kind, group in @groups {
+    has_paid((old @groups)[kind], group, @policy.dues_in_week(week))
+  }
+
+  claim @granted == old @granted, @departed == old @departed
+
   due = @policy.dues_in_week(week)
   if due == 0 { return }
 
   var collected: Counts = [0; lanes]
-  for edit group in @groups {
-    for edit balance in group.balances {
-      for k in 0..lanes {
-        paid = min(balance[k], due)
-        balance[k] -= paid
-        collected[k] += u32(paid)
-      }
+  for kind, edit group in @groups {
+    invariant every later in kind..@groups.size { @groups[later] == (old @groups)[later] }
+    invariant every done in 0..kind { has_paid((old @groups)[done], @groups[done], due) }
+    invariant every k in 0..lanes {
+      evening.supply(@groups, k) + collected[k] == evening.supply(old @groups, k)
     }
+
+    collect_from(edit group, due, edit collected)
   }
 
   for k in 0..lanes { @dues[k] += collected[k] }
 }
 
+spec fn has_paid(before: Group, after: Group, due: Int) -> Bool {
+  after.tally == before.tally
+    and after.balances.size == before.balances.size
+    and every family, had in before.balances {
+      every k in 0..lanes { after.balances[family][k] == max(had[k] - due, 0) }
+    }
+}
+
+inline fn collect_from(edit group: Group, due: Tokens, edit collected: Counts) {
+  claim has_paid(old group, group, due)
+  claim every k in 0..lanes {
+    evening.held(group.balances, k) + collected[k]
+      == evening.held(old group.balances, k) + old collected[k]
+  }
+
+  for edit balance in group.balances {
+    invariant every k in 0..lanes {
+      evening.held(group.balances, k) + collected[k]
+        == evening.held(old group.balances, k) + old collected[k]
+    }
+
+    pay_dues(edit balance, due, edit collected)
+  }
+}
+
+inline fn pay_dues(edit balance: Row, due: Tokens, edit collected: Counts) {
+  claim every k in 0..lanes {
+    balance[k] == max(old balance[k] - due, 0)
+      and balance[k] + collected[k] == old balance[k] + old collected[k]
+  }
+
+  for k in 0..lanes {
+    paid = min(balance[k], due)
+    balance[k] -= paid
+    collected[k] += u32(paid)
+  }
+}
+
 // The leaving family's tokens go with it, and the newcomer gets a grant.
 pub fn Books.replace_family(edit self, departure: Departure) {
   claim @has_same_families(old self), @evenings == old @evenings
+
+  // The ledger records just that, and no other balance changes.
+  claim every k in 0..lanes {
+    had = (old @groups)[departure.kind].balances[departure.family][k]
+    @departed[k] == old @departed[k] + (if k == departure.lane { had } else { 0 })
+      and @granted[k] == old @granted[k] + (if k == departure.lane { @policy.grant } else { 0 })
+      and @dues[k] == old @dues[k]
+  }
+
+  claim every kind, group in @groups {
+    every family, has in group.balances {
+      every k in 0..lanes {
+        is_new = kind == departure.kind and family == departure.family and k == departure.lane
+        has[k] == if is_new { @policy.grant } else { (old @groups)[kind].balances[family][k] }
+      }
+    }
+  }
 
   edit balance = @groups[departure.kind].balances[departure.family][departure.lane]
   @departed[departure.lane] += balance
@@ -100,6 +190,8 @@ pub fn Books.replace_family(edit self, departure: Departure) {
 // that don't balance.
 pub fn Books.close_year(edit self) -> List<Tally> {
   claim @has_same_families(old self), @evenings == 0
+  claim @granted == old @granted, @dues == old @dues, @departed == old @departed
+  claim result == (old @groups).map(group => group.tally)
 
   held = tokens_held(@groups)
   for k in 0..lanes {
