@@ -44,6 +44,22 @@ pub inline fn Entrant.new(mood: u32, family: u8) -> Entrant {
   Entrant { mood: mood.le_bytes(), family }
 }
 
+// The families are in rising order, so none is listed twice.
+pub spec fn is_rising(entrants: [Entrant]) -> Bool {
+  every j in 0..entrants.size {
+    every i in 0..j { entrants[i].family < entrants[j].family }
+  }
+}
+
+// A family that's in both lists has no balance at which it would both ask and offer.
+pub spec fn is_one_evening(askers: [Entrant], sitters: [Entrant]) -> Bool {
+  is_rising(askers) and is_rising(sitters) and every asker in askers {
+    every sitter in sitters {
+      if asker.family == sitter.family { sitter.mood[3] <= asker.mood[2] + 1 }
+    }
+  }
+}
+
 // Where an evening's askers and sitters are among the entrants.
 data Span { askers: u32 = 0, sitters: u32 = 0, end: u32 = 0 }
 

@@ -4,6 +4,11 @@
 //
 // No count here wraps. The wrapping operators only keep guards out of the vector loops.
 import ./diary { Entrant }
+import ./lottery
+import ./trade {
+  Evening, Lane, asker_bids, held, is_asking, is_at_most, is_offering, lane_at, sitter_bids,
+  ticket_of, tokens,
+}
 
 pub const lanes = 64
 
@@ -23,6 +28,10 @@ pub data Tally {
   unpaid: Row = [0; lanes],  // It's 0 unless some evening's outings and sits have differed.
 }
 
+pub spec fn Tally.is_at_most(self, limit: Int) -> Bool {
+  trade.is_at_most(@requests, limit) and every block in @outings { trade.is_at_most(block, limit) }
+}
+
 // Matches requests with sitters, and moves one token for each match. `kinds` has each family's
 // kind, and `asker_ranks` is scratch space, with a block for each asker.
 //
@@ -37,18 +46,81 @@ pub inline fn play(
   edit asker_ranks: [Block],
   edit tally: Tally,
 ) {
+  require askers.size <= u8.max_value(), sitters.size <= u8.max_value()
+  proved require diary.is_one_evening(askers, sitters),
+    tally.is_at_most(u8.max_value() - askers.size)
+  spec evening = Evening { had: old balances, askers, sitters, caps }
+
+  // Trading never changes the supply, and every evening out has a sitter.
+  claim every lane: Lane { held(balances, lane) == held(old balances, lane) }
+  claim tally.unpaid == old tally.unpaid
+
+  // No family sits and goes out on the same evening.
+  claim every family in 0..balances.size {
+    every lane: Lane {
+      not (evening.goes_out(family, lane) and evening.sits(family, lane))
+    }
+  }
+
+  // A family pays one token if it goes out, and earns one if it sits. No balance wraps.
+  claim every family, has in balances {
+    every lane: Lane {
+      lane.of(has)
+        == lane.of((old balances)[family])
+          - Int(evening.goes_out(family, lane))
+          + Int(evening.sits(family, lane))
+    }
+  }
+
+  // No family earns a token that takes it over the cap.
+  claim every family, has in balances {
+    every lane: Lane {
+      lane.of(has) <= max(lane.of((old balances)[family]), caps[lane.k])
+    }
+  }
+
+  // The tally has just these requests and evenings out.
+  claim every lane: Lane {
+    lane.of(tally.requests) == lane.of(old tally.requests) + evening.requests(lane)
+  }
+
+  claim tally.outings.size == old tally.outings.size,
+    every kind, block in tally.outings {
+      every lane: Lane {
+        lane.of(block) == lane.of((old tally.outings)[kind]) + evening.outings(kinds, kind, lane)
+      }
+    }
+
   requests = rank_askers(balances, askers, edit asker_ranks)
   add_drop(edit tally.requests, requests, [[0; lanes]; rows])
   offers = count_offers(balances, sitters, caps)
   var matches: Block = [[0; lanes]; rows]
   for row in 0..rows {
+    invariant every lane: Lane {
+      lane.row >= row or lane.of(matches) == min(lane.of(requests), lane.of(offers))
+    }
+
     for k in 0..lanes { matches[row][k] = min(requests[row][k], offers[row][k]) }
   }
 
   sits_left = pay_sitters(edit balances, sitters, caps, offers, matches)
-  outings_left =
-    charge_askers(edit balances, kinds, askers, asker_ranks, matches, edit tally.outings)
+  outings_left = charge_askers(
+    edit balances,
+    kinds,
+    askers,
+    asker_ranks,
+    matches,
+    edit tally.outings,
+    proof_only(old balances),
+  )
+  prove every lane: Lane { lane.of(sits_left) == lane.of(outings_left) == 0 }
   for row in 0..rows {
+    invariant tally.unpaid == old tally.unpaid
+
+    prove every k in 0..lanes {
+      lane_at(row, k).of(sits_left) == lane_at(row, k).of(outings_left)
+    }
+
     for k in 0..lanes { tally.unpaid[k] |= sits_left[row][k] ^ outings_left[row][k] }
   }
 }
@@ -67,11 +139,12 @@ inline fn rank(ticket: u16, entrants: u8) -> u8 {
 const max_in_table = 63
 
 type Ranks { ticket: u16, is_crowded: Bool, by_entrants: Row }
+  claim every k in 0..lanes { @by_entrants[k] == @ticket * k / 65_536 }
 
 // The table is made of 16-bit products, of which one half has its ranks in the low byte and the
 // other in the high byte. That needs no shuffle.
 inline fn Ranks.new(ticket: u16, is_crowded: Bool) -> Ranks {
-  claim every k in 0..lanes { result.by_entrants[k] == ticket * k / 65_536 }
+  claim result.ticket == ticket, result.is_crowded == is_crowded
 
   var even = [u16(0); lanes / 2], odd = [u16(0); lanes / 2], by_entrants: Row = [0; lanes]
   for k in 0..lanes / 2 { even[k] = u16((u32(2 * k) * u32(ticket)) >> 16) }
@@ -85,6 +158,8 @@ inline fn Ranks.new(ticket: u16, is_crowded: Bool) -> Ranks {
 }
 
 inline fn Ranks.among(self, entrants: u8) -> u8 {
+  claim if @is_crowded or entrants <= max_in_table { result == @ticket * entrants / 65_536 }
+
   if @is_crowded { rank(@ticket, entrants) } else { @by_entrants[Int(entrants & max_in_table)] }
 }
 
@@ -132,22 +207,67 @@ pub proof fn a_turn_keeps_the_rules(
     == (balance <= keeps and balance < sits_below and balance < cap and its_other_rank < sits_left)
 }
 
+spec fn stored_rank(bids: [lottery.Bid], at: Int) -> Int {
+  require 0 <= at < bids.size
+
+  if bids[at].has_entered { lottery.rank(bids, at) } else { never_wins }
+}
+
+spec fn are_ranked(had: [Block], askers: [Entrant], ranks: [Block], from: Int) -> Bool {
+  0 <= from and ranks.size == askers.size and every at in from..askers.size {
+    every lane: Lane {
+      lane.of(ranks[at]) == stored_rank(asker_bids(had, askers, lane), at)
+    }
+  }
+}
+
 // Writes each asker's rank, and returns the number of requests. Going backward, the count so far is
 // the number of entrants that will be left at an asker's turn.
 inline fn rank_askers(balances: [Block], askers: [Entrant], edit asker_ranks: [Block]) -> Block {
   require asker_ranks.size == askers.size
+  proved require askers.size <= u8.max_value()
+  claim every lane: Lane {
+    lane.of(result) == lottery.entrants(asker_bids(balances, askers, lane), 0)
+  }
+
+  claim are_ranked(balances, askers, asker_ranks, 0)
 
   var requests: Block = [[0; lanes]; rows]
   crowded = max(askers.size - max_in_table, 0)
   for index in reverse crowded..askers.size {
+    invariant every lane: Lane {
+      lane.of(requests) == lottery.entrants(asker_bids(balances, askers, lane), index)
+    }
+
+    invariant are_ranked(balances, askers, asker_ranks, index)
+
     rank_asker(balances, askers[index], false, edit requests, edit asker_ranks[index])
   }
 
   for index in reverse 0..crowded {
+    invariant every lane: Lane {
+      lane.of(requests) == lottery.entrants(asker_bids(balances, askers, lane), index)
+    }
+
+    invariant are_ranked(balances, askers, asker_ranks, index)
+
     rank_asker(balances, askers[index], true, edit requests, edit asker_ranks[index])
   }
 
   requests
+}
+
+spec fn is_ranked(
+  asker: Entrant,
+  had: Int,
+  before: Block,
+  after: Block,
+  ranks: Block,
+  lane: Lane,
+) -> Bool {
+  asks = is_asking(asker, had)
+  lane.of(after) == lane.of(before) + Int(asks)
+    and lane.of(ranks) == if asks { ticket_of(asker) * lane.of(after) / 65_536 } else { never_wins }
 }
 
 inline fn rank_asker(
@@ -157,11 +277,49 @@ inline fn rank_asker(
   edit requests: Block,
   edit its_ranks: Block,
 ) {
+  proved require every lane: Lane {
+    lane.of(requests) < if is_crowded { u8.max_value() } else { max_in_table }
+  }
+
+  claim every lane: Lane {
+    is_ranked(asker, tokens(balances, asker.family, lane), old requests, requests, its_ranks, lane)
+  }
+
   ranks = Ranks(asker.ticket(), is_crowded)
+  prove ranks.ticket == ticket_of(asker)
   for row in 0..rows {
+    invariant every later in row..rows { requests[later] == (old requests)[later] }
+    invariant every lane: Lane {
+      lane.row >= row
+        or is_ranked(
+          asker,
+          tokens(balances, asker.family, lane),
+          old requests,
+          requests,
+          its_ranks,
+          lane,
+        )
+    }
+
     balance = balances[asker.family][row]
     var ranked: Row = [0; lanes]
+    spec before = requests
     for k in 0..lanes {
+      invariant every other in 0..rows { other == row or requests[other] == before[other] }
+      invariant every j in 0..lanes {
+        requests[row][j] == before[row][j] + Int(j < k and is_asking(asker, balance[j]))
+      }
+
+      invariant every j in 0..k {
+        ranked[j]
+          == if is_asking(asker, balance[j]) {
+            ranks.ticket * requests[row][j] / 65_536
+          } else {
+            never_wins
+          }
+      }
+
+      prove lane_at(row, k).of(before) == before[row][k] == lane_at(row, k).of(old requests)
       requests[row][k] = requests[row][k] +% u8(asker.asks(balance[k]))
       ranked[k] = asker_rank(asker, balance[k], ranks.among(requests[row][k]))
     }
@@ -171,17 +329,43 @@ inline fn rank_asker(
 }
 
 inline fn count_offers(balances: [Block], sitters: [Entrant], caps: Row) -> Block {
+  proved require sitters.size <= u8.max_value()
+  claim every lane: Lane {
+    lane.of(result) == lottery.entrants(sitter_bids(balances, sitters, caps, lane), 0)
+  }
+
   var offers: Block = [[0; lanes]; rows]
-  for sitter in sitters {
-    for row in 0..rows {
-      balance = balances[sitter.family][row]
-      for k in 0..lanes {
-        offers[row][k] = offers[row][k] +% u8(sitter.offers(balance[k], caps[k]))
-      }
+  for index, sitter in sitters {
+    invariant every lane: Lane {
+      bids = sitter_bids(balances, sitters, caps, lane)
+      lane.of(offers) == lottery.entrants(bids, 0) - lottery.entrants(bids, index)
     }
+
+    count_offer(balances[sitter.family], sitter, caps, edit offers)
   }
 
   offers
+}
+
+inline fn count_offer(balances: Block, sitter: Entrant, caps: Row, edit offers: Block) {
+  proved require every lane: Lane { lane.of(offers) < u8.max_value() }
+  claim every lane: Lane {
+    lane.of(offers)
+      == lane.of(old offers) + Int(is_offering(sitter, lane.of(balances), caps[lane.k]))
+  }
+
+  for row in 0..rows {
+    invariant every lane: Lane {
+      lane.of(offers)
+        == lane.of(old offers)
+          + Int(lane.row < row and is_offering(sitter, lane.of(balances), caps[lane.k]))
+    }
+
+    balance = balances[row]
+    for k in 0..lanes {
+      offers[row][k] = offers[row][k] +% u8(sitter.offers(balance[k], caps[k]))
+    }
+  }
 }
 
 // Returns the places that nobody won. There are far more sitters than askers, so their ranks are
@@ -193,17 +377,58 @@ inline fn pay_sitters(
   offers: Block,
   matches: Block,
 ) -> Block {
+  proved require diary.is_rising(sitters)
+  proved require every lane: Lane {
+    lane.of(offers) == lottery.entrants(sitter_bids(balances, sitters, caps, lane), 0)
+  }
+
+  claim are_paid(old balances, balances, sitters, caps, matches, result, sitters.size)
+
   var entrants = copy offers, places = matches
   crowded = max(sitters.size - max_in_table, 0)
-  for sitter in sitters[..crowded] {
+  for index, sitter in sitters[..crowded] {
+    invariant every lane: Lane {
+      lane.of(entrants) == lottery.entrants(sitter_bids(old balances, sitters, caps, lane), index)
+    }
+
+    invariant are_paid(old balances, balances, sitters, caps, matches, places, index)
+
     pay_sitter(edit balances[sitter.family], sitter, true, caps, edit entrants, edit places)
   }
 
-  for sitter in sitters[crowded..] {
+  for index, sitter in sitters[crowded..] {
+    invariant every lane: Lane {
+      lane.of(entrants)
+        == lottery.entrants(sitter_bids(old balances, sitters, caps, lane), crowded + index)
+    }
+
+    invariant are_paid(old balances, balances, sitters, caps, matches, places, crowded + index)
+
     pay_sitter(edit balances[sitter.family], sitter, false, caps, edit entrants, edit places)
   }
 
   places
+}
+
+// Says how things stand after this many sitters' turns.
+spec fn are_paid(
+  had: [Block],
+  has: [Block],
+  sitters: [Entrant],
+  caps: Row,
+  matches: Block,
+  places: Block,
+  turns: Int,
+) -> Bool {
+  0 <= turns <= sitters.size and has.size == had.size and every lane: Lane {
+    bids = sitter_bids(had, sitters, caps, lane)
+    lane.of(places) == lottery.places_left(bids, lane.of(matches), turns)
+      and held(has, lane) + lane.of(places) == held(had, lane) + lane.of(matches)
+      and every family in 0..had.size {
+        lane.of(has[family])
+          == lane.of(had[family]) + Int(lottery.has_won(bids, lane.of(matches), family, turns))
+      }
+  }
 }
 
 inline fn pay_sitter(
@@ -214,10 +439,49 @@ inline fn pay_sitter(
   edit entrants: Block,
   edit places: Block,
 ) {
+  proved require every lane: Lane {
+    lane.of(entrants) >= Int(is_offering(sitter, lane.of(balances), caps[lane.k]))
+      and (is_crowded or lane.of(entrants) <= max_in_table)
+  }
+
+  claim every lane: Lane {
+    offers = is_offering(sitter, lane.of(old balances), caps[lane.k])
+    wins = offers and ticket_of(sitter) * lane.of(old entrants) / 65_536 < lane.of(old places)
+    lane.of(entrants) == lane.of(old entrants) - Int(offers)
+      and lane.of(places) == lane.of(old places) - Int(wins)
+      and lane.of(balances) == lane.of(old balances) + Int(wins)
+  }
+
   ranks = Ranks(sitter.ticket(), is_crowded)
+  prove ranks.ticket == ticket_of(sitter)
   for row in 0..rows {
+    invariant every lane: Lane {
+      offers = lane.row < row and is_offering(sitter, lane.of(old balances), caps[lane.k])
+      wins = offers and ticket_of(sitter) * lane.of(old entrants) / 65_536 < lane.of(old places)
+      lane.of(entrants) == lane.of(old entrants) - Int(offers)
+        and lane.of(places) == lane.of(old places) - Int(wins)
+        and lane.of(balances) == lane.of(old balances) + Int(wins)
+    }
+
     var balance = balances[row]
+    spec entrants_before = entrants
+    spec places_before = places
     for k in 0..lanes {
+      invariant every other in 0..rows {
+        other == row
+          or (entrants[other] == entrants_before[other] and places[other] == places_before[other])
+      }
+
+      invariant every j in 0..lanes {
+        offers = j < k and is_offering(sitter, balances[row][j], caps[j])
+        wins = offers and ranks.ticket * entrants_before[row][j] / 65_536 < places_before[row][j]
+        entrants[row][j] == entrants_before[row][j] - Int(offers)
+          and places[row][j] == places_before[row][j] - Int(wins)
+          and balance[j] == balances[row][j] + Int(wins)
+      }
+
+      prove lane_at(row, k).of(old entrants) == entrants[row][k],
+        lane_at(row, k).of(old balances) == balance[k]
       left = entrants[row][k]
       wins = sits(sitter, balance[k], caps[k], ranks.among(left), places[row][k])
       entrants[row][k] = less_one_if(sitter.offers(balance[k], caps[k]), left)
@@ -238,33 +502,109 @@ inline fn charge_askers(
   asker_ranks: [Block],
   matches: Block,
   edit outings: [Block],
+  had: ProofOnly<List<Block>>,
 ) -> Block {
   require asker_ranks.size == askers.size
+  proved require diary.is_rising(askers), are_ranked(had, askers, asker_ranks, 0)
+  proved require every family in 0..balances.size {
+    every lane: Lane { lane.of(balances[family]) >= tokens(had, family, lane) }
+  }
+
+  proved require every block in outings { is_at_most(block, u8.max_value() - askers.size) }
+  claim are_charged(had, old balances, balances, askers, matches, result, askers.size)
+  claim every kind, block in outings {
+    every lane: Lane {
+      lane.of(block)
+        == lane.of((old outings)[kind]) + lottery.winners(
+          asker_bids(had, askers, lane),
+          lane.of(matches),
+          kinds,
+          kind,
+          askers.size,
+        )
+    }
+  }
 
   first = askers.first() else return matches
   var places = matches, kind = kinds[first.family], places_before = matches
   for index, asker in askers {
+    invariant are_charged(had, old balances, balances, askers, matches, places, index)
+    invariant every lane: Lane { lane.of(places) <= lane.of(places_before) }
+    invariant every other, block in outings {
+      every lane: Lane {
+        lane.of(block) + (if other == kind { lane.of(places_before) - lane.of(places) } else { 0 })
+          == lane.of((old outings)[other])
+            + lottery.winners(asker_bids(had, askers, lane), lane.of(matches), kinds, other, index)
+      }
+    }
+
     if kinds[asker.family] != kind {
       add_drop(edit outings[kind], places_before, places)
       kind = kinds[asker.family]
       places_before = places
     }
 
-    for row in 0..rows {
-      ranked = asker_ranks[index][row]
-      var balance = balances[asker.family][row]
-      for k in 0..lanes {
-        wins = goes_out(ranked[k], places[row][k])
-        places[row][k] = less_one_if(wins, places[row][k])
-        balance[k] = less_one_if(wins, balance[k])
-      }
-
-      balances[asker.family][row] = balance
+    prove every lane: Lane {
+      (lane.of(asker_ranks[index]) < lane.of(places))
+        == lottery.wins(asker_bids(had, askers, lane), lane.of(matches), index)
     }
+
+    charge_asker(edit balances[asker.family], asker_ranks[index], edit places)
   }
 
   add_drop(edit outings[kind], places_before, places)
   places
+}
+
+// Says how things stand after this many askers' turns. They choose by `had`, and pay from `before`.
+spec fn are_charged(
+  had: [Block],
+  before: [Block],
+  has: [Block],
+  askers: [Entrant],
+  matches: Block,
+  places: Block,
+  turns: Int,
+) -> Bool {
+  0 <= turns <= askers.size and has.size == before.size and every lane: Lane {
+    bids = asker_bids(had, askers, lane)
+    lane.of(places) == lottery.places_left(bids, lane.of(matches), turns)
+      and held(has, lane) - lane.of(places) == held(before, lane) - lane.of(matches)
+      and every family in 0..before.size {
+        lane.of(has[family])
+          == lane.of(before[family]) - Int(lottery.has_won(bids, lane.of(matches), family, turns))
+      }
+  }
+}
+
+inline fn charge_asker(edit balances: Block, its_ranks: Block, edit places: Block) {
+  proved require every lane: Lane {
+    lane.of(its_ranks) >= lane.of(places) or lane.of(balances) > 0
+  }
+
+  claim every lane: Lane {
+    wins = lane.of(its_ranks) < lane.of(old places)
+    lane.of(places) == lane.of(old places) - Int(wins)
+      and lane.of(balances) == lane.of(old balances) - Int(wins)
+  }
+
+  for row in 0..rows {
+    invariant every lane: Lane {
+      wins = lane.row < row and lane.of(its_ranks) < lane.of(old places)
+      lane.of(places) == lane.of(old places) - Int(wins)
+        and lane.of(balances) == lane.of(old balances) - Int(wins)
+    }
+
+    ranked = its_ranks[row]
+    var balance = balances[row]
+    for k in 0..lanes {
+      wins = goes_out(ranked[k], places[row][k])
+      places[row][k] = less_one_if(wins, places[row][k])
+      balance[k] = less_one_if(wins, balance[k])
+    }
+
+    balances[row] = balance
+  }
 }
 
 // Written this way, it's one masked instruction.
@@ -273,7 +613,20 @@ inline fn less_one_if(condition: Bool, count: u8) -> u8 {
 }
 
 inline fn add_drop(edit counts: Block, before: Block, after: Block) {
+  proved require every lane: Lane {
+    0 <= lane.of(before) - lane.of(after) <= u8.max_value() - lane.of(counts)
+  }
+
+  claim every lane: Lane {
+    lane.of(counts) == lane.of(old counts) + lane.of(before) - lane.of(after)
+  }
+
   for row in 0..rows {
+    invariant every lane: Lane {
+      lane.of(counts)
+        == lane.of(old counts) + if lane.row < row { lane.of(before) - lane.of(after) } else { 0 }
+    }
+
     var sums = counts[row]
     for k in 0..lanes { sums[k] = sums[k] +% before[row][k] -% after[row][k] }
     counts[row] = sums
