@@ -34,11 +34,17 @@ pub inline fn Entrant.offers(self, balance: u8, cap: u8) -> Bool { balance < min
 // Returns the last two bytes of a mood. A family that asks doesn't offer, so this lowers
 // `sits_below` until no balance does both.
 pub inline fn pack_limits(keeps: Tokens, sits_below: Tokens) -> u16 {
+  claim result % 256 == min(keeps, 255), result / 256 == min(sits_below, min(keeps + 1, 255))
+
   kept = min(keeps, 255)
   kept | (min(min(sits_below, 255), kept + 1) << 8)
 }
 
-pub inline fn pack_mood(ticket: u16, limits: u16) -> u32 { u32(ticket) | (u32(limits) << 16) }
+pub inline fn pack_mood(ticket: u16, limits: u16) -> u32 {
+  claim result == ticket + 65_536 * limits
+
+  u32(ticket) | (u32(limits) << 16)
+}
 
 pub inline fn Entrant.new(mood: u32, family: u8) -> Entrant {
   Entrant { mood: mood.le_bytes(), family }
@@ -63,6 +69,11 @@ pub spec fn is_one_evening(askers: [Entrant], sitters: [Entrant]) -> Bool {
 // Where an evening's askers and sitters are among the entrants.
 data Span { askers: u32 = 0, sitters: u32 = 0, end: u32 = 0 }
 
+spec fn Span.is_an_evening(self, entrants: [Entrant]) -> Bool {
+  @askers <= @sitters <= @end <= entrants.size
+    and is_one_evening(entrants[@askers..@sitters], entrants[@sitters..@end])
+}
+
 pub type Diary {
   pub readonly weeks: Size = 0,
   pub readonly wishes: List<Int>,  // Each kind's, over all the weeks that have ever been drawn.
@@ -73,8 +84,20 @@ pub type Diary {
   cells: List<Cell>,  // Scratch space, for the entrants of one day of the week.
   departures: List<Departure> = [],
 }
+  claim @weeks <= lanes,
+    every week in 0..@weeks {
+      every span in @spans[week] { span.is_an_evening(@entrants) }
+    }
+
+// Every evening's lists are fit to be played.
+pub proof fn Diary.has_evening(self, week: Size, day: Weekday) {
+  require week < @weeks
+  claim is_one_evening(@askers(week, day), @sitters(week, day))
+}
 
 pub fn Diary.new(kinds: [Kind]) -> Diary {
+  require kinds.sum(kind => kind.families) <= u8.max_value()
+
   groups = kinds.sum(kind => kind.families).ceil_div(group_size)
   nobody = List.filled(groups, [u16(0); lanes])
 
@@ -107,10 +130,26 @@ pub simd fn Diary.draw(edit self, kinds: [Kind], starts: [Dice], lane: Size) {
 
   var dice = Dice.gather(starts, lane), listed: Size = 0
   @weeks = starts.size
-  for day in Weekday.all {
+  for days, day in Weekday.all {
+    invariant listed <= @entrants.size
+    invariant every week in 0..@weeks {
+      every done in 0..days {
+        @spans[week][done].end <= listed and @spans[week][done].is_an_evening(@entrants)
+      }
+    }
+
     @day.draw(edit dice, kinds, day, @weeks, edit @wishes)
     var found: Size = 0
+    spec spans_before = @spans
+    prove Int(day) == days
     for week in 0..@weeks {
+      invariant found <= @cells.size
+      invariant every other in 0..lanes {
+        every done in 0..days { @spans[other][done] == spans_before[other][done] }
+      }
+
+      invariant every done in 0..week { @spans[done][days].is_found(@cells, listed, found, done) }
+
       sitters = find_cells(@day.asking, week, edit @cells, found)
       end = find_cells(@day.offering, week, edit @cells, sitters)
       @spans[week][Int(day)] = Span {
@@ -124,6 +163,10 @@ pub simd fn Diary.draw(edit self, kinds: [Kind], starts: [Dice], lane: Size) {
 
     @entrants.grow_to(listed + found, Entrant(0, 0))
     @day.copy_entrants(@cells[..found], edit @entrants[listed..listed + found])
+    prove every week in 0..@weeks { @spans[week][days].is_an_evening(@entrants) } by {
+      cells_make_an_evening(@day, @cells, @entrants, @spans[week][days], listed, found, week)
+    }
+
     listed += found
   }
 
@@ -140,6 +183,48 @@ const max_cells = 256 * lanes
 // A family's number times the number of lanes, plus a week.
 type Cell = u16
 
+// These cells are all of one week, and their families are in rising order.
+spec fn is_one_week(cells: [Cell], start: Int, end: Int, week: Int) -> Bool {
+  0 <= start <= end <= cells.size
+    and (every i in start..end { cells[i] % lanes == week })
+    and every j in start..end {
+      every i in start..j { cells[i] < cells[j] }
+    }
+}
+
+// The span's entrants will be made of these cells, which come after `listed` others.
+spec fn Span.is_found(self, cells: [Cell], listed: Int, found: Int, week: Int) -> Bool {
+  @end <= listed + found
+    and is_one_week(cells, @askers - listed, @sitters - listed, week)
+    and is_one_week(cells, @sitters - listed, @end - listed, week)
+}
+
+spec fn Day.is_entrant(self, cell: Cell, entrant: Entrant) -> Bool {
+  cell < max_cells
+    and entrant.family == cell / lanes
+    and entrant.mood[2] == kept_of(@moods[cell])
+    and entrant.mood[3] == sits_below_of(@moods[cell])
+}
+
+spec fn kept_of(mood: u32) -> Int { mood / 65_536 % 256 }
+spec fn sits_below_of(mood: u32) -> Int { mood / 16_777_216 }
+
+proof fn cells_make_an_evening(
+  day: Day,
+  cells: [Cell],
+  entrants: [Entrant],
+  span: Span,
+  listed: Size,
+  found: Size,
+  week: Size,
+) {
+  require found <= cells.size,
+    listed + found <= entrants.size,
+    span.is_found(cells, listed, found, week)
+  require every i in listed..listed + found { day.is_entrant(cells[i - listed], entrants[i]) }
+  claim span.is_an_evening(entrants)
+}
+
 // A set of families for each week has eight bits for each group of eight. Their lanes are as wide
 // as those of the dice, which keeps the drawing in whole vectors.
 const group_size = 8
@@ -147,6 +232,8 @@ type Group = Row
 
 // The moods on one day of the week. Only the cells of families in one of the sets are meaningful.
 type Day { moods: [u32; max_cells] = [0; max_cells], asking: List<Group>, offering: List<Group> }
+  claim @asking.size == @offering.size <= 256 / group_size
+  claim every mood in @moods { sits_below_of(mood) <= kept_of(mood) + 1 }
 
 simd fn Day.draw(
   edit self,
@@ -160,14 +247,20 @@ simd fn Day.draw(
   @asking.fill([0; lanes])
   @offering.fill([0; lanes])
   for index, kind in kinds {
+    invariant every mood in @moods { sits_below_of(mood) <= kept_of(mood) + 1 }
+
     families = if kind.free_evenings.has(day) { kind.families } else { 0 }
     var wishing = [u16(0); lanes]
     for family in first_family..first_family + families {
+      invariant every packed in @moods { sits_below_of(packed) <= kept_of(packed) + 1 }
+
       mood = luck.draw_mood(edit rolling, kind)
       bit = u16(1) << (family % group_size)
       var asking = @asking[family / group_size], offering = @offering[family / group_size]
       var limits = [u16(0); lanes]
       for k in 0..lanes {
+        invariant every j in 0..k { limits[j] / 256 <= limits[j] % 256 + 1 }
+
         wishing[k] = wishing[k] +% u16(mood.wants_out(k))
         asking[k] |= if mood.wants_out(k) { bit } else { 0 }
         offering[k] |= if mood.sits_below[k] > 0 { bit } else { 0 }
@@ -177,7 +270,11 @@ simd fn Day.draw(
       @asking[family / group_size] = asking
       @offering[family / group_size] = offering
       at = Int(u8(family)) * lanes
-      for k in 0..lanes { @moods[at + k] = pack_mood(mood.ticket[k], limits[k]) }
+      for k in 0..lanes {
+        invariant every packed in @moods { sits_below_of(packed) <= kept_of(packed) + 1 }
+
+        @moods[at + k] = pack_mood(mood.ticket[k], limits[k])
+      }
     }
 
     wishes[index] += wishing[..weeks].sum(count => Int(count))
@@ -204,22 +301,57 @@ fn list_cells_by_byte() -> [[u16; group_size]; 256] {
   by_byte
 }
 
+fn lists_members_in_order(cells: [u16; group_size], byte: u8) -> Bool {
+  byte.count_ones() <= group_size and every j in 0..byte.count_ones() {
+    cells[j] % lanes == 0
+      and cells[j] < group_size * lanes
+      and every i in 0..j { cells[i] < cells[j] }
+  }
+}
+
+fn is_in_order(by_byte: [[u16; group_size]; 256]) -> Bool {
+  every byte in 0..256 { lists_members_in_order(by_byte[byte], u8(byte)) }
+}
+
+// The build works this out, since the prover can't run the table's loops.
+const is_table_in_order: Bool = is_in_order(cells_by_byte)
+
+proof fn table_is_in_order(byte: u8) {
+  claim lists_members_in_order(cells_by_byte[byte], byte)
+
+  prove is_table_in_order
+}
+
 // Writes the cells of one week's members from `start` on, and returns where they end. Who is a
 // member can't be predicted, so this has no branch on that. It writes eight cells for each group,
 // and the next group overwrites those that are too many.
 inline fn find_cells(set: [Group], week: Size, edit cells: [Cell], start: Size) -> Size {
   require week < lanes
+  proved require set.size <= 256 / group_size, start <= cells.size
+  claim is_one_week(cells, start, result, week), every i in 0..start { cells[i] == (old cells)[i] }
 
   var end = start, first = [u16(week); group_size]
-  for group in set {
+  for number, group in set {
+    invariant every k in 0..group_size { first[k] == week + number * group_size * lanes }
+    invariant is_one_week(cells, start, end, week),
+      every i in 0..start { cells[i] == (old cells)[i] }
+    invariant every i in start..end { cells[i] < number * group_size * lanes }
+
     members = u8.wrap(group[week])
+    proof table_is_in_order(members)
     var found = cells_by_byte[members]
     for k in 0..group_size {
       found[k] = found[k] +% first[k]
       first[k] = first[k] +% group_size * lanes
     }
 
+    prove every k in 0..members.count_ones() {
+      found[k] == cells_by_byte[members][k] + week + number * group_size * lanes
+    }
+
+    prove is_one_week(found, 0, members.count_ones(), week)
     cells[end..end + group_size].copy_from(found)
+    prove every i in end..end + group_size { cells[i] == found[i - end] }
     end += members.count_ones()
   }
 
@@ -228,6 +360,7 @@ inline fn find_cells(set: [Group], week: Size, edit cells: [Cell], start: Size) 
 
 fn Day.copy_entrants(self, cells: [Cell], edit entrants: [Entrant]) {
   require cells.size == entrants.size
+  claim every i, cell in cells { @is_entrant(cell, entrants[i]) }
 
   for index, cell in cells { entrants[index] = Entrant(@moods[cell], u8(cell / lanes)) }
 }

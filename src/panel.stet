@@ -56,12 +56,15 @@ pub fn Panel.play(edit self, rules: Rules, diary: Diary) {
 }
 
 simd fn Panel.play_evenings(edit self, caps: Row, diary: Diary, week: Size) {
+  proved require week < diary.weeks
+
   for day in Weekday.all {
     askers = diary.askers(week, day)
     if @recent_askers + askers.size > u8.max_value() { @empty_tally() }
     @recent_askers += askers.size
     if @asker_ranks.size < askers.size { @asker_ranks.grow_to(askers.size, zeros) }
     sitters = diary.sitters(week, day)
+    proof diary.has_evening(week, day)
     exchange.play(
       edit @balances,
       @kinds,
