@@ -127,6 +127,7 @@ pub fn Diary.leavers(self, week: Size) -> [u8] { @leavers_by_week[week] }
 // Replaces the diary's weeks with those that begin at `starts`, for the trial in this lane.
 pub simd fn Diary.draw(edit self, kinds: [Kind], starts: [Dice], lane: Size) {
   require starts.size <= lanes
+  claim @weeks == starts.size
 
   var dice = Dice.gather(starts, lane), listed: Size = 0
   @weeks = starts.size

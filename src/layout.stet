@@ -8,7 +8,8 @@ pub const panel_size = rows * lanes
 pub fn fits(policy: Policy) -> Bool { policy.grant <= u8.max_value() }
 
 // What one row of policies collects from each family.
-pub data Installment { row: Size, due: Row, highest: u8 } where highest > 0
+pub data Installment { row: Size, due: Row, highest: u8 }
+  where highest > 0, every amount in due { amount <= highest }
 
 // One panel's policies. Those in a column have the same cap, which saves the hot loop a step for
 // each row. A lane with no policy never has a token.

@@ -1,11 +1,14 @@
 // The accounts of many policies in one trial, with a policy in each lane.
 import ./circle { Kind, Weekday, weeks_per_year }
-import ./diary { Diary }
+import ./diary { Diary, Entrant }
 import ./exchange { Block, Row, Tally, lanes, rows }
 import ./layout { Installment, Rules, panel_size }
+import ./trade { Lane, held, lane_at }
 
 // A count for each policy. It has room for all the evenings of the longest trial.
 pub type Counts = [u32; panel_size]
+
+pub const max_weeks = 1000 * weeks_per_year
 
 const zeros: Block = [[0; lanes]; rows]
 
@@ -20,9 +23,29 @@ pub type Panel {
   recent: Tally,
   recent_askers: Size = 0,
   week_of_year: Size = 0,
+  pub readonly evenings: ProofOnly<Int> = proof_only(0),  // Those played so far.
+}
+  // Under each policy, the balances add up to the supply, and there's a sit for every evening out.
+  claim every lane: Lane { held(@balances, lane) == @supply[lane.position()] }
+  claim @recent.unpaid == [0; lanes]
+
+  // These limits keep every count from wrapping.
+  claim @balances.size <= u8.max_value(), 0 <= @evenings <= 7 * max_weeks
+  claim @recent_askers <= u8.max_value(), @recent.is_at_most(@recent_askers)
+  claim @outings.size == @recent.outings.size
+  claim is_at_most(@requests, @evenings * u8.max_value() - @recent_askers)
+  claim every counts in @outings {
+    is_at_most(counts, @evenings * u8.max_value() - @recent_askers)
+  }
+
+spec fn is_at_most(counts: Counts, limit: Int) -> Bool {
+  every lane: Lane { counts[lane.position()] <= limit }
 }
 
 pub fn Panel.new(kinds: [Kind], rules: Rules) -> Panel {
+  require kinds.sum(kind => kind.families) <= u8.max_value()
+  claim result.evenings == 0
+
   var family_kinds = List<u8>()
   for index, kind in kinds { family_kinds.grow_by(kind.families, u8(index)) }
 
@@ -46,7 +69,12 @@ pub fn Panel.new(kinds: [Kind], rules: Rules) -> Panel {
 
 // Plays the weeks that are in the diary.
 pub fn Panel.play(edit self, rules: Rules, diary: Diary) {
+  proved require @evenings + 7 * diary.weeks <= 7 * max_weeks
+  claim @evenings == old @evenings + 7 * diary.weeks
+
   for week in 0..diary.weeks {
+    invariant @evenings == old @evenings + 7 * week
+
     @play_evenings(rules.caps, diary, week)
     for installment in rules.dues_by_week[@week_of_year] { @collect(installment) }
     for family in diary.leavers(week) { @replace_family(family, rules.grants) }
@@ -56,35 +84,79 @@ pub fn Panel.play(edit self, rules: Rules, diary: Diary) {
 }
 
 simd fn Panel.play_evenings(edit self, caps: Row, diary: Diary, week: Size) {
-  proved require week < diary.weeks
+  proved require week < diary.weeks, @evenings + 7 <= 7 * max_weeks
+  claim @evenings == old @evenings + 7
 
-  for day in Weekday.all {
-    askers = diary.askers(week, day)
-    if @recent_askers + askers.size > u8.max_value() { @empty_tally() }
-    @recent_askers += askers.size
-    if @asker_ranks.size < askers.size { @asker_ranks.grow_to(askers.size, zeros) }
-    sitters = diary.sitters(week, day)
+  for days, day in Weekday.all {
+    invariant @evenings == old @evenings + days
+
     proof diary.has_evening(week, day)
-    exchange.play(
-      edit @balances,
-      @kinds,
-      askers,
-      sitters,
-      caps,
-      edit @asker_ranks[..askers.size],
-      edit @recent,
-    )
+    @play_evening(caps, diary.askers(week, day), diary.sitters(week, day))
   }
 }
 
+inline fn Panel.play_evening(edit self, caps: Row, askers: [Entrant], sitters: [Entrant]) {
+  require askers.size <= u8.max_value()
+  proved require diary.is_one_evening(askers, sitters), @evenings < 7 * max_weeks
+  claim @evenings == old @evenings + 1
+
+  if @recent_askers + askers.size > u8.max_value() { @empty_tally() }
+  @recent_askers += askers.size
+  @evenings = proof_only(@evenings + 1)
+  if @asker_ranks.size < askers.size { @asker_ranks.grow_to(askers.size, zeros) }
+  exchange.play(
+    edit @balances,
+    @kinds,
+    askers,
+    sitters,
+    caps,
+    edit @asker_ranks[..askers.size],
+    edit @recent,
+  )
+}
+
 simd fn Panel.empty_tally(edit self) {
-  for kind, edit outings in @recent.outings { move_counts(edit outings, edit @outings[kind]) }
+  claim @recent_askers == 0
+
+  for kind, edit outings in @recent.outings {
+    invariant @outings.size == old @outings.size
+    invariant every later in kind..@outings.size {
+      @outings[later] == (old @outings)[later]
+        and @recent.outings[later] == (old @recent.outings)[later]
+    }
+
+    invariant every done in 0..kind {
+      are_moved(
+        (old @recent.outings)[done],
+        (old @outings)[done],
+        @recent.outings[done],
+        @outings[done],
+        rows,
+      )
+    }
+
+    move_counts(edit outings, edit @outings[kind])
+  }
+
   move_counts(edit @recent.requests, edit @requests)
   @recent_askers = 0
 }
 
+spec fn are_moved(old_from: Block, old_to: Counts, from: Block, to: Counts, done: Int) -> Bool {
+  every lane: Lane {
+    moved = if lane.row < done { lane.of(old_from) } else { 0 }
+    lane.of(from) == lane.of(old_from) - moved
+      and to[lane.position()] == old_to[lane.position()] + moved
+  }
+}
+
 inline fn move_counts(edit from: Block, edit to: Counts) {
+  proved require is_at_most(to, u32.max_value() - u8.max_value())
+  claim are_moved(old from, old to, from, to, rows)
+
   for row in 0..rows {
+    invariant are_moved(old from, old to, from, to, row)
+
     counts = from[row]
     for k in 0..lanes { to[row * lanes + k] = to[row * lanes + k] +% u32(counts[k]) }
     from[row] = [0; lanes]
@@ -93,21 +165,27 @@ inline fn move_counts(edit from: Block, edit to: Counts) {
 
 // A family that's short pays what it has, and owes nothing.
 simd fn Panel.collect(edit self, installment: Installment) {
+  claim have_paid(old @balances, @balances, installment, @balances.size)
+
   Installment { row, due, highest } = installment
 
   // A byte can hold what this many families pay.
   families_at_once = Int(u8.max_value() / highest)
   for first in 0..@balances.size by families_at_once {
+    invariant have_paid(old @balances, @balances, installment, first)
+    invariant every lane: Lane { held(@balances, lane) == @supply[lane.position()] }
+
     var collected: Row = [0; lanes]
-    for edit block in @balances[first..min(first + families_at_once, @balances.size)] {
-      var balance = block[row]
-      for k in 0..lanes {
-        paid = min(balance[k], due[k])
-        balance[k] -= paid
-        collected[k] = collected[k] +% paid
+    for family in first..min(first + families_at_once, @balances.size) {
+      invariant have_paid(old @balances, @balances, installment, family)
+      invariant every k in 0..lanes { collected[k] <= (family - first) * highest }
+      invariant every lane: Lane {
+        held(@balances, lane) + (if lane.row == row { collected[lane.k] } else { 0 })
+          == @supply[lane.position()]
       }
 
-      block[row] = balance
+      prove (family - first + 1) * highest <= families_at_once * highest <= u8.max_value()
+      pay_dues(edit @balances[family][row], due, edit collected)
     }
 
     for k in 0..lanes {
@@ -116,10 +194,46 @@ simd fn Panel.collect(edit self, installment: Installment) {
   }
 }
 
+// The first `done` families have paid, and no other balance has changed.
+spec fn have_paid(had: [Block], has: [Block], installment: Installment, done: Int) -> Bool {
+  has.size == had.size and every family in 0..had.size {
+    every lane: Lane {
+      due = if family < done and lane.row == installment.row { installment.due[lane.k] } else { 0 }
+      lane.of(has[family]) == max(lane.of(had[family]) - due, 0)
+    }
+  }
+}
+
+inline fn pay_dues(edit balances: Row, due: Row, edit collected: Row) {
+  proved require every k in 0..lanes { collected[k] + due[k] <= u8.max_value() }
+  claim every k in 0..lanes {
+    paid = min(old balances[k], due[k])
+    balances[k] == old balances[k] - paid and collected[k] == old collected[k] + paid
+  }
+
+  var balance = copy balances
+  for k in 0..lanes {
+    paid = min(balance[k], due[k])
+    balance[k] -= paid
+    collected[k] = collected[k] +% paid
+  }
+
+  balances = balance
+}
+
 // The leaving family's tokens go with it, and the newcomer gets a grant.
 simd fn Panel.replace_family(edit self, family: Size, grants: Block) {
+  claim @balances == (old @balances).with_item_at(family, grants)
+
   for row in 0..rows {
+    invariant every lane: Lane {
+      @supply[lane.position()]
+        == (old @supply)[lane.position()]
+          + if lane.row < row { lane.of(grants) - trade.tokens(@balances, family, lane) } else { 0 }
+    }
+
     balance = @balances[family][row]
+    prove every k in 0..lanes { balance[k] <= held(@balances, lane_at(row, k)) <= 255 * 255 }
     for k in 0..lanes {
       @supply[row * lanes + k] = @supply[row * lanes + k] +% u32(grants[row][k]) -% u32(balance[k])
     }
@@ -132,14 +246,14 @@ simd fn Panel.replace_family(edit self, family: Size, grants: Block) {
 simd fn Panel.close_year(edit self) {
   @empty_tally()
   for row in 0..rows {
-    var held = [u16(0); lanes]
+    var sums = [u16(0); lanes]
     for block in @balances {
       balance = block[row]
-      for k in 0..lanes { held[k] = held[k] +% u16(balance[k]) }
+      for k in 0..lanes { sums[k] = sums[k] +% u16(balance[k]) }
     }
 
     var stray: u32 = 0
-    for k in 0..lanes { stray |= u32(held[k]) ^ @supply[row * lanes + k] }
+    for k in 0..lanes { stray |= u32(sums[k]) ^ @supply[row * lanes + k] }
     if stray != 0 { panic("the token supply doesn't reconcile") }
   }
 

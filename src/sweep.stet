@@ -93,9 +93,13 @@ fn run_batch(
 }
 
 fn run_trial(kinds: [Kind], rules: [Rules], starts: [Dice], lane: Size, edit totals: Totals<u32>) {
+  require starts.size <= panel.max_weeks
+
   var luck = Diary(kinds), panels = rules.map(panel_rules => Panel(kinds, panel_rules))
-  for some_starts in starts.chunks(dice.lanes) {
-    luck.draw(kinds, some_starts, lane)
+  for first in 0..starts.size by dice.lanes {
+    invariant every each_panel in panels { each_panel.evenings == 7 * first }
+
+    luck.draw(kinds, starts[first..min(first + dice.lanes, starts.size)], lane)
     for index, edit each_panel in panels { each_panel.play(rules[index], luck) }
   }
 

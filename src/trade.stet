@@ -14,6 +14,9 @@ pub spec fn lane_at(row: RowNumber, k: Column) -> Lane { Lane { row, k } }
 
 pub spec fn Lane.of(self, block: Block) -> Int { block[@row][@k] }
 
+// Counts through the rows, one after another.
+pub spec fn Lane.position(self) -> Int { @row * lanes + @k }
+
 pub spec fn is_at_most(block: Block, limit: Int) -> Bool {
   every lane: Lane { lane.of(block) <= limit }
 }
