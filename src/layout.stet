@@ -2,6 +2,7 @@
 import ./circle { Tokens, weeks_per_year }
 import ./exchange { Block, Row, lanes, rows }
 import ./policy { Policy }
+import ./trade { Lane, lane_at }
 
 pub const panel_size = rows * lanes
 
@@ -15,40 +16,217 @@ pub data Installment { row: Size, due: Row, highest: u8 }
 // each row. A lane with no policy never has a token.
 pub data Rules { grants: Block, caps: Row, dues_by_week: List<List<Installment>> }
 
+pub spec fn due_in(installments: [Installment], lane: Lane) -> Int {
+  installments.sum(owed => if owed.row == lane.row { owed.due[lane.k] } else { 0 })
+}
+
+// The lane has this policy's grant, cap and dues, as far as a byte can hold them.
+pub spec fn Rules.has_policy(self, policy: Policy, lane: Lane) -> Bool {
+  lane.of(@grants) == policy.grant
+    and @caps[lane.k] == min(policy.ceiling(), 255)
+    and @dues_by_week.size == weeks_per_year
+    and every week in 0..weeks_per_year {
+      due_in(@dues_by_week[week], lane) == min(policy.dues_in_week(week), 255)
+    }
+}
+
 // `positions` has each policy's lane, counting through the rows of each panel in turn.
 pub data Layout { panels: List<Rules>, positions: List<Size> }
 
+pub spec fn lane_of(position: Size) -> Lane {
+  lane_at(position % panel_size / lanes, position % lanes)
+}
+
+// Columns are numbered through all the panels.
+spec fn column_of(position: Size) -> Int { position / panel_size * lanes + position % lanes }
+
+spec fn cap_of(policy: Policy) -> Int { min(policy.ceiling(), 255) }
+
 pub fn Layout.new(policies: [Policy]) -> Layout {
+  claim result.positions.size == policies.size
+  claim every index, position in result.positions {
+    result.panels.get(position / panel_size) is some(rules)
+      and rules.has_policy(policies[index], lane_of(position))
+  }
+
+  (positions, columns) = find_seats(policies)
+  seated = seat(policies, positions, columns)
+  panels = List.filled_by(
+    seated.size / panel_size,
+    number => rules_of(seated[number * panel_size..(number + 1) * panel_size]),
+  )
+  Layout { panels, positions }
+}
+
+// These two policies don't have the same seat, and only share a column if they have the same cap.
+spec fn sit_well(policies: [Policy], positions: [Size], i: Int, j: Int) -> Bool {
+  require positions.size == policies.size, 0 <= i < policies.size, 0 <= j < policies.size
+
+  (i == j or positions[i] != positions[j])
+    and (column_of(positions[i]) != column_of(positions[j])
+      or cap_of(policies[i]) == cap_of(policies[j]))
+}
+
+spec fn is_seating(policies: [Policy], positions: [Size], columns: Int) -> Bool {
+  positions.size == policies.size and every i in 0..policies.size {
+    column_of(positions[i]) < columns
+      and every j in 0..policies.size { sit_well(policies, positions, i, j) }
+  }
+}
+
+// Returns each policy's position, and the number of columns that they take.
+fn find_seats(policies: [Policy]) -> (List<Size>, Size) {
+  claim is_seating(policies, result.0, result.1)
+
+  var positions = List<Size>.filled(policies.size, 0), columns: Size = 0
+  by_cap = group_by_cap(policies)
+  for _, indexes in by_cap {
+    invariant positions.size == policies.size
+    invariant every i in 0..policies.size {
+      _rest.has(u8(cap_of(policies[i])))
+        or (column_of(positions[i]) < columns and every j in 0..policies.size {
+          _rest.has(u8(cap_of(policies[j]))) or sit_well(policies, positions, i, j)
+        })
+    }
+
+    columns = fill_columns(indexes, columns, edit positions)
+  }
+
+  (positions, columns)
+}
+
+spec fn are_grouped(policies: [Policy], by_cap: Map<u8, List<Size>>, done: Int) -> Bool {
+  0 <= done <= policies.size
+    and (every i in 0..done {
+      by_cap.get(u8(cap_of(policies[i]))) is some(indexes) and indexes.has(i)
+    })
+    and every cap, indexes in by_cap {
+      every i in indexes { i < done and cap_of(policies[i]) == cap }
+    }
+}
+
+fn group_by_cap(policies: [Policy]) -> Map<u8, List<Size>> {
+  claim are_grouped(policies, result, policies.size)
+
   var by_cap = Map<u8, List<Size>>()
   for index, policy in policies {
+    invariant are_grouped(policies, by_cap, index)
+
     by_cap.get_or_insert(as_byte(policy.ceiling()), []).push(index)
   }
 
-  // Each cap's columns are filled a row at a time. Neighbors in the grid have the same dues, so
-  // most rows then have nothing to collect in most weeks.
-  var positions = List<Size>.filled(policies.size, 0), columns = 0
-  for _, indexes in by_cap {
-    width = indexes.size.ceil_div(rows)
-    for n, index in indexes {
-      column = columns + n % width
-      positions[index] = column / lanes * panel_size + n / width * lanes + column % lanes
+  by_cap
+}
+
+// Seats these policies in the columns from `first` on, and returns where those end. The columns are
+// filled a row at a time. Neighbors in the grid have the same dues, so most rows then have nothing
+// to collect in most weeks.
+fn fill_columns(indexes: [Size], first: Size, edit positions: [Size]) -> Size {
+  claim result >= first
+  claim every i in 0..positions.size {
+    if indexes.has(i) {
+      first <= column_of(positions[i]) < result
+    } else {
+      positions[i] == (old positions)[i]
+    }
+  }
+
+  claim every i in indexes {
+    i < positions.size and every j in indexes {
+      j < positions.size and (i == j or positions[i] != positions[j])
+    }
+  }
+
+  width = indexes.size.ceil_div(rows)
+  for n, index in indexes {
+    invariant every i in 0..positions.size {
+      if indexes[..n].has(i) {
+        first <= column_of(positions[i]) < first + width and turn_of(positions[i], first, width) < n
+      } else {
+        positions[i] == (old positions)[i]
+      }
     }
 
-    columns += width
+    invariant every i in indexes[..n] {
+      i < positions.size and every j in indexes[..n] {
+        j < positions.size and (i == j or positions[i] != positions[j])
+      }
+    }
+
+    column = first + n % width
+    position: Size = column / lanes * panel_size + n / width * lanes + column % lanes
+    prove n / width < rows
+    prove column_of(position) == column, lane_of(position).row == n / width
+    prove turn_of(position, first, width) == n
+    positions[index] = position
+  }
+
+  first + width
+}
+
+// Undoes the numbering in `fill_columns`.
+spec fn turn_of(position: Size, first: Int, width: Int) -> Int {
+  lane_of(position).row * width + column_of(position) - first
+}
+
+spec fn have_one_cap_per_column(seats: [Policy?]) -> Bool {
+  every i, one in seats {
+    every j, other in seats {
+      if i / panel_size == j / panel_size
+          and i % lanes == j % lanes
+          and one is some(a)
+          and other is some(b) {
+        cap_of(a) == cap_of(b)
+      }
+    }
+  }
+}
+
+fn seat(policies: [Policy], positions: [Size], columns: Size) -> List<Policy?> {
+  proved require is_seating(policies, positions, columns)
+  claim result.size % panel_size == 0, have_one_cap_per_column(result)
+  claim every index, position in positions {
+    position < result.size and result[position] == policies[index]
   }
 
   var seated = List<Policy?>.filled(columns.ceil_div(lanes) * panel_size, none)
-  for index, policy in policies { seated[positions[index]] = policy }
-  Layout { panels: seated.chunks(panel_size).map(seats => rules_of(seats)), positions }
+  for index, policy in policies {
+    invariant seated.size % panel_size == 0
+    invariant every done in 0..index {
+      positions[done] < seated.size and seated[positions[done]] == policies[done]
+    }
+
+    invariant every at, taken in seated {
+      taken is none or any done in 0..index { positions[done] == at }
+    }
+
+    seated[positions[index]] = policy
+  }
+
+  seated
 }
 
 // No balance is above 255, so a higher cap or due has the same effect as that.
 fn as_byte(tokens: Tokens) -> u8 { u8(min(tokens, u8.max_value())) }
 
 fn rules_of(seats: [Policy?]) -> Rules {
+  require seats.size == panel_size
+  claim if have_one_cap_per_column(seats) {
+    every position, taken in seats {
+      if taken is some(policy) { result.has_policy(policy, lane_of(position)) }
+    }
+  }
+
   var grants: Block = [[0; lanes]; rows], caps: Row = [0; lanes]
-  for position, seat in seats {
-    policy = seat else continue
+  for position, taken in seats {
+    invariant every done in 0..position {
+      if seats[done] is some(earlier) {
+        lane_of(done).of(grants) == earlier.grant
+          and (not have_one_cap_per_column(seats) or caps[done % lanes] == cap_of(earlier))
+      }
+    }
+
+    policy = taken else continue
     grants[position / lanes][position % lanes] = u8(policy.grant)
     caps[position % lanes] = as_byte(policy.ceiling())
   }
@@ -60,12 +238,27 @@ fn rules_of(seats: [Policy?]) -> Rules {
   }
 }
 
+spec fn due_from(taken: Policy?, week: Size) -> Int {
+  require week < weeks_per_year
+
+  if taken is some(policy) { min(policy.dues_in_week(week), 255) } else { 0 }
+}
+
 fn installments(seats: [Policy?], week: Size) -> List<Installment> {
+  require seats.size == panel_size, week < weeks_per_year
+  claim every lane: Lane {
+    due_in(result, lane) == due_from(seats[lane.position()], week)
+  }
+
   var found = List<Installment>()
-  for row, row_seats in seats.chunks(lanes) {
+  for row in 0..rows {
+    invariant every lane: Lane {
+      due_in(found, lane) == if lane.row < row { due_from(seats[lane.position()], week) } else { 0 }
+    }
+
     var due: Row = [0; lanes]
-    for k, seat in row_seats {
-      if seat is some(policy) { due[k] = as_byte(policy.dues_in_week(week)) }
+    for k in 0..lanes {
+      if seats[row * lanes + k] is some(policy) { due[k] = as_byte(policy.dues_in_week(week)) }
     }
 
     if due.max() is some(highest) and highest > 0 { found.push(Installment { row, due, highest }) }
