@@ -2,13 +2,12 @@
 // of a large study. It has the rules and the lottery of evening.stet, but here every lane has the
 // same luck, so it only visits the families that might trade.
 //
-// No count here wraps. The wrapping operators only keep guards out of the vector loops.
+// The claims show that no count here wraps. The wrapping operators only keep guards out of the
+// vector loops.
 import ./diary { Entrant }
+import ./lanewise { Lane, asker_bids, held, is_at_most, lane_at, sitter_bids, tokens }
 import ./lottery
-import ./trade {
-  Evening, Lane, asker_bids, held, is_asking, is_at_most, is_offering, lane_at, sitter_bids,
-  ticket_of, tokens,
-}
+import ./model { Evening, Lists, is_asking, is_offering, ticket_of }
 
 pub const lanes = 64
 
@@ -29,7 +28,8 @@ pub data Tally {
 }
 
 pub spec fn Tally.is_at_most(self, limit: Int) -> Bool {
-  trade.is_at_most(@requests, limit) and every block in @outings { trade.is_at_most(block, limit) }
+  lanewise.is_at_most(@requests, limit)
+    and every block in @outings { lanewise.is_at_most(block, limit) }
 }
 
 // Matches requests with sitters, and moves one token for each match. `kinds` has each family's
@@ -49,47 +49,26 @@ pub inline fn play(
   require askers.size <= u8.max_value(), sitters.size <= u8.max_value()
   proved require diary.is_one_evening(askers, sitters),
     tally.is_at_most(u8.max_value() - askers.size)
-  spec evening = Evening { had: old balances, askers, sitters, caps }
+  spec lists = Lists { askers, sitters }
 
   // Trading never changes the supply, and every evening out has a sitter.
   claim every lane: Lane { held(balances, lane) == held(old balances, lane) }
   claim tally.unpaid == old tally.unpaid
 
-  // No family sits and goes out on the same evening.
-  claim every family in 0..balances.size {
-    every lane: Lane {
-      not (evening.goes_out(family, lane) and evening.sits(family, lane))
-    }
-  }
-
-  // A family pays one token if it goes out, and earns one if it sits. No balance wraps.
-  claim every family, has in balances {
-    every lane: Lane {
-      lane.of(has)
-        == lane.of((old balances)[family])
-          - Int(evening.goes_out(family, lane))
-          + Int(evening.sits(family, lane))
-    }
-  }
-
-  // No family earns a token that takes it over the cap.
-  claim every family, has in balances {
-    every lane: Lane {
-      lane.of(has) <= max(lane.of((old balances)[family]), caps[lane.k])
-    }
-  }
-
-  // The tally has just these requests and evenings out.
+  // Each lane has the model's evening, from the balances that it began with. A family pays a token
+  // if it goes out there, and earns one if it sits, and the tally counts just that.
+  claim tally.outings.size == old tally.outings.size
   claim every lane: Lane {
-    lane.of(tally.requests) == lane.of(old tally.requests) + evening.requests(lane)
-  }
-
-  claim tally.outings.size == old tally.outings.size,
-    every kind, block in tally.outings {
-      every lane: Lane {
-        lane.of(block) == lane.of((old tally.outings)[kind]) + evening.outings(kinds, kind, lane)
+    had = lane.in_each(old balances)
+    evening = Evening.new(had, lists, caps[lane.k])
+    (every family, has in balances {
+      lane.of(has) == had[family] - Int(evening.goes_out(family)) + Int(evening.sits(family))
+    })
+      and lane.of(tally.requests) == lane.of(old tally.requests) + evening.requests()
+      and every kind, block in tally.outings {
+        lane.of(block) == lane.of((old tally.outings)[kind]) + evening.outings(kinds, kind)
       }
-    }
+  }
 
   requests = rank_askers(balances, askers, edit asker_ranks)
   add_drop(edit tally.requests, requests, [[0; lanes]; rows])

@@ -2,7 +2,7 @@
 import ./circle { Tokens, weeks_per_year }
 import ./exchange { Block, Row, lanes, rows }
 import ./policy { Policy }
-import ./trade { Lane, lane_at }
+import ./lanewise { Lane, lane_at }
 
 pub const panel_size = rows * lanes
 

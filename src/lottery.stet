@@ -27,6 +27,9 @@ pub spec fn places_left(bids: [Bid], places: Int, turns: Int) -> Int {
   // With no more places than entrants, every place is won by the end.
   claim if 0 <= places <= entrants(bids, 0) { 0 <= result <= entrants(bids, turns) }
 
+  // With a place for each entrant, that stays so.
+  claim if places >= entrants(bids, 0) { result >= entrants(bids, turns) }
+
   if turns == 0 { return places }
   left = places_left(bids, places, turns - 1)
   if bids[turns - 1].has_entered and rank(bids, turns - 1) < left { left - 1 } else { left }

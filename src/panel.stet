@@ -3,7 +3,7 @@ import ./circle { Kind, Weekday, weeks_per_year }
 import ./diary { Diary, Entrant }
 import ./exchange { Block, Row, Tally, lanes, rows }
 import ./layout { Installment, Rules, panel_size }
-import ./trade { Lane, held, lane_at }
+import ./lanewise { Lane, held, lane_at }
 
 // A count for each policy. It has room for all the evenings of the longest trial.
 pub type Counts = [u32; panel_size]
@@ -229,7 +229,11 @@ simd fn Panel.replace_family(edit self, family: Size, grants: Block) {
     invariant every lane: Lane {
       @supply[lane.position()]
         == (old @supply)[lane.position()]
-          + if lane.row < row { lane.of(grants) - trade.tokens(@balances, family, lane) } else { 0 }
+          + if lane.row < row {
+            lane.of(grants) - lanewise.tokens(@balances, family, lane)
+          } else {
+            0
+          }
     }
 
     balance = @balances[family][row]

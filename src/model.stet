@@ -1,0 +1,86 @@
+// What the sweep has to work out: one policy in one trial, with exact numbers and no lanes. Only
+// claims use this.
+import ./diary { Entrant }
+import ./lottery { Bid }
+
+// A trial's luck is a list of weeks.
+pub spec data Week { evenings: List<Lists>, leavers: List<u8> }
+
+// The families that might trade on one evening.
+pub spec data Lists { askers: List<Entrant>, sitters: List<Entrant> }
+
+pub spec fn ticket_of(entrant: Entrant) -> u16 { u16(entrant.mood[0] + 256 * entrant.mood[1]) }
+
+pub spec fn is_asking(entrant: Entrant, had: Int) -> Bool { had > entrant.mood[2] }
+
+pub spec fn is_offering(entrant: Entrant, had: Int, cap: Int) -> Bool {
+  had < entrant.mood[3] and had < cap
+}
+
+// `had` has the balances that the families began the evening with.
+pub spec fn asker_bids(had: [Int], askers: [Entrant]) -> [Bid] {
+  askers.map(asker => Bid {
+    family: asker.family,
+    ticket: ticket_of(asker),
+    has_entered: is_asking(asker, had.get(asker.family) else 0),
+  })
+}
+
+pub spec fn sitter_bids(had: [Int], sitters: [Entrant], cap: Int) -> [Bid] {
+  sitters.map(sitter => Bid {
+    family: sitter.family,
+    ticket: ticket_of(sitter),
+    has_entered: is_offering(sitter, had.get(sitter.family) else 0, cap),
+  })
+}
+
+// An evening's two lotteries.
+pub spec data Evening { asking: List<Bid>, offering: List<Bid> }
+
+pub spec fn Evening.new(had: [Int], lists: Lists, cap: Int) -> Evening {
+  Evening { asking: asker_bids(had, lists.askers), offering: sitter_bids(had, lists.sitters, cap) }
+}
+
+pub spec fn Evening.requests(self) -> Int { lottery.entrants(@asking, 0) }
+
+pub spec fn Evening.matches(self) -> Int { min(@requests(), lottery.entrants(@offering, 0)) }
+
+pub spec fn Evening.goes_out(self, family: Int) -> Bool {
+  lottery.has_won(@asking, @matches(), family, @asking.size)
+}
+
+pub spec fn Evening.sits(self, family: Int) -> Bool {
+  lottery.has_won(@offering, @matches(), family, @offering.size)
+}
+
+// `roster` has each family's kind.
+pub spec fn Evening.outings(self, roster: [u8], kind: Int) -> Int {
+  lottery.winners(@asking, @matches(), roster, kind, @asking.size)
+}
+
+pub proof fn an_evening_keeps_the_rules(had: [Int], lists: Lists, cap: Int, family: Int) {
+  require diary.is_one_evening(lists.askers, lists.sitters), 0 <= family < had.size
+
+  spec evening = Evening.new(had, lists, cap)
+
+  // No family sits and goes out on the same evening.
+  claim not (evening.goes_out(family) and evening.sits(family))
+
+  // It has a token to pay with, or room under the cap for the one that it earns.
+  claim if evening.goes_out(family) { had[family] >= 1 }
+  claim if evening.sits(family) { had[family] + 1 <= cap }
+
+  // Every place in both lotteries is won, so every evening out has a sitter.
+  claim lottery.places_left(evening.asking, evening.matches(), lists.askers.size) == 0
+  claim lottery.places_left(evening.offering, evening.matches(), lists.sitters.size) == 0
+
+  // No request is refused while a willing sitter is idle.
+  claim every i, request in evening.asking {
+    every j, offer in evening.offering {
+      not request.has_entered
+        or not offer.has_entered
+        or lottery.wins(evening.asking, evening.matches(), i)
+        or lottery.wins(evening.offering, evening.matches(), j)
+    }
+  }
+}
