@@ -6,6 +6,7 @@
 import ./circle { Circle, Kind, Tokens, Weekday }
 import ./dice { Dice, Row, lanes }
 import ./luck { Departure }
+import ./model { Lists, Week }
 
 // Returns whether a byte can hold each family's number, and each limit on its balance.
 pub fn fits(circle: Circle) -> Bool {
@@ -84,6 +85,7 @@ pub type Diary {
   cells: List<Cell>,  // Scratch space, for the entrants of one day of the week.
   departures: List<Departure> = [],
 }
+  claim @leavers_by_week.size == lanes
   claim @weeks <= lanes,
     every week in 0..@weeks {
       every span in @spans[week] { span.is_an_evening(@entrants) }
@@ -123,6 +125,24 @@ pub inline fn Diary.sitters(self, week: Size, day: Weekday) -> [Entrant] {
 }
 
 pub fn Diary.leavers(self, week: Size) -> [u8] { @leavers_by_week[week] }
+
+// One week's luck, as the model takes it.
+pub spec fn Diary.week(self, week: Size) -> Week {
+  require week < @weeks
+
+  evenings = @spans[week].map(span => Lists {
+    askers: @entrants[span.askers..span.sitters],
+    sitters: @entrants[span.sitters..span.end],
+  })
+
+  Week { evenings, leavers: @leavers_by_week[week] }
+}
+
+pub spec fn Diary.first_weeks(self, count: Size) -> [Week] {
+  require count <= @weeks
+
+  range_list(0, count).map(week => @week(week))
+}
 
 // Replaces the diary's weeks with those that begin at `starts`, for the trial in this lane.
 pub simd fn Diary.draw(edit self, kinds: [Kind], starts: [Dice], lane: Size) {

@@ -2,6 +2,8 @@
 // claims use this.
 import ./diary { Entrant }
 import ./lottery { Bid }
+import ./circle { Kind, weeks_per_year }
+import ./policy { Policy }
 
 // A trial's luck is a list of weeks.
 pub spec data Week { evenings: List<Lists>, leavers: List<u8> }
@@ -82,5 +84,89 @@ pub proof fn an_evening_keeps_the_rules(had: [Int], lists: Lists, cap: Int, fami
         or lottery.wins(evening.asking, evening.matches(), i)
         or lottery.wins(evening.offering, evening.matches(), j)
     }
+  }
+}
+
+// How things stand under a policy. `balances` is by family, and `outings` is by kind.
+pub spec data Account { balances: List<Int>, outings: List<Int>, requests: Int }
+
+// Lists each family's kind.
+pub spec fn roster(kinds: [Kind]) -> [u8] {
+  claim result.size == kinds.sum(kind => kind.families)
+
+  last = kinds.last() else return []
+  roster(kinds[..kinds.size - 1]) + repeated_byte(u8((kinds.size - 1) % 256), last.families)
+}
+
+pub spec fn Account.after_evening(self, roster: [u8], lists: Lists, cap: Int) -> Account {
+  evening = Evening.new(@balances, lists, cap)
+  Account {
+    balances: range_list(0, @balances.size)
+      .map(family => @balances[family] - Int(evening.goes_out(family)) + Int(evening.sits(family))),
+    outings: range_list(0, @outings.size)
+      .map(kind => @outings[kind] + evening.outings(roster, kind)),
+    requests: @requests + evening.requests(),
+  }
+}
+
+pub spec fn Account.after_evenings(self, roster: [u8], evenings: [Lists], cap: Int) -> Account {
+  last = evenings.last() else return self
+  @after_evenings(roster, evenings[..evenings.size - 1], cap).after_evening(roster, last, cap)
+}
+
+pub spec fn Account.after_dues(self, due: Int) -> Account {
+  Account { ..self, balances: @balances.map(had => max(had - due, 0)) }
+}
+
+pub spec fn Account.after_departures(self, leavers: [u8], grant: Int) -> Account {
+  balances = range_list(0, @balances.size)
+    .map(family => if any leaver in leavers { leaver == family } {
+      grant
+    } else {
+      @balances[family]
+    })
+
+  Account { ..self, balances }
+}
+
+// Returns the account after these weeks.
+pub spec fn play(kinds: [Kind], policy: Policy, weeks: [Week]) -> Account {
+  week = weeks.last() else return Account {
+    balances: roster(kinds).map(_ => Int(policy.grant)),
+    outings: kinds.map(_ => 0),
+    requests: 0,
+  }
+
+  play(kinds, policy, weeks[..weeks.size - 1])
+    .after_evenings(roster(kinds), week.evenings, policy.ceiling())
+    .after_dues(policy.dues_in_week((weeks.size - 1) % weeks_per_year))
+    .after_departures(week.leavers, policy.grant)
+}
+
+// Returns whether no sitter on these evenings would offer with this many tokens.
+pub spec fn none_sit_with(evenings: [Lists], tokens: Int) -> Bool {
+  every lists in evenings {
+    every sitter in lists.sitters { sitter.mood[3] <= tokens }
+  }
+}
+
+// Two caps have the same effect if they only differ where nobody would sit anyway.
+pub proof fn high_caps_agree(
+  account: Account,
+  roster: [u8],
+  evenings: [Lists],
+  cap: Int,
+  other: Int,
+  plenty: Int,
+) {
+  require none_sit_with(evenings, plenty), min(cap, plenty) == min(other, plenty)
+  claim account.after_evenings(roster, evenings, cap)
+    == account.after_evenings(roster, evenings, other)
+
+  if evenings.last() is some(lists) {
+    earlier = evenings[..evenings.size - 1]
+    high_caps_agree(account, roster, earlier, cap, other, plenty)
+    had = account.after_evenings(roster, earlier, cap).balances
+    prove sitter_bids(had, lists.sitters, cap) == sitter_bids(had, lists.sitters, other)
   }
 }

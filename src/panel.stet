@@ -4,6 +4,8 @@ import ./diary { Diary, Entrant }
 import ./exchange { Block, Row, Tally, lanes, rows }
 import ./layout { Installment, Rules, panel_size }
 import ./lanewise { Lane, held, lane_at }
+import ./model { Account, Lists, Week }
+import ./policy { Policy }
 
 // A count for each policy. It has room for all the evenings of the longest trial.
 pub type Counts = [u32; panel_size]
@@ -42,12 +44,39 @@ spec fn is_at_most(counts: Counts, limit: Int) -> Bool {
   every lane: Lane { counts[lane.position()] <= limit }
 }
 
+// One lane's numbers, including those that are still in the tally.
+spec fn Panel.account(self, lane: Lane) -> Account {
+  Account {
+    balances: lane.in_each(@balances),
+    outings: range_list(0, @outings.size)
+      .map(kind => @outings[kind][lane.position()] + lane.of(@recent.outings[kind])),
+    requests: @requests[lane.position()] + lane.of(@recent.requests),
+  }
+}
+
+// Each lane holds what the model gives for its policy, after these weeks.
+pub spec fn Panel.has_played(self, kinds: [Kind], rules: Rules, weeks: [Week]) -> Bool {
+  @kinds == model.roster(kinds)
+    and @evenings == 7 * weeks.size
+    and @week_of_year == weeks.size % weeks_per_year
+    and (@week_of_year > 0 or @recent_askers == 0)
+    and every lane: Lane {
+      every policy: Policy {
+        if rules.has_policy(policy, lane) { @account(lane) == model.play(kinds, policy, weeks) }
+      }
+    }
+}
+
 pub fn Panel.new(kinds: [Kind], rules: Rules) -> Panel {
   require kinds.sum(kind => kind.families) <= u8.max_value()
-  claim result.evenings == 0
+  claim result.has_played(kinds, rules, [])
 
   var family_kinds = List<u8>()
-  for index, kind in kinds { family_kinds.grow_by(kind.families, u8(index)) }
+  for index, kind in kinds {
+    invariant family_kinds == model.roster(kinds[..index])
+
+    family_kinds.grow_by(kind.families, u8(index))
+  }
 
   var supply: Counts = [0; panel_size]
   for index, edit granted in supply {
@@ -67,28 +96,136 @@ pub fn Panel.new(kinds: [Kind], rules: Rules) -> Panel {
   }
 }
 
-// Plays the weeks that are in the diary.
-pub fn Panel.play(edit self, rules: Rules, diary: Diary) {
-  proved require @evenings + 7 * diary.weeks <= 7 * max_weeks
-  claim @evenings == old @evenings + 7 * diary.weeks
+// Plays the weeks that are in the diary, which come after the `earlier` ones.
+pub fn Panel.play(
+  edit self,
+  rules: Rules,
+  diary: Diary,
+  kinds: ProofOnly<List<Kind>>,
+  earlier: ProofOnly<List<Week>>,
+) {
+  proved require @has_played(kinds, rules, earlier), earlier.size + diary.weeks <= max_weeks
+  claim @has_played(kinds, rules, earlier + diary.first_weeks(diary.weeks))
 
   for week in 0..diary.weeks {
-    invariant @evenings == old @evenings + 7 * week
+    invariant @has_played(kinds, rules, earlier + diary.first_weeks(week))
 
-    @play_evenings(rules.caps, diary, week)
-    for installment in rules.dues_by_week[@week_of_year] { @collect(installment) }
-    for family in diary.leavers(week) { @replace_family(family, rules.grants) }
-    @week_of_year = (@week_of_year + 1) % weeks_per_year
-    if @week_of_year == 0 { @close_year() }
+    spec weeks = earlier + diary.first_weeks(week)
+    spec before = self
+    @play_week(rules, diary, week)
+    prove earlier + diary.first_weeks(week + 1) == weeks + [diary.week(week)]
+    prove every lane: Lane {
+      every policy: Policy {
+        if rules.has_policy(policy, lane) {
+          @account(lane) == model.play(kinds, policy, weeks + [diary.week(week)])
+        }
+      }
+    }
+  }
+}
+
+inline fn Panel.play_week(edit self, rules: Rules, diary: Diary, week: Size) {
+  proved require week < diary.weeks, @evenings + 7 <= 7 * max_weeks, @week_of_year < weeks_per_year
+  claim @evenings == old @evenings + 7, @week_of_year == (old @week_of_year + 1) % weeks_per_year
+  claim @week_of_year > 0 or @recent_askers == 0
+  claim every lane: Lane {
+    every policy: Policy {
+      if rules.has_policy(policy, lane) {
+        @account(lane)
+          == (old self).account(lane)
+            .after_evenings(@kinds, diary.week(week).evenings, policy.ceiling())
+            .after_dues(policy.dues_in_week(old @week_of_year))
+            .after_departures(diary.week(week).leavers, policy.grant)
+      }
+    }
+  }
+
+  @play_evenings(rules.caps, diary, week)
+  prove every lane: Lane {
+    every policy: Policy {
+      if rules.has_policy(policy, lane) {
+        @account(lane) == (old self).account(lane)
+          .after_evenings(@kinds, diary.week(week).evenings, policy.ceiling())
+      }
+    }
+  } by {
+    model.high_caps_agree(
+      (old self).account(lane),
+      @kinds,
+      diary.week(week).evenings,
+      policy.ceiling(),
+      rules.caps[lane.k],
+      255,
+    )
+  }
+
+  spec traded = self
+  @collect_dues(rules.dues_by_week[@week_of_year])
+  prove every lane: Lane {
+    every policy: Policy {
+      if rules.has_policy(policy, lane) {
+        @account(lane) == traded.account(lane).after_dues(policy.dues_in_week(@week_of_year))
+      }
+    }
+  }
+
+  @replace_families(diary.leavers(week), rules.grants)
+  @week_of_year = (@week_of_year + 1) % weeks_per_year
+  if @week_of_year == 0 { @close_year() }
+}
+
+inline fn Panel.collect_dues(edit self, installments: [Installment]) {
+  claim every lane: Lane {
+    @account(lane) == (old self).account(lane).after_dues(layout.due_in(installments, lane))
+  }
+
+  for done, installment in installments {
+    invariant @balances.size == old @balances.size,
+      every family, has in @balances {
+        every lane: Lane {
+          lane.of(has)
+            == max(lane.of((old @balances)[family]) - layout.due_in(installments[..done], lane), 0)
+        }
+      }
+
+    @collect(installment)
+  }
+}
+
+inline fn Panel.replace_families(edit self, leavers: [u8], grants: Block) {
+  claim every lane: Lane {
+    @account(lane) == (old self).account(lane).after_departures(leavers, lane.of(grants))
+  }
+
+  for done, leaver in leavers {
+    invariant @balances.size == old @balances.size,
+      every family, has in @balances {
+        has
+          == if any left in leavers[..done] { left == family } {
+            grants
+          } else {
+            (old @balances)[family]
+          }
+      }
+
+    @replace_family(leaver, grants)
   }
 }
 
 simd fn Panel.play_evenings(edit self, caps: Row, diary: Diary, week: Size) {
   proved require week < diary.weeks, @evenings + 7 <= 7 * max_weeks
+  spec evenings = diary.week(week).evenings
   claim @evenings == old @evenings + 7
+  claim every lane: Lane {
+    @account(lane) == (old self).account(lane).after_evenings(@kinds, evenings, caps[lane.k])
+  }
 
   for days, day in Weekday.all {
     invariant @evenings == old @evenings + days
+    invariant every lane: Lane {
+      @account(lane)
+        == (old self).account(lane).after_evenings(@kinds, evenings[..days], caps[lane.k])
+    }
 
     proof diary.has_evening(week, day)
     @play_evening(caps, diary.askers(week, day), diary.sitters(week, day))
@@ -99,6 +236,10 @@ inline fn Panel.play_evening(edit self, caps: Row, askers: [Entrant], sitters: [
   require askers.size <= u8.max_value()
   proved require diary.is_one_evening(askers, sitters), @evenings < 7 * max_weeks
   claim @evenings == old @evenings + 1
+  claim every lane: Lane {
+    @account(lane)
+      == (old self).account(lane).after_evening(@kinds, Lists { askers, sitters }, caps[lane.k])
+  }
 
   if @recent_askers + askers.size > u8.max_value() { @empty_tally() }
   @recent_askers += askers.size
@@ -116,7 +257,7 @@ inline fn Panel.play_evening(edit self, caps: Row, askers: [Entrant], sitters: [
 }
 
 simd fn Panel.empty_tally(edit self) {
-  claim @recent_askers == 0
+  claim @recent_askers == 0, every lane: Lane { @account(lane) == (old self).account(lane) }
 
   for kind, edit outings in @recent.outings {
     invariant @outings.size == old @outings.size
@@ -248,6 +389,8 @@ simd fn Panel.replace_family(edit self, family: Size, grants: Block) {
 
 // Audits every policy. A report is never made from books that don't balance.
 simd fn Panel.close_year(edit self) {
+  claim @recent_askers == 0, every lane: Lane { @account(lane) == (old self).account(lane) }
+
   @empty_tally()
   for row in 0..rows {
     var sums = [u16(0); lanes]

@@ -5,6 +5,7 @@ import ./circle { Circle, Kind, weeks_per_year }
 import ./diary { Diary }
 import ./dice { Dice }
 import ./layout { Layout, Rules, panel_size }
+import ./model { Week }
 import ./outcome { Rate, Summary }
 import ./panel { Panel }
 import ./policy { Policy }
@@ -96,11 +97,25 @@ fn run_trial(kinds: [Kind], rules: [Rules], starts: [Dice], lane: Size, edit tot
   require starts.size <= panel.max_weeks
 
   var luck = Diary(kinds), panels = rules.map(panel_rules => Panel(kinds, panel_rules))
+  spec var weeks: List<Week> = []
   for first in 0..starts.size by dice.lanes {
-    invariant every each_panel in panels { each_panel.evenings == 7 * first }
+    invariant weeks.size == first, panels.size == rules.size
+    invariant every index, each_panel in panels {
+      each_panel.has_played(kinds, rules[index], weeks)
+    }
 
     luck.draw(kinds, starts[first..min(first + dice.lanes, starts.size)], lane)
-    for index, edit each_panel in panels { each_panel.play(rules[index], luck) }
+    spec more = weeks + luck.first_weeks(luck.weeks)
+    for index, edit each_panel in panels {
+      invariant panels.size == rules.size
+      invariant every other, played in panels {
+        played.has_played(kinds, rules[other], if other < index { more } else { weeks })
+      }
+
+      each_panel.play(rules[index], luck, proof_only(kinds), proof_only(weeks))
+    }
+
+    spec weeks = more
   }
 
   add_all(edit totals.wishes, luck.wishes)
