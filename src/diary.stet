@@ -7,6 +7,7 @@ import ./circle { Circle, Kind, Tokens, Weekday }
 import ./dice { Dice, Row, lanes }
 import ./luck { Departure }
 import ./model { Lists, Week }
+import ./panel { max_weeks }
 
 // Returns whether a byte can hold each family's number, and each limit on its balance.
 pub fn fits(circle: Circle) -> Bool {
@@ -197,6 +198,65 @@ pub simd fn Diary.draw(edit self, kinds: [Kind], starts: [Dice], lane: Size) {
     family = kinds[..departure.kind].sum(kind => kind.families) + departure.family
     @leavers_by_week[departure.lane].push(u8(family))
   }
+}
+
+// A claim can't make a call that edits, so it names the luck by these. They're only none for a call
+// that doesn't return.
+fn blank(kinds: [Kind]) -> Diary? { Diary(kinds) }
+
+fn redrawn(diary: Diary, kinds: [Kind], starts: [Dice], lane: Size) -> Diary? {
+  var next = copy diary
+  next.draw(kinds, starts, lane)
+  next
+}
+
+// Returns the diary once it has been drawn for all these weeks, a vector of them at a time.
+pub spec fn after(kinds: [Kind], starts: [Dice], lane: Size) -> Diary? {
+  require starts.size <= max_weeks, kinds.size <= 65_535
+  decreases starts.size
+
+  if starts.is_empty() {
+    if blank(kinds) returns some(diary) { return diary }
+    return none
+  }
+
+  last = (starts.size - 1) / lanes * lanes
+  earlier = try after(kinds, starts[..last], lane)
+  if redrawn(earlier, kinds, starts[last..], lane) returns some(diary) { return diary }
+  none
+}
+
+pub spec fn Diary.has_drawn(self, kinds: [Kind], starts: [Dice], lane: Size) -> Bool {
+  starts.size <= max_weeks
+    and kinds.size <= 65_535
+    and after(kinds, starts, lane) is some(drawn)
+    and identical(drawn, self)
+}
+
+// Draws as many weeks as a diary holds, from the one at `first` on.
+pub fn Diary.draw_from(edit self, kinds: [Kind], starts: [Dice], first: Size, lane: Size) {
+  require first < starts.size <= max_weeks, first % lanes == 0
+  proved require @has_drawn(kinds, starts[..first], lane)
+  claim @weeks == min(lanes, starts.size - first), @has_drawn(kinds, starts[..first + @weeks], lane)
+  claim weeks_of(kinds, starts[..first + @weeks], lane)
+    == weeks_of(kinds, starts[..first], lane) + @first_weeks(@weeks)
+
+  end = min(first + lanes, starts.size)
+  @draw(kinds, starts[first..end], lane)
+  prove redrawn(old self, kinds, starts[first..end], lane) is some(drawn) and identical(drawn, self)
+  prove (end - 1) / lanes * lanes == first
+  prove starts[..end][..first] == starts[..first], starts[..end][first..] == starts[first..end]
+}
+
+// Returns all those weeks, which are the trial's luck.
+pub spec fn weeks_of(kinds: [Kind], starts: [Dice], lane: Size) -> [Week] {
+  require starts.size <= max_weeks, kinds.size <= 65_535
+  decreases starts.size
+
+  if starts.is_empty() { return [] }
+  diary = after(kinds, starts, lane) else return []
+  weeks_of(kinds, starts[..(starts.size - 1) / lanes * lanes], lane)
+    + diary.first_weeks(diary.weeks)
 }
 
 const max_cells = 256 * lanes

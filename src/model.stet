@@ -170,3 +170,14 @@ pub proof fn high_caps_agree(
     prove sitter_bids(had, lists.sitters, cap) == sitter_bids(had, lists.sitters, other)
   }
 }
+
+// The numbers that a policy is judged on, and that the report compares.
+pub spec type Measure = outings(kind: Size) | requests | supply
+
+pub spec fn Account.get(self, measure: Measure) -> Int {
+  match measure {
+    :outings(kind) => @outings.get(kind) else 0
+    :requests => @requests
+    :supply => @balances.sum()
+  }
+}

@@ -4,7 +4,7 @@ import ./diary { Diary, Entrant }
 import ./exchange { Block, Row, Tally, lanes, rows }
 import ./layout { Installment, Rules, panel_size }
 import ./lanewise { Lane, held, lane_at }
-import ./model { Account, Lists, Week }
+import ./model { Account, Lists, Measure, Week }
 import ./policy { Policy }
 
 // A count for each policy. It has room for all the evenings of the longest trial.
@@ -57,6 +57,7 @@ spec fn Panel.account(self, lane: Lane) -> Account {
 // Each lane holds what the model gives for its policy, after these weeks.
 pub spec fn Panel.has_played(self, kinds: [Kind], rules: Rules, weeks: [Week]) -> Bool {
   @kinds == model.roster(kinds)
+    and @outings.size == kinds.size
     and @evenings == 7 * weeks.size
     and @week_of_year == weeks.size % weeks_per_year
     and (@week_of_year > 0 or @recent_askers == 0)
@@ -65,6 +66,33 @@ pub spec fn Panel.has_played(self, kinds: [Kind], rules: Rules, weeks: [Week]) -
         if rules.has_policy(policy, lane) { @account(lane) == model.play(kinds, policy, weeks) }
       }
     }
+}
+
+// Reads one of the counts that other modules can see.
+pub spec fn Panel.get(self, measure: Measure, lane: Lane) -> Int {
+  match measure {
+    :outings(kind) => if kind < @outings.size { Int(@outings[kind][lane.position()]) } else { 0 }
+    :requests => Int(@requests[lane.position()])
+    :supply => Int(@supply[lane.position()])
+  }
+}
+
+pub spec fn Panel.has_counts(self, kinds: [Kind], rules: Rules, weeks: [Week]) -> Bool {
+  every lane: Lane {
+    every policy: Policy {
+      every measure: Measure {
+        if rules.has_policy(policy, lane) {
+          @get(measure, lane) == model.play(kinds, policy, weeks).get(measure)
+        }
+      }
+    }
+  }
+}
+
+// At a year's end, those counts are the model's.
+pub proof fn Panel.is_complete(self, kinds: [Kind], rules: Rules, weeks: [Week]) {
+  require @has_played(kinds, rules, weeks), weeks.size % weeks_per_year == 0
+  claim @has_counts(kinds, rules, weeks)
 }
 
 pub fn Panel.new(kinds: [Kind], rules: Rules) -> Panel {

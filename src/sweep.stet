@@ -4,12 +4,14 @@ import parallel
 import ./circle { Circle, Kind, weeks_per_year }
 import ./diary { Diary }
 import ./dice { Dice }
+import ./lanewise { Lane }
 import ./layout { Layout, Rules, panel_size }
-import ./model { Week }
-import ./outcome { Rate, Summary }
+import ./model { Measure, Week }
+import ./outcome { Summary }
 import ./panel { Panel }
 import ./policy { Policy }
 import ./simulation { Experiment }
+import ./totals { Totals }
 
 // Returns whether a byte can hold every balance, and every count of families.
 pub fn fits(circle: Circle, policies: [Policy]) -> Bool {
@@ -33,78 +35,249 @@ pub fn is_quicker(circle: Circle, policies: [Policy]) -> Bool {
 
 // Each part has sums of its own, so there are few. Cores that run out of batches join in on the
 // parts of another's.
-const parts_per_fold = 4
+const parts_per_pass = 4
 const parts_per_batch = 8
 
 // The panels of a pass share the drawing of the luck. This bounds the memory of their sums.
 const max_panels_per_pass = 8
 
+// Returns the dice at the start of each week, for one vector of trials.
+fn week_starts(kinds: [Kind], experiment: Experiment, batch: Size) -> List<Dice> {
+  claim result.size == experiment.years * weeks_per_year
+
+  diary.week_starts(
+    Dice(experiment.seed, batch * dice.lanes),
+    kinds,
+    experiment.years * weeks_per_year,
+  )
+}
+
+// A claim may only call code that always returns, and to a claim this is none if it doesn't.
+fn known_starts(kinds: [Kind], experiment: Experiment, batch: Size) -> List<Dice>? {
+  week_starts(kinds, experiment, batch)
+}
+
+// A trial's luck. No policy has a say in it.
+pub spec fn luck_of(kinds: [Kind], experiment: Experiment, trial: Int) -> [Week] {
+  opaque
+  if not (0 <= trial < experiment.trials and kinds.size <= 255) { return [] }
+  if known_starts(kinds, experiment, trial / dice.lanes) returns some(starts)
+      and starts.size <= panel.max_weeks {
+    return diary.weeks_of(kinds, starts, trial % dice.lanes)
+  }
+
+  []
+}
+
+// What the model gives for a policy, added up over these trials.
+pub spec fn total(
+  kinds: [Kind],
+  experiment: Experiment,
+  policy: Policy,
+  measure: Measure,
+  from: Int,
+  to: Int,
+) -> Int {
+  range_list(from, to)
+    .sum(trial => model.play(kinds, policy, luck_of(kinds, experiment, trial)).get(measure))
+}
+
+// The summary has the model's totals for the policy that it names.
+pub spec fn is_summary(summary: Summary, kinds: [Kind], experiment: Experiment) -> Bool {
+  summary.kinds.size == kinds.size
+    and (every kind, rate in summary.kinds {
+      rate.outings == total(kinds, experiment, summary.policy, :outings(kind), 0, experiment.trials)
+    })
+    and summary.requests
+      == total(kinds, experiment, summary.policy, :requests, 0, experiment.trials)
+    and summary.final_supply
+      == total(kinds, experiment, summary.policy, :supply, 0, experiment.trials)
+}
+
 // Returns a summary for each policy, in order.
 pub fn run(circle: Circle, policies: [Policy], experiment: Experiment) -> List<Summary> {
   require fits(circle, policies)
+  claim result.size == policies.size,
+    every index, summary in result {
+      summary.policy == policies[index] and is_summary(summary, circle.kinds, experiment)
+    }
 
-  kinds = circle.kinds
   Layout { panels, positions } = Layout(policies)
-  passes = panels.chunks(max_panels_per_pass).map(rules => run_pass(kinds, rules, experiment))
+  passes = List.filled_by(panels.size.ceil_div(max_panels_per_pass), number => {
+    first = number * max_panels_per_pass
+    Pass {
+      kinds: circle.kinds,
+      rules: panels[first..min(first + max_panels_per_pass, panels.size)],
+      experiment,
+    }.run()
+  })
+
   List.filled_by(policies.size, index => {
     panel_index = positions[index] / panel_size
-    totals = passes[panel_index / max_panels_per_pass]
-    counts = totals.panels[panel_index % max_panels_per_pass]
-    k = positions[index] % panel_size
-    Summary {
-      policy: policies[index],
-      kinds: List.filled_by(kinds.size, kind => Rate {
-        outings: counts.outings[kind][k],
-        wishes: totals.wishes[kind],
-      }),
-      requests: counts.requests[k],
-      final_supply: counts.supply[k],
-    }
+    sums = passes[panel_index / max_panels_per_pass]
+    totals.summary(
+      sums,
+      policies[index],
+      panel_index % max_panels_per_pass,
+      positions[index] % panel_size,
+    )
   })
 }
 
-fn run_pass(kinds: [Kind], rules: [Rules], experiment: Experiment) -> Totals<Int> {
-  parallel.fold(
-    experiment.trials.ceil_div(dice.lanes),
-    parts_per_fold,
-    Totals<Int>(kinds.size, rules.size),
-    (edit sums, index) => {
-      sums.add(widened(run_batch(kinds, rules, experiment, index * dice.lanes)))
-    },
-    (edit sums, take later) => sums.add(later),
-  )
+// Some panels that are played together.
+data Pass { kinds: [Kind], rules: [Rules], experiment: Experiment }
+
+// This count is the model's total over these trials, for any policy that its lane has.
+spec fn Pass.is_total(
+  self,
+  count: Int,
+  rules: Rules,
+  measure: Measure,
+  lane: Lane,
+  from: Int,
+  to: Int,
+) -> Bool {
+  every policy: Policy {
+    if rules.has_policy(policy, lane) {
+      count == total(@kinds, @experiment, policy, measure, from, to)
+    }
+  }
+}
+
+spec fn Pass.has_totals(self, sums: Totals<Int>, from: Int, to: Int) -> Bool {
+  sums.has_shape(@kinds.size, @rules.size) and every index, rules in @rules {
+    every measure: Measure {
+      every lane: Lane {
+        @is_total(sums.get(index, measure, lane), rules, measure, lane, from, to)
+      }
+    }
+  }
+}
+
+spec fn Pass.has_narrow_totals(self, sums: Totals<u32>, from: Int, to: Int) -> Bool {
+  sums.has_shape(@kinds.size, @rules.size) and every index, rules in @rules {
+    every measure: Measure {
+      every lane: Lane {
+        @is_total(sums.get(index, measure, lane), rules, measure, lane, from, to)
+      }
+    }
+  }
+}
+
+spec fn Pass.first_trial(self, batch: Int) -> Int { min(batch * dice.lanes, @experiment.trials) }
+
+// The parts are added up in a plain loop, since a proof can't follow `parallel.fold`.
+fn Pass.run(self) -> Totals<Int> {
+  claim @has_totals(result, 0, @experiment.trials)
+
+  batches = @experiment.trials.ceil_div(dice.lanes)
+  parts = parallel.filled_by(parts_per_pass, part => {
+    @run_batches(batches * part / parts_per_pass, batches * (part + 1) / parts_per_pass)
+  })
+
+  var sums = Totals<Int>(@kinds.size, @rules.size)
+  for part, later in parts {
+    invariant @has_totals(sums, 0, @first_trial(batches * part / parts_per_pass))
+
+    sums.add(later)
+  }
+
+  sums
+}
+
+fn Pass.run_batches(self, from: Size, to: Size) -> Totals<Int> {
+  require from <= to <= @experiment.trials.ceil_div(dice.lanes)
+  claim @has_totals(result, @first_trial(from), @first_trial(to))
+
+  var sums = Totals<Int>(@kinds.size, @rules.size)
+  for batch in from..to {
+    invariant @has_totals(sums, @first_trial(from), @first_trial(batch))
+
+    sums.add(totals.widened(@run_batch(batch)))
+  }
+
+  sums
 }
 
 // Runs the trials whose dice share a vector. A u32 has room for 32 of the longest trials.
-fn run_batch(
-  kinds: [Kind],
-  rules: [Rules],
-  experiment: Experiment,
-  first_trial: Size,
-) -> Totals<u32> {
-  weeks = experiment.years * weeks_per_year
-  starts = diary.week_starts(Dice(experiment.seed, first_trial), kinds, weeks)
-  parallel.fold(
-    min(dice.lanes, experiment.trials - first_trial),
-    parts_per_batch,
-    Totals<u32>(kinds.size, rules.size),
-    (edit sums, lane) => run_trial(kinds, rules, starts, lane, edit sums),
-    (edit sums, take later) => sums.add(later),
-  )
+fn Pass.run_batch(self, batch: Size) -> Totals<u32> {
+  require batch * dice.lanes < @experiment.trials
+  claim @has_narrow_totals(result, @first_trial(batch), @first_trial(batch + 1))
+
+  first = batch * dice.lanes
+  trials = min(dice.lanes, @experiment.trials - first)
+  starts = week_starts(@kinds, @experiment, batch)
+  parts = parallel.filled_by(parts_per_batch, part => {
+    @run_trials(
+      starts,
+      first + trials * part / parts_per_batch,
+      first + trials * (part + 1) / parts_per_batch,
+    )
+  })
+
+  var sums = Totals<u32>(@kinds.size, @rules.size)
+  for part, later in parts {
+    invariant @has_narrow_totals(sums, first, first + trials * part / parts_per_batch)
+
+    sums.add(later)
+  }
+
+  sums
 }
 
-fn run_trial(kinds: [Kind], rules: [Rules], starts: [Dice], lane: Size, edit totals: Totals<u32>) {
-  require starts.size <= panel.max_weeks
+fn Pass.run_trials(self, starts: [Dice], from: Size, to: Size) -> Totals<u32> {
+  require from <= to <= @experiment.trials, @kinds.size <= 255
+  require starts.size == @experiment.years * weeks_per_year
+  spec has_these_dice = every trial in from..to {
+    known_starts(@kinds, @experiment, trial / dice.lanes) returns some(known) and known == starts
+  }
+
+  claim if has_these_dice { @has_narrow_totals(result, from, to) }
+
+  var sums = Totals<u32>(@kinds.size, @rules.size)
+  for trial in from..to {
+    invariant sums.has_shape(@kinds.size, @rules.size)
+    invariant if has_these_dice { @has_narrow_totals(sums, from, trial) }
+
+    (panels, wishes) = run_trial(@kinds, @rules, starts, trial % dice.lanes)
+    spec weeks = diary.weeks_of(@kinds, starts, trial % dice.lanes)
+    prove if has_these_dice { luck_of(@kinds, @experiment, trial) == weeks }
+    prove every index, played in panels { played.has_counts(@kinds, @rules[index], weeks) } by {
+      played.is_complete(@kinds, @rules[index], weeks)
+    }
+
+    totals.add_trial(edit sums, panels, wishes)
+  }
+
+  sums
+}
+
+// Returns the panels at the trial's end, and each kind's wishes.
+fn run_trial(
+  kinds: [Kind],
+  rules: [Rules],
+  starts: [Dice],
+  lane: Size,
+) -> (List<Panel>, List<Int>) {
+  require starts.size <= panel.max_weeks, kinds.size <= 255
+  claim diary.weeks_of(kinds, starts, lane).size == starts.size
+  claim result.0.size == rules.size,
+    every index, played in result.0 {
+      played.has_played(kinds, rules[index], diary.weeks_of(kinds, starts, lane))
+    }
 
   var luck = Diary(kinds), panels = rules.map(panel_rules => Panel(kinds, panel_rules))
-  spec var weeks: List<Week> = []
   for first in 0..starts.size by dice.lanes {
-    invariant weeks.size == first, panels.size == rules.size
+    spec weeks = diary.weeks_of(kinds, starts[..first], lane)
+
+    invariant luck.has_drawn(kinds, starts[..first], lane),
+      weeks.size == first,
+      panels.size == rules.size
     invariant every index, each_panel in panels {
       each_panel.has_played(kinds, rules[index], weeks)
     }
 
-    luck.draw(kinds, starts[first..min(first + dice.lanes, starts.size)], lane)
+    luck.draw_from(kinds, starts, first, lane)
     spec more = weeks + luck.first_weeks(luck.weeks)
     for index, edit each_panel in panels {
       invariant panels.size == rules.size
@@ -114,60 +287,7 @@ fn run_trial(kinds: [Kind], rules: [Rules], starts: [Dice], lane: Size, edit tot
 
       each_panel.play(rules[index], luck, proof_only(kinds), proof_only(weeks))
     }
-
-    spec weeks = more
   }
 
-  add_all(edit totals.wishes, luck.wishes)
-  for index, played in panels {
-    totals.panels[index].add(played.outings, played.requests, played.supply)
-  }
-}
-
-// Sums over trials. `wishes` and `outings` are by kind.
-type Totals<N> { wishes: List<Int>, panels: List<PanelTotals<N>> }
-
-type PanelTotals<N> {
-  outings: List<[N; panel_size]>,
-  requests: [N; panel_size],
-  supply: [N; panel_size],
-}
-
-fn Totals.new<N: Addable>(kinds: Size, panels: Size) -> Totals<N> {
-  zeros: [N; panel_size] = [0; panel_size]
-  empty = PanelTotals { outings: List.filled(kinds, zeros), requests: zeros, supply: zeros }
-  Totals { wishes: List.filled(kinds, 0), panels: List.filled(panels, empty) }
-}
-
-fn Totals.add<N: Addable>(edit self, other: Totals<N>) {
-  add_all(edit @wishes, other.wishes)
-  for index, added in other.panels {
-    @panels[index].add(added.outings, added.requests, added.supply)
-  }
-}
-
-fn PanelTotals.add<N: Addable>(edit self, outings: [[N; panel_size]], requests: [N], supply: [N]) {
-  for kind, edit sums in @outings { add_all(edit sums, outings[kind]) }
-  add_all(edit @requests, requests)
-  add_all(edit @supply, supply)
-}
-
-fn add_all<N: Addable>(edit sums: [N], others: [N]) {
-  for index, edit sum in sums { sum += others[index] }
-}
-
-fn widened(totals: Totals<u32>) -> Totals<Int> {
-  panels = totals.panels.map(narrow => PanelTotals {
-    outings: narrow.outings.map(counts => as_ints(counts)),
-    requests: as_ints(narrow.requests),
-    supply: as_ints(narrow.supply),
-  })
-
-  Totals { wishes: totals.wishes, panels }
-}
-
-fn as_ints(counts: panel.Counts) -> [Int; panel_size] {
-  var wide = [0; panel_size]
-  for k, count in counts { wide[k] = count }
-  wide
+  (panels, luck.wishes)
 }
