@@ -17,7 +17,7 @@ pub fn Ledger.add(edit self, other: Ledger) {
 }
 
 pub type Books {
-  policy: Policy,
+  pub readonly policy: Policy,
   groups: List<Group>,
   granted: [Int; lanes],
   dues: [Int; lanes] = [0; lanes],

@@ -43,6 +43,12 @@ pub fn parse(source: [u8]) -> Circle { json.decode_strict<Circle>(source) }
 
 pub fn Circle.families(self) -> Int { @kinds.sum(kind => kind.families) }
 
+pub spec fn have_plenty_with(kinds: [Kind], tokens: Int) -> Bool {
+  every kind in kinds { kind.plenty <= tokens }
+}
+
 pub fn Circle.highest_plenty(self) -> Tokens {
+  claim have_plenty_with(@kinds, result), any kind in @kinds { kind.plenty == result }
+
   @kinds.map(kind => kind.plenty).max() else panic("a circle has a kind")
 }

@@ -98,8 +98,13 @@ pub proof fn Diary.has_evening(self, week: Size, day: Weekday) {
   claim is_one_evening(@askers(week, day), @sitters(week, day))
 }
 
+spec fn Diary.none_sit_with(self, tokens: Int) -> Bool {
+  @day.none_sit_with(tokens) and every entrant in @entrants { entrant.mood[3] <= tokens }
+}
+
 pub fn Diary.new(kinds: [Kind]) -> Diary {
   require kinds.sum(kind => kind.families) <= u8.max_value()
+  claim result.none_sit_with(0)
 
   groups = kinds.sum(kind => kind.families).ceil_div(group_size)
   nobody = List.filled(groups, [u16(0); lanes])
@@ -149,11 +154,22 @@ pub spec fn Diary.first_weeks(self, count: Size) -> [Week] {
 pub simd fn Diary.draw(edit self, kinds: [Kind], starts: [Dice], lane: Size) {
   require starts.size <= lanes
   claim @weeks == starts.size
+  claim every tokens: Tokens {
+    if circle.have_plenty_with(kinds, tokens) and (old self).none_sit_with(tokens) {
+      @none_sit_with(tokens)
+    }
+  }
 
   var dice = Dice.gather(starts, lane), listed: Size = 0
   @weeks = starts.size
   for days, day in Weekday.all {
     invariant listed <= @entrants.size
+    invariant every tokens: Tokens {
+      if circle.have_plenty_with(kinds, tokens) and (old self).none_sit_with(tokens) {
+        @day.none_sit_with(tokens) and every entrant in @entrants { entrant.mood[3] <= tokens }
+      }
+    }
+
     invariant every week in 0..@weeks {
       every done in 0..days {
         @spans[week][done].end <= listed and @spans[week][done].is_an_evening(@entrants)
@@ -202,9 +218,21 @@ pub simd fn Diary.draw(edit self, kinds: [Kind], starts: [Dice], lane: Size) {
 
 // A claim can't make a call that edits, so it names the luck by these. They're only none for a call
 // that doesn't return.
-fn blank(kinds: [Kind]) -> Diary? { Diary(kinds) }
+fn blank(kinds: [Kind]) -> Diary? {
+  claim if result is some(diary) { diary.none_sit_with(0) }
+
+  Diary(kinds)
+}
 
 fn redrawn(diary: Diary, kinds: [Kind], starts: [Dice], lane: Size) -> Diary? {
+  claim every tokens: Tokens {
+    if circle.have_plenty_with(kinds, tokens)
+        and diary.none_sit_with(tokens)
+        and result is some(drawn) {
+      drawn.none_sit_with(tokens)
+    }
+  }
+
   var next = copy diary
   next.draw(kinds, starts, lane)
   next
@@ -214,6 +242,11 @@ fn redrawn(diary: Diary, kinds: [Kind], starts: [Dice], lane: Size) -> Diary? {
 pub spec fn after(kinds: [Kind], starts: [Dice], lane: Size) -> Diary? {
   require starts.size <= max_weeks, kinds.size <= 65_535
   decreases starts.size
+  claim every tokens: Tokens {
+    if circle.have_plenty_with(kinds, tokens) and result is some(diary) {
+      diary.none_sit_with(tokens)
+    }
+  }
 
   if starts.is_empty() {
     if blank(kinds) returns some(diary) { return diary }
@@ -252,6 +285,9 @@ pub fn Diary.draw_from(edit self, kinds: [Kind], starts: [Dice], first: Size, la
 pub spec fn weeks_of(kinds: [Kind], starts: [Dice], lane: Size) -> [Week] {
   require starts.size <= max_weeks, kinds.size <= 65_535
   decreases starts.size
+  claim every tokens: Tokens {
+    if circle.have_plenty_with(kinds, tokens) { model.is_plenty(tokens, result) }
+  }
 
   if starts.is_empty() { return [] }
   diary = after(kinds, starts, lane) else return []
@@ -316,6 +352,19 @@ type Day { moods: [u32; max_cells] = [0; max_cells], asking: List<Group>, offeri
   claim @asking.size == @offering.size <= 256 / group_size
   claim every mood in @moods { sits_below_of(mood) <= kept_of(mood) + 1 }
 
+spec fn Day.none_sit_with(self, tokens: Int) -> Bool {
+  every mood in @moods { sits_below_of(mood) <= tokens }
+}
+
+// Each mood is as it was, or is one of these kinds' with its limits in order.
+spec fn are_redrawn(before: [u32; max_cells], moods: [u32; max_cells], kinds: [Kind]) -> Bool {
+  every cell, mood in moods {
+    mood == before[cell]
+      or (sits_below_of(mood) <= kept_of(mood) + 1
+        and any kind in kinds { sits_below_of(mood) <= kind.plenty })
+  }
+}
+
 simd fn Day.draw(
   edit self,
   edit dice: Dice,
@@ -324,23 +373,25 @@ simd fn Day.draw(
   weeks: Size,
   edit wishes: [Int],
 ) {
+  claim are_redrawn(old @moods, @moods, kinds)
+
   var rolling = dice, first_family = 0  // A local copy stays in registers.
   @asking.fill([0; lanes])
   @offering.fill([0; lanes])
   for index, kind in kinds {
-    invariant every mood in @moods { sits_below_of(mood) <= kept_of(mood) + 1 }
+    invariant are_redrawn(old @moods, @moods, kinds)
 
     families = if kind.free_evenings.has(day) { kind.families } else { 0 }
     var wishing = [u16(0); lanes]
     for family in first_family..first_family + families {
-      invariant every packed in @moods { sits_below_of(packed) <= kept_of(packed) + 1 }
+      invariant are_redrawn(old @moods, @moods, kinds)
 
       mood = luck.draw_mood(edit rolling, kind)
       bit = u16(1) << (family % group_size)
       var asking = @asking[family / group_size], offering = @offering[family / group_size]
       var limits = [u16(0); lanes]
       for k in 0..lanes {
-        invariant every j in 0..k { limits[j] / 256 <= limits[j] % 256 + 1 }
+        invariant every j in 0..k { limits[j] / 256 <= min(limits[j] % 256 + 1, kind.plenty) }
 
         wishing[k] = wishing[k] +% u16(mood.wants_out(k))
         asking[k] |= if mood.wants_out(k) { bit } else { 0 }
@@ -352,7 +403,7 @@ simd fn Day.draw(
       @offering[family / group_size] = offering
       at = Int(u8(family)) * lanes
       for k in 0..lanes {
-        invariant every packed in @moods { sits_below_of(packed) <= kept_of(packed) + 1 }
+        invariant are_redrawn(old @moods, @moods, kinds)
 
         @moods[at + k] = pack_mood(mood.ticket[k], limits[k])
       }

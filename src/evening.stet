@@ -32,6 +32,12 @@ spec fn offers(had: Row, mood: Mood, cap: Int, k: Lane) -> Bool {
   had[k] <= mood.keeps[k] and had[k] < mood.sits_below[k] and had[k] < cap
 }
 
+// A cap stops nobody who wouldn't sit at it anyway.
+pub proof fn a_high_cap_is_no_cap(had: Row, mood: Mood, cap: Tokens, k: Lane) {
+  require mood.sits_below[k] <= cap
+  claim choose(had[k], mood, k, cap) == choose(had[k], mood, k, Tokens.max_value())
+}
+
 // A family that asks may pay one token, and one that offers may earn one. Nobody does both.
 spec fn is_fair_turn(had: Row, has: Row, mood: Mood, cap: Int, k: Lane) -> Bool {
   has[k] == had[k]

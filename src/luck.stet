@@ -22,6 +22,9 @@ pub inline fn Mood.wants_out(self, k: Size) -> Bool {
 const rolls_per_mood = 5
 
 pub inline fn draw_mood(edit dice: Dice, kind: Kind) -> Mood {
+  // No family sits once it has plenty.
+  claim every k in 0..lanes { result.sits_below[k] <= kind.plenty }
+
   wish = dice.roll()
   thrift = dice.roll()
   energy = dice.roll()
@@ -42,6 +45,9 @@ pub inline fn draw_mood(edit dice: Dice, kind: Kind) -> Mood {
 // day. Returns how many of them wish to go out in each trial, whether or not they can afford it.
 pub simd fn draw_moods(edit dice: Dice, kind: Kind, day: Weekday, edit moods: List<Mood>) -> Row {
   claim moods.size <= kind.families
+  claim every mood in moods {
+    every k in 0..lanes { mood.sits_below[k] <= kind.plenty }
+  }
 
   var wishes = [u16(0); lanes]
   moods.clear()

@@ -171,6 +171,29 @@ pub proof fn high_caps_agree(
   }
 }
 
+pub spec fn is_plenty(tokens: Int, weeks: [Week]) -> Bool {
+  every week in weeks { none_sit_with(week.evenings, tokens) }
+}
+
+// A cap that nobody would sit at changes nothing.
+pub proof fn a_high_cap_is_no_cap(kinds: [Kind], policy: Policy, weeks: [Week]) {
+  require is_plenty(policy.ceiling(), weeks)
+  claim play(kinds, policy, weeks) == play(kinds, Policy { ..policy, cap: none }, weeks)
+
+  if weeks.last() is some(week) {
+    earlier = weeks[..weeks.size - 1]
+    a_high_cap_is_no_cap(kinds, policy, earlier)
+    high_caps_agree(
+      play(kinds, policy, earlier),
+      roster(kinds),
+      week.evenings,
+      policy.ceiling(),
+      65_535,
+      policy.ceiling(),
+    )
+  }
+}
+
 // The numbers that a policy is judged on, and that the report compares.
 pub spec type Measure = outings(kind: Size) | requests | supply
 

@@ -62,6 +62,8 @@ pub fn Outcome.empty(policy: Policy, kinds: Size, years: Size) -> Outcome {
 
 // Adds the same policy's outcome in other trials.
 pub fn Outcome.add(edit self, other: Outcome) {
+  require other.policy == @policy
+
   for index, edit kind in @kinds {
     kind.evenings.add(other.kinds[index].evenings)
     kind.add_trial(other.kinds[index].worst_trial)
@@ -80,7 +82,16 @@ pub fn Outcome.final_supply(self) -> Int { @years[@years.size - 1].supply }
 // All that's needed to compare a policy with others. The report shows only one Outcome in full.
 pub data Summary { policy: Policy, kinds: List<Rate>, requests: Int = 0, final_supply: Int = 0 }
 
+// The two have the same evenings out and wishes, for each kind.
+pub spec fn Outcome.has_rates_of(self, summary: Summary) -> Bool {
+  @kinds.size == summary.kinds.size and every index, rate in summary.kinds {
+    @kinds[index].evenings.outings == rate.outings and @kinds[index].evenings.wishes == rate.wishes
+  }
+}
+
 pub fn Outcome.summary(self) -> Summary {
+  claim result.policy == @policy, @has_rates_of(result)
+
   Summary {
     policy: @policy,
     kinds: @kinds.map(kind => kind.evenings.rate()),

@@ -20,29 +20,74 @@ const max_policies_per_batch = 32
 // A batch has totals for each kind under each of its policies, so this bounds its memory.
 const max_groups_per_batch = 4096
 
-const parts_per_fold = 16
+const max_parts = 16
 
 // Returns an outcome for each policy, in order.
 pub fn run(circle: Circle, policies: [Policy], experiment: Experiment) -> List<Outcome> {
-  kinds = circle.kinds
-  batch_size = (max_groups_per_batch / kinds.size).clamp(1, max_policies_per_batch)
-  by_batch = parallel.map(
-    policies.chunks(batch_size).list(),
-    batch => parallel.fold(
-      experiment.trials.ceil_div(lanes),
-      parts_per_fold,
-      batch.map(policy => Outcome.empty(policy, kinds.size, experiment.years)),
-      (edit sums, index) => add_all(edit sums, run_batch(kinds, batch, experiment, index * lanes)),
-      (edit sums, take later) => add_all(edit sums, later),
-    ),
-  )
+  claim are_outcomes_of(result, policies)
+
+  batch_size = (max_groups_per_batch / circle.kinds.size).clamp(1, max_policies_per_batch)
+  by_batch = parallel.filled_by(policies.size.ceil_div(batch_size), number => {
+    first = number * batch_size
+    run_trials(circle.kinds, policies[first..min(first + batch_size, policies.size)], experiment)
+  })
 
   var outcomes = List<Outcome>()
-  for batch in take by_batch { outcomes.append(batch) }
+  for number, batch in take by_batch {
+    invariant are_outcomes_of(outcomes, policies[..min(number * batch_size, policies.size)])
+
+    outcomes.append(batch)
+  }
+
   outcomes
 }
 
+pub spec fn are_outcomes_of(outcomes: [Outcome], policies: [Policy]) -> Bool {
+  outcomes.size == policies.size
+    and every index, outcome in outcomes { outcome.policy == policies[index] }
+}
+
+fn run_trials(kinds: [Kind], policies: [Policy], experiment: Experiment) -> List<Outcome> {
+  claim are_outcomes_of(result, policies)
+
+  batches = experiment.trials.ceil_div(lanes)
+  count = min(batches, max_parts)
+  var parts = parallel.filled_by(count, part => {
+    run_batches(kinds, policies, experiment, batches * part / count, batches * (part + 1) / count)
+  })
+
+  var sums = parts.remove(0)
+  for later in parts {
+    invariant are_outcomes_of(sums, policies)
+
+    add_all(edit sums, later)
+  }
+
+  sums
+}
+
+fn run_batches(
+  kinds: [Kind],
+  policies: [Policy],
+  experiment: Experiment,
+  from: Size,
+  to: Size,
+) -> List<Outcome> {
+  claim are_outcomes_of(result, policies)
+
+  var sums = policies.map(policy => Outcome.empty(policy, kinds.size, experiment.years))
+  for batch in from..to {
+    invariant are_outcomes_of(sums, policies)
+
+    add_all(edit sums, run_batch(kinds, policies, experiment, batch * lanes))
+  }
+
+  sums
+}
+
 fn add_all(edit sums: [Outcome], others: [Outcome]) {
+  claim every index, sum in sums { sum.policy == (old sums)[index].policy }
+
   for index, edit sum in sums { sum.add(others[index]) }
 }
 
@@ -108,6 +153,7 @@ simd fn play_year(kinds: [Kind], edit dice: Dice, edit runs: [Run]) -> List<Coun
 
 // One policy's progress through a vector of trials. `rates` has each kind's rate in each trial.
 type Run { books: Books, outcome: Outcome, rates: List<[Rate; lanes]> }
+  claim @books.policy == @outcome.policy
 
 fn Run.new(kinds: [Kind], policy: Policy, years: Years) -> Run {
   Run {

@@ -1,7 +1,7 @@
 // Summarizes many policies for a small circle, with a policy in each lane and a trial on each core.
 // The totals are exactly those of simulation.stet.
 import parallel
-import ./circle { Circle, Kind, weeks_per_year }
+import ./circle { Circle, Kind, Tokens, weeks_per_year }
 import ./diary { Diary }
 import ./dice { Dice }
 import ./lanewise { Lane }
@@ -60,6 +60,11 @@ fn known_starts(kinds: [Kind], experiment: Experiment, batch: Size) -> List<Dice
 // A trial's luck. No policy has a say in it.
 pub spec fn luck_of(kinds: [Kind], experiment: Experiment, trial: Int) -> [Week] {
   opaque
+
+  claim every tokens: Tokens {
+    if circle.have_plenty_with(kinds, tokens) { model.is_plenty(tokens, result) }
+  }
+
   if not (0 <= trial < experiment.trials and kinds.size <= 255) { return [] }
   if known_starts(kinds, experiment, trial / dice.lanes) returns some(starts)
       and starts.size <= panel.max_weeks {
@@ -92,6 +97,24 @@ pub spec fn is_summary(summary: Summary, kinds: [Kind], experiment: Experiment) 
       == total(kinds, experiment, summary.policy, :requests, 0, experiment.trials)
     and summary.final_supply
       == total(kinds, experiment, summary.policy, :supply, 0, experiment.trials)
+}
+
+// A cap of the highest plenty or more changes no total.
+pub proof fn a_high_cap_is_no_cap(kinds: [Kind], experiment: Experiment, policy: Policy) {
+  require circle.have_plenty_with(kinds, policy.ceiling())
+
+  spec uncapped = Policy { ..policy, cap: none }
+  claim every measure: Measure {
+    total(kinds, experiment, policy, measure, 0, experiment.trials)
+      == total(kinds, experiment, uncapped, measure, 0, experiment.trials)
+  }
+
+  prove every trial in 0..experiment.trials {
+    model.play(kinds, policy, luck_of(kinds, experiment, trial))
+      == model.play(kinds, uncapped, luck_of(kinds, experiment, trial))
+  } by {
+    model.a_high_cap_is_no_cap(kinds, policy, luck_of(kinds, experiment, trial))
+  }
 }
 
 // Returns a summary for each policy, in order.
