@@ -38,6 +38,20 @@ fn read_circle(file: cli.FileOrDash) -> Circle {
 }
 
 fn main() -> u8 {
+  // The report is about the survey's summaries, for the circle and the experiment that it names.
+  claim before report.write(study, _, _, _) {
+    any survey.run(surveyed_circle, _, surveyed_experiment) returned surveyed {
+      surveyed.summaries == study.summaries
+        and surveyed_circle == study.circle
+        and surveyed_experiment == study.experiment
+    }
+  }
+
+  // It uses the minimum that was asked for.
+  claim before report.write(study, _, _, _) {
+    any cli.read<Options>(_, _, _, _, _) returned asked { asked.min_success == study.minimum }
+  }
+
   options = cli.read<Options>("sitters") catch e { return cli.report(e) }
   described = read_circle(options.file) catch e { return io.report(exit_bad_input, "sitters: {e}") }
   policies = grid.policies(described, options.grants, options.dues, options.caps)

@@ -67,6 +67,20 @@ test "nothing is recommended if a kind would be left out" with scenarios {
   })
 }
 
+// Grants of 20 and 40 both give 20 evenings out, and a cap of 60 or more stops nobody. Dues of 1
+// are only collected after the year's last evening.
+test "a tie goes to the lowest dues, then the loosest cap, then the lowest grant" with scenarios {
+  with_tool(() => {
+    options = "--grants 40,20 --dues 1,0 --years 1 --trials 1"
+    expect run_command("pair.json {options} --caps 60,none,70 --min-success 38").stdout
+      .contains("Recommended: a grant of 20 tokens, no dues and no cap.")
+    expect run_command("pair.json {options} --caps 60,70 --min-success 38").stdout
+      .contains("Recommended: a grant of 20 tokens, no dues and a cap of 70.")
+    expect run_command("pair.json {options} --caps 60,70 --min-success 39").stdout
+      .contains("The closest is a grant of 20 tokens, no dues and a cap of 70.")
+  })
+}
+
 const four_policies = "--grants 20 --dues 0,52 --caps none,25 --years 1 --trials 1 --min-success 0"
 
 // With dues of one a week, the goer's 20 tokens last 10 weeks, and the sitter's last 20 more.

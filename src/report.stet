@@ -10,6 +10,17 @@ pub data Study { circle: Circle, experiment: Experiment, minimum: Percent, summa
 
 // `featured` is the outcome of the recommended policy, or of the fairest if none is recommended.
 pub fn write(study: Study, featured: Outcome, is_recommended: Bool, lists_all: Bool) -> Text {
+  // The policy that the report names is the right one, with the rates that it was judged on.
+  proved require any summary in study.summaries {
+    summary.policy == featured.policy
+      and featured.has_rates_of(summary)
+      and if is_recommended {
+        verdict.is_best(study.summaries, summary, study.minimum)
+      } else {
+        verdict.is_closest(study.summaries, summary, study.minimum)
+      }
+  }
+
   var sections: List<Text> = [
     study.introduction(),
     study.conclusion(featured, is_recommended),

@@ -18,6 +18,30 @@ spec fn leaves_a_kind_out(summary: Summary, minimum: Int) -> Bool {
 
 spec fn evenings_enjoyed(summary: Summary) -> Int { summary.kinds.sum(kind => kind.outings) }
 
+// The whole rule for a recommendation. This policy serves every kind, and any other that does has
+// fewer evenings out, or has as many and loses the tie.
+pub spec fn is_best(summaries: [Summary], best: Summary, minimum: Int) -> Bool {
+  not leaves_a_kind_out(best, minimum) and every other in summaries {
+    other == best
+      or leaves_a_kind_out(other, minimum)
+      or evenings_enjoyed(other) < evenings_enjoyed(best)
+      or (evenings_enjoyed(other) == evenings_enjoyed(best)
+        and best.policy.is_simpler_than(other.policy))
+  }
+}
+
+// The whole rule for the policy that's shown instead. None serves every kind, and under any other
+// the worst-served kind does worse, or does as well and the policy loses the tie.
+pub spec fn is_closest(summaries: [Summary], closest: Summary, minimum: Int) -> Bool {
+  every other in summaries {
+    leaves_a_kind_out(other, minimum)
+      and (other == closest
+        or other.lowest_rate().is_less_than(closest.lowest_rate())
+        or (not closest.lowest_rate().is_less_than(other.lowest_rate())
+          and closest.policy.is_simpler_than(other.policy)))
+  }
+}
+
 // Returns the position of the policy to recommend. Of several that tie, it's the first.
 pub fn recommend(summaries: [Summary], minimum: Percent) -> Size? {
   claim if result is some(best) {
@@ -57,7 +81,7 @@ pub fn recommend(summaries: [Summary], minimum: Percent) -> Size? {
 
 // Returns whether the policy at this position is the first of those whose worst-served kind does
 // best.
-pub spec fn is_fairest(summaries: [Summary], best: Int) -> Bool {
+spec fn is_fairest(summaries: [Summary], best: Int) -> Bool {
   0 <= best < summaries.size
     and (every other in summaries {
       not summaries[best].lowest_rate().is_less_than(other.lowest_rate())
