@@ -35,6 +35,16 @@ pub fn Policy.dues_in_week(self, week: Size) -> Tokens {
   Tokens(dues * (week + 1) / weeks_per_year - dues * week / weeks_per_year)
 }
 
+// The model of the sweep calls `dues_in_week` too, so this says what it has to give.
+pub proof fn installments_add_up(policy: Policy) {
+  claim range_list(0, weeks_per_year).sum(week => Int(policy.dues_in_week(week))) == policy.dues
+  claim every week in 0..weeks_per_year { 0 <= policy.dues_in_week(week) - policy.dues / 52 <= 1 }
+
+  prove every weeks in 0..=weeks_per_year {
+    range_list(0, weeks).sum(week => Int(policy.dues_in_week(week))) == policy.dues * weeks / 52
+  }
+}
+
 pub fn cap_text(cap: Tokens?) -> Text {
   if cap is some(limit) { "{limit}" } else { "none" }
 }

@@ -98,6 +98,22 @@ test "the totals match the plain version's, for generated circles and policies" 
   expect_plain_summaries(kinds, policies, Experiment { years: 1, trials: 2, seed }, 1)
 }
 
+// A run only compares the featured policy, and the tests above only sample a full panel.
+test "every policy in a full panel has the general simulation's totals" (seed: Int) {
+  var rng = random.new(seed)
+  larks = Kind { ..owls, name: "Larks", wish_percent: any_up_to(edit rng, 100), plenty: 12 }
+  circle = Circle { kinds: [owls, larks] }
+  policies = List.filled_by(330, _ => {
+    grant = any_up_to(edit rng, 12)
+    cap: Tokens? = if rng.below(4) == 0 { none } else { grant + any_up_to(edit rng, 3) }
+    Policy { grant, dues: any_up_to(edit rng, 60), cap }
+  })
+
+  experiment = Experiment { years: 1, trials: 2, seed }
+  expect run(circle, policies, experiment)
+    == simulation.run(circle, policies, experiment).map(outcome => outcome.summary())
+}
+
 test "a sweep is chosen for many policies, and the busier the families the more it needs" {
   policies = List.filled_by(200, n => Policy { grant: u16(n), dues: 0, cap: none })
   quiet = Circle { kinds: [Kind { ..owls, wish_percent: 10, sit_percent: 30 }] }
