@@ -109,7 +109,6 @@ pub simd fn Books.collect_dues(edit self, week: Size) {
 
   var collected: Counts = [0; lanes]
   for kind, edit group in @groups {
-    invariant every later in kind..@groups.size { @groups[later] == (old @groups)[later] }
     invariant every done in 0..kind { has_paid((old @groups)[done], @groups[done], due) }
     invariant every k in 0..lanes {
       evening.supply(@groups, k) + collected[k] == evening.supply(old @groups, k)
@@ -136,14 +135,7 @@ inline fn collect_from(edit group: Group, due: Tokens, edit collected: Counts) {
       == evening.held(old group.balances, k) + old collected[k]
   }
 
-  for edit balance in group.balances {
-    invariant every k in 0..lanes {
-      evening.held(group.balances, k) + collected[k]
-        == evening.held(old group.balances, k) + old collected[k]
-    }
-
-    pay_dues(edit balance, due, edit collected)
-  }
+  for edit balance in group.balances { pay_dues(edit balance, due, edit collected) }
 }
 
 inline fn pay_dues(edit balance: Row, due: Tokens, edit collected: Counts) {

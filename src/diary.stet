@@ -163,7 +163,6 @@ pub simd fn Diary.draw(edit self, kinds: [Kind], starts: [Dice], lane: Size) {
   var dice = Dice.gather(starts, lane), listed: Size = 0
   @weeks = starts.size
   for days, day in Weekday.all {
-    invariant listed <= @entrants.size
     invariant every tokens: Tokens {
       if circle.have_plenty_with(kinds, tokens) and (old self).none_sit_with(tokens) {
         @day.none_sit_with(tokens) and every entrant in @entrants { entrant.mood[3] <= tokens }
@@ -201,10 +200,6 @@ pub simd fn Diary.draw(edit self, kinds: [Kind], starts: [Dice], lane: Size) {
 
     @entrants.grow_to(listed + found, Entrant(0, 0))
     @day.copy_entrants(@cells[..found], edit @entrants[listed..listed + found])
-    prove every week in 0..@weeks { @spans[week][days].is_an_evening(@entrants) } by {
-      cells_make_an_evening(@day, @cells, @entrants, @spans[week][days], listed, found, week)
-    }
-
     listed += found
   }
 
@@ -240,7 +235,7 @@ fn redrawn(diary: Diary, kinds: [Kind], starts: [Dice], lane: Size) -> Diary? {
 
 // Returns the diary once it has been drawn for all these weeks, a vector of them at a time.
 pub spec fn after(kinds: [Kind], starts: [Dice], lane: Size) -> Diary? {
-  require starts.size <= max_weeks, kinds.size <= 65_535
+  require starts.size <= max_weeks, kinds.size <= circle.max_families
   decreases starts.size
   claim every tokens: Tokens {
     if circle.have_plenty_with(kinds, tokens) and result is some(diary) {
@@ -261,7 +256,7 @@ pub spec fn after(kinds: [Kind], starts: [Dice], lane: Size) -> Diary? {
 
 pub spec fn Diary.has_drawn(self, kinds: [Kind], starts: [Dice], lane: Size) -> Bool {
   starts.size <= max_weeks
-    and kinds.size <= 65_535
+    and kinds.size <= circle.max_families
     and after(kinds, starts, lane) is some(drawn)
     and identical(drawn, self)
 }
@@ -276,14 +271,11 @@ pub fn Diary.draw_from(edit self, kinds: [Kind], starts: [Dice], first: Size, la
 
   end = min(first + lanes, starts.size)
   @draw(kinds, starts[first..end], lane)
-  prove redrawn(old self, kinds, starts[first..end], lane) is some(drawn) and identical(drawn, self)
-  prove (end - 1) / lanes * lanes == first
-  prove starts[..end][..first] == starts[..first], starts[..end][first..] == starts[first..end]
 }
 
 // Returns all those weeks, which are the trial's luck.
 pub spec fn weeks_of(kinds: [Kind], starts: [Dice], lane: Size) -> [Week] {
-  require starts.size <= max_weeks, kinds.size <= 65_535
+  require starts.size <= max_weeks, kinds.size <= circle.max_families
   decreases starts.size
   claim every tokens: Tokens {
     if circle.have_plenty_with(kinds, tokens) { model.is_plenty(tokens, result) }
@@ -326,22 +318,6 @@ spec fn Day.is_entrant(self, cell: Cell, entrant: Entrant) -> Bool {
 spec fn kept_of(mood: u32) -> Int { mood / 65_536 % 256 }
 spec fn sits_below_of(mood: u32) -> Int { mood / 16_777_216 }
 
-proof fn cells_make_an_evening(
-  day: Day,
-  cells: [Cell],
-  entrants: [Entrant],
-  span: Span,
-  listed: Size,
-  found: Size,
-  week: Size,
-) {
-  require found <= cells.size,
-    listed + found <= entrants.size,
-    span.is_found(cells, listed, found, week)
-  require every i in listed..listed + found { day.is_entrant(cells[i - listed], entrants[i]) }
-  claim span.is_an_evening(entrants)
-}
-
 // A set of families for each week has eight bits for each group of eight. Their lanes are as wide
 // as those of the dice, which keeps the drawing in whole vectors.
 const group_size = 8
@@ -379,13 +355,9 @@ simd fn Day.draw(
   @asking.fill([0; lanes])
   @offering.fill([0; lanes])
   for index, kind in kinds {
-    invariant are_redrawn(old @moods, @moods, kinds)
-
     families = if kind.free_evenings.has(day) { kind.families } else { 0 }
     var wishing = [u16(0); lanes]
     for family in first_family..first_family + families {
-      invariant are_redrawn(old @moods, @moods, kinds)
-
       mood = luck.draw_mood(edit rolling, kind)
       bit = u16(1) << (family % group_size)
       var asking = @asking[family / group_size], offering = @offering[family / group_size]
@@ -402,11 +374,7 @@ simd fn Day.draw(
       @asking[family / group_size] = asking
       @offering[family / group_size] = offering
       at = Int(u8(family)) * lanes
-      for k in 0..lanes {
-        invariant are_redrawn(old @moods, @moods, kinds)
-
-        @moods[at + k] = pack_mood(mood.ticket[k], limits[k])
-      }
+      for k in 0..lanes { @moods[at + k] = pack_mood(mood.ticket[k], limits[k]) }
     }
 
     wishes[index] += wishing[..weeks].sum(count => Int(count))
@@ -465,8 +433,6 @@ inline fn find_cells(set: [Group], week: Size, edit cells: [Cell], start: Size) 
   var end = start, first = [u16(week); group_size]
   for number, group in set {
     invariant every k in 0..group_size { first[k] == week + number * group_size * lanes }
-    invariant is_one_week(cells, start, end, week),
-      every i in 0..start { cells[i] == (old cells)[i] }
     invariant every i in start..end { cells[i] < number * group_size * lanes }
 
     members = u8.wrap(group[week])
@@ -481,9 +447,7 @@ inline fn find_cells(set: [Group], week: Size, edit cells: [Cell], start: Size) 
       found[k] == cells_by_byte[members][k] + week + number * group_size * lanes
     }
 
-    prove is_one_week(found, 0, members.count_ones(), week)
     cells[end..end + group_size].copy_from(found)
-    prove every i in end..end + group_size { cells[i] == found[i - end] }
     end += members.count_ones()
   }
 

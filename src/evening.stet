@@ -183,10 +183,6 @@ inline fn open_lotteries(groups: [Group], moods: [List<Mood>], cap: Tokens) -> (
             == earlier_offers[k] + count_offering(group.balances, moods[kind], cap, k, family)
       }
 
-      invariant every k in 0..lanes {
-        requests[k] <= earlier_requests[k] + family and offers[k] <= earlier_offers[k] + family
-      }
-
       balance = group.balances[family]
       for k in 0..lanes {
         choice = choose(balance[k], mood, k, cap)

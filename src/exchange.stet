@@ -92,10 +92,10 @@ pub inline fn play(
     edit tally.outings,
     proof_only(old balances),
   )
+
+  // Neither lottery has more places than entrants, so every place is won.
   prove every lane: Lane { lane.of(sits_left) == lane.of(outings_left) == 0 }
   for row in 0..rows {
-    invariant tally.unpaid == old tally.unpaid
-
     prove every k in 0..lanes {
       lane_at(row, k).of(sits_left) == lane_at(row, k).of(outings_left)
     }
@@ -284,7 +284,6 @@ inline fn rank_asker(
     var ranked: Row = [0; lanes]
     spec before = requests
     for k in 0..lanes {
-      invariant every other in 0..rows { other == row or requests[other] == before[other] }
       invariant every j in 0..lanes {
         requests[row][j] == before[row][j] + Int(j < k and is_asking(asker, balance[j]))
       }
@@ -446,11 +445,6 @@ inline fn pay_sitter(
     spec entrants_before = entrants
     spec places_before = places
     for k in 0..lanes {
-      invariant every other in 0..rows {
-        other == row
-          or (entrants[other] == entrants_before[other] and places[other] == places_before[other])
-      }
-
       invariant every j in 0..lanes {
         offers = j < k and is_offering(sitter, balances[row][j], caps[j])
         wins = offers and ranks.ticket * entrants_before[row][j] / 65_536 < places_before[row][j]

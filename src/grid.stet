@@ -60,7 +60,6 @@ pub Caps is FromText {
     if parts.has("none") { caps.push(none) }
     limits = try read_ranges(parts.filter(part => part != "none"))
     for at, cap in reverse limits {
-      invariant is_tightening(caps)
       invariant at == 0 or every earlier in caps { policy.is_looser(earlier, limits[at - 1]) }
 
       caps.push(cap)
@@ -98,23 +97,14 @@ fn combine(grants: [Tokens], dues: [Tokens], caps: [Tokens?]) -> List<Policy> {
 
   var combinations = List<Policy>()
   for d, yearly in dues {
-    invariant policy.are_in_order(combinations)
     invariant every one: Policy {
       combinations.has(one) == is_among(one, grants, dues[..d], caps)
     }
-
-    invariant d == dues.size or every made in combinations { made.dues < dues[d] }
 
     spec lower_dues = combinations
     for c, cap in caps {
       invariant every one: Policy {
         combinations.has(one) == (lower_dues.has(one) or is_among(one, grants, [yearly], caps[..c]))
-      }
-
-      invariant policy.are_in_order(combinations)
-      invariant every made in combinations {
-        made.dues < yearly
-          or (made.dues == yearly and (c == caps.size or policy.is_looser(made.cap, caps[c])))
       }
 
       spec looser_caps = combinations
@@ -124,7 +114,6 @@ fn combine(grants: [Tokens], dues: [Tokens], caps: [Tokens?]) -> List<Policy> {
             == (looser_caps.has(one) or is_among(one, grants[..g], [yearly], [cap]))
         }
 
-        invariant policy.are_in_order(combinations)
         invariant every made in combinations {
           made.dues < yearly
             or (made.dues == yearly
@@ -148,8 +137,6 @@ fn default_grants(highest_plenty: Int) -> List<Tokens> {
 
   var grants = List<Tokens>(), grant = 1
   while grant <= highest_plenty {
-    invariant is_rising(grants), every lower in grants { lower < grant }
-
     grants.push(Tokens(grant))
     grant += max(grant / 10, 1)
   }

@@ -81,7 +81,6 @@ fn find_seats(policies: [Policy]) -> (List<Size>, Size) {
   var positions = List<Size>.filled(policies.size, 0), columns: Size = 0
   by_cap = group_by_cap(policies)
   for _, indexes in by_cap {
-    invariant positions.size == policies.size
     invariant every i in 0..policies.size {
       _rest.has(u8(cap_of(policies[i])))
         or (column_of(positions[i]) < columns and every j in 0..policies.size {
@@ -156,8 +155,6 @@ fn fill_columns(indexes: [Size], first: Size, edit positions: [Size]) -> Size {
     column = first + n % width
     position: Size = column / lanes * panel_size + n / width * lanes + column % lanes
     prove n / width < rows
-    prove column_of(position) == column, lane_of(position).row == n / width
-    prove turn_of(position, first, width) == n
     positions[index] = position
   }
 
@@ -191,7 +188,6 @@ fn seat(policies: [Policy], positions: [Size], columns: Size) -> List<Policy?> {
 
   var seated = List<Policy?>.filled(columns.ceil_div(lanes) * panel_size, none)
   for index, policy in policies {
-    invariant seated.size % panel_size == 0
     invariant every done in 0..index {
       positions[done] < seated.size and seated[positions[done]] == policies[done]
     }
@@ -219,13 +215,6 @@ fn rules_of(seats: [Policy?]) -> Rules {
 
   var grants: Block = [[0; lanes]; rows], caps: Row = [0; lanes]
   for position, taken in seats {
-    invariant every done in 0..position {
-      if seats[done] is some(earlier) {
-        lane_of(done).of(grants) == earlier.grant
-          and (not have_one_cap_per_column(seats) or caps[done % lanes] == cap_of(earlier))
-      }
-    }
-
     policy = taken else continue
     grants[position / lanes][position % lanes] = u8(policy.grant)
     caps[position % lanes] = as_byte(policy.ceiling())

@@ -113,10 +113,7 @@ pub fn Summary.lowest_rate(self) -> Rate {
   claim every kind in @kinds { not kind.is_less_than(result) }
 
   var lowest = Rate {}
-  for at, kind in @kinds {
-    invariant @kinds.has(lowest) or lowest == Rate {}
-    invariant every earlier in @kinds[..at] { not earlier.is_less_than(lowest) }
-
+  for kind in @kinds {
     if kind.is_below(lowest) { lowest = kind }
   }
 

@@ -142,13 +142,6 @@ pub fn Panel.play(
     spec before = self
     @play_week(rules, diary, week)
     prove earlier + diary.first_weeks(week + 1) == weeks + [diary.week(week)]
-    prove every lane: Lane {
-      every policy: Policy {
-        if rules.has_policy(policy, lane) {
-          @account(lane) == model.play(kinds, policy, weeks + [diary.week(week)])
-        }
-      }
-    }
   }
 }
 
@@ -287,25 +280,7 @@ inline fn Panel.play_evening(edit self, caps: Row, askers: [Entrant], sitters: [
 simd fn Panel.empty_tally(edit self) {
   claim @recent_askers == 0, every lane: Lane { @account(lane) == (old self).account(lane) }
 
-  for kind, edit outings in @recent.outings {
-    invariant @outings.size == old @outings.size
-    invariant every later in kind..@outings.size {
-      @outings[later] == (old @outings)[later]
-        and @recent.outings[later] == (old @recent.outings)[later]
-    }
-
-    invariant every done in 0..kind {
-      are_moved(
-        (old @recent.outings)[done],
-        (old @outings)[done],
-        @recent.outings[done],
-        @outings[done],
-        rows,
-      )
-    }
-
-    move_counts(edit outings, edit @outings[kind])
-  }
+  for kind, edit outings in @recent.outings { move_counts(edit outings, edit @outings[kind]) }
 
   move_counts(edit @recent.requests, edit @requests)
   @recent_askers = 0
@@ -324,8 +299,6 @@ inline fn move_counts(edit from: Block, edit to: Counts) {
   claim are_moved(old from, old to, from, to, rows)
 
   for row in 0..rows {
-    invariant are_moved(old from, old to, from, to, row)
-
     counts = from[row]
     for k in 0..lanes { to[row * lanes + k] = to[row * lanes + k] +% u32(counts[k]) }
     from[row] = [0; lanes]
@@ -406,6 +379,8 @@ simd fn Panel.replace_family(edit self, family: Size, grants: Block) {
     }
 
     balance = @balances[family][row]
+
+    // The supply can't wrap, since it includes this balance, and is at most 255 full bytes.
     prove every k in 0..lanes { balance[k] <= held(@balances, lane_at(row, k)) <= 255 * 255 }
     for k in 0..lanes {
       @supply[row * lanes + k] = @supply[row * lanes + k] +% u32(grants[row][k]) -% u32(balance[k])

@@ -57,11 +57,7 @@ fn run_trials(kinds: [Kind], policies: [Policy], experiment: Experiment) -> List
   })
 
   var sums = parts.remove(0)
-  for later in parts {
-    invariant are_outcomes_of(sums, policies)
-
-    add_all(edit sums, later)
-  }
+  for later in parts { add_all(edit sums, later) }
 
   sums
 }
@@ -77,8 +73,6 @@ fn run_batches(
 
   var sums = policies.map(policy => Outcome.empty(policy, kinds.size, experiment.years))
   for batch in from..to {
-    invariant are_outcomes_of(sums, policies)
-
     add_all(edit sums, run_batch(kinds, policies, experiment, batch * lanes))
   }
 
@@ -102,8 +96,6 @@ fn run_batch(
   var dice = Dice(experiment.seed, first_trial)
   var runs = policies.map(policy => Run(kinds, policy, experiment.years))
   for year in 0..experiment.years {
-    invariant have_played(runs, kinds, 0)
-
     wishes = play_year(kinds, edit dice, edit runs)
     for edit each_run in runs { each_run.close_year(year, wishes, trials) }
   }
@@ -127,8 +119,6 @@ simd fn play_year(kinds: [Kind], edit dice: Dice, edit runs: [Run]) -> List<Coun
   var wishes = List.filled(kinds.size, [u32(0); lanes])
   var moods = List.filled(kinds.size, List<Mood>()), departures = List<Departure>()
   for week in 0..weeks_per_year {
-    invariant have_played(runs, kinds, 7 * week)
-
     for days, day in Weekday.all {
       invariant have_played(runs, kinds, 7 * week + days)
 

@@ -303,7 +303,6 @@ fn run_trial(
     luck.draw_from(kinds, starts, first, lane)
     spec more = weeks + luck.first_weeks(luck.weeks)
     for index, edit each_panel in panels {
-      invariant panels.size == rules.size
       invariant every other, played in panels {
         played.has_played(kinds, rules[other], if other < index { more } else { weeks })
       }

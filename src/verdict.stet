@@ -99,7 +99,6 @@ pub fn fairest(summaries: [Summary]) -> Size {
 
   var best: Size = 0
   for index, summary in summaries {
-    invariant best < summaries.size, best <= index
     invariant every other in summaries[..index] {
       not summaries[best].lowest_rate().is_less_than(other.lowest_rate())
     }
