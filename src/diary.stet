@@ -358,6 +358,8 @@ simd fn Day.draw(
     families = if kind.free_evenings.has(day) { kind.families } else { 0 }
     var wishing = [u16(0); lanes]
     for family in first_family..first_family + families {
+      invariant every count in wishing { count <= family - first_family <= circle.max_families }
+
       mood = luck.draw_mood(edit rolling, kind)
       bit = u16(1) << (family % group_size)
       var asking = @asking[family / group_size], offering = @offering[family / group_size]
@@ -365,6 +367,8 @@ simd fn Day.draw(
       for k in 0..lanes {
         invariant every j in 0..k { limits[j] / 256 <= min(limits[j] % 256 + 1, kind.plenty) }
 
+        // No count of wishes wraps.
+        prove wishing[k] < u16.max_value()
         wishing[k] = wishing[k] +% u16(mood.wants_out(k))
         asking[k] |= if mood.wants_out(k) { bit } else { 0 }
         offering[k] |= if mood.sits_below[k] > 0 { bit } else { 0 }

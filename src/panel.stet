@@ -397,7 +397,12 @@ simd fn Panel.close_year(edit self) {
   @empty_tally()
   for row in 0..rows {
     var sums = [u16(0); lanes]
-    for block in @balances {
+    for families, block in @balances {
+      // The sums don't wrap, since there are at most 255 families.
+      invariant every k in 0..lanes {
+        sums[k] == held(@balances[..families], lane_at(row, k)) <= 255 * families
+      }
+
       balance = block[row]
       for k in 0..lanes { sums[k] = sums[k] +% u16(balance[k]) }
     }
