@@ -32,7 +32,8 @@
 - A kind that never wishes to go out has a success rate of 100%.
 - Success rates are shown rounded down, and are compared with the minimum exactly.
 - Of policies that tie, the one with the lowest dues wins, then the loosest cap, then the lowest grant.
-- If no policy is good enough, the report shows the one whose worst-served kind does best.
+- If no policy is good enough, the report shows the one whose worst-served kind does best. A tie
+  is settled in the same way.
 - A combination whose grant is above its cap is skipped. If all are, the command is refused.
 - By default, grants run from 1 to the highest `plenty`, rising by about a tenth. Dues are 0, 1, 2 and
   4 twentieths of the median family's `plenty`. Caps are none, and 5/4, 4/4 and 3/4 of that median,

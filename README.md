@@ -78,23 +78,48 @@ On four cores with AVX-512:
 
 ## How sure it is
 
-**Proved**
-- Given the trials' totals, the recommended policy meets the minimum for every kind, and no other that
-  does has more evenings out. If any policy meets it, one is recommended.
-- In its turn on an evening, a family never both sits and goes out. It only goes out with a token to
-  pay, and only sits with room for one under the cap. That each free family gets exactly one turn, from
-  the balance that it began the evening with, is only tested.
-- In the general simulation, that turn moves exactly one token, or none if the family does neither. In
-  the sweep, that's only tested.
+The proofs are about runs that finish. That no input stops the program early is only tested.
 
-**Checked on every run,** for each policy and trial at each year's end: the balances add up to the
-grants less the dues and departures, and there was a sit for every evening out. After a sweep, the two
-simulations also have to agree on the featured policy. If not, the program stops with no report.
+**Proved of both simulations,** whatever the luck and the policy
+- In each trial, the balances always add up to the grants less the dues and departures. An evening
+  leaves the supply as it was. A family pays the dues that are asked, or all that it has. One that
+  leaves takes just its own tokens, and the newcomer gets the grant.
+- Over a whole evening, no family both sits and goes out. Each chooses by the balance that it began
+  the evening with. It only goes out with a token to pay, and only sits with room for one under the cap.
+- There's a sit for every evening out, and no request is refused while a willing sitter is idle.
+- No balance wraps, and nor does a count of requests, sits, evenings out or tokens.
+- A year's weekly shares add up to its dues.
+
+**Proved of the sweep**
+- Each policy's evenings out, requests and final supply are exactly those of a model with no lanes
+  (src/model.stet), playing that policy's own grant, dues and cap in every trial. That holds after
+  caps have been merged, policies laid out in lanes and trials shared among the cores.
+- Every policy faces the same luck, which depends only on the circle, the years, the trials and the seed.
+
+The model takes the luck as it's drawn. It's proved that a family is listed at most once as an asker and
+once as a sitter, and never sits once it has the highest `plenty`. That the lists have the right
+families, moods and leavers is only tested. So is the count of wishes, which success rates are out of.
+
+**Proved of the recommendation,** given each policy's totals
+- The recommended policy meets the minimum that was asked for, for every kind, and no other that does has
+  more evenings out. If any policy meets it, one is recommended.
+- Otherwise, the report is given the policy whose worst-served kind does best.
+- In both cases, a tie goes to the lowest dues, then the loosest cap, then the lowest grant.
+- The policy that the report is given comes with the rates that it was judged on. After a sweep, that
+  rests on the comparison below. Turning it into words and tables is only tested.
+
+**Checked on every run.** If one of these fails, the program stops with no report.
+- For each policy and trial at each year's end, the books balance and there was a sit for every evening
+  out. That's proved too, and is kept as a second line of defense.
+- After a sweep, the general simulation has to give the same totals for the featured policy.
+- No kind has more evenings out than wishes, and no evening of a sweep lists over 255 askers or sitters.
 
 **Only tested**
-- Both simulations' totals, which have to equal those of a plain version with no vectors
-  (src/plain.tests).
-- A cap of the highest `plenty` or more changes nothing, so such a policy is played as if it had none.
-- Each evening keeps the supply as it was, and refuses no request while a willing sitter is idle.
-- The lottery is fair, habits have the chances above, and every policy faces the same luck.
-- Reading the circle and the options, and writing the report.
+- The general simulation's calendar of evenings, dues and departures, who wins its lotteries, and its
+  sums over years and trials, including the report's line of grants, dues and departures.
+- In the general simulation, that every policy faces the same luck, and that a cap of the highest `plenty`
+  or more changes no total. For one family's choice, the second is proved.
+- Both simulations' totals have to equal those of a plain version with no vectors (src/plain.tests),
+  which draws its own luck. They're also compared with each other on every policy of a study.
+- The lottery is fair, and habits have the chances above.
+- Reading the circle and the options, choosing the default policies, and writing the report.
