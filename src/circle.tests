@@ -50,3 +50,9 @@ test "a mistake in the whole circle is named" {
   expect complaint(circle_of([owls, crowd])) == "a circle can have at most 65,535 families"
   expect complaint(circle_of([owls, crowd.replace("65533", "65532")])) == "accepted"
 }
+
+test "a number that's far out of range is refused with its field's own range" {
+  expect complaint_with("20", "-1") == `"kinds[0].wish_percent": must be 0 to 100`
+  expect complaint_with("9}", `9, "stays_years": -1}`)
+    == `"kinds[0].stays_years": must be 1 to 65535`
+}

@@ -148,3 +148,10 @@ test "options that make no sense are refused" with scenarios {
     }
   })
 }
+
+test "a negative minimum is refused with the range of a percentage" with scenarios {
+  with_tool(() => {
+    expect run_command("pair.json --min-success -1")
+      == refusal("--min-success must be 0 to 100 (see --help)")
+  })
+}
