@@ -56,3 +56,30 @@ test "a number that's far out of range is refused with its field's own range" {
   expect complaint_with("9}", `9, "stays_years": -1}`)
     == `"kinds[0].stays_years": must be 1 to 65535`
 }
+
+// Returns the complaint about a kind that has this value in one field.
+fn complaint_about(field: Str, value: Str) -> Text {
+  var numbers = Map<Text, Text>.of_pairs([
+    ("families", "1"),
+    ("wish_percent", "0"),
+    ("sit_percent", "0"),
+    ("reserve", "0"),
+    ("plenty", "65535"),
+  ])
+  numbers[field] = value
+  fields = numbers.map((name, number) => "\"{name}\": {number}").join(", ")
+  complaint(circle_of([`{"name": "Owls", "free_evenings": [], ` + fields + "}"]))
+}
+
+test "each limit that a refusal names is allowed in that field" {
+  field = each("families", "wish_percent", "sit_percent", "reserve", "plenty", "stays_years")
+  limits =
+    complaint_about(field, each("-1", "65536")).words().filter(word => word.to_int() is not none)
+  expect limits.size == 2
+  for limit in limits {
+    // One field's range can't say how it has to compare with another.
+    is_between_fields = (field, limit) == ("reserve", "65535") or (field, limit) == ("plenty", "0")
+    expect complaint_about(field, limit)
+      == if is_between_fields { `"kinds[0]": plenty must be more than reserve` } else { "accepted" }
+  }
+}

@@ -155,3 +155,17 @@ test "a negative minimum is refused with the range of a percentage" with scenari
       == refusal("--min-success must be 0 to 100 (see --help)")
   })
 }
+
+// The options are read before the circle, so only an allowed one gets as far as the missing file.
+test "each limit that a refusal names is allowed for that option" with scenarios {
+  option = each("--grants", "--dues", "--caps", "--min-success", "--years", "--trials")
+  value = each(-1, 1_000_001)
+  with_tool(() => {
+    refused = run_command("x.json {option}={value}").stderr
+    limits = refused.words().filter_map(word => word.trim_suffix(",").to_int())
+    expect limits.size == 2
+    for limit in limits {
+      expect run_command("x.json {option}={limit}") == refusal(`"x.json": no such file or folder`)
+    }
+  })
+}
