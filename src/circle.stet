@@ -8,10 +8,13 @@ pub const max_families = 65_535
 pub const weeks_per_year = 52
 
 pub type Weekday = mon | tue | wed | thu | fri | sat | sun
-pub type Percent = u16 where it <= 100
 type Name = Text where not it.is_blank(), "can't be blank"
+
+// These are Ints, since a number that doesn't fit a narrower type is refused with that type's
+// range.
+pub type Percent = Int where 0 <= it <= 100
 type FamilyCount = Int where 1 <= it <= max_families
-type StayYears = u16 where it >= 1
+type StayYears = Int where 1 <= it <= 65_535
 
 pub data Kind {
   name: Name,

@@ -36,7 +36,7 @@ test "a mistake in a kind is named" {
   expect complaint_with("3", "0") == `"kinds[0].families": must be 1 to 65535`
   expect complaint_with("fri", "friday")
     == `"kinds[0].free_evenings[0]": must be mon, tue, wed, thu, fri, sat or sun`
-  expect complaint_with("50", "101") == `"kinds[0].sit_percent": must be at most 100`
+  expect complaint_with("50", "101") == `"kinds[0].sit_percent": must be 0 to 100`
   expect complaint_with("9", "4") == `"kinds[0]": plenty must be more than reserve`
   expect complaint_with("9", "65536") == `"kinds[0].plenty": must be 0 to 65535`
   expect complaint_with("9}", `9, "stay_years": 4}`)

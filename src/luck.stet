@@ -31,8 +31,8 @@ pub inline fn draw_mood(edit dice: Dice, kind: Kind) -> Mood {
   ambition = dice.roll()
   var mood = Mood { keeps: [0; lanes], sits_below: [0; lanes], ticket: dice.roll() }
   for k in 0..lanes {
-    wants_out = below(wish[k], 100) < kind.wish_percent
-    can_sit = below(energy[k], 100) < kind.sit_percent
+    wants_out = below(wish[k], 100) < u16(kind.wish_percent)
+    can_sit = below(energy[k], 100) < u16(kind.sit_percent)
     enough = kind.plenty - below(ambition[k], kind.plenty - kind.reserve)
     mood.keeps[k] = if wants_out { below(thrift[k], kind.reserve) } else { keeps_everything }
     mood.sits_below[k] = if can_sit { enough } else { 0 }
@@ -80,7 +80,7 @@ pub simd fn draw_departures(edit dice: Dice, kinds: [Kind], edit departures: Lis
       week = dice.roll()
       var leaving: u32 = 0
       for k in 0..lanes {
-        leaves = (below(year[k], stays_years) == 0) & (below(week[k], weeks_per_year) == 0)
+        leaves = (below(year[k], u16(stays_years)) == 0) & (below(week[k], weeks_per_year) == 0)
         leaving |= if leaves { u32(1) << k } else { 0 }
       }
 

@@ -27,7 +27,7 @@ pub fn is_quicker(circle: Circle, policies: [Policy]) -> Bool {
   for kind in circle.kinds {
     weekly = kind.families * kind.free_days()
     moods += weekly
-    cost += weekly * (24 + 60 * Int(kind.wish_percent + kind.sit_percent) / 100)
+    cost += weekly * (24 + 60 * (kind.wish_percent + kind.sit_percent) / 100)
   }
 
   Layout(policies).panels.size * cost < policies.size * moods
