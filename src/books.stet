@@ -89,6 +89,11 @@ pub fn Books.play_evening(edit self, moods: [List<Mood>]) {
   // Trading neither makes nor destroys a token.
   claim @granted == old @granted, @dues == old @dues, @departed == old @departed
 
+  // The evening is played by the rules, under this policy's own cap.
+  claim every k in 0..lanes {
+    evening.keeps_the_rules(old @groups, @groups, moods, @policy.cap else Tokens.max_value(), k)
+  }
+
   evening.play(edit @groups, moods, @policy.ceiling())
   @evenings = proof_only(@evenings + 1)
 }

@@ -118,6 +118,27 @@ spec fn all_offering(groups: [Group], moods: [List<Mood>], cap: Int, k: Lane, n:
     .sum(kind => count_offering(groups[kind].balances, moods[kind], cap, k, moods[kind].size))
 }
 
+// All the rules of an evening, in trial k.
+pub spec fn keeps_the_rules(
+  before: [Group],
+  after: [Group],
+  moods: [List<Mood>],
+  cap: Int,
+  k: Lane,
+) -> Bool {
+  if not are_moods_of(before, moods) or after.size != before.size { return false }
+
+  // No family sits and goes out, spends a token that it doesn't have, or earns one over the cap.
+  is_fair = every kind, group in after { is_fair_evening(before[kind], group, moods[kind], cap, k) }
+
+  // Every evening out has a sitter, and no request is refused while a willing sitter is idle.
+  matches =
+    min(all_asking(before, moods, k, moods.size), all_offering(before, moods, cap, k, moods.size))
+  is_fair
+    and all_outings(after, k) == all_outings(before, k) + matches
+    and all_sits(after, k) == all_sits(before, k) + matches
+}
+
 pub spec fn count_families(groups: [Group]) -> Int { groups.sum(group => group.balances.size) }
 
 data Choice { asks: Bool, offers: Bool }
@@ -358,22 +379,7 @@ pub simd fn play(edit groups: [Group], moods: [List<Mood>], cap: Tokens) {
   // Trading never changes the supply.
   claim every k in 0..lanes { supply(groups, k) == supply(old groups, k) }
 
-  // No family sits and goes out, spends a token that it doesn't have, or earns one over the cap.
-  claim every kind, group in groups {
-    every k in 0..lanes {
-      is_fair_evening((old groups)[kind], group, moods[kind], cap, k)
-    }
-  }
-
-  // Every evening out has a sitter, and no request is refused while a willing sitter is idle.
-  claim every k in 0..lanes {
-    matches = min(
-      all_asking(old groups, moods, k, moods.size),
-      all_offering(old groups, moods, cap, k, moods.size),
-    )
-    all_outings(groups, k) == all_outings(old groups, k) + matches
-      and all_sits(groups, k) == all_sits(old groups, k) + matches
-  }
+  claim every k in 0..lanes { keeps_the_rules(old groups, groups, moods, cap, k) }
 
   var (going_out, sitting) = open_lotteries(groups, moods, cap)
   spec matches = going_out.places
