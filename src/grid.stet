@@ -69,10 +69,24 @@ pub Caps is FromText {
   }
 }
 
+pub spec fn is_asked_for(one: Policy, grants: Amounts?, dues: Amounts?, caps: Caps?) -> Bool {
+  (if grants is some(listed) { listed.tokens.has(one.grant) })
+    and (if dues is some(listed) { listed.tokens.has(one.dues) })
+    and (if caps is some(listed) { listed.caps.has(one.cap) })
+}
+
 // Returns every combination whose grant fits under its cap. A list that isn't given is scaled to
 // the families' habits. Ties go to the first policy, so the simplest come first.
 pub fn policies(circle: Circle, grants: Amounts?, dues: Amounts?, caps: Caps?) -> List<Policy> {
   claim policy.are_in_order(result)
+
+  // Nothing outside a given list is tried. With all three lists, every combination is.
+  claim every one in result { is_asked_for(one, grants, dues, caps) }
+  claim if grants is not none and dues is not none and caps is not none {
+    every one: Policy {
+      if is_asked_for(one, grants, dues, caps) { result.has(one) }
+    }
+  }
 
   plenties = circle.kinds.flat_map(kind => List.filled(kind.families, Int(kind.plenty))).sorted()
   typical = plenties[plenties.size / 2]

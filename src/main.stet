@@ -38,6 +38,19 @@ fn read_circle(file: cli.FileOrDash) -> Circle {
 }
 
 fn main() -> u8 {
+  // The survey is of the whole grid for the lists that were given, with the years, trials and seed
+  // that were asked for.
+  claim before survey.run(surveyed_circle, surveyed_policies, surveyed_experiment) {
+    any cli.read<Options>(_, _, _, _, _) returned asked {
+      surveyed_experiment.years == asked.years
+        and surveyed_experiment.trials == asked.trials
+        and surveyed_experiment.seed == asked.seed
+        and grid.policies(
+          surveyed_circle, asked.grants, asked.dues, asked.caps,
+        ) returned surveyed_policies
+    }
+  }
+
   // The report is about the survey's summaries, for the circle and the experiment that it names.
   claim before report.write(study, _, _, _) {
     any survey.run(surveyed_circle, _, surveyed_experiment) returned surveyed {
