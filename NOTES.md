@@ -8,7 +8,16 @@
 - **Must each single trial meet the minimum?** "In the trials" is read as all the trials and years
   taken together, for each kind of family. Otherwise one unlucky trial would reject a policy, and
   asking for more trials would make every policy look worse. The report shows each kind's worst trial,
-  and each year's rate, so that the organizer can see what the average hides.
+  and each year's rate, so that the organizer can see what the average hides. That can be a lot: the
+  example's recommendation gives Single parents 70.9% in all, and 63.5% in their worst trial.
+- **Should the default search try every grant?** Above 20 it skips some, so where reserves are in the
+  dozens it can miss the best grant, or now and then the only ones that are good enough, and recommend
+  nothing. It could go on to try each grant near the best, at the cost of a second pass.
+- **Should a kind with no wishes pass?** It counts as 100%, so a kind whose `free_evenings` was left
+  empty by mistake is never left out. Nor is one that rarely wishes, and happens not to in a very
+  short study. The report shows that it wished 0.0 times. The circle could be refused instead.
+- **Should there be a limit on the number of policies?** There's none, so lists with billions of
+  combinations, such as `--grants 0-65535 --dues 0-65535`, run out of memory and aren't refused.
 - **Where do dues go?** SPEC.md lists them as changing the supply, so they leave circulation, and
   aren't paid out again to officers.
 
@@ -34,6 +43,7 @@
 - Of policies that tie, the one with the lowest dues wins, then the loosest cap, then the lowest grant.
 - If no policy is good enough, the report shows the one whose worst-served kind does best. A tie
   is settled in the same way.
+- If an option is given twice, the last one counts, even if it's a list.
 - A combination whose grant is above its cap is skipped. If all are, the command is refused.
 - By default, grants run from 1 to the highest `plenty`, rising by about a tenth. Dues are 0, 1, 2 and
   4 twentieths of the median family's `plenty`. Caps are none, and 5/4, 4/4 and 3/4 of that median,

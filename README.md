@@ -34,6 +34,9 @@ To choose the policies, the minimum and the length of the trials yourself:
     ./sitters examples/maple-street.json --grants 6-14 --dues 0,1 --caps none,15,20 --all
     ./sitters examples/maple-street.json --min-success 65 --years 20 --trials 1000 --seed 7
 
+The default grants skip some numbers above 20. If the best or closest is up there, try those around it
+with `--grants`.
+
 It exits with 0 if it recommends a policy, 1 if none is good enough, 2 for a bad circle or option,
 and 3 if the report couldn't be written.
 
@@ -100,6 +103,10 @@ The model takes the luck as it's drawn. It's proved that a family is listed at m
 once as a sitter, and never sits once it has the highest `plenty`. That the lists have the right
 families, moods and leavers is only tested. So is the count of wishes, which success rates are out of.
 
+**Proved of the study**
+- It has the years, trials and seed of the options, and no grant, dues or cap outside a list that was
+  given. If all three lists are given, it has every combination whose grant fits under its cap.
+
 **Proved of the recommendation,** given each policy's totals
 - The recommended policy meets the minimum that was asked for, for every kind, and no other that does has
   more evenings out. If any policy meets it, one is recommended.
@@ -122,4 +129,5 @@ families, moods and leavers is only tested. So is the count of wishes, which suc
 - Both simulations' totals have to equal those of a plain version with no vectors (src/plain.tests),
   which draws its own luck. They're also compared with each other on every policy of a study.
 - The lottery is fair, and habits have the chances above.
-- Reading the circle and the options, choosing the default policies, and writing the report.
+- Reading the circle and the options, choosing the policies when a list is left out, writing the
+  report, and the exit code.

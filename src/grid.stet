@@ -144,8 +144,8 @@ fn combine(grants: [Tokens], dues: [Tokens], caps: [Tokens?]) -> List<Policy> {
   combinations
 }
 
-// Grants rise by about a tenth each time, so they're close enough together at any scale. With the
-// highest plenty or more, nobody would sit.
+// Grants rise by about a tenth each time, which keeps them few at any scale, but can step over the
+// best one. With the highest plenty or more, nobody would sit.
 fn default_grants(highest_plenty: Int) -> List<Tokens> {
   claim is_rising(result)
 
