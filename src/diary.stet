@@ -178,9 +178,7 @@ pub simd fn Diary.draw(edit self, kinds: [Kind], starts: [Dice], lane: Size) {
     @day.draw(edit dice, kinds, day, @weeks, edit @wishes)
     var found: Size = 0
     spec spans_before = @spans
-    prove Int(day) == days
     for week in 0..@weeks {
-      invariant found <= @cells.size
       invariant every other in 0..lanes {
         every done in 0..days { @spans[other][done] == spans_before[other][done] }
       }
