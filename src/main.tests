@@ -67,6 +67,24 @@ test "nothing is recommended if a kind would be left out" with scenarios {
   })
 }
 
+// Of 104 wishes, 66% takes 69 evenings out. The goer needs 69 tokens for that, and with any more
+// the sitter fills up too soon.
+test "the only grant that's good enough is found without --grants" with scenarios {
+  with_tool(() => {
+    ran = run_command(
+      "- --dues 0 --caps none --years 2 --trials 1 --min-success 66",
+      input: pair.replace(`59, "plenty": 60`, `137, "plenty": 138`),
+    )
+    expect ran.exit_code == 0
+    expect ran.stdout.starts_with("""
+      2 families over 2 years: 103 policies, with 1 trial each (seed 1).
+
+      Recommended: a grant of 69 tokens, no dues and no cap.
+      A family enjoys 17.3 evenings out a year, which is 66.3% of its wishes.
+      """)
+  })
+}
+
 // Grants of 20 and 40 both give 20 evenings out, and a cap of 60 or more stops nobody. Dues of 1
 // are only collected after the year's last evening.
 test "a tie goes to the lowest dues, then the loosest cap, then the lowest grant" with scenarios {

@@ -34,6 +34,13 @@ expect_exit 0 "$PROGRAM" "$examples/large-circle.json" \
 cksum < out > checksum
 expect_text checksum '1684422318 72167'
 
+# With six times the example's reserves, only grants of 52 and 53 give every kind 85%.
+awk '/"reserve"/ { $2 = $2 * 6 ","; $4 = $4 * 6 "," } 1' "$examples/maple-street.json" > rich.json
+expect_exit 0 "$PROGRAM" rich.json --min-success 85
+expect_text out 'Recommended: a grant of 52 tokens, no dues and no cap.'
+cksum < out > checksum
+expect_text checksum '3349631932 10879'
+
 expect_exit 1 "$PROGRAM" "$examples/maple-street.json" --min-success 80
 expect_text out 'No recommendation'
 
