@@ -88,6 +88,21 @@ pub fn policies(circle: Circle, grants: Amounts?, dues: Amounts?, caps: Caps?) -
     }
   }
 
+  // Without a list of grants, a good one up to 100 can't be missed. Each that's within some kind's
+  // plenty is tried with all the dues and caps that any other is, if it fits under the cap.
+  claim if grants is none {
+    every tried in result {
+      every one: Policy {
+        if one.dues == tried.dues
+            and one.cap == tried.cap
+            and 1 <= one.grant <= 100
+            and any kind in circle.kinds { one.grant <= kind.plenty } {
+          result.has(one)
+        }
+      }
+    }
+  }
+
   plenties = circle.kinds.flat_map(kind => List.filled(kind.families, Int(kind.plenty))).sorted()
   typical = plenties[plenties.size / 2]
   highest = plenties[plenties.size - 1]
