@@ -10,9 +10,6 @@
   asking for more trials would make every policy look worse. The report shows each kind's worst trial,
   and each year's rate, so that the organizer can see what the average hides. That can be a lot: the
   example's recommendation gives Single parents 70.9% in all, and 63.5% in their worst trial.
-- **Should the default search try every grant?** Above 20 it skips some, so where reserves are in the
-  dozens it can miss the best grant, or now and then the only ones that are good enough, and recommend
-  nothing. It could go on to try each grant near the best, at the cost of a second pass.
 - **Should a kind with no wishes pass?** It counts as 100%, so a kind whose `free_evenings` was left
   empty by mistake is never left out. Nor is one that rarely wishes, and happens not to in a very
   short study. The report shows that it wished 0.0 times. The circle could be refused instead.
@@ -30,6 +27,8 @@
 5. A recommended policy meets the minimum success rate for every kind of family, and no other policy
    that does gives more evenings out.
 6. The comparison is fair: every policy faces the same luck, and the same seed gives the same report.
+7. If `--grants` is left out, and a grant from 1 to 100, no higher than the highest `plenty`, serves
+   every kind with dues and a cap that are tried, there's a recommendation.
 
 ## Other rules that a user would notice
 
@@ -45,6 +44,6 @@
   is settled in the same way.
 - If an option is given twice, the last one counts, even if it's a list.
 - A combination whose grant is above its cap is skipped. If all are, the command is refused.
-- By default, grants run from 1 to the highest `plenty`, rising by about a tenth. Dues are 0, 1, 2 and
-  4 twentieths of the median family's `plenty`. Caps are none, and 5/4, 4/4 and 3/4 of that median,
-  where that's below the highest `plenty`. Fractions round up, for dues before multiplying.
+- By default, dues are 0, 1, 2 and 4 twentieths of the median family's `plenty`. Caps are none, and
+  5/4, 4/4 and 3/4 of that median, where that's below the highest `plenty`. Fractions round up, for
+  dues before multiplying.

@@ -34,8 +34,10 @@ To choose the policies, the minimum and the length of the trials yourself:
     ./sitters examples/maple-street.json --grants 6-14 --dues 0,1 --caps none,15,20 --all
     ./sitters examples/maple-street.json --min-success 65 --years 20 --trials 1000 --seed 7
 
-The default grants skip some numbers above 20. If the best or closest is up there, try those around it
-with `--grants`.
+The default grants are every whole number from 1 to the highest `plenty`, as far as 100. From there,
+each rises by a tenth, rounded down (110, 121, 133, 146 and so on), and none is above the highest
+`plenty`. So if the recommended or closest grant is 100 or more, a better one may have been skipped.
+Run it again with every grant between its neighbors, such as `--grants 110-133` for a pick of 121.
 
 It exits with 0 if it recommends a policy, 1 if none is good enough, 2 for a bad circle or option,
 and 3 if the report couldn't be written.
@@ -75,7 +77,7 @@ On four cores with AVX-512:
 
 | Families | Policies × trials × years | Time | Memory |
 |-|-|-|-|
-| 42, in the example | 328 × 256 × 5 | 0.03 s | 4 MB |
+| 42, in the example | 360 × 256 × 5 | 0.03 s | 4 MB |
 | 168, in slow/study.sh | 840 × 500 × 10 | 0.45 s, or 1.8 s with only AVX2 | 6 MB |
 | 65,535 | 140 × 32 × 5 | 48 s | 570 MB |
 

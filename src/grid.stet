@@ -105,7 +105,7 @@ pub fn policies(circle: Circle, grants: Amounts?, dues: Amounts?, caps: Caps?) -
 
   plenties = circle.kinds.flat_map(kind => List.filled(kind.families, Int(kind.plenty))).sorted()
   typical = plenties[plenties.size / 2]
-  highest = plenties[plenties.size - 1]
+  highest = circle.highest_plenty()
   all_grants = grants?.tokens else default_grants(highest)
   all_dues = dues?.tokens else default_dues(typical)
   all_caps = caps?.caps else default_caps(typical, highest)
@@ -159,15 +159,18 @@ fn combine(grants: [Tokens], dues: [Tokens], caps: [Tokens?]) -> List<Policy> {
   combinations
 }
 
-// Grants rise by about a tenth each time, which keeps them few at any scale, but can step over the
-// best one. With the highest plenty or more, nobody would sit.
+// From 100, grants rise by a tenth each time, which keeps them few at any scale, but can step over
+// the best one. With the highest plenty or more, nobody would sit.
 fn default_grants(highest_plenty: Int) -> List<Tokens> {
   claim is_rising(result)
+  claim every grant: Tokens {
+    if 1 <= grant <= min(highest_plenty, 100) { result.has(grant) }
+  }
 
   var grants = List<Tokens>(), grant = 1
   while grant <= highest_plenty {
     grants.push(Tokens(grant))
-    grant += max(grant / 10, 1)
+    grant += if grant < 100 { 1 } else { grant / 10 }
   }
 
   grants

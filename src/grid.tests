@@ -37,10 +37,20 @@ test "the simplest policies come first, and no grant is above its cap" {
 
 test "the defaults follow the size of the families' reserves" {
   defaults = policies(circle_with(60), none, none, none)
-  expect Set.of(defaults.map(p => Int(p.grant))).keys()
-    == List.filled_by(20, n => n + 1) + [22, 24, 26, 28, 30, 33, 36, 39, 42, 46, 50, 55, 60]
+  expect Set.of(defaults.map(p => Int(p.grant))).keys() == List.filled_by(60, n => n + 1)
   expect Set.of(defaults.map(p => p.dues)).keys() == [0, 3, 6, 12]
   expect Set.of(defaults.map(p => policy.cap_text(p.cap))).keys() == ["none", "45"]
+}
+
+test "the default grants rise by a tenth from 100, and stop at the highest plenty" {
+  to_100 = List.filled_by(100, n => Tokens(n + 1))
+  expect default_grants(1) == [1]
+  expect default_grants(99) == to_100[..99]
+  expect default_grants(100) == to_100
+  expect default_grants(109) == to_100
+  expect default_grants(110) == to_100 + [110]
+  expect default_grants(175) == to_100 + [110, 121, 133, 146, 160]
+  expect default_grants(65_535).size == 168
 }
 
 test "one family that never has enough doesn't make the defaults coarse" {
@@ -53,7 +63,7 @@ test "one family that never has enough doesn't make the defaults coarse" {
 test "every circle has some default policies, and none twice" (plenty: Tokens) {
   if plenty == 0 { return }  // A kind's plenty is above its reserve.
   defaults = policies(circle_with(plenty), none, none, none)
-  expect 1 <= defaults.size <= 1600
+  expect 1 <= defaults.size <= 168 * 4 * 4
   expect Set.of(defaults).size == defaults.size
 }
 
