@@ -156,6 +156,49 @@ test "a circle that can't be read is refused" with scenarios {
   })
 }
 
+test "a kind whose evenings were left blank is refused" with scenarios {
+  with_tool(() => {
+    blank = maple_street.replace(`["sun", "mon", "tue"]`, "[]")
+    expect run_command("- --years 1 --trials 1", input: blank) == refusal(
+      `"kinds[3]": free_evenings can't be empty unless wish_percent and sit_percent are both 0`
+    )
+  })
+}
+
+test "a dormant kind is allowed, and counts as served" with scenarios {
+  with_tool(() => {
+    dormant = `
+      {"name": "Dormant", "families": 2, "free_evenings": [],
+       "wish_percent": 0, "sit_percent": 0, "reserve": 0, "plenty": 1}
+      `
+    expect run_command(
+      "- --grants 30 --dues 1 --caps none --years 1 --trials 1 --min-success 50",
+      input: pair.replace("}]}", "}," + dormant + "]}"),
+    )
+      == CommandResult {
+        stdout: """
+          4 families over 1 year: 1 policy, with 1 trial each (seed 1).
+
+          Recommended: a grant of 30 tokens, dues of 1 a year and no cap.
+          A family enjoys 7.5 evenings out a year, which is 57.6% of its wishes.
+          This gives every kind of family 50% of its wishes or more.
+
+          How each kind fares, in evenings per family per year
+          Kind     Families  Wished  Sits   Out  Success  Hoarded  No sitter  Worst trial
+          Goer            1    52.0   0.0  30.0    57.6%    42.3%       0.0%        57.6%
+          Sitter          1     0.0  30.0   0.0   100.0%     0.0%       0.0%       100.0%
+          Dormant         2     0.0   0.0   0.0   100.0%     0.0%       0.0%       100.0%
+
+          Year by year, with the tokens per family at each year's end
+          Year  Tokens  Success
+             1    29.3    57.6%
+          Over all trials: 120 granted - 3 in dues - 0 departed = 117 held.
+
+          """,
+      }
+  })
+}
+
 test "options that make no sense are refused" with scenarios {
   with_tool(() => {
     expect run_command("pair.json --grants 9 --caps 8") == refusal("every grant is above every cap")
