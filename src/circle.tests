@@ -83,3 +83,23 @@ test "each limit that a refusal names is allowed in that field" {
       == if is_between_fields { `"kinds[0]": plenty must be more than reserve` } else { "accepted" }
   }
 }
+
+test "a kind is accepted just if it has an evening for its habits, or has no habits" {
+  evenings = each("[]", `["mon"]`, `["sun", "sun"]`)
+  (wish_percent, sit_percent) = (each(0, 1, 100), each(0, 1, 100))
+  position = each(0..3)
+  var kinds = ["Larks", "Wrens"].map(name => owls.replace("Owls", name))
+  kinds.insert(
+    position,
+    owls
+      .replace(`["fri", "sat"]`, evenings)
+      .replace(`20, "sit_percent": 50`, "{wish_percent}, \"sit_percent\": {sit_percent}"),
+  )
+
+  said = complaint(circle_of(kinds.map(kind => kind[..])))
+  if evenings == "[]" and wish_percent + sit_percent > 0 {
+    expect said.starts_with("\"kinds[{position}]\": free_evenings ")
+  } else {
+    expect said == "accepted"
+  }
+}
