@@ -10,9 +10,6 @@
   asking for more trials would make every policy look worse. The report shows each kind's worst trial,
   and each year's rate, so that the organizer can see what the average hides. That can be a lot: the
   example's recommendation gives Single parents 70.9% in all, and 63.5% in their worst trial.
-- **Should a kind with no wishes pass?** It counts as 100%, so a kind whose `free_evenings` was left
-  empty by mistake is never left out. Nor is one that rarely wishes, and happens not to in a very
-  short study. The report shows that it wished 0.0 times. The circle could be refused instead.
 - **Should there be a limit on the number of policies?** There's none, so lists with billions of
   combinations, such as `--grants 0-65535 --dues 0-65535`, run out of memory and aren't refused.
 - **Where do dues go?** SPEC.md lists them as changing the supply, so they leave circulation, and
@@ -37,7 +34,7 @@
 - A family that can't pay its dues pays what it has, and owes nothing.
 - A family that asked for a sitter and found none doesn't sit that evening. One that hoarded may.
 - A sitter sits for one family an evening, and can sit for any family.
-- A kind that never wishes to go out has a success rate of 100%.
+- A kind that has no wishes in a study has a success rate of 100%, even if that's only by chance.
 - Success rates are shown rounded down, and are compared with the minimum exactly.
 - Of policies that tie, the one with the lowest dues wins, then the loosest cap, then the lowest grant.
 - If no policy is good enough, the report shows the one whose worst-served kind does best. A tie

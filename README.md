@@ -60,6 +60,9 @@ Each evening, requests are matched with offers, and a fair lottery decides who i
 at the cap can't sit. Dues are per family per year, and leave circulation. A family that leaves takes
 its tokens with it, and one of the same kind joins and gets a grant.
 
+A kind needs a free evening, or the circle is refused. The exception is a dormant kind, whose
+`wish_percent` and `sit_percent` are both 0.
+
 A circle can have up to 65,535 families, and a balance can be up to 65,535 tokens.
 
 ## Speed

@@ -25,7 +25,11 @@ pub data Kind {
   reserve: Tokens,  // With fewer tokens, a family starts to hoard. With more, it sits less.
   plenty: Tokens,  // With this many, it doesn't sit at all.
   stays_years: StayYears? = none,  // The average stay. If it's none, these families never leave.
-} where reserve < plenty, "plenty must be more than reserve"
+}
+  where reserve < plenty, "plenty must be more than reserve",
+    // With no free evening, a kind would never wish to go out, and so would always count as served.
+    not free_evenings.is_empty() or (wish_percent == 0 and sit_percent == 0),
+    "free_evenings can't be empty unless wish_percent and sit_percent are both 0"
 
 // A day that's listed twice counts once.
 pub fn Kind.free_days(self) -> Int { Weekday.all.count(day => @free_evenings.has(day)) }

@@ -68,7 +68,7 @@ fn complaint_about(field: Str, value: Str) -> Text {
   ])
   numbers[field] = value
   fields = numbers.map((name, number) => "\"{name}\": {number}").join(", ")
-  complaint(circle_of([`{"name": "Owls", "free_evenings": [], ` + fields + "}"]))
+  complaint(circle_of([`{"name": "Owls", "free_evenings": ["fri"], ` + fields + "}"]))
 }
 
 test "each limit that a refusal names is allowed in that field" {

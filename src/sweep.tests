@@ -77,12 +77,14 @@ test "the totals match the plain version's, for generated circles and policies" 
   most_tokens = if is_rich { 255 } else { 8 }
   kinds = List.filled_by(rng.between(1, 4), index => {
     reserve = any_up_to(edit rng, most_tokens - 1)
+    free_evenings = List.filled_by(rng.below(4), _ => Weekday.all[rng.between(4, 6)])
+    most_percent = if free_evenings.is_empty() { 0 } else { 100 }
     Kind {
       name: "Kind {index}",
       families: rng.between(1, 5),
-      free_evenings: List.filled_by(rng.below(4), _ => Weekday.all[rng.between(4, 6)]),
-      wish_percent: any_up_to(edit rng, 100),
-      sit_percent: any_up_to(edit rng, 100),
+      free_evenings,
+      wish_percent: any_up_to(edit rng, most_percent),
+      sit_percent: any_up_to(edit rng, most_percent),
       reserve,
       plenty: reserve + 1 + any_up_to(edit rng, most_tokens - reserve - 1),
       stays_years: if rng.below(2) == 0 { 1 } else { none },
