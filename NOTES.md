@@ -26,6 +26,8 @@
 6. The comparison is fair: every policy faces the same luck, and the same seed gives the same report.
 7. If `--grants` is left out, and a grant from 1 to 100, no higher than the highest `plenty`, serves
    every kind with dues and a cap that are tried, there's a recommendation.
+8. A study that's accepted tries every combination of its three lists whose grant fits under its cap,
+   and no other. Giving one list never changes another's default.
 
 ## Other rules that a user would notice
 

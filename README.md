@@ -109,8 +109,11 @@ once as a sitter, and never sits once it has the highest `plenty`. That the list
 families, moods and leavers is only tested. So is the count of wishes, which success rates are out of.
 
 **Proved of the study**
-- It has the years, trials and seed of the options, and no grant, dues or cap outside a list that was
-  given. If all three lists are given, it has every combination whose grant fits under its cap.
+- It has the years, trials and seed of the options.
+- It tries every combination of its three lists whose grant fits under its cap, and no other. Each list
+  is the one that was given, or else a default that depends only on the circle.
+- Without `--grants`, each grant from 1 to 100 that's no higher than the highest `plenty` is tried with
+  all the dues and caps that any other is, if it fits under the cap.
 
 **Proved of the recommendation,** given each policy's totals
 - The recommended policy meets the minimum that was asked for, for every kind, and no other that does has
@@ -134,5 +137,6 @@ families, moods and leavers is only tested. So is the count of wishes, which suc
 - Both simulations' totals have to equal those of a plain version with no vectors (src/plain.tests),
   which draws its own luck. They're also compared with each other on every policy of a study.
 - The lottery is fair, and habits have the chances above.
-- Reading the circle and the options, choosing the policies when a list is left out, writing the
-  report, and the exit code.
+- Which numbers are in the default lists, apart from those grants up to 100. They're compared with a
+  plain version, for each choice of lists to leave out.
+- Reading the circle and the options, writing the report, and the exit code.

@@ -59,3 +59,9 @@ pub fn Circle.highest_plenty(self) -> Tokens {
 
   @kinds.map(kind => kind.plenty).max() else panic("a circle has a kind")
 }
+
+// Each family counts once. Of two in the middle, this is the higher.
+pub fn Circle.median_plenty(self) -> Tokens {
+  plenties = @kinds.flat_map(kind => List.filled(kind.families, kind.plenty)).sorted()
+  plenties[plenties.size / 2]
+}

@@ -69,23 +69,18 @@ pub Caps is FromText {
   }
 }
 
-pub spec fn is_asked_for(one: Policy, grants: Amounts?, dues: Amounts?, caps: Caps?) -> Bool {
-  (if grants is some(listed) { listed.tokens.has(one.grant) })
-    and (if dues is some(listed) { listed.tokens.has(one.dues) })
-    and (if caps is some(listed) { listed.caps.has(one.cap) })
-}
-
 // Returns every combination whose grant fits under its cap. A list that isn't given is scaled to
 // the families' habits. Ties go to the first policy, so the simplest come first.
 pub fn policies(circle: Circle, grants: Amounts?, dues: Amounts?, caps: Caps?) -> List<Policy> {
   claim policy.are_in_order(result)
 
-  // Nothing outside a given list is tried. With all three lists, every combination is.
-  claim every one in result { is_asked_for(one, grants, dues, caps) }
-  claim if grants is not none and dues is not none and caps is not none {
-    every one: Policy {
-      if is_asked_for(one, grants, dues, caps) { result.has(one) }
-    }
+  // Each list is the one that was given, or else a default that depends only on the circle. Every
+  // combination whose grant fits is tried, and nothing else is.
+  spec grant_list = grants?.tokens else default_grants(circle.highest_plenty())
+  spec dues_list = dues?.tokens else default_dues(circle.median_plenty())
+  spec cap_list = caps?.caps else default_caps(circle.median_plenty(), circle.highest_plenty())
+  claim every one: Policy {
+    result.has(one) == is_among(one, grant_list, dues_list, cap_list)
   }
 
   // Without a list of grants, a good one up to 100 can't be missed. Each that's within some kind's
@@ -103,8 +98,7 @@ pub fn policies(circle: Circle, grants: Amounts?, dues: Amounts?, caps: Caps?) -
     }
   }
 
-  plenties = circle.kinds.flat_map(kind => List.filled(kind.families, Int(kind.plenty))).sorted()
-  typical = plenties[plenties.size / 2]
+  typical = circle.median_plenty()
   highest = circle.highest_plenty()
   all_grants = grants?.tokens else default_grants(highest)
   all_dues = dues?.tokens else default_dues(typical)

@@ -71,3 +71,67 @@ test "no cap is looser than the highest cap, and a default cap isn't repeated" {
   expect Caps.read("65535,none")?.text() == "none,65535"
   expect default_caps(1, 9) == [none, 2, 1]
 }
+
+type Few = Int where 1 <= it <= 4
+type Plenty = Tokens where it >= 1
+type Crowds = List<(Few, Plenty)> where 1 <= it.size <= 4
+
+// The default grants, dues and caps, worked out from the words of README.md and NOTES.md.
+fn plain_defaults(crowds: Crowds) -> (List<Int>, List<Int>, List<Int?>) {
+  families = crowds.sum(crowd => crowd.0)
+  var highest = 0, median = 0
+  for (_, plenty) in crowds {
+    highest = max(highest, Int(plenty))
+    below = crowds.sum(other => if other.1 < plenty { other.0 } else { 0 })
+    if 2 * below <= families { median = max(median, Int(plenty)) }
+  }
+
+  var grants = List.filled_by(100, n => n + 1), top = 100
+  while top <= highest {
+    top = top * 11 / 10
+    grants.push(top)
+  }
+
+  twentieth = (median + 19) / 20
+  var caps: List<Int?> = [none]
+  for cap in [(5 * median + 3) / 4, median, (3 * median + 3) / 4] {
+    if cap < highest and not caps.has(cap) { caps.push(cap) }
+  }
+
+  (grants.filter(grant => grant <= highest), [0, twentieth, 2 * twentieth, 4 * twentieth], caps)
+}
+
+test "every combination of the given and the default lists is tried, whichever are left out" (
+  crowds: Crowds,
+) {
+  owls = circle_with(1).kinds[0]
+  kinds = List.filled_by(crowds.size, index => {
+    Kind { ..owls, name: "Kind {index}", families: crowds[index].0, plenty: crowds[index].1 }
+  })
+
+  var (grants, dues, caps) = plain_defaults(crowds)
+  (gives_grants, gives_dues, gives_caps) = (each(false, true), each(false, true), each(false, true))
+  if gives_grants { grants = [0, 7, 300] }
+  if gives_dues { dues = [3, 500] }
+  if gives_caps { caps = [200, 7] }
+
+  var expected = List<Policy>()
+  for yearly in dues {
+    for cap in caps {
+      for grant in grants.filter(grant => grant <= (cap else grant)) {
+        expected.push(Policy {
+          grant: Tokens(grant),
+          dues: Tokens(yearly),
+          cap: cap.map(c => Tokens(c)),
+        })
+      }
+    }
+  }
+
+  expect expected == policies(
+    Circle { kinds },
+    if gives_grants { Amounts.read("0,7,300") } else { none },
+    if gives_dues { Amounts.read("3,500") } else { none },
+    if gives_caps { Caps.read("200,7") } else { none },
+  )
+}

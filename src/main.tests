@@ -133,6 +133,28 @@ test "--all lists every policy" with scenarios {
   })
 }
 
+test "giving the grants leaves all the default dues and caps" with scenarios {
+  with_tool(() => {
+    report = run_command("maple.json --grants 6-14 --years 1 --trials 2").stdout
+    expect report.starts_with("42 families over 1 year: 144 policies, with 2 trials each")
+    expect report.cut_text("Other dues\n").1 == """
+         Grant  Dues   Cap  Tokens   Out  Success  Hoarded  No sitter  Left out
+      >      9     0  none     9.1  24.6    85.7%     8.2%       6.0%
+             9     1  none     8.2  24.6    85.7%     8.2%       6.0%
+             9     2  none     7.3  24.1    83.9%    10.9%       5.1%  Single parents
+             9     4  none     5.6  22.3    77.6%    18.7%       3.7%  Shift workers, Single parents
+
+      Other caps
+         Grant  Dues   Cap  Tokens   Out  Success  Hoarded  No sitter  Left out
+      >      9     0  none     9.1  24.6    85.7%     8.2%       6.0%
+             9     0    25     9.1  24.6    85.6%     8.2%       6.1%
+             9     0    20     9.1  24.4    85.1%     6.7%       8.1%
+             9     0    15     9.1  23.9    83.2%     4.0%      12.7%
+
+      """
+  })
+}
+
 test "the seed decides the report, wherever the circle comes from" with scenarios {
   with_tool(() => {
     options = "--grants 9 --dues 1 --caps 20 --years 1 --trials 2"
