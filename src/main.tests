@@ -232,6 +232,26 @@ test "options that make no sense are refused" with scenarios {
   })
 }
 
+fn too_large(count: Str) -> CommandResult {
+  refusal("the grants, dues and caps make {count} combinations, and the limit is 1,000,000")
+}
+
+// In each of these, only one combination has a grant that fits under its cap.
+test "a study of more than 1,000,000 combinations is refused" with scenarios {
+  with_tool(() => {
+    options = "--dues 0 --years 1 --trials 1"
+    expect run_command("pair.json --grants 100-10000 --caps 0-100 {options}")
+      == too_large("1,000,001")
+
+    at_limit = run_command("pair.json --grants 999-1998 --caps 0-999 {options}")
+    expect at_limit.exit_code == 1
+    expect at_limit.stdout.starts_with("2 families over 1 year: 1 policy, with 1 trial each")
+    expect at_limit.stdout.contains(
+      "The closest is a grant of 999 tokens, no dues and a cap of 999."
+    )
+  })
+}
+
 test "a negative minimum is refused with the range of a percentage" with scenarios {
   with_tool(() => {
     expect run_command("pair.json --min-success -1")
