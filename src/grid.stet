@@ -113,6 +113,9 @@ spec fn is_among(one: Policy, grants: [Tokens], dues: [Tokens], caps: [Tokens?])
 
 fn combine(grants: [Tokens], dues: [Tokens], caps: [Tokens?]) -> List<Policy> {
   proved require is_rising(grants), is_rising(dues), is_tightening(caps)
+
+  // A grid that's too large is never built, even to be refused.
+  proved require grants.size * dues.size * caps.size <= 1_000_000
   claim policy.are_in_order(result)
 
   // Each combination whose grant fits is tried, and nothing else is.

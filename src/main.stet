@@ -51,6 +51,9 @@ fn main() -> u8 {
     }
   }
 
+  // No survey is of more policies than README.md allows.
+  claim before survey.run(_, surveyed_policies, _) { surveyed_policies.size <= 1_000_000 }
+
   // The report is about the survey's summaries, for the circle and the experiment that it names.
   claim before report.write(study, _, _, _) {
     any survey.run(surveyed_circle, _, surveyed_experiment) returned surveyed {
