@@ -10,8 +10,10 @@
   asking for more trials would make every policy look worse. The report shows each kind's worst trial,
   and each year's rate, so that the organizer can see what the average hides. That can be a lot: the
   example's recommendation gives Single parents 70.9% in all, and 63.5% in their worst trial.
-- **Should there be a limit on the number of policies?** There's none, so lists with billions of
-  combinations, such as `--grants 0-65535 --dues 0-65535`, run out of memory and aren't refused.
+- **Should the limit on a study count years and kinds too?** It only counts combinations. The general
+  simulation keeps about 40 bytes for each policy and year, and both keep totals for each policy and
+  kind. So 1,000,000 policies over 1,000 years, or with 1,000 kinds, are accepted, but can need tens of
+  gigabytes and run out of memory.
 - **Where do dues go?** SPEC.md lists them as changing the supply, so they leave circulation, and
   aren't paid out again to officers.
 

@@ -39,6 +39,10 @@ each rises by a tenth, rounded down (110, 121, 133, 146 and so on), and none is 
 `plenty`. So if the recommended or closest grant is 100 or more, a better one may have been skipped.
 Run it again with every grant between its neighbors, such as `--grants 110-133` for a pick of 121.
 
+A study can have up to 1,000,000 combinations, and a larger one is refused. The count is the numbers
+of different grants, dues and caps multiplied together, whether they're given or default, and it
+includes combinations whose grant is above their cap.
+
 It exits with 0 if it recommends a policy, 1 if none is good enough, 2 for a bad circle or option,
 and 3 if the report couldn't be written.
 
@@ -82,6 +86,7 @@ On four cores with AVX-512:
 |-|-|-|-|
 | 42, in the example | 360 × 256 × 5 | 0.03 s | 4 MB |
 | 168, in slow/study.sh | 840 × 500 × 10 | 0.45 s, or 1.8 s with only AVX2 | 6 MB |
+| 42, at the limit | 1,000,000 × 256 × 5 | 44 s | 280 MB |
 | 65,535 | 140 × 32 × 5 | 48 s | 570 MB |
 
 ## How sure it is
@@ -110,8 +115,9 @@ families, moods and leavers is only tested. So is the count of wishes, which suc
 
 **Proved of the study**
 - It has the years, trials and seed of the options.
-- It tries every combination of its three lists whose grant fits under its cap, and no other. Each list
-  is the one that was given, or else a default that depends only on the circle.
+- It's refused as too large just when its three lists make more than 1,000,000 combinations.
+- Otherwise it tries every combination whose grant fits under its cap, and no other. Each list is the
+  one that was given, or else a default that depends only on the circle.
 - Without `--grants`, each grant from 1 to 100 that's no higher than the highest `plenty` is tried with
   all the dues and caps that any other is, if it fits under the cap.
 
@@ -139,4 +145,5 @@ families, moods and leavers is only tested. So is the count of wishes, which suc
 - The lottery is fair, and habits have the chances above.
 - Which numbers are in the default lists, apart from those grants up to 100. They're compared with a
   plain version, for each choice of lists to leave out.
-- Reading the circle and the options, writing the report, and the exit code.
+- Reading the circle and the options, refusing a kind with no free evening, writing the report,
+  and the exit code.

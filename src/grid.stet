@@ -1,4 +1,5 @@
 // The policies to compare, which are the combinations of some grants, dues and caps.
+import system
 import ./circle { Circle, Tokens }
 import ./policy { Policy }
 
@@ -69,23 +70,40 @@ pub Caps is FromText {
   }
 }
 
+const max_combinations = 1_000_000
+
+// The count includes combinations whose grant is above their cap.
+pub data TooLarge { combinations: Int }
+
+pub TooLarge is Shown {
+  fn text(self) -> LogLine {
+    count = system.unquoted_line(@combinations.with_commas())
+    limit = system.unquoted_line(max_combinations.with_commas())
+    "the grants, dues and caps make {count} combinations, and the limit is {limit}"
+  }
+}
+
 // Returns every combination whose grant fits under its cap. A list that isn't given is scaled to
 // the families' habits. Ties go to the first policy, so the simplest come first.
 pub fn policies(circle: Circle, grants: Amounts?, dues: Amounts?, caps: Caps?) -> List<Policy> {
-  claim policy.are_in_order(result)
+  claim if succeeds { policy.are_in_order(result) and result.size <= 1_000_000 }
 
   // Each list is the one that was given, or else a default that depends only on the circle. Every
   // combination whose grant fits is tried, and nothing else is.
   spec grant_list = grants?.tokens else default_grants(circle.highest_plenty())
   spec dues_list = dues?.tokens else default_dues(circle.median_plenty())
   spec cap_list = caps?.caps else default_caps(circle.median_plenty(), circle.highest_plenty())
-  claim every one: Policy {
-    result.has(one) == is_among(one, grant_list, dues_list, cap_list)
+  claim if succeeds {
+    every one: Policy {
+      result.has(one) == is_among(one, grant_list, dues_list, cap_list)
+    }
   }
+
+  claim fails == (grant_list.size * dues_list.size * cap_list.size > 1_000_000)
 
   // Without a list of grants, a good one up to 100 can't be missed. Each that's within some kind's
   // plenty is tried with all the dues and caps that any other is, if it fits under the cap.
-  claim if grants is none {
+  claim if succeeds and grants is none {
     every tried in result {
       every one: Policy {
         if one.dues == tried.dues
@@ -104,6 +122,8 @@ pub fn policies(circle: Circle, grants: Amounts?, dues: Amounts?, caps: Caps?) -
   all_dues = dues?.tokens else default_dues(typical)
   all_caps = caps?.caps else default_caps(typical, highest)
 
+  combinations = all_grants.size * all_dues.size * all_caps.size
+  if combinations > max_combinations { fail TooLarge { combinations } }
   combine(all_grants, all_dues, all_caps)
 }
 
@@ -116,25 +136,28 @@ fn combine(grants: [Tokens], dues: [Tokens], caps: [Tokens?]) -> List<Policy> {
 
   // A grid that's too large is never built, even to be refused.
   proved require grants.size * dues.size * caps.size <= 1_000_000
-  claim policy.are_in_order(result)
+  claim policy.are_in_order(result), result.size <= grants.size * dues.size * caps.size
 
   // Each combination whose grant fits is tried, and nothing else is.
   claim every one: Policy { result.has(one) == is_among(one, grants, dues, caps) }
 
   var combinations = List<Policy>()
   for d, yearly in dues {
+    invariant combinations.size <= d * caps.size * grants.size
     invariant every one: Policy {
       combinations.has(one) == is_among(one, grants, dues[..d], caps)
     }
 
     spec lower_dues = combinations
     for c, cap in caps {
+      invariant combinations.size <= lower_dues.size + c * grants.size
       invariant every one: Policy {
         combinations.has(one) == (lower_dues.has(one) or is_among(one, grants, [yearly], caps[..c]))
       }
 
       spec looser_caps = combinations
       for g, grant in grants {
+        invariant combinations.size <= looser_caps.size + g
         invariant every one: Policy {
           combinations.has(one)
             == (looser_caps.has(one) or is_among(one, grants[..g], [yearly], [cap]))

@@ -70,7 +70,10 @@ fn main() -> u8 {
 
   options = cli.read<Options>("sitters") catch e { return cli.report(e) }
   described = read_circle(options.file) catch e { return io.report(exit_bad_input, "sitters: {e}") }
-  policies = grid.policies(described, options.grants, options.dues, options.caps)
+  policies = grid.policies(described, options.grants, options.dues, options.caps) catch e {
+    return io.report(exit_bad_input, "sitters: {e}")
+  }
+
   if policies.is_empty() {
     return io.report(exit_bad_input, "sitters: every grant is above every cap")
   }

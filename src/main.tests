@@ -243,12 +243,25 @@ test "a study of more than 1,000,000 combinations is refused" with scenarios {
     expect run_command("pair.json --grants 100-10000 --caps 0-100 {options}")
       == too_large("1,000,001")
 
-    at_limit = run_command("pair.json --grants 999-1998 --caps 0-999 {options}")
+    // A number that's listed twice counts once.
+    at_limit = run_command("pair.json --grants 999-1998,1000 --caps 0-999,5-9 {options}")
+    expect at_limit == run_command("pair.json --grants 999-1998 --caps 0-999 {options}")
     expect at_limit.exit_code == 1
     expect at_limit.stdout.starts_with("2 families over 1 year: 1 policy, with 1 trial each")
     expect at_limit.stdout.contains(
       "The closest is a grant of 999 tokens, no dues and a cap of 999."
     )
+  })
+}
+
+test "the largest lists are refused at once, and default lists count too" with scenarios {
+  with_tool(() => {
+    expect run_command("maple.json --grants 0-65535 --dues 0-65535") == too_large("17,179,869,184")
+    expect run_command("maple.json --grants 0-65535 --dues 0-65535 --caps none,0-65535")
+      == too_large("281,479,271,677,952")
+    expect run_command("maple.json --grants 0-62500") == too_large("1,000,016")
+    expect run_command("maple.json --dues 0-8333") == too_large("1,000,080")
+    expect run_command("maple.json --caps 0-8333") == too_large("1,000,080")
   })
 }
 
