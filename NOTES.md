@@ -2,29 +2,22 @@
 
 ## Open questions
 
-- **What is a success?** SPEC.md doesn't say. Here it's an evening enjoyed, out of all the evenings
-  that a family wished to go out. Staying home to save tokens counts as a failure. If only requests
-  counted, a circle in which everyone hoards would look perfect.
-- **Must each single trial meet the minimum?** "In the trials" is read as all the trials and years
-  taken together, for each kind of family. Otherwise one unlucky trial would reject a policy, and
-  asking for more trials would make every policy look worse. The report shows each kind's worst trial,
-  and each year's rate, so that the organizer can see what the average hides. That can be a lot: the
-  example's recommendation gives Single parents 70.9% in all, and 63.5% in their worst trial.
 - **Should the limit on a study count years and kinds too?** It only counts combinations. The general
   simulation keeps about 40 bytes for each policy and year, and both keep totals for each policy and
   kind. So 1,000,000 policies over 1,000 years, or with 1,000 kinds, are accepted, but can need tens of
   gigabytes and run out of memory.
-- **Where do dues go?** SPEC.md lists them as changing the supply, so they leave circulation, and
-  aren't paid out again to officers.
 
 ## Rules that must always hold
 
 1. Tokens only appear by grants, and only vanish by dues and departures. The books balance exactly.
+   Dues leave circulation, and aren't paid out again.
 2. No family sits and goes out on the same evening.
 3. Every evening out has one willing sitter, and no request is refused while a willing sitter is idle.
 4. No family spends a token that it doesn't have, or earns one that takes it over the cap.
 5. A recommended policy meets the minimum success rate for every kind of family, and no other policy
-   that does gives more evenings out.
+   that does gives more evenings out. A success is an evening out, of all those that were wished for,
+   so staying home to save tokens is a failed wish. The minimum is judged over all trials and years
+   together, and not in each trial.
 6. The comparison is fair: every policy faces the same luck, and the same seed gives the same report.
 7. If `--grants` is left out, and a grant from 1 to 100, no higher than the highest `plenty`, serves
    every kind with dues and a cap that are tried, there's a recommendation.

@@ -155,6 +155,25 @@ test "giving the grants leaves all the default dues and caps" with scenarios {
   })
 }
 
+test "of an option that's given twice, the last counts" with scenarios {
+  with_tool(() => {
+    expect run_command("pair.json --grants 1 --years 9 {three_grants}")
+      == run_command("pair.json {three_grants}")
+  })
+}
+
+// Single parents succeed in 74.0% of their wishes, and in 71.1% in their worst trial. The 22.0%
+// that they give up to save tokens count as failures.
+test "the minimum is judged over all trials, and not in the worst" with scenarios {
+  with_tool(() => {
+    ran = run_command(
+      "maple.json --grants 9 --dues 0 --caps none --years 1 --trials 2 --min-success 74"
+    )
+    expect ran.exit_code == 0
+    expect ran.stdout.contains("74.0%    22.0%       4.0%        71.1%\n")
+  })
+}
+
 test "the seed decides the report, wherever the circle comes from" with scenarios {
   with_tool(() => {
     options = "--grants 9 --dues 1 --caps 20 --years 1 --trials 2"
