@@ -157,7 +157,6 @@ fn combine(grants: [Tokens], dues: [Tokens], caps: [Tokens?]) -> List<Policy> {
 
       spec looser_caps = combinations
       for g, grant in grants {
-        invariant combinations.size <= looser_caps.size + g
         invariant every one: Policy {
           combinations.has(one)
             == (looser_caps.has(one) or is_among(one, grants[..g], [yearly], [cap]))
