@@ -37,7 +37,7 @@ To choose the policies, the minimum and the length of the trials yourself:
 The default grants are every whole number from 1 to the highest `plenty`, as far as 100. From there,
 each rises by a tenth, rounded down (110, 121, 133, 146 and so on), and none is above the highest
 `plenty`. So if the recommended or closest grant is 100 or more, a better one may have been skipped.
-Run it again with every grant between its neighbors, such as `--grants 110-133` for a pick of 121.
+Run it again with every grant within a tenth of it, such as `--grants 110-133` for a pick of 121.
 
 A study can have up to 1,000,000 combinations, and a larger one is refused. The count is the numbers
 of different grants, dues and caps multiplied together, whether they're given or default, and it
