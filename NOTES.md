@@ -2,27 +2,32 @@
 
 ## Open questions
 
-- **Should the limit on a study count years and kinds too?** It only counts combinations. The general
-  simulation keeps about 40 bytes for each policy and year, and both keep totals for each policy and
-  kind. So 1,000,000 policies over 1,000 years, or with 1,000 kinds, are accepted, but can need tens of
-  gigabytes and run out of memory.
+None.
 
 ## Rules that must always hold
 
-1. Tokens only appear by grants, and only vanish by dues and departures. The books balance exactly.
-   Dues leave circulation, and aren't paid out again.
+1. Tokens only appear by grants, and only vanish by dues and departures. The books balance exactly:
+   today's tokens plus grants, less dues and departures, are those held. A top-up counts as granted,
+   and a levy as dues. Dues leave circulation, and aren't paid out again.
 2. No family sits and goes out on the same evening.
 3. Every evening out has one willing sitter, and no request is refused while a willing sitter is idle.
-4. No family spends a token that it doesn't have, or earns one that takes it over the cap.
+4. No family spends a token that it doesn't have. Nothing lifts a balance above the cap, and a cap
+   never takes a token away. So a family that's over it today keeps its tokens, gets no top-up, and
+   can't sit until it's below the cap.
 5. A recommended policy meets the minimum success rate for every kind of family, and no other policy
    that does gives more evenings out. A success is an evening out, of all those that were wished for,
    so staying home to save tokens is a failed wish. The minimum is judged over all trials and years
    together, and not in each trial.
 6. The comparison is fair: every policy faces the same luck, and the same seed gives the same report.
 7. If `--grants` is left out, and a grant from 1 to 100, no higher than the highest `plenty`, serves
-   every kind with dues and a cap that are tried, there's a recommendation.
-8. A study that's accepted tries every combination of its three lists whose grant fits under its cap,
-   and no other. Giving one list never changes another's default.
+   every kind with a one-off, dues and a cap that are tried, there's a recommendation.
+8. A study that's accepted tries every combination of its lists whose grant fits under its cap,
+   and no other. Giving one list never changes another's default. `--top-ups` and `--levies` make one
+   list between them, which only a running circle has.
+9. In a running circle, each family begins the first evening with exactly its balance today, changed
+   only by the one-off. The grant goes only to newcomers.
+10. A running circle has the luck that a new one would. With every balance equal to the grant, and no
+    one-off, every kind fares exactly as in a new circle.
 
 ## Other rules that a user would notice
 
@@ -33,7 +38,8 @@
 - A sitter sits for one family an evening, and can sit for any family.
 - A kind that has no wishes in a study has a success rate of 100%, even if that's only by chance.
 - Success rates are shown rounded down, and are compared with the minimum exactly.
-- Of policies that tie, the one with the lowest dues wins, then the loosest cap, then the lowest grant.
+- Of policies that tie, the one with the smallest one-off wins, and a top-up beats a levy of that size.
+  Next come the lowest dues, then the loosest cap, then the lowest grant.
 - If no policy is good enough, the report shows the one whose worst-served kind does best. A tie
   is settled in the same way.
 - If an option is given twice, the last one counts, even if it's a list.
@@ -41,3 +47,8 @@
 - By default, dues are 0, 1, 2 and 4 twentieths of the median family's `plenty`. Caps are none, and
   5/4, 4/4 and 3/4 of that median, where that's below the highest `plenty`. Fractions round up, for
   dues before multiplying.
+- A one-off's size, in a tie and in the report, is what's asked for, even if a cap or an empty purse
+  means that less changes hands.
+- Tables of policies run from the largest levy to the largest top-up, and then in the order of a tie.
+- If only some kinds have `balances`, the refusal names the first that has none. A `null` counts as none.
+- On a new circle, `--top-ups` and `--levies` are refused even if they're just 0.
