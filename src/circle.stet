@@ -25,11 +25,13 @@ pub data Kind {
   reserve: Tokens,  // With fewer tokens, a family starts to hoard. With more, it sits less.
   plenty: Tokens,  // With this many, it doesn't sit at all.
   stays_years: StayYears? = none,  // The average stay. If it's none, these families never leave.
+  balances: List<Tokens>? = none,  // What each family has today, if the circle is already running.
 }
   where reserve < plenty, "plenty must be more than reserve",
     // With no free evening, a kind would never wish to go out, and so would always count as served.
     not free_evenings.is_empty() or (wish_percent == 0 and sit_percent == 0),
-    "free_evenings can't be empty unless wish_percent and sit_percent are both 0"
+    "free_evenings can't be empty unless wish_percent and sit_percent are both 0",
+    (balances?.size else families) == families, "balances must have one number for each family"
 
 // A day that's listed twice counts once.
 pub fn Kind.free_days(self) -> Int { Weekday.all.count(day => @free_evenings.has(day)) }
@@ -45,8 +47,32 @@ fn have_distinct_names(kinds: [Kind]) -> Bool {
   Set.of(kinds.map(kind => kind.name)).size == kinds.size
 }
 
+// Holds the position of the first kind that has none, in a circle where another has them.
+pub data MissingBalances { kind: Size }
+
+pub MissingBalances is Shown {
+  fn text(self) -> LogLine {
+    "\"kinds[{@kind}]\": balances must be given for every kind, or for none"
+  }
+}
+
 // A misspelled field is an error, so that it can't silently take its default.
-pub fn parse(source: [u8]) -> Circle { json.decode_strict<Circle>(source) }
+pub fn parse(source: [u8]) -> Circle {
+  claim if succeeds {
+    every kind in result.kinds { (kind.balances is not none) == result.is_running() }
+  }
+
+  circle = json.decode_strict<Circle>(source)
+
+  // This isn't in Circle's `where`, whose message couldn't name the kind.
+  if circle.is_running() and circle.kinds.find_where(kind => kind.balances is none) is some(kind) {
+    fail MissingBalances { kind }
+  }
+
+  circle
+}
+
+pub fn Circle.is_running(self) -> Bool { @kinds.any(kind => kind.balances is not none) }
 
 pub fn Circle.families(self) -> Int { @kinds.sum(kind => kind.families) }
 

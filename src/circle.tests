@@ -103,3 +103,38 @@ test "a kind is accepted just if it has an evening for its habits, or has no hab
     expect said == "accepted"
   }
 }
+
+fn with_balances(kind: Str, list: Str) -> Text {
+  kind.replace("9}", `9, "balances": ` + list + "}")
+}
+
+test "a running circle is read with each family's balance in order" {
+  circle = parse(circle_of([with_balances(owls, "[65535, 0, 7]")]))
+  expect circle.is_running() and circle.kinds[0].balances == [65_535, 0, 7]
+  expect not parse(circle_of([owls])).is_running()
+  expect not parse(circle_of([with_balances(owls, "null")])).is_running()
+}
+
+test "a list of balances needs a whole number of tokens for each family" {
+  expect complaint(circle_of([with_balances(owls, each("[]", "[1, 2]", "[1, 2, 3, 4]"))]))
+    == `"kinds[0]": balances must have one number for each family`
+  expect complaint(circle_of([with_balances(owls, each("[1, -1, 3]", "[1, 65536, 3]"))]))
+    == `"kinds[0].balances[1]": must be 0 to 65535`
+  expect complaint(circle_of([with_balances(owls, "[1, 2.5, 3]")]))
+    .starts_with(`"kinds[0].balances[1]": `)
+}
+
+test "either every kind has balances or none does, and the first without is named" {
+  are_given = [each(false, true), each(false, true), each(false, true)]
+  kinds = List.filled_by(3, index => {
+    kind = owls.replace("Owls", "Kind {index}")
+    if are_given[index] { with_balances(kind, "[1, 2, 3]") } else { kind }
+  })
+
+  said = complaint(circle_of(kinds.map(kind => kind[..])))
+  if are_given.has(true) and are_given.find(false) is some(position) {
+    expect said == "\"kinds[{position}]\": balances must be given for every kind, or for none"
+  } else {
+    expect said == "accepted"
+  }
+}
