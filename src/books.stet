@@ -5,12 +5,13 @@ import ./evening { Counts, Group, Tally }
 import ./luck { Departure, Mood }
 import ./policy { Policy }
 
-// All the tokens that have entered or left a circle.
-pub data Ledger { granted: Int = 0, dues: Int = 0, departed: Int = 0 }
+// The tokens that a circle has today, and all that have entered or left it since.
+pub data Ledger { opening: Int = 0, granted: Int = 0, dues: Int = 0, departed: Int = 0 }
 
-pub fn Ledger.supply(self) -> Int { @granted - @dues - @departed }
+pub fn Ledger.supply(self) -> Int { @opening + @granted - @dues - @departed }
 
 pub fn Ledger.add(edit self, other: Ledger) {
+  @opening += other.opening
   @granted += other.granted
   @dues += other.dues
   @departed += other.departed
@@ -19,17 +20,21 @@ pub fn Ledger.add(edit self, other: Ledger) {
 pub type Books {
   pub readonly policy: Policy,
   groups: List<Group>,
+  kinds: ProofOnly<List<Kind>>,
+  opening: Int,
   granted: [Int; lanes],
-  dues: [Int; lanes] = [0; lanes],
+  dues: [Int; lanes],
   departed: [Int; lanes] = [0; lanes],
   pub readonly evenings: ProofOnly<Int> = proof_only(0),  // Those played since the last audit.
 }
   claim 0 <= @evenings, every group in @groups { group.tally.is_at_most(@evenings * max_families) }
   claim evening.count_families(@groups) <= max_families
 
-  // In each trial, the balances add up to the grants less the dues and departures.
+  // In each trial, the balances add up to today's tokens and the grants, less the dues and
+  // departures.
+  claim @opening == @kinds.sum(kind => kind.tokens_today())
   claim every k in 0..lanes {
-    evening.supply(@groups, k) == @granted[k] - @dues[k] - @departed[k]
+    evening.supply(@groups, k) == @opening + @granted[k] - @dues[k] - @departed[k]
   }
 
   // There's a sit for every evening out.
@@ -37,13 +42,16 @@ pub type Books {
     evening.all_outings(@groups, k) == evening.all_sits(@groups, k)
   }
 
-  // No balance is over the cap.
-  claim every group in @groups { is_capped(group, @policy.cap) }
+  // No balance is over the cap, unless it's over it today, and is no higher than it is today.
+  claim @groups.size == @kinds.size,
+    every index, group in @groups { is_capped(group, @kinds[index], @policy.cap) }
 
-spec fn is_capped(group: Group, cap: Tokens?) -> Bool {
-  every balance in group.balances {
+spec fn is_capped(group: Group, kind: Kind, cap: Tokens?) -> Bool {
+  group.balances.size == kind.families and every family, balance in group.balances {
     every k in 0..lanes {
-      if cap is some(limit) { balance[k] <= limit }
+      if cap is some(limit) and balance[k] > limit {
+        kind.balances is some(today) and balance[k] <= today[family]
+      }
     }
   }
 }
@@ -65,21 +73,44 @@ pub spec fn Books.has_same_families(self, other: Books) -> Bool {
 pub fn Books.new(kinds: [Kind], policy: Policy) -> Books {
   require kinds.sum(kind => kind.families) <= max_families
   claim result.is_for(kinds), result.evenings == 0
-  claim every k in 0..lanes {
-    result.granted[k] == kinds.sum(kind => kind.families) * policy.grant
-      and result.dues[k] == result.departed[k] == 0
+  claim result.policy == policy, result.kinds == kinds
+
+  // In every trial, a family begins with the grant, or with its balance today after the one-off.
+  claim every index, group in result.groups {
+    every family, balance in group.balances {
+      every k in 0..lanes { balance[k] == policy.starts(kinds[index])[family] }
+    }
   }
 
-  grants: Row = [policy.grant; lanes]
+  // What that adds to today's tokens counts as granted, and what it takes counts as dues.
+  spec added = kinds.sum(kind => policy.starts(kind).sum()) - result.opening
+  claim every k in 0..lanes {
+    result.granted[k] == max(added, 0)
+      and result.dues[k] == max(0 - added, 0)
+      and result.departed[k] == 0
+  }
+
+  opening = kinds.sum(kind => kind.tokens_today())
+  change = policy.first_supply(kinds) - opening
   Books {
     policy,
-    groups: kinds.map(kind => Group { balances: List.filled(kind.families, grants) }),
-    granted: [kinds.sum(kind => kind.families) * policy.grant; lanes],
+    groups: kinds.map(kind => Group {
+      balances: policy.first_balances(kind).map(balance => [balance; lanes]),
+    }),
+    kinds: proof_only(kinds),
+    opening,
+    granted: [max(change, 0); lanes],
+    dues: [max(-change, 0); lanes],
   }
 }
 
 pub fn Books.ledger(self, lane: Size) -> Ledger {
-  Ledger { granted: @granted[lane], dues: @dues[lane], departed: @departed[lane] }
+  Ledger {
+    opening: @opening,
+    granted: @granted[lane],
+    dues: @dues[lane],
+    departed: @departed[lane],
+  }
 }
 
 pub fn Books.play_evening(edit self, moods: [List<Mood>]) {

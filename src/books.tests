@@ -64,6 +64,29 @@ test "the supply reconciles after every step" (policy: Policy, steps: List<Step>
   }
 }
 
+test "a top-up counts as granted and a levy as dues, and only a newcomer gets the grant" {
+  running = Kind { ..owls, balances: [2, 9] }
+  topped_up = Books([running], Policy { one_off: 3, grant: 1, dues: 0, cap: 10 })
+  expect topped_up.balances(5) == [5, 10]
+  expect topped_up.ledger(5) == Ledger { opening: 11, granted: 4 }
+
+  var levied = Books([running], Policy { one_off: -3, grant: 1, dues: 0, cap: none })
+  expect levied.balances(5) == [0, 6]
+  levied.replace_family(Departure { kind: 0, family: 1, lane: 5 })
+  expect levied.balances(5) == [0, 1]
+  expect levied.ledger(5) == Ledger { opening: 11, granted: 1, dues: 5, departed: 6 }
+}
+
+test "a family that's over the cap keeps its tokens, and sits once it's below the cap" {
+  var books =
+    Books([Kind { ..owls, balances: [9, 6] }], Policy { one_off: 2, grant: 1, dues: 52, cap: 5 })
+  for week, expected in [[9, 6], [8, 5], [6, 5]] {
+    books.play_evening([first_goes_out])
+    expect books.balances(0) == expected
+    books.collect_dues(week)
+  }
+}
+
 fn audit(take books: Books) { _ = books.close_year() }
 
 test "the audit notices one stray token, or one unpaid evening" {

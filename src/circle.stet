@@ -36,6 +36,11 @@ pub data Kind {
 // A day that's listed twice counts once.
 pub fn Kind.free_days(self) -> Int { Weekday.all.count(day => @free_evenings.has(day)) }
 
+// A new circle has none until its first grants.
+pub fn Kind.tokens_today(self) -> Int {
+  if @balances is some(balances) { balances.sum(balance => Int(balance)) } else { 0 }
+}
+
 pub data Circle { kinds: List<Kind> }
   where not kinds.is_empty(), "a circle needs at least one kind of family",
     kinds.sum(kind => kind.families) <= max_families, "a circle can have at most 65,535 families",
@@ -75,6 +80,8 @@ pub fn parse(source: [u8]) -> Circle {
 pub fn Circle.is_running(self) -> Bool { @kinds.any(kind => kind.balances is not none) }
 
 pub fn Circle.families(self) -> Int { @kinds.sum(kind => kind.families) }
+
+pub fn Circle.tokens_today(self) -> Int { @kinds.sum(kind => kind.tokens_today()) }
 
 pub spec fn have_plenty_with(kinds: [Kind], tokens: Int) -> Bool {
   every kind in kinds { kind.plenty <= tokens }

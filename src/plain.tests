@@ -46,6 +46,24 @@ fn pick(entrants: [Entrant], count: Int) -> List<Int> {
 
 type Trial { kinds: List<Kind>, families: List<Family>, die: Die, outcome: Outcome }
 
+// Moves the one-off a token at a time.
+fn Trial.add_running_family(edit self, kind: Int, today: Int) {
+  policy = @outcome.policy
+  var tokens = today
+  @outcome.ledger.opening += today
+  while tokens - today < policy.one_off and tokens < (policy.cap else 65_535) {
+    tokens += 1
+    @outcome.ledger.granted += 1
+  }
+
+  while tokens - today > policy.one_off and tokens > 0 {
+    tokens -= 1
+    @outcome.ledger.dues += 1
+  }
+
+  @families.push(Family { kind, tokens })
+}
+
 fn Trial.play_evening(edit self, year: Int, day: Weekday) {
   var asking = List<Entrant>(), offering = List<Entrant>()
   for index, family in @families {
@@ -123,8 +141,12 @@ pub fn simulate_plainly(
   for number in 0..trials {
     var trial = Trial { kinds, families: [], die: Die(seed, number), outcome }
     for index, kind in kinds {
-      trial.families.grow_by(kind.families, Family { kind: index, tokens: policy.grant })
-      trial.outcome.ledger.granted += kind.families * policy.grant
+      if kind.balances is some(balances) {
+        for today in balances { trial.add_running_family(index, today) }
+      } else {
+        trial.families.grow_by(kind.families, Family { kind: index, tokens: policy.grant })
+        trial.outcome.ledger.granted += kind.families * policy.grant
+      }
     }
 
     for year in 0..years {

@@ -1,14 +1,58 @@
 // The rules that the organizer can choose.
-import ./circle { Tokens, weeks_per_year }
+import ./circle { Kind, Tokens, weeks_per_year }
+
+// It's a top-up if it's above 0, and a levy if it's below.
+pub type OneOff = i32 where -65_535 <= it <= 65_535
 
 pub data Policy {
-  grant: Tokens,  // What each family gets when it joins.
-  dues: Tokens,   // What each family pays in a year.
-  cap: Tokens?,   // A family with this many can't sit.
+  one_off: OneOff = 0,  // What each family of a running circle gets before the first evening.
+  grant: Tokens,        // What each family gets when it joins.
+  dues: Tokens,         // What each family pays in a year.
+  cap: Tokens?,         // A family with this many can't sit.
 } where grant <= (cap else Tokens.max_value())
 
 // With no cap, this is a limit that stops nobody, since no family sits once it has plenty.
 pub fn Policy.ceiling(self) -> Tokens { @cap else Tokens.max_value() }
+
+// What the claims mean by the balance that a family of a running circle begins with.
+pub spec fn Policy.opening(self, today: Int) -> Int {
+  if @one_off < 0 { return today - min(0 - @one_off, today) }
+  room = (@cap else 65_535) - today
+  if room > 0 { today + min(@one_off, room) } else { today }
+}
+
+pub fn Policy.after_one_off(self, today: Tokens) -> Tokens {
+  claim result == @opening(today)
+
+  // Only a levy takes a token away, and nothing lifts a balance above the cap.
+  claim result >= today + min(@one_off, 0), result <= today + max(@one_off, 0)
+  claim if result > today and @cap is some(limit) { result <= limit }
+
+  Tokens((Int(today) + @one_off).clamp(0, max(today, @ceiling())))
+}
+
+// These are the balances that a kind's families begin the first evening with.
+pub spec fn Policy.starts(self, kind: Kind) -> [Int] {
+  claim result.size == kind.families
+
+  if kind.balances is some(balances) { return balances.map(today => @opening(today)) }
+  range_list(0, kind.families).map(_ => Int(@grant))
+}
+
+pub fn Policy.first_balances(self, kind: Kind) -> List<Tokens> {
+  claim result.size == kind.families,
+    every family, balance in result { balance == @starts(kind)[family] }
+
+  balances = kind.balances else return List.filled(kind.families, @grant)
+  balances.map(today => @after_one_off(today))
+}
+
+// Returns the tokens that the circle begins the first evening with.
+pub fn Policy.first_supply(self, kinds: [Kind]) -> Int {
+  claim result == kinds.sum(kind => @starts(kind).sum())
+
+  kinds.sum(kind => @first_balances(kind).sum(balance => Int(balance)))
+}
 
 // The tie rule: the lowest dues come first, then the loosest cap, and then the lowest grant.
 pub spec fn Policy.is_simpler_than(self, other: Policy) -> Bool {
@@ -47,6 +91,18 @@ pub proof fn installments_add_up(policy: Policy) {
 
 pub fn cap_text(cap: Tokens?) -> Text {
   if cap is some(limit) { "{limit}" } else { "none" }
+}
+
+test "a top-up stops at the cap, a levy stops at nothing, and a cap takes no token" {
+  today: List<Tokens> = [0, 4, 17, 20, 21, 65_534]
+  capped = Policy { grant: 1, dues: 0, cap: 20 }
+  expect today.map(had => capped.after_one_off(had)) == today
+  expect today.map(had => Policy { ..capped, one_off: 5 }.after_one_off(had))
+    == [5, 9, 20, 20, 21, 65_534]
+  expect today.map(had => Policy { ..capped, one_off: 5, cap: none }.after_one_off(had))
+    == [5, 9, 22, 25, 26, 65_535]
+  expect today.map(had => Policy { ..capped, one_off: -5 }.after_one_off(had))
+    == [0, 0, 12, 15, 16, 65_529]
 }
 
 test "a year's installments add up to the dues" (dues: Tokens) {

@@ -101,7 +101,7 @@ fn Study.evenings_cells(self, rate: Rate, requests: Int, families: Int) -> List<
 
 // Compares the featured policy with those that differ from it in just one way.
 fn Study.one_change_at_a_time(self, featured: Policy) -> List<Text> {
-  Policy { grant, dues, cap } = featured
+  Policy { grant, dues, cap, .. } = featured
   by_grant = @summaries.filter(other => other.policy.dues == dues and other.policy.cap == cap)
   by_dues = @summaries.filter(other => other.policy.grant == grant and other.policy.cap == cap)
   by_cap = @summaries.filter(other => other.policy.grant == grant and other.policy.dues == dues)
@@ -121,7 +121,7 @@ fn Study.comparison(self, title: Str, summaries: [Summary], featured: Policy) ->
     ["", "Grant", "Dues", "Cap", "Tokens", "Out", "Success", "Hoarded", "No sitter", "Left out"],
   ]
   for compared in summaries {
-    Policy { grant, dues, cap } = compared.policy
+    Policy { grant, dues, cap, .. } = compared.policy
     marker = if compared.policy == featured { ">" } else { "" }
     var row: List<Text> = [marker, "{grant}", "{dues}", policy.cap_text(cap)]
     row.push(@per_family(compared.final_supply))

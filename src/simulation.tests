@@ -73,6 +73,54 @@ test "the totals match the plain version's, for any habits and policy" (
   expect_plain_outcomes(kinds, [policy], Experiment { years: 1, trials: 2, seed })
 }
 
+type Handful = Tokens where it <= 15
+type SmallOneOff = i32 where -15 <= it <= 15
+
+test "a running circle's totals match the plain version's" (
+  today: [Handful; 5],
+  one_off: SmallOneOff,
+  cap: Handful?,
+  seed: Int,
+) {
+  balances = today.map(balance => Tokens(balance))
+  kinds = [
+    Kind { ..owls, balances: copy balances[..3] },
+    Kind { ..larks, balances: copy balances[3..] },
+  ]
+  policy = Policy { one_off, grant: min(4, cap else 4), dues: 3, cap }
+  expect_plain_outcomes(kinds, [policy], Experiment { years: 1, trials: 2, seed })
+}
+
+test "a running circle's totals match the plain version's, at the ends of each range" {
+  kinds = [
+    Kind { ..owls, balances: [0, 65_535, 65_000], reserve: 65_000, plenty: 65_535 },
+    Kind { ..larks, balances: [1, 65_534] },
+  ]
+  policy = Policy {
+    one_off: each(i32(-65_535), -1, 1, 65_535),
+    grant: 0,
+    dues: 0,
+    cap: each(none, u16(0), 65_534),
+  }
+
+  expect_plain_outcomes(kinds, [policy], Experiment { years: 1, trials: 1, seed: 1 })
+}
+
+test "with every balance equal to the grant, every kind fares as in a new circle" (
+  grant: Handful,
+  dues: Handful,
+  room: Handful?,
+  seed: Int,
+) {
+  kinds: List<Kind> = [owls, larks]
+  running = kinds.map(kind => Kind { ..kind, balances: List.filled(kind.families, Tokens(grant)) })
+  policy = Policy { grant, dues, cap: room.map(more => Tokens(grant + more)) }
+  experiment = Experiment { years: 2, trials: 3, seed }
+  fresh = run(Circle { kinds }, [policy], experiment)[0]
+  resumed = run(Circle { kinds: running }, [policy], experiment)[0]
+  expect resumed.kinds == fresh.kinds and resumed.years == fresh.years
+}
+
 test "too few tokens mean hoarding, and too many mean no sitters" {
   kinds: List<Kind> = [Kind { ..owls, families: 6 }]
   policies = [0, 1, 4, 8, 9].map(grant => Policy { grant: u16(grant), dues: 0, cap: none })

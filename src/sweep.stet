@@ -15,7 +15,7 @@ import ./totals { Totals }
 
 // Returns whether a byte can hold every balance, and every count of families.
 pub fn fits(circle: Circle, policies: [Policy]) -> Bool {
-  diary.fits(circle) and policies.all(layout.fits)
+  not circle.is_running() and diary.fits(circle) and policies.all(layout.fits)
 }
 
 // A panel takes as long empty as full. By measurement, that's as long as simulation.stet takes for
