@@ -93,6 +93,27 @@ pub fn Circle.highest_plenty(self) -> Tokens {
   @kinds.map(kind => kind.plenty).max() else panic("a circle has a kind")
 }
 
+pub spec fn have_at_most(kinds: [Kind], tokens: Int) -> Bool {
+  every kind in kinds {
+    if kind.balances is some(balances) {
+      every balance in balances { balance <= tokens }
+    }
+  }
+}
+
+// Returns the most that any family has today, which is 0 in a new circle.
+pub fn Circle.highest_balance(self) -> Tokens {
+  claim have_at_most(@kinds, result)
+  claim result == 0 or not have_at_most(@kinds, result - 1)
+
+  var highest: Tokens = 0
+  for kind in @kinds {
+    if kind.balances?.max() is some(balance) { highest = max(highest, balance) }
+  }
+
+  highest
+}
+
 // Each family counts once. Of two in the middle, this is the higher.
 pub fn Circle.median_plenty(self) -> Tokens {
   plenties = @kinds.flat_map(kind => List.filled(kind.families, kind.plenty)).sorted()

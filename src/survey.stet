@@ -1,5 +1,5 @@
 // Summarizes every policy with as little work as it can, and gives the details of one on request.
-import ./circle { Circle, Tokens }
+import ./circle { Circle, Tokens, have_at_most }
 import ./outcome { Outcome, Summary }
 import ./policy { Policy }
 import ./simulation { Experiment }
@@ -16,7 +16,7 @@ pub type Survey {
     every summary in @summaries { sweep.is_summary(summary, @circle.kinds, @experiment) }
   }
 
-  // Otherwise, it has the rates of that policy's outcome, or of one that only lacks a high cap.
+  // Otherwise, it has the rates of that policy's outcome, or of one that only lacks an idle cap.
   claim every summary in @summaries {
     (@outcomes.is_empty()
         or any outcome in @outcomes { is_played_as(@circle, summary.policy, outcome.policy) })
@@ -26,14 +26,18 @@ pub type Survey {
   }
 
 spec fn is_played_as(circle: Circle, policy: Policy, played: Policy) -> Bool {
-  played.grant == policy.grant
+  played.one_off == policy.one_off
+    and played.grant == policy.grant
     and played.dues == policy.dues
-    and played.cap
-      == if policy.cap is some(cap) and any kind in circle.kinds { cap < kind.plenty } {
-        policy.cap
-      } else {
-        none
-      }
+    and played.cap == if has_cap_in_reach(circle, policy) { policy.cap } else { none }
+}
+
+// The cap could stop a sitter, or cut a top-up short.
+spec fn has_cap_in_reach(circle: Circle, policy: Policy) -> Bool {
+  policy.cap is some(cap)
+    and ((any kind in circle.kinds { cap < kind.plenty })
+      or (policy.one_off > 0
+        and (policy.one_off > cap or not have_at_most(circle.kinds, cap - policy.one_off))))
 }
 
 pub fn run(circle: Circle, policies: [Policy], experiment: Experiment) -> Survey {
@@ -77,24 +81,32 @@ fn merge(circle: Circle, policies: [Policy]) -> (List<Policy>, List<Size>) {
     }
 
   highest_plenty = circle.highest_plenty()
+  highest_balance = circle.highest_balance()
   var positions = Map<Policy, Size>(), played_as = List<Size>()
   for done, policy in policies {
     invariant every at, entry in positions.entry_list() { entry.value == at }
     invariant played_as.size == done,
       every index, at in played_as {
         at < positions.size
-          and positions.entry_list()[at].key == simplified(policies[index], highest_plenty)
+          and positions.entry_list()[at].key
+            == simplified(policies[index], highest_plenty, highest_balance)
       }
 
-    played_as.push(positions.get_or_insert(simplified(policy, highest_plenty), positions.size))
+    played = simplified(policy, highest_plenty, highest_balance)
+    played_as.push(positions.get_or_insert(played, positions.size))
   }
 
   (positions.keys(), played_as)
 }
 
-// Drops a cap that stops nobody, since no family sits once it has plenty.
-fn simplified(policy: Policy, highest_plenty: Tokens) -> Policy {
-  if policy.ceiling() >= highest_plenty { Policy { ..policy, cap: none } } else { policy }
+// Drops a cap that changes nothing. No family sits once it has plenty, but a top-up can go higher.
+fn simplified(policy: Policy, highest_plenty: Tokens, highest_balance: Tokens) -> Policy {
+  if policy.ceiling() < highest_plenty { return policy }
+  if policy.one_off > 0 and policy.ceiling() < Int(highest_balance) + policy.one_off {
+    return policy
+  }
+
+  Policy { ..policy, cap: none }
 }
 
 // Returns the outcome of the policy at this position. After a sweep, that means playing it again.
@@ -102,7 +114,7 @@ pub fn Survey.outcome(self, index: Size) -> Outcome {
   claim result.policy == @summaries[index].policy, result.has_rates_of(@summaries[index])
 
   policy = @summaries[index].policy
-  played = simplified(policy, @circle.highest_plenty())
+  played = simplified(policy, @circle.highest_plenty(), @circle.highest_balance())
   if @outcomes.first_where(other => other.policy == played) is some(outcome) {
     return Outcome { ..outcome, policy }
   }

@@ -38,6 +38,22 @@ test "caps on either side of the highest plenty have the plain version's outcome
   expect survey.summaries[1].kinds != survey.summaries[2].kinds
 }
 
+// The highest plenty is 9, and a top-up of 4 would take the richest family to 12.
+test "a cap that stops no sitter still limits a top-up" {
+  kinds: List<Kind> = [Kind { ..owls, balances: [1, 8, 3] }, Kind { ..larks, balances: [0, 5] }]
+  one_off = each(i32(-4), 0, 4)
+  caps: List<Tokens?> = [none, 12, 11, 9, 8]
+  policies = caps.map(cap => Policy { one_off, grant: 6, dues: 0, cap })
+  survey = run(Circle { kinds }, policies, Experiment { years: 1, trials: 3, seed: 1 })
+  for index, policy in policies {
+    expected = plain.simulate_plainly(kinds, policy, 1, 3, 1)
+    expect survey.summaries[index] == expected.summary()
+    expect survey.outcome(index) == expected
+  }
+
+  expect survey.outcomes.size == if one_off > 0 { 4 } else { 2 }
+}
+
 test "many policies have the same outcomes, whether or not they fit in bytes" {
   (plenty, highest_grant) = each((255, 255), (256, 255), (255, 256))
   circle = Circle { kinds: [owls, Kind { ..larks, plenty: u16(plenty) }] }
