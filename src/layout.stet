@@ -1,33 +1,76 @@
 // Gives each policy a lane of a panel, and holds their rules as a byte for each lane.
-import ./circle { Tokens, weeks_per_year }
+import ./circle { Kind, Tokens, weeks_per_year }
 import ./exchange { Block, Row, lanes, rows }
 import ./policy { Policy }
 import ./lanewise { Lane, lane_at }
 
 pub const panel_size = rows * lanes
 
-pub fn fits(policy: Policy) -> Bool { policy.grant <= u8.max_value() }
+// Returns whether a byte can hold the grant, and each balance before and after the one-off.
+pub fn fits(policy: Policy, highest_balance: Tokens) -> Bool {
+  max(policy.grant, max(highest_balance, policy.after_one_off(highest_balance))) <= u8.max_value()
+}
+
+pub spec fn opens_in_bytes(kinds: [Kind], policy: Policy) -> Bool {
+  every kind in kinds {
+    if kind.balances is some(balances) {
+      every today in balances { policy.opening(today) <= 255 }
+    }
+  }
+}
 
 // What one row of policies collects from each family.
 pub data Installment { row: Size, due: Row, highest: u8 }
   where highest > 0, every amount in due { amount <= highest }
 
 // One panel's policies. Those in a column have the same cap, which saves the hot loop a step for
-// each row. A lane with no policy never has a token.
-pub data Rules { grants: Block, caps: Row, dues_by_week: List<List<Installment>> }
+// each row. A lane with no policy is played too, but is never read.
+pub data Rules {
+  top_ups: Block,
+  levies: Block,
+  grants: Block,
+  caps: Row,
+  dues_by_week: List<List<Installment>>,
+}
 
 pub spec fn due_in(installments: [Installment], lane: Lane) -> Int {
   installments.sum(owed => if owed.row == lane.row { owed.due[lane.k] } else { 0 })
 }
 
-// The lane has this policy's grant, cap and dues, as far as a byte can hold them.
+// The lane has this policy's one-off, grant, cap and dues, as far as a byte can hold them.
 pub spec fn Rules.has_policy(self, policy: Policy, lane: Lane) -> Bool {
-  lane.of(@grants) == policy.grant
+  lane.of(@top_ups) == min(max(policy.one_off, 0), 255)
+    and lane.of(@levies) == min(max(0 - policy.one_off, 0), 255)
+    and lane.of(@grants) == policy.grant
     and @caps[lane.k] == min(policy.ceiling(), 255)
     and @dues_by_week.size == weeks_per_year
     and every week in 0..weeks_per_year {
       due_in(@dues_by_week[week], lane) == min(policy.dues_in_week(week), 255)
     }
+}
+
+// The lane has this policy, and a byte can hold each balance that the policy begins with.
+pub spec fn Rules.plays(self, kinds: [Kind], policy: Policy, lane: Lane) -> Bool {
+  @has_policy(policy, lane) and opens_in_bytes(kinds, policy)
+}
+
+// Returns what a family that has this many tokens today begins with, under each policy.
+pub inline fn Rules.after_one_off(self, today: u8) -> Block {
+  claim every lane: Lane {
+    every policy: Policy {
+      if @has_policy(policy, lane) { lane.of(result) == min(policy.opening(today), 255) }
+    }
+  }
+
+  var balances: Block = [[0; lanes]; rows]
+  for row in 0..rows {
+    for k in 0..lanes {
+      room = max(@caps[k], today) - today
+      balances[row][k] = today + min(@top_ups[row][k], room) - min(@levies[row][k], today)
+    }
+  }
+
+  balances
 }
 
 // `positions` has each policy's lane, counting through the rows of each panel in turn.
@@ -202,7 +245,7 @@ fn seat(policies: [Policy], positions: [Size], columns: Size) -> List<Policy?> {
   seated
 }
 
-// No balance is above 255, so a higher cap or due has the same effect as that.
+// No balance is above 255, so a higher cap, due or one-off has the same effect as that.
 fn as_byte(tokens: Tokens) -> u8 { u8(min(tokens, u8.max_value())) }
 
 fn rules_of(seats: [Policy?]) -> Rules {
@@ -214,13 +257,18 @@ fn rules_of(seats: [Policy?]) -> Rules {
   }
 
   var grants: Block = [[0; lanes]; rows], caps: Row = [0; lanes]
+  var top_ups: Block = [[0; lanes]; rows], levies: Block = [[0; lanes]; rows]
   for position, taken in seats {
     policy = taken else continue
+    top_ups[position / lanes][position % lanes] = as_byte(Tokens(max(policy.one_off, 0)))
+    levies[position / lanes][position % lanes] = as_byte(Tokens(max(-policy.one_off, 0)))
     grants[position / lanes][position % lanes] = u8(policy.grant)
     caps[position % lanes] = as_byte(policy.ceiling())
   }
 
   Rules {
+    top_ups,
+    levies,
     grants,
     caps,
     dues_by_week: List.filled_by(weeks_per_year, week => installments(seats, week)),

@@ -98,6 +98,14 @@ pub spec fn roster(kinds: [Kind]) -> [u8] {
   roster(kinds[..kinds.size - 1]) + repeated_byte(u8((kinds.size - 1) % 256), last.families)
 }
 
+// Lists the balance that each family begins the first evening with.
+pub spec fn first_balances(kinds: [Kind], policy: Policy) -> [Int] {
+  claim result.size == kinds.sum(kind => kind.families)
+
+  last = kinds.last() else return []
+  first_balances(kinds[..kinds.size - 1], policy) + policy.starts(last)
+}
+
 pub spec fn Account.after_evening(self, roster: [u8], lists: Lists, cap: Int) -> Account {
   evening = Evening.new(@balances, lists, cap)
   Account {
@@ -132,7 +140,7 @@ pub spec fn Account.after_departures(self, leavers: [u8], grant: Int) -> Account
 // Returns the account after these weeks.
 pub spec fn play(kinds: [Kind], policy: Policy, weeks: [Week]) -> Account {
   week = weeks.last() else return Account {
-    balances: roster(kinds).map(_ => Int(policy.grant)),
+    balances: first_balances(kinds, policy),
     outings: kinds.map(_ => 0),
     requests: 0,
   }
@@ -175,11 +183,19 @@ pub spec fn is_plenty(tokens: Int, weeks: [Week]) -> Bool {
   every week in weeks { none_sit_with(week.evenings, tokens) }
 }
 
-// A cap that nobody would sit at changes nothing.
+proof fn a_high_cap_changes_no_start(kinds: [Kind], policy: Policy) {
+  require policy.cuts_no_top_up(kinds)
+  claim first_balances(kinds, policy) == first_balances(kinds, Policy { ..policy, cap: none })
+
+  if not kinds.is_empty() { a_high_cap_changes_no_start(kinds[..kinds.size - 1], policy) }
+}
+
+// A cap that nobody would sit at, or be topped up past, changes nothing.
 pub proof fn a_high_cap_is_no_cap(kinds: [Kind], policy: Policy, weeks: [Week]) {
-  require is_plenty(policy.ceiling(), weeks)
+  require is_plenty(policy.ceiling(), weeks), policy.cuts_no_top_up(kinds)
   claim play(kinds, policy, weeks) == play(kinds, Policy { ..policy, cap: none }, weeks)
 
+  a_high_cap_changes_no_start(kinds, policy)
   if weeks.last() is some(week) {
     earlier = weeks[..weeks.size - 1]
     a_high_cap_is_no_cap(kinds, policy, earlier)

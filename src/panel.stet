@@ -18,7 +18,7 @@ const zeros: Block = [[0; lanes]; rows]
 pub type Panel {
   pub readonly outings: List<Counts>,  // For each kind.
   pub readonly requests: Counts = [0; panel_size],
-  pub readonly supply: Counts,  // The grants, less the dues and departures.
+  pub readonly supply: Counts,  // Today's tokens and the grants, less the dues and departures.
   kinds: List<u8>,              // Each family's kind.
   balances: List<Block>,
   asker_ranks: List<Block>,  // Scratch space.
@@ -63,7 +63,7 @@ pub spec fn Panel.has_played(self, kinds: [Kind], rules: Rules, weeks: [Week]) -
     and (@week_of_year > 0 or @recent_askers == 0)
     and every lane: Lane {
       every policy: Policy {
-        if rules.has_policy(policy, lane) { @account(lane) == model.play(kinds, policy, weeks) }
+        if rules.plays(kinds, policy, lane) { @account(lane) == model.play(kinds, policy, weeks) }
       }
     }
 }
@@ -81,7 +81,7 @@ pub spec fn Panel.has_counts(self, kinds: [Kind], rules: Rules, weeks: [Week]) -
   every lane: Lane {
     every policy: Policy {
       every measure: Measure {
-        if rules.has_policy(policy, lane) {
+        if rules.plays(kinds, policy, lane) {
           @get(measure, lane) == model.play(kinds, policy, weeks).get(measure)
         }
       }
@@ -106,22 +106,85 @@ pub fn Panel.new(kinds: [Kind], rules: Rules) -> Panel {
     family_kinds.grow_by(kind.families, u8(index))
   }
 
-  var supply: Counts = [0; panel_size]
-  for index, edit granted in supply {
-    granted = u32(family_kinds.size * rules.grants[index / lanes][index % lanes])
-  }
+  balances = first_balances(kinds, rules)
 
   // Growing a list would leave each smaller block in memory, while room that's unused costs none.
   var asker_ranks = List<Block>()
   asker_ranks.reserve(family_kinds.size)
   Panel {
     outings: List.filled(kinds.size, [u32(0); panel_size]),
-    supply,
-    balances: List.filled(family_kinds.size, rules.grants),
+    supply: supply_of(balances),
+    balances,
     asker_ranks,
     kinds: family_kinds,
     recent: Tally { outings: List.filled(kinds.size, zeros) },
   }
+}
+
+simd fn first_balances(kinds: [Kind], rules: Rules) -> List<Block> {
+  claim result.size == kinds.sum(kind => kind.families)
+  claim are_first_balances(result, kinds, rules)
+
+  var balances = List<Block>()
+  balances.reserve(kinds.sum(kind => kind.families))
+  for index, kind in kinds {
+    invariant balances.size == kinds[..index].sum(done => done.families)
+    invariant are_first_balances(balances, kinds[..index], rules)
+
+    if kind.balances is some(today) {
+      for had in today { balances.push(rules.after_one_off(u8(had))) }
+    } else {
+      balances.grow_by(kind.families, rules.grants)
+    }
+  }
+
+  balances
+}
+
+spec fn are_first_balances(balances: [Block], kinds: [Kind], rules: Rules) -> Bool {
+  every lane: Lane {
+    every policy: Policy {
+      if rules.plays(kinds, policy, lane) {
+        lane.in_each(balances) == model.first_balances(kinds, policy)
+      }
+    }
+  }
+}
+
+simd fn supply_of(balances: [Block]) -> Counts {
+  proved require balances.size <= u8.max_value()
+  claim every lane: Lane { result[lane.position()] == held(balances, lane) }
+
+  var supply: Counts = [0; panel_size]
+  for row in 0..rows {
+    invariant every lane: Lane {
+      lane.row >= row or supply[lane.position()] == held(balances, lane)
+    }
+
+    sums = held_in_row(balances, row)
+    for k in 0..lanes { supply[row * lanes + k] = sums[k] }
+  }
+
+  supply
+}
+
+inline fn held_in_row(balances: [Block], row: Size) -> [u16; lanes] {
+  require row < rows
+  proved require balances.size <= u8.max_value()
+  claim every k in 0..lanes { result[k] == held(balances, lane_at(row, k)) }
+
+  var sums = [u16(0); lanes]
+  for families, block in balances {
+    // The sums don't wrap, since there are at most 255 families.
+    invariant every k in 0..lanes {
+      sums[k] == held(balances[..families], lane_at(row, k)) <= 255 * families
+    }
+
+    balance = block[row]
+    for k in 0..lanes { sums[k] = sums[k] +% u16(balance[k]) }
+  }
+
+  sums
 }
 
 // Plays the weeks that are in the diary, which come after the `earlier` ones.
@@ -396,17 +459,7 @@ simd fn Panel.close_year(edit self) {
 
   @empty_tally()
   for row in 0..rows {
-    var sums = [u16(0); lanes]
-    for families, block in @balances {
-      // The sums don't wrap, since there are at most 255 families.
-      invariant every k in 0..lanes {
-        sums[k] == held(@balances[..families], lane_at(row, k)) <= 255 * families
-      }
-
-      balance = block[row]
-      for k in 0..lanes { sums[k] = sums[k] +% u16(balance[k]) }
-    }
-
+    sums = held_in_row(@balances, row)
     var stray: u32 = 0
     for k in 0..lanes { stray |= u32(sums[k]) ^ @supply[row * lanes + k] }
     if stray != 0 { panic("the token supply doesn't reconcile") }

@@ -31,6 +31,11 @@ pub fn Policy.after_one_off(self, today: Tokens) -> Tokens {
   Tokens((Int(today) + @one_off).clamp(0, max(today, @ceiling())))
 }
 
+// The cap has no say in the one-off.
+pub spec fn Policy.cuts_no_top_up(self, kinds: [Kind]) -> Bool {
+  @one_off <= 0 or circle.have_at_most(kinds, @ceiling() - @one_off)
+}
+
 // These are the balances that a kind's families begin the first evening with.
 pub spec fn Policy.starts(self, kind: Kind) -> [Int] {
   claim result.size == kind.families

@@ -15,7 +15,12 @@ import ./totals { Totals }
 
 // Returns whether a byte can hold every balance, and every count of families.
 pub fn fits(circle: Circle, policies: [Policy]) -> Bool {
-  not circle.is_running() and diary.fits(circle) and policies.all(layout.fits)
+  claim if result {
+    every policy in policies { layout.opens_in_bytes(circle.kinds, policy) }
+  }
+
+  highest_balance = circle.highest_balance()
+  diary.fits(circle) and policies.all(policy => layout.fits(policy, highest_balance))
 }
 
 // A panel takes as long empty as full. By measurement, that's as long as simulation.stet takes for
@@ -99,9 +104,9 @@ pub spec fn is_summary(summary: Summary, kinds: [Kind], experiment: Experiment) 
       == total(kinds, experiment, summary.policy, :supply, 0, experiment.trials)
 }
 
-// A cap of the highest plenty or more changes no total.
+// A cap of the highest plenty or more changes no total, unless it limits a top-up.
 pub proof fn a_high_cap_is_no_cap(kinds: [Kind], experiment: Experiment, policy: Policy) {
-  require circle.have_plenty_with(kinds, policy.ceiling())
+  require circle.have_plenty_with(kinds, policy.ceiling()), policy.cuts_no_top_up(kinds)
 
   spec uncapped = Policy { ..policy, cap: none }
   claim every measure: Measure {
@@ -161,7 +166,7 @@ spec fn Pass.is_total(
   to: Int,
 ) -> Bool {
   every policy: Policy {
-    if rules.has_policy(policy, lane) {
+    if rules.plays(@kinds, policy, lane) {
       count == total(@kinds, @experiment, policy, measure, from, to)
     }
   }

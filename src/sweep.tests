@@ -116,6 +116,63 @@ test "every policy in a full panel has the general simulation's totals" (seed: I
     == simulation.run(circle, policies, experiment).map(outcome => outcome.summary())
 }
 
+test "every policy of a running circle has the general simulation's totals" (
+  seed: Int,
+  is_rich: Bool,
+) {
+  var rng = random.new(seed)
+  most = if is_rich { 255 } else { 14 }
+  kinds = [owls, Kind { ..owls, name: "Larks", plenty: u16(most) }].map(kind => Kind {
+    ..kind,
+    balances: List.filled_by(3, _ => any_up_to(edit rng, most)),
+  })
+
+  circle = Circle { kinds }
+  drawn = List.filled_by(400, _ => {
+    grant = any_up_to(edit rng, most / 2)
+    cap: Tokens? = if rng.below(4) == 0 { none } else { grant + any_up_to(edit rng, most) }
+    one_off = i32(rng.between(-1, 1) * any_up_to(edit rng, most + most / 2))
+    Policy { one_off, grant, dues: any_up_to(edit rng, 20), cap }
+  })
+
+  policies = drawn.filter(policy => fits(circle, [policy]))
+  experiment = Experiment { years: 1, trials: 2, seed }
+  expect run(circle, policies, experiment)
+    == simulation.run(circle, policies, experiment).map(outcome => outcome.summary())
+}
+
+test "a running circle is swept just if each balance fits a byte, before and after the one-off" {
+  circle = Circle { kinds: [Kind { ..owls, balances: [0, 250, 7] }] }
+  uncapped = Policy { grant: 4, dues: 0, cap: none }
+  policies = [
+    Policy { ..uncapped, one_off: 5 },
+    Policy { ..uncapped, one_off: -65_535 },
+    Policy { ..uncapped, one_off: 65_535, cap: 255 },
+    Policy { ..uncapped, one_off: 256, cap: 8 },
+  ]
+  expect fits(circle, policies)
+  expect_plain_summaries(circle.kinds, policies, Experiment { years: 1, trials: 2, seed: 1 }, 1)
+
+  expect not fits(circle, [Policy { ..uncapped, one_off: 6 }])
+  expect not fits(circle, [Policy { ..uncapped, one_off: 6, cap: 256 }])
+  expect not fits(Circle { kinds: [Kind { ..owls, balances: [0, 256, 7] }] }, [policies[1]])
+}
+
+test "with every balance equal to the grant, a sweep has a new circle's totals" (
+  grant: u8,
+  seed: Int,
+) {
+  kind = Kind { ..owls, reserve: 100, plenty: 255 }
+  running = Kind { ..kind, balances: List.filled(kind.families, Tokens(grant)) }
+  policies = [
+    Policy { grant, dues: 0, cap: none },
+    Policy { grant, dues: 9, cap: Tokens(grant) + 2 },
+  ]
+  experiment = Experiment { years: 1, trials: 2, seed }
+  expect run(Circle { kinds: [running] }, policies, experiment)
+    == run(Circle { kinds: [kind] }, policies, experiment)
+}
+
 test "a sweep is chosen for many policies, and the busier the families the more it needs" {
   policies = List.filled_by(200, n => Policy { grant: u16(n), dues: 0, cap: none })
   quiet = Circle { kinds: [Kind { ..owls, wish_percent: 10, sit_percent: 30 }] }
