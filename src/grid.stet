@@ -1,7 +1,7 @@
-// The policies to compare, which are the combinations of some grants, dues and caps.
+// The policies to compare, which are the combinations of some one-offs, grants, dues and caps.
 import system
 import ./circle { Circle, Tokens }
-import ./policy { Policy }
+import ./policy { OneOff, Policy }
 
 // A list from the command line, such as "2,5-8,12". It's in rising order, with no repeats.
 pub type Amounts { tokens: List<Tokens> }
@@ -20,6 +20,12 @@ spec fn is_rising(amounts: [Tokens]) -> Bool {
 spec fn is_tightening(caps: [Tokens?]) -> Bool {
   every j in 0..caps.size {
     every i in 0..j { policy.is_looser(caps[i], caps[j]) }
+  }
+}
+
+spec fn is_growing(one_offs: [OneOff]) -> Bool {
+  every j in 0..one_offs.size {
+    every i in 0..j { policy.is_gentler(one_offs[i], one_offs[j]) }
   }
 }
 
@@ -72,41 +78,80 @@ pub Caps is FromText {
 
 const max_combinations = 1_000_000
 
-// The count includes combinations whose grant is above their cap.
-pub data TooLarge { combinations: Int }
+// The count includes combinations whose grant is above their cap. That of the four longest lists
+// doesn't fit in an Int.
+pub data TooLarge { combinations: i128, has_one_offs: Bool }
 
 pub TooLarge is Shown {
   fn text(self) -> LogLine {
-    count = system.unquoted_line(@combinations.with_commas())
+    count = system.unquoted_line(@combinations.text().with_commas())
     limit = system.unquoted_line(max_combinations.with_commas())
-    "the grants, dues and caps make {count} combinations, and the limit is {limit}"
+    lists: LogLine = if @has_one_offs {
+      "one-offs, grants, dues and caps"
+    } else {
+      "grants, dues and caps"
+    }
+
+    "the {lists} make {count} combinations, and the limit is {limit}"
+  }
+}
+
+pub data NotRunning {}
+
+pub NotRunning is Shown {
+  fn text(self) -> LogLine {
+    "--top-ups and --levies need a running circle, whose kinds have balances"
   }
 }
 
 // Returns every combination whose grant fits under its cap. A list that isn't given is scaled to
 // the families' habits. Ties go to the first policy, so the simplest come first.
-pub fn policies(circle: Circle, grants: Amounts?, dues: Amounts?, caps: Caps?) -> List<Policy> {
+pub fn policies(
+  circle: Circle,
+  grants: Amounts?,
+  dues: Amounts?,
+  caps: Caps?,
+  top_ups: Amounts? = none,
+  levies: Amounts? = none,
+) -> List<Policy> {
   claim if succeeds { policy.are_in_order(result) and result.size <= 1_000_000 }
 
   // Each list is the one that was given, or else a default that depends only on the circle. Every
   // combination whose grant fits is tried, and nothing else is.
+  spec one_off_list = one_offs(circle, top_ups, levies)
   spec grant_list = grants?.tokens else default_grants(circle.highest_plenty())
   spec dues_list = dues?.tokens else default_dues(circle.median_plenty())
   spec cap_list = caps?.caps else default_caps(circle.median_plenty(), circle.highest_plenty())
   claim if succeeds {
     every one: Policy {
-      result.has(one) == is_among(one, grant_list, dues_list, cap_list)
+      result.has(one)
+        == (one_off_list.has(one.one_off) and is_among(one, grant_list, dues_list, cap_list))
     }
   }
 
-  claim fails == (grant_list.size * dues_list.size * cap_list.size > 1_000_000)
+  spec is_misplaced = not circle.is_running() and (top_ups is not none or levies is not none)
+  spec count = one_off_list.size * grant_list.size * dues_list.size * cap_list.size
+  claim if is_misplaced {
+    fails NotRunning
+  } else if count > 1_000_000 {
+    fails TooLarge
+  } else {
+    succeeds
+  }
+
+  // A new circle never has a one-off.
+  claim if succeeds and not circle.is_running() {
+    every one in result { one.one_off == 0 }
+  }
 
   // Without a list of grants, a good one up to 100 can't be missed. Each that's within some kind's
-  // plenty is tried with all the dues and caps that any other is, if it fits under the cap.
+  // plenty is tried with all the one-offs, dues and caps that any other is, if it fits under the
+  // cap.
   claim if succeeds and grants is none {
     every tried in result {
       every one: Policy {
-        if one.dues == tried.dues
+        if one.one_off == tried.one_off
+            and one.dues == tried.dues
             and one.cap == tried.cap
             and 1 <= one.grant <= 100
             and any kind in circle.kinds { one.grant <= kind.plenty } {
@@ -116,50 +161,89 @@ pub fn policies(circle: Circle, grants: Amounts?, dues: Amounts?, caps: Caps?) -
     }
   }
 
+  if not circle.is_running() and (top_ups is not none or levies is not none) { fail NotRunning {} }
+
   typical = circle.median_plenty()
   highest = circle.highest_plenty()
+  all_one_offs = one_offs(circle, top_ups, levies)
   all_grants = grants?.tokens else default_grants(highest)
   all_dues = dues?.tokens else default_dues(typical)
   all_caps = caps?.caps else default_caps(typical, highest)
 
-  combinations = all_grants.size * all_dues.size * all_caps.size
-  if combinations > max_combinations { fail TooLarge { combinations } }
-  combine(all_grants, all_dues, all_caps)
+  combinations = i128(all_one_offs.size) * all_grants.size * all_dues.size * all_caps.size
+  if combinations > max_combinations {
+    fail TooLarge { combinations, has_one_offs: circle.is_running() }
+  }
+
+  combine(all_one_offs, all_grants, all_dues, all_caps)
 }
 
 spec fn is_among(one: Policy, grants: [Tokens], dues: [Tokens], caps: [Tokens?]) -> Bool {
   grants.has(one.grant) and dues.has(one.dues) and caps.has(one.cap)
 }
 
-fn combine(grants: [Tokens], dues: [Tokens], caps: [Tokens?]) -> List<Policy> {
-  proved require is_rising(grants), is_rising(dues), is_tightening(caps)
+fn combine(one_offs: [OneOff], grants: [Tokens], dues: [Tokens], caps: [Tokens?]) -> List<Policy> {
+  proved require is_growing(one_offs), is_rising(grants), is_rising(dues), is_tightening(caps)
 
   // A grid that's too large is never built, even to be refused.
-  proved require grants.size * dues.size * caps.size <= 1_000_000
-  claim policy.are_in_order(result), result.size <= grants.size * dues.size * caps.size
+  spec count = one_offs.size * grants.size * dues.size * caps.size
+  proved require count <= 1_000_000
+  claim policy.are_in_order(result), result.size <= count
 
   // Each combination whose grant fits is tried, and nothing else is.
-  claim every one: Policy { result.has(one) == is_among(one, grants, dues, caps) }
+  claim every one: Policy {
+    result.has(one) == (one_offs.has(one.one_off) and is_among(one, grants, dues, caps))
+  }
+
+  var combinations = List<Policy>()
+  for done, one_off in one_offs {
+    invariant combinations.size <= done * grants.size * dues.size * caps.size
+    invariant policy.are_in_order(combinations)
+    invariant every one: Policy {
+      combinations.has(one)
+        == (one_offs[..done].has(one.one_off) and is_among(one, grants, dues, caps))
+    }
+
+    combinations.append(combine_with(one_off, grants, dues, caps))
+  }
+
+  combinations
+}
+
+fn combine_with(
+  one_off: OneOff,
+  grants: [Tokens],
+  dues: [Tokens],
+  caps: [Tokens?],
+) -> List<Policy> {
+  proved require is_rising(grants), is_rising(dues), is_tightening(caps)
+  claim policy.are_in_order(result), result.size <= grants.size * dues.size * caps.size
+  claim every one: Policy {
+    result.has(one) == (one.one_off == one_off and is_among(one, grants, dues, caps))
+  }
 
   var combinations = List<Policy>()
   for d, yearly in dues {
     invariant combinations.size <= d * caps.size * grants.size
     invariant every one: Policy {
-      combinations.has(one) == is_among(one, grants, dues[..d], caps)
+      combinations.has(one) == (one.one_off == one_off and is_among(one, grants, dues[..d], caps))
     }
 
     spec lower_dues = combinations
     for c, cap in caps {
       invariant combinations.size <= lower_dues.size + c * grants.size
       invariant every one: Policy {
-        combinations.has(one) == (lower_dues.has(one) or is_among(one, grants, [yearly], caps[..c]))
+        combinations.has(one)
+          == (lower_dues.has(one)
+            or (one.one_off == one_off and is_among(one, grants, [yearly], caps[..c])))
       }
 
       spec looser_caps = combinations
       for g, grant in grants {
         invariant every one: Policy {
           combinations.has(one)
-            == (looser_caps.has(one) or is_among(one, grants[..g], [yearly], [cap]))
+            == (looser_caps.has(one)
+              or (one.one_off == one_off and is_among(one, grants[..g], [yearly], [cap])))
         }
 
         invariant every made in combinations {
@@ -170,13 +254,87 @@ fn combine(grants: [Tokens], dues: [Tokens], caps: [Tokens?]) -> List<Policy> {
         }
 
         if cap is some(limit) and grant > limit { continue }
-        combinations.push(Policy { grant, dues: yearly, cap })
+        combinations.push(Policy { one_off, grant, dues: yearly, cap })
       }
     }
   }
 
   combinations
 }
+
+// The two options make one list, in the order of a tie.
+fn one_offs(circle: Circle, top_ups: Amounts?, levies: Amounts?) -> List<OneOff> {
+  claim is_growing(result)
+  claim every one_off: OneOff {
+    result.has(one_off)
+      == if top_ups is not none or levies is not none {
+        is_listed(one_off, top_ups) or is_listed(0 - one_off, levies)
+      } else {
+        one_off == 0
+          or (circle.is_running()
+            and is_default_one_off(
+              one_off,
+              circle.families(),
+              circle.tokens_today(),
+              circle.median_plenty(),
+            ))
+      }
+  }
+
+  if top_ups is none and levies is none {
+    if not circle.is_running() { return [0] }
+    return default_one_offs(circle.families(), circle.tokens_today(), circle.median_plenty())
+  }
+
+  var found = Set<OneOff>()
+  for amount in top_ups?.tokens else [] { _ = found.add(amount) }
+  for amount in levies?.tokens else [] { _ = found.add(-i32(amount)) }
+  found.keys().sorted_by(one_off => (one_off.abs(), -one_off))
+}
+
+spec fn is_listed(amount: Int, list: Amounts?) -> Bool {
+  list is some(given) and any listed in given.tokens { listed == amount }
+}
+
+// It's a multiple of a twentieth of the median plenty, and leaves the average from 0 to that
+// median.
+spec fn is_default_one_off(one_off: Int, families: Int, tokens: Int, median: Int) -> Bool {
+  median >= 1
+    and max(one_off, 0 - one_off) % ((median + 19) / 20) == 0
+    and 0 - tokens <= one_off * families <= median * families - tokens
+}
+
+fn default_one_offs(families: Int, tokens: Int, typical_plenty: Int) -> List<OneOff> {
+  require typical_plenty >= 1
+  claim is_growing(result)
+  claim every one_off: OneOff {
+    result.has(one_off)
+      == (one_off == 0 or is_default_one_off(one_off, families, tokens, typical_plenty))
+  }
+
+  // Comparing whole supplies keeps the average exact.
+  most = typical_plenty * families
+  step = default_step(typical_plenty)
+  var found: List<OneOff> = [0]
+  for size in 1..Int(Tokens.max_value()) + 1 {
+    invariant is_growing(found)
+    invariant every one_off: OneOff {
+      found.has(one_off)
+        == (one_off == 0
+          or (0 - size < one_off < size
+            and is_default_one_off(one_off, families, tokens, typical_plenty)))
+    }
+
+    if size % step != 0 { continue }
+    if 0 <= tokens + size * families <= most { found.push(OneOff(size)) }
+    if 0 <= tokens - size * families <= most { found.push(OneOff(-size)) }
+  }
+
+  found
+}
+
+// The default dues and one-offs are multiples of this.
+fn default_step(typical_plenty: Int) -> Int { typical_plenty.ceil_div(20) }
 
 // From 100, grants rise by a tenth each time, which keeps them few at any scale, but can step over
 // the best one. With the highest plenty or more, nobody would sit.
@@ -199,7 +357,7 @@ fn default_dues(typical_plenty: Int) -> List<Tokens> {
   require typical_plenty >= 1
   claim is_rising(result)
 
-  [0, 1, 2, 4].map(steps => Tokens(steps * typical_plenty.ceil_div(20)))
+  [0, 1, 2, 4].map(steps => Tokens(steps * default_step(typical_plenty)))
 }
 
 // A cap of the highest plenty or more would stop nobody.

@@ -135,3 +135,40 @@ test "every combination of the given and the default lists is tried, whichever a
     if gives_caps { Caps.read("200,7") } else { none },
   )
 }
+
+fn running_with(plenty: Tokens, balances: [Tokens]) -> Circle {
+  Circle {
+    kinds: [
+      Kind { ..circle_with(plenty).kinds[0], families: balances.size, balances: copy balances },
+    ],
+  }
+}
+
+test "top-ups and levies make one list, with the smallest first and 0 once" {
+  circle = running_with(20, [3, 4])
+  expect one_offs(circle, Amounts.read("0,2,65535"), Amounts.read("0-2,65535"))
+    == [0, -1, 2, -2, 65_535, -65_535]
+  expect one_offs(circle, Amounts.read("5"), none) == [5]
+  expect one_offs(circle, none, Amounts.read("5")) == [-5]
+  expect one_offs(circle, none, Amounts.read("0")) == [0]
+}
+
+test "the default one-offs leave the exact average from 0 to the median plenty" {
+  expect one_offs(running_with(4, [1, 1]), none, none) == [0, 1, -1, 2, 3]
+  expect one_offs(running_with(4, [1, 2]), none, none) == [0, 1, -1, 2]
+  expect one_offs(running_with(4, [0, 1]), none, none) == [0, 1, 2, 3]
+  expect one_offs(running_with(2, [9, 10]), none, none) == [0, -8, -9]
+  expect one_offs(running_with(1, [65_535]), none, none) == [0, -65_534, -65_535]
+  expect one_offs(running_with(21, [17, 18]), none, none)
+    == [0, 2, -2, -4, -6, -8, -10, -12, -14, -16]
+  expect one_offs(circle_with(4), none, none) == [0]
+}
+
+test "each one-off is tried with every grant, dues and cap" {
+  circle = running_with(9, [3, 4])
+  (grants, caps) = (Amounts.read("4,2"), Caps.read("2,none"))
+  others = policies(circle_with(9), grants, none, caps)
+  in_order: List<OneOff> = [1, -1, 30]
+  expect policies(circle, grants, none, caps, Amounts.read("30,1"), Amounts.read("1"))
+    == in_order.flat_map(one_off => others.map(other => Policy { ..other, one_off }))
+}

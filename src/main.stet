@@ -11,8 +11,11 @@ import ./verdict
 // Finds how many tokens keep a babysitting circle willing both to sit and to go out.
 // A LIST looks like 2,5-8,12. One that's left out is scaled to the families' reserves.
 data Options {
-  file: cli.FileOrDash,  // the circle's families, in JSON, or - for standard input
-  grants: grid.Amounts?,  // the starting grants to try
+  file: cli.FileOrDash,    // the circle's families, in JSON, or - for standard input
+  top_ups: grid.Amounts?,  // for a running circle, the one-off gifts to each family to try
+  levies: grid.Amounts?,   // for a running circle, the one-off levies on each family to try
+  // the starting grants to try, which in a running circle go only to newcomers
+  grants: grid.Amounts?,
   dues: grid.Amounts?,  // the yearly dues to try
   caps: grid.Caps?,  // the balance caps to try, which may include none
   min_success: Percent = 70,  // the percentage of its wishes that every kind must get
@@ -24,6 +27,8 @@ data Options {
 
 Options is cli.Cli {
   file as "CIRCLE"
+  top_ups as "--top-ups LIST"
+  levies as "--levies LIST"
   grants as "--grants LIST"
   dues as "--dues LIST"
   caps as "--caps LIST"
@@ -46,7 +51,7 @@ fn main() -> u8 {
         and surveyed_experiment.trials == asked.trials
         and surveyed_experiment.seed == asked.seed
         and grid.policies(
-          surveyed_circle, asked.grants, asked.dues, asked.caps,
+          surveyed_circle, asked.grants, asked.dues, asked.caps, asked.top_ups, asked.levies,
         ) returned surveyed_policies
     }
   }
@@ -70,7 +75,9 @@ fn main() -> u8 {
 
   options = cli.read<Options>("sitters") catch e { return cli.report(e) }
   described = read_circle(options.file) catch e { return io.report(exit_bad_input, "sitters: {e}") }
-  policies = grid.policies(described, options.grants, options.dues, options.caps) catch e {
+  policies = grid.policies(
+    described, options.grants, options.dues, options.caps, options.top_ups, options.levies,
+  ) catch e {
     return io.report(exit_bad_input, "sitters: {e}")
   }
 

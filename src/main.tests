@@ -13,6 +13,12 @@ const pair = `
      "wish_percent": 0, "sit_percent": 100, "reserve": 59, "plenty": 60}]}
   `
 
+fn running_pair(goer: Int, sitter: Int) -> Text {
+  pair
+    .replace(`59, "plenty": 60}`, "99, \"plenty\": 100, \"balances\": [{sitter}]}")
+    .replace(`"plenty": 1}`, "\"plenty\": 1, \"balances\": [{goer}]}")
+}
+
 fn with_tool(scene: fn()) {
   scenarios.run(
     main,
@@ -284,6 +290,34 @@ test "the largest lists are refused at once, and default lists count too" with s
   })
 }
 
+test "one-offs multiply the count, even past what an Int can hold" with scenarios {
+  with_tool(() => {
+    limit = "combinations, and the limit is 1,000,000"
+    expect run_command(
+      "- --grants 1-100 --dues 0-99 --caps none --top-ups 0-50 --levies 0-50 --years 1 --trials 1",
+      input: running_pair(3, 2),
+    ) == refusal("the one-offs, grants, dues and caps make 1,010,000 {limit}")
+
+    // The default one-offs are 0, and the top-ups from 5 to 95.
+    expect run_command("- --grants 0-50000 --dues 0 --caps none", input: running_pair(3, 2))
+      == refusal("the one-offs, grants, dues and caps make 1,000,020 {limit}")
+    all = "0-65535"
+    expect run_command(
+      "- --grants {all} --dues {all} --caps none,{all} --top-ups {all} --levies {all}",
+      input: running_pair(3, 2),
+    ) == refusal("the one-offs, grants, dues and caps make 36,893,769,618,100,846,592 {limit}")
+  })
+}
+
+test "a new circle can't have a top-up or a levy" with scenarios {
+  with_tool(() => {
+    for option in ["--top-ups 3", "--levies 3", "--top-ups 0", "--levies 0"] {
+      expect run_command("maple.json {option}")
+        == refusal("--top-ups and --levies need a running circle, whose kinds have balances")
+    }
+  })
+}
+
 test "a negative minimum is refused with the range of a percentage" with scenarios {
   with_tool(() => {
     expect run_command("pair.json --min-success -1")
@@ -293,7 +327,16 @@ test "a negative minimum is refused with the range of a percentage" with scenari
 
 // The options are read before the circle, so only an allowed one gets as far as the missing file.
 test "each limit that a refusal names is allowed for that option" with scenarios {
-  option = each("--grants", "--dues", "--caps", "--min-success", "--years", "--trials")
+  option = each(
+    "--top-ups",
+    "--levies",
+    "--grants",
+    "--dues",
+    "--caps",
+    "--min-success",
+    "--years",
+    "--trials",
+  )
   value = each(-1, 1_000_001)
   with_tool(() => {
     refused = run_command("x.json {option}={value}").stderr

@@ -59,11 +59,19 @@ pub fn Policy.first_supply(self, kinds: [Kind]) -> Int {
   kinds.sum(kind => @first_balances(kind).sum(balance => Int(balance)))
 }
 
-// The tie rule: the lowest dues come first, then the loosest cap, and then the lowest grant.
+// The tie rule: the smallest one-off comes first, then the lowest dues, then the loosest cap, and
+// then the lowest grant.
 pub spec fn Policy.is_simpler_than(self, other: Policy) -> Bool {
+  if @one_off != other.one_off { return is_gentler(@one_off, other.one_off) }
   if @dues != other.dues { return @dues < other.dues }
   if @cap != other.cap { return is_looser(@cap, other.cap) }
   @grant < other.grant
+}
+
+// A top-up comes before a levy of the same size.
+pub spec fn is_gentler(one_off: Int, other: Int) -> Bool {
+  (size, other_size) = (max(one_off, 0 - one_off), max(other, 0 - other))
+  size < other_size or (size == other_size and one_off > other)
 }
 
 pub spec fn is_looser(cap: Tokens?, other: Tokens?) -> Bool {
