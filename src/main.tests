@@ -347,3 +347,144 @@ test "each limit that a refusal names is allowed for that option" with scenarios
     }
   })
 }
+
+// A cap of 20 cuts a top-up of 30 short, and leaves the sitter no room to earn.
+test "a top-up stops at the cap" with scenarios {
+  with_tool(() => {
+    ran = run_command(
+      "- --grants 1 --dues 0 --caps none,20 --top-ups 0,10,30 --years 1 --trials 1 --min-success 50 --all",
+      input: running_pair(3, 2),
+    )
+    expect ran == CommandResult {
+      stdout: """
+        2 families over 1 year: 6 policies, with 1 trial each (seed 1).
+
+        Recommended: a top-up of 30 now, a newcomer's grant of 1 token, no dues and no cap.
+        A family enjoys 16.5 evenings out a year, which is 63.4% of its wishes.
+        This gives every kind of family 50% of its wishes or more.
+        The circle holds 5 tokens today, and would start with 65.
+
+        How each kind fares, in evenings per family per year
+        Kind    Families  Wished  Sits   Out  Success  Hoarded  No sitter  Worst trial
+        Goer           1    52.0   0.0  33.0    63.4%    36.5%       0.0%        63.4%
+        Sitter         1     0.0  33.0   0.0   100.0%     0.0%       0.0%       100.0%
+
+        Year by year, with the tokens per family at each year's end
+        Year  Tokens  Success
+           1    32.5    63.4%
+        Over all trials: 5 opening + 60 granted - 0 in dues - 0 departed = 65 held.
+
+        Every policy
+           One-off  Grant  Dues   Cap  Tokens   Out  Success  Hoarded  No sitter  Left out
+                 0      1     0  none     2.5   1.5     5.7%    94.2%       0.0%  Goer
+                 0      1     0    20     2.5   1.5     5.7%    94.2%       0.0%  Goer
+               +10      1     0  none    12.5   6.5    25.0%    75.0%       0.0%  Goer
+               +10      1     0    20    12.5   4.0    15.3%     0.0%      84.6%  Goer
+        >      +30      1     0  none    32.5  16.5    63.4%    36.5%       0.0%
+               +30      1     0    20    20.0   0.0     0.0%     0.0%     100.0%  Goer
+
+        """,
+    }
+  })
+}
+
+// Dues bring the sitter below the cap in the 12th week. Neither family has room for a top-up.
+test "a family that's over the cap keeps its tokens, and no one-off wins a tie" with scenarios {
+  with_tool(() => {
+    ran = run_command(
+      "- --grants 1 --dues 26 --caps 25 --top-ups 0,5 --levies 35 --years 1 --trials 1",
+      input: running_pair(60, 30),
+    )
+    expect ran == CommandResult {
+      exit_code: 1,
+      stdout: """
+        2 families over 1 year: 3 policies, with 1 trial each (seed 1).
+
+        No recommendation: none of these policies gives every kind of family 70% of its wishes.
+        The closest is no top-up or levy, a newcomer's grant of 1 token, dues of 26 a year and a cap of 25.
+        A family enjoys 10.0 evenings out a year, which is 38.4% of its wishes.
+        The circle holds 90 tokens today, and would start with 90.
+
+        How each kind fares, in evenings per family per year
+        Kind    Families  Wished  Sits   Out  Success  Hoarded  No sitter  Worst trial
+        Goer           1    52.0   0.0  20.0    38.4%     0.0%      61.5%        38.4%  left out
+        Sitter         1     0.0  20.0   0.0   100.0%     0.0%       0.0%       100.0%
+
+        Year by year, with the tokens per family at each year's end
+        Year  Tokens  Success
+           1    19.0    38.4%
+        Over all trials: 90 opening + 0 granted - 52 in dues - 0 departed = 38 held.
+
+        Other one-offs
+           One-off  Grant  Dues  Cap  Tokens   Out  Success  Hoarded  No sitter  Left out
+               -35      1    26   25     0.0   8.5    32.6%    67.3%       0.0%  Goer
+        >        0      1    26   25    19.0  10.0    38.4%     0.0%      61.5%  Goer
+                +5      1    26   25    19.0  10.0    38.4%     0.0%      61.5%  Goer
+
+        """,
+    }
+  })
+}
+
+test "a tie goes to the smallest one-off, and to a top-up before a levy" with scenarios {
+  with_tool(() => {
+    away = `
+      {"name": "Away", "families": 2, "free_evenings": [],
+       "wish_percent": 0, "sit_percent": 0, "reserve": 0, "plenty": 1, "balances": [65534, 0]}
+      `
+    ran = run_command(
+      "- --grants 1,2 --dues 0 --caps none --top-ups 2,3 --levies 2,4 --years 1 --trials 1",
+      input: running_pair(60, 1).replace("]}]}", "]}," + away + "]}"),
+    )
+    expect ran == CommandResult {
+      stdout: """
+        4 families over 1 year: 8 policies, with 1 trial each (seed 1).
+
+        Recommended: a top-up of 2 now, a newcomer's grant of 1 token, no dues and no cap.
+        A family enjoys 13.0 evenings out a year, which is 100.0% of its wishes.
+        This gives every kind of family 70% of its wishes or more.
+        The circle holds 65,595 tokens today, and would start with 65,602.
+
+        How each kind fares, in evenings per family per year
+        Kind    Families  Wished  Sits   Out  Success  Hoarded  No sitter  Worst trial
+        Goer           1    52.0   0.0  52.0   100.0%     0.0%       0.0%       100.0%
+        Sitter         1     0.0  52.0   0.0   100.0%     0.0%       0.0%       100.0%
+        Away           2     0.0   0.0   0.0   100.0%     0.0%       0.0%       100.0%
+
+        Year by year, with the tokens per family at each year's end
+        Year   Tokens  Success
+           1  16400.5   100.0%
+        Over all trials: 65,595 opening + 7 granted - 0 in dues - 0 departed = 65,602 held.
+
+        Other one-offs
+           One-off  Grant  Dues   Cap   Tokens   Out  Success  Hoarded  No sitter  Left out
+                -4      1     0  none  16396.5  13.0   100.0%     0.0%       0.0%
+                -2      1     0  none  16397.5  13.0   100.0%     0.0%       0.0%
+        >       +2      1     0  none  16400.5  13.0   100.0%     0.0%       0.0%
+                +3      1     0  none  16401.3  13.0   100.0%     0.0%       0.0%
+
+        Other grants
+           One-off  Grant  Dues   Cap   Tokens   Out  Success  Hoarded  No sitter  Left out
+        >       +2      1     0  none  16400.5  13.0   100.0%     0.0%       0.0%
+                +2      2     0  none  16400.5  13.0   100.0%     0.0%       0.0%
+
+        """,
+    }
+  })
+}
+
+test "a levy takes no more than a family has, and the closest policy breaks a tie the same way"
+    with scenarios {
+  with_tool(() => {
+    options = "--grants 1 --dues 0 --caps none --years 1 --trials 2"
+    ran = run_command("- {options} --levies 1000,2000", input: running_pair(1, 0))
+    expect ran.exit_code == 1
+    expect ran.stdout.contains("The closest is a levy of 1,000 now, a newcomer's grant of 1 token,")
+    expect ran.stdout.contains("The circle holds 1 token today, and would start with 0.\n")
+    expect ran.stdout.contains("2 opening + 0 granted - 2 in dues - 0 departed = 0 held.\n")
+
+    // With one row, there's no table of one-offs.
+    expect run_command("- {options} --levies 1", input: running_pair(1, 0)).stdout
+      .ends_with("held.\n")
+  })
+}

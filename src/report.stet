@@ -2,7 +2,7 @@
 import unicode { Align }
 import ./circle { Circle, Percent }
 import ./outcome { Outcome, Rate, Summary }
-import ./policy { Policy }
+import ./policy { OneOff, Policy }
 import ./simulation { Experiment }
 import ./verdict
 
@@ -50,15 +50,20 @@ fn Study.conclusion(self, featured: Outcome, is_recommended: Bool) -> Text {
   success = success_text(rate)
   enjoyed = "A family enjoys {outings} evenings out a year, which is {success} of its wishes.\n"
   goal = "every kind of family {@minimum}% of its wishes"
-  if is_recommended {
-    "Recommended: {describe(featured.policy)}.\n{enjoyed}This gives {goal} or more.\n"
+  advice = if is_recommended {
+    "Recommended: {@describe(featured.policy)}.\n{enjoyed}This gives {goal} or more.\n"
   } else {
     "No recommendation: none of these policies gives {goal}.\n"
-      + "The closest is {describe(featured.policy)}.\n{enjoyed}"
+      + "The closest is {@describe(featured.policy)}.\n{enjoyed}"
   }
+
+  if not @circle.is_running() { return advice }
+  today = @circle.tokens_today().with_noun("token", "tokens")
+  start = featured.policy.first_supply(@circle.kinds).with_commas()
+  "{advice}The circle holds {today} today, and would start with {start}.\n"
 }
 
-fn describe(policy: Policy) -> Text {
+fn Study.describe(self, policy: Policy) -> Text {
   grant = Int(policy.grant).with_noun("token", "tokens")
   dues = if policy.dues == 0 {
     "no dues"
@@ -67,7 +72,18 @@ fn describe(policy: Policy) -> Text {
   }
 
   cap = if policy.cap is some(limit) { "a cap of {Int(limit).with_commas()}" } else { "no cap" }
-  "a grant of {grant}, {dues} and {cap}"
+  terms = "grant of {grant}, {dues} and {cap}"
+  if @circle.is_running() {
+    "{describe_one_off(policy.one_off)}, a newcomer's {terms}"
+  } else {
+    "a {terms}"
+  }
+}
+
+fn describe_one_off(one_off: OneOff) -> Text {
+  if one_off == 0 { return "no top-up or levy" }
+  size = Int(one_off).abs().with_commas()
+  if one_off > 0 { "a top-up of {size} now" } else { "a levy of {size} now" }
 }
 
 fn Study.kinds_section(self, featured: Outcome) -> Text {
@@ -99,38 +115,61 @@ fn Study.evenings_cells(self, rate: Rate, requests: Int, families: Int) -> List<
   ]
 }
 
+// A policy's parts, in the order of their tables.
+table Part | title: Str {
+  one_off  | "Other one-offs"
+  grant    | "Other grants"
+  dues     | "Other dues"
+  cap      | "Other caps"
+}
+
+fn Part.is_only_change(self, featured: Policy, other: Policy) -> Bool {
+  (self == :one_off or other.one_off == featured.one_off)
+    and (self == :grant or other.grant == featured.grant)
+    and (self == :dues or other.dues == featured.dues)
+    and (self == :cap or other.cap == featured.cap)
+}
+
 // Compares the featured policy with those that differ from it in just one way.
 fn Study.one_change_at_a_time(self, featured: Policy) -> List<Text> {
-  Policy { grant, dues, cap, .. } = featured
-  by_grant = @summaries.filter(other => other.policy.dues == dues and other.policy.cap == cap)
-  by_dues = @summaries.filter(other => other.policy.grant == grant and other.policy.cap == cap)
-  by_cap = @summaries.filter(other => other.policy.grant == grant and other.policy.dues == dues)
-
   var sections = List<Text>()
-  if by_grant.size > 1 {
-    sections.push(@comparison("Other grants", by_grant, featured))
+  for part in Part.all {
+    others = @summaries.filter(other => part.is_only_change(featured, other.policy))
+    if others.size > 1 { sections.push(@comparison(part.title, others, featured)) }
   }
 
-  if by_dues.size > 1 { sections.push(@comparison("Other dues", by_dues, featured)) }
-  if by_cap.size > 1 { sections.push(@comparison("Other caps", by_cap, featured)) }
   sections
 }
 
 fn Study.comparison(self, title: Str, summaries: [Summary], featured: Policy) -> Text {
-  var rows: List<List<Text>> = [
-    ["", "Grant", "Dues", "Cap", "Tokens", "Out", "Success", "Hoarded", "No sitter", "Left out"],
+  is_running = @circle.is_running()
+  var headings: List<Text> = [
+    "", "Grant", "Dues", "Cap", "Tokens", "Out", "Success", "Hoarded", "No sitter", "Left out",
   ]
-  for compared in summaries {
-    Policy { grant, dues, cap, .. } = compared.policy
+  if is_running { headings.insert(1, "One-off") }
+  alignments = List.filled(headings.size - 1, Align.right)
+
+  // The sort is stable, so the policies of each one-off stay in the order of a tie.
+  var order = List.filled_by(summaries.size, index => index)
+  order.sort_by_int(index => summaries[index].policy.one_off)
+
+  var rows: List<List<Text>> = [headings]
+  for index in order {
+    compared = summaries[index]
+    Policy { one_off, grant, dues, cap } = compared.policy
     marker = if compared.policy == featured { ">" } else { "" }
     var row: List<Text> = [marker, "{grant}", "{dues}", policy.cap_text(cap)]
+    if is_running {
+      row.insert(1, if one_off > 0 { "+{one_off}" } else { "{one_off}" })
+    }
+
     row.push(@per_family(compared.final_supply))
     row.append(@evenings_cells(compared.rate(), compared.requests, @circle.families()))
     if @left_out(compared) is some(names) { row.push(names) }
     rows.push(row)
   }
 
-  "{title}\n" + unicode.format_table(rows, List.filled(9, Align.right))
+  "{title}\n" + unicode.format_table(rows, alignments)
 }
 
 // Names the kinds that miss the minimum, if any do.
@@ -154,10 +193,12 @@ fn Study.supply_section(self, featured: Outcome) -> Text {
 
   ledger = featured.ledger
   held = featured.final_supply()
+  opening = if @circle.is_running() { "{ledger.opening.with_commas()} opening + " } else { "" }
   "Year by year, with the tokens per family at each year's end\n"
     + unicode.format_table(rows, List.filled(3, Align.right))
-    + "Over all trials: {ledger.granted.with_commas()} granted - {ledger.dues.with_commas()} in dues"
-    + " - {ledger.departed.with_commas()} departed = {held.with_commas()} held.\n"
+    + "Over all trials: {opening}{ledger.granted.with_commas()} granted"
+    + " - {ledger.dues.with_commas()} in dues - {ledger.departed.with_commas()} departed"
+    + " = {held.with_commas()} held.\n"
 }
 
 fn Study.per_year(self, total: Int, families: Int) -> Text {
