@@ -2,6 +2,7 @@
 import server/scenarios { CommandResult, run_command }
 
 const maple_street: Str = embed "../examples/maple-street.json"
+const seized_up: Str = embed "../examples/seized-up.json"
 
 // This circle leaves nothing to chance, so its reports can be worked out by hand. Every Friday the
 // goer asks if it has a token, and the sitter sits unless it has 60.
@@ -486,5 +487,240 @@ test "a levy takes no more than a family has, and the closest policy breaks a ti
     // With one row, there's no table of one-offs.
     expect run_command("- {options} --levies 1", input: running_pair(1, 0)).stdout
       .ends_with("held.\n")
+  })
+}
+
+test "a circle that has seized up is rescued by a default top-up" with scenarios {
+  with_tool(() => {
+    ran = run_command("- --years 1 --trials 2", input: seized_up)
+    expect ran == CommandResult {
+      stdout: """
+        42 families over 1 year: 7,200 policies, with 2 trials each (seed 1).
+
+        Recommended: a top-up of 6 now, a newcomer's grant of 16 tokens, no dues and no cap.
+        A family enjoys 24.6 evenings out a year, which is 85.6% of its wishes.
+        This gives every kind of family 70% of its wishes or more.
+        The circle holds 111 tokens today, and would start with 363.
+
+        How each kind fares, in evenings per family per year
+        Kind            Families  Wished  Sits   Out  Success  Hoarded  No sitter  Worst trial
+        Regulars              16    30.8  26.3  27.7    89.9%     3.4%       6.7%        89.3%
+        Weekenders            10    37.8  27.1  32.0    84.6%     9.5%       5.8%        83.4%
+        Homebodies             8    10.8  24.7   9.8    90.1%     0.6%       9.2%        88.6%
+        Shift workers          4    30.9  19.3  24.3    78.5%    13.4%       8.1%        76.6%
+        Single parents         4    31.3  16.4  23.6    75.6%    20.4%       4.0%        73.3%
+
+        Year by year, with the tokens per family at each year's end
+        Year  Tokens  Success
+           1    10.0    85.6%
+        Over all trials: 222 opening + 744 granted - 0 in dues - 128 departed = 838 held.
+
+        Other one-offs
+           One-off  Grant  Dues   Cap  Tokens   Out  Success  Hoarded  No sitter  Left out
+                -2     16     0  none     3.6   8.5    29.4%    70.5%       0.0%  every kind
+                -1     16     0  none     4.2  10.7    37.3%    62.6%       0.1%  every kind
+                 0     16     0  none     5.0  13.4    46.8%    52.8%       0.4%  Regulars, Weekenders, Shift workers, Single parents
+                +1     16     0  none     5.8  16.2    56.5%    42.9%       0.6%  Regulars, Weekenders, Shift workers, Single parents
+                +2     16     0  none     6.7  19.0    66.0%    33.0%       1.0%  Regulars, Weekenders, Shift workers, Single parents
+                +3     16     0  none     7.5  21.2    73.8%    24.5%       1.7%  Shift workers, Single parents
+                +4     16     0  none     8.3  22.8    79.4%    17.7%       2.9%  Single parents
+                +5     16     0  none     9.1  23.8    82.9%    12.7%       4.3%
+        >       +6     16     0  none    10.0  24.6    85.6%     7.9%       6.5%
+                +7     16     0  none    10.8  24.4    85.1%     5.4%       9.5%
+                +8     16     0  none    11.7  23.8    83.0%     3.1%      13.9%
+                +9     16     0  none    12.5  23.0    80.0%     1.2%      18.7%
+               +10     16     0  none    13.3  21.5    74.8%     0.2%      24.9%  Homebodies
+               +11     16     0  none    14.1  19.6    68.3%     0.0%      31.6%  Weekenders, Homebodies, Shift workers, Single parents
+               +12     16     0  none    14.9  17.3    60.1%     0.0%      39.9%  every kind
+               +13     16     0  none    15.8  14.8    51.4%     0.0%      48.6%  every kind
+               +14     16     0  none    16.6  11.6    40.5%     0.0%      59.4%  every kind
+               +15     16     0  none    17.5   8.6    30.0%     0.0%      70.0%  every kind
+               +16     16     0  none    18.3   6.2    21.4%     0.0%      78.5%  every kind
+               +17     16     0  none    19.2   4.4    15.3%     0.0%      84.7%  every kind
+
+        Other grants
+           One-off  Grant  Dues   Cap  Tokens   Out  Success  Hoarded  No sitter  Left out
+                +6      1     0  none     7.5  23.4    81.4%    15.1%       3.4%  Single parents
+                +6      2     0  none     7.7  23.6    82.2%    14.2%       3.6%  Single parents
+                +6      3     0  none     7.9  23.8    82.9%    13.2%       3.9%  Single parents
+                +6      4     0  none     8.0  24.0    83.4%    12.6%       3.9%  Single parents
+                +6      5     0  none     8.2  24.1    83.9%    11.7%       4.3%  Single parents
+                +6      6     0  none     8.4  24.2    84.2%    11.5%       4.3%
+                +6      7     0  none     8.5  24.3    84.5%    11.0%       4.5%
+                +6      8     0  none     8.7  24.3    84.8%    10.5%       4.6%
+                +6      9     0  none     8.8  24.3    84.8%    10.3%       4.9%
+                +6     10     0  none     9.0  24.4    85.1%     9.8%       5.1%
+                +6     11     0  none     9.2  24.5    85.3%     9.5%       5.1%
+                +6     12     0  none     9.3  24.5    85.4%     9.2%       5.3%
+                +6     13     0  none     9.5  24.5    85.5%     8.9%       5.5%
+                +6     14     0  none     9.7  24.5    85.5%     8.6%       5.9%
+                +6     15     0  none     9.8  24.5    85.5%     8.2%       6.3%
+        >       +6     16     0  none    10.0  24.6    85.6%     7.9%       6.5%
+                +6     17     0  none    10.1  24.6    85.6%     7.6%       6.8%
+                +6     18     0  none    10.3  24.5    85.4%     7.4%       7.2%
+                +6     19     0  none    10.5  24.5    85.4%     7.1%       7.5%
+                +6     20     0  none    10.6  24.5    85.5%     6.8%       7.6%
+                +6     21     0  none    10.8  24.6    85.6%     6.7%       7.7%
+                +6     22     0  none    10.9  24.5    85.5%     6.6%       7.9%
+                +6     23     0  none    11.1  24.5    85.3%     6.7%       7.9%
+                +6     24     0  none    11.3  24.5    85.3%     6.8%       7.9%
+                +6     25     0  none    11.4  24.5    85.3%     6.7%       8.0%
+                +6     26     0  none    11.6  24.5    85.2%     6.6%       8.2%
+                +6     27     0  none    11.8  24.4    85.1%     6.5%       8.4%
+                +6     28     0  none    11.9  24.4    85.0%     6.2%       8.8%
+                +6     29     0  none    12.1  24.4    84.8%     6.2%       8.9%
+                +6     30     0  none    12.2  24.3    84.8%     6.1%       9.0%
+
+        Other dues
+           One-off  Grant  Dues   Cap  Tokens   Out  Success  Hoarded  No sitter  Left out
+        >       +6     16     0  none    10.0  24.6    85.6%     7.9%       6.5%
+                +6     16     1  none     9.0  24.6    85.6%     7.9%       6.5%
+                +6     16     2  none     8.1  24.3    84.8%     9.9%       5.3%
+                +6     16     4  none     6.3  22.8    79.3%    17.3%       3.3%  Shift workers, Single parents
+
+        Other caps
+           One-off  Grant  Dues   Cap  Tokens   Out  Success  Hoarded  No sitter  Left out
+        >       +6     16     0  none    10.0  24.6    85.6%     7.9%       6.5%
+                +6     16     0    25    10.0  24.5    85.5%     7.8%       6.7%
+                +6     16     0    20     9.9  24.4    84.8%     6.0%       9.1%
+
+        """,
+    }
+  })
+}
+
+// Gives the example's kinds these lists of balances, in order.
+fn maple_street_with(lists: [Str]) -> Text {
+  parts = maple_street.split_text(`"stays_years"`)
+  var source = "{parts[0]}"
+  for index, list in lists {
+    source.add("\"balances\": {list}, \"stays_years\"{parts[index + 1]}")
+  }
+
+  source
+}
+
+test "a flooded circle gets a levy, and --all runs from the largest levy up" with scenarios {
+  with_tool(() => {
+    flooded = maple_street_with([
+      "[15, 10, 13, 19, 4, 32, 19, 23, 19, 24, 18, 24, 24, 23, 17, 27]",
+      "[14, 15, 15, 19, 8, 18, 15, 9, 19, 18]",
+      "[31, 22, 26, 24, 44, 22, 36, 10]",
+      "[13, 17, 11, 5]",
+      "[14, 18, 14, 14]",
+    ])
+    ran = run_command(
+      "- --grants 9,10 --dues 0,1 --caps none,15,30 --top-ups 0,5 --levies 0,6-9 --years 2 --trials 3 --all",
+      input: flooded,
+    )
+    expect ran == CommandResult {
+      stdout: """
+        42 families over 2 years: 72 policies, with 3 trials each (seed 1).
+
+        Recommended: a levy of 7 now, a newcomer's grant of 9 tokens, no dues and no cap.
+        A family enjoys 23.1 evenings out a year, which is 79.0% of its wishes.
+        This gives every kind of family 70% of its wishes or more.
+        The circle holds 782 tokens today, and would start with 493.
+
+        How each kind fares, in evenings per family per year
+        Kind            Families  Wished  Sits   Out  Success  Hoarded  No sitter  Worst trial
+        Regulars              16    31.8  25.4  26.1    82.2%     1.0%      16.8%        79.2%
+        Weekenders            10    38.3  28.5  30.4    79.3%     6.5%      14.2%        78.2%
+        Homebodies             8    10.8  13.7   8.8    82.1%     0.8%      17.1%        80.6%
+        Shift workers          4    30.7  21.5  21.5    70.1%     9.9%      20.0%        68.9%
+        Single parents         4    31.7  20.9  22.7    71.6%    16.4%      12.0%        68.7%
+
+        Year by year, with the tokens per family at each year's end
+        Year  Tokens  Success
+           1    11.7    80.3%
+           2    11.4    77.7%
+        Over all trials: 2,346 opening + 486 granted - 867 in dues - 534 departed = 1,431 held.
+
+        Every policy
+           One-off  Grant  Dues   Cap  Tokens   Out  Success  Hoarded  No sitter  Left out
+                -9      9     0  none    10.2  23.5    80.3%    10.7%       8.9%  Shift workers, Single parents
+                -9     10     0  none    10.5  23.6    80.5%     9.8%       9.7%  Shift workers, Single parents
+                -9      9     0    30    10.2  23.5    80.3%    10.7%       8.9%  Shift workers, Single parents
+                -9     10     0    30    10.5  23.6    80.5%     9.8%       9.7%  Shift workers, Single parents
+                -9      9     0    15     9.9  22.6    77.2%     5.0%      17.7%  Shift workers
+                -9     10     0    15    10.2  22.4    76.6%     4.5%      18.9%  Shift workers
+                -9      9     1  none     8.4  23.3    79.5%    13.2%       7.2%  Shift workers, Single parents
+                -9     10     1  none     8.8  23.3    79.8%    12.3%       7.9%  Shift workers, Single parents
+                -9      9     1    30     8.4  23.3    79.5%    13.2%       7.2%  Shift workers, Single parents
+                -9     10     1    30     8.8  23.3    79.8%    12.3%       7.9%  Shift workers, Single parents
+                -9      9     1    15     8.1  22.9    78.3%     6.7%      14.9%  Shift workers
+                -9     10     1    15     8.5  22.9    78.2%     6.0%      15.7%  Shift workers
+                -8      9     0  none    10.8  23.5    80.3%     7.9%      11.7%  Shift workers
+                -8     10     0  none    11.1  23.5    80.3%     7.2%      12.5%  Shift workers
+                -8      9     0    30    10.8  23.5    80.3%     7.9%      11.7%  Shift workers
+                -8     10     0    30    11.1  23.5    80.3%     7.2%      12.5%  Shift workers
+                -8      9     0    15    10.4  21.7    74.2%     2.7%      23.0%  Shift workers
+                -8     10     0    15    10.7  21.4    73.2%     2.5%      24.2%  Shift workers
+                -8      9     1  none     9.0  23.4    80.0%    10.0%       9.9%  Shift workers, Single parents
+                -8     10     1  none     9.4  23.5    80.3%     9.1%      10.5%  Shift workers, Single parents
+                -8      9     1    30     9.0  23.4    80.0%    10.0%       9.9%  Shift workers, Single parents
+                -8     10     1    30     9.4  23.5    80.3%     9.1%      10.5%  Shift workers, Single parents
+                -8      9     1    15     8.6  22.4    76.5%     3.9%      19.5%  Shift workers
+                -8     10     1    15     9.0  22.1    75.6%     3.5%      20.8%  Shift workers
+        >       -7      9     0  none    11.4  23.1    79.0%     5.2%      15.8%
+                -7     10     0  none    11.7  22.9    78.4%     4.8%      16.8%  Shift workers
+                -7      9     0    30    11.4  23.1    79.0%     5.2%      15.8%
+                -7     10     0    30    11.7  22.9    78.4%     4.8%      16.8%  Shift workers
+                -7      9     0    15    11.0  20.2    69.1%     1.6%      29.3%  Homebodies, Shift workers, Single parents
+                -7     10     0    15    11.4  19.8    67.7%     1.4%      30.9%  every kind
+                -7      9     1  none     9.6  23.3    79.6%     6.9%      13.5%  Shift workers
+                -7     10     1  none    10.0  23.2    79.5%     6.1%      14.4%  Shift workers
+                -7      9     1    30     9.6  23.3    79.6%     6.9%      13.5%  Shift workers
+                -7     10     1    30    10.0  23.2    79.5%     6.1%      14.4%  Shift workers
+                -7      9     1    15     9.3  21.1    72.0%     2.2%      25.7%  Shift workers
+                -7     10     1    15     9.6  20.7    70.7%     1.9%      27.3%  Homebodies, Shift workers, Single parents
+                -6      9     0  none    12.0  22.4    76.7%     3.4%      19.9%  Shift workers
+                -6     10     0  none    12.3  22.3    76.1%     2.9%      20.9%  Shift workers
+                -6      9     0    30    12.0  22.4    76.7%     3.4%      19.9%  Shift workers
+                -6     10     0    30    12.3  22.3    76.1%     2.9%      20.9%  Shift workers
+                -6      9     0    15    11.6  18.3    62.5%     0.7%      36.7%  every kind
+                -6     10     0    15    11.9  17.8    60.8%     0.6%      38.5%  every kind
+                -6      9     1  none    10.2  22.8    77.9%     4.4%      17.6%  Shift workers
+                -6     10     1  none    10.5  22.6    77.2%     4.0%      18.8%  Shift workers
+                -6      9     1    30    10.2  22.8    77.9%     4.4%      17.6%  Shift workers
+                -6     10     1    30    10.5  22.6    77.2%     4.0%      18.8%  Shift workers
+                -6      9     1    15     9.8  19.4    66.4%     1.2%      32.4%  every kind
+                -6     10     1    15    10.2  19.0    64.8%     1.1%      34.0%  every kind
+                 0      9     0  none    15.7  11.1    37.8%     0.0%      62.1%  every kind
+                 0     10     0  none    16.1  10.3    35.3%     0.0%      64.6%  every kind
+                 0      9     0    30    15.7  11.1    37.8%     0.0%      62.1%  every kind
+                 0     10     0    30    16.1  10.3    35.3%     0.0%      64.6%  every kind
+                 0      9     0    15    15.4   3.6    12.2%     0.0%      87.8%  every kind
+                 0     10     0    15    15.8   3.0    10.3%     0.0%      89.7%  every kind
+                 0      9     1  none    13.9  12.5    42.7%     0.0%      57.2%  every kind
+                 0     10     1  none    14.3  11.9    40.6%     0.0%      59.3%  every kind
+                 0      9     1    30    13.9  12.5    42.7%     0.0%      57.2%  every kind
+                 0     10     1    30    14.3  11.9    40.6%     0.0%      59.3%  every kind
+                 0      9     1    15    13.6   5.0    17.1%     0.0%      82.8%  every kind
+                 0     10     1    15    14.0   4.4    15.0%     0.0%      85.0%  every kind
+                +5      9     0  none    19.0   3.5    11.8%     0.0%      88.1%  every kind
+                +5     10     0  none    19.3   3.1    10.7%     0.0%      89.2%  every kind
+                +5      9     0    30    18.6   3.5    11.9%     0.0%      88.0%  every kind
+                +5     10     0    30    19.0   3.2    10.7%     0.0%      89.2%  every kind
+                +5      9     0    15    16.1   2.2     7.5%     0.0%      92.5%  every kind
+                +5     10     0    15    16.4   1.8     6.1%     0.0%      93.8%  every kind
+                +5      9     1  none    17.2   4.3    14.6%     0.0%      85.4%  every kind
+                +5     10     1  none    17.6   3.8    13.1%     0.0%      86.9%  every kind
+                +5      9     1    30    16.8   4.4    14.9%     0.0%      85.0%  every kind
+                +5     10     1    30    17.2   3.9    13.4%     0.0%      86.6%  every kind
+                +5      9     1    15    14.3   3.1    10.5%     0.0%      89.5%  every kind
+                +5     10     1    15    14.7   2.6     8.9%     0.0%      91.1%  every kind
+
+        """,
+    }
+  })
+}
+
+test "a running circle with a list that's missing or too short is refused" with scenarios {
+  with_tool(() => {
+    expect run_command("-", input: seized_up.replace(",\n      \"balances\": [0, 3, 2, 1]", ""))
+      == refusal(`"kinds[3]": balances must be given for every kind, or for none`)
+    expect run_command("-", input: seized_up.replace("[0, 3, 2, 1]", "[0, 3, 2]"))
+      == refusal(`"kinds[3]": balances must have one number for each family`)
   })
 }
