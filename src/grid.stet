@@ -268,7 +268,8 @@ fn one_offs(circle: Circle, top_ups: Amounts?, levies: Amounts?) -> List<OneOff>
   claim every one_off: OneOff {
     result.has(one_off)
       == if top_ups is not none or levies is not none {
-        is_listed(one_off, top_ups) or is_listed(0 - one_off, levies)
+        is_listed(one_off, top_ups?.tokens else [])
+          or is_listed(0 - one_off, levies?.tokens else [])
       } else {
         one_off == 0
           or (circle.is_running()
@@ -286,14 +287,35 @@ fn one_offs(circle: Circle, top_ups: Amounts?, levies: Amounts?) -> List<OneOff>
     return default_one_offs(circle.families(), circle.tokens_today(), circle.median_plenty())
   }
 
+  merge_one_offs(top_ups?.tokens else [], levies?.tokens else [])
+}
+
+fn merge_one_offs(top_ups: [Tokens], levies: [Tokens]) -> List<OneOff> {
+  claim is_growing(result)
+  claim every one_off: OneOff {
+    result.has(one_off) == (is_listed(one_off, top_ups) or is_listed(0 - one_off, levies))
+  }
+
   var found = Set<OneOff>()
-  for amount in top_ups?.tokens else [] { _ = found.add(amount) }
-  for amount in levies?.tokens else [] { _ = found.add(-i32(amount)) }
+  for done, amount in top_ups {
+    invariant every one_off: OneOff { found.has(one_off) == is_listed(one_off, top_ups[..done]) }
+
+    _ = found.add(amount)
+  }
+
+  for done, amount in levies {
+    invariant every one_off: OneOff {
+      found.has(one_off) == (is_listed(one_off, top_ups) or is_listed(0 - one_off, levies[..done]))
+    }
+
+    _ = found.add(-i32(amount))
+  }
+
   found.keys().sorted_by(one_off => (one_off.abs(), -one_off))
 }
 
-spec fn is_listed(amount: Int, list: Amounts?) -> Bool {
-  list is some(given) and any listed in given.tokens { listed == amount }
+spec fn is_listed(amount: Int, list: [Tokens]) -> Bool {
+  0 <= amount <= 65_535 and list.has(Tokens(amount))
 }
 
 // It's a multiple of a twentieth of the median plenty, and leaves the average from 0 to that

@@ -64,13 +64,30 @@ pub inline fn Rules.after_one_off(self, today: u8) -> Block {
 
   var balances: Block = [[0; lanes]; rows]
   for row in 0..rows {
-    for k in 0..lanes {
-      room = max(@caps[k], today) - today
-      balances[row][k] = today + min(@top_ups[row][k], room) - min(@levies[row][k], today)
+    invariant every lane: Lane {
+      lane.row >= row
+        or lane.of(balances) == opening_byte(
+          today,
+          @top_ups[lane.row][lane.k],
+          @levies[lane.row][lane.k],
+          @caps[lane.k],
+        )
     }
+
+    var balance: Row = [0; lanes]
+    for k in 0..lanes {
+      balance[k] = opening_byte(today, @top_ups[row][k], @levies[row][k], @caps[k])
+    }
+
+    balances[row] = balance
   }
 
   balances
+}
+
+inline fn opening_byte(today: u8, top_up: u8, levy: u8, cap: u8) -> u8 {
+  room = max(cap, today) - today
+  today + min(top_up, room) - min(levy, today)
 }
 
 // `positions` has each policy's lane, counting through the rows of each panel in turn.

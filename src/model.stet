@@ -210,6 +210,43 @@ pub proof fn a_high_cap_is_no_cap(kinds: [Kind], policy: Policy, weeks: [Week]) 
   }
 }
 
+// Each of these kinds has the new circle's number of families, and they all have this balance.
+pub spec fn all_hold(running: [Kind], fresh: [Kind], tokens: Int) -> Bool {
+  running.size == fresh.size and every index, kind in running {
+    kind.families == fresh[index].families
+      and fresh[index].balances is none
+      and kind.balances is some(balances)
+      and every balance in balances { balance == tokens }
+  }
+}
+
+// With every balance equal to the grant, and no one-off, the same luck gives a new circle's
+// account.
+pub proof fn a_circle_at_its_grant_is_as_new(
+  running: [Kind],
+  fresh: [Kind],
+  policy: Policy,
+  weeks: [Week],
+) {
+  require all_hold(running, fresh, policy.grant), policy.one_off == 0
+  claim play(running, policy, weeks) == play(fresh, policy, weeks)
+
+  starts_as_new(running, fresh, policy)
+  if not weeks.is_empty() {
+    a_circle_at_its_grant_is_as_new(running, fresh, policy, weeks[..weeks.size - 1])
+  }
+}
+
+proof fn starts_as_new(running: [Kind], fresh: [Kind], policy: Policy) {
+  require all_hold(running, fresh, policy.grant), policy.one_off == 0
+  claim roster(running) == roster(fresh)
+  claim first_balances(running, policy) == first_balances(fresh, policy)
+
+  if not running.is_empty() {
+    starts_as_new(running[..running.size - 1], fresh[..fresh.size - 1], policy)
+  }
+}
+
 // The numbers that a policy is judged on, and that the report compares.
 pub spec type Measure = outings(kind: Size) | requests | supply
 

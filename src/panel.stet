@@ -132,7 +132,19 @@ simd fn first_balances(kinds: [Kind], rules: Rules) -> List<Block> {
     invariant are_first_balances(balances, kinds[..index], rules)
 
     if kind.balances is some(today) {
-      for had in today { balances.push(rules.after_one_off(u8(had))) }
+      spec earlier = balances
+      for done, had in today {
+        invariant balances.size == earlier.size + done
+        invariant every lane: Lane {
+          every policy: Policy {
+            if rules.plays(kinds[..index + 1], policy, lane) {
+              lane.in_each(balances) == lane.in_each(earlier) + policy.starts(kind)[..done]
+            }
+          }
+        }
+
+        balances.push(rules.after_one_off(u8(had)))
+      }
     } else {
       balances.grow_by(kind.families, rules.grants)
     }
