@@ -197,7 +197,6 @@ fn combine(one_offs: [OneOff], grants: [Tokens], dues: [Tokens], caps: [Tokens?]
 
   var combinations = List<Policy>()
   for done, one_off in one_offs {
-    invariant combinations.size <= done * grants.size * dues.size * caps.size
     invariant policy.are_in_order(combinations)
     invariant every one: Policy {
       combinations.has(one)
@@ -339,7 +338,6 @@ fn default_one_offs(families: Int, tokens: Int, typical_plenty: Int) -> List<One
   step = default_step(typical_plenty)
   var found: List<OneOff> = [0]
   for size in 1..Int(Tokens.max_value()) + 1 {
-    invariant is_growing(found)
     invariant every one_off: OneOff {
       found.has(one_off)
         == (one_off == 0

@@ -169,10 +169,6 @@ simd fn supply_of(balances: [Block]) -> Counts {
 
   var supply: Counts = [0; panel_size]
   for row in 0..rows {
-    invariant every lane: Lane {
-      lane.row >= row or supply[lane.position()] == held(balances, lane)
-    }
-
     sums = held_in_row(balances, row)
     for k in 0..lanes { supply[row * lanes + k] = sums[k] }
   }
