@@ -54,3 +54,25 @@ expect_text 'which is 25.0% of its wishes'
 expect_text '26,000,000 granted - 0 in dues - 0 departed = 26,000,000 held'
 run --grants 0-65535 --dues 0 --years 1 --trials 1
 expect_text 'Recommended: a grant of 52 tokens, no dues and no cap.'
+
+# Prints a kind as above, whose families each have the seventh number of tokens today.
+running_kind() {
+  kind "$1" "$2" "$3" "$4" "$5" "$6" | sed 's/}$//'
+  printf ', "balances": [%s]}' "$(yes "$7" | head -n "$2" | paste -s -d , -)"
+}
+
+# The most families, and the largest one-offs. The top-up fills everyone, and the levy takes all.
+echo "{\"kinds\": [$(running_kind Goers 32768 100 0 0 1 65535),
+  $(running_kind Sitters 32767 0 100 65534 65535 0)]}" > circle.json
+run --top-ups 65535 --grants 1 --dues 0 --years 1 --trials 33
+expect_text 'The circle holds 2,147,450,880 tokens today, and would start with 4,294,836,225.'
+expect_text '70,865,879,040 opening + 70,863,716,385 granted - 0 in dues - 0 departed'
+run --levies 65535 --grants 1 --dues 0 --years 1 --trials 1
+expect_text '2,147,450,880 opening + 0 granted - 2,147,450,880 in dues - 0 departed = 0 held'
+
+# Every one-off. The goer has 3 tokens, and needs 52.
+echo "{\"kinds\": [$(running_kind Goer 1 100 0 0 1 3),
+  $(running_kind Sitter 1 0 100 65534 65535 0)]}" > circle.json
+run --top-ups 0-65535 --levies 0-65535 --grants 1 --dues 0 --years 1 --trials 1
+expect_text '131,071 policies'
+expect_text 'Recommended: a top-up of 49 now,'

@@ -41,6 +41,11 @@ expect_text out 'Recommended: a grant of 52 tokens, no dues and no cap.'
 cksum < out > checksum
 expect_text checksum '3349631932 10879'
 
+# This is README.md's second rescue. The first is in slow/rescue.sh.
+expect_exit 0 "$PROGRAM" "$examples/seized-up.json" --top-ups 0,5-10 --levies 1 --grants 10
+expect_text out "Recommended: a top-up of 7 now, a newcomer's grant of 10 tokens, no dues and no cap."
+expect_text out 'The circle holds 111 tokens today, and would start with 405.'
+
 expect_exit 1 "$PROGRAM" "$examples/maple-street.json" --min-success 80
 expect_text out 'No recommendation'
 
