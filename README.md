@@ -40,11 +40,55 @@ each rises by a tenth, rounded down (110, 121, 133, 146 and so on), and none is 
 Run it again with every grant within a tenth of it, such as `--grants 110-133` for a pick of 121.
 
 A study can have up to 1,000,000 combinations, and a larger one is refused. The count is the numbers
-of different grants, dues and caps multiplied together, whether they're given or default, and it
-includes combinations whose grant is above their cap.
+of different grants, dues, caps and any one-offs (below) multiplied together, whether they're given or
+default, and it includes combinations whose grant is above their cap. The limit ignores years and
+kinds, but they take memory too. A policy can need about 40 bytes for each year, and more for each kind,
+so 1,000,000 policies over 1,000 years, or with 1,000 kinds, can need tens of gigabytes.
 
 It exits with 0 if it recommends a policy, 1 if none is good enough, 2 for a bad circle or option,
 and 3 if the report couldn't be written.
+
+## Rescuing a circle that's already running
+
+Give every kind its `balances`, with what each family has today. In [this example](examples/seized-up.json),
+Maple Street is down to under 3 tokens a family:
+
+    ./sitters examples/seized-up.json
+
+```text
+Recommended: a top-up of 8 now, a newcomer's grant of 9 tokens, no dues and no cap.
+A family enjoys 23.5 evenings out a year, which is 80.5% of its wishes.
+This gives every kind of family 70% of its wishes or more.
+The circle holds 111 tokens today, and would start with 447.
+
+Other one-offs
+   One-off  Grant  Dues   Cap  Tokens   Out  Success  Hoarded  No sitter  Left out
+         0      9     0  none     7.8  15.6    53.2%    45.6%       1.1%  Regulars, Weekenders, Shift workers, Single parents
+        +6      9     0  none    10.1  23.1    79.0%    14.0%       7.0%  Single parents
+>       +8      9     0  none    10.8  23.5    80.5%     8.1%      11.4%
+       +13      9     0  none    12.4  19.9    68.2%     1.4%      30.3%  every kind
+```
+
+So hand each family 8 tokens now, and give 9 to each family that joins later. Every trial starts from
+today's balances, and each policy has a *one-off*, which applies to every family before the first evening:
+
+- A **top-up** gives each family that many tokens, or as many as fit under the cap (65,535 with no cap).
+  The books count them as granted.
+- A **levy** takes that many, or all that the family has. The books count them as dues.
+
+A family that's already over the cap keeps its tokens, gets no top-up, and can't sit until it's below
+the cap. Of policies that tie, the one with the smallest one-off wins, and a top-up beats a levy.
+
+To choose the one-offs yourself, give `--top-ups`, `--levies` or both. Only those are then tried, and 0
+in either means no one-off. A circle with no `balances` can't have them. If newcomers are to get 10
+tokens, this finds that a top-up of 7 is best:
+
+    ./sitters examples/seized-up.json --top-ups 0,5-10 --levies 1 --grants 10
+
+By default, it tries no one-off, and each multiple of a step that, added to or taken from today's average
+balance, leaves it from 0 to the median family's `plenty`. The step is a twentieth of that median, rounded
+up. Steps larger than 1 can skip the best one-off, so if the median is above 20, run it again with every
+number within a step of the pick, such as `--top-ups 18-24` for a pick of 21 with a step of 3.
 
 ## Describing a circle
 
@@ -59,6 +103,7 @@ The file is JSON, with a list of `kinds`, as in [the example](examples/maple-str
 | `reserve` | Their comfortable balance. With half of it, they act on only half of their wishes |
 | `plenty` | Above the reserve, their willingness to sit fades evenly, and here it ends |
 | `stays_years` | Their average stay. Leave it out if they never leave |
+| `balances` | For a running circle, each family's tokens today, in order. Every kind has this list, or none does |
 
 Each evening, requests are matched with offers, and a fair lottery decides who is left over. A family
 at the cap can't sit. Dues are per family per year, and leave circulation. A family that leaves takes
@@ -76,7 +121,8 @@ same totals, and the program picks the quicker.
 
 - **The sweep** (src/sweep.stet) gives each byte lane a policy. They all share one trial's luck, so an
   evening only visits the families that might trade. It's for about 50 policies or more, on a circle of
-  up to 255 families, with no grant or `plenty` above 255.
+  up to 255 families, with no grant or `plenty` above 255. Nor can a balance be above 255, today or
+  after any one-off that's tried. One that is makes the rescue above take about 12 times as long.
 - **The general simulation** (src/simulation.stet) gives each 16-bit lane a trial, and takes any
   circle. After a sweep, it plays the featured policy again for the report's details.
 
@@ -85,8 +131,9 @@ On four cores with AVX-512:
 | Families | Policies × trials × years | Time | Memory |
 |-|-|-|-|
 | 42, in the example | 360 × 256 × 5 | 0.03 s | 4 MB |
+| 42, in the rescue | 7,200 × 256 × 5 | 0.25 s | 14 MB |
 | 168, in slow/study.sh | 840 × 500 × 10 | 0.45 s, or 1.8 s with only AVX2 | 6 MB |
-| 42, at the limit | 1,000,000 × 256 × 5 | 44 s | 280 MB |
+| 42, at the limit | 1,000,000 × 256 × 5 | 44 s | 290 MB |
 | 65,535 | 140 × 32 × 5 | 48 s | 570 MB |
 
 ## How sure it is
@@ -94,9 +141,11 @@ On four cores with AVX-512:
 The proofs are about runs that finish. That no input stops the program early is only tested.
 
 **Proved of both simulations,** whatever the luck and the policy
-- In each trial, the balances always add up to the grants less the dues and departures. An evening
-  leaves the supply as it was. A family pays the dues that are asked, or all that it has. One that
-  leaves takes just its own tokens, and the newcomer gets the grant.
+- Each family begins with the grant or, in a running circle, with exactly its balance today, changed only
+  by the one-off. Only a levy makes that lower, and a top-up never lifts it above the cap.
+- In each trial, the balances always add up to today's tokens and the grants, less the dues and
+  departures. An evening leaves the supply as it was. A family pays the dues that are asked, or all that
+  it has. One that leaves takes just its own tokens, and the newcomer gets the grant.
 - Over a whole evening, no family both sits and goes out. Each chooses by the balance that it began
   the evening with. It only goes out with a token to pay, and only sits with room for one under the cap.
 - There's a sit for every evening out, and no request is refused while a willing sitter is idle.
@@ -105,9 +154,11 @@ The proofs are about runs that finish. That no input stops the program early is 
 
 **Proved of the sweep**
 - Each policy's evenings out, requests and final supply are exactly those of a model with no lanes
-  (src/model.stet), playing that policy's own grant, dues and cap in every trial. That holds after
-  caps have been merged, policies laid out in lanes and trials shared among the cores.
+  (src/model.stet), playing that policy's own one-off, grant, dues and cap in every trial. That holds
+  after caps have been merged, policies laid out in lanes and trials shared among the cores.
 - Every policy faces the same luck, which depends only on the circle, the years, the trials and the seed.
+- In the model, a running circle with every balance equal to the grant, and no one-off, plays out exactly
+  as a new one with the same luck. That the two do get the same luck is only tested.
 
 The model takes the luck as it's drawn. It's proved that a family is listed at most once as an asker and
 once as a sitter, and never sits once it has the highest `plenty`. That the lists have the right
@@ -115,17 +166,21 @@ families, moods and leavers is only tested. So is the count of wishes, which suc
 
 **Proved of the study**
 - It has the years, trials and seed of the options.
-- It's refused as too large just when its three lists make more than 1,000,000 combinations.
+- A new circle is refused if it's given top-ups or levies, and none of its policies has a one-off.
+- Any other study is refused as too large just when its lists make more than 1,000,000 combinations.
 - Otherwise it tries every combination whose grant fits under its cap, and no other. Each list is the
   one that was given, or else a default that depends only on the circle.
 - Without `--grants`, each grant from 1 to 100 that's no higher than the highest `plenty` is tried with
-  all the dues and caps that any other is, if it fits under the cap.
+  all the one-offs, dues and caps that any other is, if it fits under the cap.
+- The one-offs are exactly those given, or else the default ones above. Working out the median `plenty`
+  and today's total for those is only tested.
 
 **Proved of the recommendation,** given each policy's totals
 - The recommended policy meets the minimum that was asked for, for every kind, and no other that does has
   more evenings out. If any policy meets it, one is recommended.
 - Otherwise, the report is given the policy whose worst-served kind does best.
-- In both cases, a tie goes to the lowest dues, then the loosest cap, then the lowest grant.
+- In both cases, a tie goes to the smallest one-off, with a top-up before a levy of that size, then the
+  lowest dues, then the loosest cap, then the lowest grant.
 - The policy that the report is given comes with the rates that it was judged on. After a sweep, that
   rests on the comparison below. Turning it into words and tables is only tested.
 
@@ -137,13 +192,14 @@ families, moods and leavers is only tested. So is the count of wishes, which suc
 
 **Only tested**
 - The general simulation's calendar of evenings, dues and departures, who wins its lotteries, and its
-  sums over years and trials, including the report's line of grants, dues and departures.
+  sums over years and trials, including the report's line of opening tokens, grants, dues and departures.
 - In the general simulation, that every policy faces the same luck, and that a cap of the highest `plenty`
-  or more changes no total. For one family's choice, the second is proved.
+  or more changes no total if it limits no top-up. For one family's choice, the second is proved.
+- In the general simulation, that a running circle with every balance equal to the grant fares as a new one.
 - Both simulations' totals have to equal those of a plain version with no vectors (src/plain.tests),
   which draws its own luck. They're also compared with each other on every policy of a study.
 - The lottery is fair, and habits have the chances above.
-- Which numbers are in the default lists, apart from those grants up to 100. They're compared with a
-  plain version, for each choice of lists to leave out.
-- Reading the circle and the options, refusing a kind with no free evening, writing the report,
-  and the exit code.
+- Which numbers are in the default grants, dues and caps, apart from those grants up to 100. They're
+  compared with a plain version, for each choice of lists to leave out.
+- Reading the circle and the options, refusing a kind with no free evening or a bad list of `balances`,
+  writing the report, and the exit code.
