@@ -55,6 +55,8 @@ Maple Street is down to under 3 tokens a family:
 
     ./sitters examples/seized-up.json
 
+Here's part of its report:
+
 ```text
 Recommended: a top-up of 8 now, a newcomer's grant of 9 tokens, no dues and no cap.
 A family enjoys 23.5 evenings out a year, which is 80.5% of its wishes.
