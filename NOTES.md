@@ -2,7 +2,10 @@
 
 ## Open questions
 
-None.
+- What should `--prefer-plain` do if the plain policy with the most evenings out leaves a kind below the
+  minimum? Its ticket would recommend that policy, but SPEC.md forbids it, so the minimum wins. The
+  program takes the best plain policy of those that meet the minimum, if that's within N%, and otherwise
+  keeps the usual pick. The other choice would be to keep the usual pick whenever this happens.
 
 ## Rules that must always hold
 
@@ -14,9 +17,10 @@ None.
 4. No family spends a token that it doesn't have. Nothing lifts a balance above the cap, and a cap
    never takes a token away. So a family that's over it today keeps its tokens, gets no top-up, and
    can't sit until it's below the cap.
-5. A recommended policy meets the minimum success rate for every kind of family, and no other policy
-   that does gives more evenings out. A success is an evening out, of all those that were wished for,
-   so staying home to save tokens is a failed wish. The minimum is judged over all trials and years
+5. A recommended policy meets the minimum success rate for every kind of family, with or without
+   `--prefer-plain`. No other policy that does gives more evenings out than the *usual pick*, which is
+   recommended unless rule 11 replaces it. A success is an evening out, of all those that were wished
+   for, so staying home to save tokens is a failed wish. The minimum is judged over all trials and years
    together, and not in each trial.
 6. The comparison is fair: every policy faces the same luck, and the same seed gives the same report.
 7. If `--grants` is left out, and a grant from 1 to 100, no higher than the highest `plenty`, serves
@@ -28,6 +32,12 @@ None.
    only by the one-off. The grant goes only to newcomers.
 10. A running circle has the luck that a new one would. With every balance equal to the grant, and no
     one-off, every kind fares exactly as in a new circle.
+11. `--prefer-plain N` never costs more than N% of the usual pick's evenings out, by the exact totals.
+    A *plain* policy has no one-off, no dues and no cap, not even one that nobody reaches. Of the plain
+    policies that are tried and meet the minimum, the one with the most evenings out, and the lowest
+    grant in a tie, replaces a usual pick that isn't plain, if it's within that N%. Otherwise the report
+    and the exit code are as without the option.
+12. `--prefer-plain` changes neither which policies are tried nor any policy's figures.
 
 ## Other rules that a user would notice
 
@@ -52,3 +62,4 @@ None.
 - Tables of policies run from the largest levy to the largest top-up, and then in the order of a tie.
 - If only some kinds have `balances`, the refusal names the first that has none. A `null` counts as none.
 - On a new circle, `--top-ups` and `--levies` are refused even if they're just 0.
+- `--prefer-plain 0` changes nothing, since a plain policy already wins a tie.
