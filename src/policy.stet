@@ -14,6 +14,9 @@ pub data Policy {
 // With no cap, this is a limit that stops nobody, since no family sits once it has plenty.
 pub fn Policy.ceiling(self) -> Tokens { @cap else Tokens.max_value() }
 
+// It needs no vote, and nobody to run it. Any cap counts, even one that nobody reaches.
+pub fn Policy.is_plain(self) -> Bool { @one_off == 0 and @dues == 0 and @cap is none }
+
 // What the claims mean by the balance that a family of a running circle begins with.
 pub spec fn Policy.opening(self, today: Int) -> Int {
   if @one_off < 0 { return today - min(0 - @one_off, today) }

@@ -79,6 +79,35 @@ pub fn recommend(summaries: [Summary], minimum: Percent) -> Size? {
   best
 }
 
+// Returns the position of the plain policy to recommend in place of the usual pick, if there's one.
+// `allowance` is the percentage of that pick's evenings out that the organizer will give up.
+pub fn plain_instead(
+  summaries: [Summary],
+  minimum: Percent,
+  usual: Summary,
+  allowance: Percent,
+) -> Size? {
+  if usual.policy.is_plain() { return none }
+  plain = try best_plain(summaries, minimum)
+  if i128(summaries[plain].outings()) * 100 < i128(usual.outings()) * (100 - allowance) {
+    return none
+  }
+
+  plain
+}
+
+// Being plain doesn't excuse leaving a kind out. Of several that tie, this returns the first.
+fn best_plain(summaries: [Summary], minimum: Percent) -> Size? {
+  var best: Size? = none
+  for index, summary in summaries {
+    if not summary.policy.is_plain() or not serves_everyone(summary, minimum) { continue }
+    if best is some(leader) and summaries[leader].outings() >= summary.outings() { continue }
+    best = index
+  }
+
+  best
+}
+
 // Returns whether the policy at this position is the first of those whose worst-served kind does
 // best.
 spec fn is_fairest(summaries: [Summary], best: Int) -> Bool {

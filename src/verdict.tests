@@ -52,3 +52,52 @@ test "rates too close for a float to tell apart are still put in order" {
   most = 1 << 60
   expect fairest([summary_of([(most - 2, most - 1)]), summary_of([(most - 1, most)])]) == 1
 }
+
+fn with_dues(kinds: [(Int, Int)]) -> Summary {
+  Summary { ..summary_of(kinds), policy: Policy { grant: 0, dues: 1, cap: none } }
+}
+
+test "a plain policy may cost exactly the allowance, and not one evening more" {
+  // The second size is too large for a float to be exact, or for an Int to hold 100 times over.
+  tenth = each(1, 1 << 59)
+  wishes = 10 * tenth
+  usual = with_dues([(wishes, wishes)])
+  expect plain_instead([summary_of([(9 * tenth, wishes)]), usual], 0, usual, 10) == 0
+  expect plain_instead([summary_of([(9 * tenth, wishes)]), usual], 0, usual, 9) is none
+  expect plain_instead([summary_of([(9 * tenth - 1, wishes)]), usual], 0, usual, 10) is none
+  expect plain_instead([summary_of([(0, wishes)]), usual], 0, usual, 99) is none
+  expect plain_instead([summary_of([(0, wishes)]), usual], 0, usual, 100) == 0
+}
+
+test "the plain policy with the most evenings out is taken, and the first in a tie" {
+  usual = with_dues([(9, 9)])
+  summaries = [summary_of([(7, 9)]), summary_of([(8, 9)]), summary_of([(8, 9)]), usual]
+  expect plain_instead(summaries, 0, usual, 100) == 1
+}
+
+test "a plain policy that leaves a kind out is passed over, whatever the allowance" {
+  usual = with_dues([(990, 1000), (10, 10)])
+  summaries = [summary_of([(980, 1000), (6, 10)]), summary_of([(893, 1000), (7, 10)]), usual]
+  expect plain_instead(summaries, 60, usual, 10) == 0
+  expect plain_instead(summaries, 70, usual, 10) == 1
+  expect plain_instead(summaries, 70, usual, 9) is none
+  expect plain_instead(summaries, 71, usual, 100) is none
+}
+
+test "a usual pick that's plain isn't replaced" {
+  summaries = [summary_of([(8, 9)]), summary_of([(9, 9)])]
+  expect plain_instead(summaries, 0, summaries[1], 100) is none
+}
+
+test "a top-up, a levy, dues or any cap stops a policy from being plain" {
+  plain = Policy { grant: 0, dues: 0, cap: none }
+  policy = each(
+    Policy { ..plain, one_off: 1 },
+    Policy { ..plain, one_off: -1 },
+    Policy { ..plain, dues: 1 },
+    Policy { ..plain, cap: 65_535 },
+  )
+  usual = with_dues([(9, 9)])
+  summaries = [Summary { ..summary_of([(8, 9)]), policy }, usual]
+  expect plain_instead(summaries, 0, usual, 100) is none
+}
