@@ -16,9 +16,11 @@ data Options {
   levies: grid.Amounts?,   // for a running circle, the one-off levies on each family to try
   // the starting grants to try, which in a running circle go only to newcomers
   grants: grid.Amounts?,
-  dues: grid.Amounts?,  // the yearly dues to try
-  caps: grid.Caps?,  // the balance caps to try, which may include none
+  dues: grid.Amounts?,        // the yearly dues to try
+  caps: grid.Caps?,           // the balance caps to try, which may include none
   min_success: Percent = 70,  // the percentage of its wishes that every kind must get
+  // the percentage of evenings out to give up for a policy with no one-off, no dues and no cap
+  prefer_plain: Percent?,
   years: simulation.Years = 5,  // how far ahead to look
   trials: simulation.Trials = 256,  // how many versions of those years to play
   seed: Int = 1,  // another seed gives other luck
@@ -68,9 +70,11 @@ fn main() -> u8 {
     }
   }
 
-  // It uses the minimum that was asked for.
+  // It uses the minimum and the allowance for a plain policy that were asked for.
   claim before report.write(study, _, _, _) {
-    any cli.read<Options>(_, _, _, _, _) returned asked { asked.min_success == study.minimum }
+    any cli.read<Options>(_, _, _, _, _) returned asked {
+      asked.min_success == study.minimum and asked.prefer_plain == study.allowance
+    }
   }
 
   options = cli.read<Options>("sitters") catch e { return cli.report(e) }
@@ -88,12 +92,14 @@ fn main() -> u8 {
   experiment = Experiment { years: options.years, trials: options.trials, seed: options.seed }
   surveyed = survey.run(described, policies, experiment)
   summaries = surveyed.summaries
-  recommended = verdict.recommend(summaries, options.min_success)
-  featured = surveyed.outcome(recommended else verdict.fairest(summaries))
-  study = Study { circle: described, experiment, minimum: options.min_success, summaries }
-  io.write_stdout(report.write(study, featured, recommended is not none, options.all)) catch e {
+  minimum = options.min_success
+  allowance = options.prefer_plain
+  (chosen, reason) = verdict.choose(summaries, minimum, allowance)
+  featured = surveyed.outcome(chosen)
+  study = Study { circle: described, experiment, minimum, allowance, summaries }
+  io.write_stdout(report.write(study, featured, reason, options.all)) catch e {
     return io.report(exit_lost_output, "sitters: the report is incomplete: {e}")
   }
 
-  if recommended is none { exit_no_recommendation } else { 0 }
+  if reason is :closest { exit_no_recommendation } else { 0 }
 }

@@ -335,6 +335,7 @@ test "each limit that a refusal names is allowed for that option" with scenarios
     "--dues",
     "--caps",
     "--min-success",
+    "--prefer-plain",
     "--years",
     "--trials",
   )
@@ -722,5 +723,177 @@ test "a running circle with a list that's missing or too short is refused" with 
       == refusal(`"kinds[3]": balances must be given for every kind, or for none`)
     expect run_command("-", input: seized_up.replace("[0, 3, 2, 1]", "[0, 3, 2]"))
       == refusal(`"kinds[3]": balances must have one number for each family`)
+  })
+}
+
+// This is the rescue example, with 9 more tokens for each family.
+fn comfortable() -> Text {
+  maple_street_with([
+    "[12, 14, 10, 14, 12, 12, 16, 12, 12, 13, 14, 12, 13, 10, 11, 11]",
+    "[9, 9, 9, 11, 11, 11, 11, 9, 11, 12]",
+    "[15, 12, 13, 9, 13, 9, 11, 16]",
+    "[9, 12, 11, 10]",
+    "[12, 12, 13, 11]",
+  ])
+}
+
+test "a plain policy that's nearly as good as a levy is featured" with scenarios {
+  with_tool(() => {
+    lists = "--levies 0,1,2 --grants 7,8,9 --dues 0,1 --caps none,20"
+    options = "--years 5 --trials 4 --min-success 65 --prefer-plain 1"
+    expect run_command("- {lists} {options}", input: comfortable()) == CommandResult {
+      stdout: """
+        42 families over 5 years: 36 policies, with 4 trials each (seed 1).
+
+        Recommended: no top-up or levy, a newcomer's grant of 8 tokens, no dues and no cap.
+        A family enjoys 23.7 evenings out a year, which is 80.6% of its wishes.
+        This gives every kind of family 65% of its wishes or more.
+        The circle holds 489 tokens today, and would start with 489.
+        Without --prefer-plain, it would be a levy of 1 now, a newcomer's grant of 9 tokens, no dues and no cap, with 23.9 evenings out a year.
+
+        How each kind fares, in evenings per family per year
+        Kind            Families  Wished  Sits   Out  Success  Hoarded  No sitter  Worst trial
+        Regulars              16    31.7  26.8  27.0    85.2%     2.3%      12.4%        83.0%
+        Weekenders            10    38.9  28.8  30.8    79.0%    11.6%       9.4%        77.1%
+        Homebodies             8    11.3  14.5   9.6    85.2%     0.1%      14.7%        83.8%
+        Shift workers          4    30.3  20.8  22.4    73.6%     7.3%      19.0%        72.6%
+        Single parents         4    31.6  20.0  22.3    70.4%    20.7%       8.9%        69.1%
+
+        Year by year, with the tokens per family at each year's end
+        Year  Tokens  Success
+           1    11.2    82.0%
+           2    10.9    79.2%
+           3    10.3    82.3%
+           4    10.3    79.2%
+           5    10.5    80.4%
+        Over all trials: 1,956 opening + 1,480 granted - 0 in dues - 1,680 departed = 1,756 held.
+
+        Other one-offs
+           One-off  Grant  Dues   Cap  Tokens   Out  Success  Hoarded  No sitter  Left out
+                -2      8     0  none     9.8  23.6    80.1%    12.6%       7.2%
+                -1      8     0  none    10.1  23.8    80.8%     9.9%       9.3%
+        >        0      8     0  none    10.5  23.7    80.6%     7.4%      11.9%
+
+        Other grants
+           One-off  Grant  Dues   Cap  Tokens   Out  Success  Hoarded  No sitter  Left out
+                 0      7     0  none     9.8  23.6    80.2%     9.3%      10.4%
+        >        0      8     0  none    10.5  23.7    80.6%     7.4%      11.9%
+                 0      9     0  none    11.1  23.6    80.4%     6.0%      13.6%
+
+        Other dues
+           One-off  Grant  Dues   Cap  Tokens   Out  Success  Hoarded  No sitter  Left out
+        >        0      8     0  none    10.5  23.7    80.6%     7.4%      11.9%
+                 0      8     1  none     7.0  22.3    76.0%    16.5%       7.5%  Single parents
+
+        Other caps
+           One-off  Grant  Dues   Cap  Tokens   Out  Success  Hoarded  No sitter  Left out
+        >        0      8     0  none    10.5  23.7    80.6%     7.4%      11.9%
+                 0      8     0    20    10.0  23.1    78.4%     4.2%      17.3%
+
+        """,
+    }
+  })
+}
+
+test "a new circle can prefer a plain policy to dues" with scenarios {
+  with_tool(() => {
+    options = "--grants 12,13 --dues 0,1 --caps none,20 --years 3 --trials 3 --min-success 55"
+    expect run_command("maple.json {options} --prefer-plain 15") == CommandResult {
+      stdout: """
+        42 families over 3 years: 8 policies, with 3 trials each (seed 1).
+
+        Recommended: a grant of 12 tokens, no dues and no cap.
+        A family enjoys 22.4 evenings out a year, which is 77.0% of its wishes.
+        This gives every kind of family 55% of its wishes or more.
+        Without --prefer-plain, it would be a grant of 12 tokens, dues of 1 a year and no cap, with 23.1 evenings out a year.
+
+        How each kind fares, in evenings per family per year
+        Kind            Families  Wished  Sits   Out  Success  Hoarded  No sitter  Worst trial
+        Regulars              16    31.3  24.8  24.7    78.7%     0.2%      21.0%        76.9%
+        Weekenders            10    38.6  26.8  30.0    77.7%     3.8%      18.4%        77.6%
+        Homebodies             8    10.9  15.5   8.6    78.9%     0.0%      21.0%        77.0%
+        Shift workers          4    30.8  18.3  21.7    70.3%     3.8%      25.9%        68.9%
+        Single parents         4    31.0  19.8  22.7    73.0%     9.8%      17.2%        70.3%
+
+        Year by year, with the tokens per family at each year's end
+        Year  Tokens  Success
+           1    12.3    78.9%
+           2    12.5    75.1%
+           3    12.6    77.0%
+        Over all trials: 2,568 granted - 0 in dues - 985 departed = 1,583 held.
+
+        Other grants
+           Grant  Dues   Cap  Tokens   Out  Success  Hoarded  No sitter  Left out
+        >     12     0  none    12.6  22.4    77.0%     2.7%      20.3%
+              13     0  none    13.4  20.9    71.9%     1.2%      26.8%
+
+        Other dues
+           Grant  Dues   Cap  Tokens   Out  Success  Hoarded  No sitter  Left out
+        >     12     0  none    12.6  22.4    77.0%     2.7%      20.3%
+              12     1  none    10.3  23.1    79.2%     4.9%      15.8%
+
+        Other caps
+           Grant  Dues   Cap  Tokens   Out  Success  Hoarded  No sitter  Left out
+        >     12     0  none    12.6  22.4    77.0%     2.7%      20.3%
+              12     0    20    12.3  20.5    70.5%     1.0%      28.4%
+
+        """,
+    }
+  })
+}
+
+const one_year = "--dues 0 --years 1 --trials 1"
+
+// The goer goes out 9 times, or 10 with the top-up.
+test "a plain policy can cost exactly N%, and a tie goes to the lowest grant" with scenarios {
+  with_tool(() => {
+    options = "--top-ups 0,1 --grants 2,5 --caps none {one_year} --min-success 10 --all"
+    expect run_command("- {options} --prefer-plain 10", input: running_pair(9, 0))
+      == CommandResult {
+        stdout: """
+          2 families over 1 year: 4 policies, with 1 trial each (seed 1).
+
+          Recommended: no top-up or levy, a newcomer's grant of 2 tokens, no dues and no cap.
+          A family enjoys 4.5 evenings out a year, which is 17.3% of its wishes.
+          This gives every kind of family 10% of its wishes or more.
+          The circle holds 9 tokens today, and would start with 9.
+          Without --prefer-plain, it would be a top-up of 1 now, a newcomer's grant of 2 tokens, no dues and no cap, with 5.0 evenings out a year.
+
+          How each kind fares, in evenings per family per year
+          Kind    Families  Wished  Sits  Out  Success  Hoarded  No sitter  Worst trial
+          Goer           1    52.0   0.0  9.0    17.3%    82.7%       0.0%        17.3%
+          Sitter         1     0.0   9.0  0.0   100.0%     0.0%       0.0%       100.0%
+
+          Year by year, with the tokens per family at each year's end
+          Year  Tokens  Success
+             1     4.5    17.3%
+          Over all trials: 9 opening + 0 granted - 0 in dues - 0 departed = 9 held.
+
+          Every policy
+             One-off  Grant  Dues   Cap  Tokens  Out  Success  Hoarded  No sitter  Left out
+          >        0      2     0  none     4.5  4.5    17.3%    82.7%       0.0%
+                   0      5     0  none     4.5  4.5    17.3%    82.7%       0.0%
+                  +1      2     0  none     5.5  5.0    19.2%    80.8%       0.0%
+                  +1      5     0  none     5.5  5.0    19.2%    80.8%       0.0%
+
+          """,
+      }
+  })
+}
+
+test "--prefer-plain takes only a whole number from 0 to 100" with scenarios {
+  with_tool(() => {
+    for value in ["101", "-1"] {
+      expect run_command("pair.json --prefer-plain {value}")
+        == refusal("--prefer-plain must be 0 to 100 (see --help)")
+    }
+
+    for value in ["1.5", "5%", "some", ""] {
+      expect run_command("pair.json --prefer-plain={value}")
+        == refusal("--prefer-plain has to be an integer (see --help)")
+    }
+
+    bare = run_command("pair.json --prefer-plain")
+    expect bare.exit_code == 2 and bare.stdout == "" and bare.stderr.contains("--prefer-plain")
   })
 }

@@ -4,26 +4,28 @@ import ./circle { Circle, Percent }
 import ./outcome { Outcome, Rate, Summary }
 import ./policy { OneOff, Policy }
 import ./simulation { Experiment }
-import ./verdict
+import ./verdict { Reason }
 
-pub data Study { circle: Circle, experiment: Experiment, minimum: Percent, summaries: [Summary] }
+pub data Study {
+  circle: Circle,
+  experiment: Experiment,
+  minimum: Percent,
+  allowance: Percent?,
+  summaries: [Summary],
+}
 
 // `featured` is the outcome of the recommended policy, or of the fairest if none is recommended.
-pub fn write(study: Study, featured: Outcome, is_recommended: Bool, lists_all: Bool) -> Text {
+pub fn write(study: Study, featured: Outcome, reason: Reason, lists_all: Bool) -> Text {
   // The policy that the report names is the right one, with the rates that it was judged on.
   proved require any summary in study.summaries {
     summary.policy == featured.policy
       and featured.has_rates_of(summary)
-      and if is_recommended {
-        verdict.is_best(study.summaries, summary, study.minimum)
-      } else {
-        verdict.is_closest(study.summaries, summary, study.minimum)
-      }
+      and verdict.is_right_choice(study.summaries, summary, reason, study.minimum, study.allowance)
   }
 
   var sections: List<Text> = [
     study.introduction(),
-    study.conclusion(featured, is_recommended),
+    study.conclusion(featured, reason),
     study.kinds_section(featured),
     study.supply_section(featured),
   ]
@@ -44,23 +46,32 @@ fn Study.introduction(self) -> Text {
   "{families} over {years}: {policies}, with {trials} each (seed {@experiment.seed}).\n"
 }
 
-fn Study.conclusion(self, featured: Outcome, is_recommended: Bool) -> Text {
+fn Study.conclusion(self, featured: Outcome, reason: Reason) -> Text {
   rate = featured.summary().rate()
   outings = @per_year(rate.outings, @circle.families())
   success = success_text(rate)
   enjoyed = "A family enjoys {outings} evenings out a year, which is {success} of its wishes.\n"
   goal = "every kind of family {@minimum}% of its wishes"
-  advice = if is_recommended {
-    "Recommended: {@describe(featured.policy)}.\n{enjoyed}This gives {goal} or more.\n"
-  } else {
-    "No recommendation: none of these policies gives {goal}.\n"
+  var advice = match reason {
+    :best | :plain_instead_of(_) =>
+      "Recommended: {@describe(featured.policy)}.\n{enjoyed}This gives {goal} or more.\n"
+    :closest => "No recommendation: none of these policies gives {goal}.\n"
       + "The closest is {@describe(featured.policy)}.\n{enjoyed}"
   }
 
-  if not @circle.is_running() { return advice }
-  today = @circle.tokens_today().with_noun("token", "tokens")
-  start = featured.policy.first_supply(@circle.kinds).with_commas()
-  "{advice}The circle holds {today} today, and would start with {start}.\n"
+  if @circle.is_running() {
+    today = @circle.tokens_today().with_noun("token", "tokens")
+    start = featured.policy.first_supply(@circle.kinds).with_commas()
+    advice.add("The circle holds {today} today, and would start with {start}.\n")
+  }
+
+  if reason is :plain_instead_of(usual) {
+    usual_outings = @per_year(usual.outings(), @circle.families())
+    advice.add("Without --prefer-plain, it would be {@describe(usual.policy)},")
+    advice.add(" with {usual_outings} evenings out a year.\n")
+  }
+
+  advice
 }
 
 fn Study.describe(self, policy: Policy) -> Text {

@@ -1,6 +1,13 @@
 // Decides which policy to recommend.
 import ./circle { Percent }
 import ./outcome { Rate, Summary }
+import ./policy { Policy }
+
+// Why the report features the policy that it does.
+pub type Reason =
+  | best                       // It's the usual pick.
+  | plain_instead_of(Summary)  // It's plain, and nearly as good as this usual pick.
+  | closest                    // No policy serves every kind, so none is recommended.
 
 // This compares whole numbers, so 69.99% never passes for 70%.
 pub fn meets(rate: Rate, minimum: Percent) -> Bool {
@@ -18,9 +25,9 @@ spec fn leaves_a_kind_out(summary: Summary, minimum: Int) -> Bool {
 
 spec fn evenings_enjoyed(summary: Summary) -> Int { summary.kinds.sum(kind => kind.outings) }
 
-// The whole rule for a recommendation. This policy serves every kind, and any other that does has
+// The whole rule for the usual pick. This policy serves every kind, and any other that does has
 // fewer evenings out, or has as many and loses the tie.
-pub spec fn is_best(summaries: [Summary], best: Summary, minimum: Int) -> Bool {
+spec fn is_best(summaries: [Summary], best: Summary, minimum: Int) -> Bool {
   not leaves_a_kind_out(best, minimum) and every other in summaries {
     other == best
       or leaves_a_kind_out(other, minimum)
@@ -32,7 +39,7 @@ pub spec fn is_best(summaries: [Summary], best: Summary, minimum: Int) -> Bool {
 
 // The whole rule for the policy that's shown instead. None serves every kind, and under any other
 // the worst-served kind does worse, or does as well and the policy loses the tie.
-pub spec fn is_closest(summaries: [Summary], closest: Summary, minimum: Int) -> Bool {
+spec fn is_closest(summaries: [Summary], closest: Summary, minimum: Int) -> Bool {
   every other in summaries {
     leaves_a_kind_out(other, minimum)
       and (other == closest
@@ -42,8 +49,69 @@ pub spec fn is_closest(summaries: [Summary], closest: Summary, minimum: Int) -> 
   }
 }
 
-// Returns the position of the policy to recommend. Of several that tie, it's the first.
-pub fn recommend(summaries: [Summary], minimum: Percent) -> Size? {
+// This policy is plain and serves every kind. Any other such policy has fewer evenings out, or has
+// as many and a higher grant.
+spec fn is_best_plain(summaries: [Summary], best: Summary, minimum: Int) -> Bool {
+  is_plain_and_fair(best, minimum) and every other in summaries {
+    other == best
+      or not is_plain_and_fair(other, minimum)
+      or evenings_enjoyed(other) < evenings_enjoyed(best)
+      or (evenings_enjoyed(other) == evenings_enjoyed(best)
+        and best.policy.grant < other.policy.grant)
+  }
+}
+
+spec fn is_plain_and_fair(summary: Summary, minimum: Int) -> Bool {
+  not is_a_bother(summary.policy) and not leaves_a_kind_out(summary, minimum)
+}
+
+spec fn is_a_bother(policy: Policy) -> Bool {
+  policy.one_off != 0 or policy.dues > 0 or policy.cap is not none
+}
+
+spec fn could_replace(plain: Summary, usual: Summary, minimum: Int, allowance: Percent?) -> Bool {
+  allowance is some(percent)
+    and is_a_bother(usual.policy)
+    and is_plain_and_fair(plain, minimum)
+    and 100 * (evenings_enjoyed(usual) - evenings_enjoyed(plain))
+      <= percent * evenings_enjoyed(usual)
+}
+
+// The whole rule for which policy is featured, and why.
+pub spec fn is_right_choice(
+  summaries: [Summary],
+  featured: Summary,
+  reason: Reason,
+  minimum: Int,
+  allowance: Percent?,
+) -> Bool {
+  match reason {
+    :best => is_best(summaries, featured, minimum)
+      and every other in summaries { not could_replace(other, featured, minimum, allowance) }
+    :plain_instead_of(usual) => summaries.has(usual)
+      and is_best(summaries, usual, minimum)
+      and is_best_plain(summaries, featured, minimum)
+      and could_replace(featured, usual, minimum, allowance)
+    :closest => is_closest(summaries, featured, minimum)
+  }
+}
+
+// Returns the position of the policy to feature, and why. `allowance` is the percentage of the
+// usual pick's evenings out that the organizer will give up for a plain policy, if they prefer one.
+pub fn choose(summaries: [Summary], minimum: Percent, allowance: Percent?) -> (Size, Reason) {
+  require not summaries.is_empty()
+
+  usual = recommend(summaries, minimum) else return (fairest(summaries), :closest)
+  if allowance is some(percent)
+      and plain_instead(summaries, minimum, summaries[usual], percent) is some(plain) {
+    return (plain, :plain_instead_of(summaries[usual]))
+  }
+
+  (usual, :best)
+}
+
+// Returns the position of the usual pick. Of several that tie, it's the first.
+fn recommend(summaries: [Summary], minimum: Percent) -> Size? {
   claim if result is some(best) {
     best < summaries.size and not leaves_a_kind_out(summaries[best], minimum)
   }
@@ -80,8 +148,7 @@ pub fn recommend(summaries: [Summary], minimum: Percent) -> Size? {
 }
 
 // Returns the position of the plain policy to recommend in place of the usual pick, if there's one.
-// `allowance` is the percentage of that pick's evenings out that the organizer will give up.
-pub fn plain_instead(
+fn plain_instead(
   summaries: [Summary],
   minimum: Percent,
   usual: Summary,
@@ -122,7 +189,7 @@ spec fn is_fairest(summaries: [Summary], best: Int) -> Bool {
 
 // Returns the policy whose worst-served kind does best, which is what to show if none is good
 // enough.
-pub fn fairest(summaries: [Summary]) -> Size {
+fn fairest(summaries: [Summary]) -> Size {
   require not summaries.is_empty()
   claim is_fairest(summaries, result)
 

@@ -1,5 +1,3 @@
-import ./policy { Policy }
-
 // Each kind is given as (outings, wishes).
 fn summary_of(kinds: [(Int, Int)]) -> Summary {
   Summary {
