@@ -897,3 +897,196 @@ test "--prefer-plain takes only a whole number from 0 to 100" with scenarios {
     expect bare.exit_code == 2 and bare.stdout == "" and bare.stderr.contains("--prefer-plain")
   })
 }
+
+test "a plain policy that costs over N% isn't recommended" with scenarios {
+  with_tool(() => {
+    options = "--top-ups 0,1 --grants 2,5 --caps none {one_year} --min-success 10 --all"
+    expect run_command("- {options} --prefer-plain 9", input: running_pair(9, 0)) == CommandResult {
+      stdout: """
+        2 families over 1 year: 4 policies, with 1 trial each (seed 1).
+
+        Recommended: a top-up of 1 now, a newcomer's grant of 2 tokens, no dues and no cap.
+        A family enjoys 5.0 evenings out a year, which is 19.2% of its wishes.
+        This gives every kind of family 10% of its wishes or more.
+        The circle holds 9 tokens today, and would start with 11.
+
+        How each kind fares, in evenings per family per year
+        Kind    Families  Wished  Sits   Out  Success  Hoarded  No sitter  Worst trial
+        Goer           1    52.0   0.0  10.0    19.2%    80.8%       0.0%        19.2%
+        Sitter         1     0.0  10.0   0.0   100.0%     0.0%       0.0%       100.0%
+
+        Year by year, with the tokens per family at each year's end
+        Year  Tokens  Success
+           1     5.5    19.2%
+        Over all trials: 9 opening + 2 granted - 0 in dues - 0 departed = 11 held.
+
+        Every policy
+           One-off  Grant  Dues   Cap  Tokens  Out  Success  Hoarded  No sitter  Left out
+                 0      2     0  none     4.5  4.5    17.3%    82.7%       0.0%
+                 0      5     0  none     4.5  4.5    17.3%    82.7%       0.0%
+        >       +1      2     0  none     5.5  5.0    19.2%    80.8%       0.0%
+                +1      5     0  none     5.5  5.0    19.2%    80.8%       0.0%
+
+        """,
+    }
+  })
+}
+
+test "a circle that has seized up still gets its top-up" with scenarios {
+  with_tool(() => {
+    lists = "--top-ups 0,7,8 --grants 9,10 --dues 0 --caps none"
+    options = "--years 2 --trials 3 --min-success 40 --prefer-plain 10"
+    expect run_command("- {lists} {options}", input: seized_up) == CommandResult {
+      stdout: """
+        42 families over 2 years: 6 policies, with 3 trials each (seed 1).
+
+        Recommended: a top-up of 7 now, a newcomer's grant of 10 tokens, no dues and no cap.
+        A family enjoys 24.0 evenings out a year, which is 81.9% of its wishes.
+        This gives every kind of family 40% of its wishes or more.
+        The circle holds 111 tokens today, and would start with 405.
+
+        How each kind fares, in evenings per family per year
+        Kind            Families  Wished  Sits   Out  Success  Hoarded  No sitter  Worst trial
+        Regulars              16    31.8  26.6  27.6    86.8%     4.1%       9.0%        86.4%
+        Weekenders            10    38.3  28.1  31.0    80.7%    11.3%       7.9%        78.7%
+        Homebodies             8    10.8  18.3   9.3    86.8%     0.2%      13.0%        85.3%
+        Shift workers          4    30.7  19.6  22.4    72.9%    12.8%      14.3%        70.4%
+        Single parents         4    31.7  18.9  22.8    71.7%    22.9%       5.4%        68.7%
+
+        Year by year, with the tokens per family at each year's end
+        Year  Tokens  Success
+           1     9.9    84.7%
+           2    10.3    79.3%
+        Over all trials: 333 opening + 1,422 granted - 0 in dues - 458 departed = 1,297 held.
+
+        Other one-offs
+           One-off  Grant  Dues   Cap  Tokens   Out  Success  Hoarded  No sitter  Left out
+                 0     10     0  none     5.6  12.9    44.2%    55.4%       0.4%  Weekenders, Shift workers, Single parents
+        >       +7     10     0  none    10.3  24.0    81.9%     8.9%       9.1%
+                +8     10     0  none    10.9  23.8    81.3%     6.0%      12.6%
+
+        Other grants
+           One-off  Grant  Dues   Cap  Tokens   Out  Success  Hoarded  No sitter  Left out
+                +7      9     0  none    10.0  24.0    81.9%     9.4%       8.6%
+        >       +7     10     0  none    10.3  24.0    81.9%     8.9%       9.1%
+
+        """,
+    }
+  })
+}
+
+test "a policy with a cap that nobody reaches isn't plain" with scenarios {
+  with_tool(() => {
+    options = "--top-ups 0,1 --grants 2 --caps 1000 {one_year} --min-success 10"
+    expect run_command("- {options} --prefer-plain 100", input: running_pair(9, 0))
+      == CommandResult {
+        stdout: """
+          2 families over 1 year: 2 policies, with 1 trial each (seed 1).
+
+          Recommended: a top-up of 1 now, a newcomer's grant of 2 tokens, no dues and a cap of 1,000.
+          A family enjoys 5.0 evenings out a year, which is 19.2% of its wishes.
+          This gives every kind of family 10% of its wishes or more.
+          The circle holds 9 tokens today, and would start with 11.
+
+          How each kind fares, in evenings per family per year
+          Kind    Families  Wished  Sits   Out  Success  Hoarded  No sitter  Worst trial
+          Goer           1    52.0   0.0  10.0    19.2%    80.8%       0.0%        19.2%
+          Sitter         1     0.0  10.0   0.0   100.0%     0.0%       0.0%       100.0%
+
+          Year by year, with the tokens per family at each year's end
+          Year  Tokens  Success
+             1     5.5    19.2%
+          Over all trials: 9 opening + 2 granted - 0 in dues - 0 departed = 11 held.
+
+          Other one-offs
+             One-off  Grant  Dues   Cap  Tokens  Out  Success  Hoarded  No sitter  Left out
+                   0      2     0  1000     4.5  4.5    17.3%    82.7%       0.0%
+          >       +1      2     0  1000     5.5  5.0    19.2%    80.8%       0.0%
+
+          """,
+      }
+  })
+}
+
+test "with no usual pick, the closest policy is shown even if it isn't plain" with scenarios {
+  with_tool(() => {
+    options = "--top-ups 0,1 --grants 2 --caps none {one_year}"
+    expect run_command("- {options} --prefer-plain 100", input: running_pair(9, 0))
+      == CommandResult {
+        exit_code: 1,
+        stdout: """
+          2 families over 1 year: 2 policies, with 1 trial each (seed 1).
+
+          No recommendation: none of these policies gives every kind of family 70% of its wishes.
+          The closest is a top-up of 1 now, a newcomer's grant of 2 tokens, no dues and no cap.
+          A family enjoys 5.0 evenings out a year, which is 19.2% of its wishes.
+          The circle holds 9 tokens today, and would start with 11.
+
+          How each kind fares, in evenings per family per year
+          Kind    Families  Wished  Sits   Out  Success  Hoarded  No sitter  Worst trial
+          Goer           1    52.0   0.0  10.0    19.2%    80.8%       0.0%        19.2%  left out
+          Sitter         1     0.0  10.0   0.0   100.0%     0.0%       0.0%       100.0%
+
+          Year by year, with the tokens per family at each year's end
+          Year  Tokens  Success
+             1     5.5    19.2%
+          Over all trials: 9 opening + 2 granted - 0 in dues - 0 departed = 11 held.
+
+          Other one-offs
+             One-off  Grant  Dues   Cap  Tokens  Out  Success  Hoarded  No sitter  Left out
+                   0      2     0  none     4.5  4.5    17.3%    82.7%       0.0%  Goer
+          >       +1      2     0  none     5.5  5.0    19.2%    80.8%       0.0%  Goer
+
+          """,
+      }
+  })
+}
+
+const near_ties = "--levies 0,1,2 --dues 0 --caps none --trials 4 --min-success 71"
+
+// Of the plain policies, a grant of 8 gives the most evenings out, but single parents get 70.4% of
+// their wishes. A grant of 7 leaves them out too, and one of 9 doesn't.
+test "a plain policy that leaves a kind out is never recommended" with scenarios {
+  with_tool(() => {
+    ran = run_command("- {near_ties} --grants 7-10 --prefer-plain 1", input: comfortable())
+    expect ran.exit_code == 0
+    expect ran.stdout.contains("""
+      Recommended: no top-up or levy, a newcomer's grant of 9 tokens, no dues and no cap.
+      A family enjoys 23.6 evenings out a year, which is 80.4% of its wishes.
+      This gives every kind of family 71% of its wishes or more.
+      The circle holds 489 tokens today, and would start with 489.
+      Without --prefer-plain, it would be a levy of 1 now, a newcomer's grant of 10 tokens, no dues and no cap, with 23.8 evenings out a year.
+      """)
+
+    // A grant of 10 serves every kind, but costs over 1%.
+    options = "{near_ties} --grants 8,10"
+    usual = run_command("- {options}", input: comfortable())
+    expect usual.stdout.contains("Recommended: a levy of 1 now,")
+    expect run_command("- {options} --prefer-plain 1", input: comfortable()) == usual
+  })
+}
+
+test "--prefer-plain changes nothing if the usual pick is plain" with scenarios {
+  with_tool(() => {
+    options = "{three_grants} --min-success 0"
+    expect run_command("pair.json {options} --prefer-plain 100")
+      == run_command("pair.json {options}")
+  })
+}
+
+// These are enough policies for a sweep.
+test "--prefer-plain only moves the marker in the table of every policy" with scenarios {
+  with_tool(() => {
+    options = "--levies 0-2 --grants 1-20 --dues 0,1 --caps none,20 --years 2 --trials 2 --min-success 60 --all"
+    usual = run_command("- {options}", input: comfortable()).stdout
+    plain = run_command("- {options} --prefer-plain 5", input: comfortable()).stdout
+    expect plain.contains("Without --prefer-plain")
+    expect plain.lines()[0] == usual.lines()[0]
+    expect every_policy(plain) == every_policy(usual)
+  })
+}
+
+fn every_policy(report: Str) -> Text {
+  rows = report.cut_text("Every policy\n").1 else panic("the report has no table of every policy")
+  rows.replace(">", " ")
+}
