@@ -101,6 +101,25 @@ pub spec fn is_right_choice(
 pub fn choose(summaries: [Summary], minimum: Percent, allowance: Percent?) -> (Size, Reason) {
   require not summaries.is_empty()
 
+  // A tie goes to the first policy, so the simplest have to come first.
+  proved require every j in 0..summaries.size {
+    every i in 0..j { summaries[i].policy.is_simpler_than(summaries[j].policy) }
+  }
+
+  claim result.0 < summaries.size
+  spec chosen = summaries[result.0]
+  claim is_right_choice(summaries, chosen, result.1, minimum, allowance)
+
+  // Whatever the organizer prefers, a recommendation leaves no kind out.
+  claim result.1 is :closest or not leaves_a_kind_out(chosen, minimum)
+
+  // It costs no more than was allowed, next to any policy that could have been recommended.
+  claim every other in summaries {
+    leaves_a_kind_out(other, minimum)
+      or (result.1 is not :closest
+        and 100 * evenings_enjoyed(chosen) >= (100 - (allowance else 0)) * evenings_enjoyed(other))
+  }
+
   usual = recommend(summaries, minimum) else return (fairest(summaries), :closest)
   if allowance is some(percent)
       and plain_instead(summaries, minimum, summaries[usual], percent) is some(plain) {
@@ -165,6 +184,17 @@ fn plain_instead(
 
 // Being plain doesn't excuse leaving a kind out. Of several that tie, this returns the first.
 fn best_plain(summaries: [Summary], minimum: Percent) -> Size? {
+  claim if result is some(best) {
+    best < summaries.size and is_plain_and_fair(summaries[best], minimum)
+  }
+
+  claim every index, other in summaries {
+    not is_plain_and_fair(other, minimum)
+      or (result is some(best)
+        and (evenings_enjoyed(other) < evenings_enjoyed(summaries[best])
+          or (evenings_enjoyed(other) == evenings_enjoyed(summaries[best]) and best <= index)))
+  }
+
   var best: Size? = none
   for index, summary in summaries {
     if not summary.policy.is_plain() or not serves_everyone(summary, minimum) { continue }
