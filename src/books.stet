@@ -146,6 +146,8 @@ pub simd fn Books.collect_dues(edit self, week: Size) {
   var collected: Counts = [0; lanes]
   for kind, edit group in @groups {
     invariant every done in 0..kind { has_paid((old @groups)[done], @groups[done], due) }
+
+    // Every token that has left a family is among those collected.
     invariant every k in 0..lanes {
       evening.supply(@groups, k) + collected[k] == evening.supply(old @groups, k)
     }

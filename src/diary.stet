@@ -163,6 +163,7 @@ pub simd fn Diary.draw(edit self, kinds: [Kind], starts: [Dice], lane: Size) {
   var dice = Dice.gather(starts, lane), listed: Size = 0
   @weeks = starts.size
   for days, day in Weekday.all {
+    // Nobody who's listed so far would sit with a balance that's plenty for every kind.
     invariant every tokens: Tokens {
       if circle.have_plenty_with(kinds, tokens) and (old self).none_sit_with(tokens) {
         @day.none_sit_with(tokens) and every entrant in @entrants { entrant.mood[3] <= tokens }
