@@ -9,3 +9,19 @@ Recommended: a top-up of 8 now, a newcomer's grant of 9 tokens, no dues and no c
 A family enjoys 23.5 evenings out a year, which is 80.5% of its wishes.
 This gives every kind of family 70% of its wishes or more.
 The circle holds 111 tokens today, and would start with 447." ] || { echo 'the advice has changed'; exit 1; }
+
+# This is README.md's plain policy, for the same circle with 9 more tokens a family.
+report=$(awk '/"balances"/ {
+    count = split($0, balances, /[^0-9]+/)
+    $0 = "\"balances\": [" balances[2] + 9
+    for (n = 3; n < count; n++) $0 = $0 ", " balances[n] + 9
+    $0 = $0 "]"
+  } 1' "$(dirname "$0")/../examples/seized-up.json" | "$PROGRAM" - --prefer-plain 1)
+
+[ "$(echo "$report" | sed -n 3,7p)" = "\
+Recommended: no top-up or levy, a newcomer's grant of 8 tokens, no dues and no cap.
+A family enjoys 23.4 evenings out a year, which is 80.1% of its wishes.
+This gives every kind of family 70% of its wishes or more.
+The circle holds 489 tokens today, and would start with 489.
+Without --prefer-plain, it would be a levy of 1 now, a newcomer's grant of 9 tokens, no dues and no cap, \
+with 23.5 evenings out a year." ] || { echo 'the plain advice has changed'; exit 1; }
