@@ -92,6 +92,32 @@ balance, leaves it from 0 to the median family's `plenty`. The step is a twentie
 up. Steps larger than 1 can skip the best one-off, so if the median is above 20, run it again with every
 number within a step of the pick, such as `--top-ups 18-24` for a pick of 21 with a step of 3.
 
+## Preferring a plain policy
+
+A one-off, dues or a cap needs a vote, and someone to run it. A policy with none of them is *plain*. Any
+cap counts, even one that nobody reaches. With `--prefer-plain N`, for a new or a running circle, you give
+up as much as N% of the evenings out to get a plain policy. N is a whole number from 0 to 100.
+
+If each family in the rescue above had 9 more tokens, the *usual pick* would be a levy of 1. With
+`--prefer-plain 1`, the report features a plain policy instead, and concludes:
+
+```text
+Recommended: no top-up or levy, a newcomer's grant of 8 tokens, no dues and no cap.
+A family enjoys 23.4 evenings out a year, which is 80.1% of its wishes.
+This gives every kind of family 70% of its wishes or more.
+The circle holds 489 tokens today, and would start with 489.
+Without --prefer-plain, it would be a levy of 1 now, a newcomer's grant of 9 tokens, no dues and no cap, with 23.5 evenings out a year.
+```
+
+Of the plain policies that are tried and leave no kind out, it takes the one with the most evenings out,
+and the lowest grant in a tie. That's recommended if it has at least (100 − N)% of the usual pick's
+evenings out, by the exact totals over all trials and years. A plain policy that leaves a kind out is
+never recommended, however large N is.
+
+Otherwise, or if the usual pick is already plain or there isn't one, the report and the exit code are as
+without the option. It adds no policies to the study, so if you give your own lists, keep 0 among the
+one-offs and the dues, and `none` among the caps.
+
 ## Describing a circle
 
 The file is JSON, with a list of `kinds`, as in [the example](examples/maple-street.json).
@@ -167,7 +193,8 @@ once as a sitter, and never sits once it has the highest `plenty`. That the list
 families, moods and leavers is only tested. So is the count of wishes, which success rates are out of.
 
 **Proved of the study**
-- It has the years, trials and seed of the options.
+- It has the years, trials and seed of the options. The simulations are given only those, the circle and
+  the policies below, so `--prefer-plain` has no say in what's tried or in any policy's figures.
 - A new circle is refused if it's given top-ups or levies, and none of its policies has a one-off.
 - Any other study is refused as too large just when its lists make more than 1,000,000 combinations.
 - Otherwise it tries every combination whose grant fits under its cap, and no other. Each list is the
@@ -178,10 +205,14 @@ families, moods and leavers is only tested. So is the count of wishes, which suc
   and today's total for those is only tested.
 
 **Proved of the recommendation,** given each policy's totals
-- The recommended policy meets the minimum that was asked for, for every kind, and no other that does has
-  more evenings out. If any policy meets it, one is recommended.
-- Otherwise, the report is given the policy whose worst-served kind does best.
-- In both cases, a tie goes to the smallest one-off, with a top-up before a levy of that size, then the
+- The recommended policy meets the minimum that was asked for, for every kind, with or without
+  `--prefer-plain`. If any policy meets it, one is recommended.
+- No policy that meets the minimum has more evenings out than the usual pick, which is recommended unless
+  `--prefer-plain N` replaces it.
+- That happens just when the usual pick isn't plain, and a plain policy meets the minimum and costs no more
+  than N% of its evenings out. The report is then given the best such plain policy, and the usual pick.
+- If no policy meets the minimum, the report is given the one whose worst-served kind does best.
+- In each case, a tie goes to the smallest one-off, with a top-up before a levy of that size, then the
   lowest dues, then the loosest cap, then the lowest grant.
 - The policy that the report is given comes with the rates that it was judged on. After a sweep, that
   rests on the comparison below. Turning it into words and tables is only tested.
