@@ -166,7 +166,12 @@ On four cores with AVX-512:
 
 ## How sure it is
 
-The proofs are about runs that finish. That no input stops the program early is only tested.
+The proofs say that a report follows the rules below. That a valid study always gets a report, and is
+never turned away or stopped early, is only tested.
+
+The *luck* is who wishes to go out, who is up for sitting, and who leaves. The proofs take it as it's
+drawn. That it follows the families' free evenings and habits is only tested. So is the count of wishes,
+which every success rate is out of.
 
 **Proved of both simulations,** whatever the luck and the policy
 - Each family begins with the grant or, in a running circle, with exactly its balance today, changed only
@@ -174,48 +179,46 @@ The proofs are about runs that finish. That no input stops the program early is 
 - In each trial, the balances always add up to today's tokens and the grants, less the dues and
   departures. An evening leaves the supply as it was. A family pays the dues that are asked, or all that
   it has. One that leaves takes just its own tokens, and the newcomer gets the grant.
-- Over a whole evening, no family both sits and goes out. Each chooses by the balance that it began
-  the evening with. It only goes out with a token to pay, and only sits with room for one under the cap.
+- No family both sits and goes out on one evening. Each chooses by the balance that it began the evening
+  with. It only goes out with a token to pay, and only sits with room for one under the cap.
 - There's a sit for every evening out, and no request is refused while a willing sitter is idle.
-- No balance wraps, and nor does a count of requests, sits, evenings out or tokens.
+- No balance overflows, and nor does a count of requests, sits, evenings out or tokens.
 - A year's weekly shares add up to its dues.
 
-**Proved of the sweep**
-- Each policy's evenings out, requests and final supply are exactly those of a model with no lanes
-  (src/model.stet), playing that policy's own one-off, grant, dues and cap in every trial. That holds
-  after caps have been merged, policies laid out in lanes and trials shared among the cores.
+**Proved of the sweep,** and only tested of the general simulation
+- Each policy's evenings out, requests and final supply are exactly those of a simple model
+  (src/model.stet), which plays just that policy, for the study's years and trials.
 - Every policy faces the same luck, which depends only on the circle, the years, the trials and the seed.
-- In the model, a running circle with every balance equal to the grant, and no one-off, plays out exactly
-  as a new one with the same luck. That the two do get the same luck is only tested.
-
-The model takes the luck as it's drawn. It's proved that a family is listed at most once as an asker and
-once as a sitter, and never sits once it has the highest `plenty`. That the lists have the right
-families, moods and leavers is only tested. So is the count of wishes, which success rates are out of.
+- A cap of the highest `plenty` or more changes no total, unless it limits a top-up.
+- Given the same luck, a running circle with every balance equal to the grant, and no one-off, fares
+  exactly as a new one. That the two do get the same luck is only tested.
 
 **Proved of the study**
-- It has the years, trials and seed of the options. The simulations are given only those, the circle and
-  the policies below, so `--prefer-plain` has no say in what's tried or in any policy's figures.
+- `--prefer-plain` has no say in what's tried or in any policy's figures. The study is given only a circle,
+  the policies below, and the years, trials and seed that were asked for. That the circle is the one in
+  the file, unchanged, is only tested.
 - A new circle is refused if it's given top-ups or levies, and none of its policies has a one-off.
 - Any other study is refused as too large just when its lists make more than 1,000,000 combinations.
 - Otherwise it tries every combination whose grant fits under its cap, and no other. Each list is the
   one that was given, or else a default that depends only on the circle.
 - Without `--grants`, each grant from 1 to 100 that's no higher than the highest `plenty` is tried with
-  all the one-offs, dues and caps that any other is, if it fits under the cap.
+  every one-off, dues and cap in the study, if it fits under the cap.
 - The one-offs are exactly those given, or else the default ones above. Working out the median `plenty`
   and today's total for those is only tested.
 
 **Proved of the recommendation,** given each policy's totals
 - The recommended policy meets the minimum that was asked for, for every kind, with or without
-  `--prefer-plain`. If any policy meets it, one is recommended.
-- No policy that meets the minimum has more evenings out than the usual pick, which is recommended unless
-  `--prefer-plain N` replaces it.
-- That happens just when the usual pick isn't plain, and a plain policy meets the minimum and costs no more
-  than N% of its evenings out. The report is then given the best such plain policy, and the usual pick.
-- If no policy meets the minimum, the report is given the one whose worst-served kind does best.
+  `--prefer-plain`. That's over all trials and years together, so one year or trial can fall short.
+- If any policy that's tried meets the minimum, one is recommended. Otherwise, the report features the one
+  whose worst-served kind does best.
+- Of the policies that are tried and meet the minimum, the usual pick has the most evenings out. A better
+  policy may lie outside the lists, even the default ones.
+- `--prefer-plain N` never costs more than N% of the usual pick's evenings out. It replaces a usual pick
+  that isn't plain with the best plain policy that meets the minimum, just when that's within N%.
 - In each case, a tie goes to the smallest one-off, with a top-up before a levy of that size, then the
   lowest dues, then the loosest cap, then the lowest grant.
-- The policy that the report is given comes with the rates that it was judged on. After a sweep, that
-  rests on the comparison below. Turning it into words and tables is only tested.
+- The featured policy reaches the report with the success rates that it was judged on. After a sweep,
+  that's because of the second check below.
 
 **Checked on every run.** If one of these fails, the program stops with no report.
 - For each policy and trial at each year's end, the books balance and there was a sit for every evening
@@ -223,16 +226,13 @@ families, moods and leavers is only tested. So is the count of wishes, which suc
 - After a sweep, the general simulation has to give the same totals for the featured policy.
 - No kind has more evenings out than wishes, and no evening of a sweep lists over 255 askers or sitters.
 
-**Only tested**
-- The general simulation's calendar of evenings, dues and departures, who wins its lotteries, and its
-  sums over years and trials, including the report's line of opening tokens, grants, dues and departures.
-- In the general simulation, that every policy faces the same luck, and that a cap of the highest `plenty`
-  or more changes no total if it limits no top-up. For one family's choice, the second is proved.
-- In the general simulation, that a running circle with every balance equal to the grant fares as a new one.
-- Both simulations' totals have to equal those of a plain version with no vectors (src/plain.tests),
-  which draws its own luck. They're also compared with each other on every policy of a study.
-- The lottery is fair, and habits have the chances above.
-- Which numbers are in the default grants, dues and caps, apart from those grants up to 100. They're
-  compared with a plain version, for each choice of lists to leave out.
+**Also only tested**
+- That the general simulation uses the study's years, trials and seed, and keeps the calendar of evenings,
+  dues and departures.
+- Its sums over years and trials, including the report's line of opening tokens, grants, dues and departures.
+- That the two simulations agree on every policy of a study, and with a version that has no vectors
+  (src/plain.tests).
+- That the lottery is fair.
+- Which numbers are in the default grants, dues and caps, apart from those grants up to 100.
 - Reading the circle and the options, refusing a kind with no free evening or a bad list of `balances`,
-  writing the report, and the exit code.
+  the report's words and tables, and the exit code.
