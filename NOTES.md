@@ -2,10 +2,7 @@
 
 ## Open questions
 
-- What should `--prefer-plain` do if the plain policy with the most evenings out leaves a kind below the
-  minimum? Its ticket would recommend that policy, but SPEC.md forbids it, so the minimum wins. The
-  program takes the best plain policy of those that meet the minimum, if that's within N%, and otherwise
-  keeps the usual pick. The other choice would be to keep the usual pick whenever this happens.
+None.
 
 ## Rules that must always hold
 
