@@ -1090,3 +1090,59 @@ fn every_policy(report: Str) -> Text {
   rows = report.cut_text("Every policy\n").1 else panic("the report has no table of every policy")
   rows.replace(">", " ")
 }
+
+const spenders_and_savers = `
+  {"kinds": [
+    {"name": "Spenders", "families": 12, "free_evenings": ["fri", "sat"], "wish_percent": 20,
+     "sit_percent": 60, "reserve": 4, "plenty": 14, "balances": [1, 1, 1, 1, 1, 1, 1, 1, 1, 1, 1, 1]},
+    {"name": "Savers", "families": 10, "free_evenings": ["fri", "sat"], "wish_percent": 20,
+     "sit_percent": 60, "reserve": 30, "plenty": 50, "balances": [28, 28, 28, 28, 28, 28, 28, 28, 28, 28]}]}
+  `
+
+test "a circle that nobody leaves isn't advised a grant" with scenarios {
+  with_tool(() => {
+    ran = run_command("- --top-ups 5 --dues 0 --caps none --trials 4", input: spenders_and_savers)
+    expect ran.stdout.starts_with("""
+      22 families over 5 years: 1 policy, with 4 trials each (seed 1).
+
+      Recommended: a top-up of 5 now, no dues and no cap.
+      A family enjoys 19.4 evenings out a year, which is 92.0% of its wishes.
+      This gives every kind of family 70% of its wishes or more.
+      The circle holds 292 tokens today, and would start with 402.
+      No active kind has stays_years, so the newcomer's grant wasn't put to the test.
+
+      """)
+  })
+}
+
+test "an untested grant is the only warning for a fall of just 5%, and a year at just the minimum"
+    with scenarios {
+  with_tool(() => {
+    ran = run_command(
+      "- --top-ups 0 --dues 2 --caps none --years 1 --trials 1 --min-success 100",
+      input: running_pair(60, 20),
+    )
+    expect ran == CommandResult {
+      stdout: """
+        2 families over 1 year: 1 policy, with 1 trial each (seed 1).
+
+        Recommended: no top-up or levy, dues of 2 a year and no cap.
+        A family enjoys 26.0 evenings out a year, which is 100.0% of its wishes.
+        This gives every kind of family 100% of its wishes or more.
+        The circle holds 80 tokens today, and would start with 80.
+        No active kind has stays_years, so the newcomer's grant wasn't put to the test.
+
+        How each kind fares, in evenings per family per year
+        Kind    Families  Wished  Sits   Out  Success  Hoarded  No sitter  Worst trial
+        Goer           1    52.0   0.0  52.0   100.0%     0.0%       0.0%       100.0%
+        Sitter         1     0.0  52.0   0.0   100.0%     0.0%       0.0%       100.0%
+
+        Year by year, with the tokens per family at each year's end
+        Year  Tokens  Success
+           1    38.0   100.0%
+        Over all trials: 80 opening + 0 granted - 4 in dues - 0 departed = 76 held.
+
+        """,
+    }
+  })
+}
