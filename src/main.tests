@@ -1,5 +1,7 @@
 // These tests run the real main on a simulated machine.
+import json
 import server/scenarios { CommandResult, run_command }
+import ./circle { Kind }
 
 const maple_street: Str = embed "../examples/maple-street.json"
 const seized_up: Str = embed "../examples/seized-up.json"
@@ -1143,6 +1145,54 @@ test "an untested grant is the only warning for a fall of just 5%, and a year at
         Over all trials: 80 opening + 0 granted - 4 in dues - 0 departed = 76 held.
 
         """,
+    }
+  })
+}
+
+const owls = Kind {
+  name: "Owls",
+  families: 2,
+  free_evenings: [:fri, :sat],
+  wish_percent: 40,
+  sit_percent: 70,
+  reserve: 2,
+  plenty: 5,
+  balances: [1, 4],
+}
+
+// Tries every mix of two kinds that go out, sit, do both or neither, and that leave or stay.
+test "a grant is advised just if someone who matters can get it" with scenarios {
+  is_running = each(false, true)
+  kinds = ["Owls", "Larks"].map(name => Kind {
+    ..owls,
+    name,
+    wish_percent: each(0, 40),
+    sit_percent: each(0, 70),
+    stays_years: if each(false, true) { 1 } else { none },
+    balances: if is_running { owls.balances } else { none },
+  })
+
+  traders = kinds.filter(kind => kind.wish_percent + kind.sit_percent > 0)
+  is_tested = not is_running
+    or (if traders.is_empty() { kinds } else { traders }).any(kind => kind.stays_years == 1)
+  source = json.encode(Circle { kinds })
+  options = "--caps none {one_year} {if is_running { "--top-ups 0" } else { "" }}"
+  with_tool(() => {
+    by_default = run_command("- {options} --min-success 0", input: source).stdout
+    expect by_default.contains(if is_tested { ": 5 policies," } else { ": 1 policy," })
+
+    given =
+      run_command("- {options} --grants 0,1,3,9 --min-success 100 --all", input: source).stdout
+    expect given.contains(": 4 policies,")
+    for report in [by_default, given] {
+      expect report.contains("grant of ") == is_tested
+      expect report.contains("the newcomer's grant wasn't put to the test.\n") == not is_tested
+    }
+
+    // Skipping the other grants loses nothing, since all have the same figures from Out onward.
+    if not is_tested {
+      figures = every_policy(given).lines()[1..].map(row => row.words().list()[5..].join(" "))
+      expect figures.size == 4 and Set.of(figures).size == 1
     }
   })
 }
