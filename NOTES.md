@@ -21,7 +21,9 @@ None.
    together, and not in each trial.
 6. The comparison is fair: every policy faces the same luck, and the same seed gives the same report.
 7. If `--grants` is left out, and a grant from 1 to 100, no higher than the highest `plenty`, serves
-   every kind with a one-off, dues and a cap that are tried, there's a recommendation.
+   every kind with a one-off, dues and a cap that are tried, there's a recommendation. In a running
+   circle where no active kind has `stays_years`, every grant fares the same, so just 1 is tried, and
+   none is advised.
 8. A study that's accepted tries every combination of its lists whose grant fits under its cap,
    and no other. Giving one list never changes another's default. `--top-ups` and `--levies` make one
    list between them, which only a running circle has.

@@ -81,6 +81,11 @@ today's balances, and each policy has a *one-off*, which applies to every family
 A family that's already over the cap keeps its tokens, gets no top-up, and can't sit until it's below
 the cap. Of policies that tie, the one with the smallest one-off wins, and a top-up beats a levy.
 
+A kind is *active* unless it's dormant (below). If every kind is dormant, all count as active. If no
+active kind has `stays_years`, nobody who trades ever gets the grant. The only default grant is then 1, and
+the conclusion leaves it out of its advice, and says that it wasn't put to the test. Grants that you give
+are still tried, and the tables keep their column.
+
 To choose the one-offs yourself, give `--top-ups`, `--levies` or both. Only those are then tried, and 0
 in either means no one-off. A circle with no `balances` can't have them. If newcomers are to get 10
 tokens, this finds that a top-up of 7 is best:
@@ -202,7 +207,8 @@ which every success rate is out of.
 - Otherwise it tries every combination whose grant fits under its cap, and no other. Each list is the
   one that was given, or else a default that depends only on the circle.
 - Without `--grants`, each grant from 1 to 100 that's no higher than the highest `plenty` is tried with
-  every one-off, dues and cap in the study, if it fits under the cap.
+  every one-off, dues and cap in the study, if it fits under the cap. The exception is a running circle
+  where no active kind has `stays_years`. That every grant fares the same there is only tested.
 - The one-offs are exactly those given, or else the default ones above. Working out the median `plenty`
   and today's total for those is only tested.
 

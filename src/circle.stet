@@ -33,6 +33,8 @@ pub data Kind {
     "free_evenings can't be empty unless wish_percent and sit_percent are both 0",
     (balances?.size else families) == families, "balances must have one number for each family"
 
+pub fn Kind.is_dormant(self) -> Bool { @wish_percent == 0 and @sit_percent == 0 }
+
 // A day that's listed twice counts once.
 pub fn Kind.free_days(self) -> Int { Weekday.all.count(day => @free_evenings.has(day)) }
 
@@ -78,6 +80,31 @@ pub fn parse(source: [u8]) -> Circle {
 }
 
 pub fn Circle.is_running(self) -> Bool { @kinds.any(kind => kind.balances is not none) }
+
+// Returns the circle without its dormant kinds. If every kind is dormant, all count as active.
+pub fn Circle.active(self) -> Circle {
+  claim every kind: Kind {
+    result.kinds.has(kind) == (@kinds.has(kind) and counts_as_active(kind, @kinds))
+  }
+
+  kinds = @kinds.filter(kind => not kind.is_dormant())
+  if kinds.is_empty() { self } else { Circle { kinds } }
+}
+
+pub spec fn counts_as_active(kind: Kind, kinds: [Kind]) -> Bool {
+  kind.wish_percent + kind.sit_percent > 0
+    or every other in kinds { other.wish_percent + other.sit_percent == 0 }
+}
+
+// In a running circle, only newcomers get the grant, and one only joins when a family leaves.
+pub fn Circle.tests_the_grant(self) -> Bool {
+  claim result
+    == (not @is_running() or any kind in @kinds {
+      counts_as_active(kind, @kinds) and kind.stays_years is not none
+    })
+
+  not @is_running() or @active().kinds.any(kind => kind.stays_years is not none)
+}
 
 pub fn Circle.families(self) -> Int { @kinds.sum(kind => kind.families) }
 

@@ -119,7 +119,7 @@ pub fn policies(
   // Each list is the one that was given, or else a default that depends only on the circle. Every
   // combination whose grant fits is tried, and nothing else is.
   spec one_off_list = one_offs(circle, top_ups, levies)
-  spec grant_list = grants?.tokens else default_grants(circle.highest_plenty())
+  spec grant_list = grants?.tokens else default_grants(circle)
   spec dues_list = dues?.tokens else default_dues(circle.median_plenty())
   spec cap_list = caps?.caps else default_caps(circle.median_plenty(), circle.highest_plenty())
   claim if succeeds {
@@ -146,8 +146,8 @@ pub fn policies(
 
   // Without a list of grants, a good one up to 100 can't be missed. Each that's within some kind's
   // plenty is tried with all the one-offs, dues and caps that any other is, if it fits under the
-  // cap.
-  claim if succeeds and grants is none {
+  // cap. That's needless if no active family can get the grant.
+  claim if succeeds and grants is none and circle.tests_the_grant() {
     every tried in result {
       every one: Policy {
         if one.one_off == tried.one_off
@@ -166,7 +166,7 @@ pub fn policies(
   typical = circle.median_plenty()
   highest = circle.highest_plenty()
   all_one_offs = one_offs(circle, top_ups, levies)
-  all_grants = grants?.tokens else default_grants(highest)
+  all_grants = grants?.tokens else default_grants(circle)
   all_dues = dues?.tokens else default_dues(typical)
   all_caps = caps?.caps else default_caps(typical, highest)
 
@@ -356,9 +356,15 @@ fn default_one_offs(families: Int, tokens: Int, typical_plenty: Int) -> List<One
 // The default dues and one-offs are multiples of this.
 fn default_step(typical_plenty: Int) -> Int { typical_plenty.ceil_div(20) }
 
+fn default_grants(circle: Circle) -> List<Tokens> {
+  claim is_rising(result), result.has(1)
+
+  if circle.tests_the_grant() { grants_up_to(circle.highest_plenty()) } else { [1] }
+}
+
 // From 100, grants rise by a tenth each time, which keeps them few at any scale, but can step over
 // the best one. With the highest plenty or more, nobody would sit.
-fn default_grants(highest_plenty: Int) -> List<Tokens> {
+fn grants_up_to(highest_plenty: Int) -> List<Tokens> {
   claim is_rising(result)
   claim every grant: Tokens {
     if 1 <= grant <= min(highest_plenty, 100) { result.has(grant) }

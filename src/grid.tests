@@ -44,13 +44,13 @@ test "the defaults follow the size of the families' reserves" {
 
 test "the default grants rise by a tenth from 100, and stop at the highest plenty" {
   to_100 = List.filled_by(100, n => Tokens(n + 1))
-  expect default_grants(1) == [1]
-  expect default_grants(99) == to_100[..99]
-  expect default_grants(100) == to_100
-  expect default_grants(109) == to_100
-  expect default_grants(110) == to_100 + [110]
-  expect default_grants(175) == to_100 + [110, 121, 133, 146, 160]
-  expect default_grants(65_535).size == 168
+  expect grants_up_to(1) == [1]
+  expect grants_up_to(99) == to_100[..99]
+  expect grants_up_to(100) == to_100
+  expect grants_up_to(109) == to_100
+  expect grants_up_to(110) == to_100 + [110]
+  expect grants_up_to(175) == to_100 + [110, 121, 133, 146, 160]
+  expect grants_up_to(65_535).size == 168
 }
 
 test "one family that never has enough doesn't make the defaults coarse" {

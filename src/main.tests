@@ -363,10 +363,11 @@ test "a top-up stops at the cap" with scenarios {
       stdout: """
         2 families over 1 year: 6 policies, with 1 trial each (seed 1).
 
-        Recommended: a top-up of 30 now, a newcomer's grant of 1 token, no dues and no cap.
+        Recommended: a top-up of 30 now, no dues and no cap.
         A family enjoys 16.5 evenings out a year, which is 63.4% of its wishes.
         This gives every kind of family 50% of its wishes or more.
         The circle holds 5 tokens today, and would start with 65.
+        No active kind has stays_years, so the newcomer's grant wasn't put to the test.
 
         How each kind fares, in evenings per family per year
         Kind    Families  Wished  Sits   Out  Success  Hoarded  No sitter  Worst trial
@@ -405,9 +406,10 @@ test "a family that's over the cap keeps its tokens, and no one-off wins a tie" 
         2 families over 1 year: 3 policies, with 1 trial each (seed 1).
 
         No recommendation: none of these policies gives every kind of family 70% of its wishes.
-        The closest is no top-up or levy, a newcomer's grant of 1 token, dues of 26 a year and a cap of 25.
+        The closest is no top-up or levy, dues of 26 a year and a cap of 25.
         A family enjoys 10.0 evenings out a year, which is 38.4% of its wishes.
         The circle holds 90 tokens today, and would start with 90.
+        No active kind has stays_years, so the newcomer's grant wasn't put to the test.
 
         How each kind fares, in evenings per family per year
         Kind    Families  Wished  Sits   Out  Success  Hoarded  No sitter  Worst trial
@@ -444,10 +446,11 @@ test "a tie goes to the smallest one-off, and to a top-up before a levy" with sc
       stdout: """
         4 families over 1 year: 8 policies, with 1 trial each (seed 1).
 
-        Recommended: a top-up of 2 now, a newcomer's grant of 1 token, no dues and no cap.
+        Recommended: a top-up of 2 now, no dues and no cap.
         A family enjoys 13.0 evenings out a year, which is 100.0% of its wishes.
         This gives every kind of family 70% of its wishes or more.
         The circle holds 65,595 tokens today, and would start with 65,602.
+        No active kind has stays_years, so the newcomer's grant wasn't put to the test.
 
         How each kind fares, in evenings per family per year
         Kind    Families  Wished  Sits   Out  Success  Hoarded  No sitter  Worst trial
@@ -483,7 +486,7 @@ test "a levy takes no more than a family has, and the closest policy breaks a ti
     options = "--grants 1 --dues 0 --caps none --years 1 --trials 2"
     ran = run_command("- {options} --levies 1000,2000", input: running_pair(1, 0))
     expect ran.exit_code == 1
-    expect ran.stdout.contains("The closest is a levy of 1,000 now, a newcomer's grant of 1 token,")
+    expect ran.stdout.contains("The closest is a levy of 1,000 now, no dues and no cap.")
     expect ran.stdout.contains("The circle holds 1 token today, and would start with 0.\n")
     expect ran.stdout.contains("2 opening + 0 granted - 2 in dues - 0 departed = 0 held.\n")
 
@@ -855,11 +858,12 @@ test "a plain policy can cost exactly N%, and a tie goes to the lowest grant" wi
         stdout: """
           2 families over 1 year: 4 policies, with 1 trial each (seed 1).
 
-          Recommended: no top-up or levy, a newcomer's grant of 2 tokens, no dues and no cap.
+          Recommended: no top-up or levy, no dues and no cap.
           A family enjoys 4.5 evenings out a year, which is 17.3% of its wishes.
           This gives every kind of family 10% of its wishes or more.
           The circle holds 9 tokens today, and would start with 9.
-          Without --prefer-plain, it would be a top-up of 1 now, a newcomer's grant of 2 tokens, no dues and no cap, with 5.0 evenings out a year.
+          No active kind has stays_years, so the newcomer's grant wasn't put to the test.
+          Without --prefer-plain, it would be a top-up of 1 now, no dues and no cap, with 5.0 evenings out a year.
 
           How each kind fares, in evenings per family per year
           Kind    Families  Wished  Sits  Out  Success  Hoarded  No sitter  Worst trial
@@ -907,10 +911,11 @@ test "a plain policy that costs over N% isn't recommended" with scenarios {
       stdout: """
         2 families over 1 year: 4 policies, with 1 trial each (seed 1).
 
-        Recommended: a top-up of 1 now, a newcomer's grant of 2 tokens, no dues and no cap.
+        Recommended: a top-up of 1 now, no dues and no cap.
         A family enjoys 5.0 evenings out a year, which is 19.2% of its wishes.
         This gives every kind of family 10% of its wishes or more.
         The circle holds 9 tokens today, and would start with 11.
+        No active kind has stays_years, so the newcomer's grant wasn't put to the test.
 
         How each kind fares, in evenings per family per year
         Kind    Families  Wished  Sits   Out  Success  Hoarded  No sitter  Worst trial
@@ -985,10 +990,11 @@ test "a policy with a cap that nobody reaches isn't plain" with scenarios {
         stdout: """
           2 families over 1 year: 2 policies, with 1 trial each (seed 1).
 
-          Recommended: a top-up of 1 now, a newcomer's grant of 2 tokens, no dues and a cap of 1,000.
+          Recommended: a top-up of 1 now, no dues and a cap of 1,000.
           A family enjoys 5.0 evenings out a year, which is 19.2% of its wishes.
           This gives every kind of family 10% of its wishes or more.
           The circle holds 9 tokens today, and would start with 11.
+          No active kind has stays_years, so the newcomer's grant wasn't put to the test.
 
           How each kind fares, in evenings per family per year
           Kind    Families  Wished  Sits   Out  Success  Hoarded  No sitter  Worst trial
@@ -1020,9 +1026,10 @@ test "with no usual pick, the closest policy is shown even if it isn't plain" wi
           2 families over 1 year: 2 policies, with 1 trial each (seed 1).
 
           No recommendation: none of these policies gives every kind of family 70% of its wishes.
-          The closest is a top-up of 1 now, a newcomer's grant of 2 tokens, no dues and no cap.
+          The closest is a top-up of 1 now, no dues and no cap.
           A family enjoys 5.0 evenings out a year, which is 19.2% of its wishes.
           The circle holds 9 tokens today, and would start with 11.
+          No active kind has stays_years, so the newcomer's grant wasn't put to the test.
 
           How each kind fares, in evenings per family per year
           Kind    Families  Wished  Sits   Out  Success  Hoarded  No sitter  Worst trial

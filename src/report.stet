@@ -65,6 +65,10 @@ fn Study.conclusion(self, featured: Outcome, reason: Reason) -> Text {
     advice.add("The circle holds {today} today, and would start with {start}.\n")
   }
 
+  if not @circle.tests_the_grant() {
+    advice.add("No active kind has stays_years, so the newcomer's grant wasn't put to the test.\n")
+  }
+
   if reason is :plain_instead_of(usual) {
     usual_outings = @per_year(usual.outings(), @circle.families())
     advice.add("Without --prefer-plain, it would be {@describe(usual.policy)},")
@@ -83,11 +87,12 @@ fn Study.describe(self, policy: Policy) -> Text {
   }
 
   cap = if policy.cap is some(limit) { "a cap of {Int(limit).with_commas()}" } else { "no cap" }
-  terms = "grant of {grant}, {dues} and {cap}"
-  if @circle.is_running() {
-    "{describe_one_off(policy.one_off)}, a newcomer's {terms}"
+  if not @circle.is_running() { return "a grant of {grant}, {dues} and {cap}" }
+  one_off = describe_one_off(policy.one_off)
+  if @circle.tests_the_grant() {
+    "{one_off}, a newcomer's grant of {grant}, {dues} and {cap}"
   } else {
-    "a {terms}"
+    "{one_off}, {dues} and {cap}"
   }
 }
 

@@ -79,5 +79,6 @@ expect_text 'Recommended: a top-up of 49 now,'
 
 # The most plain policies. With no top-up, the goer's 3 evenings are 5.8% of the usual pick's 52.
 run --top-ups 0,49 --grants 0-65535 --dues 0 --years 1 --trials 1 --prefer-plain 95
-expect_text "Recommended: no top-up or levy, a newcomer's grant of 0 tokens,"
+expect_text 'Recommended: no top-up or levy, no dues and no cap.'
+grep -Eq '^> +0 +0 +0 +none ' out || { echo 'a grant of 0 should win the tie'; exit 1; }
 expect_text 'Without --prefer-plain, it would be a top-up of 49 now,'
