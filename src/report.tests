@@ -1,0 +1,76 @@
+import ./circle { Kind }
+import ./outcome { YearOutcome }
+
+const owls = Kind {
+  name: "Owls",
+  families: 2,
+  free_evenings: [:fri],
+  wish_percent: 50,
+  sit_percent: 50,
+  reserve: 0,
+  plenty: 9,
+  stays_years: 1,
+}
+
+const grant_of_10 = Policy { grant: 10, dues: 0, cap: none }
+
+// One for each way that a policy can come to be featured.
+fn reasons() -> List<Reason> {
+  [:best, :plain_instead_of(Summary { policy: grant_of_10, kinds: [] }), :closest]
+}
+
+// Returns the conclusion's lines that begin this way, in a study of 5 trials with a minimum of 50%.
+fn lines_about(
+  start: Str,
+  kind: Kind,
+  policy: Policy,
+  years: [YearOutcome],
+  reason: Reason,
+) -> List<Text> {
+  study = Study {
+    circle: Circle { kinds: [kind] },
+    experiment: Experiment { years: years.size, trials: 5, seed: 1 },
+    minimum: 50,
+    allowance: none,
+    summaries: [],
+  }
+
+  featured = Outcome { ..Outcome.empty(policy, 1, years.size), years: copy years }
+  conclusion = study.conclusion(featured, reason)
+  conclusion.lines().filter(line => line.starts_with(start)).map(line => "{line}")
+}
+
+// Two families in five trials have a tenth of the supply each.
+fn drift_warnings(earlier: Int, last: Int, reason: Reason) -> List<Text> {
+  if reason is :closest or 95 * earlier <= 100 * last <= 105 * earlier { return [] }
+  change = "from {earlier / 10}.{earlier % 10} to {last / 10}.{last % 10}"
+  ["The supply hasn't settled: tokens per family go {change} in the last year. Try more --years."]
+}
+
+test "a recommendation is warned of just if its last year moves the supply by over 5%" {
+  reason = each(reasons())
+  before = each([], [0], [900, 3])
+  earlier = each(0, 1, 19, 20, 21, 100, 139)
+  for last in 0..=150 {
+    years = (before + [earlier, last]).map(supply => YearOutcome { supply })
+    expect lines_about("The supply", owls, grant_of_10, years, reason)
+      == drift_warnings(earlier, last, reason)
+  }
+}
+
+test "a one-year study is compared with its starting supply, after any one-off" {
+  reason = each(reasons())
+  running = Kind { ..owls, balances: [1, 19] }
+  (kind, policy, start) = each(
+    (owls, grant_of_10, 20),
+    (owls, Policy { ..grant_of_10, grant: 0 }, 0),
+    (running, Policy { ..grant_of_10, grant: 3 }, 20),
+    (running, Policy { ..grant_of_10, one_off: 4 }, 28),
+    (running, Policy { ..grant_of_10, one_off: 4, cap: 20 }, 25),
+    (running, Policy { ..grant_of_10, one_off: -4 }, 15),
+  )
+  for supply in 0..=150 {
+    expect lines_about("The supply", kind, policy, [YearOutcome { supply }], reason)
+      == drift_warnings(5 * start, supply, reason)
+  }
+}
