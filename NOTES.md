@@ -37,6 +37,8 @@ None.
     grant in a tie, replaces a usual pick that isn't plain, if it's within that N%. Otherwise the report
     and the exit code are as without the option.
 12. `--prefer-plain` changes neither which policies are tried nor any policy's figures.
+13. The conclusion's warnings appear exactly when README.md says, and never change the pick or the
+    exit code.
 
 ## Other rules that a user would notice
 
@@ -62,3 +64,5 @@ None.
 - If only some kinds have `balances`, the refusal names the first that has none. A `null` counts as none.
 - On a new circle, `--top-ups` and `--levies` are refused even if they're just 0.
 - `--prefer-plain 0` changes nothing, since a plain policy already wins a tie.
+- The supply that's checked for drift is the whole circle's, including dormant families' tokens. Any
+  rise from 0 is more than 5%.

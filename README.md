@@ -48,6 +48,20 @@ so 1,000,000 policies over 1,000 years, or with 1,000 kinds, can need tens of gi
 It exits with 0 if it recommends a policy, 1 if none is good enough, 2 for a bad circle or option,
 and 3 if the report couldn't be written.
 
+## Warnings
+
+A recommendation is judged on its averages over the whole study, so the conclusion warns of what those
+can hide. A warning never changes the pick or the exit code.
+
+```text
+The supply hasn't settled: tokens per family go from 6.0 to 5.0 in the last year. Try more --years.
+```
+
+This means that the recommended policy's final supply is more than 5% above or below that of a year
+earlier, by the exact totals. A one-year study is compared with its starting supply, after any one-off.
+**A slower drift gets no warning,** and can still empty or flood a circle in the end, so look at the
+year-by-year table too.
+
 ## Rescuing a circle that's already running
 
 Give every kind its `balances`, with what each family has today. In [this example](examples/seized-up.json),

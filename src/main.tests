@@ -507,6 +507,7 @@ test "a circle that has seized up is rescued by a default top-up" with scenarios
         A family enjoys 24.6 evenings out a year, which is 85.6% of its wishes.
         This gives every kind of family 70% of its wishes or more.
         The circle holds 111 tokens today, and would start with 363.
+        The supply hasn't settled: tokens per family go from 8.6 to 10.0 in the last year. Try more --years.
 
         How each kind fares, in evenings per family per year
         Kind            Families  Wished  Sits   Out  Success  Hoarded  No sitter  Worst trial

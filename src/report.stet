@@ -5,6 +5,7 @@ import ./outcome { Outcome, Rate, Summary }
 import ./policy { OneOff, Policy }
 import ./simulation { Experiment }
 import ./verdict { Reason }
+import ./warning
 
 pub data Study {
   circle: Circle,
@@ -65,10 +66,7 @@ fn Study.conclusion(self, featured: Outcome, reason: Reason) -> Text {
     advice.add("The circle holds {today} today, and would start with {start}.\n")
   }
 
-  if not @circle.tests_the_grant() {
-    advice.add("No active kind has stays_years, so the newcomer's grant wasn't put to the test.\n")
-  }
-
+  advice.add(@warnings(featured, is_recommended: reason is not :closest))
   if reason is :plain_instead_of(usual) {
     usual_outings = @per_year(usual.outings(), @circle.families())
     advice.add("Without --prefer-plain, it would be {@describe(usual.policy)},")
@@ -76,6 +74,21 @@ fn Study.conclusion(self, featured: Outcome, reason: Reason) -> Text {
   }
 
   advice
+}
+
+fn Study.warnings(self, featured: Outcome, is_recommended: Bool) -> Text {
+  var lines = ""
+  starting_supply = featured.policy.first_supply(@circle.kinds) * @experiment.trials
+  if is_recommended and warning.last_drift(starting_supply, featured.years) is some(drift) {
+    lines.add("The supply hasn't settled: tokens per family go from {@per_family(drift.from)}")
+    lines.add(" to {@per_family(drift.to)} in the last year. Try more --years.\n")
+  }
+
+  if not @circle.tests_the_grant() {
+    lines.add("No active kind has stays_years, so the newcomer's grant wasn't put to the test.\n")
+  }
+
+  lines
 }
 
 fn Study.describe(self, policy: Policy) -> Text {
