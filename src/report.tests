@@ -1,5 +1,5 @@
 import ./circle { Kind }
-import ./outcome { YearOutcome }
+import ./outcome { Evenings, YearOutcome }
 
 const owls = Kind {
   name: "Owls",
@@ -73,4 +73,48 @@ test "a one-year study is compared with its starting supply, after any one-off" 
     expect lines_about("The supply", kind, policy, [YearOutcome { supply }], reason)
       == drift_warnings(5 * start, supply, reason)
   }
+}
+
+// Rates that print the same don't always tie, so `place` ranks them from the best to the worst.
+table Sample    | outings: Int | wishes: Int | place: Int | is_too_low: Bool | shown: Str {
+  no_wishes     | 0            | 0           | 1          | false            | "100.0%"
+  perfect       | 7            | 7           | 1          | false            | "100.0%"
+  half          | 1            | 2           | 2          | false            | "50.0%"
+  nearly_half   | 99_999       | 200_000     | 3          | true             | "49.9%"
+  a_little_less | 49_999       | 100_000     | 4          | true             | "49.9%"
+  third         | 1            | 3           | 5          | true             | "33.3%"
+  busy_third    | 200          | 600         | 5          | true             | "33.3%"
+  seized_up     | 0            | 1           | 6          | true             | "0.0%"
+}
+
+test "a recommendation's first worst year is named just if it's below the minimum" {
+  reason = each(reasons())
+  samples = List.filled_by(each(1..4), _ => each(Sample.all))
+  years = samples.map(sample => YearOutcome {
+    evenings: Evenings { wishes: sample.wishes, requests: sample.wishes, outings: sample.outings },
+  })
+
+  var worst = 0
+  for index, sample in samples {
+    if sample.place > samples[worst].place { worst = index }
+  }
+
+  var expected = List<Text>()
+  if reason is not :closest and samples[worst].is_too_low {
+    shown = samples[worst].shown
+    expected.push("In year {worst + 1}, the circle as a whole gets only {shown} of its wishes.")
+  }
+
+  expect lines_about("In year", owls, grant_of_10, years, reason) == expected
+}
+
+test "the warnings come in order, before the line about --prefer-plain" {
+  staying = Kind { ..owls, stays_years: none, balances: [1, 19] }
+  years = [YearOutcome { evenings: Evenings { wishes: 4, requests: 1, outings: 1 }, supply: 10 }]
+  expect lines_about("", staying, grant_of_10, years, reasons()[1])[4..] == [
+    "The supply hasn't settled: tokens per family go from 10.0 to 1.0 in the last year. Try more --years.",
+    "No active kind has stays_years, so the newcomer's grant wasn't put to the test.",
+    "In year 1, the circle as a whole gets only 25.0% of its wishes.",
+    "Without --prefer-plain, it would be no top-up or levy, no dues and no cap, with 0.0 evenings out a year.",
+  ]
 }
