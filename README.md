@@ -62,6 +62,16 @@ earlier, by the exact totals. A one-year study is compared with its starting sup
 **A slower drift gets no warning,** and can still empty or flood a circle in the end, so look at the
 year-by-year table too.
 
+```text
+In year 1, the circle as a whole gets only 45.5% of its wishes.
+```
+
+This names the recommended policy's worst year, by exact rates and the earliest in a tie, if it's below
+the minimum. It's about all the families together, so one kind's bad year can go without a warning.
+
+These lines end the conclusion, with any about an untested grant (below) between them. Only the line about
+`--prefer-plain` comes later.
+
 ## Rescuing a circle that's already running
 
 Give every kind its `balances`, with what each family has today. In [this example](examples/seized-up.json),

@@ -88,6 +88,12 @@ fn Study.warnings(self, featured: Outcome, is_recommended: Bool) -> Text {
     lines.add("No active kind has stays_years, so the newcomer's grant wasn't put to the test.\n")
   }
 
+  rates = featured.years.map(year => year.evenings.rate())
+  if is_recommended and warning.bad_year(rates, @minimum) is some(year) {
+    success = success_text(rates[year])
+    lines.add("In year {year + 1}, the circle as a whole gets only {success} of its wishes.\n")
+  }
+
   lines
 }
 
