@@ -1305,3 +1305,287 @@ test "a bad year is named, after the supply and before the usual pick" with scen
     }
   })
 }
+
+test "a top-up is found where a minority likes to keep many tokens" with scenarios {
+  with_tool(() => {
+    ran = run_command("- --trials 4", input: spenders_and_savers)
+    expect ran == CommandResult {
+      stdout: """
+        22 families over 5 years: 464 policies, with 4 trials each (seed 1).
+
+        Recommended: a top-up of 5 now, no dues and no cap.
+        A family enjoys 19.4 evenings out a year, which is 92.0% of its wishes.
+        This gives every kind of family 70% of its wishes or more.
+        The circle holds 292 tokens today, and would start with 402.
+        No active kind has stays_years, so the newcomer's grant wasn't put to the test.
+
+        How each kind fares, in evenings per family per year
+        Kind      Families  Wished  Sits   Out  Success  Hoarded  No sitter  Worst trial
+        Spenders        12    20.9  18.9  18.9    90.2%     5.5%       4.2%        88.5%
+        Savers          10    21.2  19.9  20.0    94.1%     1.6%       4.2%        92.6%
+
+        Year by year, with the tokens per family at each year's end
+        Year  Tokens  Success
+           1    18.3    93.5%
+           2    18.3    90.6%
+           3    18.3    93.2%
+           4    18.3    91.1%
+           5    18.3    91.7%
+        Over all trials: 1,168 opening + 440 granted - 0 in dues - 0 departed = 1,608 held.
+
+        Other one-offs
+           One-off  Grant  Dues   Cap  Tokens   Out  Success  Hoarded  No sitter  Left out
+               -26      1     0  none     0.9   1.1     5.0%    95.0%       0.0%  every kind
+               -24      1     0  none     1.8   2.3    10.9%    89.1%       0.0%  every kind
+               -22      1     0  none     2.7   3.5    16.5%    83.5%       0.0%  every kind
+               -20      1     0  none     3.6   4.6    21.7%    78.2%       0.0%  every kind
+               -17      1     0  none     5.0   6.3    29.8%    70.1%       0.0%  every kind
+               -15      1     0  none     5.9   7.5    35.4%    64.5%       0.0%  every kind
+               -13      1     0  none     6.8   8.6    41.0%    58.9%       0.0%  every kind
+               -11      1     0  none     7.7   9.9    47.0%    52.9%       0.0%  every kind
+                -9      1     0  none     8.6  11.0    52.3%    47.6%       0.0%  every kind
+                -6      1     0  none    10.0  12.7    60.4%    39.5%       0.1%  every kind
+                -4      1     0  none    10.9  13.8    65.7%    34.1%       0.2%  every kind
+                -2      1     0  none    11.8  14.9    70.8%    28.7%       0.4%  Spenders
+                -1      1     0  none    12.3  15.4    73.0%    26.5%       0.5%
+                 0      1     0  none    13.3  16.5    78.2%    21.0%       0.8%
+                +1      1     0  none    14.3  17.4    82.7%    16.2%       1.0%
+                +2      1     0  none    15.3  18.2    86.4%    12.1%       1.5%
+                +3      1     0  none    16.3  18.8    89.2%     8.6%       2.1%
+                +4      1     0  none    17.3  19.2    91.4%     5.7%       2.9%
+        >       +5      1     0  none    18.3  19.4    92.0%     3.7%       4.2%
+                +6      1     0  none    19.3  19.3    91.7%     2.3%       6.0%
+                +7      1     0  none    20.3  19.0    90.4%     1.2%       8.4%
+                +8      1     0  none    21.3  18.5    88.0%     0.6%      11.3%
+                +9      1     0  none    22.3  17.7    83.9%     0.3%      15.8%
+               +10      1     0  none    23.3  16.5    78.6%     0.0%      21.3%
+               +11      1     0  none    24.3  15.1    71.8%     0.0%      28.1%
+               +12      1     0  none    25.3  13.4    63.7%     0.0%      36.3%  every kind
+               +13      1     0  none    26.3  11.4    54.2%     0.0%      45.7%  every kind
+               +14      1     0  none    27.3   9.0    42.6%     0.0%      57.3%  every kind
+               +16      1     0  none    29.3   3.6    16.9%     0.0%      83.0%  every kind
+
+        Other dues
+           One-off  Grant  Dues   Cap  Tokens   Out  Success  Hoarded  No sitter  Left out
+        >       +5      1     0  none    18.3  19.4    92.0%     3.7%       4.2%
+                +5      1     1  none    13.3  18.6    88.1%     9.6%       2.3%
+                +5      1     2  none     8.4  16.2    77.0%    21.5%       1.4%
+                +5      1     4  none     1.0  10.2    48.5%    50.9%       0.6%  every kind
+
+        Other caps
+           One-off  Grant  Dues   Cap  Tokens   Out  Success  Hoarded  No sitter  Left out
+        >       +5      1     0  none    18.3  19.4    92.0%     3.7%       4.2%
+                +5      1     0    18    16.0   2.4    11.3%    16.2%      72.5%  every kind
+                +5      1     0    14    16.0   2.0     9.6%    16.3%      74.1%  every kind
+                +5      1     0    11    16.0   1.2     5.6%    12.1%      82.2%  every kind
+
+        """,
+    }
+  })
+}
+
+test "one hoarder doesn't hide the top-up that everyone else needs" with scenarios {
+  hoarded = seized_up.replace("[6, 3, 4,", "[800, 3, 4,")
+  with_tool(() => {
+    ran = run_command(
+      "- --grants 9 --dues 0 --caps none --trials 8 --min-success 65",
+      input: hoarded,
+    )
+    expect ran == CommandResult {
+      stdout: """
+        42 families over 5 years: 37 policies, with 8 trials each (seed 1).
+
+        Recommended: a top-up of 7 now, a newcomer's grant of 9 tokens, no dues and no cap.
+        A family enjoys 23.6 evenings out a year, which is 80.4% of its wishes.
+        This gives every kind of family 65% of its wishes or more.
+        The circle holds 905 tokens today, and would start with 1,199.
+        The supply hasn't settled: tokens per family go from 26.6 to 24.7 in the last year. Try more --years.
+
+        How each kind fares, in evenings per family per year
+        Kind            Families  Wished  Sits   Out  Success  Hoarded  No sitter  Worst trial
+        Regulars              16    31.6  27.0  26.8    85.0%     2.3%      12.6%        82.7%
+        Weekenders            10    39.0  29.4  30.9    79.3%    11.5%       9.2%        77.5%
+        Homebodies             8    11.2  12.9   9.4    84.0%     0.1%      15.8%        78.6%
+        Shift workers          4    30.2  20.2  21.9    72.5%     7.0%      20.5%        69.5%
+        Single parents         4    31.4  20.3  22.2    70.6%    20.4%       8.9%        68.8%
+
+        Year by year, with the tokens per family at each year's end
+        Year  Tokens  Success
+           1    28.6    84.2%
+           2    26.6    80.1%
+           3    26.5    80.6%
+           4    26.6    78.5%
+           5    24.7    78.8%
+        Over all trials: 7,240 opening + 5,673 granted - 0 in dues - 4,629 departed = 8,284 held.
+
+        Other one-offs
+           One-off  Grant  Dues   Cap  Tokens   Out  Success  Hoarded  No sitter  Left out
+              -758      9     0  none     7.5  12.6    43.0%    56.2%       0.8%  Regulars, Weekenders, Shift workers, Single parents
+              -716      9     0  none     8.2  13.1    44.7%    54.2%       1.0%  Regulars, Weekenders, Shift workers, Single parents
+              -674      9     0  none     9.0  13.1    44.7%    54.2%       1.0%  Regulars, Weekenders, Shift workers, Single parents
+              -632      9     0  none     9.7  13.1    44.7%    54.2%       1.0%  Regulars, Weekenders, Shift workers, Single parents
+              -590      9     0  none    10.5  13.1    44.7%    54.2%       1.0%  Regulars, Weekenders, Shift workers, Single parents
+              -548      9     0  none    11.2  13.1    44.7%    54.2%       1.0%  Regulars, Weekenders, Shift workers, Single parents
+              -506      9     0  none    12.0  13.1    44.7%    54.2%       1.0%  Regulars, Weekenders, Shift workers, Single parents
+              -464      9     0  none    12.7  13.1    44.7%    54.2%       1.0%  Regulars, Weekenders, Shift workers, Single parents
+              -422      9     0  none    13.5  13.1    44.7%    54.2%       1.0%  Regulars, Weekenders, Shift workers, Single parents
+              -380      9     0  none    14.2  13.1    44.7%    54.2%       1.0%  Regulars, Weekenders, Shift workers, Single parents
+              -338      9     0  none    15.0  13.1    44.7%    54.2%       1.0%  Regulars, Weekenders, Shift workers, Single parents
+              -296      9     0  none    15.7  13.1    44.7%    54.2%       1.0%  Regulars, Weekenders, Shift workers, Single parents
+              -254      9     0  none    16.5  13.1    44.7%    54.2%       1.0%  Regulars, Weekenders, Shift workers, Single parents
+              -212      9     0  none    17.2  13.1    44.7%    54.2%       1.0%  Regulars, Weekenders, Shift workers, Single parents
+              -170      9     0  none    18.0  13.1    44.7%    54.2%       1.0%  Regulars, Weekenders, Shift workers, Single parents
+              -128      9     0  none    18.7  13.1    44.7%    54.2%       1.0%  Regulars, Weekenders, Shift workers, Single parents
+               -86      9     0  none    19.5  13.1    44.7%    54.2%       1.0%  Regulars, Weekenders, Shift workers, Single parents
+               -44      9     0  none    20.2  13.1    44.7%    54.2%       1.0%  Regulars, Weekenders, Shift workers, Single parents
+                -6      9     0  none    20.9  13.2    44.9%    54.0%       1.1%  Regulars, Weekenders, Shift workers, Single parents
+                -2      9     0  none    21.3  14.8    50.3%    48.3%       1.4%  Regulars, Weekenders, Shift workers, Single parents
+                 0      9     0  none    22.0  17.5    59.6%    38.2%       2.1%  Regulars, Weekenders, Shift workers, Single parents
+                +1      9     0  none    22.4  18.9    64.6%    32.6%       2.8%  Weekenders, Shift workers, Single parents
+                +2      9     0  none    22.8  20.4    69.7%    26.5%       3.8%  Weekenders, Shift workers, Single parents
+                +3      9     0  none    23.2  21.6    73.6%    21.6%       4.8%  Single parents
+                +4      9     0  none    23.6  22.5    76.7%    17.2%       6.1%  Single parents
+                +5      9     0  none    23.9  23.2    79.1%    13.2%       7.7%
+                +6      9     0  none    24.3  23.5    80.2%    10.1%       9.7%
+        >       +7      9     0  none    24.7  23.6    80.4%     7.4%      12.2%
+                +8      9     0  none    25.0  23.4    79.7%     5.5%      14.7%
+                +9      9     0  none    25.3  22.9    78.1%     4.0%      17.8%
+               +10      9     0  none    25.6  22.3    75.9%     3.0%      21.0%
+               +11      9     0  none    25.9  21.5    73.2%     2.2%      24.5%  Shift workers
+               +12      9     0  none    26.2  20.4    69.6%     1.5%      28.9%  Shift workers
+               +13      9     0  none    26.6  19.1    65.2%     1.0%      33.7%  Homebodies, Shift workers, Single parents
+               +14      9     0  none    26.9  17.6    60.2%     0.7%      39.1%  every kind
+               +15      9     0  none    27.3  16.0    54.7%     0.4%      44.8%  every kind
+               +16      9     0  none    27.6  14.4    49.2%     0.3%      50.5%  every kind
+
+        """,
+    }
+  })
+}
+
+test "a levy above the average balance is found where half have every token" with scenarios {
+  with_tool(() => {
+    ran = run_command("- --trials 4", input: uneven_glut(60))
+    expect ran == CommandResult {
+      stdout: """
+        20 families over 5 years: 176 policies, with 4 trials each (seed 1).
+
+        Recommended: a levy of 48 now, no dues and a cap of 11.
+        A family enjoys 18.3 evenings out a year, which is 87.5% of its wishes.
+        This gives every kind of family 70% of its wishes or more.
+        The circle holds 600 tokens today, and would start with 120.
+        No active kind has stays_years, so the newcomer's grant wasn't put to the test.
+
+        How each kind fares, in evenings per family per year
+        Kind  Families  Wished  Sits   Out  Success  Hoarded  No sitter  Worst trial
+        All         20    20.9  18.3  18.3    87.5%     7.5%       5.0%        86.7%
+
+        Year by year, with the tokens per family at each year's end
+        Year  Tokens  Success
+           1     6.0    84.4%
+           2     6.0    88.2%
+           3     6.0    89.1%
+           4     6.0    87.7%
+           5     6.0    88.0%
+        Over all trials: 2,400 opening + 0 granted - 1,920 in dues - 0 departed = 480 held.
+
+        Other one-offs
+           One-off  Grant  Dues  Cap  Tokens   Out  Success  Hoarded  No sitter  Left out
+               -58      1     0   11     1.0   5.1    24.4%    75.6%       0.0%  every kind
+               -56      1     0   11     2.0   9.9    47.3%    52.6%       0.0%  every kind
+               -54      1     0   11     3.0  13.6    64.9%    34.7%       0.3%  every kind
+               -52      1     0   11     4.0  16.0    76.4%    22.6%       1.0%
+               -50      1     0   11     5.0  17.6    83.9%    13.7%       2.3%
+        >      -48      1     0   11     6.0  18.3    87.5%     7.5%       5.0%
+               -46      1     0   11     7.0  18.3    87.3%     4.0%       8.6%
+               -44      1     0   11     8.0  17.4    83.1%     2.0%      14.8%
+               -42      1     0   11     9.0  15.4    73.8%     1.3%      24.8%
+               -40      1     0   11    10.0  11.7    56.0%     1.1%      42.8%  every kind
+               -38      1     0   11    11.0   2.9    13.9%     1.1%      85.0%  every kind
+               -36      1     0   11    12.0   2.1    10.1%     1.1%      88.7%  every kind
+               -34      1     0   11    13.0   2.0     9.5%     1.1%      89.3%  every kind
+               -32      1     0   11    14.0   2.0     9.4%     1.1%      89.5%  every kind
+                 0      1     0   11    30.0   2.0     9.3%     1.1%      89.5%  every kind
+                +1      1     0   11    30.5   1.8     8.7%     0.7%      90.6%  every kind
+                +2      1     0   11    31.0   1.7     8.0%     0.4%      91.6%  every kind
+                +3      1     0   11    31.5   1.5     7.1%     0.2%      92.6%  every kind
+                +4      1     0   11    32.0   1.3     6.4%     0.0%      93.5%  every kind
+                +5      1     0   11    32.5   1.2     5.5%     0.0%      94.4%  every kind
+                +6      1     0   11    33.0   1.0     4.6%     0.0%      95.4%  every kind
+                +7      1     0   11    33.5   0.8     3.8%     0.0%      96.1%  every kind
+
+        Other dues
+           One-off  Grant  Dues  Cap  Tokens   Out  Success  Hoarded  No sitter  Left out
+        >      -48      1     0   11     6.0  18.3    87.5%     7.5%       5.0%
+               -48      1     1   11     1.2  15.0    71.9%    26.4%       1.6%
+               -48      1     2   11     0.0   8.2    39.1%    60.2%       0.7%  every kind
+               -48      1     4   11     0.0   4.0    19.0%    80.7%       0.2%  every kind
+
+        Other caps
+           One-off  Grant  Dues   Cap  Tokens   Out  Success  Hoarded  No sitter  Left out
+               -48      1     0  none     6.0  18.3    87.4%     8.0%       4.5%
+        >      -48      1     0    11     6.0  18.3    87.5%     7.5%       5.0%
+
+        """,
+    }
+  })
+}
+
+test "a circle whose kinds are all dormant takes its defaults from them" with scenarios {
+  away = `
+    {"kinds": [{"name": "Away", "families": 2, "free_evenings": ["fri"], "wish_percent": 0,
+     "sit_percent": 0, "reserve": 0, "plenty": 4, "stays_years": 1, "balances": [0, 7]}]}
+    `
+  with_tool(() => {
+    ran = run_command("- --years 1 --trials 1", input: away)
+    expect ran == CommandResult {
+      stdout: """
+        2 families over 1 year: 168 policies, with 1 trial each (seed 1).
+
+        Recommended: no top-up or levy, a newcomer's grant of 1 token, no dues and no cap.
+        A family enjoys 0.0 evenings out a year, which is 100.0% of its wishes.
+        This gives every kind of family 70% of its wishes or more.
+        The circle holds 7 tokens today, and would start with 7.
+        The supply hasn't settled: tokens per family go from 3.5 to 4.0 in the last year. Try more --years.
+
+        How each kind fares, in evenings per family per year
+        Kind  Families  Wished  Sits  Out  Success  Hoarded  No sitter  Worst trial
+        Away         2     0.0   0.0  0.0   100.0%     0.0%       0.0%       100.0%
+
+        Year by year, with the tokens per family at each year's end
+        Year  Tokens  Success
+           1     4.0   100.0%
+        Over all trials: 7 opening + 3 granted - 0 in dues - 2 departed = 8 held.
+
+        Other one-offs
+           One-off  Grant  Dues   Cap  Tokens  Out  Success  Hoarded  No sitter  Left out
+                -5      1     0  none     1.5  0.0   100.0%     0.0%       0.0%
+                -3      1     0  none     2.5  0.0   100.0%     0.0%       0.0%
+                -1      1     0  none     3.5  0.0   100.0%     0.0%       0.0%
+        >        0      1     0  none     4.0  0.0   100.0%     0.0%       0.0%
+                +1      1     0  none     4.5  0.0   100.0%     0.0%       0.0%
+                +2      1     0  none     5.0  0.0   100.0%     0.0%       0.0%
+
+        Other grants
+           One-off  Grant  Dues   Cap  Tokens  Out  Success  Hoarded  No sitter  Left out
+        >        0      1     0  none     4.0  0.0   100.0%     0.0%       0.0%
+                 0      2     0  none     4.5  0.0   100.0%     0.0%       0.0%
+                 0      3     0  none     5.0  0.0   100.0%     0.0%       0.0%
+                 0      4     0  none     5.5  0.0   100.0%     0.0%       0.0%
+
+        Other dues
+           One-off  Grant  Dues   Cap  Tokens  Out  Success  Hoarded  No sitter  Left out
+        >        0      1     0  none     4.0  0.0   100.0%     0.0%       0.0%
+                 0      1     1  none     3.0  0.0   100.0%     0.0%       0.0%
+                 0      1     2  none     2.5  0.0   100.0%     0.0%       0.0%
+                 0      1     4  none     1.5  0.0   100.0%     0.0%       0.0%
+
+        Other caps
+           One-off  Grant  Dues   Cap  Tokens  Out  Success  Hoarded  No sitter  Left out
+        >        0      1     0  none     4.0  0.0   100.0%     0.0%       0.0%
+                 0      1     0     3     4.0  0.0   100.0%     0.0%       0.0%
+
+        """,
+    }
+  })
+}
