@@ -172,3 +172,80 @@ test "each one-off is tried with every grant, dues and cap" {
   expect policies(circle, grants, none, caps, Amounts.read("30,1"), Amounts.read("1"))
     == in_order.flat_map(one_off => others.map(other => Policy { ..other, one_off }))
 }
+
+// Most are small, so that the model can try every levy, and so that limits are often met exactly.
+type Purse = Tokens where it <= 300
+type Purses = List<Purse> where 1 <= it.size <= 4
+type Want = Tokens where 1 <= it <= 130
+data Group { plenty: Want, balances: Purses }
+type Groups = List<Group> where 1 <= it.size <= 4
+
+fn circle_of(groups: Groups) -> Circle {
+  Circle {
+    kinds: List.filled_by(groups.size, index => {
+      balances = groups[index].balances.map(balance => Tokens(balance))
+      Kind { ..running_with(groups[index].plenty, balances).kinds[0], name: "Kind {index}" }
+    }),
+  }
+}
+
+// Returns each family's plenty and balance.
+fn families_of(groups: Groups) -> List<(Int, Int)> {
+  groups.flat_map(group => group.balances.map(balance => (Int(group.plenty), Int(balance))))
+}
+
+// The default one-offs, worked out from the words of README.md, in rising order.
+fn plain_one_offs(families: [(Int, Int)]) -> List<Int> {
+  plenties = families.map(((plenty, _)) => plenty).sorted()
+  shortfall =
+    families.sum(((plenty, balance)) => if balance < plenty { plenty - balance } else { 0 })
+  var found = Set.of([0])
+  for top in [plenties[plenties.size / 2], plenties.sum() / plenties.size] {
+    step = (top + 19) / 20
+    var level = step
+    while level <= top {
+      if level * families.size <= shortfall { found.add(level) }
+      var levy = 0
+      while families.sum(((_, balance)) => balance - min(levy, balance)) > level * families.size {
+        levy += 1
+      }
+
+      found.add(-levy)
+      level += step
+    }
+  }
+
+  found.keys().sorted()
+}
+
+test "the default one-offs are those that README.md describes" (groups: Groups) {
+  expect one_offs(circle_of(groups), none, none).map(one_off => Int(one_off)).sorted()
+    == plain_one_offs(families_of(groups))
+}
+
+test "however much one family hoards, the same top-ups are tried" (groups: Groups, hoard: Tokens) {
+  var circle = circle_of(groups)
+  top_ups = [circle.kinds[0].plenty, max(hoard, circle.kinds[0].plenty)].map(balance => {
+    var balances = circle.kinds[0].balances else panic("it's running")
+    balances[0] = balance
+    kinds = [Kind { ..circle.kinds[0], balances }] + circle.kinds[1..]
+    one_offs(Circle { kinds }, none, none).filter(one_off => one_off > 0)
+  })
+
+  expect top_ups[0] == top_ups[1]
+}
+
+type Fortunes = List<Tokens> where 1 <= it.size <= 6
+
+// With a plenty of 20 or less, the step is 1.
+test "however a glut is shared, some levy brings the average to within a token of any target" (
+  balances: Fortunes,
+) {
+  plenty = each(Tokens(1), 14, 20)
+  supplies = one_offs(running_with(plenty, balances), none, none)
+    .filter(one_off => one_off <= 0)
+    .map(one_off => balances.sum(balance => max(Int(balance) + one_off, 0)))
+  for target in 1..=min(Int(plenty), balances.sum(balance => Int(balance)) / balances.size) {
+    expect supplies.any(supply => (target - 1) * balances.size < supply <= target * balances.size)
+  }
+}
