@@ -58,6 +58,7 @@ None.
 - By default, dues are 0, 1, 2 and 4 twentieths of the median family's `plenty`. Caps are none, and
   5/4, 4/4 and 3/4 of that median, where that's below the highest `plenty`. Fractions round up, for
   dues before multiplying.
+- Of two families in the middle, the median `plenty` is the higher.
 - A one-off's size, in a tie and in the report, is what's asked for, even if a cap or an empty purse
   means that less changes hands.
 - Tables of policies run from the largest levy to the largest top-up, and then in the order of a tie.

@@ -116,10 +116,20 @@ tokens, this finds that a top-up of 7 is best:
 
     ./sitters examples/seized-up.json --top-ups 0,5-10 --levies 1 --grants 10
 
-By default, it tries no one-off, and each multiple of a step that, added to or taken from today's average
-balance, leaves it from 0 to the median family's `plenty`. The step is a twentieth of that median, rounded
-up. Steps larger than 1 can skip the best one-off, so if the median is above 20, run it again with every
-number within a step of the pick, such as `--top-ups 18-24` for a pick of 21 with a step of 3.
+The default one-offs come from some *levels*. Those are the positive multiples of a twentieth of the median
+`plenty`, rounded up, as far as that median, and those made likewise from the families' average `plenty`,
+rounded down. It tries each of these once:
+
+- No one-off.
+- Each level as a top-up, if it's no more than the exact average by which a family is short of its own
+  `plenty`. One with plenty or more is short by 0.
+- For each level, the smallest levy that leaves the exact average balance at or below it, given that a
+  family pays at most what it has.
+
+**This can still skip the best one-off,** which may lie between two that were tried, or beyond them all. To
+look closer, find the marked row under "Other one-offs", and run it again with every number between its
+neighbors, such as `--levies 46-50` if they're -50 and -46. If it's the first or last row, or there's no
+recommendation, try a wider range, such as `--top-ups 0-30 --levies 0-60`.
 
 ## Preferring a plain policy
 
@@ -188,7 +198,7 @@ On four cores with AVX-512:
 | Families | Policies × trials × years | Time | Memory |
 |-|-|-|-|
 | 42, in the example | 360 × 256 × 5 | 0.03 s | 4 MB |
-| 42, in the rescue | 7,200 × 256 × 5 | 0.25 s | 14 MB |
+| 42, in the rescue | 6,840 × 256 × 5 | 0.25 s | 14 MB |
 | 168, in slow/study.sh | 840 × 500 × 10 | 0.45 s, or 1.8 s with only AVX2 | 6 MB |
 | 42, at the limit | 1,000,000 × 256 × 5 | 44 s | 290 MB |
 | 65,535 | 140 × 32 × 5 | 48 s | 570 MB |
@@ -233,8 +243,8 @@ which every success rate is out of.
 - Without `--grants`, each grant from 1 to 100 that's no higher than the highest `plenty` is tried with
   every one-off, dues and cap in the study, if it fits under the cap. The exception is a running circle
   where no active kind has `stays_years`. That every grant fares the same there is only tested.
-- The one-offs are exactly those given, or else the default ones above. Working out the median `plenty`
-  and today's total for those is only tested.
+- The one-offs are exactly those given, or else the default ones above. Working out the median and
+  average `plenty`, the shortfall and the list of balances for those is only tested.
 
 **Proved of the recommendation,** given each policy's totals
 - The recommended policy meets the minimum that was asked for, for every kind, with or without

@@ -1,5 +1,5 @@
 #!/bin/sh
-# Runs README.md's rescue, with all 7,200 default policies. Run it as slow/study.sh says.
+# Runs README.md's rescue, with all 6,840 default policies. Run it as slow/study.sh says.
 set -eu
 
 report=$("$PROGRAM" "$(dirname "$0")/../examples/seized-up.json")

@@ -146,3 +146,17 @@ pub fn Circle.median_plenty(self) -> Tokens {
   plenties = @kinds.flat_map(kind => List.filled(kind.families, kind.plenty)).sorted()
   plenties[plenties.size / 2]
 }
+
+// Each family counts once, and the average is rounded down.
+pub fn Circle.average_plenty(self) -> Int {
+  @kinds.sum(kind => kind.families * kind.plenty) / @families()
+}
+
+// Returns what each family has today, and nothing for a new circle.
+pub fn Circle.balances(self) -> List<Tokens> { @kinds.flat_map(kind => kind.balances else []) }
+
+// Returns the tokens that it would take to bring each family up to its own plenty. One family's
+// surplus doesn't make up for another's lack.
+pub fn Circle.shortfall(self) -> Int {
+  @kinds.sum(kind => (kind.balances else []).sum(balance => max(Int(kind.plenty) - balance, 0)))
+}

@@ -269,21 +269,16 @@ fn one_offs(circle: Circle, top_ups: Amounts?, levies: Amounts?) -> List<OneOff>
       == if top_ups is not none or levies is not none {
         is_listed(one_off, top_ups?.tokens else [])
           or is_listed(0 - one_off, levies?.tokens else [])
+      } else if circle.is_running() {
+        default_one_offs(circle).has(one_off)
       } else {
         one_off == 0
-          or (circle.is_running()
-            and is_default_one_off(
-              one_off,
-              circle.families(),
-              circle.tokens_today(),
-              circle.median_plenty(),
-            ))
       }
   }
 
   if top_ups is none and levies is none {
     if not circle.is_running() { return [0] }
-    return default_one_offs(circle.families(), circle.tokens_today(), circle.median_plenty())
+    return default_one_offs(circle)
   }
 
   merge_one_offs(top_ups?.tokens else [], levies?.tokens else [])
@@ -317,43 +312,82 @@ spec fn is_listed(amount: Int, list: [Tokens]) -> Bool {
   0 <= amount <= 65_535 and list.has(Tokens(amount))
 }
 
-// It's a multiple of a twentieth of the median plenty, and leaves the average from 0 to that
-// median.
-spec fn is_default_one_off(one_off: Int, families: Int, tokens: Int, median: Int) -> Bool {
-  median >= 1
-    and max(one_off, 0 - one_off) % ((median + 19) / 20) == 0
-    and 0 - tokens <= one_off * families <= median * families - tokens
+// It's a positive multiple of a twentieth of this plenty, rounded up, and no more than the plenty.
+spec fn is_level_of(level: Int, plenty: Int) -> Bool {
+  1 <= level <= plenty and level % ((plenty + 19) / 20) == 0
 }
 
-fn default_one_offs(families: Int, tokens: Int, typical_plenty: Int) -> List<OneOff> {
-  require typical_plenty >= 1
+spec fn is_level(level: Int, median: Int, average: Int) -> Bool {
+  is_level_of(level, median) or is_level_of(level, average)
+}
+
+// A family pays at most what it has.
+spec fn left_after(levy: Int, balances: [Tokens]) -> Int {
+  balances.sum(balance => balance - min(levy, balance))
+}
+
+spec fn is_smallest_levy(levy: Int, balances: [Tokens], limit: Int) -> Bool {
+  levy >= 0
+    and left_after(levy, balances) <= limit
+    and every smaller in 0..levy { left_after(smaller, balances) > limit }
+}
+
+// Comparing whole supplies keeps the averages exact.
+fn default_one_offs(circle: Circle) -> List<OneOff> {
   claim is_growing(result)
+
+  // A top-up is a level that the average shortfall has room for, and a levy is the smallest that
+  // brings the average balance down to a level.
+  spec median = circle.median_plenty()
+  spec average = circle.average_plenty()
   claim every one_off: OneOff {
     result.has(one_off)
-      == (one_off == 0 or is_default_one_off(one_off, families, tokens, typical_plenty))
+      == if one_off > 0 {
+        is_level(one_off, median, average) and one_off * circle.families() <= circle.shortfall()
+      } else {
+        one_off == 0 or any level: Tokens {
+          is_level(level, median, average)
+            and is_smallest_levy(0 - one_off, circle.balances(), level * circle.families())
+        }
+      }
   }
 
-  // Comparing whole supplies keeps the average exact.
-  most = typical_plenty * families
-  step = default_step(typical_plenty)
-  var found: List<OneOff> = [0]
-  for size in 1..Int(Tokens.max_value()) + 1 {
-    invariant every one_off: OneOff {
-      found.has(one_off)
-        == (one_off == 0
-          or (0 - size < one_off < size
-            and is_default_one_off(one_off, families, tokens, typical_plenty)))
-    }
-
-    if size % step != 0 { continue }
-    if 0 <= tokens + size * families <= most { found.push(OneOff(size)) }
-    if 0 <= tokens - size * families <= most { found.push(OneOff(-size)) }
-  }
-
-  found
+  families = circle.families()
+  shortfall = circle.shortfall()
+  balances = circle.balances()
+  levels = levels_up_to(circle.median_plenty()) + levels_up_to(circle.average_plenty())
+  top_ups = levels.filter(level => level * families <= shortfall)
+  levies = levels.map(level => smallest_levy(balances, level * families))
+  merge_one_offs([Tokens(0)][..] + top_ups, levies)
 }
 
-// The default dues and one-offs are multiples of this.
+fn levels_up_to(plenty: Int) -> List<Tokens> {
+  require 1 <= plenty <= Tokens.max_value()
+  claim every level: Tokens { result.has(level) == is_level_of(level, plenty) }
+
+  step = default_step(plenty)
+  List.filled_by(plenty / step, index => Tokens((index + 1) * step))
+}
+
+// Returns the smallest levy that leaves the families with no more than `limit` tokens in all.
+fn smallest_levy(balances: [Tokens], limit: Int) -> Tokens {
+  require limit >= 0
+  claim is_smallest_levy(result, balances, limit)
+
+  var low: Tokens = 0, high = Tokens.max_value()
+  while low < high {
+    invariant low <= high, left_after(high, balances) <= limit
+    invariant every smaller in 0..low { left_after(smaller, balances) > limit }
+
+    levy = low + (high - low) / 2
+    left = balances.sum(balance => max(Int(balance) - levy, 0))
+    if left <= limit { high = levy } else { low = levy + 1 }
+  }
+
+  low
+}
+
+// The default dues, and the levels of the default one-offs, are multiples of this.
 fn default_step(typical_plenty: Int) -> Int { typical_plenty.ceil_div(20) }
 
 fn default_grants(circle: Circle) -> List<Tokens> {

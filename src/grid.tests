@@ -153,14 +153,17 @@ test "top-ups and levies make one list, with the smallest first and 0 once" {
   expect one_offs(circle, none, Amounts.read("0")) == [0]
 }
 
-test "the default one-offs leave the exact average from 0 to the median plenty" {
-  expect one_offs(running_with(4, [1, 1]), none, none) == [0, 1, -1, 2, 3]
+test "the default one-offs go by the exact average shortfall and the exact average balance" {
+  expect one_offs(running_with(4, [1, 1]), none, none) == [0, 1, 2, 3]
   expect one_offs(running_with(4, [1, 2]), none, none) == [0, 1, -1, 2]
   expect one_offs(running_with(4, [0, 1]), none, none) == [0, 1, 2, 3]
   expect one_offs(running_with(2, [9, 10]), none, none) == [0, -8, -9]
-  expect one_offs(running_with(1, [65_535]), none, none) == [0, -65_534, -65_535]
+  expect one_offs(running_with(1, [65_535]), none, none) == [0, -65_534]
   expect one_offs(running_with(21, [17, 18]), none, none)
     == [0, 2, -2, -4, -6, -8, -10, -12, -14, -16]
+  expect one_offs(running_with(2, [0, 65_535]), none, none) == [0, 1, -65_531, -65_533]
+  expect one_offs(running_with(65_535, [0]), none, none)
+    == List.filled_by(20, steps => OneOff(steps * 3277))
   expect one_offs(circle_with(4), none, none) == [0]
 }
 

@@ -305,9 +305,10 @@ test "one-offs multiply the count, even past what an Int can hold" with scenario
       input: running_pair(3, 2),
     ) == refusal("the one-offs, grants, dues and caps make 1,010,000 {limit}")
 
-    // The default one-offs are 0, and the top-ups from 5 to 95.
-    expect run_command("- --grants 0-50000 --dues 0 --caps none", input: running_pair(3, 2))
-      == refusal("the one-offs, grants, dues and caps make 1,000,020 {limit}")
+    // The 23 default one-offs are the multiples of 3 or of 5, from 0 to the average shortfall
+    // of 49.
+    expect run_command("- --grants 0-43478 --dues 0 --caps none", input: running_pair(3, 2))
+      == refusal("the one-offs, grants, dues and caps make 1,000,017 {limit}")
     all = "0-65535"
     expect run_command(
       "- --grants {all} --dues {all} --caps none,{all} --top-ups {all} --levies {all}",
@@ -505,7 +506,7 @@ test "a circle that has seized up is rescued by a default top-up" with scenarios
     ran = run_command("- --years 1 --trials 2", input: seized_up)
     expect ran == CommandResult {
       stdout: """
-        42 families over 1 year: 7,200 policies, with 2 trials each (seed 1).
+        42 families over 1 year: 6,840 policies, with 2 trials each (seed 1).
 
         Recommended: a top-up of 6 now, a newcomer's grant of 16 tokens, no dues and no cap.
         A family enjoys 24.6 evenings out a year, which is 85.6% of its wishes.
@@ -528,7 +529,7 @@ test "a circle that has seized up is rescued by a default top-up" with scenarios
 
         Other one-offs
            One-off  Grant  Dues   Cap  Tokens   Out  Success  Hoarded  No sitter  Left out
-                -2     16     0  none     3.6   8.5    29.4%    70.5%       0.0%  every kind
+                -3     16     0  none     3.1   6.8    23.5%    76.4%       0.0%  every kind
                 -1     16     0  none     4.2  10.7    37.3%    62.6%       0.1%  every kind
                  0     16     0  none     5.0  13.4    46.8%    52.8%       0.4%  Regulars, Weekenders, Shift workers, Single parents
                 +1     16     0  none     5.8  16.2    56.5%    42.9%       0.6%  Regulars, Weekenders, Shift workers, Single parents
@@ -547,7 +548,6 @@ test "a circle that has seized up is rescued by a default top-up" with scenarios
                +14     16     0  none    16.6  11.6    40.5%     0.0%      59.4%  every kind
                +15     16     0  none    17.5   8.6    30.0%     0.0%      70.0%  every kind
                +16     16     0  none    18.3   6.2    21.4%     0.0%      78.5%  every kind
-               +17     16     0  none    19.2   4.4    15.3%     0.0%      84.7%  every kind
 
         Other grants
            One-off  Grant  Dues   Cap  Tokens   Out  Success  Hoarded  No sitter  Left out
