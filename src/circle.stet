@@ -83,9 +83,7 @@ pub fn Circle.is_running(self) -> Bool { @kinds.any(kind => kind.balances is not
 
 // Returns the circle without its dormant kinds. If every kind is dormant, all count as active.
 pub fn Circle.active(self) -> Circle {
-  claim every kind: Kind {
-    result.kinds.has(kind) == (@kinds.has(kind) and counts_as_active(kind, @kinds))
-  }
+  claim result.kinds == @kinds.filter(kind => counts_as_active(kind, @kinds))
 
   kinds = @kinds.filter(kind => not kind.is_dormant())
   if kinds.is_empty() { self } else { Circle { kinds } }

@@ -116,12 +116,13 @@ pub fn policies(
 ) -> List<Policy> {
   claim if succeeds { policy.are_in_order(result) and result.size <= 1_000_000 }
 
-  // Each list is the one that was given, or else a default that depends only on the circle. Every
-  // combination whose grant fits is tried, and nothing else is.
-  spec one_off_list = one_offs(circle, top_ups, levies)
-  spec grant_list = grants?.tokens else default_grants(circle)
-  spec dues_list = dues?.tokens else default_dues(circle.median_plenty())
-  spec cap_list = caps?.caps else default_caps(circle.median_plenty(), circle.highest_plenty())
+  // Each list is the one that was given, or else a default that depends only on the active kinds.
+  // Every combination whose grant fits is tried, and nothing else is.
+  spec traders = circle.active()
+  spec one_off_list = one_offs(traders, top_ups, levies)
+  spec grant_list = grants?.tokens else default_grants(traders)
+  spec dues_list = dues?.tokens else default_dues(traders.median_plenty())
+  spec cap_list = caps?.caps else default_caps(traders.median_plenty(), traders.highest_plenty())
   claim if succeeds {
     every one: Policy {
       result.has(one)

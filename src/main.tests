@@ -1697,3 +1697,53 @@ test "dormant families don't hide the rescue, and still count in the report" wit
     }
   })
 }
+
+// What a dormant kind has and wants.
+data Savings { reserve: Tokens, plenty: Tokens, balances: [Tokens; 5] } where reserve < plenty
+
+// The dormant families outnumber the others, and may leave, or be free when the others trade.
+test "a dormant kind's savings never change what's tried or recommended" (
+  savings: Savings,
+  is_running: Bool,
+  leaves: Bool,
+  is_first: Bool,
+) with scenarios {
+  sources = [savings, Savings { reserve: 0, plenty: 1, balances: [0; 5] }].map(its => {
+    active = Kind {
+      ..owls,
+      stays_years: 2,
+      balances: if is_running { owls.balances } else { none },
+    }
+
+    dormant = Kind {
+      name: "Dormant",
+      families: 5,
+      free_evenings: [:fri],
+      wish_percent: 0,
+      sit_percent: 0,
+      reserve: its.reserve,
+      plenty: its.plenty,
+      stays_years: if leaves { 1 } else { none },
+      balances: if is_running { copy its.balances[..] } else { none },
+    }
+
+    json.encode(Circle { kinds: if is_first { [dormant, active] } else { [active, dormant] } })
+  })
+
+  with_tool(() => {
+    advice = sources.map(source => {
+      ran = run_command("- --years 1 --trials 1 --min-success 40 --all", input: source)
+
+      // Only the column of tokens counts what the dormant families hold.
+      rows = every_policy(ran.stdout).lines().map(row => {
+        var cells = row.words().list()
+        _ = cells.remove(if is_running { 4 } else { 3 })
+        cells.join(" ")
+      })
+
+      (ran.exit_code, ran.stdout.lines()[..5].join("\n"), rows)
+    })
+
+    expect advice[0] == advice[1]
+  })
+}
