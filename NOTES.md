@@ -20,10 +20,10 @@ None.
    for, so staying home to save tokens is a failed wish. The minimum is judged over all trials and years
    together, and not in each trial.
 6. The comparison is fair: every policy faces the same luck, and the same seed gives the same report.
-7. If `--grants` is left out, and a grant from 1 to 100, no higher than the highest `plenty`, serves
-   every kind with a one-off, dues and a cap that are tried, there's a recommendation. In a running
-   circle where no active kind has `stays_years`, every grant fares the same, so just 1 is tried, and
-   none is advised.
+7. If `--grants` is left out, and a grant from 1 to 100, no higher than an active kind's `plenty`,
+   serves every kind with a one-off, dues and a cap that are tried, there's a recommendation. In a
+   running circle where no active kind has `stays_years`, every grant fares the same, so the default
+   is just 1, and none is advised.
 8. A study that's accepted tries every combination of its lists whose grant fits under its cap,
    and no other. Giving one list never changes another's default. `--top-ups` and `--levies` make one
    list between them, which only a running circle has.
@@ -39,6 +39,8 @@ None.
 12. `--prefer-plain` changes neither which policies are tried nor any policy's figures.
 13. The conclusion's warnings appear exactly when README.md says, and never change the pick or the
     exit code.
+14. If any kind is active, a dormant kind's `reserve`, `plenty` and `balances` never change which
+    policies are tried or recommended.
 
 ## Other rules that a user would notice
 
@@ -55,9 +57,9 @@ None.
   is settled in the same way.
 - If an option is given twice, the last one counts, even if it's a list.
 - A combination whose grant is above its cap is skipped. If all are, the command is refused.
-- By default, dues are 0, 1, 2 and 4 twentieths of the median family's `plenty`. Caps are none, and
-  5/4, 4/4 and 3/4 of that median, where that's below the highest `plenty`. Fractions round up, for
-  dues before multiplying.
+- By default, dues are 0, 1, 2 and 4 twentieths of the median active family's `plenty`. Caps are
+  none, and 5/4, 4/4 and 3/4 of that median, where that's below the highest active `plenty`. Fractions
+  round up, for dues before multiplying.
 - Of two families in the middle, the median `plenty` is the higher.
 - A one-off's size, in a tie and in the report, is what's asked for, even if a cap or an empty purse
   means that less changes hands.

@@ -34,6 +34,10 @@ To choose the policies, the minimum and the length of the trials yourself:
     ./sitters examples/maple-street.json --grants 6-14 --dues 0,1 --caps none,15,20 --all
     ./sitters examples/maple-street.json --min-success 65 --years 20 --trials 1000 --seed 7
 
+Every default list is worked out from the *active* families alone. A kind is active unless its
+`wish_percent` and `sit_percent` are both 0, which makes it *dormant*. If every kind is dormant, all count
+as active. Dormant families still count in the report and the books.
+
 The default grants are every whole number from 1 to the highest `plenty`, as far as 100. From there,
 each rises by a tenth, rounded down (110, 121, 133, 146 and so on), and none is above the highest
 `plenty`. So if the recommended or closest grant is 100 or more, a better one may have been skipped.
@@ -105,10 +109,9 @@ today's balances, and each policy has a *one-off*, which applies to every family
 A family that's already over the cap keeps its tokens, gets no top-up, and can't sit until it's below
 the cap. Of policies that tie, the one with the smallest one-off wins, and a top-up beats a levy.
 
-A kind is *active* unless it's dormant (below). If every kind is dormant, all count as active. If no
-active kind has `stays_years`, nobody who trades ever gets the grant. The only default grant is then 1, and
-the conclusion leaves it out of its advice, and says that it wasn't put to the test. Grants that you give
-are still tried, and the tables keep their column.
+If no active kind has `stays_years`, nobody who trades ever gets the grant. The only default grant is then
+1, and the conclusion leaves the grant out of its advice, and says that it wasn't put to the test. Grants
+that you give are still tried, and the tables keep their column.
 
 To choose the one-offs yourself, give `--top-ups`, `--levies` or both. Only those are then tried, and 0
 in either means no one-off. A circle with no `balances` can't have them. If newcomers are to get 10
@@ -176,8 +179,7 @@ Each evening, requests are matched with offers, and a fair lottery decides who i
 at the cap can't sit. Dues are per family per year, and leave circulation. A family that leaves takes
 its tokens with it, and one of the same kind joins and gets a grant.
 
-A kind needs a free evening, or the circle is refused. The exception is a dormant kind, whose
-`wish_percent` and `sit_percent` are both 0.
+A kind needs a free evening, or the circle is refused. The exception is a dormant kind.
 
 A circle can have up to 65,535 families, and a balance can be up to 65,535 tokens.
 
@@ -239,9 +241,9 @@ which every success rate is out of.
 - A new circle is refused if it's given top-ups or levies, and none of its policies has a one-off.
 - Any other study is refused as too large just when its lists make more than 1,000,000 combinations.
 - Otherwise it tries every combination whose grant fits under its cap, and no other. Each list is the
-  one that was given, or else a default that depends only on the circle.
-- Without `--grants`, each grant from 1 to 100 that's no higher than the highest `plenty` is tried with
-  every one-off, dues and cap in the study, if it fits under the cap. The exception is a running circle
+  one that was given, or else a default that depends only on the active kinds.
+- Without `--grants`, each grant from 1 to 100 that's no higher than an active kind's `plenty` is tried
+  with every one-off, dues and cap in the study, if it fits under the cap. The exception is a running circle
   where no active kind has `stays_years`. That every grant fares the same there is only tested.
 - The one-offs are exactly those given, or else the default ones above. Working out the median and
   average `plenty`, the shortfall and the list of balances for those is only tested.

@@ -105,7 +105,7 @@ pub NotRunning is Shown {
 }
 
 // Returns every combination whose grant fits under its cap. A list that isn't given is scaled to
-// the families' habits. Ties go to the first policy, so the simplest come first.
+// the active families' habits. Ties go to the first policy, so the simplest come first.
 pub fn policies(
   circle: Circle,
   grants: Amounts?,
@@ -145,9 +145,9 @@ pub fn policies(
     every one in result { one.one_off == 0 }
   }
 
-  // Without a list of grants, a good one up to 100 can't be missed. Each that's within some kind's
-  // plenty is tried with all the one-offs, dues and caps that any other is, if it fits under the
-  // cap. That's needless if no active family can get the grant.
+  // Without a list of grants, a good one up to 100 can't be missed. Each that's within some active
+  // kind's plenty is tried with all the one-offs, dues and caps that any other is, if it fits under
+  // the cap. That's needless if no active family can get the grant.
   claim if succeeds and grants is none and circle.tests_the_grant() {
     every tried in result {
       every one: Policy {
@@ -155,7 +155,7 @@ pub fn policies(
             and one.dues == tried.dues
             and one.cap == tried.cap
             and 1 <= one.grant <= 100
-            and any kind in circle.kinds { one.grant <= kind.plenty } {
+            and any kind in traders.kinds { one.grant <= kind.plenty } {
           result.has(one)
         }
       }
@@ -164,10 +164,11 @@ pub fn policies(
 
   if not circle.is_running() and (top_ups is not none or levies is not none) { fail NotRunning {} }
 
-  typical = circle.median_plenty()
-  highest = circle.highest_plenty()
-  all_one_offs = one_offs(circle, top_ups, levies)
-  all_grants = grants?.tokens else default_grants(circle)
+  active = circle.active()
+  typical = active.median_plenty()
+  highest = active.highest_plenty()
+  all_one_offs = one_offs(active, top_ups, levies)
+  all_grants = grants?.tokens else default_grants(active)
   all_dues = dues?.tokens else default_dues(typical)
   all_caps = caps?.caps else default_caps(typical, highest)
 
