@@ -148,7 +148,7 @@ pub fn policies(
   // Without a list of grants, a good one up to 100 can't be missed. Each that's within some active
   // kind's plenty is tried with all the one-offs, dues and caps that any other is, if it fits under
   // the cap. That's needless if no active family can get the grant.
-  claim if succeeds and grants is none and circle.tests_the_grant() {
+  claim if succeeds and grants is none and traders.tests_the_grant() {
     every tried in result {
       every one: Policy {
         if one.one_off == tried.one_off
@@ -368,7 +368,16 @@ fn levels_up_to(plenty: Int) -> List<Tokens> {
   claim every level: Tokens { result.has(level) == is_level_of(level, plenty) }
 
   step = default_step(plenty)
-  List.filled_by(plenty / step, index => Tokens((index + 1) * step))
+  var levels = List<Tokens>()
+  for tokens in 1..plenty + 1 {
+    invariant every level: Tokens {
+      levels.has(level) == (level < tokens and is_level_of(level, plenty))
+    }
+
+    if tokens % step == 0 { levels.push(Tokens(tokens)) }
+  }
+
+  levels
 }
 
 // Returns the smallest levy that leaves the families with no more than `limit` tokens in all.
@@ -393,7 +402,14 @@ fn smallest_levy(balances: [Tokens], limit: Int) -> Tokens {
 fn default_step(typical_plenty: Int) -> Int { typical_plenty.ceil_div(20) }
 
 fn default_grants(circle: Circle) -> List<Tokens> {
-  claim is_rising(result), result.has(1)
+  claim is_rising(result)
+  claim if circle.tests_the_grant() {
+    every grant: Tokens {
+      if 1 <= grant <= min(circle.highest_plenty(), 100) { result.has(grant) }
+    }
+  } else {
+    result == [1]
+  }
 
   if circle.tests_the_grant() { grants_up_to(circle.highest_plenty()) } else { [1] }
 }
