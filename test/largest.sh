@@ -70,6 +70,13 @@ expect_text '70,865,879,040 opening + 70,863,716,385 granted - 0 in dues - 0 dep
 run --levies 65535 --grants 1 --dues 0 --years 1 --trials 1
 expect_text '2,147,450,880 opening + 0 granted - 2,147,450,880 in dues - 0 departed = 0 held'
 
+# Its default one-offs. The median plenty is 1, and the average of 32,767 has a step of 1,639. So there
+# are 20 levels, and each is a top-up and has a levy. Nobody leaves, so there's one grant.
+run --dues 0 --years 1 --trials 1
+expect_text '41 policies'
+expect_text 'Recommended: no top-up or levy, no dues and no cap.'
+grep -Eq '^ +-65534 +1 +0 +none ' out || { echo 'a levy should leave each goer 1 token'; exit 1; }
+
 # Every one-off. The goer has 3 tokens, and needs 52.
 echo "{\"kinds\": [$(running_kind Goer 1 100 0 0 1 3),
   $(running_kind Sitter 1 0 100 65534 65535 0)]}" > circle.json
