@@ -388,6 +388,8 @@ fn smallest_levy(balances: [Tokens], limit: Int) -> Tokens {
   var low: Tokens = 0, high = Tokens.max_value()
   while low < high {
     invariant low <= high, left_after(high, balances) <= limit
+
+    // A smaller levy never leaves less, so one that's too small rules out all those below it.
     invariant every smaller in 0..low { left_after(smaller, balances) > limit }
 
     levy = low + (high - low) / 2

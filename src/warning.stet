@@ -52,6 +52,8 @@ fn worst_year(rates: [Rate]) -> Size {
   var worst: Size = 0
   for index, rate in rates {
     invariant every other in rates[..index] { not other.is_less_than(rates[worst]) }
+
+    // Only a lower rate takes over, so the earliest wins a tie.
     invariant every earlier in rates[..worst] { rates[worst].is_less_than(earlier) }
 
     if rate.is_below(rates[worst]) { worst = index }
