@@ -191,7 +191,8 @@ same totals, and the program picks the quicker.
 - **The sweep** (src/sweep.stet) gives each byte lane a policy. They all share one trial's luck, so an
   evening only visits the families that might trade. It's for about 50 policies or more, on a circle of
   up to 255 families, with no grant or `plenty` above 255. Nor can a balance be above 255, today or
-  after any one-off that's tried. One that is makes the rescue above take about 12 times as long.
+  after any one-off that's tried. One that is makes the rescue above take about 12 times as long. Dormant
+  families count toward these limits.
 - **The general simulation** (src/simulation.stet) gives each 16-bit lane a trial, and takes any
   circle. After a sweep, it plays the featured policy again for the report's details.
 
@@ -245,8 +246,9 @@ which every success rate is out of.
 - Without `--grants`, each grant from 1 to 100 that's no higher than an active kind's `plenty` is tried
   with every one-off, dues and cap in the study, if it fits under the cap. The exception is a running circle
   where no active kind has `stays_years`. That every grant fares the same there is only tested.
-- The one-offs are exactly those given, or else the default ones above. Working out the median and
-  average `plenty`, the shortfall and the list of balances for those is only tested.
+- The one-offs are exactly those given, or else the default ones above. Working out what those are
+  made from is only tested: the number of families, their balances and shortfall, and the median and
+  average `plenty`.
 
 **Proved of the recommendation,** given each policy's totals
 - The recommended policy meets the minimum that was asked for, for every kind, with or without
@@ -262,6 +264,10 @@ which every success rate is out of.
 - The featured policy reaches the report with the success rates that it was judged on. After a sweep,
   that's because of the second check below.
 
+**Proved of the warnings,** given a policy's starting supply and each year's totals
+- A drift is found just when the last year moves the supply by more than 5%.
+- A bad year is found just when some year is below the minimum. It's the worst, and the earliest in a tie.
+
 **Checked on every run.** If one of these fails, the program stops with no report.
 - For each policy and trial at each year's end, the books balance and there was a sit for every evening
   out. That's proved too, and is kept as a second line of defense.
@@ -275,6 +281,8 @@ which every success rate is out of.
 - That the two simulations agree on every policy of a study, and with a version that has no vectors
   (src/plain.tests).
 - That the lottery is fair.
+- That a dormant kind's `reserve`, `plenty` and `balances` change no policy's evenings out, and so no pick.
+- That the warnings are given the recommended policy's totals, and are printed when they should be.
 - Which numbers are in the default grants, dues and caps, apart from those grants up to 100.
 - Reading the circle and the options, refusing a kind with no free evening or a bad list of `balances`,
   the report's words and tables, and the exit code.
