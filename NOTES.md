@@ -14,33 +14,22 @@ None.
 4. No family spends a token that it doesn't have. Nothing lifts a balance above the cap, and a cap
    never takes a token away. So a family that's over it today keeps its tokens, gets no top-up, and
    can't sit until it's below the cap.
-5. A recommended policy meets the minimum success rate for every kind of family, with or without
-   `--prefer-plain`. No other policy that does gives more evenings out than the *usual pick*, which is
-   recommended unless rule 11 replaces it. A success is an evening out, of all those that were wished
-   for, so staying home to save tokens is a failed wish. The minimum is judged over all trials and years
-   together, and not in each trial.
-6. The comparison is fair: every policy faces the same luck, and the same seed gives the same report.
-7. If `--grants` is left out, and a grant from 1 to 100, no higher than an active kind's `plenty`,
-   serves every kind with a one-off, dues and a cap that are tried, there's a recommendation. In a
-   running circle where no active kind has `stays_years`, every grant fares the same, so the default
-   is just 1, and none is advised.
-8. A study that's accepted tries every combination of its lists whose grant fits under its cap,
-   and no other. Giving one list never changes another's default. `--top-ups` and `--levies` make one
-   list between them, which only a running circle has.
-9. In a running circle, each family begins the first evening with exactly its balance today, changed
-   only by the one-off. The grant goes only to newcomers.
-10. A running circle has the luck that a new one would. With every balance equal to the grant, and no
-    one-off, every kind fares exactly as in a new circle.
-11. `--prefer-plain N` never costs more than N% of the usual pick's evenings out, by the exact totals.
-    A *plain* policy has no one-off, no dues and no cap, not even one that nobody reaches. Of the plain
-    policies that are tried and meet the minimum, the one with the most evenings out, and the lowest
-    grant in a tie, replaces a usual pick that isn't plain, if it's within that N%. Otherwise the report
-    and the exit code are as without the option.
-12. `--prefer-plain` changes neither which policies are tried nor any policy's figures.
-13. The conclusion's warnings appear exactly when README.md says, and never change the pick or the
-    exit code.
-14. If any kind is active, a dormant kind's `reserve`, `plenty` and `balances` never change which
-    policies are tried or recommended.
+5. In a running circle, each family begins the first evening with exactly its balance today, changed
+   only by the one-off, and the grant goes only to newcomers. With every balance equal to the grant, and
+   no one-off, every kind fares exactly as in a new circle.
+6. Every policy faces the same luck, which is the same for a running circle as for a new one. The same
+   seed gives the same report.
+7. A study that's accepted tries every combination of its lists whose grant fits under its cap, and no
+   other. Each list is the one that was given, or else a default that depends on no other option. If any
+   kind is active, a dormant kind's `reserve`, `plenty` and `balances` never change what's tried or
+   recommended. The default grants skip none from 1 to 100 that's within an active kind's `plenty`, except
+   in a running circle where no active kind has `stays_years`, since every grant fares the same there.
+8. A recommended policy meets the minimum for every kind of family, over all trials and years together,
+   and one is recommended if any that's tried does. It's the *usual pick*, which has the most evenings out
+   of those, unless `--prefer-plain N` replaces it with a plain policy. That never costs more than N% of
+   the usual pick's evenings out, by the exact totals, and has no say in any policy's figures.
+9. The conclusion's warnings appear exactly when README.md says, and never change the pick or the
+   exit code.
 
 ## Other rules that a user would notice
 
@@ -66,6 +55,5 @@ None.
 - Tables of policies run from the largest levy to the largest top-up, and then in the order of a tie.
 - If only some kinds have `balances`, the refusal names the first that has none. A `null` counts as none.
 - On a new circle, `--top-ups` and `--levies` are refused even if they're just 0.
-- `--prefer-plain 0` changes nothing, since a plain policy already wins a tie.
 - The supply that's checked for drift is the whole circle's, including dormant families' tokens. Any
   rise from 0 is more than 5%.
