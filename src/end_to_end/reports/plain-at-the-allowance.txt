@@ -1,0 +1,25 @@
+2 families over 1 year: 4 policies, with 1 trial each (seed 1).
+
+Recommended: no top-up or levy, no dues and no cap.
+A family enjoys 4.5 evenings out a year, which is 17.3% of its wishes.
+This gives every kind of family 10% of its wishes or more.
+The circle holds 9 tokens today, and would start with 9.
+No active kind has stays_years, so the newcomer's grant wasn't put to the test.
+Without --prefer-plain, it would be a top-up of 1 now, no dues and no cap, with 5.0 evenings out a year.
+
+How each kind fares, in evenings per family per year
+Kind    Families  Wished  Sits  Out  Success  Hoarded  No sitter  Worst trial
+Goer           1    52.0   0.0  9.0    17.3%    82.7%       0.0%        17.3%
+Sitter         1     0.0   9.0  0.0   100.0%     0.0%       0.0%       100.0%
+
+Year by year, with the tokens per family at each year's end
+Year  Tokens  Success
+   1     4.5    17.3%
+Over all trials: 9 opening + 0 granted - 0 in dues - 0 departed = 9 held.
+
+Every policy
+   One-off  Grant  Dues   Cap  Tokens  Out  Success  Hoarded  No sitter  Left out
+>        0      2     0  none     4.5  4.5    17.3%    82.7%       0.0%
+         0      5     0  none     4.5  4.5    17.3%    82.7%       0.0%
+        +1      2     0  none     5.5  5.0    19.2%    80.8%       0.0%
+        +1      5     0  none     5.5  5.0    19.2%    80.8%       0.0%
