@@ -1,15 +1,6 @@
 import sim
 import tasks
-
-const owls = Kind {
-  name: "Owls",
-  families: 2,
-  free_evenings: [:fri],
-  wish_percent: 50,
-  sit_percent: 50,
-  reserve: 4,
-  plenty: 10,
-}
+import ./samples { wrens }
 
 // The first family asks for a sitter, and the second offers.
 const first_goes_out: List<Mood> = [
@@ -20,7 +11,7 @@ const first_goes_out: List<Mood> = [
 fn Books.balances(self, lane: Size) -> List<Int> { @groups[0].balances.map(row => Int(row[lane])) }
 
 test "a family pays only the dues that it can" {
-  var books = Books([owls], Policy { grant: 3, dues: 3 * 52, cap: none })
+  var books = Books([wrens], Policy { grant: 3, dues: 3 * 52, cap: none })
   books.play_evening([first_goes_out])
   books.collect_dues(0)
   expect books.balances(0) == [0, 1]
@@ -28,7 +19,7 @@ test "a family pays only the dues that it can" {
 }
 
 test "a departure changes only its own trial" {
-  var books = Books([owls], Policy { grant: 3, dues: 0, cap: none })
+  var books = Books([wrens], Policy { grant: 3, dues: 0, cap: none })
   books.play_evening([first_goes_out])
   books.replace_family(Departure { kind: 0, family: 1, lane: 7 })
   expect books.balances(7) == [2, 3]
@@ -38,7 +29,7 @@ test "a departure changes only its own trial" {
 }
 
 test "the cap stops a sitter, and destroys no token" {
-  var books = Books([owls], Policy { grant: 3, dues: 0, cap: 4 })
+  var books = Books([wrens], Policy { grant: 3, dues: 0, cap: 4 })
   for _ in 0..3 { books.play_evening([first_goes_out]) }
   expect books.balances(0) == [2, 4]
   expect books.close_year()
@@ -50,7 +41,7 @@ type Week = Int where 0 <= it < 52
 type Step = trade | dues(Week) | depart(Bool)
 
 test "the supply reconciles after every step" (policy: Policy, steps: List<Step>) {
-  var books = Books([owls], policy)
+  var books = Books([wrens], policy)
   for step in steps {
     match step {
       :trade => books.play_evening([first_goes_out])
@@ -65,7 +56,7 @@ test "the supply reconciles after every step" (policy: Policy, steps: List<Step>
 }
 
 test "a top-up counts as granted and a levy as dues, and only a newcomer gets the grant" {
-  running = Kind { ..owls, balances: [2, 9] }
+  running = Kind { ..wrens, balances: [2, 9] }
   topped_up = Books([running], Policy { one_off: 3, grant: 1, dues: 0, cap: 10 })
   expect topped_up.balances(5) == [5, 10]
   expect topped_up.ledger(5) == Ledger { opening: 11, granted: 4 }
@@ -79,7 +70,7 @@ test "a top-up counts as granted and a levy as dues, and only a newcomer gets th
 
 test "a family that's over the cap keeps its tokens, and sits once it's below the cap" {
   var books =
-    Books([Kind { ..owls, balances: [9, 6] }], Policy { one_off: 2, grant: 1, dues: 52, cap: 5 })
+    Books([Kind { ..wrens, balances: [9, 6] }], Policy { one_off: 2, grant: 1, dues: 52, cap: 5 })
   for week, expected in [[9, 6], [8, 5], [6, 5]] {
     books.play_evening([first_goes_out])
     expect books.balances(0) == expected
@@ -90,7 +81,7 @@ test "a family that's over the cap keeps its tokens, and sits once it's below th
 fn audit(take books: Books) { _ = books.close_year() }
 
 test "the audit notices one stray token, or one unpaid evening" {
-  var books = Books([owls], Policy { grant: 3, dues: 0, cap: none })
+  var books = Books([wrens], Policy { grant: 3, dues: 0, cap: none })
   if each(true, false) {
     books.groups[0].balances[1][31] += 1
   } else {

@@ -1,4 +1,5 @@
-const owls = `
+// These tests are of reading JSON, so their kinds are text.
+const kind_json = `
   {"name": "Owls", "families": 3, "free_evenings": ["fri", "sat"],
    "wish_percent": 20, "sit_percent": 50, "reserve": 4, "plenty": 9}
   `
@@ -11,8 +12,8 @@ fn complaint(source: Str) -> Text {
 }
 
 test "a circle is read with its kinds in order" {
-  larks = owls.replace("Owls", "Larks").replace("9}", `9, "stays_years": 4}`)
-  circle = parse(circle_of([owls, larks]))
+  leaving = kind_json.replace("Owls", "Larks").replace("9}", `9, "stays_years": 4}`)
+  circle = parse(circle_of([kind_json, leaving]))
   expect circle.families() == 6
   expect circle.kinds[0] == Kind {
     name: "Owls",
@@ -28,7 +29,7 @@ test "a circle is read with its kinds in order" {
 }
 
 fn complaint_with(original: Str, replacement: Str) -> Text {
-  complaint(circle_of([owls.replace(original, replacement)]))
+  complaint(circle_of([kind_json.replace(original, replacement)]))
 }
 
 test "a mistake in a kind is named" {
@@ -44,11 +45,11 @@ test "a mistake in a kind is named" {
 }
 
 test "a mistake in the whole circle is named" {
-  crowd = owls.replace("Owls", "Crowd").replace("3", "65533")
+  crowd = kind_json.replace("Owls", "Crowd").replace("3", "65533")
   expect complaint(circle_of([])) == "a circle needs at least one kind of family"
-  expect complaint(circle_of([owls, owls])) == "two kinds have the same name"
-  expect complaint(circle_of([owls, crowd])) == "a circle can have at most 65,535 families"
-  expect complaint(circle_of([owls, crowd.replace("65533", "65532")])) == "accepted"
+  expect complaint(circle_of([kind_json, kind_json])) == "two kinds have the same name"
+  expect complaint(circle_of([kind_json, crowd])) == "a circle can have at most 65,535 families"
+  expect complaint(circle_of([kind_json, crowd.replace("65533", "65532")])) == "accepted"
 }
 
 test "a number that's far out of range is refused with its field's own range" {
@@ -88,10 +89,10 @@ test "a kind is accepted just if it has an evening for its habits, or has no hab
   evenings = each("[]", `["mon"]`, `["sun", "sun"]`)
   (wish_percent, sit_percent) = (each(0, 1, 100), each(0, 1, 100))
   position = each(0..3)
-  var kinds = ["Larks", "Wrens"].map(name => owls.replace("Owls", name))
+  var kinds = ["Larks", "Wrens"].map(name => kind_json.replace("Owls", name))
   kinds.insert(
     position,
-    owls
+    kind_json
       .replace(`["fri", "sat"]`, evenings)
       .replace(`20, "sit_percent": 50`, "{wish_percent}, \"sit_percent\": {sit_percent}"),
   )
@@ -109,25 +110,25 @@ fn with_balances(kind: Str, list: Str) -> Text {
 }
 
 test "a running circle is read with each family's balance in order" {
-  circle = parse(circle_of([with_balances(owls, "[65535, 0, 7]")]))
+  circle = parse(circle_of([with_balances(kind_json, "[65535, 0, 7]")]))
   expect circle.is_running() and circle.kinds[0].balances == [65_535, 0, 7]
-  expect not parse(circle_of([owls])).is_running()
-  expect not parse(circle_of([with_balances(owls, "null")])).is_running()
+  expect not parse(circle_of([kind_json])).is_running()
+  expect not parse(circle_of([with_balances(kind_json, "null")])).is_running()
 }
 
 test "a list of balances needs a whole number of tokens for each family" {
-  expect complaint(circle_of([with_balances(owls, each("[]", "[1, 2]", "[1, 2, 3, 4]"))]))
+  expect complaint(circle_of([with_balances(kind_json, each("[]", "[1, 2]", "[1, 2, 3, 4]"))]))
     == `"kinds[0]": balances must have one number for each family`
-  expect complaint(circle_of([with_balances(owls, each("[1, -1, 3]", "[1, 65536, 3]"))]))
+  expect complaint(circle_of([with_balances(kind_json, each("[1, -1, 3]", "[1, 65536, 3]"))]))
     == `"kinds[0].balances[1]": must be 0 to 65535`
-  expect complaint(circle_of([with_balances(owls, "[1, 2.5, 3]")]))
+  expect complaint(circle_of([with_balances(kind_json, "[1, 2.5, 3]")]))
     .starts_with(`"kinds[0].balances[1]": `)
 }
 
 test "either every kind has balances or none does, and the first without is named" {
   are_given = [each(false, true), each(false, true), each(false, true)]
   kinds = List.filled_by(3, index => {
-    kind = owls.replace("Owls", "Kind {index}")
+    kind = kind_json.replace("Owls", "Kind {index}")
     if are_given[index] { with_balances(kind, "[1, 2, 3]") } else { kind }
   })
 

@@ -1,32 +1,16 @@
 import ./circle { Percent }
 import ./dice { Lane }
 import ./luck { Mood }
+import ./samples { larks, owls }
 
-const owls = Kind {
-  name: "Owls",
-  families: 70,
-  free_evenings: [:fri, :sat, :fri],
-  wish_percent: 40,
-  sit_percent: 70,
-  reserve: 3,
-  plenty: 9,
-  stays_years: 1,
-}
-
-const larks = Kind {
-  name: "Larks",
-  families: 185,
-  free_evenings: [:sat, :sun],
-  wish_percent: 15,
-  sit_percent: 90,
-  reserve: 254,
-  plenty: 255,
-}
+// Together, these have the most families and the highest plenty that a diary holds.
+const leavers = Kind { ..owls, families: 70, free_evenings: [:fri, :sat, :fri], stays_years: 1 }
+const savers = Kind { ..larks, families: 185, reserve: 254, plenty: 255 }
 
 test "a circle fits if its families and their plenty fit in a byte" {
-  expect fits(Circle { kinds: [owls, larks] })
-  expect not fits(Circle { kinds: [owls, Kind { ..larks, families: 186 }] })
-  expect not fits(Circle { kinds: [owls, Kind { ..larks, plenty: 256 }] })
+  expect fits(Circle { kinds: [leavers, savers] })
+  expect not fits(Circle { kinds: [leavers, Kind { ..savers, families: 186 }] })
+  expect not fits(Circle { kinds: [leavers, Kind { ..savers, plenty: 256 }] })
 }
 
 type Weeks = Int where 1 <= it <= 4
@@ -37,7 +21,7 @@ test "a diary has the luck that its trial would draw one week after another" (
   weeks: Weeks,
   wish_percent: Percent,
 ) {
-  kinds: List<Kind> = [owls, Kind { ..larks, wish_percent }]
+  kinds: List<Kind> = [leavers, Kind { ..savers, wish_percent }]
   var dice = Dice(seed, 0), diary = Diary(kinds)
   diary.draw(kinds, week_starts(dice, kinds, weeks), lane)
 
@@ -58,7 +42,7 @@ test "a diary has the luck that its trial would draw one week after another" (
           ]
           entrant = Entrant {
             mood: [u8(bytes[0]), u8(bytes[1]), u8(bytes[2]), u8(bytes[3])],
-            family: u8(index * owls.families + number),
+            family: u8(index * leavers.families + number),
           }
 
           if keeps < 65_535 { askers.push(entrant) }

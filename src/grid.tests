@@ -1,18 +1,9 @@
 import ./circle { Kind }
+import ./samples { wrens }
 
-fn circle_with(plenty: Tokens) -> Circle {
-  owls = Kind {
-    name: "Owls",
-    families: 2,
-    free_evenings: [:fri],
-    wish_percent: 50,
-    sit_percent: 50,
-    reserve: 0,
-    plenty,
-  }
+fn kind_with(plenty: Tokens) -> Kind { Kind { ..wrens, reserve: 0, plenty } }
 
-  Circle { kinds: [owls] }
-}
+fn circle_with(plenty: Tokens) -> Circle { Circle { kinds: [kind_with(plenty)] } }
 
 test "a list is sorted, with its ranges spelled out and its repeats dropped" {
   expect Amounts.read("12,5-8,2,6")?.text() == "2,5,6,7,8,12"
@@ -54,8 +45,8 @@ test "the default grants rise by a tenth from 100, and stop at the highest plent
 }
 
 test "one family that never has enough doesn't make the defaults coarse" {
-  owls = circle_with(20).kinds[0]
-  circle = Circle { kinds: [Kind { ..owls, name: "Saint", families: 1, plenty: 65_535 }, owls] }
+  saint = Kind { ..kind_with(65_535), name: "Saint", families: 1 }
+  circle = Circle { kinds: [saint, kind_with(20)] }
   defaults = policies(circle, none, none, none)
   expect defaults.has(Policy { grant: 7, dues: 1, cap: 25 })
 }
@@ -104,9 +95,8 @@ fn plain_defaults(crowds: Crowds) -> (List<Int>, List<Int>, List<Int?>) {
 test "every combination of the given and the default lists is tried, whichever are left out" (
   crowds: Crowds,
 ) {
-  owls = circle_with(1).kinds[0]
   kinds = List.filled_by(crowds.size, index => {
-    Kind { ..owls, name: "Kind {index}", families: crowds[index].0, plenty: crowds[index].1 }
+    Kind { ..kind_with(crowds[index].1), name: "Kind {index}", families: crowds[index].0 }
   })
 
   var (grants, dues, caps) = plain_defaults(crowds)
@@ -137,11 +127,7 @@ test "every combination of the given and the default lists is tried, whichever a
 }
 
 fn running_with(plenty: Tokens, balances: [Tokens]) -> Circle {
-  Circle {
-    kinds: [
-      Kind { ..circle_with(plenty).kinds[0], families: balances.size, balances: copy balances },
-    ],
-  }
+  Circle { kinds: [Kind { ..kind_with(plenty), families: balances.size, balances: copy balances }] }
 }
 
 test "top-ups and levies make one list, with the smallest first and 0 once" {

@@ -1,17 +1,8 @@
 import ./circle { Kind }
 import ./outcome { Evenings, YearOutcome }
+import ./samples { wrens }
 
-const owls = Kind {
-  name: "Owls",
-  families: 2,
-  free_evenings: [:fri],
-  wish_percent: 50,
-  sit_percent: 50,
-  reserve: 0,
-  plenty: 9,
-  stays_years: 1,
-}
-
+const leaving = Kind { ..wrens, reserve: 0, plenty: 9, stays_years: 1 }
 const grant_of_10 = Policy { grant: 10, dues: 0, cap: none }
 
 // One for each way that a policy can come to be featured.
@@ -53,17 +44,17 @@ test "a recommendation is warned of just if its last year moves the supply by ov
   earlier = each(0, 1, 19, 20, 21, 100, 139)
   for last in 0..=150 {
     years = (before + [earlier, last]).map(supply => YearOutcome { supply })
-    expect lines_about("The supply", owls, grant_of_10, years, reason)
+    expect lines_about("The supply", leaving, grant_of_10, years, reason)
       == drift_warnings(earlier, last, reason)
   }
 }
 
 test "a one-year study is compared with its starting supply, after any one-off" {
   reason = each(reasons())
-  running = Kind { ..owls, balances: [1, 19] }
+  running = Kind { ..leaving, balances: [1, 19] }
   (kind, policy, start) = each(
-    (owls, grant_of_10, 20),
-    (owls, Policy { ..grant_of_10, grant: 0 }, 0),
+    (leaving, grant_of_10, 20),
+    (leaving, Policy { ..grant_of_10, grant: 0 }, 0),
     (running, Policy { ..grant_of_10, grant: 3 }, 20),
     (running, Policy { ..grant_of_10, one_off: 4 }, 28),
     (running, Policy { ..grant_of_10, one_off: 4, cap: 20 }, 25),
@@ -105,11 +96,11 @@ test "a recommendation's first worst year is named just if it's below the minimu
     expected.push("In year {worst + 1}, the circle as a whole gets only {shown} of its wishes.")
   }
 
-  expect lines_about("In year", owls, grant_of_10, years, reason) == expected
+  expect lines_about("In year", leaving, grant_of_10, years, reason) == expected
 }
 
 test "the warnings come in order, before the line about --prefer-plain" {
-  staying = Kind { ..owls, stays_years: none, balances: [1, 19] }
+  staying = Kind { ..leaving, stays_years: none, balances: [1, 19] }
   years = [YearOutcome { evenings: Evenings { wishes: 4, requests: 1, outings: 1 }, supply: 10 }]
   expect lines_about("", staying, grant_of_10, years, reasons()[1])[4..] == [
     "The supply hasn't settled: tokens per family go from 10.0 to 1.0 in the last year. Try more --years.",

@@ -1,26 +1,6 @@
 import ./circle { Percent, Tokens }
 import ./plain
-
-const owls = Kind {
-  name: "Owls",
-  families: 3,
-  free_evenings: [:fri, :sat],
-  wish_percent: 40,
-  sit_percent: 70,
-  reserve: 3,
-  plenty: 9,
-  stays_years: 2,
-}
-
-const larks = Kind {
-  name: "Larks",
-  families: 2,
-  free_evenings: [:sat, :sun],
-  wish_percent: 15,
-  sit_percent: 90,
-  reserve: 0,
-  plenty: 12,
-}
+import ./samples { larks, owls }
 
 fn expect_plain_outcomes(kinds: [Kind], policies: [Policy], experiment: Experiment) {
   Experiment { years, trials, seed } = experiment

@@ -2,35 +2,18 @@ import sim
 import tasks
 import ./circle { Kind }
 import ./plain
+import ./samples { larks, owls }
 
-const owls = Kind {
-  name: "Owls",
-  families: 3,
-  free_evenings: [:fri, :sat],
-  wish_percent: 40,
-  sit_percent: 70,
-  reserve: 3,
-  plenty: 9,
-  stays_years: 2,
-}
-
-const larks = Kind {
-  name: "Larks",
-  families: 2,
-  free_evenings: [:sat, :sun],
-  wish_percent: 15,
-  sit_percent: 90,
-  reserve: 0,
-  plenty: 6,
-}
+// These have plenty before the owls do.
+const modest = Kind { ..larks, plenty: 6 }
 
 test "caps on either side of the highest plenty have the plain version's outcomes" {
   caps: List<Tokens?> = [10, 9, 8, 6, none]
   policies = caps.map(cap => Policy { grant: 6, dues: 0, cap })
   experiment = Experiment { years: 1, trials: 3, seed: 1 }
-  survey = run(Circle { kinds: [owls, larks] }, policies, experiment)
+  survey = run(Circle { kinds: [owls, modest] }, policies, experiment)
   for index, policy in policies {
-    expected = plain.simulate_plainly([owls, larks], policy, 1, 3, 1)
+    expected = plain.simulate_plainly([owls, modest], policy, 1, 3, 1)
     expect survey.summaries[index] == expected.summary()
     expect survey.outcome(index) == expected
   }
@@ -40,7 +23,7 @@ test "caps on either side of the highest plenty have the plain version's outcome
 
 // The highest plenty is 9, and a top-up of 4 would take the richest family to 12.
 test "a cap that stops no sitter still limits a top-up" {
-  kinds: List<Kind> = [Kind { ..owls, balances: [1, 8, 3] }, Kind { ..larks, balances: [0, 5] }]
+  kinds: List<Kind> = [Kind { ..owls, balances: [1, 8, 3] }, Kind { ..modest, balances: [0, 5] }]
   one_off = each(i32(-4), 0, 4)
   caps: List<Tokens?> = [none, 12, 11, 9, 8]
   policies = caps.map(cap => Policy { one_off, grant: 6, dues: 0, cap })

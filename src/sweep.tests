@@ -1,6 +1,7 @@
 import random
 import ./circle { Tokens, Weekday }
 import ./plain
+import ./samples { owls }
 
 const maple_street: [u8] = embed "../examples/maple-street.json"
 
@@ -22,17 +23,6 @@ test "the example matches the plain version, with more policies than a panel hol
 
   experiment = Experiment { years: 2, trials: 1, seed: 1 }
   expect_plain_summaries(circle.parse(maple_street).kinds, policies, experiment, 29)
-}
-
-const owls = Kind {
-  name: "Owls",
-  families: 3,
-  free_evenings: [:fri, :sat],
-  wish_percent: 40,
-  sit_percent: 70,
-  reserve: 3,
-  plenty: 9,
-  stays_years: 2,
 }
 
 test "the totals match the plain version's, over a full vector of trials and part of another" {
@@ -103,8 +93,8 @@ test "the totals match the plain version's, for generated circles and policies" 
 // A run only compares the featured policy, and the tests above only sample a full panel.
 test "every policy in a full panel has the general simulation's totals" (seed: Int) {
   var rng = random.new(seed)
-  larks = Kind { ..owls, name: "Larks", wish_percent: any_up_to(edit rng, 100), plenty: 12 }
-  circle = Circle { kinds: [owls, larks] }
+  others = Kind { ..owls, name: "Others", wish_percent: any_up_to(edit rng, 100), plenty: 12 }
+  circle = Circle { kinds: [owls, others] }
   policies = List.filled_by(330, _ => {
     grant = any_up_to(edit rng, 12)
     cap: Tokens? = if rng.below(4) == 0 { none } else { grant + any_up_to(edit rng, 3) }
@@ -122,7 +112,7 @@ test "every policy of a running circle has the general simulation's totals" (
 ) {
   var rng = random.new(seed)
   most = if is_rich { 255 } else { 14 }
-  kinds = [owls, Kind { ..owls, name: "Larks", plenty: u16(most) }].map(kind => Kind {
+  kinds = [owls, Kind { ..owls, name: "Others", plenty: u16(most) }].map(kind => Kind {
     ..kind,
     balances: List.filled_by(3, _ => any_up_to(edit rng, most)),
   })
