@@ -1,34 +1,17 @@
 // These tests run the real main on a simulated machine.
 import json
-import server/scenarios { CommandResult, run_command }
+import server/scenarios { CommandResult, run_command, write_file }
 import ./circle { Kind, Tokens }
-
-const maple_street: Str = embed "../examples/maple-street.json"
-const seized_up: Str = embed "../examples/seized-up.json"
-
-// This circle leaves nothing to chance, so its reports can be worked out by hand. Every Friday the
-// goer asks if it has a token, and the sitter sits unless it has 60.
-const pair = `
-  {"kinds": [
-    {"name": "Goer", "families": 1, "free_evenings": ["fri"],
-     "wish_percent": 100, "sit_percent": 0, "reserve": 0, "plenty": 1},
-    {"name": "Sitter", "families": 1, "free_evenings": ["fri"],
-     "wish_percent": 0, "sit_percent": 100, "reserve": 59, "plenty": 60}]}
-  `
-
-fn running_pair(goer: Int, sitter: Int) -> Text {
-  pair
-    .replace(`59, "plenty": 60}`, "99, \"plenty\": 100, \"balances\": [{sitter}]}")
-    .replace(`"plenty": 1}`, "\"plenty\": 1, \"balances\": [{goer}]}")
+import ./end_to_end/circles {
+  comfortable, dormant, frugal, maple_street, maple_street_json, maple_street_with, pair,
+  running_pair, seized_up, seized_up_json, spenders_and_savers, uneven_glut,
 }
 
-fn with_tool(scene: fn()) {
-  scenarios.run(
-    main,
-    autostart: false,
-    files: [("maple.json", maple_street), ("pair.json", pair)],
-    scene,
-  )
+fn with_tool(scene: fn()) { scenarios.run(main, autostart: false, scene) }
+
+// Runs the command with this circle on its standard input.
+fn run_on(circle: Circle, options: Str) -> CommandResult {
+  run_command("- {options}", input: json.encode(circle))
 }
 
 const reports = embed "end_to_end/reports/"
@@ -39,19 +22,30 @@ fn saved_report(name: Str, exit_code: Int = 0) -> CommandResult {
   CommandResult { exit_code, stdout: bytes.utf8() else panic("a report is text") }
 }
 
+// Returns the result of a run that's refused with this message.
+fn refusal(message: Str) -> CommandResult {
+  CommandResult { exit_code: 2, stderr: "sitters: {message}\n" }
+}
+
+// Returns the table that --all prints, without the featured policy's marker.
+fn every_policy(report: Str) -> Text {
+  rows = report.cut_text("Every policy\n").1 else panic("the report has no table of every policy")
+  rows.replace(">", " ")
+}
+
 const three_grants = "--grants 10,30,50 --dues 0 --caps none --years 2 --trials 3"
 
 // A grant of 10 runs out after 10 evenings, and one of 50 fills the sitter up after 10.
 test "the best grant is recommended" with scenarios {
   with_tool(() => {
-    ran = run_command("pair.json {three_grants} --min-success 28")
+    ran = run_on(pair(), "{three_grants} --min-success 28")
     expect ran == saved_report("best-grant")
   })
 }
 
 test "nothing is recommended if a kind would be left out" with scenarios {
   with_tool(() => {
-    ran = run_command("pair.json {three_grants} --min-success 29")
+    ran = run_on(pair(), "{three_grants} --min-success 29")
     expect ran.exit_code == 1
     expect not ran.stdout.contains("Recommended")
     expect ran.stdout.contains("The closest is a grant of 30 tokens, no dues and no cap.")
@@ -63,9 +57,9 @@ test "nothing is recommended if a kind would be left out" with scenarios {
 // the sitter fills up too soon.
 test "the only grant that's good enough is found without --grants" with scenarios {
   with_tool(() => {
-    ran = run_command(
-      "- --dues 0 --caps none --years 2 --trials 1 --min-success 66",
-      input: pair.replace(`59, "plenty": 60`, `137, "plenty": 138`),
+    ran = run_on(
+      pair(sitters_plenty: 138),
+      "--dues 0 --caps none --years 2 --trials 1 --min-success 66",
     )
     expect ran.exit_code == 0
     expect ran.stdout.starts_with("""
@@ -85,11 +79,11 @@ test "the only grant that's good enough is found without --grants" with scenario
 test "a tie goes to the lowest dues, then the loosest cap, then the lowest grant" with scenarios {
   with_tool(() => {
     options = "--grants 40,20 --dues 1,0 --years 1 --trials 1"
-    expect run_command("pair.json {options} --caps 60,none,70 --min-success 38").stdout
+    expect run_on(pair(), "{options} --caps 60,none,70 --min-success 38").stdout
       .contains("Recommended: a grant of 20 tokens, no dues and no cap.")
-    expect run_command("pair.json {options} --caps 60,70 --min-success 38").stdout
+    expect run_on(pair(), "{options} --caps 60,70 --min-success 38").stdout
       .contains("Recommended: a grant of 20 tokens, no dues and a cap of 70.")
-    expect run_command("pair.json {options} --caps 60,70 --min-success 39").stdout
+    expect run_on(pair(), "{options} --caps 60,70 --min-success 39").stdout
       .contains("The closest is a grant of 20 tokens, no dues and a cap of 70.")
   })
 }
@@ -99,7 +93,7 @@ const four_policies = "--grants 20 --dues 0,52 --caps none,25 --years 1 --trials
 // With dues of one a week, the goer's 20 tokens last 10 weeks, and the sitter's last 20 more.
 test "dues and caps are compared one at a time" with scenarios {
   with_tool(() => {
-    expect run_command("pair.json {four_policies}").stdout.cut_text("held.\n\n").1 == """
+    expect run_on(pair(), "{four_policies}").stdout.cut_text("held.\n\n").1 == """
       Other dues
          Grant  Dues   Cap  Tokens   Out  Success  Hoarded  No sitter  Left out
       >     20     0  none    20.0  10.0    38.4%    61.5%       0.0%
@@ -116,7 +110,7 @@ test "dues and caps are compared one at a time" with scenarios {
 
 test "--all lists every policy" with scenarios {
   with_tool(() => {
-    expect run_command("pair.json {four_policies} --all").stdout.cut_text("held.\n\n").1 == """
+    expect run_on(pair(), "{four_policies} --all").stdout.cut_text("held.\n\n").1 == """
       Every policy
          Grant  Dues   Cap  Tokens   Out  Success  Hoarded  No sitter  Left out
       >     20     0  none    20.0  10.0    38.4%    61.5%       0.0%
@@ -130,7 +124,7 @@ test "--all lists every policy" with scenarios {
 
 test "giving the grants leaves all the default dues and caps" with scenarios {
   with_tool(() => {
-    report = run_command("maple.json --grants 6-14 --years 1 --trials 2").stdout
+    report = run_on(maple_street(), "--grants 6-14 --years 1 --trials 2").stdout
     expect report.starts_with("42 families over 1 year: 144 policies, with 2 trials each")
     expect report.cut_text("Other dues\n").1 == """
          Grant  Dues   Cap  Tokens   Out  Success  Hoarded  No sitter  Left out
@@ -152,8 +146,7 @@ test "giving the grants leaves all the default dues and caps" with scenarios {
 
 test "of an option that's given twice, the last counts" with scenarios {
   with_tool(() => {
-    expect run_command("pair.json --grants 1 --years 9 {three_grants}")
-      == run_command("pair.json {three_grants}")
+    expect run_on(pair(), "--grants 1 --years 9 {three_grants}") == run_on(pair(), "{three_grants}")
   })
 }
 
@@ -161,8 +154,9 @@ test "of an option that's given twice, the last counts" with scenarios {
 // that they give up to save tokens count as failures.
 test "the minimum is judged over all trials, and not in the worst" with scenarios {
   with_tool(() => {
-    ran = run_command(
-      "maple.json --grants 9 --dues 0 --caps none --years 1 --trials 2 --min-success 74"
+    ran = run_on(
+      maple_street(),
+      "--grants 9 --dues 0 --caps none --years 1 --trials 2 --min-success 74",
     )
     expect ran.exit_code == 0
     expect ran.stdout.contains("74.0%    22.0%       4.0%        71.1%\n")
@@ -172,29 +166,26 @@ test "the minimum is judged over all trials, and not in the worst" with scenario
 test "the seed decides the report, wherever the circle comes from" with scenarios {
   with_tool(() => {
     options = "--grants 9 --dues 1 --caps 20 --years 1 --trials 2"
+    write_file("maple.json", maple_street_json)
     first = run_command("maple.json {options}")
     expect first.stdout.starts_with("42 families over 1 year: 1 policy, with 2 trials each")
-    expect run_command("- {options}", input: maple_street) == first
+    expect run_command("- {options}", input: maple_street_json) == first
     expect run_command("maple.json {options} --seed 2").stdout.lines()[1..]
       != first.stdout.lines()[1..]
   })
 }
 
-fn refusal(message: Str) -> CommandResult {
-  CommandResult { exit_code: 2, stderr: "sitters: {message}\n" }
-}
-
 test "a circle that can't be read is refused" with scenarios {
   with_tool(() => {
     expect run_command("x.json") == refusal(`"x.json": no such file or folder`)
-    expect run_command("-", input: maple_street.replace("16,", "0,"))
+    expect run_command("-", input: maple_street_json.replace("16,", "0,"))
       == refusal(`"kinds[0].families": must be 1 to 65535`)
   })
 }
 
 test "a kind whose evenings were left blank is refused" with scenarios {
   with_tool(() => {
-    blank = maple_street.replace(`["sun", "mon", "tue"]`, "[]")
+    blank = maple_street_json.replace(`["sun", "mon", "tue"]`, "[]")
     expect run_command("- --years 1 --trials 1", input: blank) == refusal(
       `"kinds[3]": free_evenings can't be empty unless wish_percent and sit_percent are both 0`
     )
@@ -203,13 +194,10 @@ test "a kind whose evenings were left blank is refused" with scenarios {
 
 test "a dormant kind is allowed, and counts as served" with scenarios {
   with_tool(() => {
-    dormant = `
-      {"name": "Dormant", "families": 2, "free_evenings": [],
-       "wish_percent": 0, "sit_percent": 0, "reserve": 0, "plenty": 1}
-      `
-    ran = run_command(
-      "- --grants 30 --dues 1 --caps none --years 1 --trials 1 --min-success 50",
-      input: pair.replace("}]}", "}," + dormant + "]}"),
+    with_dormant = Circle { kinds: pair().kinds + [dormant] }
+    ran = run_on(
+      with_dormant,
+      "--grants 30 --dues 1 --caps none --years 1 --trials 1 --min-success 50",
     )
     expect ran == saved_report("dormant-kind")
   })
@@ -217,9 +205,9 @@ test "a dormant kind is allowed, and counts as served" with scenarios {
 
 test "options that make no sense are refused" with scenarios {
   with_tool(() => {
-    expect run_command("pair.json --grants 9 --caps 8") == refusal("every grant is above every cap")
+    expect run_on(pair(), "--grants 9 --caps 8") == refusal("every grant is above every cap")
     for option in ["--grants 5-2", "--caps x", "--years 0", "--trials 0", "--min-success 101"] {
-      ran = run_command("pair.json {option}")
+      ran = run_on(pair(), "{option}")
       expect ran.exit_code == 2 and ran.stdout == ""
       expect ran.stderr.contains(option.cut(' ').0)
     }
@@ -234,12 +222,11 @@ fn too_large(count: Str) -> CommandResult {
 test "a study of more than 1,000,000 combinations is refused" with scenarios {
   with_tool(() => {
     options = "--dues 0 --years 1 --trials 1"
-    expect run_command("pair.json --grants 100-10000 --caps 0-100 {options}")
-      == too_large("1,000,001")
+    expect run_on(pair(), "--grants 100-10000 --caps 0-100 {options}") == too_large("1,000,001")
 
     // A number that's listed twice counts once.
-    at_limit = run_command("pair.json --grants 999-1998,1000 --caps 0-999,5-9 {options}")
-    expect at_limit == run_command("pair.json --grants 999-1998 --caps 0-999 {options}")
+    at_limit = run_on(pair(), "--grants 999-1998,1000 --caps 0-999,5-9 {options}")
+    expect at_limit == run_on(pair(), "--grants 999-1998 --caps 0-999 {options}")
     expect at_limit.exit_code == 1
     expect at_limit.stdout.starts_with("2 families over 1 year: 1 policy, with 1 trial each")
     expect at_limit.stdout.contains(
@@ -250,31 +237,31 @@ test "a study of more than 1,000,000 combinations is refused" with scenarios {
 
 test "the largest lists are refused at once, and default lists count too" with scenarios {
   with_tool(() => {
-    expect run_command("maple.json --grants 0-65535 --dues 0-65535") == too_large("17,179,869,184")
-    expect run_command("maple.json --grants 0-65535 --dues 0-65535 --caps none,0-65535")
+    expect run_on(maple_street(), "--grants 0-65535 --dues 0-65535") == too_large("17,179,869,184")
+    expect run_on(maple_street(), "--grants 0-65535 --dues 0-65535 --caps none,0-65535")
       == too_large("281,479,271,677,952")
-    expect run_command("maple.json --grants 0-62500") == too_large("1,000,016")
-    expect run_command("maple.json --dues 0-8333") == too_large("1,000,080")
-    expect run_command("maple.json --caps 0-8333") == too_large("1,000,080")
+    expect run_on(maple_street(), "--grants 0-62500") == too_large("1,000,016")
+    expect run_on(maple_street(), "--dues 0-8333") == too_large("1,000,080")
+    expect run_on(maple_street(), "--caps 0-8333") == too_large("1,000,080")
   })
 }
 
 test "one-offs multiply the count, even past what an Int can hold" with scenarios {
   with_tool(() => {
     limit = "combinations, and the limit is 1,000,000"
-    expect run_command(
-      "- --grants 1-100 --dues 0-99 --caps none --top-ups 0-50 --levies 0-50 --years 1 --trials 1",
-      input: running_pair(3, 2),
+    expect run_on(
+      running_pair(3, 2),
+      "--grants 1-100 --dues 0-99 --caps none --top-ups 0-50 --levies 0-50 --years 1 --trials 1",
     ) == refusal("the one-offs, grants, dues and caps make 1,010,000 {limit}")
 
     // The 23 default one-offs are the multiples of 3 or of 5, from 0 to the average shortfall
     // of 49.
-    expect run_command("- --grants 0-43478 --dues 0 --caps none", input: running_pair(3, 2))
+    expect run_on(running_pair(3, 2), "--grants 0-43478 --dues 0 --caps none")
       == refusal("the one-offs, grants, dues and caps make 1,000,017 {limit}")
     all = "0-65535"
-    expect run_command(
-      "- --grants {all} --dues {all} --caps none,{all} --top-ups {all} --levies {all}",
-      input: running_pair(3, 2),
+    expect run_on(
+      running_pair(3, 2),
+      "--grants {all} --dues {all} --caps none,{all} --top-ups {all} --levies {all}",
     ) == refusal("the one-offs, grants, dues and caps make 36,893,769,618,100,846,592 {limit}")
   })
 }
@@ -282,7 +269,7 @@ test "one-offs multiply the count, even past what an Int can hold" with scenario
 test "a new circle can't have a top-up or a levy" with scenarios {
   with_tool(() => {
     for option in ["--top-ups 3", "--levies 3", "--top-ups 0", "--levies 0"] {
-      expect run_command("maple.json {option}")
+      expect run_on(maple_street(), "{option}")
         == refusal("--top-ups and --levies need a running circle, whose kinds have balances")
     }
   })
@@ -290,7 +277,7 @@ test "a new circle can't have a top-up or a levy" with scenarios {
 
 test "a negative minimum is refused with the range of a percentage" with scenarios {
   with_tool(() => {
-    expect run_command("pair.json --min-success -1")
+    expect run_on(pair(), "--min-success -1")
       == refusal("--min-success must be 0 to 100 (see --help)")
   })
 }
@@ -322,9 +309,9 @@ test "each limit that a refusal names is allowed for that option" with scenarios
 // A cap of 20 cuts a top-up of 30 short, and leaves the sitter no room to earn.
 test "a top-up stops at the cap" with scenarios {
   with_tool(() => {
-    ran = run_command(
-      "- --grants 1 --dues 0 --caps none,20 --top-ups 0,10,30 --years 1 --trials 1 --min-success 50 --all",
-      input: running_pair(3, 2),
+    ran = run_on(
+      running_pair(3, 2),
+      "--grants 1 --dues 0 --caps none,20 --top-ups 0,10,30 --years 1 --trials 1 --min-success 50 --all",
     )
     expect ran == saved_report("top-up-at-the-cap")
   })
@@ -333,9 +320,9 @@ test "a top-up stops at the cap" with scenarios {
 // Dues bring the sitter below the cap in the 12th week. Neither family has room for a top-up.
 test "a family that's over the cap keeps its tokens, and no one-off wins a tie" with scenarios {
   with_tool(() => {
-    ran = run_command(
-      "- --grants 1 --dues 26 --caps 25 --top-ups 0,5 --levies 35 --years 1 --trials 1",
-      input: running_pair(60, 30),
+    ran = run_on(
+      running_pair(60, 30),
+      "--grants 1 --dues 26 --caps 25 --top-ups 0,5 --levies 35 --years 1 --trials 1",
     )
     expect ran == saved_report("over-the-cap", exit_code: 1)
   })
@@ -343,13 +330,11 @@ test "a family that's over the cap keeps its tokens, and no one-off wins a tie" 
 
 test "a tie goes to the smallest one-off, and to a top-up before a levy" with scenarios {
   with_tool(() => {
-    away = `
-      {"name": "Away", "families": 2, "free_evenings": [],
-       "wish_percent": 0, "sit_percent": 0, "reserve": 0, "plenty": 1, "balances": [65534, 0]}
-      `
-    ran = run_command(
-      "- --grants 1,2 --dues 0 --caps none --top-ups 2,3 --levies 2,4 --years 1 --trials 1",
-      input: running_pair(60, 1).replace("]}]}", "]}," + away + "]}"),
+    away = Kind { ..dormant, name: "Away", balances: [65_534, 0] }
+    with_away = Circle { kinds: running_pair(60, 1).kinds + [away] }
+    ran = run_on(
+      with_away,
+      "--grants 1,2 --dues 0 --caps none --top-ups 2,3 --levies 2,4 --years 1 --trials 1",
     )
     expect ran == saved_report("tied-one-offs")
   })
@@ -359,48 +344,36 @@ test "a levy takes no more than a family has, and the closest policy breaks a ti
     with scenarios {
   with_tool(() => {
     options = "--grants 1 --dues 0 --caps none --years 1 --trials 2"
-    ran = run_command("- {options} --levies 1000,2000", input: running_pair(1, 0))
+    ran = run_on(running_pair(1, 0), "{options} --levies 1000,2000")
     expect ran.exit_code == 1
     expect ran.stdout.contains("The closest is a levy of 1,000 now, no dues and no cap.")
     expect ran.stdout.contains("The circle holds 1 token today, and would start with 0.\n")
     expect ran.stdout.contains("2 opening + 0 granted - 2 in dues - 0 departed = 0 held.\n")
 
     // With one row, there's no table of one-offs.
-    expect run_command("- {options} --levies 1", input: running_pair(1, 0)).stdout
-      .ends_with("held.\n")
+    expect run_on(running_pair(1, 0), "{options} --levies 1").stdout.ends_with("held.\n")
   })
 }
 
 test "a circle that has seized up is rescued by a default top-up" with scenarios {
   with_tool(() => {
-    ran = run_command("- --years 1 --trials 2", input: seized_up)
+    ran = run_on(seized_up(), "--years 1 --trials 2")
     expect ran == saved_report("seized-up")
   })
-}
-
-// Gives the example's kinds these lists of balances, in order.
-fn maple_street_with(lists: [Str]) -> Text {
-  parts = maple_street.split_text(`"stays_years"`)
-  var source = "{parts[0]}"
-  for index, list in lists {
-    source.add("\"balances\": {list}, \"stays_years\"{parts[index + 1]}")
-  }
-
-  source
 }
 
 test "a flooded circle gets a levy, and --all runs from the largest levy up" with scenarios {
   with_tool(() => {
     flooded = maple_street_with([
-      "[15, 10, 13, 19, 4, 32, 19, 23, 19, 24, 18, 24, 24, 23, 17, 27]",
-      "[14, 15, 15, 19, 8, 18, 15, 9, 19, 18]",
-      "[31, 22, 26, 24, 44, 22, 36, 10]",
-      "[13, 17, 11, 5]",
-      "[14, 18, 14, 14]",
+      [15, 10, 13, 19, 4, 32, 19, 23, 19, 24, 18, 24, 24, 23, 17, 27],
+      [14, 15, 15, 19, 8, 18, 15, 9, 19, 18],
+      [31, 22, 26, 24, 44, 22, 36, 10],
+      [13, 17, 11, 5],
+      [14, 18, 14, 14],
     ])
-    ran = run_command(
-      "- --grants 9,10 --dues 0,1 --caps none,15,30 --top-ups 0,5 --levies 0,6-9 --years 2 --trials 3 --all",
-      input: flooded,
+    ran = run_on(
+      flooded,
+      "--grants 9,10 --dues 0,1 --caps none,15,30 --top-ups 0,5 --levies 0,6-9 --years 2 --trials 3 --all",
     )
     expect ran == saved_report("flooded")
   })
@@ -408,29 +381,20 @@ test "a flooded circle gets a levy, and --all runs from the largest levy up" wit
 
 test "a running circle with a list that's missing or too short is refused" with scenarios {
   with_tool(() => {
-    expect run_command("-", input: seized_up.replace(",\n      \"balances\": [0, 3, 2, 1]", ""))
-      == refusal(`"kinds[3]": balances must be given for every kind, or for none`)
-    expect run_command("-", input: seized_up.replace("[0, 3, 2, 1]", "[0, 3, 2]"))
+    expect run_command(
+      "-",
+      input: seized_up_json.replace(",\n      \"balances\": [0, 3, 2, 1]", ""),
+    ) == refusal(`"kinds[3]": balances must be given for every kind, or for none`)
+    expect run_command("-", input: seized_up_json.replace("[0, 3, 2, 1]", "[0, 3, 2]"))
       == refusal(`"kinds[3]": balances must have one number for each family`)
   })
-}
-
-// This is the rescue example, with 9 more tokens for each family.
-fn comfortable() -> Text {
-  maple_street_with([
-    "[12, 14, 10, 14, 12, 12, 16, 12, 12, 13, 14, 12, 13, 10, 11, 11]",
-    "[9, 9, 9, 11, 11, 11, 11, 9, 11, 12]",
-    "[15, 12, 13, 9, 13, 9, 11, 16]",
-    "[9, 12, 11, 10]",
-    "[12, 12, 13, 11]",
-  ])
 }
 
 test "a plain policy that's nearly as good as a levy is featured" with scenarios {
   with_tool(() => {
     lists = "--levies 0,1,2 --grants 7,8,9 --dues 0,1 --caps none,20"
     options = "--years 5 --trials 4 --min-success 65 --prefer-plain 1"
-    ran = run_command("- {lists} {options}", input: comfortable())
+    ran = run_on(comfortable(), "{lists} {options}")
     expect ran == saved_report("plain-instead-of-levy")
   })
 }
@@ -438,7 +402,7 @@ test "a plain policy that's nearly as good as a levy is featured" with scenarios
 test "a new circle can prefer a plain policy to dues" with scenarios {
   with_tool(() => {
     options = "--grants 12,13 --dues 0,1 --caps none,20 --years 3 --trials 3 --min-success 55"
-    ran = run_command("maple.json {options} --prefer-plain 15")
+    ran = run_on(maple_street(), "{options} --prefer-plain 15")
     expect ran == saved_report("plain-instead-of-dues")
   })
 }
@@ -449,7 +413,7 @@ const one_year = "--dues 0 --years 1 --trials 1"
 test "a plain policy can cost exactly N%, and a tie goes to the lowest grant" with scenarios {
   with_tool(() => {
     options = "--top-ups 0,1 --grants 2,5 --caps none {one_year} --min-success 10 --all"
-    ran = run_command("- {options} --prefer-plain 10", input: running_pair(9, 0))
+    ran = run_on(running_pair(9, 0), "{options} --prefer-plain 10")
     expect ran == saved_report("plain-at-the-allowance")
   })
 }
@@ -457,16 +421,16 @@ test "a plain policy can cost exactly N%, and a tie goes to the lowest grant" wi
 test "--prefer-plain takes only a whole number from 0 to 100" with scenarios {
   with_tool(() => {
     for value in ["101", "-1"] {
-      expect run_command("pair.json --prefer-plain {value}")
+      expect run_on(pair(), "--prefer-plain {value}")
         == refusal("--prefer-plain must be 0 to 100 (see --help)")
     }
 
     for value in ["1.5", "5%", "some", ""] {
-      expect run_command("pair.json --prefer-plain={value}")
+      expect run_on(pair(), "--prefer-plain={value}")
         == refusal("--prefer-plain has to be an integer (see --help)")
     }
 
-    bare = run_command("pair.json --prefer-plain")
+    bare = run_on(pair(), "--prefer-plain")
     expect bare.exit_code == 2 and bare.stdout == "" and bare.stderr.contains("--prefer-plain")
   })
 }
@@ -474,7 +438,7 @@ test "--prefer-plain takes only a whole number from 0 to 100" with scenarios {
 test "a plain policy that costs over N% isn't recommended" with scenarios {
   with_tool(() => {
     options = "--top-ups 0,1 --grants 2,5 --caps none {one_year} --min-success 10 --all"
-    ran = run_command("- {options} --prefer-plain 9", input: running_pair(9, 0))
+    ran = run_on(running_pair(9, 0), "{options} --prefer-plain 9")
     expect ran == saved_report("plain-over-the-allowance")
   })
 }
@@ -483,7 +447,7 @@ test "a circle that has seized up still gets its top-up" with scenarios {
   with_tool(() => {
     lists = "--top-ups 0,7,8 --grants 9,10 --dues 0 --caps none"
     options = "--years 2 --trials 3 --min-success 40 --prefer-plain 10"
-    ran = run_command("- {lists} {options}", input: seized_up)
+    ran = run_on(seized_up(), "{lists} {options}")
     expect ran == saved_report("plain-seized-up")
   })
 }
@@ -491,7 +455,7 @@ test "a circle that has seized up still gets its top-up" with scenarios {
 test "a policy with a cap that nobody reaches isn't plain" with scenarios {
   with_tool(() => {
     options = "--top-ups 0,1 --grants 2 --caps 1000 {one_year} --min-success 10"
-    ran = run_command("- {options} --prefer-plain 100", input: running_pair(9, 0))
+    ran = run_on(running_pair(9, 0), "{options} --prefer-plain 100")
     expect ran == saved_report("plain-unreached-cap")
   })
 }
@@ -499,7 +463,7 @@ test "a policy with a cap that nobody reaches isn't plain" with scenarios {
 test "with no usual pick, the closest policy is shown even if it isn't plain" with scenarios {
   with_tool(() => {
     options = "--top-ups 0,1 --grants 2 --caps none {one_year}"
-    ran = run_command("- {options} --prefer-plain 100", input: running_pair(9, 0))
+    ran = run_on(running_pair(9, 0), "{options} --prefer-plain 100")
     expect ran == saved_report("plain-no-usual-pick", exit_code: 1)
   })
 }
@@ -510,7 +474,7 @@ const near_ties = "--levies 0,1,2 --dues 0 --caps none --trials 4 --min-success 
 // their wishes. A grant of 7 leaves them out too, and one of 9 doesn't.
 test "a plain policy that leaves a kind out is never recommended" with scenarios {
   with_tool(() => {
-    ran = run_command("- {near_ties} --grants 7-10 --prefer-plain 1", input: comfortable())
+    ran = run_on(comfortable(), "{near_ties} --grants 7-10 --prefer-plain 1")
     expect ran.exit_code == 0
     expect ran.stdout.contains("""
       Recommended: no top-up or levy, a newcomer's grant of 9 tokens, no dues and no cap.
@@ -522,17 +486,16 @@ test "a plain policy that leaves a kind out is never recommended" with scenarios
 
     // A grant of 10 serves every kind, but costs over 1%.
     options = "{near_ties} --grants 8,10"
-    usual = run_command("- {options}", input: comfortable())
+    usual = run_on(comfortable(), "{options}")
     expect usual.stdout.contains("Recommended: a levy of 1 now,")
-    expect run_command("- {options} --prefer-plain 1", input: comfortable()) == usual
+    expect run_on(comfortable(), "{options} --prefer-plain 1") == usual
   })
 }
 
 test "--prefer-plain changes nothing if the usual pick is plain" with scenarios {
   with_tool(() => {
     options = "{three_grants} --min-success 0"
-    expect run_command("pair.json {options} --prefer-plain 100")
-      == run_command("pair.json {options}")
+    expect run_on(pair(), "{options} --prefer-plain 100") == run_on(pair(), "{options}")
   })
 }
 
@@ -540,30 +503,17 @@ test "--prefer-plain changes nothing if the usual pick is plain" with scenarios 
 test "--prefer-plain only moves the marker in the table of every policy" with scenarios {
   with_tool(() => {
     options = "--levies 0-2 --grants 1-20 --dues 0,1 --caps none,20 --years 2 --trials 2 --min-success 60 --all"
-    usual = run_command("- {options}", input: comfortable()).stdout
-    plain = run_command("- {options} --prefer-plain 5", input: comfortable()).stdout
+    usual = run_on(comfortable(), "{options}").stdout
+    plain = run_on(comfortable(), "{options} --prefer-plain 5").stdout
     expect plain.contains("Without --prefer-plain")
     expect plain.lines()[0] == usual.lines()[0]
     expect every_policy(plain) == every_policy(usual)
   })
 }
 
-fn every_policy(report: Str) -> Text {
-  rows = report.cut_text("Every policy\n").1 else panic("the report has no table of every policy")
-  rows.replace(">", " ")
-}
-
-const spenders_and_savers = `
-  {"kinds": [
-    {"name": "Spenders", "families": 12, "free_evenings": ["fri", "sat"], "wish_percent": 20,
-     "sit_percent": 60, "reserve": 4, "plenty": 14, "balances": [1, 1, 1, 1, 1, 1, 1, 1, 1, 1, 1, 1]},
-    {"name": "Savers", "families": 10, "free_evenings": ["fri", "sat"], "wish_percent": 20,
-     "sit_percent": 60, "reserve": 30, "plenty": 50, "balances": [28, 28, 28, 28, 28, 28, 28, 28, 28, 28]}]}
-  `
-
 test "a circle that nobody leaves isn't advised a grant" with scenarios {
   with_tool(() => {
-    ran = run_command("- --top-ups 5 --dues 0 --caps none --trials 4", input: spenders_and_savers)
+    ran = run_on(spenders_and_savers(), "--top-ups 5 --dues 0 --caps none --trials 4")
     expect ran.stdout.starts_with("""
       22 families over 5 years: 1 policy, with 4 trials each (seed 1).
 
@@ -580,48 +530,36 @@ test "a circle that nobody leaves isn't advised a grant" with scenarios {
 test "an untested grant is the only warning for a fall of just 5%, and a year at just the minimum"
     with scenarios {
   with_tool(() => {
-    ran = run_command(
-      "- --top-ups 0 --dues 2 --caps none --years 1 --trials 1 --min-success 100",
-      input: running_pair(60, 20),
+    ran = run_on(
+      running_pair(60, 20),
+      "--top-ups 0 --dues 2 --caps none --years 1 --trials 1 --min-success 100",
     )
     expect ran == saved_report("no-warning-at-the-limits")
   })
 }
 
-const owls = Kind {
-  name: "Owls",
-  families: 2,
-  free_evenings: [:fri, :sat],
-  wish_percent: 40,
-  sit_percent: 70,
-  reserve: 2,
-  plenty: 5,
-  balances: [1, 4],
-}
-
 // Tries every mix of two kinds that go out, sit, do both or neither, and that leave or stay.
 test "a grant is advised just if someone who matters can get it" with scenarios {
   is_running = each(false, true)
-  kinds = ["Owls", "Larks"].map(name => Kind {
-    ..owls,
+  kinds = ["First", "Second"].map(name => Kind {
+    ..frugal,
     name,
     wish_percent: each(0, 40),
     sit_percent: each(0, 70),
     stays_years: if each(false, true) { 1 } else { none },
-    balances: if is_running { owls.balances } else { none },
+    balances: if is_running { [1, 4] } else { none },
   })
 
-  traders = kinds.filter(kind => kind.wish_percent + kind.sit_percent > 0)
+  active = kinds.filter(kind => kind.wish_percent + kind.sit_percent > 0)
   is_tested = not is_running
-    or (if traders.is_empty() { kinds } else { traders }).any(kind => kind.stays_years == 1)
-  source = json.encode(Circle { kinds })
+    or (if active.is_empty() { kinds } else { active }).any(kind => kind.stays_years == 1)
+  described = Circle { kinds }
   options = "--caps none {one_year} {if is_running { "--top-ups 0" } else { "" }}"
   with_tool(() => {
-    by_default = run_command("- {options} --min-success 0", input: source).stdout
+    by_default = run_on(described, "{options} --min-success 0").stdout
     expect by_default.contains(if is_tested { ": 5 policies," } else { ": 1 policy," })
 
-    given =
-      run_command("- {options} --grants 0,1,3,9 --min-success 100 --all", input: source).stdout
+    given = run_on(described, "{options} --grants 0,1,3,9 --min-success 100 --all").stdout
     expect given.contains(": 4 policies,")
     for report in [by_default, given] {
       expect report.contains("grant of ") == is_tested
@@ -636,28 +574,19 @@ test "a grant is advised just if someone who matters can get it" with scenarios 
   })
 }
 
-// Half of the families have every token.
-fn uneven_glut(balance: Int) -> Text {
-  balances = List.filled(10, "0") + List.filled(10, "{balance}")
-  `
-    {"kinds": [{"name": "All", "families": 20, "free_evenings": ["fri", "sat"], "wish_percent": 20,
-     "sit_percent": 60, "reserve": 4, "plenty": 14, "balances": [BALANCES]}]}
-    `.replace("BALANCES", balances.join(", "))
-}
-
 // Success rises every year, but would be under 3% by year 12.
 test "dues that are draining the circle get a warning" with scenarios {
   with_tool(() => {
-    ran = run_command("- --levies 20 --dues 0,1 --caps none --trials 16", input: uneven_glut(40))
+    ran = run_on(uneven_glut(40), "--levies 20 --dues 0,1 --caps none --trials 16")
     expect ran == saved_report("draining-dues")
   })
 }
 
 test "a bad year is named, after the supply and before the usual pick" with scenarios {
   with_tool(() => {
-    ran = run_command(
-      "- --top-ups 0,8 --grants 9,17 --dues 0 --caps none --trials 32 --min-success 55 --prefer-plain 20",
-      input: seized_up,
+    ran = run_on(
+      seized_up(),
+      "--top-ups 0,8 --grants 9,17 --dues 0 --caps none --trials 32 --min-success 55 --prefer-plain 20",
     )
     expect ran == saved_report("bad-year")
   })
@@ -665,36 +594,40 @@ test "a bad year is named, after the supply and before the usual pick" with scen
 
 test "a top-up is found where a minority likes to keep many tokens" with scenarios {
   with_tool(() => {
-    ran = run_command("- --trials 4", input: spenders_and_savers)
+    ran = run_on(spenders_and_savers(), "--trials 4")
     expect ran == saved_report("spenders-and-savers")
   })
 }
 
 test "one hoarder doesn't hide the top-up that everyone else needs" with scenarios {
-  hoarded = seized_up.replace("[6, 3, 4,", "[800, 3, 4,")
+  var balances = circles.seized_up_balances()
+  balances[2][0] = 800
+  hoarded = maple_street_with(balances)
   with_tool(() => {
-    ran = run_command(
-      "- --grants 9 --dues 0 --caps none --trials 8 --min-success 65",
-      input: hoarded,
-    )
+    ran = run_on(hoarded, "--grants 9 --dues 0 --caps none --trials 8 --min-success 65")
     expect ran == saved_report("one-hoarder")
   })
 }
 
 test "a levy above the average balance is found where half have every token" with scenarios {
   with_tool(() => {
-    ran = run_command("- --trials 4", input: uneven_glut(60))
+    ran = run_on(uneven_glut(60), "--trials 4")
     expect ran == saved_report("uneven-glut")
   })
 }
 
 test "a circle whose kinds are all dormant takes its defaults from them" with scenarios {
-  away = `
-    {"kinds": [{"name": "Away", "families": 2, "free_evenings": ["fri"], "wish_percent": 0,
-     "sit_percent": 0, "reserve": 0, "plenty": 4, "stays_years": 1, "balances": [0, 7]}]}
-    `
+  away = Kind {
+    ..dormant,
+    name: "Away",
+    free_evenings: [:fri],
+    plenty: 4,
+    stays_years: 1,
+    balances: [0, 7],
+  }
+
   with_tool(() => {
-    ran = run_command("- --years 1 --trials 1", input: away)
+    ran = run_on(Circle { kinds: [away] }, "--years 1 --trials 1")
     expect ran == saved_report("all-dormant")
   })
 }
@@ -702,20 +635,10 @@ test "a circle whose kinds are all dormant takes its defaults from them" with sc
 test "dormant families don't hide the rescue, and still count in the report" with scenarios {
   set_time_limit(120s)  // A plenty above 255 rules out the sweep.
 
-  dormant = Kind {
-    name: "Dormant",
-    families: 43,
-    free_evenings: [],
-    wish_percent: 0,
-    sit_percent: 0,
-    reserve: 0,
-    plenty: 1000,
-    balances: List.filled(43, Tokens(100)),
-  }
-
-  source = json.encode(Circle { kinds: circle.parse(seized_up).kinds + [dormant] })
+  majority = Kind { ..dormant, families: 43, plenty: 1000, balances: List.filled(43, Tokens(100)) }
+  described = Circle { kinds: seized_up().kinds + [majority] }
   with_tool(() => {
-    ran = run_command("- --years 1 --trials 1", input: source)
+    ran = run_on(described, "--years 1 --trials 1")
     expect ran == saved_report("dormant-majority")
   })
 }
@@ -730,31 +653,25 @@ test "a dormant kind's savings never change what's tried or recommended" (
   leaves: Bool,
   is_first: Bool,
 ) with scenarios {
-  sources = [savings, Savings { reserve: 0, plenty: 1, balances: [0; 5] }].map(its => {
-    active = Kind {
-      ..owls,
-      stays_years: 2,
-      balances: if is_running { owls.balances } else { none },
-    }
+  variants = [savings, Savings { reserve: 0, plenty: 1, balances: [0; 5] }].map(its => {
+    active = Kind { ..frugal, balances: if is_running { [1, 4] } else { none } }
 
-    dormant = Kind {
-      name: "Dormant",
+    idle = Kind {
+      ..dormant,
       families: 5,
       free_evenings: [:fri],
-      wish_percent: 0,
-      sit_percent: 0,
       reserve: its.reserve,
       plenty: its.plenty,
       stays_years: if leaves { 1 } else { none },
       balances: if is_running { copy its.balances[..] } else { none },
     }
 
-    json.encode(Circle { kinds: if is_first { [dormant, active] } else { [active, dormant] } })
+    Circle { kinds: if is_first { [idle, active] } else { [active, idle] } }
   })
 
   with_tool(() => {
-    advice = sources.map(source => {
-      ran = run_command("- --years 1 --trials 1 --min-success 40 --all", input: source)
+    advice = variants.map(described => {
+      ran = run_on(described, "--years 1 --trials 1 --min-success 40 --all")
 
       // Only the column of tokens counts what the dormant families hold.
       rows = every_policy(ran.stdout).lines().map(row => {
