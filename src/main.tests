@@ -1,56 +1,37 @@
-// These tests run the real main on a simulated machine.
+// How to run the real main on a simulated machine. The tests that do are in end_to_end/, with a
+// file for each subject.
 import json
-import server/scenarios { CommandResult, run_command, write_file }
+import server/scenarios { CommandResult, run_command }
 import ./circle { Kind, Tokens }
 import ./end_to_end/circles {
-  comfortable, dormant, frugal, maple_street, maple_street_json, maple_street_with, pair,
-  running_pair, seized_up, seized_up_json, spenders_and_savers, uneven_glut,
+  comfortable, dormant, frugal, maple_street, maple_street_with, pair, running_pair, seized_up,
+  seized_up_balances, spenders_and_savers, three_grants, uneven_glut,
 }
 
-fn with_tool(scene: fn()) { scenarios.run(main, autostart: false, scene) }
+pub fn with_tool(scene: fn()) { scenarios.run(main, autostart: false, scene) }
 
 // Runs the command with this circle on its standard input.
-fn run_on(circle: Circle, options: Str) -> CommandResult {
+pub fn run_on(circle: Circle, options: Str) -> CommandResult {
   run_command("- {options}", input: json.encode(circle))
 }
 
 const reports = embed "end_to_end/reports/"
 
 // Returns the result of a run that prints just this file of end_to_end/reports/.
-fn saved_report(name: Str, exit_code: Int = 0) -> CommandResult {
+pub fn saved_report(name: Str, exit_code: Int = 0) -> CommandResult {
   (_, bytes) = reports.first_where(saved => saved.0 == "{name}.txt") else panic("no such report")
   CommandResult { exit_code, stdout: bytes.utf8() else panic("a report is text") }
 }
 
 // Returns the result of a run that's refused with this message.
-fn refusal(message: Str) -> CommandResult {
+pub fn refusal(message: Str) -> CommandResult {
   CommandResult { exit_code: 2, stderr: "sitters: {message}\n" }
 }
 
 // Returns the table that --all prints, without the featured policy's marker.
-fn every_policy(report: Str) -> Text {
+pub fn every_policy(report: Str) -> Text {
   rows = report.cut_text("Every policy\n").1 else panic("the report has no table of every policy")
   rows.replace(">", " ")
-}
-
-const three_grants = "--grants 10,30,50 --dues 0 --caps none --years 2 --trials 3"
-
-// A grant of 10 runs out after 10 evenings, and one of 50 fills the sitter up after 10.
-test "the best grant is recommended" with scenarios {
-  with_tool(() => {
-    ran = run_on(pair(), "{three_grants} --min-success 28")
-    expect ran == saved_report("best-grant")
-  })
-}
-
-test "nothing is recommended if a kind would be left out" with scenarios {
-  with_tool(() => {
-    ran = run_on(pair(), "{three_grants} --min-success 29")
-    expect ran.exit_code == 1
-    expect not ran.stdout.contains("Recommended")
-    expect ran.stdout.contains("The closest is a grant of 30 tokens, no dues and no cap.")
-    expect ran.stdout.contains("28.8%  left out\n")
-  })
 }
 
 // Of 104 wishes, 66% takes 69 evenings out. The goer needs 69 tokens for that, and with any more
@@ -71,54 +52,6 @@ test "the only grant that's good enough is found without --grants" with scenario
       In year 2, the circle as a whole gets only 32.6% of its wishes.
 
       """)
-  })
-}
-
-// Grants of 20 and 40 both give 20 evenings out, and a cap of 60 or more stops nobody. Dues of 1
-// are only collected after the year's last evening.
-test "a tie goes to the lowest dues, then the loosest cap, then the lowest grant" with scenarios {
-  with_tool(() => {
-    options = "--grants 40,20 --dues 1,0 --years 1 --trials 1"
-    expect run_on(pair(), "{options} --caps 60,none,70 --min-success 38").stdout
-      .contains("Recommended: a grant of 20 tokens, no dues and no cap.")
-    expect run_on(pair(), "{options} --caps 60,70 --min-success 38").stdout
-      .contains("Recommended: a grant of 20 tokens, no dues and a cap of 70.")
-    expect run_on(pair(), "{options} --caps 60,70 --min-success 39").stdout
-      .contains("The closest is a grant of 20 tokens, no dues and a cap of 70.")
-  })
-}
-
-const four_policies = "--grants 20 --dues 0,52 --caps none,25 --years 1 --trials 1 --min-success 0"
-
-// With dues of one a week, the goer's 20 tokens last 10 weeks, and the sitter's last 20 more.
-test "dues and caps are compared one at a time" with scenarios {
-  with_tool(() => {
-    expect run_on(pair(), "{four_policies}").stdout.cut_text("held.\n\n").1 == """
-      Other dues
-         Grant  Dues   Cap  Tokens   Out  Success  Hoarded  No sitter  Left out
-      >     20     0  none    20.0  10.0    38.4%    61.5%       0.0%
-            20    52  none     0.0   5.0    19.2%    80.8%       0.0%
-
-      Other caps
-         Grant  Dues   Cap  Tokens   Out  Success  Hoarded  No sitter  Left out
-      >     20     0  none    20.0  10.0    38.4%    61.5%       0.0%
-            20     0    25    20.0   2.5     9.6%     0.0%      90.4%
-
-      """
-  })
-}
-
-test "--all lists every policy" with scenarios {
-  with_tool(() => {
-    expect run_on(pair(), "{four_policies} --all").stdout.cut_text("held.\n\n").1 == """
-      Every policy
-         Grant  Dues   Cap  Tokens   Out  Success  Hoarded  No sitter  Left out
-      >     20     0  none    20.0  10.0    38.4%    61.5%       0.0%
-            20     0    25    20.0   2.5     9.6%     0.0%      90.4%
-            20    52  none     0.0   5.0    19.2%    80.8%       0.0%
-            20    52    25     0.0   5.0    19.2%    80.8%       0.0%
-
-      """
   })
 }
 
@@ -144,54 +77,6 @@ test "giving the grants leaves all the default dues and caps" with scenarios {
   })
 }
 
-test "of an option that's given twice, the last counts" with scenarios {
-  with_tool(() => {
-    expect run_on(pair(), "--grants 1 --years 9 {three_grants}") == run_on(pair(), "{three_grants}")
-  })
-}
-
-// Single parents succeed in 74.0% of their wishes, and in 71.1% in their worst trial. The 22.0%
-// that they give up to save tokens count as failures.
-test "the minimum is judged over all trials, and not in the worst" with scenarios {
-  with_tool(() => {
-    ran = run_on(
-      maple_street(),
-      "--grants 9 --dues 0 --caps none --years 1 --trials 2 --min-success 74",
-    )
-    expect ran.exit_code == 0
-    expect ran.stdout.contains("74.0%    22.0%       4.0%        71.1%\n")
-  })
-}
-
-test "the seed decides the report, wherever the circle comes from" with scenarios {
-  with_tool(() => {
-    options = "--grants 9 --dues 1 --caps 20 --years 1 --trials 2"
-    write_file("maple.json", maple_street_json)
-    first = run_command("maple.json {options}")
-    expect first.stdout.starts_with("42 families over 1 year: 1 policy, with 2 trials each")
-    expect run_command("- {options}", input: maple_street_json) == first
-    expect run_command("maple.json {options} --seed 2").stdout.lines()[1..]
-      != first.stdout.lines()[1..]
-  })
-}
-
-test "a circle that can't be read is refused" with scenarios {
-  with_tool(() => {
-    expect run_command("x.json") == refusal(`"x.json": no such file or folder`)
-    expect run_command("-", input: maple_street_json.replace("16,", "0,"))
-      == refusal(`"kinds[0].families": must be 1 to 65535`)
-  })
-}
-
-test "a kind whose evenings were left blank is refused" with scenarios {
-  with_tool(() => {
-    blank = maple_street_json.replace(`["sun", "mon", "tue"]`, "[]")
-    expect run_command("- --years 1 --trials 1", input: blank) == refusal(
-      `"kinds[3]": free_evenings can't be empty unless wish_percent and sit_percent are both 0`
-    )
-  })
-}
-
 test "a dormant kind is allowed, and counts as served" with scenarios {
   with_tool(() => {
     with_dormant = Circle { kinds: pair().kinds + [dormant] }
@@ -200,109 +85,6 @@ test "a dormant kind is allowed, and counts as served" with scenarios {
       "--grants 30 --dues 1 --caps none --years 1 --trials 1 --min-success 50",
     )
     expect ran == saved_report("dormant-kind")
-  })
-}
-
-test "options that make no sense are refused" with scenarios {
-  with_tool(() => {
-    expect run_on(pair(), "--grants 9 --caps 8") == refusal("every grant is above every cap")
-    for option in ["--grants 5-2", "--caps x", "--years 0", "--trials 0", "--min-success 101"] {
-      ran = run_on(pair(), "{option}")
-      expect ran.exit_code == 2 and ran.stdout == ""
-      expect ran.stderr.contains(option.cut(' ').0)
-    }
-  })
-}
-
-fn too_large(count: Str) -> CommandResult {
-  refusal("the grants, dues and caps make {count} combinations, and the limit is 1,000,000")
-}
-
-// In each of these, only one combination has a grant that fits under its cap.
-test "a study of more than 1,000,000 combinations is refused" with scenarios {
-  with_tool(() => {
-    options = "--dues 0 --years 1 --trials 1"
-    expect run_on(pair(), "--grants 100-10000 --caps 0-100 {options}") == too_large("1,000,001")
-
-    // A number that's listed twice counts once.
-    at_limit = run_on(pair(), "--grants 999-1998,1000 --caps 0-999,5-9 {options}")
-    expect at_limit == run_on(pair(), "--grants 999-1998 --caps 0-999 {options}")
-    expect at_limit.exit_code == 1
-    expect at_limit.stdout.starts_with("2 families over 1 year: 1 policy, with 1 trial each")
-    expect at_limit.stdout.contains(
-      "The closest is a grant of 999 tokens, no dues and a cap of 999."
-    )
-  })
-}
-
-test "the largest lists are refused at once, and default lists count too" with scenarios {
-  with_tool(() => {
-    expect run_on(maple_street(), "--grants 0-65535 --dues 0-65535") == too_large("17,179,869,184")
-    expect run_on(maple_street(), "--grants 0-65535 --dues 0-65535 --caps none,0-65535")
-      == too_large("281,479,271,677,952")
-    expect run_on(maple_street(), "--grants 0-62500") == too_large("1,000,016")
-    expect run_on(maple_street(), "--dues 0-8333") == too_large("1,000,080")
-    expect run_on(maple_street(), "--caps 0-8333") == too_large("1,000,080")
-  })
-}
-
-test "one-offs multiply the count, even past what an Int can hold" with scenarios {
-  with_tool(() => {
-    limit = "combinations, and the limit is 1,000,000"
-    expect run_on(
-      running_pair(3, 2),
-      "--grants 1-100 --dues 0-99 --caps none --top-ups 0-50 --levies 0-50 --years 1 --trials 1",
-    ) == refusal("the one-offs, grants, dues and caps make 1,010,000 {limit}")
-
-    // The 23 default one-offs are the multiples of 3 or of 5, from 0 to the average shortfall
-    // of 49.
-    expect run_on(running_pair(3, 2), "--grants 0-43478 --dues 0 --caps none")
-      == refusal("the one-offs, grants, dues and caps make 1,000,017 {limit}")
-    all = "0-65535"
-    expect run_on(
-      running_pair(3, 2),
-      "--grants {all} --dues {all} --caps none,{all} --top-ups {all} --levies {all}",
-    ) == refusal("the one-offs, grants, dues and caps make 36,893,769,618,100,846,592 {limit}")
-  })
-}
-
-test "a new circle can't have a top-up or a levy" with scenarios {
-  with_tool(() => {
-    for option in ["--top-ups 3", "--levies 3", "--top-ups 0", "--levies 0"] {
-      expect run_on(maple_street(), "{option}")
-        == refusal("--top-ups and --levies need a running circle, whose kinds have balances")
-    }
-  })
-}
-
-test "a negative minimum is refused with the range of a percentage" with scenarios {
-  with_tool(() => {
-    expect run_on(pair(), "--min-success -1")
-      == refusal("--min-success must be 0 to 100 (see --help)")
-  })
-}
-
-// The options are read before the circle, so only an allowed one gets as far as the missing file.
-test "each limit that a refusal names is allowed for that option" with scenarios {
-  option = each(
-    "--top-ups",
-    "--levies",
-    "--grants",
-    "--dues",
-    "--caps",
-    "--min-success",
-    "--prefer-plain",
-    "--years",
-    "--trials",
-  )
-  value = each(-1, 1_000_001)
-  with_tool(() => {
-    refused = run_command("x.json {option}={value}").stderr
-    limits = refused.words().filter_map(word => word.trim_suffix(",").to_int())
-    expect limits.size == 2
-    for limit in limits {
-      expect run_command("x.json {option}={limit}") == refusal(`"x.json": no such file or folder`)
-    }
   })
 }
 
@@ -379,17 +161,6 @@ test "a flooded circle gets a levy, and --all runs from the largest levy up" wit
   })
 }
 
-test "a running circle with a list that's missing or too short is refused" with scenarios {
-  with_tool(() => {
-    expect run_command(
-      "-",
-      input: seized_up_json.replace(",\n      \"balances\": [0, 3, 2, 1]", ""),
-    ) == refusal(`"kinds[3]": balances must be given for every kind, or for none`)
-    expect run_command("-", input: seized_up_json.replace("[0, 3, 2, 1]", "[0, 3, 2]"))
-      == refusal(`"kinds[3]": balances must have one number for each family`)
-  })
-}
-
 test "a plain policy that's nearly as good as a levy is featured" with scenarios {
   with_tool(() => {
     lists = "--levies 0,1,2 --grants 7,8,9 --dues 0,1 --caps none,20"
@@ -415,23 +186,6 @@ test "a plain policy can cost exactly N%, and a tie goes to the lowest grant" wi
     options = "--top-ups 0,1 --grants 2,5 --caps none {one_year} --min-success 10 --all"
     ran = run_on(running_pair(9, 0), "{options} --prefer-plain 10")
     expect ran == saved_report("plain-at-the-allowance")
-  })
-}
-
-test "--prefer-plain takes only a whole number from 0 to 100" with scenarios {
-  with_tool(() => {
-    for value in ["101", "-1"] {
-      expect run_on(pair(), "--prefer-plain {value}")
-        == refusal("--prefer-plain must be 0 to 100 (see --help)")
-    }
-
-    for value in ["1.5", "5%", "some", ""] {
-      expect run_on(pair(), "--prefer-plain={value}")
-        == refusal("--prefer-plain has to be an integer (see --help)")
-    }
-
-    bare = run_on(pair(), "--prefer-plain")
-    expect bare.exit_code == 2 and bare.stdout == "" and bare.stderr.contains("--prefer-plain")
   })
 }
 
@@ -554,7 +308,8 @@ test "a grant is advised just if someone who matters can get it" with scenarios 
   is_tested = not is_running
     or (if active.is_empty() { kinds } else { active }).any(kind => kind.stays_years == 1)
   described = Circle { kinds }
-  options = "--caps none {one_year} {if is_running { "--top-ups 0" } else { "" }}"
+  options =
+    "--caps none --dues 0 --years 1 --trials 1 {if is_running { "--top-ups 0" } else { "" }}"
   with_tool(() => {
     by_default = run_on(described, "{options} --min-success 0").stdout
     expect by_default.contains(if is_tested { ": 5 policies," } else { ": 1 policy," })
@@ -600,7 +355,7 @@ test "a top-up is found where a minority likes to keep many tokens" with scenari
 }
 
 test "one hoarder doesn't hide the top-up that everyone else needs" with scenarios {
-  var balances = circles.seized_up_balances()
+  var balances = seized_up_balances()
   balances[2][0] = 800
   hoarded = maple_street_with(balances)
   with_tool(() => {

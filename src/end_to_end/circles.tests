@@ -51,6 +51,9 @@ pub fn pair(sitters_plenty: Tokens = 60) -> Circle {
   Circle { kinds: [goer, sitter(sitters_plenty)] }
 }
 
+// For that pair, a grant of 10 runs out in 10 evenings, and one of 50 fills the sitter up in 10.
+pub const three_grants = "--grants 10,30,50 --dues 0 --caps none --years 2 --trials 3"
+
 pub fn running_pair(goer_has: Tokens, sitter_has: Tokens) -> Circle {
   Circle {
     kinds: [Kind { ..goer, balances: [goer_has] }, Kind { ..sitter(100), balances: [sitter_has] }],
