@@ -52,6 +52,7 @@ test "giving the grants leaves all the default dues and caps" with scenarios {
 test "a circle that has seized up is rescued by a default top-up" with scenarios {
   with_tool(() => {
     ran = run_on(seized_up(), "--years 1 --trials 2")
+    expect ran.stdout.contains("Recommended: a top-up of 6 now")
     expect ran == saved_report("seized-up")
   })
 }
@@ -59,6 +60,7 @@ test "a circle that has seized up is rescued by a default top-up" with scenarios
 test "a top-up is found where a minority likes to keep many tokens" with scenarios {
   with_tool(() => {
     ran = run_on(spenders_and_savers(), "--trials 4")
+    expect ran.stdout.contains("Recommended: a top-up of 5 now, no dues and no cap.")
     expect ran == saved_report("spenders-and-savers")
   })
 }
@@ -69,6 +71,7 @@ test "one hoarder doesn't hide the top-up that everyone else needs" with scenari
   hoarded = maple_street_with(balances)
   with_tool(() => {
     ran = run_on(hoarded, "--grants 9 --dues 0 --caps none --trials 8 --min-success 65")
+    expect ran.stdout.contains("Recommended: a top-up of 7 now")
     expect ran == saved_report("one-hoarder")
   })
 }
@@ -76,6 +79,7 @@ test "one hoarder doesn't hide the top-up that everyone else needs" with scenari
 test "a levy above the average balance is found where half have every token" with scenarios {
   with_tool(() => {
     ran = run_on(uneven_glut(60), "--trials 4")
+    expect ran.stdout.contains("Recommended: a levy of 48 now, no dues and a cap of 11.")
     expect ran == saved_report("uneven-glut")
   })
 }

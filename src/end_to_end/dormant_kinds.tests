@@ -14,6 +14,7 @@ test "a dormant kind is allowed, and counts as served" with scenarios {
       with_dormant,
       "--grants 30 --dues 1 --caps none --years 1 --trials 1 --min-success 50",
     )
+    expect ran.stdout.contains("Dormant         2     0.0   0.0   0.0   100.0%")
     expect ran == saved_report("dormant-kind")
   })
 }
@@ -25,6 +26,8 @@ test "dormant families don't hide the rescue, and still count in the report" wit
   described = Circle { kinds: seized_up().kinds + [majority] }
   with_tool(() => {
     ran = run_on(described, "--years 1 --trials 1")
+    expect ran.stdout.contains("85 families")
+    expect ran.stdout.contains("Recommended: a top-up of 7 now")
     expect ran == saved_report("dormant-majority")
   })
 }
@@ -41,6 +44,7 @@ test "a circle whose kinds are all dormant takes its defaults from them" with sc
 
   with_tool(() => {
     ran = run_on(Circle { kinds: [away] }, "--years 1 --trials 1")
+    expect ran.stdout.contains("168 policies")
     expect ran == saved_report("all-dormant")
   })
 }

@@ -11,6 +11,7 @@ test "a top-up stops at the cap" with scenarios {
       running_pair(3, 2),
       "--grants 1 --dues 0 --caps none,20 --top-ups 0,10,30 --years 1 --trials 1 --min-success 50 --all",
     )
+    expect ran.stdout.contains("+30      1     0    20    20.0")
     expect ran == saved_report("top-up-at-the-cap")
   })
 }
@@ -22,6 +23,10 @@ test "a family that's over the cap keeps its tokens, and no one-off wins a tie" 
       running_pair(60, 30),
       "--grants 1 --dues 26 --caps 25 --top-ups 0,5 --levies 35 --years 1 --trials 1",
     )
+    expect ran.stdout.contains(
+      "The closest is no top-up or levy, dues of 26 a year and a cap of 25."
+    )
+    expect ran.stdout.contains("The circle holds 90 tokens today, and would start with 90.")
     expect ran == saved_report("over-the-cap", exit_code: 1)
   })
 }
@@ -49,6 +54,7 @@ test "a tie goes to the smallest one-off, and to a top-up before a levy" with sc
       with_away,
       "--grants 1,2 --dues 0 --caps none --top-ups 2,3 --levies 2,4 --years 1 --trials 1",
     )
+    expect ran.stdout.contains("Recommended: a top-up of 2 now, no dues and no cap.")
     expect ran == saved_report("tied-one-offs")
   })
 }
@@ -66,6 +72,7 @@ test "a flooded circle gets a levy, and --all runs from the largest levy up" wit
       flooded,
       "--grants 9,10 --dues 0,1 --caps none,15,30 --top-ups 0,5 --levies 0,6-9 --years 2 --trials 3 --all",
     )
+    expect ran.stdout.contains("Recommended: a levy of 7 now")
     expect ran == saved_report("flooded")
   })
 }

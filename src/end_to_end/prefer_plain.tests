@@ -12,6 +12,8 @@ test "a plain policy that's nearly as good as a levy is featured" with scenarios
     lists = "--levies 0,1,2 --grants 7,8,9 --dues 0,1 --caps none,20"
     options = "--years 5 --trials 4 --min-success 65 --prefer-plain 1"
     ran = run_on(comfortable(), "{lists} {options}")
+    expect ran.stdout.contains("Recommended: no top-up or levy")
+    expect ran.stdout.contains("Without --prefer-plain, it would be a levy of 1 now")
     expect ran == saved_report("plain-instead-of-levy")
   })
 }
@@ -20,6 +22,8 @@ test "a new circle can prefer a plain policy to dues" with scenarios {
   with_tool(() => {
     options = "--grants 12,13 --dues 0,1 --caps none,20 --years 3 --trials 3 --min-success 55"
     ran = run_on(maple_street(), "{options} --prefer-plain 15")
+    expect ran.stdout.contains("Recommended: a grant of 12 tokens, no dues and no cap.")
+    expect ran.stdout.contains("it would be a grant of 12 tokens, dues of 1 a year")
     expect ran == saved_report("plain-instead-of-dues")
   })
 }
@@ -29,6 +33,8 @@ test "a plain policy can cost exactly N%, and a tie goes to the lowest grant" wi
   with_tool(() => {
     options = "--top-ups 0,1 --grants 2,5 --caps none {one_year} --min-success 10 --all"
     ran = run_on(running_pair(9, 0), "{options} --prefer-plain 10")
+    expect ran.stdout.contains("Recommended: no top-up or levy, no dues and no cap.")
+    expect ran.stdout.contains(">        0      2")
     expect ran == saved_report("plain-at-the-allowance")
   })
 }
@@ -37,6 +43,7 @@ test "a plain policy that costs over N% isn't recommended" with scenarios {
   with_tool(() => {
     options = "--top-ups 0,1 --grants 2,5 --caps none {one_year} --min-success 10 --all"
     ran = run_on(running_pair(9, 0), "{options} --prefer-plain 9")
+    expect ran.stdout.contains("Recommended: a top-up of 1 now, no dues and no cap.")
     expect ran == saved_report("plain-over-the-allowance")
   })
 }
@@ -46,6 +53,7 @@ test "a circle that has seized up still gets its top-up" with scenarios {
     lists = "--top-ups 0,7,8 --grants 9,10 --dues 0 --caps none"
     options = "--years 2 --trials 3 --min-success 40 --prefer-plain 10"
     ran = run_on(seized_up(), "{lists} {options}")
+    expect ran.stdout.contains("Recommended: a top-up of 7 now")
     expect ran == saved_report("plain-seized-up")
   })
 }
@@ -76,6 +84,7 @@ test "a policy with a cap that nobody reaches isn't plain" with scenarios {
   with_tool(() => {
     options = "--top-ups 0,1 --grants 2 --caps 1000 {one_year} --min-success 10"
     ran = run_on(running_pair(9, 0), "{options} --prefer-plain 100")
+    expect ran.stdout.contains("Recommended: a top-up of 1 now, no dues and a cap of 1,000.")
     expect ran == saved_report("plain-unreached-cap")
   })
 }
@@ -84,6 +93,7 @@ test "with no usual pick, the closest policy is shown even if it isn't plain" wi
   with_tool(() => {
     options = "--top-ups 0,1 --grants 2 --caps none {one_year}"
     ran = run_on(running_pair(9, 0), "{options} --prefer-plain 100")
+    expect ran.stdout.contains("The closest is a top-up of 1 now, no dues and no cap.")
     expect ran == saved_report("plain-no-usual-pick", exit_code: 1)
   })
 }

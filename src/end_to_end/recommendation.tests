@@ -8,6 +8,7 @@ const four_policies = "--grants 20 --dues 0,52 --caps none,25 --years 1 --trials
 test "the best grant is recommended" with scenarios {
   with_tool(() => {
     ran = run_on(pair(), "{three_grants} --min-success 28")
+    expect ran.stdout.contains("Recommended: a grant of 30 tokens, no dues and no cap.")
     expect ran == saved_report("best-grant")
   })
 }

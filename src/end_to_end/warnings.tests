@@ -8,6 +8,7 @@ import ./circles { frugal, running_pair, seized_up, spenders_and_savers, uneven_
 test "dues that are draining the circle get a warning" with scenarios {
   with_tool(() => {
     ran = run_on(uneven_glut(40), "--levies 20 --dues 0,1 --caps none --trials 16")
+    expect ran.stdout.contains("The supply hasn't settled: tokens per family go from 6.0 to 5.0")
     expect ran == saved_report("draining-dues")
   })
 }
@@ -18,6 +19,7 @@ test "a bad year is named, after the supply and before the usual pick" with scen
       seized_up(),
       "--top-ups 0,8 --grants 9,17 --dues 0 --caps none --trials 32 --min-success 55 --prefer-plain 20",
     )
+    expect ran.stdout.contains("In year 1, the circle as a whole gets only 45.5% of its wishes.")
     expect ran == saved_report("bad-year")
   })
 }
@@ -29,6 +31,7 @@ test "an untested grant is the only warning for a fall of just 5%, and a year at
       running_pair(60, 20),
       "--top-ups 0 --dues 2 --caps none --years 1 --trials 1 --min-success 100",
     )
+    expect ran.stdout.contains("wasn't put to the test")
     expect ran == saved_report("no-warning-at-the-limits")
   })
 }
