@@ -27,6 +27,15 @@ test "the only grant that's good enough is found without --grants" with scenario
   })
 }
 
+// A grant of 125 would give the most evenings out, but lies between two that are tried.
+test "the default grants rise by a tenth from 100" with scenarios {
+  with_tool(() => {
+    ran = run_on(pair(sitters_plenty: 250), "--dues 0 --caps none --years 3 --trials 1")
+    expect ran.stdout.contains("Recommended: a grant of 121 tokens, no dues and no cap.")
+    expect ran == saved_report("grants-above-100")
+  })
+}
+
 test "giving the grants leaves all the default dues and caps" with scenarios {
   with_tool(() => {
     report = run_on(maple_street(), "--grants 6-14 --years 1 --trials 2").stdout

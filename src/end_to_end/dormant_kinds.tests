@@ -2,7 +2,7 @@
 import server/scenarios
 import ../circle { Circle, Kind, Tokens }
 import ../main { every_policy, run_on, saved_report, with_tool }
-import ./circles { dormant, frugal, pair, seized_up }
+import ./circles { dormant, frugal, pair, running_pair, seized_up }
 
 // What a dormant kind has and wants.
 data Savings { reserve: Tokens, plenty: Tokens, balances: [Tokens; 5] } where reserve < plenty
@@ -29,6 +29,20 @@ test "dormant families don't hide the rescue, and still count in the report" wit
     expect ran.stdout.contains("85 families")
     expect ran.stdout.contains("Recommended: a top-up of 7 now")
     expect ran == saved_report("dormant-majority")
+  })
+}
+
+// The goer's Friday is listed twice, and counts once.
+test "dormant families that leave move the supply, but don't put the grant to the test"
+    with scenarios {
+  away = Kind { ..dormant, name: "Away", families: 6, stays_years: 1, balances: [5, 5, 5, 5, 5, 5] }
+  var kinds = running_pair(52, 0).kinds + [away]
+  kinds[0].free_evenings = [:fri, :fri]
+  with_tool(() => {
+    ran = run_on(Circle { kinds }, "--top-ups 0 --dues 0 --caps none --years 1 --trials 2")
+    expect ran.stdout.contains("tokens per family go from 10.3 to 8.3")
+    expect ran.stdout.contains("the newcomer's grant wasn't put to the test")
+    expect ran == saved_report("only-dormant-leave")
   })
 }
 

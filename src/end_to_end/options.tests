@@ -1,11 +1,22 @@
 // How the options and the circle are read.
 import server/scenarios { run_command, write_file }
-import ../main { run_on, with_tool }
-import ./circles { maple_street_json, pair, three_grants }
+import ../main { run_on, saved_report, with_tool }
+import ./circles { maple_street, maple_street_json, pair, three_grants }
 
 test "of an option that's given twice, the last counts" with scenarios {
   with_tool(() => {
     expect run_on(pair(), "--grants 1 --years 9 {three_grants}") == run_on(pair(), three_grants)
+  })
+}
+
+test "a list that's given twice is replaced, and isn't added to" with scenarios {
+  with_tool(() => {
+    ran = run_on(
+      maple_street(),
+      "--grants 1-5 --grants 9,10 --dues 0 --caps none --years 2 --trials 3 --seed 7",
+    )
+    expect ran.stdout.contains("2 policies, with 3 trials each (seed 7).")
+    expect ran == saved_report("grants-given-twice", exit_code: 1)
   })
 }
 

@@ -5,7 +5,7 @@ import ./circles { comfortable, maple_street, pair, running_pair, seized_up, thr
 
 const one_year = "--dues 0 --years 1 --trials 1"
 
-const near_ties = "--levies 0,1,2 --dues 0 --caps none --trials 4 --min-success 71"
+const near_ties = "--levies 0-2 --dues 0 --caps none --trials 4 --min-success 71"
 
 test "a plain policy that's nearly as good as a levy is featured" with scenarios {
   with_tool(() => {
@@ -63,14 +63,8 @@ test "a circle that has seized up still gets its top-up" with scenarios {
 test "a plain policy that leaves a kind out is never recommended" with scenarios {
   with_tool(() => {
     ran = run_on(comfortable(), "{near_ties} --grants 7-10 --prefer-plain 1")
-    expect ran.exit_code == 0
-    expect ran.stdout.contains("""
-      Recommended: no top-up or levy, a newcomer's grant of 9 tokens, no dues and no cap.
-      A family enjoys 23.6 evenings out a year, which is 80.4% of its wishes.
-      This gives every kind of family 71% of its wishes or more.
-      The circle holds 489 tokens today, and would start with 489.
-      Without --prefer-plain, it would be a levy of 1 now, a newcomer's grant of 10 tokens, no dues and no cap, with 23.8 evenings out a year.
-      """)
+    expect ran.stdout.contains("Recommended: no top-up or levy, a newcomer's grant of 9 tokens")
+    expect ran == saved_report("plain-leaves-a-kind-out")
 
     // A grant of 10 serves every kind, but costs over 1%.
     options = "{near_ties} --grants 8,10"

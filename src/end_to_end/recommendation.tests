@@ -1,5 +1,6 @@
 // Which policy is recommended, or is the closest, and the tables that compare it with the others.
 import server/scenarios
+import ../circle { Circle, Kind }
 import ../main { run_on, saved_report, with_tool }
 import ./circles { maple_street, pair, three_grants }
 
@@ -20,6 +21,20 @@ test "nothing is recommended if a kind would be left out" with scenarios {
     expect not ran.stdout.contains("Recommended")
     expect ran.stdout.contains("The closest is a grant of 30 tokens, no dues and no cap.")
     expect ran.stdout.contains("28.8%  left out\n")
+  })
+}
+
+// A grant of 10 gives more evenings out, but single parents do worse. These are too many families
+// for a sweep.
+test "the closest policy is the one whose worst-served kind does best" with scenarios {
+  kinds = maple_street().kinds.map(kind => Kind { ..kind, families: 7 * kind.families })
+  with_tool(() => {
+    ran = run_on(
+      Circle { kinds },
+      "--grants 6,10,14 --dues 0,2 --caps none --years 1 --trials 2 --min-success 85 --all",
+    )
+    expect ran.stdout.contains("The closest is a grant of 14 tokens, dues of 2 a year and no cap.")
+    expect ran == saved_report("many-families", exit_code: 1)
   })
 }
 

@@ -16,6 +16,14 @@ test "a circle that can't be read is refused" with scenarios {
   })
 }
 
+test "a misspelled field is refused, and isn't taken as left out" with scenarios {
+  with_tool(() => {
+    misspelled = maple_street_json.replace(`14, "stays_years"`, `14, "stay_years"`)
+    expect run_command("-", input: misspelled)
+      == refusal(`"kinds[1]": line 13: stay_years isn't allowed here. Did you mean stays_years?`)
+  })
+}
+
 test "a kind whose evenings were left blank is refused" with scenarios {
   with_tool(() => {
     blank = maple_street_json.replace(`["sun", "mon", "tue"]`, "[]")
@@ -105,6 +113,13 @@ test "a new circle can't have a top-up or a levy" with scenarios {
 }
 
 // In each of these, only one combination has a grant that fits under its cap.
+test "a study in which no grant fits under a cap is refused" with scenarios {
+  with_tool(() => {
+    expect run_on(maple_street(), "--grants 9,10 --caps 8")
+      == refusal("every grant is above every cap")
+  })
+}
+
 test "a study of more than 1,000,000 combinations is refused" with scenarios {
   with_tool(() => {
     options = "--dues 0 --years 1 --trials 1"

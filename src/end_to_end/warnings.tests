@@ -2,7 +2,7 @@
 import server/scenarios
 import ../circle { Circle, Kind }
 import ../main { every_policy, run_on, saved_report, with_tool }
-import ./circles { frugal, running_pair, seized_up, spenders_and_savers, uneven_glut }
+import ./circles { frugal, neighbors, running_pair, seized_up, spenders_and_savers, uneven_glut }
 
 // Success rises every year, but would be under 3% by year 12.
 test "dues that are draining the circle get a warning" with scenarios {
@@ -10,6 +10,18 @@ test "dues that are draining the circle get a warning" with scenarios {
     ran = run_on(uneven_glut(40), "--levies 20 --dues 0,1 --caps none --trials 16")
     expect ran.stdout.contains("The supply hasn't settled: tokens per family go from 6.0 to 5.0")
     expect ran == saved_report("draining-dues")
+  })
+}
+
+test "any rise from no tokens at all gets a warning" with scenarios {
+  broke = Kind { ..neighbors("All", [0; 8]), stays_years: 1 }
+  with_tool(() => {
+    ran = run_on(
+      Circle { kinds: [broke] },
+      "--top-ups 0 --grants 0,8 --dues 0 --caps none --years 1 --trials 4 --min-success 20",
+    )
+    expect ran.stdout.contains("The supply hasn't settled: tokens per family go from 0.0 to 5.4")
+    expect ran == saved_report("supply-from-nothing")
   })
 }
 
