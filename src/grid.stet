@@ -1,108 +1,10 @@
 // The policies to compare, which are the combinations of some one-offs, grants, dues and caps.
-import system
 import ./circle { Circle, Tokens }
+import ./lists { Amounts, Caps, is_growing, is_listed, is_rising, is_tightening, merge_one_offs }
 import ./policy { OneOff, Policy }
-
-// A list from the command line, such as "2,5-8,12". It's in rising order, with no repeats.
-pub type Amounts { tokens: List<Tokens> }
-  claim is_rising(@tokens)
-
-// The same, but "none" may be among them. The loosest cap comes first.
-pub type Caps { caps: List<Tokens?> }
-  claim is_tightening(@caps)
-
-spec fn is_rising(amounts: [Tokens]) -> Bool {
-  every j in 0..amounts.size {
-    every i in 0..j { amounts[i] < amounts[j] }
-  }
-}
-
-spec fn is_tightening(caps: [Tokens?]) -> Bool {
-  every j in 0..caps.size {
-    every i in 0..j { policy.is_looser(caps[i], caps[j]) }
-  }
-}
-
-spec fn is_growing(one_offs: [OneOff]) -> Bool {
-  every j in 0..one_offs.size {
-    every i in 0..j { policy.is_gentler(one_offs[i], one_offs[j]) }
-  }
-}
-
-fn read_tokens(text: Str) -> Tokens? { Tokens.of(try text.parse_digits(10)) }
-
-fn read_ranges(ranges: [Str]) -> List<Tokens>? {
-  claim if result is some(amounts) { is_rising(amounts) }
-
-  var found = Set<Tokens>()
-  for range in ranges {
-    (first, last) = range.cut('-')
-    low = try read_tokens(first)
-    high = try read_tokens(last else first)
-    if low > high { return none }
-    for amount in low..=high { _ = found.add(Tokens(amount)) }
-  }
-
-  found.keys().sorted()
-}
-
-pub Amounts is Shown {
-  fn text(self) -> Text { @tokens.map(amount => "{amount}").join(",") }
-}
-
-pub Amounts is FromText {
-  misfit = "must be numbers from 0 to 65535, as in 2,5-8,12"
-  fn read(text: Str) -> Amounts? { Amounts { tokens: try read_ranges(text.split(',').list()) } }
-}
-
-pub Caps is Shown {
-  fn text(self) -> Text { @caps.map(cap => policy.cap_text(cap)).join(",") }
-}
-
-pub Caps is FromText {
-  misfit = "must be none or numbers from 0 to 65535, as in none,10-12,20"
-  fn read(text: Str) -> Caps? {
-    parts = text.split(',').list()
-    var caps = List<Tokens?>()
-    if parts.has("none") { caps.push(none) }
-    limits = try read_ranges(parts.filter(part => part != "none"))
-    for at, cap in reverse limits {
-      invariant at == 0 or every earlier in caps { policy.is_looser(earlier, limits[at - 1]) }
-
-      caps.push(cap)
-    }
-
-    Caps { caps }
-  }
-}
+import ./refusal { NotRunning, TooLarge }
 
 const max_combinations = 1_000_000
-
-// The count includes combinations whose grant is above their cap. That of the four longest lists
-// doesn't fit in an Int.
-pub data TooLarge { combinations: i128, has_one_offs: Bool }
-
-pub TooLarge is Shown {
-  fn text(self) -> LogLine {
-    count = system.unquoted_line(@combinations.text().with_commas())
-    limit = system.unquoted_line(max_combinations.with_commas())
-    lists: LogLine = if @has_one_offs {
-      "one-offs, grants, dues and caps"
-    } else {
-      "grants, dues and caps"
-    }
-
-    "the {lists} make {count} combinations, and the limit is {limit}"
-  }
-}
-
-pub data NotRunning {}
-
-pub NotRunning is Shown {
-  fn text(self) -> LogLine {
-    "--top-ups and --levies need a running circle, whose kinds have balances"
-  }
-}
 
 // Returns every combination whose grant fits under its cap. A list that isn't given is scaled to
 // the active families' habits. Ties go to the first policy, so the simplest come first.
@@ -174,7 +76,7 @@ pub fn policies(
 
   combinations = i128(all_one_offs.size) * all_grants.size * all_dues.size * all_caps.size
   if combinations > max_combinations {
-    fail TooLarge { combinations, has_one_offs: circle.is_running() }
+    fail TooLarge { combinations, limit: max_combinations, has_one_offs: circle.is_running() }
   }
 
   combine(all_one_offs, all_grants, all_dues, all_caps)
@@ -263,7 +165,6 @@ fn combine_with(
   combinations
 }
 
-// The two options make one list, in the order of a tie.
 fn one_offs(circle: Circle, top_ups: Amounts?, levies: Amounts?) -> List<OneOff> {
   claim is_growing(result)
   claim every one_off: OneOff {
@@ -284,34 +185,6 @@ fn one_offs(circle: Circle, top_ups: Amounts?, levies: Amounts?) -> List<OneOff>
   }
 
   merge_one_offs(top_ups?.tokens else [], levies?.tokens else [])
-}
-
-fn merge_one_offs(top_ups: [Tokens], levies: [Tokens]) -> List<OneOff> {
-  claim is_growing(result)
-  claim every one_off: OneOff {
-    result.has(one_off) == (is_listed(one_off, top_ups) or is_listed(0 - one_off, levies))
-  }
-
-  var found = Set<OneOff>()
-  for done, amount in top_ups {
-    invariant every one_off: OneOff { found.has(one_off) == is_listed(one_off, top_ups[..done]) }
-
-    _ = found.add(amount)
-  }
-
-  for done, amount in levies {
-    invariant every one_off: OneOff {
-      found.has(one_off) == (is_listed(one_off, top_ups) or is_listed(0 - one_off, levies[..done]))
-    }
-
-    _ = found.add(-i32(amount))
-  }
-
-  found.keys().sorted_by(one_off => (one_off.abs(), -one_off))
-}
-
-spec fn is_listed(amount: Int, list: [Tokens]) -> Bool {
-  0 <= amount <= 65_535 and list.has(Tokens(amount))
 }
 
 // It's a positive multiple of a twentieth of this plenty, rounded up, and no more than the plenty.

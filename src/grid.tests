@@ -5,19 +5,6 @@ fn kind_with(plenty: Tokens) -> Kind { Kind { ..wrens, reserve: 0, plenty } }
 
 fn circle_with(plenty: Tokens) -> Circle { Circle { kinds: [kind_with(plenty)] } }
 
-test "a list is sorted, with its ranges spelled out and its repeats dropped" {
-  expect Amounts.read("12,5-8,2,6")?.text() == "2,5,6,7,8,12"
-  expect Amounts.read("65534-65535")?.text() == "65534,65535"
-  expect Caps.read("10-11,none,20,none")?.text() == "none,20,11,10"
-}
-
-test "a malformed list is refused" {
-  text = each("", "1,", "-1", "3-", "5-2", "1-2-3", "65536", "1.5", " 1", "many")
-  expect Amounts.read(text) is none
-  expect Caps.read(text) is none
-  expect Amounts.read("none") is none
-}
-
 test "the simplest policies come first, and no grant is above its cap" {
   expect policies(circle_with(9), Amounts.read("4,2"), Amounts.read("1"), Caps.read("2,none")) == [
     Policy { grant: 2, dues: 1, cap: none },
@@ -58,10 +45,7 @@ test "every circle has some default policies, and none twice" (plenty: Tokens) {
   expect Set.of(defaults).size == defaults.size
 }
 
-test "no cap is looser than the highest cap, and a default cap isn't repeated" {
-  expect Caps.read("65535,none")?.text() == "none,65535"
-  expect default_caps(1, 9) == [none, 2, 1]
-}
+test "a default cap isn't repeated" { expect default_caps(1, 9) == [none, 2, 1] }
 
 type Few = Int where 1 <= it <= 4
 type Plenty = Tokens where it >= 1

@@ -3,6 +3,7 @@ import cli
 import io
 import ./circle { Circle, Percent }
 import ./grid
+import ./lists { Amounts, Caps }
 import ./report { Study }
 import ./simulation { Experiment }
 import ./survey
@@ -11,13 +12,13 @@ import ./verdict
 // Finds how many tokens keep a babysitting circle willing both to sit and to go out.
 // A LIST looks like 2,5-8,12. One that's left out is scaled to the families' reserves.
 data Options {
-  file: cli.FileOrDash,    // the circle's families, in JSON, or - for standard input
-  top_ups: grid.Amounts?,  // for a running circle, the one-off gifts to each family to try
-  levies: grid.Amounts?,   // for a running circle, the one-off levies on each family to try
+  file: cli.FileOrDash,  // the circle's families, in JSON, or - for standard input
+  top_ups: Amounts?,     // for a running circle, the one-off gifts to each family to try
+  levies: Amounts?,      // for a running circle, the one-off levies on each family to try
   // the starting grants to try, which in a running circle go only to newcomers
-  grants: grid.Amounts?,
-  dues: grid.Amounts?,        // the yearly dues to try
-  caps: grid.Caps?,           // the balance caps to try, which may include none
+  grants: Amounts?,
+  dues: Amounts?,             // the yearly dues to try
+  caps: Caps?,                // the balance caps to try, which may include none
   min_success: Percent = 70,  // the percentage of its wishes that every kind must get
   // the percentage of evenings out to give up for a policy with no one-off, no dues and no cap
   prefer_plain: Percent?,
