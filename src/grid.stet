@@ -1,5 +1,6 @@
 // The policies to compare, which are the combinations of some one-offs, grants, dues and caps.
 import ./circle { Circle, Tokens }
+import ./defaults { Defaults }
 import ./lists { Amounts, Caps, is_growing, is_listed, is_rising, is_tightening, merge_one_offs }
 import ./policy { OneOff, Policy }
 import ./refusal { NotRunning, TooLarge }
@@ -20,11 +21,11 @@ pub fn policies(
 
   // Each list is the one that was given, or else a default that depends only on the active kinds.
   // Every combination whose grant fits is tried, and nothing else is.
-  spec traders = circle.active()
-  spec one_off_list = one_offs(traders, top_ups, levies)
-  spec grant_list = grants?.tokens else default_grants(traders)
-  spec dues_list = dues?.tokens else default_dues(traders.median_plenty())
-  spec cap_list = caps?.caps else default_caps(traders.median_plenty(), traders.highest_plenty())
+  spec by_default = Defaults(circle)
+  spec one_off_list = one_offs(by_default, top_ups, levies)
+  spec grant_list = grants?.tokens else by_default.grants()
+  spec dues_list = dues?.tokens else by_default.dues()
+  spec cap_list = caps?.caps else by_default.caps()
   claim if succeeds {
     every one: Policy {
       result.has(one)
@@ -50,14 +51,14 @@ pub fn policies(
   // Without a list of grants, a good one up to 100 can't be missed. Each that's within some active
   // kind's plenty is tried with all the one-offs, dues and caps that any other is, if it fits under
   // the cap. That's needless if no active family can get the grant.
-  claim if succeeds and grants is none and traders.tests_the_grant() {
+  claim if succeeds and grants is none and circle.active().tests_the_grant() {
     every tried in result {
       every one: Policy {
         if one.one_off == tried.one_off
             and one.dues == tried.dues
             and one.cap == tried.cap
             and 1 <= one.grant <= 100
-            and any kind in traders.kinds { one.grant <= kind.plenty } {
+            and any kind in circle.active().kinds { one.grant <= kind.plenty } {
           result.has(one)
         }
       }
@@ -66,13 +67,11 @@ pub fn policies(
 
   if not circle.is_running() and (top_ups is not none or levies is not none) { fail NotRunning {} }
 
-  active = circle.active()
-  typical = active.median_plenty()
-  highest = active.highest_plenty()
-  all_one_offs = one_offs(active, top_ups, levies)
-  all_grants = grants?.tokens else default_grants(active)
-  all_dues = dues?.tokens else default_dues(typical)
-  all_caps = caps?.caps else default_caps(typical, highest)
+  defaults = Defaults(circle)
+  all_one_offs = one_offs(defaults, top_ups, levies)
+  all_grants = grants?.tokens else defaults.grants()
+  all_dues = dues?.tokens else defaults.dues()
+  all_caps = caps?.caps else defaults.caps()
 
   combinations = i128(all_one_offs.size) * all_grants.size * all_dues.size * all_caps.size
   if combinations > max_combinations {
@@ -165,164 +164,18 @@ fn combine_with(
   combinations
 }
 
-fn one_offs(circle: Circle, top_ups: Amounts?, levies: Amounts?) -> List<OneOff> {
+fn one_offs(defaults: Defaults, top_ups: Amounts?, levies: Amounts?) -> List<OneOff> {
   claim is_growing(result)
   claim every one_off: OneOff {
     result.has(one_off)
       == if top_ups is not none or levies is not none {
         is_listed(one_off, top_ups?.tokens else [])
           or is_listed(0 - one_off, levies?.tokens else [])
-      } else if circle.is_running() {
-        default_one_offs(circle).has(one_off)
       } else {
-        one_off == 0
+        defaults.one_offs().has(one_off)
       }
   }
 
-  if top_ups is none and levies is none {
-    if not circle.is_running() { return [0] }
-    return default_one_offs(circle)
-  }
-
+  if top_ups is none and levies is none { return defaults.one_offs() }
   merge_one_offs(top_ups?.tokens else [], levies?.tokens else [])
-}
-
-// It's a positive multiple of a twentieth of this plenty, rounded up, and no more than the plenty.
-spec fn is_level_of(level: Int, plenty: Int) -> Bool {
-  1 <= level <= plenty and level % ((plenty + 19) / 20) == 0
-}
-
-spec fn is_level(level: Int, median: Int, average: Int) -> Bool {
-  is_level_of(level, median) or is_level_of(level, average)
-}
-
-// A family pays at most what it has.
-spec fn left_after(levy: Int, balances: [Tokens]) -> Int {
-  balances.sum(balance => balance - min(levy, balance))
-}
-
-spec fn is_smallest_levy(levy: Int, balances: [Tokens], limit: Int) -> Bool {
-  levy >= 0
-    and left_after(levy, balances) <= limit
-    and every smaller in 0..levy { left_after(smaller, balances) > limit }
-}
-
-// Comparing whole supplies keeps the averages exact.
-fn default_one_offs(circle: Circle) -> List<OneOff> {
-  claim is_growing(result)
-
-  // A top-up is a level that the average shortfall has room for, and a levy is the smallest that
-  // brings the average balance down to a level.
-  spec median = circle.median_plenty()
-  spec average = circle.average_plenty()
-  claim every one_off: OneOff {
-    result.has(one_off)
-      == if one_off > 0 {
-        is_level(one_off, median, average) and one_off * circle.families() <= circle.shortfall()
-      } else {
-        one_off == 0 or any level: Tokens {
-          is_level(level, median, average)
-            and is_smallest_levy(0 - one_off, circle.balances(), level * circle.families())
-        }
-      }
-  }
-
-  families = circle.families()
-  shortfall = circle.shortfall()
-  balances = circle.balances()
-  levels = levels_up_to(circle.median_plenty()) + levels_up_to(circle.average_plenty())
-  top_ups = levels.filter(level => level * families <= shortfall)
-  levies = levels.map(level => smallest_levy(balances, level * families))
-  merge_one_offs([Tokens(0)][..] + top_ups, levies)
-}
-
-fn levels_up_to(plenty: Int) -> List<Tokens> {
-  require 1 <= plenty <= Tokens.max_value()
-  claim every level: Tokens { result.has(level) == is_level_of(level, plenty) }
-
-  step = default_step(plenty)
-  var levels = List<Tokens>()
-  for tokens in 1..plenty + 1 {
-    invariant every level: Tokens {
-      levels.has(level) == (level < tokens and is_level_of(level, plenty))
-    }
-
-    if tokens % step == 0 { levels.push(Tokens(tokens)) }
-  }
-
-  levels
-}
-
-// Returns the smallest levy that leaves the families with no more than `limit` tokens in all.
-fn smallest_levy(balances: [Tokens], limit: Int) -> Tokens {
-  require limit >= 0
-  claim is_smallest_levy(result, balances, limit)
-
-  var low: Tokens = 0, high = Tokens.max_value()
-  while low < high {
-    invariant low <= high, left_after(high, balances) <= limit
-
-    // A smaller levy never leaves less, so one that's too small rules out all those below it.
-    invariant every smaller in 0..low { left_after(smaller, balances) > limit }
-
-    levy = low + (high - low) / 2
-    left = balances.sum(balance => max(Int(balance) - levy, 0))
-    if left <= limit { high = levy } else { low = levy + 1 }
-  }
-
-  low
-}
-
-// The default dues, and the levels of the default one-offs, are multiples of this.
-fn default_step(typical_plenty: Int) -> Int { typical_plenty.ceil_div(20) }
-
-fn default_grants(circle: Circle) -> List<Tokens> {
-  claim is_rising(result)
-  claim if circle.tests_the_grant() {
-    every grant: Tokens {
-      if 1 <= grant <= min(circle.highest_plenty(), 100) { result.has(grant) }
-    }
-  } else {
-    result == [1]
-  }
-
-  if circle.tests_the_grant() { grants_up_to(circle.highest_plenty()) } else { [1] }
-}
-
-// From 100, grants rise by a tenth each time, which keeps them few at any scale, but can step over
-// the best one. With the highest plenty or more, nobody would sit.
-fn grants_up_to(highest_plenty: Int) -> List<Tokens> {
-  claim is_rising(result)
-  claim every grant: Tokens {
-    if 1 <= grant <= min(highest_plenty, 100) { result.has(grant) }
-  }
-
-  var grants = List<Tokens>(), grant = 1
-  while grant <= highest_plenty {
-    grants.push(Tokens(grant))
-    grant += if grant < 100 { 1 } else { grant / 10 }
-  }
-
-  grants
-}
-
-fn default_dues(typical_plenty: Int) -> List<Tokens> {
-  require typical_plenty >= 1
-  claim is_rising(result)
-
-  [0, 1, 2, 4].map(steps => Tokens(steps * default_step(typical_plenty)))
-}
-
-// A cap of the highest plenty or more would stop nobody.
-fn default_caps(typical_plenty: Int, highest_plenty: Int) -> List<Tokens?> {
-  require typical_plenty >= 1
-  claim is_tightening(result)
-
-  var caps: List<Tokens?> = [none]
-  for quarters in [5, 4, 3] {
-    cap = (typical_plenty * quarters).ceil_div(4)
-    if cap < highest_plenty { _ = caps.push_unique(Tokens(cap)) }
-  }
-
-  caps
 }

@@ -1,6 +1,6 @@
 // The kinds of family that several modules' tests use. A test that needs another kind changes one
 // of these, and gives it a name of its own.
-import ./circle { Kind }
+import ./circle { Circle, Kind, Tokens }
 
 // They both go out and sit, and they come and go.
 pub const owls = Kind {
@@ -34,4 +34,13 @@ pub const wrens = Kind {
   sit_percent: 50,
   reserve: 4,
   plenty: 10,
+}
+
+// Returns wrens that never hoard. Their plenty is what the default lists go by.
+pub fn kind_with(plenty: Tokens) -> Kind { Kind { ..wrens, reserve: 0, plenty } }
+
+pub fn circle_with(plenty: Tokens) -> Circle { Circle { kinds: [kind_with(plenty)] } }
+
+pub fn running_with(plenty: Tokens, balances: [Tokens]) -> Circle {
+  Circle { kinds: [Kind { ..kind_with(plenty), families: balances.size, balances: copy balances }] }
 }
