@@ -1,31 +1,23 @@
 // The policies to compare, which are the combinations of some one-offs, grants, dues and caps.
 import ./circle { Circle, Tokens }
 import ./defaults { Defaults }
-import ./lists { Amounts, Caps, is_growing, is_listed, is_rising, is_tightening, merge_one_offs }
+import ./lists { GivenLists, is_growing, is_rising, is_tightening }
 import ./policy { OneOff, Policy }
 import ./refusal { NotRunning, TooLarge }
 
 const max_combinations = 1_000_000
 
-// Returns every combination whose grant fits under its cap. A list that isn't given is scaled to
-// the active families' habits. Ties go to the first policy, so the simplest come first.
-pub fn policies(
-  circle: Circle,
-  grants: Amounts?,
-  dues: Amounts?,
-  caps: Caps?,
-  top_ups: Amounts? = none,
-  levies: Amounts? = none,
-) -> List<Policy> {
+// Returns every combination whose grant fits under its cap. Ties go to the first policy, so the
+// simplest come first.
+pub fn policies(circle: Circle, given: GivenLists) -> List<Policy> {
   claim if succeeds { policy.are_in_order(result) and result.size <= 1_000_000 }
 
   // Each list is the one that was given, or else a default that depends only on the active kinds.
   // Every combination whose grant fits is tried, and nothing else is.
-  spec by_default = Defaults(circle)
-  spec one_off_list = one_offs(by_default, top_ups, levies)
-  spec grant_list = grants?.tokens else by_default.grants()
-  spec dues_list = dues?.tokens else by_default.dues()
-  spec cap_list = caps?.caps else by_default.caps()
+  spec one_off_list = given.one_offs() else Defaults(circle).one_offs()
+  spec grant_list = given.grants?.tokens else Defaults(circle).grants()
+  spec dues_list = given.dues?.tokens else Defaults(circle).dues()
+  spec cap_list = given.caps?.caps else Defaults(circle).caps()
   claim if succeeds {
     every one: Policy {
       result.has(one)
@@ -33,7 +25,8 @@ pub fn policies(
     }
   }
 
-  spec is_misplaced = not circle.is_running() and (top_ups is not none or levies is not none)
+  spec is_misplaced =
+    not circle.is_running() and (given.top_ups is not none or given.levies is not none)
   spec count = one_off_list.size * grant_list.size * dues_list.size * cap_list.size
   claim if is_misplaced {
     fails NotRunning
@@ -51,7 +44,7 @@ pub fn policies(
   // Without a list of grants, a good one up to 100 can't be missed. Each that's within some active
   // kind's plenty is tried with all the one-offs, dues and caps that any other is, if it fits under
   // the cap. That's needless if no active family can get the grant.
-  claim if succeeds and grants is none and circle.active().tests_the_grant() {
+  claim if succeeds and given.grants is none and circle.active().tests_the_grant() {
     every tried in result {
       every one: Policy {
         if one.one_off == tried.one_off
@@ -65,20 +58,20 @@ pub fn policies(
     }
   }
 
-  if not circle.is_running() and (top_ups is not none or levies is not none) { fail NotRunning {} }
+  if not circle.is_running() and given.has_one_offs() { fail NotRunning {} }
 
   defaults = Defaults(circle)
-  all_one_offs = one_offs(defaults, top_ups, levies)
-  all_grants = grants?.tokens else defaults.grants()
-  all_dues = dues?.tokens else defaults.dues()
-  all_caps = caps?.caps else defaults.caps()
+  one_offs = given.one_offs() else defaults.one_offs()
+  grants = given.grants?.tokens else defaults.grants()
+  dues = given.dues?.tokens else defaults.dues()
+  caps = given.caps?.caps else defaults.caps()
 
-  combinations = i128(all_one_offs.size) * all_grants.size * all_dues.size * all_caps.size
+  combinations = i128(one_offs.size) * grants.size * dues.size * caps.size
   if combinations > max_combinations {
     fail TooLarge { combinations, limit: max_combinations, has_one_offs: circle.is_running() }
   }
 
-  combine(all_one_offs, all_grants, all_dues, all_caps)
+  combine(one_offs, grants, dues, caps)
 }
 
 spec fn is_among(one: Policy, grants: [Tokens], dues: [Tokens], caps: [Tokens?]) -> Bool {
@@ -162,20 +155,4 @@ fn combine_with(
   }
 
   combinations
-}
-
-fn one_offs(defaults: Defaults, top_ups: Amounts?, levies: Amounts?) -> List<OneOff> {
-  claim is_growing(result)
-  claim every one_off: OneOff {
-    result.has(one_off)
-      == if top_ups is not none or levies is not none {
-        is_listed(one_off, top_ups?.tokens else [])
-          or is_listed(0 - one_off, levies?.tokens else [])
-      } else {
-        defaults.one_offs().has(one_off)
-      }
-  }
-
-  if top_ups is none and levies is none { return defaults.one_offs() }
-  merge_one_offs(top_ups?.tokens else [], levies?.tokens else [])
 }

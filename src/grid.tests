@@ -1,8 +1,15 @@
 import ./circle { Kind }
+import ./lists { Amounts, Caps }
 import ./samples { circle_with, kind_with, running_with }
 
 test "the simplest policies come first, and no grant is above its cap" {
-  expect policies(circle_with(9), Amounts.read("4,2"), Amounts.read("1"), Caps.read("2,none")) == [
+  given = GivenLists {
+    grants: Amounts.read("4,2"),
+    dues: Amounts.read("1"),
+    caps: Caps.read("2,none"),
+  }
+
+  expect policies(circle_with(9), given) == [
     Policy { grant: 2, dues: 1, cap: none },
     Policy { grant: 4, dues: 1, cap: none },
     Policy { grant: 2, dues: 1, cap: 2 },
@@ -10,7 +17,7 @@ test "the simplest policies come first, and no grant is above its cap" {
 }
 
 test "the defaults follow the families' plenty" {
-  defaults = policies(circle_with(60), none, none, none)
+  defaults = policies(circle_with(60), GivenLists {})
   expect Set.of(defaults.map(p => Int(p.grant))).keys() == List.filled_by(60, n => n + 1)
   expect Set.of(defaults.map(p => p.dues)).keys() == [0, 3, 6, 12]
   expect Set.of(defaults.map(p => policy.cap_text(p.cap))).keys() == ["none", "45"]
@@ -19,13 +26,13 @@ test "the defaults follow the families' plenty" {
 test "one family that never has enough doesn't make the defaults coarse" {
   saint = Kind { ..kind_with(65_535), name: "Saint", families: 1 }
   circle = Circle { kinds: [saint, kind_with(20)] }
-  defaults = policies(circle, none, none, none)
+  defaults = policies(circle, GivenLists {})
   expect defaults.has(Policy { grant: 7, dues: 1, cap: 25 })
 }
 
 test "every circle has some default policies, and none twice" (plenty: Tokens) {
   if plenty == 0 { return }  // A kind's plenty is above its reserve.
-  defaults = policies(circle_with(plenty), none, none, none)
+  defaults = policies(circle_with(plenty), GivenLists {})
   expect 1 <= defaults.size <= 168 * 4 * 4
   expect Set.of(defaults).size == defaults.size
 }
@@ -85,28 +92,21 @@ test "every combination of the given and the default lists is tried, whichever a
     }
   }
 
-  expect expected == policies(
-    Circle { kinds },
-    if gives_grants { Amounts.read("0,7,300") } else { none },
-    if gives_dues { Amounts.read("3,500") } else { none },
-    if gives_caps { Caps.read("200,7") } else { none },
-  )
-}
+  given = GivenLists {
+    grants: if gives_grants { Amounts.read("0,7,300") } else { none },
+    dues: if gives_dues { Amounts.read("3,500") } else { none },
+    caps: if gives_caps { Caps.read("200,7") } else { none },
+  }
 
-test "top-ups and levies make one list, with the smallest first and 0 once" {
-  defaults = Defaults(running_with(20, [3, 4]))
-  expect one_offs(defaults, Amounts.read("0,2,65535"), Amounts.read("0-2,65535"))
-    == [0, -1, 2, -2, 65_535, -65_535]
-  expect one_offs(defaults, Amounts.read("5"), none) == [5]
-  expect one_offs(defaults, none, Amounts.read("5")) == [-5]
-  expect one_offs(defaults, none, Amounts.read("0")) == [0]
+  expect policies(Circle { kinds }, given) == expected
 }
 
 test "each one-off is tried with every grant, dues and cap" {
   circle = running_with(9, [3, 4])
-  (grants, caps) = (Amounts.read("4,2"), Caps.read("2,none"))
-  others = policies(circle_with(9), grants, none, caps)
+  given = GivenLists { grants: Amounts.read("4,2"), caps: Caps.read("2,none") }
+  with_one_offs = GivenLists { ..given, top_ups: Amounts.read("30,1"), levies: Amounts.read("1") }
+  others = policies(circle_with(9), given)
   in_order: List<OneOff> = [1, -1, 30]
-  expect policies(circle, grants, none, caps, Amounts.read("30,1"), Amounts.read("1"))
+  expect policies(circle, with_one_offs)
     == in_order.flat_map(one_off => others.map(other => Policy { ..other, one_off }))
 }

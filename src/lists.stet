@@ -3,6 +3,15 @@
 import ./circle { Tokens }
 import ./policy { OneOff }
 
+// The lists that the organizer gave. Any that's none takes its default.
+pub data GivenLists {
+  top_ups: Amounts? = none,
+  levies: Amounts? = none,
+  grants: Amounts? = none,
+  dues: Amounts? = none,
+  caps: Caps? = none,
+}
+
 // A list from the command line, such as "2,5-8,12". It's in rising order, with no repeats.
 pub type Amounts { pub readonly tokens: List<Tokens> }
   claim is_rising(@tokens)
@@ -76,7 +85,23 @@ pub Caps is FromText {
   }
 }
 
-// Top-ups and levies make one list.
+pub fn GivenLists.has_one_offs(self) -> Bool { @top_ups is not none or @levies is not none }
+
+// Top-ups and levies make one list, so giving either replaces all the default one-offs.
+pub fn GivenLists.one_offs(self) -> List<OneOff>? {
+  claim (result is none) == (@top_ups is none and @levies is none)
+  claim if result is some(one_offs) {
+    is_growing(one_offs) and every one_off: OneOff {
+      one_offs.has(one_off)
+        == (is_listed(one_off, @top_ups?.tokens else [])
+          or is_listed(0 - one_off, @levies?.tokens else []))
+    }
+  }
+
+  if not @has_one_offs() { return none }
+  merge_one_offs(@top_ups?.tokens else [], @levies?.tokens else [])
+}
+
 pub fn merge_one_offs(top_ups: [Tokens], levies: [Tokens]) -> List<OneOff> {
   claim is_growing(result)
   claim every one_off: OneOff {
@@ -101,6 +126,6 @@ pub fn merge_one_offs(top_ups: [Tokens], levies: [Tokens]) -> List<OneOff> {
   found.keys().sorted_by(one_off => (one_off.abs(), -one_off))
 }
 
-pub spec fn is_listed(amount: Int, list: [Tokens]) -> Bool {
+spec fn is_listed(amount: Int, list: [Tokens]) -> Bool {
   0 <= amount <= 65_535 and list.has(Tokens(amount))
 }

@@ -14,3 +14,12 @@ test "a malformed list is refused" {
 test "no cap is looser than the highest cap" {
   expect Caps.read("65535,none")?.text() == "none,65535"
 }
+
+test "top-ups and levies make one list, with the smallest first and 0 once" {
+  both = GivenLists { top_ups: Amounts.read("0,2,65535"), levies: Amounts.read("0-2,65535") }
+  expect both.one_offs() == [0, -1, 2, -2, 65_535, -65_535]
+  expect GivenLists { top_ups: Amounts.read("5") }.one_offs() == [5]
+  expect GivenLists { levies: Amounts.read("5") }.one_offs() == [-5]
+  expect GivenLists { levies: Amounts.read("0") }.one_offs() == [0]
+  expect GivenLists {}.one_offs() is none
+}

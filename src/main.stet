@@ -3,7 +3,7 @@ import cli
 import io
 import ./circle { Circle, Percent }
 import ./grid
-import ./lists { Amounts, Caps }
+import ./lists { Amounts, Caps, GivenLists }
 import ./report { Study }
 import ./simulation { Experiment }
 import ./survey
@@ -53,9 +53,13 @@ fn main() -> u8 {
       surveyed_experiment.years == asked.years
         and surveyed_experiment.trials == asked.trials
         and surveyed_experiment.seed == asked.seed
-        and grid.policies(
-          surveyed_circle, asked.grants, asked.dues, asked.caps, asked.top_ups, asked.levies,
-        ) returned surveyed_policies
+        and grid.policies(surveyed_circle, GivenLists {
+          top_ups: asked.top_ups,
+          levies: asked.levies,
+          grants: asked.grants,
+          dues: asked.dues,
+          caps: asked.caps,
+        }) returned surveyed_policies
     }
   }
 
@@ -80,9 +84,15 @@ fn main() -> u8 {
 
   options = cli.read<Options>("sitters") catch e { return cli.report(e) }
   described = read_circle(options.file) catch e { return io.report(exit_bad_input, "sitters: {e}") }
-  policies = grid.policies(
-    described, options.grants, options.dues, options.caps, options.top_ups, options.levies,
-  ) catch e {
+  given = GivenLists {
+    top_ups: options.top_ups,
+    levies: options.levies,
+    grants: options.grants,
+    dues: options.dues,
+    caps: options.caps,
+  }
+
+  policies = grid.policies(described, given) catch e {
     return io.report(exit_bad_input, "sitters: {e}")
   }
 
