@@ -7,10 +7,13 @@ import ./policy { OneOff }
 // one.
 pub type Defaults { active: Circle }
 
-pub fn Defaults.new(circle: Circle) -> Defaults {
-  claim result == Defaults { active: circle.active() }
+pub fn Defaults.new(circle: Circle) -> Defaults { Defaults { active: circle.active() } }
 
-  Defaults { active: circle.active() }
+// Circles that differ only in their dormant kinds have the same defaults.
+pub proof fn only_active_kinds_count(one: Circle, other: Circle) {
+  claim if Defaults(one) returns ones and Defaults(other) returns others {
+    if one.active() == other.active() { ones == others }
+  }
 }
 
 pub fn Defaults.grants(self) -> List<Tokens> {

@@ -15,7 +15,7 @@ pub data Study {
   summaries: [Summary],
 }
 
-// `featured` is the outcome of the recommended policy, or of the fairest if none is recommended.
+// `featured` is the outcome of the recommended policy, or of the closest if none is recommended.
 pub fn write(study: Study, featured: Outcome, reason: Reason, lists_all: Bool) -> Text {
   // The policy that the report names is the right one, with the rates that it was judged on.
   proved require any summary in study.summaries {
@@ -54,7 +54,7 @@ fn Study.conclusion(self, featured: Outcome, reason: Reason) -> Text {
   enjoyed = "A family enjoys {outings} evenings out a year, which is {success} of its wishes.\n"
   goal = "every kind of family {@minimum}% of its wishes"
   var advice = match reason {
-    :best | :plain_instead_of(_) =>
+    :usual_pick | :plain_instead_of(_) =>
       "Recommended: {@describe(featured.policy)}.\n{enjoyed}This gives {goal} or more.\n"
     :closest => "No recommendation: none of these policies gives {goal}.\n"
       + "The closest is {@describe(featured.policy)}.\n{enjoyed}"

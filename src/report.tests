@@ -7,7 +7,7 @@ const grant_of_10 = Policy { grant: 10, dues: 0, cap: none }
 
 // One for each way that a policy can come to be featured.
 fn reasons() -> List<Reason> {
-  [:best, :plain_instead_of(Summary { policy: grant_of_10, kinds: [] }), :closest]
+  [:usual_pick, :plain_instead_of(Summary { policy: grant_of_10, kinds: [] }), :closest]
 }
 
 // Returns the conclusion's lines that begin this way, in a study of 5 trials with a minimum of 50%.

@@ -1,20 +1,21 @@
-// Decides which policy to recommend.
+// Decides which policy the report features: the usual pick, a plain one in its place, or the
+// closest.
 import ./circle { Percent }
 import ./outcome { Rate, Summary }
 import ./policy { Policy }
 
 // Why the report features the policy that it does.
 pub type Reason =
-  | best                       // It's the usual pick.
+  | usual_pick  // It serves every kind, and has the most evenings out of those that do.
   | plain_instead_of(Summary)  // It's plain, and nearly as good as this usual pick.
-  | closest                    // No policy serves every kind, so none is recommended.
+  | closest  // No policy serves every kind, so none is recommended.
 
 // This compares whole numbers, so 69.99% never passes for 70%.
 pub fn meets(rate: Rate, minimum: Percent) -> Bool {
   i128(rate.outings) * 100 >= i128(rate.wishes) * minimum
 }
 
-pub fn serves_everyone(summary: Summary, minimum: Percent) -> Bool {
+pub fn serves_every_kind(summary: Summary, minimum: Percent) -> Bool {
   summary.kinds.all(kind => meets(kind, minimum))
 }
 
@@ -23,58 +24,55 @@ spec fn leaves_a_kind_out(summary: Summary, minimum: Int) -> Bool {
   any kind in summary.kinds { 100 * kind.outings < minimum * kind.wishes }
 }
 
-spec fn evenings_enjoyed(summary: Summary) -> Int { summary.kinds.sum(kind => kind.outings) }
+spec fn evenings_out(summary: Summary) -> Int { summary.kinds.sum(kind => kind.outings) }
 
 // The whole rule for the usual pick. This policy serves every kind, and any other that does has
 // fewer evenings out, or has as many and loses the tie.
-spec fn is_best(summaries: [Summary], best: Summary, minimum: Int) -> Bool {
-  not leaves_a_kind_out(best, minimum) and every other in summaries {
-    other == best
+spec fn is_usual_pick(summaries: [Summary], pick: Summary, minimum: Int) -> Bool {
+  not leaves_a_kind_out(pick, minimum) and every other in summaries {
+    other == pick
       or leaves_a_kind_out(other, minimum)
-      or evenings_enjoyed(other) < evenings_enjoyed(best)
-      or (evenings_enjoyed(other) == evenings_enjoyed(best)
-        and best.policy.is_simpler_than(other.policy))
+      or evenings_out(other) < evenings_out(pick)
+      or (evenings_out(other) == evenings_out(pick) and pick.policy.is_simpler_than(other.policy))
   }
 }
 
-// The whole rule for the policy that's shown instead. None serves every kind, and under any other
+// The whole rule for the closest policy. None serves every kind, and under any other
 // the worst-served kind does worse, or does as well and the policy loses the tie.
-spec fn is_closest(summaries: [Summary], closest: Summary, minimum: Int) -> Bool {
+spec fn is_closest(summaries: [Summary], shown: Summary, minimum: Int) -> Bool {
   every other in summaries {
     leaves_a_kind_out(other, minimum)
-      and (other == closest
-        or other.lowest_rate().is_less_than(closest.lowest_rate())
-        or (not closest.lowest_rate().is_less_than(other.lowest_rate())
-          and closest.policy.is_simpler_than(other.policy)))
+      and (other == shown
+        or other.lowest_rate().is_less_than(shown.lowest_rate())
+        or (not shown.lowest_rate().is_less_than(other.lowest_rate())
+          and shown.policy.is_simpler_than(other.policy)))
   }
 }
 
 // This policy is plain and serves every kind. Any other such policy has fewer evenings out, or has
 // as many and a higher grant.
 spec fn is_best_plain(summaries: [Summary], best: Summary, minimum: Int) -> Bool {
-  is_plain_and_fair(best, minimum) and every other in summaries {
+  is_plain_and_serves_every_kind(best, minimum) and every other in summaries {
     other == best
-      or not is_plain_and_fair(other, minimum)
-      or evenings_enjoyed(other) < evenings_enjoyed(best)
-      or (evenings_enjoyed(other) == evenings_enjoyed(best)
-        and best.policy.grant < other.policy.grant)
+      or not is_plain_and_serves_every_kind(other, minimum)
+      or evenings_out(other) < evenings_out(best)
+      or (evenings_out(other) == evenings_out(best) and best.policy.grant < other.policy.grant)
   }
 }
 
-spec fn is_plain_and_fair(summary: Summary, minimum: Int) -> Bool {
-  not is_a_bother(summary.policy) and not leaves_a_kind_out(summary, minimum)
+spec fn is_plain_and_serves_every_kind(summary: Summary, minimum: Int) -> Bool {
+  counts_as_plain(summary.policy) and not leaves_a_kind_out(summary, minimum)
 }
 
-spec fn is_a_bother(policy: Policy) -> Bool {
-  policy.one_off != 0 or policy.dues > 0 or policy.cap is not none
+spec fn counts_as_plain(policy: Policy) -> Bool {
+  not (policy.one_off != 0 or policy.dues > 0 or policy.cap is not none)
 }
 
 spec fn could_replace(plain: Summary, usual: Summary, minimum: Int, allowance: Percent?) -> Bool {
   allowance is some(percent)
-    and is_a_bother(usual.policy)
-    and is_plain_and_fair(plain, minimum)
-    and 100 * (evenings_enjoyed(usual) - evenings_enjoyed(plain))
-      <= percent * evenings_enjoyed(usual)
+    and not counts_as_plain(usual.policy)
+    and is_plain_and_serves_every_kind(plain, minimum)
+    and 100 * (evenings_out(usual) - evenings_out(plain)) <= percent * evenings_out(usual)
 }
 
 // The whole rule for which policy is featured, and why.
@@ -86,10 +84,10 @@ pub spec fn is_right_choice(
   allowance: Percent?,
 ) -> Bool {
   match reason {
-    :best => is_best(summaries, featured, minimum)
+    :usual_pick => is_usual_pick(summaries, featured, minimum)
       and every other in summaries { not could_replace(other, featured, minimum, allowance) }
     :plain_instead_of(usual) => summaries.has(usual)
-      and is_best(summaries, usual, minimum)
+      and is_usual_pick(summaries, usual, minimum)
       and is_best_plain(summaries, featured, minimum)
       and could_replace(featured, usual, minimum, allowance)
     :closest => is_closest(summaries, featured, minimum)
@@ -117,20 +115,20 @@ pub fn choose(summaries: [Summary], minimum: Percent, allowance: Percent?) -> (S
   claim every other in summaries {
     leaves_a_kind_out(other, minimum)
       or (result.1 is not :closest
-        and 100 * evenings_enjoyed(chosen) >= (100 - (allowance else 0)) * evenings_enjoyed(other))
+        and 100 * evenings_out(chosen) >= (100 - (allowance else 0)) * evenings_out(other))
   }
 
-  usual = recommend(summaries, minimum) else return (fairest(summaries), :closest)
+  usual = usual_pick(summaries, minimum) else return (closest(summaries), :closest)
   if allowance is some(percent)
       and plain_instead(summaries, minimum, summaries[usual], percent) is some(plain) {
     return (plain, :plain_instead_of(summaries[usual]))
   }
 
-  (usual, :best)
+  (usual, :usual_pick)
 }
 
 // Returns the position of the usual pick. Of several that tie, it's the first.
-fn recommend(summaries: [Summary], minimum: Percent) -> Size? {
+fn usual_pick(summaries: [Summary], minimum: Percent) -> Size? {
   claim if result is some(best) {
     best < summaries.size and not leaves_a_kind_out(summaries[best], minimum)
   }
@@ -138,14 +136,13 @@ fn recommend(summaries: [Summary], minimum: Percent) -> Size? {
   // If any policy serves every kind, one is recommended, and none of them gives more evenings out.
   claim every other in summaries {
     leaves_a_kind_out(other, minimum)
-      or (result is some(best) and evenings_enjoyed(other) <= evenings_enjoyed(summaries[best]))
+      or (result is some(best) and evenings_out(other) <= evenings_out(summaries[best]))
   }
 
   // No earlier policy ties with it.
   claim if result is some(best) {
     every earlier in summaries[..best] {
-      leaves_a_kind_out(earlier, minimum)
-        or evenings_enjoyed(earlier) < evenings_enjoyed(summaries[best])
+      leaves_a_kind_out(earlier, minimum) or evenings_out(earlier) < evenings_out(summaries[best])
     }
   }
 
@@ -158,7 +155,7 @@ fn recommend(summaries: [Summary], minimum: Percent) -> Size? {
 
   var best: Size? = none
   for index, summary in summaries {
-    if not serves_everyone(summary, minimum) { continue }
+    if not serves_every_kind(summary, minimum) { continue }
     if best is some(leader) and summaries[leader].outings() >= summary.outings() { continue }
     best = index
   }
@@ -185,19 +182,19 @@ fn plain_instead(
 // Being plain doesn't excuse leaving a kind out. Of several that tie, this returns the first.
 fn best_plain(summaries: [Summary], minimum: Percent) -> Size? {
   claim if result is some(best) {
-    best < summaries.size and is_plain_and_fair(summaries[best], minimum)
+    best < summaries.size and is_plain_and_serves_every_kind(summaries[best], minimum)
   }
 
   claim every index, other in summaries {
-    not is_plain_and_fair(other, minimum)
+    not is_plain_and_serves_every_kind(other, minimum)
       or (result is some(best)
-        and (evenings_enjoyed(other) < evenings_enjoyed(summaries[best])
-          or (evenings_enjoyed(other) == evenings_enjoyed(summaries[best]) and best <= index)))
+        and (evenings_out(other) < evenings_out(summaries[best])
+          or (evenings_out(other) == evenings_out(summaries[best]) and best <= index)))
   }
 
   var best: Size? = none
   for index, summary in summaries {
-    if not summary.policy.is_plain() or not serves_everyone(summary, minimum) { continue }
+    if not summary.policy.is_plain() or not serves_every_kind(summary, minimum) { continue }
     if best is some(leader) and summaries[leader].outings() >= summary.outings() { continue }
     best = index
   }
@@ -207,34 +204,33 @@ fn best_plain(summaries: [Summary], minimum: Percent) -> Size? {
 
 // Returns whether the policy at this position is the first of those whose worst-served kind does
 // best.
-spec fn is_fairest(summaries: [Summary], best: Int) -> Bool {
-  0 <= best < summaries.size
+spec fn is_first_closest(summaries: [Summary], leader: Int) -> Bool {
+  0 <= leader < summaries.size
     and (every other in summaries {
-      not summaries[best].lowest_rate().is_less_than(other.lowest_rate())
+      not summaries[leader].lowest_rate().is_less_than(other.lowest_rate())
     })
-    and (every earlier in summaries[..best] {
-      earlier.lowest_rate().is_less_than(summaries[best].lowest_rate())
+    and (every earlier in summaries[..leader] {
+      earlier.lowest_rate().is_less_than(summaries[leader].lowest_rate())
     })
 }
 
-// Returns the policy whose worst-served kind does best, which is what to show if none is good
-// enough.
-fn fairest(summaries: [Summary]) -> Size {
+// Returns the position of the policy whose worst-served kind does best.
+fn closest(summaries: [Summary]) -> Size {
   require not summaries.is_empty()
-  claim is_fairest(summaries, result)
+  claim is_first_closest(summaries, result)
 
-  var best: Size = 0
+  var leader: Size = 0
   for index, summary in summaries {
     invariant every other in summaries[..index] {
-      not summaries[best].lowest_rate().is_less_than(other.lowest_rate())
+      not summaries[leader].lowest_rate().is_less_than(other.lowest_rate())
     }
 
-    invariant every earlier in summaries[..best] {
-      earlier.lowest_rate().is_less_than(summaries[best].lowest_rate())
+    invariant every earlier in summaries[..leader] {
+      earlier.lowest_rate().is_less_than(summaries[leader].lowest_rate())
     }
 
-    if summaries[best].lowest_rate().is_below(summary.lowest_rate()) { best = index }
+    if summaries[leader].lowest_rate().is_below(summary.lowest_rate()) { leader = index }
   }
 
-  best
+  leader
 }

@@ -12,43 +12,43 @@ test "the most popular policy is passed over if it leaves one kind out" {
     summary_of([(990, 1000), (6, 10)]),
     summary_of([(800, 1000), (7, 10)]),
   ]
-  expect recommend(summaries, 60) == 1
-  expect recommend(summaries, 70) == 2
-  expect recommend(summaries, 71) is none
+  expect usual_pick(summaries, 60) == 1
+  expect usual_pick(summaries, 70) == 2
+  expect usual_pick(summaries, 71) is none
 }
 
 test "a rate isn't rounded up to the minimum" {
-  expect recommend([summary_of([(699_999, 1_000_000)])], 70) is none
-  expect recommend([summary_of([(700_000, 1_000_000)])], 70) == 0
+  expect usual_pick([summary_of([(699_999, 1_000_000)])], 70) is none
+  expect usual_pick([summary_of([(700_000, 1_000_000)])], 70) == 0
 }
 
 test "a kind that never wishes to go out isn't left out" {
-  expect recommend([summary_of([(0, 0), (5, 5)])], 100) == 0
+  expect usual_pick([summary_of([(0, 0), (5, 5)])], 100) == 0
 }
 
 test "a tie goes to the first policy, and no policies give no recommendation" {
-  expect recommend([summary_of([(1, 9)]), summary_of([(8, 9)]), summary_of([(8, 9)])], 0) == 1
-  expect recommend([], 0) is none
+  expect usual_pick([summary_of([(1, 9)]), summary_of([(8, 9)]), summary_of([(8, 9)])], 0) == 1
+  expect usual_pick([], 0) is none
 }
 
-test "the fairest policy does the most for the kind that does worst" {
+test "the closest policy does the most for the kind that does worst" {
   summaries = [
     summary_of([(990, 1000), (3, 10), (0, 0)]),
     summary_of([(500, 1000), (6, 10), (0, 0)]),
     summary_of([(400, 1000), (9, 10), (0, 0)]),
   ]
-  expect fairest(summaries) == 1
+  expect closest(summaries) == 1
 }
 
-test "of the fairest policies the first is shown, and no wishes count as full success" {
-  expect fairest([summary_of([(1, 4)]), summary_of([(2, 4)]), summary_of([(3, 6), (9, 9)])]) == 1
-  expect fairest([summary_of([(9, 10)]), summary_of([(0, 0)]), summary_of([(5, 5)])]) == 1
-  expect fairest([summary_of([(5, 5)]), summary_of([(0, 0)])]) == 0
+test "of policies that are as close the first is shown, and no wishes count as full success" {
+  expect closest([summary_of([(1, 4)]), summary_of([(2, 4)]), summary_of([(3, 6), (9, 9)])]) == 1
+  expect closest([summary_of([(9, 10)]), summary_of([(0, 0)]), summary_of([(5, 5)])]) == 1
+  expect closest([summary_of([(5, 5)]), summary_of([(0, 0)])]) == 0
 }
 
 test "rates too close for a float to tell apart are still put in order" {
   most = 1 << 60
-  expect fairest([summary_of([(most - 2, most - 1)]), summary_of([(most - 1, most)])]) == 1
+  expect closest([summary_of([(most - 2, most - 1)]), summary_of([(most - 1, most)])]) == 1
 }
 
 fn with_dues(kinds: [(Int, Int)]) -> Summary {
