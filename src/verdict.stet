@@ -1,21 +1,23 @@
-// Decides which policy the report features: the usual pick, a plain one in its place, or the
-// closest.
+// Decides which policy to feature: the usual pick, a plain one in its place, or the closest.
 import ./circle { Percent }
 import ./outcome { Rate, Summary }
 import ./policy { Policy }
 
 // Why the report features the policy that it does.
 pub type Reason =
-  | usual_pick  // It serves every kind, and has the most evenings out of those that do.
+  | usual_pick                 // Of those that serve every kind, it has the most evenings out.
   | plain_instead_of(Summary)  // It's plain, and nearly as good as this usual pick.
-  | closest  // No policy serves every kind, so none is recommended.
+  | closest                    // No policy serves every kind, so none is recommended.
+
+// The policies that a search is among.
+type Among = all_policies | plain_policies
 
 // This compares whole numbers, so 69.99% never passes for 70%.
 pub fn meets(rate: Rate, minimum: Percent) -> Bool {
   i128(rate.outings) * 100 >= i128(rate.wishes) * minimum
 }
 
-pub fn serves_every_kind(summary: Summary, minimum: Percent) -> Bool {
+fn serves_every_kind(summary: Summary, minimum: Percent) -> Bool {
   summary.kinds.all(kind => meets(kind, minimum))
 }
 
@@ -25,6 +27,16 @@ spec fn leaves_a_kind_out(summary: Summary, minimum: Int) -> Bool {
 }
 
 spec fn evenings_out(summary: Summary) -> Int { summary.kinds.sum(kind => kind.outings) }
+
+spec fn counts_as_plain(policy: Policy) -> Bool {
+  not (policy.one_off != 0 or policy.dues > 0 or policy.cap is not none)
+}
+
+// Being plain doesn't excuse leaving a kind out.
+spec fn is_candidate(summary: Summary, minimum: Int, among: Among) -> Bool {
+  not leaves_a_kind_out(summary, minimum)
+    and (among == :all_policies or counts_as_plain(summary.policy))
+}
 
 // The whole rule for the usual pick. This policy serves every kind, and any other that does has
 // fewer evenings out, or has as many and loses the tie.
@@ -37,8 +49,8 @@ spec fn is_usual_pick(summaries: [Summary], pick: Summary, minimum: Int) -> Bool
   }
 }
 
-// The whole rule for the closest policy. None serves every kind, and under any other
-// the worst-served kind does worse, or does as well and the policy loses the tie.
+// The whole rule for the closest policy. None serves every kind, and under any other the
+// worst-served kind does worse, or does as well and the policy loses the tie.
 spec fn is_closest(summaries: [Summary], shown: Summary, minimum: Int) -> Bool {
   every other in summaries {
     leaves_a_kind_out(other, minimum)
@@ -52,26 +64,18 @@ spec fn is_closest(summaries: [Summary], shown: Summary, minimum: Int) -> Bool {
 // This policy is plain and serves every kind. Any other such policy has fewer evenings out, or has
 // as many and a higher grant.
 spec fn is_best_plain(summaries: [Summary], best: Summary, minimum: Int) -> Bool {
-  is_plain_and_serves_every_kind(best, minimum) and every other in summaries {
+  is_candidate(best, minimum, :plain_policies) and every other in summaries {
     other == best
-      or not is_plain_and_serves_every_kind(other, minimum)
+      or not is_candidate(other, minimum, :plain_policies)
       or evenings_out(other) < evenings_out(best)
       or (evenings_out(other) == evenings_out(best) and best.policy.grant < other.policy.grant)
   }
 }
 
-spec fn is_plain_and_serves_every_kind(summary: Summary, minimum: Int) -> Bool {
-  counts_as_plain(summary.policy) and not leaves_a_kind_out(summary, minimum)
-}
-
-spec fn counts_as_plain(policy: Policy) -> Bool {
-  not (policy.one_off != 0 or policy.dues > 0 or policy.cap is not none)
-}
-
 spec fn could_replace(plain: Summary, usual: Summary, minimum: Int, allowance: Percent?) -> Bool {
   allowance is some(percent)
     and not counts_as_plain(usual.policy)
-    and is_plain_and_serves_every_kind(plain, minimum)
+    and is_candidate(plain, minimum, :plain_policies)
     and 100 * (evenings_out(usual) - evenings_out(plain)) <= percent * evenings_out(usual)
 }
 
@@ -127,40 +131,35 @@ pub fn choose(summaries: [Summary], minimum: Percent, allowance: Percent?) -> (S
   (usual, :usual_pick)
 }
 
-// Returns the position of the usual pick. Of several that tie, it's the first.
+// Returns the position of the usual pick, if any policy serves every kind.
 fn usual_pick(summaries: [Summary], minimum: Percent) -> Size? {
-  claim if result is some(best) {
-    best < summaries.size and not leaves_a_kind_out(summaries[best], minimum)
+  most_evenings_out(summaries, minimum, :all_policies)
+}
+
+// Of these policies that serve every kind, returns the position of the one with the most evenings
+// out. Of several that tie, it's the first.
+fn most_evenings_out(summaries: [Summary], minimum: Percent, among: Among) -> Size? {
+  claim if result is some(found) {
+    found < summaries.size and is_candidate(summaries[found], minimum, among)
   }
 
-  // If any policy serves every kind, one is recommended, and none of them gives more evenings out.
-  claim every other in summaries {
-    leaves_a_kind_out(other, minimum)
-      or (result is some(best) and evenings_out(other) <= evenings_out(summaries[best]))
+  // If there's any candidate, one is found. None has more evenings out, and no earlier one ties.
+  claim every index, other in summaries {
+    not is_candidate(other, minimum, among)
+      or (result is some(found)
+        and (evenings_out(other) < evenings_out(summaries[found])
+          or (evenings_out(other) == evenings_out(summaries[found]) and found <= index)))
   }
 
-  // No earlier policy ties with it.
-  claim if result is some(best) {
-    every earlier in summaries[..best] {
-      leaves_a_kind_out(earlier, minimum) or evenings_out(earlier) < evenings_out(summaries[best])
-    }
-  }
-
-  // Unless the minimum is 0, no kind that wants to go out is told to accept never going.
-  claim if result is some(best) and minimum > 0 {
-    every kind in summaries[best].kinds {
-      if kind.wishes > 0 { kind.outings > 0 }
-    }
-  }
-
-  var best: Size? = none
+  var leader: Size? = none
   for index, summary in summaries {
+    if among == :plain_policies and not summary.policy.is_plain() { continue }
     if not serves_every_kind(summary, minimum) { continue }
-    if best is some(leader) and summaries[leader].outings() >= summary.outings() { continue }
-    best = index
+    if leader is some(at) and summaries[at].outings() >= summary.outings() { continue }
+    leader = index
   }
 
-  best
+  leader
 }
 
 // Returns the position of the plain policy to recommend in place of the usual pick, if there's one.
@@ -171,35 +170,12 @@ fn plain_instead(
   allowance: Percent,
 ) -> Size? {
   if usual.policy.is_plain() { return none }
-  plain = try best_plain(summaries, minimum)
+  plain = try most_evenings_out(summaries, minimum, :plain_policies)
   if i128(summaries[plain].outings()) * 100 < i128(usual.outings()) * (100 - allowance) {
     return none
   }
 
   plain
-}
-
-// Being plain doesn't excuse leaving a kind out. Of several that tie, this returns the first.
-fn best_plain(summaries: [Summary], minimum: Percent) -> Size? {
-  claim if result is some(best) {
-    best < summaries.size and is_plain_and_serves_every_kind(summaries[best], minimum)
-  }
-
-  claim every index, other in summaries {
-    not is_plain_and_serves_every_kind(other, minimum)
-      or (result is some(best)
-        and (evenings_out(other) < evenings_out(summaries[best])
-          or (evenings_out(other) == evenings_out(summaries[best]) and best <= index)))
-  }
-
-  var best: Size? = none
-  for index, summary in summaries {
-    if not summary.policy.is_plain() or not serves_every_kind(summary, minimum) { continue }
-    if best is some(leader) and summaries[leader].outings() >= summary.outings() { continue }
-    best = index
-  }
-
-  best
 }
 
 // Returns whether the policy at this position is the first of those whose worst-served kind does
