@@ -14,13 +14,14 @@ fn Study.conclusion(self, featured: Outcome, reason: Reason) -> Text {
       + "The closest is {@describe(featured.policy)}.\n{enjoyed}"
   }
 
-  if @circle.is_running() {
+  starting_supply = featured.policy.first_supply(@circle.kinds)
+  if @stage().has_tokens_today {
     today = @circle.tokens_today().with_noun("token", "tokens")
-    start = featured.policy.first_supply(@circle.kinds).with_commas()
+    start = starting_supply.with_commas()
     advice.add("The circle holds {today} today, and would start with {start}.\n")
   }
 
-  advice.add(@warnings(featured, is_recommended: reason is not :closest))
+  advice.add(@warnings(featured, starting_supply, is_recommended: reason is not :closest))
   if reason is :plain_instead_of(usual) {
     usual_outings = @per_year(usual.outings(), @circle.families())
     advice.add("Without --prefer-plain, it would be {@describe(usual.policy)},")
@@ -30,10 +31,11 @@ fn Study.conclusion(self, featured: Outcome, reason: Reason) -> Text {
   advice
 }
 
-fn Study.warnings(self, featured: Outcome, is_recommended: Bool) -> Text {
+// `starting_supply` is that of one trial.
+fn Study.warnings(self, featured: Outcome, starting_supply: Int, is_recommended: Bool) -> Text {
   var lines = ""
-  starting_supply = featured.policy.first_supply(@circle.kinds) * @experiment.trials
-  if is_recommended and warning.last_drift(starting_supply, featured.years) is some(drift) {
+  if is_recommended
+      and warning.last_drift(starting_supply * @experiment.trials, featured.years) is some(drift) {
     lines.add("The supply hasn't settled: tokens per family go from {@per_family(drift.from)}")
     lines.add(" to {@per_family(drift.to)} in the last year. Try more --years.\n")
   }
@@ -51,21 +53,22 @@ fn Study.warnings(self, featured: Outcome, is_recommended: Bool) -> Text {
   lines
 }
 
+// A grant that wasn't put to the test is no part of the advice.
 fn Study.describe(self, policy: Policy) -> Text {
-  grant = Int(policy.grant).with_noun("token", "tokens")
-  dues = if policy.dues == 0 {
-    "no dues"
-  } else {
-    "dues of {Int(policy.dues).with_commas()} a year"
-  }
+  stage = @stage()
+  advised = stage.parts.filter(part => part != :grant or @circle.tests_the_grant())
+  var phrases = advised.map(part => part.describe(policy, stage))
+  last = phrases.pop() else panic("every stage has dues and a cap")
+  "{phrases.join(", ")} and {last}"
+}
 
-  cap = if policy.cap is some(limit) { "a cap of {Int(limit).with_commas()}" } else { "no cap" }
-  if not @circle.is_running() { return "a grant of {grant}, {dues} and {cap}" }
-  one_off = describe_one_off(policy.one_off)
-  if @circle.tests_the_grant() {
-    "{one_off}, a newcomer's grant of {grant}, {dues} and {cap}"
-  } else {
-    "{one_off}, {dues} and {cap}"
+fn Part.describe(self, policy: Policy, stage: Stage) -> Text {
+  match self {
+    :one_off => describe_one_off(policy.one_off)
+    :grant => "{stage.grant_name} of {Int(policy.grant).with_noun("token", "tokens")}"
+    :dues if policy.dues == 0 => "no dues"
+    :dues => "dues of {Int(policy.dues).with_commas()} a year"
+    :cap => if policy.cap is some(limit) { "a cap of {Int(limit).with_commas()}" } else { "no cap" }
   }
 }
 

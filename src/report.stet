@@ -18,6 +18,24 @@ pub data Study {
   summaries: [Summary],
 }
 
+// A policy's parts, in the order that the report gives them.
+table Part | heading: Str | title: Str {
+  one_off  | "One-off"    | "Other one-offs"
+  grant    | "Grant"      | "Other grants"
+  dues     | "Dues"       | "Other dues"
+  cap      | "Cap"        | "Other caps"
+}
+
+// All that the report says differently of a new circle and a running one.
+table Stage | parts: [Part]                   | grant_name: Str      | has_tokens_today: Bool {
+  new       | [:grant, :dues, :cap]           | "a grant"            | false
+  running   | [:one_off, :grant, :dues, :cap] | "a newcomer's grant" | true
+}
+
+fn Study.stage(self) -> Stage {
+  if @circle.is_running() { :running } else { :new }
+}
+
 // `featured` is the outcome of the recommended policy, or of the closest if none is recommended.
 pub fn write(study: Study, featured: Outcome, reason: Reason, lists_all: Bool) -> Text {
   // The policy that the report names is the right one, with the rates that it was judged on.

@@ -30,7 +30,7 @@ fn Study.supply_section(self, featured: Outcome) -> Text {
 
   ledger = featured.ledger
   held = featured.final_supply()
-  opening = if @circle.is_running() { "{ledger.opening.with_commas()} opening + " } else { "" }
+  opening = if @stage().has_tokens_today { "{ledger.opening.with_commas()} opening + " } else { "" }
   "Year by year, with the tokens per family at each year's end\n"
     + unicode.format_table(rows, List.filled(3, Align.right))
     + "Over all trials: {opening}{ledger.granted.with_commas()} granted"
@@ -48,12 +48,13 @@ fn Study.evenings_cells(self, rate: Rate, requests: Int, families: Int) -> List<
   ]
 }
 
-// A policy's parts, in the order of their tables.
-table Part | title: Str {
-  one_off  | "Other one-offs"
-  grant    | "Other grants"
-  dues     | "Other dues"
-  cap      | "Other caps"
+fn Part.cell(self, shown: Policy) -> Text {
+  match self {
+    :one_off => if shown.one_off > 0 { "+{shown.one_off}" } else { "{shown.one_off}" }
+    :grant => "{shown.grant}"
+    :dues => "{shown.dues}"
+    :cap => policy.cap_text(shown.cap)
+  }
 }
 
 fn Part.is_only_change(self, featured: Policy, other: Policy) -> Bool {
@@ -66,7 +67,7 @@ fn Part.is_only_change(self, featured: Policy, other: Policy) -> Bool {
 // Compares the featured policy with those that differ from it in just one way.
 fn Study.one_change_at_a_time(self, featured: Policy) -> List<Text> {
   var sections = List<Text>()
-  for part in Part.all {
+  for part in @stage().parts {
     others = @summaries.filter(other => part.is_only_change(featured, other.policy))
     if others.size > 1 { sections.push(@comparison(part.title, others, featured)) }
   }
@@ -75,11 +76,10 @@ fn Study.one_change_at_a_time(self, featured: Policy) -> List<Text> {
 }
 
 fn Study.comparison(self, title: Str, summaries: [Summary], featured: Policy) -> Text {
-  is_running = @circle.is_running()
-  var headings: List<Text> = [
-    "", "Grant", "Dues", "Cap", "Tokens", "Out", "Success", "Hoarded", "No sitter", "Left out",
-  ]
-  if is_running { headings.insert(1, "One-off") }
+  parts = @stage().parts
+  var headings: List<Text> = [""]
+  for part in parts { headings.push(part.heading) }
+  headings.append(["Tokens", "Out", "Success", "Hoarded", "No sitter", "Left out"])
   alignments = List.filled(headings.size - 1, Align.right)
 
   // The sort is stable, so the policies of each one-off stay in the order of a tie.
@@ -89,13 +89,8 @@ fn Study.comparison(self, title: Str, summaries: [Summary], featured: Policy) ->
   var rows: List<List<Text>> = [headings]
   for index in order {
     compared = summaries[index]
-    Policy { one_off, grant, dues, cap } = compared.policy
-    marker = if compared.policy == featured { ">" } else { "" }
-    var row: List<Text> = [marker, "{grant}", "{dues}", policy.cap_text(cap)]
-    if is_running {
-      row.insert(1, if one_off > 0 { "+{one_off}" } else { "{one_off}" })
-    }
-
+    var row: List<Text> = [if compared.policy == featured { ">" } else { "" }]
+    for part in parts { row.push(part.cell(compared.policy)) }
     row.push(@per_family(compared.final_supply))
     row.append(@evenings_cells(compared.rate(), compared.requests, @circle.families()))
     if @left_out(compared) is some(names) { row.push(names) }
