@@ -279,7 +279,7 @@ which every success rate is out of.
   dues and departures.
 - Its sums over years and trials, including the report's line of opening tokens, grants, dues and departures.
 - That the two simulations agree on every policy of a study, and with a version that has no vectors
-  (src/plain.tests).
+  (src/reference.tests).
 - That the lottery is fair.
 - That a dormant kind's `reserve`, `plenty` and `balances` change no policy's evenings out, and so no pick.
 - That the warnings are given the recommended policy's totals, and are printed when they should be.

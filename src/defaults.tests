@@ -53,7 +53,7 @@ fn families_of(groups: Groups) -> List<(Int, Int)> {
 }
 
 // The default one-offs, worked out from the words of README.md, in rising order.
-fn plain_one_offs(families: [(Int, Int)]) -> List<Int> {
+fn reference_one_offs(families: [(Int, Int)]) -> List<Int> {
   plenties = families.map(((plenty, _)) => plenty).sorted()
   shortfall =
     families.sum(((plenty, balance)) => if balance < plenty { plenty - balance } else { 0 })
@@ -78,7 +78,7 @@ fn plain_one_offs(families: [(Int, Int)]) -> List<Int> {
 
 test "the default one-offs are those that README.md describes" (groups: Groups) {
   expect Defaults(circle_of(groups)).one_offs().map(one_off => Int(one_off)).sorted()
-    == plain_one_offs(families_of(groups))
+    == reference_one_offs(families_of(groups))
 }
 
 test "however much one family hoards, the same top-ups are tried" (groups: Groups, hoard: Tokens) {

@@ -30,7 +30,7 @@ fn pick(entrants: [Mood], places: Int) -> List<u8> {
 
 // Balances and limits are close together, at the bottom or the top of their range. Each family
 // might ask with one chance in `ask_odds`, and might offer with one in `offer_odds`.
-fn expect_plain_evening(seed: Int, families: Size, low: Int, ask_odds: Int, offer_odds: Int) {
+fn expect_reference_evening(seed: Int, families: Size, low: Int, ask_odds: Int, offer_odds: Int) {
   var rng = random.new(seed)
   moods = List.filled_by(families, family => {
     keeps = if rng.below(ask_odds) == 0 { rng.between(low, low + 4) } else { 65_535 }
@@ -91,17 +91,17 @@ fn expect_plain_evening(seed: Int, families: Size, low: Int, ask_odds: Int, offe
 type FewFamilies = Int where 1 <= it <= 20
 type Odds = Int where 1 <= it <= 4
 
-test "each lane has the plain version's evening" (
+test "each lane has the reference's evening" (
   seed: Int,
   families: FewFamilies,
   is_rich: Bool,
   ask_odds: Odds,
   offer_odds: Odds,
 ) {
-  expect_plain_evening(seed, families, if is_rich { 250 } else { 0 }, ask_odds, offer_odds)
+  expect_reference_evening(seed, families, if is_rich { 250 } else { 0 }, ask_odds, offer_odds)
 }
 
 test "an evening may have more entrants than a table of ranks" {
   (ask_odds, offer_odds) = each((1, 1), (1, 5), (5, 1))
-  expect_plain_evening(1, each(63, 64, 65, 255), 0, ask_odds, offer_odds)
+  expect_reference_evening(1, each(63, 64, 65, 255), 0, ask_odds, offer_odds)
 }

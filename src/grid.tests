@@ -41,8 +41,8 @@ type Few = Int where 1 <= it <= 4
 type Plenty = Tokens where it >= 1
 type Crowds = List<(Few, Plenty)> where 1 <= it.size <= 4
 
-// The default grants, dues and caps, worked out from the words of README.md and NOTES.md.
-fn plain_defaults(crowds: Crowds) -> (List<Int>, List<Int>, List<Int?>) {
+// The default grants, dues and caps, worked out from the words of README.md.
+fn reference_defaults(crowds: Crowds) -> (List<Int>, List<Int>, List<Int?>) {
   families = crowds.sum(crowd => crowd.0)
   var highest = 0, median = 0
   for (_, plenty) in crowds {
@@ -73,7 +73,7 @@ test "every combination of the given and the default lists is tried, whichever a
     Kind { ..kind_with(crowds[index].1), name: "Kind {index}", families: crowds[index].0 }
   })
 
-  var (grants, dues, caps) = plain_defaults(crowds)
+  var (grants, dues, caps) = reference_defaults(crowds)
   (gives_grants, gives_dues, gives_caps) = (each(false, true), each(false, true), each(false, true))
   if gives_grants { grants = [0, 7, 300] }
   if gives_dues { dues = [3, 500] }

@@ -1,21 +1,21 @@
 import ./circle { Percent, Tokens }
-import ./plain
+import ./reference
 import ./samples { larks, owls }
 
-fn expect_plain_outcomes(kinds: [Kind], policies: [Policy], experiment: Experiment) {
+fn expect_reference_outcomes(kinds: [Kind], policies: [Policy], experiment: Experiment) {
   Experiment { years, trials, seed } = experiment
   expect run(Circle { kinds }, policies, experiment)
-    == policies.map(policy => plain.simulate_plainly(kinds, policy, years, trials, seed))
+    == policies.map(policy => reference.simulate(kinds, policy, years, trials, seed))
 }
 
-test "the totals match the plain version's, over a full vector and part of another" {
+test "the totals match the reference's, over a full vector and part of another" {
   policies = [Policy { grant: 4, dues: 0, cap: none }, Policy { grant: 5, dues: 3, cap: 7 }]
-  expect_plain_outcomes([owls, larks], policies, Experiment { years: 2, trials: 35, seed: 1 })
+  expect_reference_outcomes([owls, larks], policies, Experiment { years: 2, trials: 35, seed: 1 })
 }
 
-test "the totals match the plain version's, with more policies than a batch holds" {
+test "the totals match the reference's, with more policies than a batch holds" {
   policies = List.filled_by(35, n => Policy { grant: u16(n % 9), dues: u16(n / 9), cap: none })
-  expect_plain_outcomes([owls], policies, Experiment { years: 1, trials: 1, seed: 2 })
+  expect_reference_outcomes([owls], policies, Experiment { years: 1, trials: 1, seed: 2 })
 }
 
 type FewFamilies = Int where 1 <= it <= 3
@@ -43,20 +43,20 @@ fn Habits.kind(self, name: Str) -> Kind {
   }
 }
 
-test "the totals match the plain version's, for any habits and policy" (
+test "the totals match the reference's, for any habits and policy" (
   first: Habits,
   second: Habits,
   policy: Policy,
   seed: Int,
 ) {
   kinds = [first.kind("First"), second.kind("Second")]
-  expect_plain_outcomes(kinds, [policy], Experiment { years: 1, trials: 2, seed })
+  expect_reference_outcomes(kinds, [policy], Experiment { years: 1, trials: 2, seed })
 }
 
 type Handful = Tokens where it <= 15
 type SmallOneOff = i32 where -15 <= it <= 15
 
-test "a running circle's totals match the plain version's" (
+test "a running circle's totals match the reference's" (
   today: [Handful; 5],
   one_off: SmallOneOff,
   cap: Handful?,
@@ -68,10 +68,10 @@ test "a running circle's totals match the plain version's" (
     Kind { ..larks, balances: copy balances[3..] },
   ]
   policy = Policy { one_off, grant: min(4, cap else 4), dues: 3, cap }
-  expect_plain_outcomes(kinds, [policy], Experiment { years: 1, trials: 2, seed })
+  expect_reference_outcomes(kinds, [policy], Experiment { years: 1, trials: 2, seed })
 }
 
-test "a running circle's totals match the plain version's, at the ends of each range" {
+test "a running circle's totals match the reference's, at the ends of each range" {
   kinds = [
     Kind { ..owls, balances: [0, 65_535, 65_000], reserve: 65_000, plenty: 65_535 },
     Kind { ..larks, balances: [1, 65_534] },
@@ -83,7 +83,7 @@ test "a running circle's totals match the plain version's, at the ends of each r
     cap: each(none, u16(0), 65_534),
   }
 
-  expect_plain_outcomes(kinds, [policy], Experiment { years: 1, trials: 1, seed: 1 })
+  expect_reference_outcomes(kinds, [policy], Experiment { years: 1, trials: 1, seed: 1 })
 }
 
 test "with every balance equal to the grant, every kind fares as in a new circle" (

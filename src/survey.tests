@@ -1,19 +1,19 @@
 import sim
 import tasks
 import ./circle { Kind }
-import ./plain
+import ./reference
 import ./samples { larks, owls }
 
 // These have plenty before the owls do.
 const modest = Kind { ..larks, plenty: 6 }
 
-test "caps on either side of the highest plenty have the plain version's outcomes" {
+test "caps on either side of the highest plenty have the reference's outcomes" {
   caps: List<Tokens?> = [10, 9, 8, 6, none]
   policies = caps.map(cap => Policy { grant: 6, dues: 0, cap })
   experiment = Experiment { years: 1, trials: 3, seed: 1 }
   survey = run(Circle { kinds: [owls, modest] }, policies, experiment)
   for index, policy in policies {
-    expected = plain.simulate_plainly([owls, modest], policy, 1, 3, 1)
+    expected = reference.simulate([owls, modest], policy, 1, 3, 1)
     expect survey.summaries[index] == expected.summary()
     expect survey.outcome(index) == expected
   }
@@ -29,7 +29,7 @@ test "a cap that stops no sitter still limits a top-up" {
   policies = caps.map(cap => Policy { one_off, grant: 6, dues: 0, cap })
   survey = run(Circle { kinds }, policies, Experiment { years: 1, trials: 3, seed: 1 })
   for index, policy in policies {
-    expected = plain.simulate_plainly(kinds, policy, 1, 3, 1)
+    expected = reference.simulate(kinds, policy, 1, 3, 1)
     expect survey.summaries[index] == expected.summary()
     expect survey.outcome(index) == expected
   }

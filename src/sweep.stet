@@ -194,7 +194,7 @@ spec fn Pass.has_narrow_totals(self, sums: Totals<u32>, from: Int, to: Int) -> B
 
 spec fn Pass.first_trial(self, batch: Int) -> Int { min(batch * dice.lanes, @experiment.trials) }
 
-// The parts are added up in a plain loop, since a proof can't follow `parallel.fold`.
+// The parts are added up one after another, since a proof can't follow `parallel.fold`.
 fn Pass.run(self) -> Totals<Int> {
   claim @has_totals(result, 0, @experiment.trials)
 

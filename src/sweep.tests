@@ -1,41 +1,46 @@
 import random
 import ./circle { Tokens, Weekday }
-import ./plain
+import ./reference
 import ./samples { owls }
 
 const maple_street: [u8] = embed "../examples/maple-street.json"
 
-// Checks every `step`th policy against the plain version.
-fn expect_plain_summaries(kinds: [Kind], policies: [Policy], experiment: Experiment, step: Size) {
+// Checks every `step`th policy against the reference.
+fn expect_reference_summaries(
+  kinds: [Kind],
+  policies: [Policy],
+  experiment: Experiment,
+  step: Size,
+) {
   Experiment { years, trials, seed } = experiment
   summaries = run(Circle { kinds }, policies, experiment)
   expect summaries.map(summary => summary.policy) == policies
   for index in 0..policies.size by step {
     expect summaries[index]
-      == plain.simulate_plainly(kinds, policies[index], years, trials, seed).summary()
+      == reference.simulate(kinds, policies[index], years, trials, seed).summary()
   }
 }
 
-test "the example matches the plain version, with more policies than a panel holds" {
+test "the example matches the reference, with more policies than a panel holds" {
   policies = List.filled_by(330, n => {
     Policy { grant: u16(n % 15 + 1), dues: u16(n / 15 % 7), cap: u16(15 + n / 105 * 5) }
   })
 
   experiment = Experiment { years: 2, trials: 1, seed: 1 }
-  expect_plain_summaries(circle.parse(maple_street).kinds, policies, experiment, 29)
+  expect_reference_summaries(circle.parse(maple_street).kinds, policies, experiment, 29)
 }
 
-test "the totals match the plain version's, over a full vector of trials and part of another" {
+test "the totals match the reference's, over a full vector of trials and part of another" {
   policies = [Policy { grant: 4, dues: 0, cap: none }, Policy { grant: 5, dues: 3, cap: 7 }]
-  expect_plain_summaries([owls], policies, Experiment { years: 1, trials: 35, seed: 1 }, 1)
+  expect_reference_summaries([owls], policies, Experiment { years: 1, trials: 35, seed: 1 }, 1)
 }
 
-test "the totals match the plain version's, with more policies than a pass holds" {
+test "the totals match the reference's, with more policies than a pass holds" {
   policies = List.filled_by(2600, n => Policy { grant: u16(n % 10), dues: u16(n / 10), cap: none })
-  expect_plain_summaries([owls], policies, Experiment { years: 1, trials: 1, seed: 2 }, 23)
+  expect_reference_summaries([owls], policies, Experiment { years: 1, trials: 1, seed: 2 }, 23)
 }
 
-test "the totals match the plain version's, when families and tokens fill a byte" {
+test "the totals match the reference's, when families and tokens fill a byte" {
   kind = Kind {
     ..owls,
     families: 255,
@@ -51,7 +56,7 @@ test "the totals match the plain version's, when families and tokens fill a byte
     Policy { grant: 254, dues: 0, cap: 255 },
     Policy { grant: 128, dues: 0, cap: 129 },
   ]
-  expect_plain_summaries([kind], policies, Experiment { years: 1, trials: 1, seed: 3 }, 1)
+  expect_reference_summaries([kind], policies, Experiment { years: 1, trials: 1, seed: 3 }, 1)
 }
 
 // Favors both ends of the range.
@@ -59,7 +64,7 @@ fn any_up_to(edit rng: random.Rng, most: Int) -> u16 {
   u16(rng.between(-most / 4 - 1, most + most / 4 + 1).clamp(0, most))
 }
 
-test "the totals match the plain version's, for generated circles and policies" (
+test "the totals match the reference's, for generated circles and policies" (
   seed: Int,
   is_rich: Bool,
 ) {
@@ -87,7 +92,7 @@ test "the totals match the plain version's, for generated circles and policies" 
     Policy { grant, dues: any_up_to(edit rng, most_tokens), cap }
   })
 
-  expect_plain_summaries(kinds, policies, Experiment { years: 1, trials: 2, seed }, 1)
+  expect_reference_summaries(kinds, policies, Experiment { years: 1, trials: 2, seed }, 1)
 }
 
 // A run only compares the featured policy, and the tests above only sample a full panel.
@@ -141,7 +146,7 @@ test "a running circle is swept just if each balance fits a byte, before and aft
     Policy { ..uncapped, one_off: 256, cap: 8 },
   ]
   expect fits(circle, policies)
-  expect_plain_summaries(circle.kinds, policies, Experiment { years: 1, trials: 2, seed: 1 }, 1)
+  expect_reference_summaries(circle.kinds, policies, Experiment { years: 1, trials: 2, seed: 1 }, 1)
 
   expect not fits(circle, [Policy { ..uncapped, one_off: 6 }])
   expect not fits(circle, [Policy { ..uncapped, one_off: 6, cap: 256 }])

@@ -1,5 +1,6 @@
-// A slow and obvious version of the simulation, which plays one trial of one policy at a time and
-// pairs each parent with a sitter. It rolls in the same order, so the totals have to match exactly.
+// The reference that the tests compare both simulations with. It's slow and obvious: it plays one
+// trial of one policy at a time, and pairs each parent with a sitter. It rolls in the same order,
+// so the totals have to match exactly.
 import random
 import ./circle { Kind, Weekday }
 import ./outcome { KindOutcome, Outcome, Rate, YearOutcome }
@@ -125,13 +126,7 @@ fn share(rate: Rate) -> F64 {
   if rate.wishes == 0 { 1.0 } else { F64(rate.outings) / F64(rate.wishes) }
 }
 
-pub fn simulate_plainly(
-  kinds: [Kind],
-  policy: Policy,
-  years: Int,
-  trials: Int,
-  seed: Int,
-) -> Outcome {
+pub fn simulate(kinds: [Kind], policy: Policy, years: Int, trials: Int, seed: Int) -> Outcome {
   var outcome = Outcome {
     policy,
     kinds: List.filled(kinds.size, KindOutcome {}),
