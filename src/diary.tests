@@ -1,5 +1,5 @@
 import ./circle { Percent }
-import ./dice { Lane }
+import ./dice { TrialLane }
 import ./luck { Mood }
 import ./samples { larks, owls }
 
@@ -17,7 +17,7 @@ type Weeks = Int where 1 <= it <= 4
 
 test "a diary has the luck that its trial would draw one week after another" (
   seed: Int,
-  lane: Lane,
+  lane: TrialLane,
   weeks: Weeks,
   wish_percent: Percent,
 ) {

@@ -3,7 +3,8 @@ import random
 
 pub const lanes = 32
 
-pub type Lane = Int where 0 <= it < lanes
+// Where one trial's numbers are.
+pub type TrialLane = Int where 0 <= it < lanes
 
 // A number for each trial. It's one AVX-512 register, or two of AVX2's.
 pub type Row = [u16; lanes]

@@ -4,7 +4,7 @@
 // the offers. Who is paired with whom changes no balance. It only matters who is left over, and a
 // lottery decides that with no branch and no shuffle, so that all lanes keep in step.
 import ./circle { Tokens, max_families }
-import ./dice { Lane, Row, below, lanes }
+import ./dice { TrialLane, Row, below, lanes }
 import ./luck { Mood }
 
 // A count for each trial. It has room for a year of the largest circle's evenings.
@@ -26,45 +26,45 @@ pub spec fn Tally.is_at_most(self, limit: Int) -> Bool {
 pub data Group { balances: List<Row>, tally: Tally = Tally {} }
 
 // What the claims mean by a family that asks or offers, from the balance that it began with.
-spec fn asks(had: Row, mood: Mood, k: Lane) -> Bool { had[k] > mood.keeps[k] }
+spec fn asks(had: Row, mood: Mood, k: TrialLane) -> Bool { had[k] > mood.keeps[k] }
 
-spec fn offers(had: Row, mood: Mood, cap: Int, k: Lane) -> Bool {
+spec fn offers(had: Row, mood: Mood, cap: Int, k: TrialLane) -> Bool {
   had[k] <= mood.keeps[k] and had[k] < mood.sits_below[k] and had[k] < cap
 }
 
 // A cap stops nobody who wouldn't sit at it anyway.
-pub proof fn a_high_cap_is_no_cap(had: Row, mood: Mood, cap: Tokens, k: Lane) {
+pub proof fn a_high_cap_is_no_cap(had: Row, mood: Mood, cap: Tokens, k: TrialLane) {
   require mood.sits_below[k] <= cap
   claim choose(had[k], mood, k, cap) == choose(had[k], mood, k, Tokens.max_value())
 }
 
 // A family that asks may pay one token, and one that offers may earn one. Nobody does both.
-spec fn is_fair_turn(had: Row, has: Row, mood: Mood, cap: Int, k: Lane) -> Bool {
+spec fn is_fair_turn(had: Row, has: Row, mood: Mood, cap: Int, k: TrialLane) -> Bool {
   has[k] == had[k]
     or (has[k] == had[k] - 1 and asks(had, mood, k))
     or (has[k] == had[k] + 1 and offers(had, mood, cap, k))
 }
 
 // These count among a group's first `n` families.
-spec fn count_asking(had: [Row], moods: [Mood], k: Lane, n: Int) -> Int {
+spec fn count_asking(had: [Row], moods: [Mood], k: TrialLane, n: Int) -> Int {
   require 0 <= n <= moods.size <= had.size
 
   range_list(0, n).count(family => asks(had[family], moods[family], k))
 }
 
-spec fn count_offering(had: [Row], moods: [Mood], cap: Int, k: Lane, n: Int) -> Int {
+spec fn count_offering(had: [Row], moods: [Mood], cap: Int, k: TrialLane, n: Int) -> Int {
   require 0 <= n <= moods.size <= had.size
 
   range_list(0, n).count(family => offers(had[family], moods[family], cap, k))
 }
 
-spec fn count_paying(had: [Row], has: [Row], k: Lane, n: Int) -> Int {
+spec fn count_paying(had: [Row], has: [Row], k: TrialLane, n: Int) -> Int {
   require 0 <= n <= had.size, n <= has.size
 
   range_list(0, n).count(family => has[family][k] < had[family][k])
 }
 
-spec fn count_earning(had: [Row], has: [Row], k: Lane, n: Int) -> Int {
+spec fn count_earning(had: [Row], has: [Row], k: TrialLane, n: Int) -> Int {
   require 0 <= n <= had.size, n <= has.size
 
   range_list(0, n).count(family => has[family][k] > had[family][k])
@@ -72,7 +72,13 @@ spec fn count_earning(had: [Row], has: [Row], k: Lane, n: Int) -> Int {
 
 // Each evening out in the tally is a family that ends a token down, and each sit is one that ends a
 // token up. A family that did both would be in the tally with its balance unchanged.
-spec fn is_fair_evening(before: Group, after: Group, moods: [Mood], cap: Int, k: Lane) -> Bool {
+spec fn is_fair_evening(
+  before: Group,
+  after: Group,
+  moods: [Mood],
+  cap: Int,
+  k: TrialLane,
+) -> Bool {
   had = before.balances
   has = after.balances
   free = moods.size
@@ -86,15 +92,17 @@ spec fn is_fair_evening(before: Group, after: Group, moods: [Mood], cap: Int, k:
     and after.tally.sits[k] == before.tally.sits[k] + count_earning(had, has, k, free)
 }
 
-pub spec fn held(balances: [Row], k: Lane) -> Int { balances.sum(balance => Int(balance[k])) }
+pub spec fn held(balances: [Row], k: TrialLane) -> Int { balances.sum(balance => Int(balance[k])) }
 
-pub spec fn supply(groups: [Group], k: Lane) -> Int { groups.sum(group => held(group.balances, k)) }
+pub spec fn supply(groups: [Group], k: TrialLane) -> Int {
+  groups.sum(group => held(group.balances, k))
+}
 
-pub spec fn all_outings(groups: [Group], k: Lane) -> Int {
+pub spec fn all_outings(groups: [Group], k: TrialLane) -> Int {
   groups.sum(group => Int(group.tally.outings[k]))
 }
 
-pub spec fn all_sits(groups: [Group], k: Lane) -> Int {
+pub spec fn all_sits(groups: [Group], k: TrialLane) -> Int {
   groups.sum(group => Int(group.tally.sits[k]))
 }
 
@@ -104,14 +112,14 @@ pub spec fn are_moods_of(groups: [Group], moods: [List<Mood>]) -> Bool {
 }
 
 // These count among the first `n` groups.
-spec fn all_asking(groups: [Group], moods: [List<Mood>], k: Lane, n: Int) -> Int {
+spec fn all_asking(groups: [Group], moods: [List<Mood>], k: TrialLane, n: Int) -> Int {
   require are_moods_of(groups, moods), 0 <= n <= groups.size
 
   range_list(0, n)
     .sum(kind => count_asking(groups[kind].balances, moods[kind], k, moods[kind].size))
 }
 
-spec fn all_offering(groups: [Group], moods: [List<Mood>], cap: Int, k: Lane, n: Int) -> Int {
+spec fn all_offering(groups: [Group], moods: [List<Mood>], cap: Int, k: TrialLane, n: Int) -> Int {
   require are_moods_of(groups, moods), 0 <= n <= groups.size
 
   range_list(0, n)
@@ -124,7 +132,7 @@ pub spec fn keeps_the_rules(
   after: [Group],
   moods: [List<Mood>],
   cap: Int,
-  k: Lane,
+  k: TrialLane,
 ) -> Bool {
   if not are_moods_of(before, moods) or after.size != before.size { return false }
 

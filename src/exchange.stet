@@ -5,7 +5,7 @@
 // The claims show that no count here wraps. The wrapping operators only keep guards out of the
 // vector loops.
 import ./diary { Entrant }
-import ./lanewise { Lane, asker_bids, held, is_at_most, lane_at, sitter_bids, tokens }
+import ./lanewise { PolicyLane, asker_bids, held, is_at_most, lane_at, sitter_bids, tokens }
 import ./lottery
 import ./model { Evening, Lists, is_asking, is_offering, ticket_of }
 
@@ -52,13 +52,13 @@ pub inline fn play(
   spec lists = Lists { askers, sitters }
 
   // Trading never changes the supply, and every evening out has a sitter.
-  claim every lane: Lane { held(balances, lane) == held(old balances, lane) }
+  claim every lane: PolicyLane { held(balances, lane) == held(old balances, lane) }
   claim tally.unpaid == old tally.unpaid
 
   // Each lane has the model's evening, from the balances that it began with. A family pays a token
   // if it goes out there, and earns one if it sits, and the tally counts just that.
   claim tally.outings.size == old tally.outings.size
-  claim every lane: Lane {
+  claim every lane: PolicyLane {
     had = lane.in_each(old balances)
     evening = Evening.new(had, lists, caps[lane.k])
     (every family, has in balances {
@@ -75,7 +75,7 @@ pub inline fn play(
   offers = count_offers(balances, sitters, caps)
   var matches: Block = [[0; lanes]; rows]
   for row in 0..rows {
-    invariant every lane: Lane {
+    invariant every lane: PolicyLane {
       lane.row >= row or lane.of(matches) == min(lane.of(requests), lane.of(offers))
     }
 
@@ -94,7 +94,7 @@ pub inline fn play(
   )
 
   // Neither lottery has more places than entrants, so every place is won.
-  prove every lane: Lane { lane.of(sits_left) == lane.of(outings_left) == 0 }
+  prove every lane: PolicyLane { lane.of(sits_left) == lane.of(outings_left) == 0 }
   for row in 0..rows {
     prove every k in 0..lanes {
       lane_at(row, k).of(sits_left) == lane_at(row, k).of(outings_left)
@@ -194,7 +194,7 @@ spec fn stored_rank(bids: [lottery.Bid], at: Int) -> Int {
 
 spec fn are_ranked(had: [Block], askers: [Entrant], ranks: [Block], from: Int) -> Bool {
   0 <= from and ranks.size == askers.size and every at in from..askers.size {
-    every lane: Lane {
+    every lane: PolicyLane {
       lane.of(ranks[at]) == stored_rank(asker_bids(had, askers, lane), at)
     }
   }
@@ -205,7 +205,7 @@ spec fn are_ranked(had: [Block], askers: [Entrant], ranks: [Block], from: Int) -
 inline fn rank_askers(balances: [Block], askers: [Entrant], edit asker_ranks: [Block]) -> Block {
   require asker_ranks.size == askers.size
   proved require askers.size <= u8.max_value()
-  claim every lane: Lane {
+  claim every lane: PolicyLane {
     lane.of(result) == lottery.entrants(asker_bids(balances, askers, lane), 0)
   }
 
@@ -214,7 +214,7 @@ inline fn rank_askers(balances: [Block], askers: [Entrant], edit asker_ranks: [B
   var requests: Block = [[0; lanes]; rows]
   crowded = max(askers.size - max_in_table, 0)
   for index in reverse crowded..askers.size {
-    invariant every lane: Lane {
+    invariant every lane: PolicyLane {
       lane.of(requests) == lottery.entrants(asker_bids(balances, askers, lane), index)
     }
 
@@ -224,7 +224,7 @@ inline fn rank_askers(balances: [Block], askers: [Entrant], edit asker_ranks: [B
   }
 
   for index in reverse 0..crowded {
-    invariant every lane: Lane {
+    invariant every lane: PolicyLane {
       lane.of(requests) == lottery.entrants(asker_bids(balances, askers, lane), index)
     }
 
@@ -242,7 +242,7 @@ spec fn is_ranked(
   before: Block,
   after: Block,
   ranks: Block,
-  lane: Lane,
+  lane: PolicyLane,
 ) -> Bool {
   asks = is_asking(asker, had)
   lane.of(after) == lane.of(before) + Int(asks)
@@ -256,11 +256,11 @@ inline fn rank_asker(
   edit requests: Block,
   edit its_ranks: Block,
 ) {
-  proved require every lane: Lane {
+  proved require every lane: PolicyLane {
     lane.of(requests) < if is_crowded { u8.max_value() } else { max_in_table }
   }
 
-  claim every lane: Lane {
+  claim every lane: PolicyLane {
     is_ranked(asker, tokens(balances, asker.family, lane), old requests, requests, its_ranks, lane)
   }
 
@@ -268,7 +268,7 @@ inline fn rank_asker(
   prove ranks.ticket == ticket_of(asker)
   for row in 0..rows {
     invariant every later in row..rows { requests[later] == (old requests)[later] }
-    invariant every lane: Lane {
+    invariant every lane: PolicyLane {
       lane.row >= row
         or is_ranked(
           asker,
@@ -308,13 +308,13 @@ inline fn rank_asker(
 
 inline fn count_offers(balances: [Block], sitters: [Entrant], caps: Row) -> Block {
   proved require sitters.size <= u8.max_value()
-  claim every lane: Lane {
+  claim every lane: PolicyLane {
     lane.of(result) == lottery.entrants(sitter_bids(balances, sitters, caps, lane), 0)
   }
 
   var offers: Block = [[0; lanes]; rows]
   for index, sitter in sitters {
-    invariant every lane: Lane {
+    invariant every lane: PolicyLane {
       bids = sitter_bids(balances, sitters, caps, lane)
       lane.of(offers) == lottery.entrants(bids, 0) - lottery.entrants(bids, index)
     }
@@ -326,14 +326,14 @@ inline fn count_offers(balances: [Block], sitters: [Entrant], caps: Row) -> Bloc
 }
 
 inline fn count_offer(balances: Block, sitter: Entrant, caps: Row, edit offers: Block) {
-  proved require every lane: Lane { lane.of(offers) < u8.max_value() }
-  claim every lane: Lane {
+  proved require every lane: PolicyLane { lane.of(offers) < u8.max_value() }
+  claim every lane: PolicyLane {
     lane.of(offers)
       == lane.of(old offers) + Int(is_offering(sitter, lane.of(balances), caps[lane.k]))
   }
 
   for row in 0..rows {
-    invariant every lane: Lane {
+    invariant every lane: PolicyLane {
       lane.of(offers)
         == lane.of(old offers)
           + Int(lane.row < row and is_offering(sitter, lane.of(balances), caps[lane.k]))
@@ -356,7 +356,7 @@ inline fn pay_sitters(
   matches: Block,
 ) -> Block {
   proved require diary.is_rising(sitters)
-  proved require every lane: Lane {
+  proved require every lane: PolicyLane {
     lane.of(offers) == lottery.entrants(sitter_bids(balances, sitters, caps, lane), 0)
   }
 
@@ -365,7 +365,7 @@ inline fn pay_sitters(
   var entrants = copy offers, places = matches
   crowded = max(sitters.size - max_in_table, 0)
   for index, sitter in sitters[..crowded] {
-    invariant every lane: Lane {
+    invariant every lane: PolicyLane {
       lane.of(entrants) == lottery.entrants(sitter_bids(old balances, sitters, caps, lane), index)
     }
 
@@ -375,7 +375,7 @@ inline fn pay_sitters(
   }
 
   for index, sitter in sitters[crowded..] {
-    invariant every lane: Lane {
+    invariant every lane: PolicyLane {
       lane.of(entrants)
         == lottery.entrants(sitter_bids(old balances, sitters, caps, lane), crowded + index)
     }
@@ -398,7 +398,7 @@ spec fn are_paid(
   places: Block,
   turns: Int,
 ) -> Bool {
-  0 <= turns <= sitters.size and has.size == had.size and every lane: Lane {
+  0 <= turns <= sitters.size and has.size == had.size and every lane: PolicyLane {
     bids = sitter_bids(had, sitters, caps, lane)
     lane.of(places) == lottery.places_left(bids, lane.of(matches), turns)
       and held(has, lane) + lane.of(places) == held(had, lane) + lane.of(matches)
@@ -417,12 +417,12 @@ inline fn pay_sitter(
   edit entrants: Block,
   edit places: Block,
 ) {
-  proved require every lane: Lane {
+  proved require every lane: PolicyLane {
     lane.of(entrants) >= Int(is_offering(sitter, lane.of(balances), caps[lane.k]))
       and (is_crowded or lane.of(entrants) <= max_in_table)
   }
 
-  claim every lane: Lane {
+  claim every lane: PolicyLane {
     offers = is_offering(sitter, lane.of(old balances), caps[lane.k])
     wins = offers and ticket_of(sitter) * lane.of(old entrants) / 65_536 < lane.of(old places)
     lane.of(entrants) == lane.of(old entrants) - Int(offers)
@@ -433,7 +433,7 @@ inline fn pay_sitter(
   ranks = Ranks(sitter.ticket(), is_crowded)
   prove ranks.ticket == ticket_of(sitter)
   for row in 0..rows {
-    invariant every lane: Lane {
+    invariant every lane: PolicyLane {
       offers = lane.row < row and is_offering(sitter, lane.of(old balances), caps[lane.k])
       wins = offers and ticket_of(sitter) * lane.of(old entrants) / 65_536 < lane.of(old places)
       lane.of(entrants) == lane.of(old entrants) - Int(offers)
@@ -480,13 +480,13 @@ inline fn charge_askers(
   require asker_ranks.size == askers.size
   proved require diary.is_rising(askers), are_ranked(had, askers, asker_ranks, 0)
   proved require every family in 0..balances.size {
-    every lane: Lane { lane.of(balances[family]) >= tokens(had, family, lane) }
+    every lane: PolicyLane { lane.of(balances[family]) >= tokens(had, family, lane) }
   }
 
   proved require every block in outings { is_at_most(block, u8.max_value() - askers.size) }
   claim are_charged(had, old balances, balances, askers, matches, result, askers.size)
   claim every kind, block in outings {
-    every lane: Lane {
+    every lane: PolicyLane {
       lane.of(block)
         == lane.of((old outings)[kind]) + lottery.winners(
           asker_bids(had, askers, lane),
@@ -502,9 +502,9 @@ inline fn charge_askers(
   var places = matches, kind = kinds[first.family], places_before = matches
   for index, asker in askers {
     invariant are_charged(had, old balances, balances, askers, matches, places, index)
-    invariant every lane: Lane { lane.of(places) <= lane.of(places_before) }
+    invariant every lane: PolicyLane { lane.of(places) <= lane.of(places_before) }
     invariant every other, block in outings {
-      every lane: Lane {
+      every lane: PolicyLane {
         lane.of(block) + (if other == kind { lane.of(places_before) - lane.of(places) } else { 0 })
           == lane.of((old outings)[other])
             + lottery.winners(asker_bids(had, askers, lane), lane.of(matches), kinds, other, index)
@@ -517,7 +517,7 @@ inline fn charge_askers(
       places_before = places
     }
 
-    prove every lane: Lane {
+    prove every lane: PolicyLane {
       (lane.of(asker_ranks[index]) < lane.of(places))
         == lottery.wins(asker_bids(had, askers, lane), lane.of(matches), index)
     }
@@ -539,7 +539,7 @@ spec fn are_charged(
   places: Block,
   turns: Int,
 ) -> Bool {
-  0 <= turns <= askers.size and has.size == before.size and every lane: Lane {
+  0 <= turns <= askers.size and has.size == before.size and every lane: PolicyLane {
     bids = asker_bids(had, askers, lane)
     lane.of(places) == lottery.places_left(bids, lane.of(matches), turns)
       and held(has, lane) - lane.of(places) == held(before, lane) - lane.of(matches)
@@ -551,18 +551,18 @@ spec fn are_charged(
 }
 
 inline fn charge_asker(edit balances: Block, its_ranks: Block, edit places: Block) {
-  proved require every lane: Lane {
+  proved require every lane: PolicyLane {
     lane.of(its_ranks) >= lane.of(places) or lane.of(balances) > 0
   }
 
-  claim every lane: Lane {
+  claim every lane: PolicyLane {
     wins = lane.of(its_ranks) < lane.of(old places)
     lane.of(places) == lane.of(old places) - Int(wins)
       and lane.of(balances) == lane.of(old balances) - Int(wins)
   }
 
   for row in 0..rows {
-    invariant every lane: Lane {
+    invariant every lane: PolicyLane {
       wins = lane.row < row and lane.of(its_ranks) < lane.of(old places)
       lane.of(places) == lane.of(old places) - Int(wins)
         and lane.of(balances) == lane.of(old balances) - Int(wins)
@@ -586,16 +586,16 @@ inline fn less_one_if(condition: Bool, count: u8) -> u8 {
 }
 
 inline fn add_drop(edit counts: Block, before: Block, after: Block) {
-  proved require every lane: Lane {
+  proved require every lane: PolicyLane {
     0 <= lane.of(before) - lane.of(after) <= u8.max_value() - lane.of(counts)
   }
 
-  claim every lane: Lane {
+  claim every lane: PolicyLane {
     lane.of(counts) == lane.of(old counts) + lane.of(before) - lane.of(after)
   }
 
   for row in 0..rows {
-    invariant every lane: Lane {
+    invariant every lane: PolicyLane {
       lane.of(counts)
         == lane.of(old counts) + if lane.row < row { lane.of(before) - lane.of(after) } else { 0 }
     }

@@ -8,32 +8,34 @@ type RowNumber = Int where 0 <= it < rows
 type Column = Int where 0 <= it < lanes
 
 // Where one policy's numbers are.
-pub spec data Lane { row: RowNumber, k: Column }
+pub spec data PolicyLane { row: RowNumber, k: Column }
 
-pub spec fn lane_at(row: RowNumber, k: Column) -> Lane { Lane { row, k } }
+pub spec fn lane_at(row: RowNumber, k: Column) -> PolicyLane { PolicyLane { row, k } }
 
-pub spec fn Lane.of(self, block: Block) -> Int { block[@row][@k] }
+pub spec fn PolicyLane.of(self, block: Block) -> Int { block[@row][@k] }
 
 // Counts through the rows, one after another.
-pub spec fn Lane.position(self) -> Int { @row * lanes + @k }
+pub spec fn PolicyLane.position(self) -> Int { @row * lanes + @k }
 
 pub spec fn is_at_most(block: Block, limit: Int) -> Bool {
-  every lane: Lane { lane.of(block) <= limit }
+  every lane: PolicyLane { lane.of(block) <= limit }
 }
 
-pub spec fn tokens(balances: [Block], family: Int, lane: Lane) -> Int {
+pub spec fn tokens(balances: [Block], family: Int, lane: PolicyLane) -> Int {
   if 0 <= family < balances.size { lane.of(balances[family]) } else { 0 }
 }
 
-pub spec fn held(balances: [Block], lane: Lane) -> Int { balances.sum(block => lane.of(block)) }
+pub spec fn held(balances: [Block], lane: PolicyLane) -> Int {
+  balances.sum(block => lane.of(block))
+}
 
 // Returns this lane's number from each block.
-pub spec fn Lane.in_each(self, blocks: [Block]) -> [Int] { blocks.map(block => @of(block)) }
+pub spec fn PolicyLane.in_each(self, blocks: [Block]) -> [Int] { blocks.map(block => @of(block)) }
 
-pub spec fn asker_bids(had: [Block], askers: [Entrant], lane: Lane) -> [Bid] {
+pub spec fn asker_bids(had: [Block], askers: [Entrant], lane: PolicyLane) -> [Bid] {
   model.asker_bids(lane.in_each(had), askers)
 }
 
-pub spec fn sitter_bids(had: [Block], sitters: [Entrant], caps: Row, lane: Lane) -> [Bid] {
+pub spec fn sitter_bids(had: [Block], sitters: [Entrant], caps: Row, lane: PolicyLane) -> [Bid] {
   model.sitter_bids(lane.in_each(had), sitters, caps[lane.k])
 }

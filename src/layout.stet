@@ -2,7 +2,7 @@
 import ./circle { Kind, Tokens, weeks_per_year }
 import ./exchange { Block, Row, lanes, rows }
 import ./policy { Policy }
-import ./lanewise { Lane, lane_at }
+import ./lanewise { PolicyLane, lane_at }
 
 pub const panel_size = rows * lanes
 
@@ -33,12 +33,12 @@ pub data Rules {
   dues_by_week: List<List<Installment>>,
 }
 
-pub spec fn due_in(installments: [Installment], lane: Lane) -> Int {
+pub spec fn due_in(installments: [Installment], lane: PolicyLane) -> Int {
   installments.sum(owed => if owed.row == lane.row { owed.due[lane.k] } else { 0 })
 }
 
 // The lane has this policy's one-off, grant, cap and dues, as far as a byte can hold them.
-pub spec fn Rules.has_policy(self, policy: Policy, lane: Lane) -> Bool {
+pub spec fn Rules.has_policy(self, policy: Policy, lane: PolicyLane) -> Bool {
   lane.of(@top_ups) == min(max(policy.one_off, 0), 255)
     and lane.of(@levies) == min(max(0 - policy.one_off, 0), 255)
     and lane.of(@grants) == policy.grant
@@ -50,13 +50,13 @@ pub spec fn Rules.has_policy(self, policy: Policy, lane: Lane) -> Bool {
 }
 
 // The lane has this policy, and a byte can hold each balance that the policy begins with.
-pub spec fn Rules.plays(self, kinds: [Kind], policy: Policy, lane: Lane) -> Bool {
+pub spec fn Rules.plays(self, kinds: [Kind], policy: Policy, lane: PolicyLane) -> Bool {
   @has_policy(policy, lane) and opens_in_bytes(kinds, policy)
 }
 
 // Returns what a family that has this many tokens today begins with, under each policy.
 pub inline fn Rules.after_one_off(self, today: u8) -> Block {
-  claim every lane: Lane {
+  claim every lane: PolicyLane {
     every policy: Policy {
       if @has_policy(policy, lane) { lane.of(result) == min(policy.opening(today), 255) }
     }
@@ -64,7 +64,7 @@ pub inline fn Rules.after_one_off(self, today: u8) -> Block {
 
   var balances: Block = [[0; lanes]; rows]
   for row in 0..rows {
-    invariant every lane: Lane {
+    invariant every lane: PolicyLane {
       lane.row >= row
         or lane.of(balances) == opening_byte(
           today,
@@ -93,7 +93,7 @@ inline fn opening_byte(today: u8, top_up: u8, levy: u8, cap: u8) -> u8 {
 // `positions` has each policy's lane, counting through the rows of each panel in turn.
 pub data Layout { panels: List<Rules>, positions: List<Size> }
 
-pub spec fn lane_of(position: Size) -> Lane {
+pub spec fn lane_of(position: Size) -> PolicyLane {
   lane_at(position % panel_size / lanes, position % lanes)
 }
 
@@ -300,13 +300,13 @@ spec fn due_from(taken: Policy?, week: Size) -> Int {
 
 fn installments(seats: [Policy?], week: Size) -> List<Installment> {
   require seats.size == panel_size, week < weeks_per_year
-  claim every lane: Lane {
+  claim every lane: PolicyLane {
     due_in(result, lane) == due_from(seats[lane.position()], week)
   }
 
   var found = List<Installment>()
   for row in 0..rows {
-    invariant every lane: Lane {
+    invariant every lane: PolicyLane {
       due_in(found, lane) == if lane.row < row { due_from(seats[lane.position()], week) } else { 0 }
     }
 

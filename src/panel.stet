@@ -3,7 +3,7 @@ import ./circle { Kind, Weekday, weeks_per_year }
 import ./diary { Diary, Entrant }
 import ./exchange { Block, Row, Tally, lanes, rows }
 import ./layout { Installment, Rules, panel_size }
-import ./lanewise { Lane, held, lane_at }
+import ./lanewise { PolicyLane, held, lane_at }
 import ./model { Account, Lists, Measure, Week }
 import ./policy { Policy }
 
@@ -28,7 +28,7 @@ pub type Panel {
   pub readonly evenings: ProofOnly<Int> = proof_only(0),  // Those played so far.
 }
   // Under each policy, the balances add up to the supply, and there's a sit for every evening out.
-  claim every lane: Lane { held(@balances, lane) == @supply[lane.position()] }
+  claim every lane: PolicyLane { held(@balances, lane) == @supply[lane.position()] }
   claim @recent.unpaid == [0; lanes]
 
   // These limits keep every count from wrapping.
@@ -41,11 +41,11 @@ pub type Panel {
   }
 
 spec fn is_at_most(counts: Counts, limit: Int) -> Bool {
-  every lane: Lane { counts[lane.position()] <= limit }
+  every lane: PolicyLane { counts[lane.position()] <= limit }
 }
 
 // One lane's numbers, including those that are still in the tally.
-spec fn Panel.account(self, lane: Lane) -> Account {
+spec fn Panel.account(self, lane: PolicyLane) -> Account {
   Account {
     balances: lane.in_each(@balances),
     outings: range_list(0, @outings.size)
@@ -61,7 +61,7 @@ pub spec fn Panel.has_played(self, kinds: [Kind], rules: Rules, weeks: [Week]) -
     and @evenings == 7 * weeks.size
     and @week_of_year == weeks.size % weeks_per_year
     and (@week_of_year > 0 or @recent_askers == 0)
-    and every lane: Lane {
+    and every lane: PolicyLane {
       every policy: Policy {
         if rules.plays(kinds, policy, lane) { @account(lane) == model.play(kinds, policy, weeks) }
       }
@@ -69,7 +69,7 @@ pub spec fn Panel.has_played(self, kinds: [Kind], rules: Rules, weeks: [Week]) -
 }
 
 // Reads one of the counts that other modules can see.
-pub spec fn Panel.get(self, measure: Measure, lane: Lane) -> Int {
+pub spec fn Panel.get(self, measure: Measure, lane: PolicyLane) -> Int {
   match measure {
     :outings(kind) => if kind < @outings.size { Int(@outings[kind][lane.position()]) } else { 0 }
     :requests => Int(@requests[lane.position()])
@@ -78,7 +78,7 @@ pub spec fn Panel.get(self, measure: Measure, lane: Lane) -> Int {
 }
 
 pub spec fn Panel.has_counts(self, kinds: [Kind], rules: Rules, weeks: [Week]) -> Bool {
-  every lane: Lane {
+  every lane: PolicyLane {
     every policy: Policy {
       every measure: Measure {
         if rules.plays(kinds, policy, lane) {
@@ -135,7 +135,7 @@ simd fn first_balances(kinds: [Kind], rules: Rules) -> List<Block> {
       spec earlier = balances
       for done, had in today {
         invariant balances.size == earlier.size + done
-        invariant every lane: Lane {
+        invariant every lane: PolicyLane {
           every policy: Policy {
             if rules.plays(kinds[..index + 1], policy, lane) {
               lane.in_each(balances) == lane.in_each(earlier) + policy.starts(kind)[..done]
@@ -154,7 +154,7 @@ simd fn first_balances(kinds: [Kind], rules: Rules) -> List<Block> {
 }
 
 spec fn are_first_balances(balances: [Block], kinds: [Kind], rules: Rules) -> Bool {
-  every lane: Lane {
+  every lane: PolicyLane {
     every policy: Policy {
       if rules.plays(kinds, policy, lane) {
         lane.in_each(balances) == model.first_balances(kinds, policy)
@@ -165,7 +165,7 @@ spec fn are_first_balances(balances: [Block], kinds: [Kind], rules: Rules) -> Bo
 
 simd fn supply_of(balances: [Block]) -> Counts {
   proved require balances.size <= u8.max_value()
-  claim every lane: Lane { result[lane.position()] == held(balances, lane) }
+  claim every lane: PolicyLane { result[lane.position()] == held(balances, lane) }
 
   var supply: Counts = [0; panel_size]
   for row in 0..rows {
@@ -220,7 +220,7 @@ inline fn Panel.play_week(edit self, rules: Rules, diary: Diary, week: Size) {
   proved require week < diary.weeks, @evenings + 7 <= 7 * max_weeks, @week_of_year < weeks_per_year
   claim @evenings == old @evenings + 7, @week_of_year == (old @week_of_year + 1) % weeks_per_year
   claim @week_of_year > 0 or @recent_askers == 0
-  claim every lane: Lane {
+  claim every lane: PolicyLane {
     every policy: Policy {
       if rules.has_policy(policy, lane) {
         @account(lane)
@@ -233,7 +233,7 @@ inline fn Panel.play_week(edit self, rules: Rules, diary: Diary, week: Size) {
   }
 
   @play_evenings(rules.caps, diary, week)
-  prove every lane: Lane {
+  prove every lane: PolicyLane {
     every policy: Policy {
       if rules.has_policy(policy, lane) {
         @account(lane) == (old self).account(lane)
@@ -253,7 +253,7 @@ inline fn Panel.play_week(edit self, rules: Rules, diary: Diary, week: Size) {
 
   spec traded = self
   @collect_dues(rules.dues_by_week[@week_of_year])
-  prove every lane: Lane {
+  prove every lane: PolicyLane {
     every policy: Policy {
       if rules.has_policy(policy, lane) {
         @account(lane) == traded.account(lane).after_dues(policy.dues_in_week(@week_of_year))
@@ -267,14 +267,14 @@ inline fn Panel.play_week(edit self, rules: Rules, diary: Diary, week: Size) {
 }
 
 inline fn Panel.collect_dues(edit self, installments: [Installment]) {
-  claim every lane: Lane {
+  claim every lane: PolicyLane {
     @account(lane) == (old self).account(lane).after_dues(layout.due_in(installments, lane))
   }
 
   for done, installment in installments {
     invariant @balances.size == old @balances.size,
       every family, has in @balances {
-        every lane: Lane {
+        every lane: PolicyLane {
           lane.of(has)
             == max(lane.of((old @balances)[family]) - layout.due_in(installments[..done], lane), 0)
         }
@@ -285,7 +285,7 @@ inline fn Panel.collect_dues(edit self, installments: [Installment]) {
 }
 
 inline fn Panel.replace_families(edit self, leavers: [u8], grants: Block) {
-  claim every lane: Lane {
+  claim every lane: PolicyLane {
     @account(lane) == (old self).account(lane).after_departures(leavers, lane.of(grants))
   }
 
@@ -308,13 +308,13 @@ simd fn Panel.play_evenings(edit self, caps: Row, diary: Diary, week: Size) {
   proved require week < diary.weeks, @evenings + 7 <= 7 * max_weeks
   spec evenings = diary.week(week).evenings
   claim @evenings == old @evenings + 7
-  claim every lane: Lane {
+  claim every lane: PolicyLane {
     @account(lane) == (old self).account(lane).after_evenings(@kinds, evenings, caps[lane.k])
   }
 
   for days, day in Weekday.all {
     invariant @evenings == old @evenings + days
-    invariant every lane: Lane {
+    invariant every lane: PolicyLane {
       @account(lane)
         == (old self).account(lane).after_evenings(@kinds, evenings[..days], caps[lane.k])
     }
@@ -328,7 +328,7 @@ inline fn Panel.play_evening(edit self, caps: Row, askers: [Entrant], sitters: [
   require askers.size <= u8.max_value()
   proved require diary.is_one_evening(askers, sitters), @evenings < 7 * max_weeks
   claim @evenings == old @evenings + 1
-  claim every lane: Lane {
+  claim every lane: PolicyLane {
     @account(lane)
       == (old self).account(lane).after_evening(@kinds, Lists { askers, sitters }, caps[lane.k])
   }
@@ -349,7 +349,7 @@ inline fn Panel.play_evening(edit self, caps: Row, askers: [Entrant], sitters: [
 }
 
 simd fn Panel.empty_tally(edit self) {
-  claim @recent_askers == 0, every lane: Lane { @account(lane) == (old self).account(lane) }
+  claim @recent_askers == 0, every lane: PolicyLane { @account(lane) == (old self).account(lane) }
 
   for kind, edit outings in @recent.outings { move_counts(edit outings, edit @outings[kind]) }
 
@@ -358,7 +358,7 @@ simd fn Panel.empty_tally(edit self) {
 }
 
 spec fn are_moved(old_from: Block, old_to: Counts, from: Block, to: Counts, done: Int) -> Bool {
-  every lane: Lane {
+  every lane: PolicyLane {
     moved = if lane.row < done { lane.of(old_from) } else { 0 }
     lane.of(from) == lane.of(old_from) - moved
       and to[lane.position()] == old_to[lane.position()] + moved
@@ -386,13 +386,13 @@ simd fn Panel.collect(edit self, installment: Installment) {
   families_at_once = Int(u8.max_value() / highest)
   for first in 0..@balances.size by families_at_once {
     invariant have_paid(old @balances, @balances, installment, first)
-    invariant every lane: Lane { held(@balances, lane) == @supply[lane.position()] }
+    invariant every lane: PolicyLane { held(@balances, lane) == @supply[lane.position()] }
 
     var collected: Row = [0; lanes]
     for family in first..min(first + families_at_once, @balances.size) {
       invariant have_paid(old @balances, @balances, installment, family)
       invariant every k in 0..lanes { collected[k] <= (family - first) * highest }
-      invariant every lane: Lane {
+      invariant every lane: PolicyLane {
         held(@balances, lane) + (if lane.row == row { collected[lane.k] } else { 0 })
           == @supply[lane.position()]
       }
@@ -410,7 +410,7 @@ simd fn Panel.collect(edit self, installment: Installment) {
 // The first `done` families have paid, and no other balance has changed.
 spec fn have_paid(had: [Block], has: [Block], installment: Installment, done: Int) -> Bool {
   has.size == had.size and every family in 0..had.size {
-    every lane: Lane {
+    every lane: PolicyLane {
       due = if family < done and lane.row == installment.row { installment.due[lane.k] } else { 0 }
       lane.of(has[family]) == max(lane.of(had[family]) - due, 0)
     }
@@ -439,7 +439,7 @@ simd fn Panel.replace_family(edit self, family: Size, grants: Block) {
   claim @balances == (old @balances).with_item_at(family, grants)
 
   for row in 0..rows {
-    invariant every lane: Lane {
+    invariant every lane: PolicyLane {
       @supply[lane.position()]
         == (old @supply)[lane.position()]
           + if lane.row < row {
@@ -463,7 +463,7 @@ simd fn Panel.replace_family(edit self, family: Size, grants: Block) {
 
 // Audits every policy. A report is never made from books that don't balance.
 simd fn Panel.close_year(edit self) {
-  claim @recent_askers == 0, every lane: Lane { @account(lane) == (old self).account(lane) }
+  claim @recent_askers == 0, every lane: PolicyLane { @account(lane) == (old self).account(lane) }
 
   @empty_tally()
   for row in 0..rows {

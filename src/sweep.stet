@@ -4,7 +4,7 @@ import parallel
 import ./circle { Circle, Kind, Tokens, weeks_per_year }
 import ./diary { Diary }
 import ./dice { Dice }
-import ./lanewise { Lane }
+import ./lanewise { PolicyLane }
 import ./layout { Layout, Rules, panel_size }
 import ./model { Measure, Week }
 import ./outcome { Summary }
@@ -161,7 +161,7 @@ spec fn Pass.is_total(
   count: Int,
   rules: Rules,
   measure: Measure,
-  lane: Lane,
+  lane: PolicyLane,
   from: Int,
   to: Int,
 ) -> Bool {
@@ -175,7 +175,7 @@ spec fn Pass.is_total(
 spec fn Pass.has_totals(self, sums: Totals<Int>, from: Int, to: Int) -> Bool {
   sums.has_shape(@kinds.size, @rules.size) and every index, rules in @rules {
     every measure: Measure {
-      every lane: Lane {
+      every lane: PolicyLane {
         @is_total(sums.get(index, measure, lane), rules, measure, lane, from, to)
       }
     }
@@ -185,7 +185,7 @@ spec fn Pass.has_totals(self, sums: Totals<Int>, from: Int, to: Int) -> Bool {
 spec fn Pass.has_narrow_totals(self, sums: Totals<u32>, from: Int, to: Int) -> Bool {
   sums.has_shape(@kinds.size, @rules.size) and every index, rules in @rules {
     every measure: Measure {
-      every lane: Lane {
+      every lane: PolicyLane {
         @is_total(sums.get(index, measure, lane), rules, measure, lane, from, to)
       }
     }
@@ -285,27 +285,27 @@ fn run_trial(
   kinds: [Kind],
   rules: [Rules],
   starts: [Dice],
-  lane: Size,
+  trial_lane: Size,
 ) -> (List<Panel>, List<Int>) {
   require starts.size <= panel.max_weeks, kinds.size <= 255
-  claim diary.weeks_of(kinds, starts, lane).size == starts.size
+  claim diary.weeks_of(kinds, starts, trial_lane).size == starts.size
   claim result.0.size == rules.size,
     every index, played in result.0 {
-      played.has_played(kinds, rules[index], diary.weeks_of(kinds, starts, lane))
+      played.has_played(kinds, rules[index], diary.weeks_of(kinds, starts, trial_lane))
     }
 
   var luck = Diary(kinds), panels = rules.map(panel_rules => Panel(kinds, panel_rules))
   for first in 0..starts.size by dice.lanes {
-    spec weeks = diary.weeks_of(kinds, starts[..first], lane)
+    spec weeks = diary.weeks_of(kinds, starts[..first], trial_lane)
 
-    invariant luck.has_drawn(kinds, starts[..first], lane),
+    invariant luck.has_drawn(kinds, starts[..first], trial_lane),
       weeks.size == first,
       panels.size == rules.size
     invariant every index, each_panel in panels {
       each_panel.has_played(kinds, rules[index], weeks)
     }
 
-    luck.draw_from(kinds, starts, first, lane)
+    luck.draw_from(kinds, starts, first, trial_lane)
     spec more = weeks + luck.first_weeks(luck.weeks)
     for index, edit each_panel in panels {
       invariant every other, played in panels {

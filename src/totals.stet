@@ -1,5 +1,5 @@
 // A sweep's sums over trials, for each lane of some panels.
-import ./lanewise { Lane }
+import ./lanewise { PolicyLane }
 import ./layout { panel_size }
 import ./model { Measure }
 import ./outcome { Rate, Summary }
@@ -21,7 +21,7 @@ pub spec fn Totals.has_shape<N>(self, kinds: Int, panels: Int) -> Bool {
     and every counts in @panels { counts.outings.size == kinds }
 }
 
-pub spec fn Totals.get<N: Addable>(self, index: Int, measure: Measure, lane: Lane) -> N {
+pub spec fn Totals.get<N: Addable>(self, index: Int, measure: Measure, lane: PolicyLane) -> N {
   counts = @panels.get(index) else return 0
   match measure {
     :outings(kind) => if kind < counts.outings.size {
@@ -38,7 +38,7 @@ pub fn Totals.new<N: Addable>(kinds: Size, panels: Size) -> Totals<N> {
   claim result.has_shape(kinds, panels)
   claim every index in 0..panels {
     every measure: Measure {
-      every lane: Lane { result.get(index, measure, lane) == 0 }
+      every lane: PolicyLane { result.get(index, measure, lane) == 0 }
     }
   }
 
@@ -52,7 +52,7 @@ pub fn Totals.add<N: Addable>(edit self, other: Totals<N>) {
   claim @has_shape(old @wishes.size, old @panels.size)
   claim every index in 0..@panels.size {
     every measure: Measure {
-      every lane: Lane {
+      every lane: PolicyLane {
         @get(index, measure, lane)
           == (old self).get(index, measure, lane) + other.get(index, measure, lane)
       }
@@ -71,7 +71,7 @@ pub fn add_trial(edit sums: Totals<u32>, panels: [Panel], wishes: [Int]) {
   claim sums.has_shape(old sums.wishes.size, panels.size)
   claim every index, played in panels {
     every measure: Measure {
-      every lane: Lane {
+      every lane: PolicyLane {
         sums.get(index, measure, lane)
           == (old sums).get(index, measure, lane) + played.get(measure, lane)
       }
@@ -115,7 +115,7 @@ pub fn widened(narrow: Totals<u32>) -> Totals<Int> {
 
   claim every index in 0..narrow.panels.size {
     every measure: Measure {
-      every lane: Lane {
+      every lane: PolicyLane {
         result.get(index, measure, lane) == narrow.get(index, measure, lane)
       }
     }
