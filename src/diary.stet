@@ -106,8 +106,8 @@ pub fn Diary.new(kinds: [Kind]) -> Diary {
   require kinds.sum(kind => kind.families) <= u8.max_value()
   claim result.none_sit_with(0)
 
-  groups = kinds.sum(kind => kind.families).ceil_div(group_size)
-  nobody = List.filled(groups, [u16(0); lanes])
+  octets = kinds.sum(kind => kind.families).ceil_div(octet_size)
+  nobody = List.filled(octets, [u16(0); lanes])
 
   // Growing a list would leave each smaller block in memory, while room that's unused costs none.
   var entrants = List<Entrant>()
@@ -116,7 +116,7 @@ pub fn Diary.new(kinds: [Kind]) -> Diary {
     entrants,
     wishes: List.filled(kinds.size, 0),
     day: Day { asking: nobody, offering: nobody },
-    cells: List.filled(2 * groups * group_size * lanes, u16(0)),
+    cells: List.filled(2 * octets * octet_size * lanes, u16(0)),
   }
 }
 
@@ -317,14 +317,15 @@ spec fn Day.is_entrant(self, cell: Cell, entrant: Entrant) -> Bool {
 spec fn kept_of(mood: u32) -> Int { mood / 65_536 % 256 }
 spec fn sits_below_of(mood: u32) -> Int { mood / 16_777_216 }
 
-// A set of families for each week has eight bits for each group of eight. Their lanes are as wide
-// as those of the dice, which keeps the drawing in whole vectors.
-const group_size = 8
-type Group = Row
+// An octet has a bit for each of eight families, in a lane for each week, and a list of them is a
+// set of families. The lanes are as wide as those of the dice, which keeps the drawing in whole
+// vectors.
+const octet_size = 8
+type Octet = Row
 
 // The moods on one day of the week. Only the cells of families in one of the sets are meaningful.
-type Day { moods: [u32; max_cells] = [0; max_cells], asking: List<Group>, offering: List<Group> }
-  claim @asking.size == @offering.size <= 256 / group_size
+type Day { moods: [u32; max_cells] = [0; max_cells], asking: List<Octet>, offering: List<Octet> }
+  claim @asking.size == @offering.size <= 256 / octet_size
   claim every mood in @moods { sits_below_of(mood) <= kept_of(mood) + 1 }
 
 spec fn Day.none_sit_with(self, tokens: Int) -> Bool {
@@ -360,8 +361,8 @@ simd fn Day.draw(
       invariant every count in wishing { count <= family - first_family <= circle.max_families }
 
       mood = luck.draw_mood(edit rolling, kind)
-      bit = u16(1) << (family % group_size)
-      var asking = @asking[family / group_size], offering = @offering[family / group_size]
+      bit = u16(1) << (family % octet_size)
+      var asking = @asking[family / octet_size], offering = @offering[family / octet_size]
       var limits = [u16(0); lanes]
       for k in 0..lanes {
         invariant every j in 0..k { limits[j] / 256 <= min(limits[j] % 256 + 1, kind.plenty) }
@@ -374,8 +375,8 @@ simd fn Day.draw(
         limits[k] = pack_limits(mood.keeps[k], mood.sits_below[k])
       }
 
-      @asking[family / group_size] = asking
-      @offering[family / group_size] = offering
+      @asking[family / octet_size] = asking
+      @offering[family / octet_size] = offering
       at = Int(u8(family)) * lanes
       for k in 0..lanes { @moods[at + k] = pack_mood(mood.ticket[k], limits[k]) }
     }
@@ -387,14 +388,14 @@ simd fn Day.draw(
   dice = rolling
 }
 
-// For each byte of a set, the cells of its members if it's the first group and the first week.
-const cells_by_byte: [[u16; group_size]; 256] = list_cells_by_byte()
+// For each byte of a set, the cells of its members if it's the first octet and the first week.
+const cells_by_byte: [[u16; octet_size]; 256] = list_cells_by_byte()
 
-fn list_cells_by_byte() -> [[u16; group_size]; 256] {
-  var by_byte = [[u16(0); group_size]; 256]
+fn list_cells_by_byte() -> [[u16; octet_size]; 256] {
+  var by_byte = [[u16(0); octet_size]; 256]
   for byte, edit cells in by_byte {
     var found = 0
-    for member in 0..group_size {
+    for member in 0..octet_size {
       if (byte >> member) & 1 == 0 { continue }
       cells[found] = u16(member * lanes)
       found += 1
@@ -404,15 +405,15 @@ fn list_cells_by_byte() -> [[u16; group_size]; 256] {
   by_byte
 }
 
-fn lists_members_in_order(cells: [u16; group_size], byte: u8) -> Bool {
-  byte.count_ones() <= group_size and every j in 0..byte.count_ones() {
+fn lists_members_in_order(cells: [u16; octet_size], byte: u8) -> Bool {
+  byte.count_ones() <= octet_size and every j in 0..byte.count_ones() {
     cells[j] % lanes == 0
-      and cells[j] < group_size * lanes
+      and cells[j] < octet_size * lanes
       and every i in 0..j { cells[i] < cells[j] }
   }
 }
 
-fn is_in_order(by_byte: [[u16; group_size]; 256]) -> Bool {
+fn is_in_order(by_byte: [[u16; octet_size]; 256]) -> Bool {
   every byte in 0..256 { lists_members_in_order(by_byte[byte], u8(byte)) }
 }
 
@@ -426,31 +427,31 @@ proof fn table_is_in_order(byte: u8) {
 }
 
 // Writes the cells of one week's members from `start` on, and returns where they end. Who is a
-// member can't be predicted, so this has no branch on that. It writes eight cells for each group,
-// and the next group overwrites those that are too many.
-inline fn find_cells(set: [Group], week: Size, edit cells: [Cell], start: Size) -> Size {
+// member can't be predicted, so this has no branch on that. It writes eight cells for each octet,
+// and the next octet overwrites those that are too many.
+inline fn find_cells(set: [Octet], week: Size, edit cells: [Cell], start: Size) -> Size {
   require week < lanes
-  proved require set.size <= 256 / group_size, start <= cells.size
+  proved require set.size <= 256 / octet_size, start <= cells.size
   claim is_one_week(cells, start, result, week), every i in 0..start { cells[i] == (old cells)[i] }
 
-  var end = start, first = [u16(week); group_size]
-  for number, group in set {
-    invariant every k in 0..group_size { first[k] == week + number * group_size * lanes }
-    invariant every i in start..end { cells[i] < number * group_size * lanes }
+  var end = start, first = [u16(week); octet_size]
+  for number, octet in set {
+    invariant every k in 0..octet_size { first[k] == week + number * octet_size * lanes }
+    invariant every i in start..end { cells[i] < number * octet_size * lanes }
 
-    members = u8.wrap(group[week])
+    members = u8.wrap(octet[week])
     proof table_is_in_order(members)
     var found = cells_by_byte[members]
-    for k in 0..group_size {
+    for k in 0..octet_size {
       found[k] = found[k] +% first[k]
-      first[k] = first[k] +% group_size * lanes
+      first[k] = first[k] +% octet_size * lanes
     }
 
     prove every k in 0..members.count_ones() {
-      found[k] == cells_by_byte[members][k] + week + number * group_size * lanes
+      found[k] == cells_by_byte[members][k] + week + number * octet_size * lanes
     }
 
-    cells[end..end + group_size].copy_from(found)
+    cells[end..end + octet_size].copy_from(found)
     end += members.count_ones()
   }
 
