@@ -5,9 +5,9 @@
 // week, and starts from the dice as they stand when that week begins.
 import ./circle { Circle, Kind, Tokens, Weekday }
 import ./dice { Dice, Row, lanes }
+import ./experiment { max_weeks }
 import ./luck { Departure }
 import ./model { Lists, Week }
-import ./panel { max_weeks }
 
 // Returns whether a byte can hold each family's number, and each limit on its balance.
 pub fn fits(circle: Circle) -> Bool {

@@ -2,10 +2,10 @@
 import cli
 import io
 import ./circle { Circle, Percent }
+import ./experiment { Experiment, Trials, Years }
 import ./grid
 import ./lists { Amounts, Caps, GivenLists }
 import ./report { Study }
-import ./simulation { Experiment }
 import ./survey
 import ./verdict
 
@@ -22,10 +22,10 @@ data Options {
   min_success: Percent = 70,  // the percentage of its wishes that every kind must get
   // the percentage of evenings out to give up for a policy with no one-off, no dues and no cap
   prefer_plain: Percent?,
-  years: simulation.Years = 5,  // how far ahead to look
-  trials: simulation.Trials = 256,  // how many versions of those years to play
-  seed: Int = 1,  // another seed gives other luck
-  all: Bool,  // list every policy, and not just those one change away from the best
+  years: Years = 5,      // how far ahead to look
+  trials: Trials = 256,  // how many versions of those years to play
+  seed: Int = 1,         // another seed gives other luck
+  all: Bool,             // list every policy, and not just those one change away from the best
 }
 
 Options is cli.Cli {

@@ -2,6 +2,7 @@
 import ./circle { Kind, Weekday, weeks_per_year }
 import ./diary { Diary, Entrant }
 import ./exchange { Block, Row, Tally, lanes, rows }
+import ./experiment { max_weeks }
 import ./layout { Installment, Rules, panel_size }
 import ./lanewise { PolicyLane, held, lane_at }
 import ./model { Account, Lists, Measure, Week }
@@ -9,8 +10,6 @@ import ./policy { Policy }
 
 // A count for each policy. It has room for all the evenings of the longest trial.
 pub type Counts = [u32; panel_size]
-
-pub const max_weeks = 1000 * weeks_per_year
 
 const zeros: Block = [[0; lanes]; rows]
 

@@ -4,9 +4,9 @@ part conclusion, tables
 
 import unicode { Align }
 import ./circle { Circle, Percent }
+import ./experiment { Experiment }
 import ./outcome { Outcome, Rate, Summary }
 import ./policy { OneOff, Policy }
-import ./simulation { Experiment }
 import ./verdict { Reason }
 import ./warning
 

@@ -4,15 +4,10 @@ import ./books { Books }
 import ./circle { Circle, Kind, Weekday, weeks_per_year }
 import ./dice { Dice, lanes }
 import ./evening { Counts }
+import ./experiment { Experiment, Years }
 import ./luck { Departure, Mood }
 import ./outcome { Evenings, Outcome, Rate }
 import ./policy { Policy }
-
-// Within these limits, the largest circle's totals fit in an Int.
-pub type Years = Int where 1 <= it <= 1000
-pub type Trials = Int where 1 <= it <= 1_000_000
-
-pub data Experiment { years: Years, trials: Trials, seed: Int }
 
 // Drawing an evening's luck costs several times as much as playing it, so policies share the draw.
 const max_policies_per_batch = 32

@@ -1,8 +1,9 @@
 // Summarizes every policy with as little work as it can, and gives the details of one on request.
 import ./circle { Circle, Tokens, have_at_most }
+import ./experiment { Experiment }
 import ./outcome { Outcome, Summary }
 import ./policy { Policy }
-import ./simulation { Experiment }
+import ./simulation
 import ./sweep
 
 pub type Survey {

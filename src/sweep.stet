@@ -4,13 +4,13 @@ import parallel
 import ./circle { Circle, Kind, Tokens, weeks_per_year }
 import ./diary { Diary }
 import ./dice { Dice }
+import ./experiment { Experiment, max_weeks }
 import ./lanewise { PolicyLane }
 import ./layout { Layout, Rules, panel_size }
 import ./model { Measure, Week }
 import ./outcome { Summary }
 import ./panel { Panel }
 import ./policy { Policy }
-import ./simulation { Experiment }
 import ./totals { Totals }
 
 // Returns whether a byte can hold every balance, and every count of families.
@@ -72,7 +72,7 @@ pub spec fn luck_of(kinds: [Kind], experiment: Experiment, trial: Int) -> [Week]
 
   if not (0 <= trial < experiment.trials and kinds.size <= 255) { return [] }
   if known_starts(kinds, experiment, trial / dice.lanes) returns some(starts)
-      and starts.size <= panel.max_weeks {
+      and starts.size <= max_weeks {
     return diary.weeks_of(kinds, starts, trial % dice.lanes)
   }
 
@@ -287,7 +287,7 @@ fn run_trial(
   starts: [Dice],
   trial_lane: Size,
 ) -> (List<Panel>, List<Int>) {
-  require starts.size <= panel.max_weeks, kinds.size <= 255
+  require starts.size <= max_weeks, kinds.size <= 255
   claim diary.weeks_of(kinds, starts, trial_lane).size == starts.size
   claim result.0.size == rules.size,
     every index, played in result.0 {

@@ -2,6 +2,7 @@ import random
 import ./circle { Tokens, Weekday }
 import ./reference
 import ./samples { owls }
+import ./simulation
 
 const maple_street: [u8] = embed "../examples/maple-street.json"
 
