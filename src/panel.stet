@@ -209,7 +209,6 @@ pub fn Panel.play(
     invariant @has_played(kinds, rules, earlier + diary.first_weeks(week))
 
     spec weeks = earlier + diary.first_weeks(week)
-    spec before = self
     @play_week(rules, diary, week)
     prove earlier + diary.first_weeks(week + 1) == weeks + [diary.week(week)]
   }

@@ -172,21 +172,22 @@ spec fn Pass.is_total(
   }
 }
 
-spec fn Pass.has_totals(self, sums: Totals<Int>, from: Int, to: Int) -> Bool {
-  sums.has_shape(@kinds.size, @rules.size) and every index, rules in @rules {
-    every measure: Measure {
-      every lane: PolicyLane {
-        @is_total(sums.get(index, measure, lane), rules, measure, lane, from, to)
-      }
-    }
-  }
+// A batch's sums are u32s, and a pass's are Ints. This lets one claim read either.
+trait Count { as_int(self) -> Int }
+
+u32 is Count {
+  fn as_int(self) -> Int { self }
 }
 
-spec fn Pass.has_narrow_totals(self, sums: Totals<u32>, from: Int, to: Int) -> Bool {
+Int is Count {
+  fn as_int(self) -> Int { self }
+}
+
+spec fn Pass.has_totals<N: Addable + Count>(self, sums: Totals<N>, from: Int, to: Int) -> Bool {
   sums.has_shape(@kinds.size, @rules.size) and every index, rules in @rules {
     every measure: Measure {
       every lane: PolicyLane {
-        @is_total(sums.get(index, measure, lane), rules, measure, lane, from, to)
+        @is_total(sums.get(index, measure, lane).as_int(), rules, measure, lane, from, to)
       }
     }
   }
@@ -230,7 +231,7 @@ fn Pass.run_batches(self, from: Size, to: Size) -> Totals<Int> {
 // Runs the trials whose dice share a vector. A u32 has room for 32 of the longest trials.
 fn Pass.run_batch(self, batch: Size) -> Totals<u32> {
   require batch * dice.lanes < @experiment.trials
-  claim @has_narrow_totals(result, @first_trial(batch), @first_trial(batch + 1))
+  claim @has_totals(result, @first_trial(batch), @first_trial(batch + 1))
 
   first = batch * dice.lanes
   trials = min(dice.lanes, @experiment.trials - first)
@@ -245,7 +246,7 @@ fn Pass.run_batch(self, batch: Size) -> Totals<u32> {
 
   var sums = Totals<u32>(@kinds.size, @rules.size)
   for part, later in parts {
-    invariant @has_narrow_totals(sums, first, first + trials * part / parts_per_batch)
+    invariant @has_totals(sums, first, first + trials * part / parts_per_batch)
 
     sums.add(later)
   }
@@ -260,12 +261,12 @@ fn Pass.run_trials(self, starts: [Dice], from: Size, to: Size) -> Totals<u32> {
     known_starts(@kinds, @experiment, trial / dice.lanes) returns some(known) and known == starts
   }
 
-  claim if has_these_dice { @has_narrow_totals(result, from, to) }
+  claim if has_these_dice { @has_totals(result, from, to) }
 
   var sums = Totals<u32>(@kinds.size, @rules.size)
   for trial in from..to {
     invariant sums.has_shape(@kinds.size, @rules.size)
-    invariant if has_these_dice { @has_narrow_totals(sums, from, trial) }
+    invariant if has_these_dice { @has_totals(sums, from, trial) }
 
     (panels, wishes) = run_trial(@kinds, @rules, starts, trial % dice.lanes)
     spec weeks = diary.weeks_of(@kinds, starts, trial % dice.lanes)
