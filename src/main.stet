@@ -10,7 +10,7 @@ import ./survey
 import ./verdict
 
 // Finds how many tokens keep a babysitting circle willing both to sit and to go out.
-// A LIST looks like 2,5-8,12. One that's left out is scaled to the families' reserves.
+// A LIST looks like 2,5-8,12. One that's left out is mostly scaled to the families' plenty.
 data Options {
   file: cli.FileOrDash,  // the circle's families, in JSON, or - for standard input
   top_ups: Amounts?,     // for a running circle, the one-off gifts to each family to try
@@ -22,10 +22,10 @@ data Options {
   min_success: Percent = 70,  // the percentage of its wishes that every kind must get
   // the percentage of evenings out to give up for a policy with no one-off, no dues and no cap
   prefer_plain: Percent?,
-  years: Years = 5,      // how far ahead to look
+  years: Years = 5,  // how far ahead to look
   trials: Trials = 256,  // how many versions of those years to play
-  seed: Int = 1,         // another seed gives other luck
-  all: Bool,             // list every policy, and not just those one change away from the best
+  seed: Int = 1,  // another seed gives other luck
+  all: Bool,  // list every policy, and not just those one change away from the featured one
 }
 
 Options is cli.Cli {

@@ -55,3 +55,5 @@ expect_text err 'no such file or folder'
 expect_exit 0 "$PROGRAM" --help
 expect_text out usage
 expect_text out '--prefer-plain N'
+expect_text out "mostly scaled to the families' plenty"
+expect_text out 'one change away from the featured one'
