@@ -11,12 +11,7 @@ This gives every kind of family 70% of its wishes or more.
 The circle holds 111 tokens today, and would start with 447." ] || { echo 'the advice has changed'; exit 1; }
 
 # This is README.md's plain policy, for the same circle with 9 more tokens a family.
-report=$(awk '/"balances"/ {
-    count = split($0, balances, /[^0-9]+/)
-    $0 = "\"balances\": [" balances[2] + 9
-    for (n = 3; n < count; n++) $0 = $0 ", " balances[n] + 9
-    $0 = $0 "]"
-  } 1' "$(dirname "$0")/../examples/seized-up.json" | "$PROGRAM" - --prefer-plain 1)
+report=$("$PROGRAM" "$(dirname "$0")/../examples/comfortable.json" --prefer-plain 1)
 
 [ "$(echo "$report" | sed -n 3,7p)" = "\
 Recommended: no top-up or levy, a newcomer's grant of 8 tokens, no dues and no cap.

@@ -4,6 +4,7 @@ import ../samples { owls }
 
 pub const maple_street_json: Str = embed "../../examples/maple-street.json"
 pub const seized_up_json: Str = embed "../../examples/seized-up.json"
+const comfortable_json: Str = embed "../../examples/comfortable.json"
 
 fn example(source: Str) -> Circle {
   circle.parse(source) catch e { panic("an example is bad: {e}") }
@@ -13,9 +14,8 @@ pub fn maple_street() -> Circle { example(maple_street_json) }
 
 pub fn seized_up() -> Circle { example(seized_up_json) }
 
-pub fn seized_up_balances() -> List<List<Tokens>> {
-  seized_up().kinds.map(kind => copy (kind.balances else panic("it's running")))
-}
+// This is the circle that has seized up, with 9 more tokens for each family.
+pub fn comfortable() -> Circle { example(comfortable_json) }
 
 // Gives Maple Street's kinds these balances, in order.
 pub fn maple_street_with(balances: [List<Tokens>]) -> Circle {
@@ -23,11 +23,6 @@ pub fn maple_street_with(balances: [List<Tokens>]) -> Circle {
   Circle {
     kinds: List.filled_by(kinds.size, index => Kind { ..kinds[index], balances: balances[index] }),
   }
-}
-
-// This is the circle that has seized up, with 9 more tokens for each family.
-pub fn comfortable() -> Circle {
-  maple_street_with(seized_up_balances().map(balances => balances.map(had => had + 9)))
 }
 
 // Every Friday, it asks for a sitter if it has a token.

@@ -1,10 +1,7 @@
 // The policies that are tried when a list is left out, and the advice that they find.
 import server/scenarios
 import ../main { run_on, saved_report, with_tool }
-import ./circles {
-  maple_street, maple_street_with, pair, seized_up, seized_up_balances, spenders_and_savers,
-  uneven_glut,
-}
+import ./circles { maple_street, pair, seized_up, spenders_and_savers, uneven_glut }
 
 // Of 104 wishes, 66% takes 69 evenings out. The goer needs 69 tokens for that, and with any more
 // the sitter fills up too soon.
@@ -75,9 +72,8 @@ test "a top-up is found where a minority likes to keep many tokens" with scenari
 }
 
 test "one hoarder doesn't hide the top-up that everyone else needs" with scenarios {
-  var balances = seized_up_balances()
-  balances[2][0] = 800
-  hoarded = maple_street_with(balances)
+  var hoarded = seized_up()
+  hoarded.kinds[2].balances = [800, 3, 4, 0, 4, 0, 2, 7]
   with_tool(() => {
     ran = run_on(hoarded, "--grants 9 --dues 0 --caps none --trials 8 --min-success 65")
     expect ran.stdout.contains("Recommended: a top-up of 7 now")
