@@ -40,20 +40,16 @@ None.
 - A sitter sits for one family an evening, and can sit for any family.
 - A kind that has no wishes in a study has a success rate of 100%, even if that's only by chance.
 - Success rates are shown rounded down, and are compared with the minimum exactly.
-- Of policies that tie, the one with the smallest one-off wins, and a top-up beats a levy of that size.
-  Next come the lowest dues, then the loosest cap, then the lowest grant.
-- If no policy is good enough, the report shows the one whose worst-served kind does best. A tie
-  is settled in the same way.
 - If an option is given twice, the last one counts, even if it's a list.
+- A number or a day that's listed twice counts once, including toward the limit on combinations.
 - A combination whose grant is above its cap is skipped. If all are, the command is refused.
-- By default, dues are 0, 1, 2 and 4 twentieths of the median active family's `plenty`. Caps are
-  none, and 5/4, 4/4 and 3/4 of that median, where that's below the highest active `plenty`. Fractions
-  round up, for dues before multiplying.
-- Of two families in the middle, the median `plenty` is the higher.
+- With no cap, a top-up stops at 65,535 tokens.
 - A one-off's size, in a tie and in the report, is what's asked for, even if a cap or an empty purse
   means that less changes hands.
 - Tables of policies run from the largest levy to the largest top-up, and then in the order of a tie.
 - If only some kinds have `balances`, the refusal names the first that has none. A `null` counts as none.
 - On a new circle, `--top-ups` and `--levies` are refused even if they're just 0.
-- The supply that's checked for drift is the whole circle's, including dormant families' tokens. Any
-  rise from 0 is more than 5%.
+- Dormant families count in the report and the books, and so in the supply that's checked for drift.
+- Any rise in the supply from 0 is more than 5%.
+- The warnings end the conclusion, in the order of the supply, an untested grant and the worst year. Only
+  the line about `--prefer-plain` comes later. The closest policy only gets the one about the grant.

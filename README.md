@@ -1,9 +1,41 @@
 # sitters
 
 Parents in a babysitting circle pay each other one token an evening. With too few tokens, everyone
-hoards them and stays home. With too many, nobody wants to sit. `sitters` plays out the years ahead
-under hundreds of combinations of starting grant, dues and balance cap. It recommends the one with
-the most evenings out, among those that leave no kind of family out.
+hoards them and stays home. With too many, nobody wants to sit. `sitters` plays out the years ahead under
+hundreds of *policies*, each with a starting grant, yearly dues and a balance cap. It recommends the one
+with the most evenings out, among those that leave no kind of family out.
+
+## Describing a circle
+
+A circle is a JSON file with a list of `kinds` of family. You can start from a copy of
+[the example](examples/maple-street.json). A circle with one kind looks like this:
+
+```json
+{"kinds": [
+  {"name": "Weekenders", "families": 10, "free_evenings": ["fri", "sat", "sun"],
+   "wish_percent": 25, "sit_percent": 50, "reserve": 4, "plenty": 14, "stays_years": 4}
+]}
+```
+
+| Field | Meaning |
+|-|-|
+| `name`, `families` | What to call this kind of family, and how many there are |
+| `free_evenings` | The days, from `mon` to `sun`, on which they could go out or sit |
+| `wish_percent` | The chance of wishing to go out on a free evening |
+| `sit_percent` | The chance of being up for sitting on one, if they aren't asking for a sitter |
+| `reserve` | Their comfortable balance. With half of it, they act on only half of their wishes |
+| `plenty` | Above the reserve, their willingness to sit fades evenly, and here it ends |
+| `stays_years` | Their average stay. Leave it out if they never leave |
+| `balances` | For a circle that's already running, each family's tokens today, in order. Every kind has this list, or none does |
+
+A kind is *dormant* if both of its percentages are 0. Any other is *active*, and needs a free evening. If
+every kind is dormant, the rules below treat them all as active.
+
+Each evening, requests are matched with offers, and a lottery decides who is left over. A family at the
+cap can't sit. Dues are per family, and leave circulation. A family that leaves takes its tokens with it,
+and one of the same kind joins and gets the grant.
+
+## Running a study
 
     stet build -o sitters
     ./sitters examples/maple-street.json
@@ -20,183 +52,105 @@ Other grants
        2     0  none     2.4   6.8    23.4%    76.5%       0.1%  every kind
        8     0  none     9.2  22.3    76.1%    18.9%       4.9%  Shift workers, Single parents
 >     10     0  none    11.2  23.5    80.5%     8.0%      11.4%
-      12     0  none    13.2  22.1    75.4%     2.5%      22.0%  Shift workers
       18     0  none    19.0   5.2    17.6%     0.0%      82.4%  every kind
 ```
 
-*Tokens* is the average balance at the end, and *Out* is a family's evenings out in a year. Each wish
-to go out is a *Success*, or is given up to save tokens (*Hoarded*), or finds *No sitter*. A kind is
-*Left out* if its success, over all trials and years, is below the minimum. The report also shows how
-each kind fares, how the supply drifts year by year, and what other dues and caps would do.
+*Tokens* is the average balance at the end, and *Out* is a family's evenings out in a year. Each wish to
+go out is a *Success*, or is given up to save tokens (*Hoarded*), or finds *No sitter*. A kind is *Left out*
+if its success, over all trials and years, is below the minimum, so one year or trial can still fall short.
 
-To choose the policies, the minimum and the length of the trials yourself:
+The report *features* one policy, and marks it with `>`. That's the *usual pick*, which has the most
+evenings out of those that leave no kind out. If there's none, it's the *closest*, whose worst-served kind
+does best, and nothing is recommended. A tie goes to the smallest one-off (below), with a top-up before a
+levy, then the lowest dues, then the loosest cap, and then the lowest grant.
+
+You can choose the policies, the minimum and the trials yourself, as `--help` explains:
 
     ./sitters examples/maple-street.json --grants 6-14 --dues 0,1 --caps none,15,20 --all
     ./sitters examples/maple-street.json --min-success 65 --years 20 --trials 1000 --seed 7
 
-Every default list is worked out from the *active* families alone. A kind is active unless its
-`wish_percent` and `sit_percent` are both 0, which makes it *dormant*. If every kind is dormant, all count
-as active. Dormant families still count in the report and the books.
+It exits with 0 if it recommends a policy, 1 if none is good enough, 2 for a bad circle or option, and 3
+if the report couldn't be written.
 
-The default grants are every whole number from 1 to the highest `plenty`, as far as 100. From there,
-each rises by a tenth, rounded down (110, 121, 133, 146 and so on), and none is above the highest
-`plenty`. So if the recommended or closest grant is 100 or more, a better one may have been skipped.
-Run it again with every grant within a tenth of it, such as `--grants 110-133` for a pick of 121.
+### Warnings
 
-A study can have up to 1,000,000 combinations, and a larger one is refused. The count is the numbers
-of different grants, dues, caps and any one-offs (below) multiplied together, whether they're given or
-default, and it includes combinations whose grant is above their cap. The limit ignores years and
-kinds, but they take memory too. A policy can need about 40 bytes for each year, and more for each kind,
-so 1,000,000 policies over 1,000 years, or with 1,000 kinds, can need tens of gigabytes.
+A recommendation is judged on its averages, so the report warns of two things that those can hide.
 
-It exits with 0 if it recommends a policy, 1 if none is good enough, 2 for a bad circle or option,
-and 3 if the report couldn't be written.
-
-## Warnings
-
-A recommendation is judged on its averages over the whole study, so the conclusion warns of what those
-can hide. A warning never changes the pick or the exit code.
-
-```text
-The supply hasn't settled: tokens per family go from 6.0 to 5.0 in the last year. Try more --years.
-```
-
-This means that the recommended policy's final supply is more than 5% above or below that of a year
-earlier, by the exact totals. A one-year study is compared with its starting supply, after any one-off.
-**A slower drift gets no warning,** and can still empty or flood a circle in the end, so look at the
-year-by-year table too.
-
-```text
-In year 1, the circle as a whole gets only 45.5% of its wishes.
-```
-
-This names the recommended policy's worst year, by exact rates and the earliest in a tie, if it's below
-the minimum. It's about all the families together, so one kind's bad year can go without a warning.
-
-These lines end the conclusion, with any about an untested grant (below) between them. Only the line about
-`--prefer-plain` comes later.
+- **The supply hasn't settled** if it ends more than 5% above or below that of a year earlier, by the exact
+  totals. A one-year study is compared with its starting supply, after any one-off. A slower drift gets no
+  warning, and can still empty or flood a circle, so look at the year-by-year table too.
+- **The worst year is named** if its exact rate is below the minimum, and it's the earliest in a tie. This is
+  about the whole circle, so one kind's bad year can go without a warning.
 
 ## Rescuing a circle that's already running
 
-Give every kind its `balances`, with what each family has today. In [this example](examples/seized-up.json),
-Maple Street is down to under 3 tokens a family:
+If you give the families' `balances`, every trial starts from them, and the grant goes only to newcomers.
+In this example, Maple Street is down to under 3 tokens a family:
 
     ./sitters examples/seized-up.json
 
-Here's part of its report:
-
 ```text
 Recommended: a top-up of 8 now, a newcomer's grant of 9 tokens, no dues and no cap.
-A family enjoys 23.5 evenings out a year, which is 80.5% of its wishes.
-This gives every kind of family 70% of its wishes or more.
-The circle holds 111 tokens today, and would start with 447.
-
-Other one-offs
-   One-off  Grant  Dues   Cap  Tokens   Out  Success  Hoarded  No sitter  Left out
-         0      9     0  none     7.8  15.6    53.2%    45.6%       1.1%  Regulars, Weekenders, Shift workers, Single parents
-        +6      9     0  none    10.1  23.1    79.0%    14.0%       7.0%  Single parents
->       +8      9     0  none    10.8  23.5    80.5%     8.1%      11.4%
-       +13      9     0  none    12.4  19.9    68.2%     1.4%      30.3%  every kind
 ```
 
-So hand each family 8 tokens now, and give 9 to each family that joins later. Every trial starts from
-today's balances, and each policy has a *one-off*, which applies to every family before the first evening:
-
-- A **top-up** gives each family that many tokens, or as many as fit under the cap (65,535 with no cap).
-  The books count them as granted.
-- A **levy** takes that many, or all that the family has. The books count them as dues.
-
-A family that's already over the cap keeps its tokens, gets no top-up, and can't sit until it's below
-the cap. Of policies that tie, the one with the smallest one-off wins, and a top-up beats a levy.
-
-If no active kind has `stays_years`, nobody who trades ever gets the grant. The only default grant is then
-1, and the conclusion leaves the grant out of its advice, and says that it wasn't put to the test. Grants
-that you give are still tried, and the tables keep their column.
-
-To choose the one-offs yourself, give `--top-ups`, `--levies` or both. Only those are then tried, and 0
-in either means no one-off. A circle with no `balances` can't have them. If newcomers are to get 10
-tokens, this finds that a top-up of 7 is best:
+Each policy now has a *one-off*, which applies to every family before the first evening. A *top-up* gives
+it that many tokens, or as many as fit under the cap, and a *levy* takes that many, or all that it has. To
+choose them yourself, give `--top-ups`, `--levies` or both. Only those are then tried, and 0 means no one-off.
 
     ./sitters examples/seized-up.json --top-ups 0,5-10 --levies 1 --grants 10
 
-The default one-offs come from some *levels*. Those are the positive multiples of a twentieth of the median
-`plenty`, rounded up, as far as that median, and those made likewise from the families' average `plenty`,
-rounded down. It tries each of these once:
-
-- No one-off.
-- Each level as a top-up, if it's no more than the exact average by which a family is short of its own
-  `plenty`. One with plenty or more is short by 0.
-- For each level, the smallest levy that leaves the exact average balance at or below it, given that a
-  family pays at most what it has.
-
-**This can still skip the best one-off,** which may lie between two that were tried, or beyond them all. To
-look closer, find the marked row under "Other one-offs", and run it again with every number between its
-neighbors, such as `--levies 46-50` if they're -50 and -46. If it's the first or last row, or there's no
-recommendation, try a wider range, such as `--top-ups 0-30 --levies 0-60`.
+If no active kind has `stays_years`, nobody who trades gets the grant. The report then leaves it out of the
+advice, and warns that it wasn't put to the test. Any grants that you give are still tried and listed.
 
 ## Preferring a plain policy
 
-A one-off, dues or a cap needs a vote, and someone to run it. A policy with none of them is *plain*. Any
-cap counts, even one that nobody reaches. With `--prefer-plain N`, for a new or a running circle, you give
-up as much as N% of the evenings out to get a plain policy. N is a whole number from 0 to 100.
+A one-off, dues or a cap needs a vote, and someone to run it. A policy with none of them is *plain*. Any cap
+counts, even one that nobody reaches. With `--prefer-plain N`, you give up as much as N% of the evenings out
+to get a plain policy. In this example, each family has 9 more tokens than in the rescue:
 
-If each family in the rescue above had 9 more tokens, the *usual pick* would be a levy of 1. With
-`--prefer-plain 1`, the report features a plain policy instead, and concludes:
+    ./sitters examples/comfortable.json --prefer-plain 1
 
 ```text
 Recommended: no top-up or levy, a newcomer's grant of 8 tokens, no dues and no cap.
 A family enjoys 23.4 evenings out a year, which is 80.1% of its wishes.
-This gives every kind of family 70% of its wishes or more.
-The circle holds 489 tokens today, and would start with 489.
 Without --prefer-plain, it would be a levy of 1 now, a newcomer's grant of 9 tokens, no dues and no cap, with 23.5 evenings out a year.
 ```
 
-Of the plain policies that are tried and leave no kind out, it takes the one with the most evenings out,
-and the lowest grant in a tie. That's recommended if it has at least (100 − N)% of the usual pick's
-evenings out, by the exact totals over all trials and years. A plain policy that leaves a kind out is
-never recommended, however large N is.
+The *best plain* policy has the most evenings out of the plain ones that leave no kind out. It replaces a
+usual pick that isn't plain if it's within that *allowance* of N%, and otherwise the option does nothing. It
+adds no policies, so keep 0 in your own lists of one-offs and dues, and `none` in your caps.
 
-Otherwise, or if the usual pick is already plain or there isn't one, the report and the exit code are as
-without the option. It adds no policies to the study, so if you give your own lists, keep 0 among the
-one-offs and the dues, and `none` among the caps.
+## The default lists
 
-## Describing a circle
+A list that you leave out is worked out from the active families alone. The *median* is their median
+`plenty`, and the higher of two in the middle.
 
-The file is JSON, with a list of `kinds`, as in [the example](examples/maple-street.json).
+- **The grants** are every number from 1 to 100, and then rise by a tenth, rounded down (110, 121, 133 and
+  so on). None is above the highest `plenty`. If the grant can't be put to the test, the only one is 1.
+- **The dues** are 0, 1, 2 and 4 times a *step*, which is a twentieth of the median, rounded up.
+- **The caps** are none, and those of 5/4, 4/4 and 3/4 of the median, rounded up, that are below the highest
+  `plenty`.
+- **The one-offs** are 0, and some that come from *levels*. The levels are the positive multiples of the step
+  up to the median, and those made likewise from the average `plenty`, rounded down. A level is a top-up if
+  it's no more than the exact average by which a family is short of its own `plenty`, where a surplus counts
+  as 0. Each level also gives the smallest levy that leaves the exact average balance at or below it.
 
-| Field | Meaning |
-|-|-|
-| `name`, `families` | What to call this kind of family, and how many there are |
-| `free_evenings` | The days, from `mon` to `sun`, on which they could go out or sit |
-| `wish_percent` | The chance of wishing to go out on a free evening |
-| `sit_percent` | The chance of being up for sitting on one, if they aren't asking for a sitter |
-| `reserve` | Their comfortable balance. With half of it, they act on only half of their wishes |
-| `plenty` | Above the reserve, their willingness to sit fades evenly, and here it ends |
-| `stays_years` | Their average stay. Leave it out if they never leave |
-| `balances` | For a running circle, each family's tokens today, in order. Every kind has this list, or none does |
+**The defaults can skip the best policy.** If the featured grant is 100 or more, try every grant within a
+tenth of it, such as `--grants 110-133` for 121. Try every one-off between the marked row's neighbors under
+"Other one-offs". If that row is the first or last, or nothing is recommended, try a wider range, such as
+`--top-ups 0-30 --levies 0-60`.
 
-Each evening, requests are matched with offers, and a fair lottery decides who is left over. A family
-at the cap can't sit. Dues are per family per year, and leave circulation. A family that leaves takes
-its tokens with it, and one of the same kind joins and gets a grant.
+## Limits and speed
 
-A kind needs a free evening, or the circle is refused. The exception is a dormant kind.
+A circle can have 65,535 families, and a balance can be 65,535 tokens. A study is refused if its lists make
+more than 1,000,000 combinations, including any whose grant is above their cap. That limit ignores memory. A
+policy can need about 40 bytes for each year, and more for each kind, so 1,000,000 policies over 1,000 years,
+or with 1,000 kinds, can need tens of gigabytes.
 
-A circle can have up to 65,535 families, and a balance can be up to 65,535 tokens.
-
-## Speed
-
-Each SIMD lane plays one version of the years ahead. There are two simulations, which give exactly the
-same totals, and the program picks the quicker.
-
-- **The sweep** (src/sweep.stet) gives each byte lane a policy. They all share one trial's luck, so an
-  evening only visits the families that might trade. It's for about 50 policies or more, on a circle of
-  up to 255 families, with no grant or `plenty` above 255. Nor can a balance be above 255, today or
-  after any one-off that's tried. One that is makes the rescue above take about 12 times as long. Dormant
-  families count toward these limits.
-- **The general simulation** (src/simulation.stet) gives each 16-bit lane a trial, and takes any
-  circle. After a sweep, it plays the featured policy again for the report's details.
-
-On four cores with AVX-512:
+There are two simulations, and the program picks the quicker. The *general simulation* takes any circle. The
+*sweep* is for about 50 policies or more, and at most 255 families. A grant, a `plenty` or a balance above 255,
+before or after a one-off, rules it out, even in a dormant kind. That makes the rescue above take about 12
+times as long. These times are for four cores with AVX-512:
 
 | Families | Policies × trials × years | Time | Memory |
 |-|-|-|-|
@@ -208,81 +162,53 @@ On four cores with AVX-512:
 
 ## How sure it is
 
-The proofs say that a report follows the rules below. That a valid study always gets a report, and is
-never turned away or stopped early, is only tested.
+### What's proved
 
-The *luck* is who wishes to go out, who is up for sitting, and who leaves. The proofs take it as it's
-drawn. That it follows the families' free evenings and habits is only tested. So is the count of wishes,
-which every success rate is out of.
+The proofs are about runs that give a report. They hold for any *luck*, which is who wishes to go out, who
+is up for sitting, and who leaves.
 
-**Proved of both simulations,** whatever the luck and the policy
-- Each family begins with the grant or, in a running circle, with exactly its balance today, changed only
-  by the one-off. Only a levy makes that lower, and a top-up never lifts it above the cap.
-- In each trial, the balances always add up to today's tokens and the grants, less the dues and
-  departures. An evening leaves the supply as it was. A family pays the dues that are asked, or all that
-  it has. One that leaves takes just its own tokens, and the newcomer gets the grant.
-- No family both sits and goes out on one evening. Each chooses by the balance that it began the evening
-  with. It only goes out with a token to pay, and only sits with room for one under the cap.
-- There's a sit for every evening out, and no request is refused while a willing sitter is idle.
-- No balance overflows, and nor does a count of requests, sits, evenings out or tokens.
-- A year's weekly shares add up to its dues.
+- **The books balance.** In each trial, the balances add up to today's tokens and the grants, less the dues and
+  departures. Each family begins with the grant, or with its balance today after the one-off. It pays the dues that
+  are asked or all that it has, and a year's weekly shares add up to the dues. One that leaves takes just its own
+  tokens, and the newcomer gets the grant. No balance overflows, and nor does a count of requests, sits, evenings
+  out or tokens.
+- **Every evening keeps the rules.** No family both sits and goes out, spends a token that it lacks, or earns one
+  above the cap. There's a sit for every evening out, and no request is refused while a willing sitter is idle.
+- **The sweep matches a simple model** (src/model.stet) in each policy's evenings out, requests and final supply,
+  and gives every policy the same luck. Given the same luck, a running circle whose balances all equal the grant
+  fares as a new one does, if it has no one-off.
+- **The right policies are tried.** They're just the combinations of the lists whose grant fits under its cap, and
+  `--prefer-plain` has no say in them or their figures. Each list is the one that was given, or a default that
+  depends only on the active kinds. None of the default grants up to 100 is missing, and the default one-offs are
+  as described, given the median, the average, the shortfall and the balances. Too many combinations are refused,
+  and so are one-offs for a new circle.
+- **The right policy is featured,** given each policy's totals. It's the usual pick, the best plain policy or the
+  closest, exactly as described, including ties. So a recommendation leaves no kind out, there is one if any policy
+  that's tried leaves none out, and `--prefer-plain N` never costs more than N%.
+- **The drift and the worst year are found** exactly as described, given the starting supply and each year's totals.
 
-**Proved of the sweep,** and only tested of the general simulation
-- Each policy's evenings out, requests and final supply are exactly those of a simple model
-  (src/model.stet), which plays just that policy, for the study's years and trials.
-- Every policy faces the same luck, which depends only on the circle, the years, the trials and the seed.
-- A cap of the highest `plenty` or more changes no total, unless it limits a top-up.
-- Given the same luck, a running circle with every balance equal to the grant, and no one-off, fares
-  exactly as a new one. That the two do get the same luck is only tested.
+### What's checked on every run
 
-**Proved of the study**
-- `--prefer-plain` has no say in what's tried or in any policy's figures. The study is given only a circle,
-  the policies below, and the years, trials and seed that were asked for. That the circle is the one in
-  the file, unchanged, is only tested.
-- A new circle is refused if it's given top-ups or levies, and none of its policies has a one-off.
-- Any other study is refused as too large just when its lists make more than 1,000,000 combinations.
-- Otherwise it tries every combination whose grant fits under its cap, and no other. Each list is the
-  one that was given, or else a default that depends only on the active kinds.
-- Without `--grants`, each grant from 1 to 100 that's no higher than an active kind's `plenty` is tried
-  with every one-off, dues and cap in the study, if it fits under the cap. The exception is a running circle
-  where no active kind has `stays_years`. That every grant fares the same there is only tested.
-- The one-offs are exactly those given, or else the default ones above. Working out what those are
-  made from is only tested: the number of families, their balances and shortfall, and the median and
-  average `plenty`.
+The program stops with no report if a year's books don't balance, its sits don't match its evenings out, or a kind
+has more evenings out than wishes. After a sweep, it also stops if an evening listed over 255 askers or sitters,
+or the general simulation gives other totals for the featured policy.
 
-**Proved of the recommendation,** given each policy's totals
-- The recommended policy meets the minimum that was asked for, for every kind, with or without
-  `--prefer-plain`. That's over all trials and years together, so one year or trial can fall short.
-- If any policy that's tried meets the minimum, one is recommended. Otherwise, the report features the one
-  whose worst-served kind does best.
-- Of the policies that are tried and meet the minimum, the usual pick has the most evenings out. A better
-  policy may lie outside the lists, even the default ones.
-- `--prefer-plain N` never costs more than N% of the usual pick's evenings out. It replaces a usual pick
-  that isn't plain with the best plain policy that meets the minimum, just when that's within N%.
-- In each case, a tie goes to the smallest one-off, with a top-up before a levy of that size, then the
-  lowest dues, then the loosest cap, then the lowest grant.
-- The featured policy reaches the report with the success rates that it was judged on. After a sweep,
-  that's because of the second check below.
+### What's only tested
 
-**Proved of the warnings,** given a policy's starting supply and each year's totals
-- A drift is found just when the last year moves the supply by more than 5%.
-- A bad year is found just when some year is below the minimum. It's the worst, and the earliest in a tie.
+- A valid study always gets a report. The circle and the options are read correctly, bad ones are refused, and
+  the circle is studied unchanged.
+- The luck follows the families' free evenings and habits, and is the same for a running circle as for a new one.
+  The lottery is fair. The wishes, which every success rate is out of, are counted correctly.
+- The general simulation uses the study's years, trials and seed, gives every policy the same luck, keeps the
+  calendar of evenings, dues and departures, and adds up its totals correctly, including the report's line of
+  the books. It agrees with the sweep on every policy, and both agree with a slow reference (src/reference.tests).
+- The default dues, caps and grants above 100 are right, and so are the number of families, the median, the average,
+  the shortfall and the balances that the defaults are made from.
+- A dormant kind's `reserve`, `plenty` and `balances` change no policy's evenings out, and neither does a grant that
+  can't be put to the test.
+- The warnings are about the recommended policy, and are printed when they should be. The report's words and
+  tables, and the exit code, are right.
 
-**Checked on every run.** If one of these fails, the program stops with no report.
-- For each policy and trial at each year's end, the books balance and there was a sit for every evening
-  out. That's proved too, and is kept as a second line of defense.
-- After a sweep, the general simulation has to give the same totals for the featured policy.
-- No kind has more evenings out than wishes, and no evening of a sweep lists over 255 askers or sitters.
+## Changing it
 
-**Also only tested**
-- That the general simulation uses the study's years, trials and seed, and keeps the calendar of evenings,
-  dues and departures.
-- Its sums over years and trials, including the report's line of opening tokens, grants, dues and departures.
-- That the two simulations agree on every policy of a study, and with a version that has no vectors
-  (src/reference.tests).
-- That the lottery is fair.
-- That a dormant kind's `reserve`, `plenty` and `balances` change no policy's evenings out, and so no pick.
-- That the warnings are given the recommended policy's totals, and are printed when they should be.
-- Which numbers are in the default grants, dues and caps, apart from those grants up to 100.
-- Reading the circle and the options, refusing a kind with no free evening or a bad list of `balances`,
-  the report's words and tables, and the exit code.
+[src/README.md](src/README.md) is a map of the code, and [NOTES.md](NOTES.md) has the rules that must always hold.

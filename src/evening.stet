@@ -1,4 +1,4 @@
-// One evening's trading. This is the program's hot loop.
+// One evening's trading. This is the general simulation's hot loop.
 //
 // Any sitter can sit for any family, so the number of matches is the smaller of the requests and
 // the offers. Who is paired with whom changes no balance. It only matters who is left over, and a

@@ -1,5 +1,5 @@
 // One evening's trading in one trial, with a policy in each byte of a vector. This is the hot loop
-// of a large study. It has the rules and the lottery of evening.stet, but here every lane has the
+// of the sweep. It has the rules and the lottery of evening.stet, but here every lane has the
 // same luck, so it only visits the families that might trade.
 //
 // The claims show that no count here wraps. The wrapping operators only keep guards out of the

@@ -1,4 +1,5 @@
-// Plays out the years ahead under each policy, with a trial in each lane and a batch on each core.
+// The general simulation. It plays out the years ahead under each policy, with a trial in each lane
+// and a batch on each core.
 import parallel
 import ./books { Books }
 import ./circle { Circle, Kind, Weekday, weeks_per_year }

@@ -1,5 +1,5 @@
-// Summarizes many policies for a small circle, with a policy in each lane and a trial on each core.
-// The totals are exactly those of simulation.stet.
+// The sweep. It summarizes many policies for a small circle, with a policy in each lane and a trial
+// on each core. The totals are exactly those of simulation.stet.
 import parallel
 import ./circle { Circle, Kind, Tokens, weeks_per_year }
 import ./diary { Diary }
