@@ -145,6 +145,7 @@ pub simd fn Books.collect_dues(edit self, week: Size) {
 
   var collected: Counts = [0; lanes]
   for kind, edit group in @groups {
+    // Each kind so far has paid.
     invariant every done in 0..kind { has_paid((old @groups)[done], @groups[done], due) }
 
     // Every token that has left a family is among those collected.

@@ -148,6 +148,7 @@ fn smallest_levy(balances: [Tokens], limit: Int) -> Tokens {
 
   var low: Tokens = 0, high = Tokens.max_value()
   while low < high {
+    // `high` is always enough.
     invariant low <= high, left_after(high, balances) <= limit
 
     // A smaller levy never leaves less, so one that's too small rules out all those below it.
